@@ -1,0 +1,80 @@
+// The description of a binary format. Only the parser makes one, and it sees to it that each id in
+// a layout refers to a field or a record of the right kind.
+import ./numbers { Format, Values }
+
+pub type FieldId = Size   // a position in Layout.fields
+pub type RecordId = Size  // a position in Layout.records
+pub type Alignment = Int where it >= 1
+
+// A record only holds records that come before it, and the last one is the whole file.
+pub data Layout {
+  records: List<Record> = [],
+  fields: List<Field> = [],
+  allows_overlap: Bool = false,
+  allows_trailing: Bool = false,
+}
+
+// A record has the fields `first..end`, and always takes at least one byte.
+pub data Record { name: Text, first: FieldId, end: FieldId }
+
+pub data Field {
+  name: Text,
+  line: Int,
+  record: RecordId,
+  shape: Shape,
+  count: Count,
+  pointer: Pointer?,  // A field with one lies elsewhere, and takes no room in its record.
+}
+
+pub type Shape =
+  | number(Number)
+  | byte
+  | magic(List<u8>)
+  | padding(Alignment)
+  | record(RecordId)
+  | choice(Choice)
+
+pub type Count = one | fixed(Int) | given_by(FieldId)
+pub data Pointer { offset: FieldId, is_from_record: Bool, alignment: Alignment }
+
+// An alternative without a record holds nothing.
+pub data Choice { tag: FieldId, alternatives: Map<i128, RecordId?> }
+
+// A number without a rule allows every value of its format.
+pub data Number { format: Format, allowed: Values, has_rule: Bool, role: Role = :plain }
+
+// A tag names its choice, and an offset names the field that it points at.
+pub type Role = plain | count | tag(FieldId) | offset(FieldId) | size(Extent)
+
+// What a size measures. A run is the room that its fields, from the first to the last, take in
+// their record.
+pub type Extent = file | field(FieldId) | run(FieldId, FieldId)
+
+pub fn Layout.root(self) -> RecordId { @records.size - 1 }
+
+pub fn Layout.name_of(self, id: FieldId) -> Text {
+  field = @fields[id]
+  "{@records[field.record].name}.{field.name}"
+}
+
+pub fn Layout.number(self, id: FieldId) -> read Number {
+  :number(number) = @fields[id].shape else panic("the field should be a number")
+  number
+}
+
+pub fn Layout.choice(self, id: FieldId) -> read Choice {
+  :choice(choice) = @fields[id].shape else panic("the field should be a choice")
+  choice
+}
+
+// Returns the record that a tag selects. An unknown tag selects none, as `nothing` does.
+pub fn Choice.record_for(self, tag: i128) -> RecordId? { try @alternatives.get(tag) }
+
+// Returns the records that a field of this shape may hold.
+pub fn Shape.records(self) -> List<RecordId> {
+  match self {
+    :record(record) => [record]
+    :choice(choice) => choice.alternatives.filter_map((_, record) => record)
+    :number(_) | :byte | :magic(_) | :padding(_) => []
+  }
+}
