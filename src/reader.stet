@@ -1,0 +1,185 @@
+// The reference reader, which judges every file before it gets a label. It sees only the layout
+// and the bytes. It carries on after a fault, so that a second one can't hide behind the first.
+import ./cases { Boundary, Fault }
+import ./layouts { Alignment, Extent, FieldId, Layout, Number, Pointer, RecordId }
+
+pub data Findings { faults: List<Fault> = [], boundaries: Set<Boundary> = Set() }
+
+pub fn inspect(layout: Layout, bytes: [u8]) -> Findings {
+  if bytes.is_empty() { return Findings { faults: [:empty] } }
+  var reader = Reader { bytes, latest: List<i128?>.filled(layout.fields.size, none) }
+  reader.record(layout, layout.root())
+  reader.is_taken = List.filled(reader.at, true)
+  while reader.targets.pop_front() is some(target) { reader.follow(layout, target) }
+  reader.check_sizes(layout)
+  if reader.is_taken.size < bytes.size and not layout.allows_trailing { reader.report(:trailing) }
+  reader.findings
+}
+
+type Reader {
+  bytes: [u8],
+  at: Size = 0,
+  is_cut: Bool = false,
+  is_taken: List<Bool> = [],  // for each byte, up to the end of the furthest part so far
+  slots: List<Slot> = [],
+  targets: Deque<Target> = Deque(),
+  sizes: List<StatedSize> = [],
+  latest: List<i128?>,  // Each field's last allowed value, which saves hashing it in a long array.
+  findings: Findings = Findings {},
+}
+
+// What was found for one field of one record. The field `id` has the slot `frame + id`.
+type Frame = Int
+type Slot { value: i128? = none, size: Size? = none }
+
+type Target { frame: Frame, id: FieldId, pointer: Pointer, record_start: Size }
+type StatedSize { frame: Frame, id: FieldId, extent: Extent, value: i128 }
+
+fn Reader.report(edit self, fault: Fault) { @findings.faults.push(fault) }
+
+fn Reader.has_run_out(self) -> Bool { @is_cut and @at == @bytes.size }
+
+// A file only ends once, however many fields that leaves out.
+fn Reader.run_out(edit self, fault: Fault) {
+  if not @is_cut { @report(fault) }
+  @is_cut = true
+  @at = @bytes.size
+}
+
+// Moves past `size` bytes of a field, and returns whether they were all there.
+fn Reader.advance(edit self, id: FieldId, size: i128) -> ignorable Bool {
+  is_there = size <= @bytes.size - @at
+  if is_there { @at += Int(size) } else { @run_out(:cut(id)) }
+  is_there
+}
+
+fn Reader.record(edit self, layout: Layout, record_id: RecordId) {
+  record = layout.records[record_id]
+  frame = @slots.size - record.first
+  record_start = @at
+  @slots.grow_by(record.end - record.first, Slot {})
+  for id in record.first..record.end {
+    if layout.fields[id].pointer is some(pointer) {
+      @targets.push_back(Target { frame, id, pointer, record_start })
+    } else {
+      @field(layout, frame, id)
+    }
+  }
+}
+
+fn Reader.field(edit self, layout: Layout, frame: Frame, id: FieldId) {
+  start = @at
+  var left = @item_count(layout, frame, id)
+  if layout.fields[id].shape is :byte {
+    @advance(id, left)
+  } else {
+    while left > 0 and not @has_run_out() {
+      @item(layout, frame, id)
+      left -= 1
+    }
+  }
+
+  @slots[frame + id].size = @at - start
+}
+
+fn Reader.item_count(edit self, layout: Layout, frame: Frame, id: FieldId) -> i128 {
+  match layout.fields[id].count {
+    :one => 1
+    :fixed(count) => count
+    :given_by(counter) => {
+      count = @slots[frame + counter].value else return 0  // The file ended before the count.
+      is_highest = count > 1 and count == layout.number(counter).allowed.highest()
+      if is_highest and @at == @bytes.size { @run_out(:no_items(id)) }
+      count
+    }
+  }
+}
+
+fn Reader.item(edit self, layout: Layout, frame: Frame, id: FieldId) {
+  match layout.fields[id].shape {
+    :number(number) => @number(number, frame, id)
+    :byte => @advance(id, 1)
+    :magic(expected) => @magic(expected, id)
+    :padding(alignment) => @padding(alignment, id)
+    :record(record) => @record(layout, record)
+    :choice(choice) => {
+      tag = @slots[frame + choice.tag].value else return
+      if choice.record_for(tag) is some(record) { @record(layout, record) }
+    }
+  }
+}
+
+fn Reader.number(edit self, number: Number, frame: Frame, id: FieldId) {
+  start = @at
+  if not @advance(id, number.format.width) { return }
+  value = number.format.load(@bytes[start..@at])
+  @slots[frame + id].value = value
+  if number.role is :size(extent) { @sizes.push(StatedSize { frame, id, extent, value }) }
+
+  if @latest[id] == value { return }
+  if not number.allowed.has(value) { return @report(:value(id, value)) }
+  @latest[id] = value
+  @findings.boundaries.add(:value(id, value))
+}
+
+fn Reader.magic(edit self, expected: [u8], id: FieldId) {
+  start = @at
+  @advance(id, expected.size)
+  for i in 0..@at - start {
+    if @bytes[start + i] != expected[i] { return @report(:magic(id, i)) }
+  }
+}
+
+fn Reader.padding(edit self, alignment: Alignment, id: FieldId) {
+  start = @at
+  size = (-start).floor_mod(alignment)
+  if @advance(id, size) { @findings.boundaries.add(:padding(id, size)) }
+  if @bytes[start..@at].any(byte => byte != 0) { @report(:padding(id)) }
+}
+
+fn Reader.follow(edit self, layout: Layout, target: Target) {
+  Target { frame, id, pointer, record_start } = target
+  offset = @slots[frame + pointer.offset].value else return  // The file ended before the offset.
+  position = if pointer.is_from_record { offset + record_start } else { offset }
+  excess = position % pointer.alignment
+  if excess != 0 { @report(:misaligned(id, excess)) }
+  if position > @bytes.size {
+    is_highest = offset + pointer.alignment > layout.number(pointer.offset).allowed.highest()
+    return @report(if is_highest { :far_past_end(id) } else { :past_end(id) })
+  }
+
+  start = Int(position)
+  @at = start
+  @field(layout, frame, id)
+  if @at > start and start - @is_taken.size >= pointer.alignment {
+    @findings.boundaries.add(:gap(id))
+  }
+
+  @is_taken.grow_to(@at, false)
+  if @is_taken[start..@at].has(true) and not layout.allows_overlap { @report(:overlap(id)) }
+  @is_taken[start..@at].fill(true)
+}
+
+// This comes last, since a size may be about a part that an offset points at.
+fn Reader.check_sizes(edit self, layout: Layout) {
+  for stated in @sizes.take() {
+    actual = @measure(layout, stated.frame, stated.extent) else continue
+    if stated.value != actual { @report(:size(stated.id, stated.value - actual)) }
+  }
+}
+
+// Returns none for a part whose offset couldn't be followed.
+fn Reader.measure(self, layout: Layout, frame: Frame, extent: Extent) -> Int? {
+  match extent {
+    :file => @bytes.size
+    :field(id) => try @slots[frame + id].size
+    :run(first, last) => {
+      var total = 0
+      for id in first..=last {
+        if layout.fields[id].pointer is none { total += try @slots[frame + id].size }
+      }
+
+      total
+    }
+  }
+}

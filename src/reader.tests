@@ -1,0 +1,64 @@
+import ./parser
+
+fn faults(fields: Str, bytes: [u8]) -> List<Fault> {
+  inspect(parser.parse("endian big record r \{ {fields} }"), bytes).faults
+}
+
+test "values, magic and padding" {
+  fields = `m: "AB"  a: i16 in -2..5  p: align 3`
+  expect faults(fields, ['A', 'B', 0xff, 0xfe, 0, 0]) == []
+  expect faults(fields, ['A', 'C', 0, 6, 0, 1]) == [:magic(0, 1), :value(1, 6), :padding(2)]
+  expect faults(fields, ['A', 'B', 0, 5, 0, 0, 0]) == [:trailing]
+}
+
+test "a file ends once, and what's there is still checked" {
+  fields = `m: "AB"  n: u8 in 0..9  d: u16[n]  z: u8`
+  expect faults(fields, []) == [:empty]
+  expect faults(fields, ['A']) == [:cut(0)]
+  expect faults(fields, ['X']) == [:cut(0), :magic(0, 0)]
+  expect faults(fields, ['A', 'B', 1, 0]) == [:cut(2)]
+  expect faults(fields, ['A', 'B', 9]) == [:no_items(2)]
+}
+
+test "a huge count takes no time" {
+  expect faults("n: u64 d: u16[n]", [u8(0xfe); 12]) == [:cut(1)]
+}
+
+test "each wrong item is a fault" {
+  expect faults("a: u8[3] in 1", [2, 2, 1]) == [:value(0, 2), :value(0, 2)]
+}
+
+test "sizes of a field, a record and the file" {
+  fields = "a: u8 size of d  b: u8 size of this record  c: u8 size of this file  o: u8  d: u16 at o"
+  expect faults(fields, [2, 4, 6, 4, 0, 0]) == []
+  expect faults(fields, [1, 6, 7, 4, 0, 0]) == [:size(0, -1), :size(1, 2), :size(2, 1)]
+  expect faults(fields, [2, 4, 6, 4, 0]) == [:cut(4), :size(0, 1), :size(2, 1)]
+  expect faults(fields, [2, 4, 4, 5]) == [:past_end(4)]
+}
+
+test "offsets" {
+  fields = "o: u8  n: u8  d: bytes[n] at o align 2"
+  expect faults(fields, [2, 1, 7]) == [] and faults(fields, [4, 1, 9, 9, 7]) == []
+  expect faults(fields, [2, 0]) == [] and faults(fields, [0, 0]) == []
+  expect faults(fields, [3, 1, 9, 7]) == [:misaligned(2, 1)]
+  expect faults(fields, [0, 1]) == [:overlap(2)]
+  expect faults(fields, [2, 1]) == [:cut(2)]
+  expect faults(fields, [4, 0]) == [:past_end(2)]
+  expect faults(fields, [255, 1, 7]) == [:misaligned(2, 1), :far_past_end(2), :trailing]
+}
+
+test "a tag selects a record, whose offsets may count from its own start" {
+  layout = parser.parse(
+    `record a { o: u8  d: u8 in 7 at o from this record } record r { t: u8  c: choice t { 1: a } }`
+  )
+
+  expect inspect(layout, [1, 1, 7])
+    == Findings { boundaries: Set.of([Boundary.value(2, 1), :value(0, 1), :value(1, 7)]) }
+  expect inspect(layout, [1, 2, 0, 7]).boundaries.has(:gap(1))
+  expect inspect(layout, [2]).faults == [:value(2, 2)]
+}
+
+test "overlap and trailing bytes can be allowed" {
+  layout = parser.parse(`allow overlap allow trailing record r { o: u8 d: u8 at o }`)
+  expect inspect(layout, [0, 1]).faults == []
+}
