@@ -1,0 +1,141 @@
+// A plan says where in a file one case goes, and what the rest of the file holds at first.
+import ./cases { Case }
+import ./layouts { FieldId, Layout, RecordId }
+import ./numbers
+
+pub data Plan {
+  case: Case,
+  route: List<FieldId>,  // the fields that lead from the file's record to the case's field, and it
+  method: Method,
+  defaults: List<i128>,  // each field's value, or for an offset, the gap before what it points at
+  max_bytes: Size,
+}
+
+// There's more than one way to make some faults, and one may work where another breaks more rules.
+pub type Method =
+  // A cut drops one byte. An overlap shares the end of the part before, which stays as it is.
+  | usual
+  | whole_item  // A cut drops the field's last item.
+  | overwrite   // An overlap writes over the end of the part before.
+  | same_start  // An overlap starts where the part before does.
+
+// A knob is a number that the search may change: a count, a tag, or the gap that an offset skips,
+// in units of its alignment. A field occurs many times in an array, but has just three knobs: for
+// the record on the route, for the first other record, and for all the rest. That's enough to make
+// a size grow in large steps, and then to adjust it in small ones.
+pub data Knob { field: FieldId, instance: Instance }
+pub type Instance = on_route | first | rest
+pub type Knobs = Map<Knob, i128>
+
+// A record that's used in many places is only tried in this many of them.
+const max_routes = 8
+
+// Returns the plans to try for a case, with the plainest first.
+pub fn for_case(layout: Layout, case: Case, max_bytes: Size) -> List<Plan> {
+  defaults = default_values(layout, edge_number(layout, case))
+  methods: List<Method> = match case {
+    :faulty(:cut(_)) => [:usual, :whole_item]
+    :faulty(:overlap(_)) => [:usual, :overwrite, :same_start]
+    else => [:usual]
+  }
+
+  routes: List<List<FieldId>> = if case.field() is some(id) { routes_to(layout, id) } else { [[]] }
+  routes.flat_map(route => methods.map(method => Plan { case, route, method, defaults, max_bytes }))
+}
+
+fn routes_to(layout: Layout, id: FieldId) -> List<List<FieldId>> {
+  var routes = List<List<FieldId>>(), unfinished: List<List<FieldId>> = [[id]]
+  while routes.size < max_routes and unfinished.pop() is some(route) {
+    record = layout.fields[route[0]].record
+    if record == layout.root() { routes.push(route) }
+    for user, field in reverse layout.fields {
+      if field.shape.records().has(record) { unfinished.push([user] + route) }
+    }
+  }
+
+  routes.sorted_by(route => route.size)
+}
+
+// Returns the counts and tags that put the plan's field in the file.
+pub fn Plan.starting_knobs(self, layout: Layout) -> Knobs {
+  // A part can most easily overlap its twin, so that takes two of each record.
+  needs_twin = @case is :faulty(:overlap(_))
+  var knobs = Knobs()
+  for step, id in @route {
+    field = layout.fields[id]
+    next = @route.get(step + 1)
+    if field.count is :given_by(count) {
+      allowed = layout.number(count).allowed
+      items = if needs_twin and next is not none { 2 } else { 1 }
+      value = if @case == :faulty(:no_items(id)) { none } else { allowed.at_least(items) }
+      knobs[Knob { field: count, instance: :on_route }] = value else allowed.highest()
+    }
+
+    if field.shape is :choice(choice) and next is some(inner) {
+      tags = choice.alternatives.filter((_, record) => record == layout.fields[inner].record)
+      knobs[Knob { field: choice.tag, instance: :on_route }] = tags.keys()[0]
+    }
+  }
+
+  if needs_twin {
+    for knob, value in copy knobs { knobs[Knob { ..knob, instance: :first }] = value }
+  }
+
+  knobs
+}
+
+// While one field is at its nth limit, so is every other plain number. A few files then have the
+// limits of all of them.
+fn edge_number(layout: Layout, case: Case) -> Size {
+  :valid(:value(id, value)) = case else return 0
+  numbers.edges(layout.number(id).allowed.spans).count(edge => edge < value)
+}
+
+// Counts, tags and gaps start where they make the file small.
+fn default_values(layout: Layout, edge: Size) -> List<i128> {
+  sizes = smallest_sizes(layout)
+  layout.fields.map(field => {
+    :number(number) = field.shape else return i128(0)
+    match number.role {
+      :plain => {
+        edges = numbers.edges(number.allowed.spans)
+        edges[edge % edges.size]
+      }
+      :count => number.allowed.lowest()
+      :tag(choice) => smallest_alternative(layout.choice(choice), sizes).0
+      :offset(_) | :size(_) => 0
+    }
+  })
+}
+
+// Estimates each record's smallest size. These are floats because nested arrays can describe more
+// bytes than any integer holds.
+fn smallest_sizes(layout: Layout) -> List<F64> {
+  var sizes = List.filled(layout.records.size, 0.0)
+  for field in layout.fields {
+    count: i128 = match field.count {
+      :one => 1
+      :fixed(fixed) => fixed
+      :given_by(id) => layout.number(id).allowed.lowest()
+    }
+
+    item_size = match field.shape {
+      :number(number) => F64(number.format.width)
+      :byte => 1.0
+      :magic(bytes) => F64(bytes.size)
+      :padding(_) => 0.0
+      :record(record) => sizes[record]
+      :choice(choice) => smallest_alternative(choice, sizes).1
+    }
+
+    if count > 0 { sizes[field.record] += F64(u64(count)) * item_size }
+  }
+
+  sizes
+}
+
+// Returns the alternative's tag and its size.
+fn smallest_alternative(choice: layouts.Choice, sizes: [F64]) -> (i128, F64) {
+  all = choice.alternatives.map((tag, record) => (tag, record.map(id => sizes[id]) else 0.0))
+  all.min_by(each => each.1) else panic("a choice has an alternative")
+}
