@@ -67,6 +67,10 @@ pub fn Layout.choice(self, id: FieldId) -> read Choice {
   choice
 }
 
+pub fn Layout.pointer(self, id: FieldId) -> Pointer {
+  @fields[id].pointer else panic("an offset should point at the field")
+}
+
 // Returns the record that a tag selects. An unknown tag selects none, as `nothing` does.
 pub fn Choice.record_for(self, tag: i128) -> RecordId? { try @alternatives.get(tag) }
 

@@ -1,0 +1,344 @@
+// Builds one file from a plan. It lays out the fields, makes the plan's fault on the way, and then
+// repairs every size and offset to match what it really wrote.
+import ./cases { Case, Rule }
+import ./layouts { Alignment, Extent, FieldId, Layout, Number, Pointer, RecordId }
+import ./plans { Knob, Knobs, Plan }
+
+const data_byte: u8 = 'a'  // A reader may want its strings to be text.
+const junk_byte: u8 = 0xee
+
+pub data Draft {
+  bytes: List<u8> = [],
+  knobs: Knobs = Knobs(),      // all that were used
+  shown: Case? = none,         // the plan's case, or the same with the number that it came to
+  distance: i128 = 0,          // from that number to the plan's
+  strain: i128 = 0,            // how far the file is from having no fault but the plan's
+  obstacle: Obstacle? = none,  // the first cause of strain
+  field_count: Size = 0,
+}
+
+// What can keep a case out of a file.
+pub type Obstacle =
+  | breaks(Rule)
+  | overflows(FieldId)
+  | no_place  // The file lacks what the case needs, such as a byte of padding to damage.
+  | too_large
+
+pub type TooLarge {}
+
+pub fn build(layout: Layout, plan: Plan, knobs: Knobs) -> Draft {
+  if plan.case is :faulty(:empty) { return Draft { shown: plan.case } }
+  var builder = Builder { layout, plan, settings: knobs, focus: plan.case.field() }
+  builder.record(layout.root(), is_on_route: true)
+  builder.last_part = (0, builder.end())
+  var next = 0
+  while next < builder.targets.size {
+    builder.place(builder.targets[next])
+    next += 1
+  }
+
+  if plan.case is :faulty(:trailing) {
+    builder.append(1, 0)
+    builder.show_case()
+  }
+
+  builder.repair()
+  builder.draft.field_count = builder.slots.size
+  builder.draft
+}
+
+type Builder {
+  layout: read Layout,
+  plan: read Plan,
+  settings: read Knobs,
+  focus: FieldId?,
+  draft: Draft = Draft {},
+  is_cut: Bool = false,              // Nothing is written after a cut.
+  last_part: (Size, Size) = (0, 0),  // the start and end of the last one that isn't empty
+  slots: List<Slot> = [],
+  targets: List<Target> = [],
+  blanks: List<Target> = [],  // the sizes and offsets, which `repair` fills in
+}
+
+// One record in the file. Its field `id` has the slot `slots + id`.
+type Frame { slots: Int, start: Size, is_on_route: Bool }
+type Slot { start: Size = 0, size: Size = 0, value: i128 = 0 }
+type Target { frame: Frame, id: FieldId }
+
+fn Builder.end(self) -> Size { @draft.bytes.size }
+fn Builder.slot(self, frame: Frame, id: FieldId) -> edit Slot { @slots[frame.slots + id] }
+fn Builder.show_case(edit self) { @draft.shown = @plan.case }
+
+// Returns the plan's case if this is the place for it.
+fn Builder.case_at(self, frame: Frame, id: FieldId) -> Case? {
+  if frame.is_on_route and @focus == id { @plan.case } else { none }
+}
+
+fn Builder.append(edit self, count: i128, byte: u8) {
+  if count > @plan.max_bytes - @end() { fail TooLarge {} }
+  @draft.bytes.grow_by(Int(count), byte)
+}
+
+fn Builder.add_strain(edit self, amount: i128, obstacle: Obstacle) {
+  if amount > 0 and @draft.obstacle is none { @draft.obstacle = obstacle }
+  @draft.strain += amount
+}
+
+fn Builder.knob(edit self, frame: Frame, field: FieldId) -> i128 {
+  var knob = Knob { field, instance: if frame.is_on_route { :on_route } else { :rest } }
+  if @draft.knobs.get(knob) is some(value) { return value }
+  first = Knob { field, instance: :first }
+  if not frame.is_on_route and not @draft.knobs.has(first) { knob = first }
+
+  value = @settings.get(knob) else @plan.defaults[field]
+  @draft.knobs[knob] = value
+  value
+}
+
+fn Builder.record(edit self, record_id: RecordId, is_on_route: Bool) {
+  record = @layout.records[record_id]
+  frame = Frame { slots: @slots.size - record.first, start: @end(), is_on_route }
+  @slots.grow_by(record.end - record.first, Slot {})
+  for id in record.first..record.end {
+    if @layout.fields[id].pointer is none {
+      @field(frame, id)
+    } else {
+      @targets.push(Target { frame, id })
+    }
+  }
+}
+
+// The route goes through an array's last item, which catches a reader that only checks the first.
+fn Builder.field(edit self, frame: Frame, id: FieldId) {
+  field = @layout.fields[id]
+  start = @end()
+  var left: i128 = match field.count {
+    :one => 1
+    :fixed(count) => count
+    :given_by(counter) => @slot(frame, counter).value
+  }
+
+  if @case_at(frame, id) is some(:faulty(:no_items(_)))
+      and field.count is :given_by(counter)
+      and left == @layout.number(counter).allowed.highest() {
+    @cut_at(start)
+  }
+
+  if field.shape is :byte and left > 1 and not @is_cut {
+    @append(left - 1, data_byte)
+    left = 1
+  }
+
+  while left > 0 and not @is_cut {
+    left -= 1
+    @item(Frame { ..frame, is_on_route: frame.is_on_route and left == 0 }, id)
+  }
+
+  @slot(frame, id).start = start
+  @slot(frame, id).size = @end() - start
+}
+
+fn Builder.item(edit self, frame: Frame, id: FieldId) {
+  start = @end()
+  leads_on = frame.is_on_route and @plan.route.has(id)
+  match @layout.fields[id].shape {
+    :number(number) => @number(number, frame, id)
+    :byte => @append(1, data_byte)
+    :magic(bytes) => {
+      @append(bytes.size, 0)
+      @draft.bytes[start..].copy_from(bytes)
+    }
+    :padding(alignment) => @append((-start).floor_mod(alignment), 0)
+    :record(record) => @record(record, leads_on)
+    :choice(choice) => {
+      if choice.record_for(@slot(frame, choice.tag).value) is some(record) {
+        @record(record, leads_on)
+      }
+    }
+  }
+
+  if @case_at(frame, id) is some(case) { @finish_item(case, start) }
+}
+
+// Makes a case that's about the bytes just written, which begin at `start`.
+fn Builder.finish_item(edit self, case: Case, start: Size) {
+  end = @end()
+  match case {
+    :valid(:padding(id, size)) => {
+      @draft.shown = :valid(:padding(id, end - start))
+      @draft.distance = (size - (end - start)).abs()
+    }
+    :faulty(:magic(_, index)) => @flip_bit(start + index)
+    :faulty(:padding(_)) if end > start => @flip_bit(end - 1)
+    :faulty(:cut(_)) if end > start =>
+      @cut_at(if @plan.method is :whole_item { start } else { end - 1 })
+    else => {}
+  }
+}
+
+fn Builder.flip_bit(edit self, at: Size) {
+  @draft.bytes[at] ^= 1
+  @show_case()
+}
+
+fn Builder.cut_at(edit self, at: Size) {
+  @draft.bytes.truncate(at)
+  @is_cut = true
+  if at > 0 { @show_case() }  // An empty file is a case of its own.
+}
+
+fn Builder.number(edit self, number: Number, frame: Frame, id: FieldId) {
+  start = @end()
+  @append(number.format.width, 0)
+  if number.role is :size(_) | :offset(_) { return @blanks.push(Target { frame, id }) }
+
+  // A count at its limit stays a knob, since another rule may stop it short of that limit.
+  value = match (number.role, @case_at(frame, id)) {
+    (_, some(:faulty(:value(_, wanted)))) => wanted
+    (:plain | :tag(_), some(:valid(:value(_, wanted)))) => wanted
+    (:plain, _) => @plan.defaults[id]
+    else => @knob(frame, id)
+  }
+
+  @slot(frame, id).value = value
+  @store(number, Target { frame, id }, start, value)
+}
+
+// Writes a number, and notes how far it is from what it should be.
+fn Builder.store(edit self, number: Number, target: Target, at: Size, value: i128) {
+  Target { frame, id } = target
+  limits = number.format.span()
+  if limits.has(value) {
+    number.format.store(value, edit @draft.bytes[at..at + number.format.width])
+  }
+
+  case = @case_at(frame, id)
+  if case is some(:faulty(:value(_, wanted))) {
+    hole = number.allowed.holes_in(limits).first_where(each => each.has(wanted))
+      else panic("a faulty value is one that isn't allowed")
+    @draft.shown = :faulty(:value(id, value))
+    @draft.distance = (value - wanted).abs()
+    return @add_strain(hole.distance_to(value), :no_place)
+  }
+
+  if case is some(:valid(:value(_, wanted))) {
+    @draft.shown = :valid(:value(id, value))
+    @draft.distance = (value - wanted).abs()
+  }
+
+  if number.role is :size(_) | :offset(_) and not number.allowed.has(value) {
+    obstacle: Obstacle = if number.has_rule {
+      :breaks(:of_field(id, :range))
+    } else {
+      :overflows(id)
+    }
+
+    @add_strain(number.allowed.distance_to(value), obstacle)
+  }
+}
+
+// Writes a field that an offset points at, after all that's been written.
+fn Builder.place(edit self, target: Target) {
+  Target { frame, id } = target
+  pointer = @layout.pointer(id)
+  if @is_cut { return @field(frame, id) }
+
+  case = @case_at(frame, id)
+  if case is some(:faulty(:past_end(_) | :far_past_end(_))) { return @leave_out(target) }
+  if case is some(:faulty(:overlap(_))) { return @overlap(target, pointer.alignment) }
+
+  gap = @knob(frame, pointer.offset) + if case is some(:valid(:gap(_))) { 1 } else { 0 }
+  excess = if case is some(:faulty(:misaligned(_, amount))) { amount } else { 0 }
+  @append((-@end()).floor_mod(pointer.alignment), 0)
+  @append(gap * pointer.alignment + excess, junk_byte)
+  start = @end()
+  @field(frame, id)
+  if @end() > start { @last_part = (start, @end()) }
+  if excess > 0 or (case is some(:valid(:gap(_))) and @end() > start) { @show_case() }
+}
+
+// A part whose offset is past the end would be left as trailing bytes. So it's only written to
+// learn its size, and then taken away, with all that's inside it.
+fn Builder.leave_out(edit self, target: Target) {
+  (end, targets, blanks) = (@end(), @targets.size, @blanks.size)
+  @field(target.frame, target.id)
+  @draft.bytes.truncate(end)
+  @targets.truncate(targets)
+  @blanks.truncate(blanks)
+}
+
+// The shared bytes may not suit both parts. Only the reader can tell, so that adds no strain.
+fn Builder.overlap(edit self, target: Target, alignment: Alignment) {
+  shared = if @plan.method is :same_start { @last_part.0 } else { @last_part.1 - 1 }
+  start = shared - shared % alignment
+  earlier = @draft.bytes.split_off(start)
+  @field(target.frame, target.id)
+  written = @end() - start
+  if written > 0 { @show_case() }
+
+  @draft.bytes.grow_to(start + earlier.size, 0)
+  lost = if @plan.method is :overwrite { min(written, earlier.size) } else { 0 }
+  @draft.bytes[start + lost..start + earlier.size].copy_from(earlier[lost..])
+}
+
+fn Builder.repair(edit self) {
+  for blank in @blanks.take() {
+    Target { frame, id } = blank
+    number = @layout.number(id)
+    slot = @slot(frame, id)
+    if slot.size < number.format.width { continue }  // The file is cut inside it.
+    error = if @case_at(frame, id) is some(:faulty(:size(_, amount))) { amount } else { 0 }
+    if error != 0 { @show_case() }
+    value = match number.role {
+      :size(extent) => error + @measure(frame, extent)
+      :offset(target) => @offset_of(frame, target)
+      :plain | :count | :tag(_) => panic("only sizes and offsets are left blank")
+    }
+
+    @store(number, blank, slot.start, value)
+  }
+}
+
+fn Builder.measure(self, frame: Frame, extent: Extent) -> Int {
+  match extent {
+    :file => @end()
+    :field(id) => @slot(frame, id).size
+    :run(first, last) => {
+      var total = 0
+      for id in first..=last {
+        if @layout.fields[id].pointer is none { total += @slot(frame, id).size }
+      }
+
+      total
+    }
+  }
+}
+
+fn Builder.offset_of(edit self, frame: Frame, id: FieldId) -> i128 {
+  pointer = @layout.pointer(id)
+  base = if pointer.is_from_record { frame.start } else { 0 }
+  if @case_at(frame, id) is some(:faulty(:past_end(_) | :far_past_end(_))) {
+    return @offset_past_end(pointer, base)
+  }
+
+  // A part that a cut left out starts at the end of the file, which may not be aligned.
+  start = @slot(frame, id).start
+  if @is_cut and start % pointer.alignment != 0 { @add_strain(1, :breaks(:of_field(id, :aligned))) }
+  start - base
+}
+
+fn Builder.offset_past_end(edit self, pointer: Pointer, base: Size) -> i128 {
+  allowed = @layout.number(pointer.offset).allowed
+  first_outside = i128(@end() + 1 - base)
+  farthest = allowed.highest() - (allowed.highest() + base) % pointer.alignment
+  @show_case()
+  if @plan.case is :faulty(:far_past_end(_)) {
+    @add_strain(max(first_outside - farthest, 0), :no_place)
+    return farthest
+  }
+
+  unaligned = allowed.at_least(first_outside) else first_outside
+  nearest = unaligned + (-unaligned - base).floor_mod(pointer.alignment)
+  if nearest == farthest { @add_strain(1, :no_place) }
+  nearest
+}

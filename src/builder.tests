@@ -1,0 +1,57 @@
+import ./parser
+
+fn draft_of(text: Str, case: Case, plan_number: Size = 0) -> Draft {
+  layout = parser.parse(text)
+  plan = plans.for_case(layout, case, 1000)[plan_number]
+  build(layout, plan, plan.starting_knobs(layout))
+}
+
+const framed =
+  `record r { s: u8 size of this file  n: u8 in 1..3  d: bytes[n]  p: align 4  m: "OK" }`
+
+test "padding and the size follow a count that's too large" {
+  expect draft_of(framed, :valid(:value(1, 1))).bytes == [6, 1, 'a', 0, 'O', 'K']
+  expect draft_of(framed, :faulty(:value(1, 4))).bytes
+    == [10, 4, 'a', 'a', 'a', 'a', 0, 0, 'O', 'K']
+}
+
+test "the size follows a cut and a trailing byte" {
+  expect draft_of(framed, :faulty(:cut(4))).bytes == [5, 1, 'a', 0, 'O']
+  expect draft_of(framed, :faulty(:cut(4)), 1).bytes == [4, 1, 'a', 0]
+  expect draft_of(framed, :faulty(:no_items(2))).bytes == [2, 3]
+  expect draft_of(framed, :faulty(:trailing)).bytes == [7, 1, 'a', 0, 'O', 'K', 0]
+}
+
+test "faults in one byte" {
+  expect draft_of(framed, :faulty(:size(0, -1))).bytes == [5, 1, 'a', 0, 'O', 'K']
+  expect draft_of(framed, :faulty(:padding(3))).bytes == [6, 1, 'a', 1, 'O', 'K']
+  expect draft_of(framed, :faulty(:magic(4, 1))).bytes == [6, 1, 'a', 0, 'O', 'J']
+}
+
+const parts = `record r { o: u8  p: u8  s: u8 size of a  a: "AA" at o align 2  b: "B" at p }`
+
+test "a later offset follows a part that moves or goes" {
+  expect draft_of(parts, :valid(:gap(3))).bytes == [6, 8, 2, 0, 0xee, 0xee, 'A', 'A', 'B']
+  expect draft_of(parts, :faulty(:misaligned(3, 1))).bytes == [5, 7, 2, 0, 0xee, 'A', 'A', 'B']
+  expect draft_of(parts, :faulty(:past_end(3))).bytes == [6, 3, 2, 'B']
+  expect draft_of(parts, :faulty(:far_past_end(3))).bytes == [254, 3, 2, 'B']
+  expect draft_of(parts, :faulty(:cut(3))).bytes == [4, 5, 1, 0, 'A']
+}
+
+test "each way to overlap" {
+  expect draft_of(parts, :faulty(:overlap(4)), 0).bytes == [4, 5, 2, 0, 'A', 'A']
+  expect draft_of(parts, :faulty(:overlap(4)), 1).bytes == [4, 5, 2, 0, 'A', 'B']
+  expect draft_of(parts, :faulty(:overlap(4)), 2).bytes == [4, 4, 2, 0, 'A', 'A']
+}
+
+test "a draft says how far it is from its plan" {
+  expect draft_of(framed, :valid(:value(0, 255))).distance == 249
+  expect draft_of(parts, :faulty(:cut(1))).obstacle == :breaks(:of_field(3, :aligned))
+  large = draft_of(`record r { s: u8 size of d  d: bytes[300] }`, :faulty(:trailing))
+  expect large.strain == 45 and large.obstacle == :overflows(0)
+}
+
+test "the limit on size is exact" {
+  expect draft_of(`record r { d: bytes[999] }`, :faulty(:trailing)).bytes.size == 1000
+  expect draft_of(`record r { d: bytes[1000] }`, :faulty(:trailing)) fails TooLarge {}
+}
