@@ -14,7 +14,7 @@ pub data Draft {
   distance: i128 = 0,          // from that number to the plan's
   strain: i128 = 0,            // how far the file is from having no fault but the plan's
   obstacle: Obstacle? = none,  // the first cause of strain
-  field_count: Size = 0,
+  work: Int = 0,               // about how long it took to build, in fields
 }
 
 // What can keep a case out of a file.
@@ -24,7 +24,7 @@ pub type Obstacle =
   | no_place  // The file lacks what the case needs, such as a byte of padding to damage.
   | too_large
 
-pub type TooLarge {}
+pub data TooLarge { work: Int }
 
 pub fn build(layout: Layout, plan: Plan, knobs: Knobs) -> Draft {
   if plan.case is :faulty(:empty) { return Draft { shown: plan.case } }
@@ -43,7 +43,7 @@ pub fn build(layout: Layout, plan: Plan, knobs: Knobs) -> Draft {
   }
 
   builder.repair()
-  builder.draft.field_count = builder.slots.size
+  builder.draft.work = builder.work()
   builder.draft
 }
 
@@ -66,6 +66,7 @@ type Slot { start: Size = 0, size: Size = 0, value: i128 = 0 }
 type Target { frame: Frame, id: FieldId }
 
 fn Builder.end(self) -> Size { @draft.bytes.size }
+fn Builder.work(self) -> Int { @slots.size + @end() / 64 }
 fn Builder.slot(self, frame: Frame, id: FieldId) -> edit Slot { @slots[frame.slots + id] }
 fn Builder.show_case(edit self) { @draft.shown = @plan.case }
 
@@ -75,7 +76,7 @@ fn Builder.case_at(self, frame: Frame, id: FieldId) -> Case? {
 }
 
 fn Builder.append(edit self, count: i128, byte: u8) {
-  if count > @plan.max_bytes - @end() { fail TooLarge {} }
+  if count > @plan.max_bytes - @end() { fail TooLarge { work: @work() } }
   @draft.bytes.grow_by(Int(count), byte)
 }
 

@@ -53,5 +53,5 @@ test "a draft says how far it is from its plan" {
 
 test "the limit on size is exact" {
   expect draft_of(`record r { d: bytes[999] }`, :faulty(:trailing)).bytes.size == 1000
-  expect draft_of(`record r { d: bytes[1000] }`, :faulty(:trailing)) fails TooLarge {}
+  expect draft_of(`record r { d: bytes[1000] }`, :faulty(:trailing)) fails TooLarge { .. }
 }

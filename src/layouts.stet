@@ -82,3 +82,13 @@ pub fn Shape.records(self) -> List<RecordId> {
     :number(_) | :byte | :magic(_) | :padding(_) => []
   }
 }
+
+pub fn Layout.largest_alignment(self) -> Alignment {
+  var largest: Alignment = 1
+  for field in @fields {
+    if field.shape is :padding(alignment) { largest = max(largest, alignment) }
+    if field.pointer is some(pointer) { largest = max(largest, pointer.alignment) }
+  }
+
+  largest
+}

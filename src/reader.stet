@@ -1,9 +1,17 @@
 // The reference reader, which judges every file before it gets a label. It sees only the layout
 // and the bytes. It carries on after a fault, so that a second one can't hide behind the first.
-import ./cases { Boundary, Fault }
+import ./cases { Boundary, Case, Fault }
 import ./layouts { Alignment, Extent, FieldId, Layout, Number, Pointer, RecordId }
 
 pub data Findings { faults: List<Fault> = [], boundaries: Set<Boundary> = Set() }
+
+// A boundary only counts in a valid file, and a fault only if it's the file's one fault.
+pub fn Findings.shows(self, case: Case) -> Bool {
+  match case {
+    :valid(boundary) => @faults.is_empty() and @boundaries.has(boundary)
+    :faulty(fault) => @faults.size == 1 and @faults[0] == fault
+  }
+}
 
 pub fn inspect(layout: Layout, bytes: [u8]) -> Findings {
   if bytes.is_empty() { return Findings { faults: [:empty] } }

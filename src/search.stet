@@ -1,0 +1,213 @@
+// Looks for a file that has one case and no other fault. The first draft usually does. But a size,
+// an offset or padding can't just be set, and a count may overflow a size around it. So the search
+// turns the draft's knobs, always going on from the best draft that it hasn't yet explored.
+import ./builder { Draft, Obstacle }
+import ./cases { Case }
+import ./layouts { Layout }
+import ./plans { Knob, Knobs, Plan }
+import ./reader
+
+// The search counts its work and not its time, so that a layout always gives the same files.
+const max_rounds = 64
+const max_fruitless_work = 200_000
+
+pub data Found { bytes: List<u8>, shown: Case, distance: i128 }
+
+// If `nearest` doesn't show the very case that was wanted, `obstacle` says what was in the way.
+pub data Outcome { nearest: Found? = none, obstacle: Obstacle = :no_place }
+
+pub fn find(layout: Layout, case: Case, max_bytes: Size) -> Outcome {
+  var best = Outcome {}
+  for plan in plans.for_case(layout, case, max_bytes) {
+    outcome = confirmed(layout, follow(layout, plan))
+    if outcome.nearest is some(found) {
+      if found.distance == 0 { return outcome }
+      if found.distance < (best.nearest?.distance else i128.max_value()) { best = outcome }
+    } else if best == Outcome {} {
+      best = outcome
+    }
+  }
+
+  best
+}
+
+// Drops a file in which the reader sees something else than the builder meant.
+fn confirmed(layout: Layout, take outcome: Outcome) -> Outcome {
+  found = outcome.nearest else return outcome
+  findings = reader.inspect(layout, found.bytes)
+  if findings.shows(found.shown) { return outcome }
+  other = findings.faults.first_where(fault => found.shown != :faulty(fault)) else return Outcome {}
+  Outcome { obstacle: :breaks(other.rule(layout)) }
+}
+
+// Lower is better, and earlier fields count for more.
+type Score { lacks_case: Bool, strain: i128, distance: i128 }
+Score is Ordered
+
+type Point { score: Score, knobs: Knobs }
+
+type Search {
+  layout: read Layout,
+  plan: read Plan,
+  frontier: Heap<Point> = Heap(),
+  visited: Set<List<i128>> = Set(),
+  nearest: Found? = none,
+  // the distance of the nearest draft that wasn't usable, and why
+  blocked: (i128, Obstacle)? = none,
+  fruitless_work: Int = 0,
+  is_done: Bool = false,
+}
+
+fn follow(layout: Layout, plan: Plan) -> Outcome {
+  var search = Search { layout, plan }
+  start = search.start() else return Outcome { obstacle: :too_large }
+  search.remember(start)
+  for _ in 0..max_rounds {
+    if search.is_done or search.fruitless_work > max_fruitless_work { break }
+    point = search.frontier.pop(is_better) else break
+    search.explore(point)
+  }
+
+  (distance, obstacle) = search.blocked else return Outcome { nearest: search.nearest }
+  was_nearer = distance < (search.nearest?.distance else i128.max_value())
+  Outcome { nearest: search.nearest, obstacle: if was_nearer { obstacle } else { :no_place } }
+}
+
+fn is_better(a: Point, b: Point) -> Bool { a.score < b.score }
+
+// A count starts at its limit if that fits, and otherwise works its way up.
+fn Search.start(edit self) -> Point? {
+  knobs = @plan.starting_knobs(@layout)
+  if @plan.case is :valid(:value(field, value)) and @layout.number(field).role is :count {
+    if @try_with(knobs, Knob { field, instance: :on_route }, value) is some(point) { return point }
+  }
+
+  @try_knobs(knobs)
+}
+
+fn Search.remember(edit self, point: Point) {
+  if @visited.put(point.knobs.values()) { @frontier.push(point, is_better) }
+}
+
+// Turns each knob in turn to where it does most good.
+fn Search.explore(edit self, from: Point) {
+  var point = from
+  for knob, _ in from.knobs {
+    if @is_done { return }
+    if not point.knobs.has(knob) { continue }  // An earlier knob has removed its record.
+    if @layout.number(knob.field).role is :tag(choice) {
+      point = @best_alternative(point, knob, @layout.choice(choice).alternatives.keys())
+    } else {
+      for direction in [1, -1] { point = @slide(point, knob, direction) }
+    }
+  }
+
+  @remember(point)
+}
+
+fn Search.best_alternative(edit self, from: Point, knob: Knob, tags: [i128]) -> Point {
+  var best = from
+  for tag in tags {
+    point = @try_with(from.knobs, knob, tag) else continue
+    has_new_knob = point.knobs.any((other, _) => not from.knobs.has(other))
+    if has_new_knob or point.score != from.score { @remember(point) }
+    if is_better(point, best) { best = point }
+  }
+
+  best
+}
+
+// Doubles the step while that helps, and then halves it to close in.
+fn Search.slide(edit self, take from: Point, knob: Knob, direction: i128) -> Point {
+  var best = from, step = direction, has_moved = false
+  while not @is_done {
+    value = @turned(best, knob, step) else break
+    point = @try_with(best.knobs, knob, value) else {
+      if has_moved { @run_out_of_room() }
+      break
+    }
+
+    if is_better(point, best) {
+      (best, has_moved) = (point, true)
+    } else if is_better(best, point) {
+      // A step back may let another knob land exactly, as when items of 5 and 3 bytes have to
+      // make 11.
+      if not has_moved { @remember(point) }
+      break
+    } else if step.abs() >= @layout.largest_alignment() {
+      break  // Padding could hide the effect of a smaller step.
+    }
+
+    step *= 2
+  }
+
+  while has_moved and step.abs() > 1 and not @is_done {
+    step /= 2
+    for signed_step in [step, -step] {
+      value = @turned(best, knob, signed_step) else continue
+      if @try_with(best.knobs, knob, value) is some(point) and is_better(point, best) {
+        best = point
+        break
+      }
+    }
+  }
+
+  best
+}
+
+// The largest file that fits isn't a limit of the layout, so it's no use to get near a number that
+// no such file could hold.
+fn Search.run_out_of_room(edit self) {
+  if @blocked is none { @blocked = (0, :too_large) }
+  if @plan.case is :valid(:value(_, value)) | :faulty(:value(_, value))
+      and value > @plan.max_bytes {
+    @blocked = (0, :too_large)
+    @nearest = none
+    @is_done = true
+  }
+}
+
+// Returns the knob's value after a step, or none if it's already at that end of its values.
+fn Search.turned(self, point: Point, knob: Knob, step: i128) -> i128? {
+  current = try point.knobs.get(knob)
+  number = @layout.number(knob.field)
+  value = if number.role is :offset(_) {
+    max(current + step, 0)
+  } else if step > 0 {
+    number.allowed.at_least(current + step) else number.allowed.highest()
+  } else {
+    number.allowed.at_most(current + step) else number.allowed.lowest()
+  }
+
+  if value == current { none } else { value }
+}
+
+fn Search.try_with(edit self, take knobs: Knobs, knob: Knob, value: i128) -> Point? {
+  knobs[knob] = value
+  @try_knobs(knobs)
+}
+
+// Returns none if the file would be too large.
+fn Search.try_knobs(edit self, knobs: Knobs) -> Point? {
+  draft = builder.build(@layout, @plan, knobs) catch too_large {
+    @fruitless_work += too_large.work
+    return none
+  }
+
+  @fruitless_work += draft.work
+  @consider(draft)
+  score = Score { lacks_case: draft.shown is none, strain: draft.strain, distance: draft.distance }
+  Point { score, knobs: draft.knobs }
+}
+
+fn Search.consider(edit self, draft: Draft) {
+  shown = draft.shown else return
+  distance = draft.distance
+  if draft.obstacle is some(obstacle) {
+    if distance < (@blocked?.0 else i128.max_value()) { @blocked = (distance, obstacle) }
+  } else if distance < (@nearest?.distance else i128.max_value()) {
+    @nearest = Found { bytes: draft.bytes, shown, distance }
+    @fruitless_work = 0
+    @is_done = distance == 0
+  }
+}

@@ -1,0 +1,66 @@
+import ./parser
+
+fn search(fields: Str, case: Case, records: Str = "") -> Outcome {
+  find(parser.parse("endian big {records} record r \{ {fields} }"), case, 100_000)
+}
+
+fn Outcome.exact(self) -> List<u8> {
+  found = @nearest else panic("nothing was found")
+  if found.distance != 0 { panic("only a near miss was found") }
+  found.bytes
+}
+
+test "a size reaches its limit, and passes it, with that much data behind it" {
+  fields = "s: u16 in 0..999 size of d  n: u16  d: bytes[n]"
+  expect search(fields, :valid(:value(0, 999))).exact().size == 1003
+  expect search(fields, :faulty(:value(0, 1000))).exact().size == 1004
+}
+
+test "items of two sizes add up to each total that they can" {
+  total = each(8..=255)
+  fields = "s: u8 in 0..{total} size of a..b  n: u8  m: u8  a: u40[n]  b: u24[m]"
+  expect search(fields, :valid(:value(0, total))).exact().size == 3 + total
+}
+
+test "a count stops where the size around it would overflow" {
+  outcome = search("s: u8 size of this file  n: u32  d: u16[n]", :valid(:value(1, 0xffff_ffff)))
+  expect outcome.nearest?.shown == :valid(:value(1, 125)) and outcome.obstacle == :overflows(0)
+}
+
+test "a fault that breaks another rule isn't returned" {
+  expect search("s: u8 in 0..8 size of d  n: u8 in 0..4  d: u16[n]", :faulty(:value(1, 5)))
+    == Outcome { obstacle: :breaks(:of_field(0, :range)) }
+}
+
+test "a size that can't be one too large is made as near as it can be" {
+  outcome = search("s: u8 in 0..8 size of d  n: u8  d: u32[n]", :faulty(:value(0, 9)))
+  expect outcome.nearest?.shown == :faulty(:value(0, 12))
+}
+
+test "a count changes to make room for bad padding" {
+  expect search("n: u16  d: bytes[n]  p: align 2", :faulty(:padding(2))).exact() == [0, 1, 'a', 1]
+}
+
+test "a size grows past padding, and through the alternative that can grow" {
+  fields =
+    "s: u16 in 4096 size of this file  t: u8  c: choice t \{ 0: nothing 1: text }  p: align 64"
+  outcome = search(fields, :valid(:value(2, 4096)), `record text { n: u16 d: bytes[n] }`)
+  expect outcome.exact().size == 4096
+}
+
+test "an offset reaches its limits by a gap" {
+  fields = "o: u16 in 100..65535  d: u8 at o align 8"
+  expect search(fields, :valid(:value(0, 100))).nearest?.shown == :valid(:value(0, 104))
+  expect search(fields, :valid(:value(0, 65535))).nearest?.shown == :valid(:value(0, 65528))
+}
+
+test "parts that can't share one byte can still share them all" {
+  outcome =
+    search("n: u8  e: entry[n]", :faulty(:overlap(1)), `record entry { o: u8 m: "XY" at o }`)
+  expect outcome.exact() == [2, 3, 3, 'X', 'Y']
+}
+
+test "a limit beyond the largest file has no example" {
+  fields = each("n: u64  d: bytes[n]", "o: u64  d: u8 at o", "s: u64 size of d  n: u64  d: u8[n]")
+  expect search(fields, :valid(:value(0, u64.max_value()))) == Outcome { obstacle: :too_large }
+}
