@@ -1,5 +1,5 @@
 // A layout's rules, and the cases that a set of files should show.
-import ./layouts { FieldId, Layout }
+import ./layouts { Field, FieldId, Layout }
 import ./numbers
 
 pub type Rule = complete | no_trailing | of_field(FieldId, Clause)
@@ -123,13 +123,26 @@ fn content_faults(layout: Layout, id: FieldId) -> List<Fault> {
   }
 
   // A file that ends inside a record ends inside one of that record's fields.
-  if field.shape is not :record(_) | :choice(_) { all.push(:cut(id)) }
+  is_leaf = field.shape is not :record(_) | :choice(_)
+  if is_leaf and not is_first_byte(layout, id) { all.push(:cut(id)) }
   if field.count is :given_by(count) and layout.number(count).allowed.highest() > 1 {
     all.push(:no_items(id))
   }
 
   all.dedup()
   all
+}
+
+// Whether the field is just the file's first byte, so that the empty file is the one that cuts it.
+fn is_first_byte(layout: Layout, id: FieldId) -> Bool {
+  var first = layout.records[layout.root()].first
+  while layout.fields[first] is Field { shape: :record(inner), count: :one, .. } {
+    first = layout.records[inner].first
+  }
+
+  shape = layout.fields[id].shape
+  is_one_byte = (shape is :number(number) and number.format.width == 1) or (shape is :magic([_]))
+  id == first and is_one_byte and layout.fields[id].count is :one
 }
 
 fn placement_faults(layout: Layout, id: FieldId) -> List<Fault> {

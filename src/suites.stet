@@ -1,0 +1,97 @@
+// Makes the whole set of files for a layout. The search only proposes files. Their labels, and the
+// lists of what's missing, are worked out from their bytes.
+import ./builder { Obstacle }
+import ./cases { Boundary, Case, Rule }
+import ./examples { Example, covers, is_truthful }
+import ./layouts { Layout }
+import ./reader
+import ./search
+
+pub data Suite {
+  examples: List<Example>,
+  uncovered: List<Rule>,
+  missing: List<Case>,
+  excuses: Map<Case, Excuse>,  // for each case that the search didn't reach
+}
+
+pub data Excuse { obstacle: Obstacle, nearest: Case? }
+
+spec fn is_tested(kept: [Example], rule: Rule) -> Bool {
+  any example in kept { example.broken == rule }
+}
+
+// Every label is true, and a rule or a case is listed just when it has no file.
+pub spec fn is_honest(layout: Layout, suite: Suite) -> Bool {
+  (every example in suite.examples { is_truthful(layout, example) })
+    and (every rule in cases.rules(layout) {
+      suite.uncovered.has(rule) == not is_tested(suite.examples, rule)
+    })
+    and every case in cases.wanted(layout) {
+      suite.missing.has(case) == not covers(suite.examples, case)
+    }
+}
+
+pub fn generate(layout: Layout, max_bytes: Size) -> Suite {
+  claim is_honest(layout, result)
+
+  wanted = cases.wanted(layout)
+  Proposal { files, targets, excuses } = propose(layout, wanted, max_bytes)
+  kept = select(layout, files, targets.keys())
+  uncovered = untested_rules(cases.rules(layout), kept)
+  Suite { examples: kept, uncovered, missing: missing_cases(wanted, kept), excuses }
+}
+
+fn untested_rules(rules: [Rule], kept: [Example]) -> List<Rule> {
+  claim every rule in rules { result.has(rule) == not is_tested(kept, rule) }
+
+  broken = Set.of(kept.map(example => example.broken))
+  rules.filter(rule => not broken.has(rule))
+}
+
+fn missing_cases(wanted: [Case], kept: [Example]) -> List<Case> {
+  claim every case in wanted { result.has(case) == not covers(kept, case) }
+
+  var covered = Set<Case>()
+  for example in kept { covered.extend(example.cases) }
+  wanted.filter(case => not covered.has(case))
+}
+
+fn select(layout: Layout, files: [List<u8>], wanted: [Case]) -> List<Example> {
+  claim every example in result { is_truthful(layout, example) }
+
+  // What any of the files shows, one that's kept shows too.
+  claim every file in files {
+    every case in wanted {
+      if reader.inspect(layout, file).shows(case) { covers(result, case) }
+    }
+  }
+
+  examples.trim(files.filter_map(file => examples.label(layout, file, wanted)))
+}
+
+type Proposal {
+  files: List<List<u8>> = [],
+  targets: Set<Case> = Set(),  // the wanted cases, and the nearest to each that's out of reach
+  excuses: Map<Case, Excuse> = Map(),
+}
+
+fn propose(layout: Layout, wanted: [Case], max_bytes: Size) -> Proposal {
+  var proposal = Proposal {}, seen = Set<Boundary>()
+  for case in wanted {
+    proposal.targets.add(case)
+    if case is :valid(boundary) and seen.has(boundary) { continue }
+
+    outcome = search.find(layout, case, max_bytes)
+    nearest = outcome.nearest?.shown
+    if nearest != case {
+      proposal.excuses[case] = Excuse { obstacle: outcome.obstacle, nearest }
+    }
+
+    found = outcome.nearest else continue
+    if case is :valid(_) { seen.add_all(reader.inspect(layout, found.bytes).boundaries) }
+    proposal.targets.add(found.shown)
+    proposal.files.push(found.bytes)
+  }
+
+  proposal
+}

@@ -1,0 +1,45 @@
+import ./parser
+
+const pack: Str = embed "../examples/pack.layout"
+
+fn uncovered_names(text: Str, max_bytes: Size = 1000) -> Text {
+  layout = parser.parse(text)
+  generate(layout, max_bytes).uncovered.map(rule => rule.name_in(layout)).join(" ")
+}
+
+test "a whole set, worked by hand" {
+  suite = generate(parser.parse(`record r { a: u8 in 1..2  b: u8 in 0..7 }`), 99)
+  expect suite.examples.map(example => example.bytes)
+    == [[1, 0], [2, 7], [0, 0], [3, 0], [1, 8], [1], [], [1, 0, 0]]
+  expect suite.uncovered == [] and suite.missing == []
+}
+
+test "a rule that can't be broken alone is uncovered" {
+  expect uncovered_names(`record r { s: u8 in 0..4 size of d  n: u8 in 0..4  d: bytes[n] }`)
+    == "r.s.range r.n.range"
+}
+
+test "so is one that can't be broken at all" {
+  expect uncovered_names(`record r { a: u8 in 0..255  b: u8  p: align 2 }`)
+    == "r.a.range r.p.padding"
+  expect uncovered_names(`record a { m: "M" } record r { n: u8 in 0  d: a[n] }`) == "a.m.magic"
+}
+
+test "so is one that needs too large a file" {
+  text = `record r { n: u8 in 0..50  d: bytes[n] }`
+  expect uncovered_names(text, 51) == "r.n.range" and uncovered_names(text, 52) == ""
+}
+
+test "a layout that contradicts itself has no valid file" {
+  suite = generate(parser.parse(`record r { s: u8 in 5 size of this file }`), 99)
+  expect suite.examples.all(example => example.broken is not none)
+}
+
+test "the example has each alternative, and tests all but one of its rules" {
+  layout = parser.parse(pack)
+  suite = generate(layout, 1 << 20)
+  expect suite.uncovered.map(rule => rule.name_in(layout)) == ["pack.table.separate"]
+  for tag in 0..=2 {
+    expect suite.examples.any(example => example.cases.has(:valid(:value(4, tag))))
+  }
+}
