@@ -1,4 +1,7 @@
+import random
 import ./parser
+import ./reader
+import ./sketches
 
 fn draft_of(text: Str, case: Case, plan_number: Size = 0) -> Draft {
   layout = parser.parse(text)
@@ -54,4 +57,18 @@ test "a draft says how far it is from its plan" {
 test "the limit on size is exact" {
   expect draft_of(`record r { d: bytes[999] }`, :faulty(:trailing)).bytes.size == 1000
   expect draft_of(`record r { d: bytes[1000] }`, :faulty(:trailing)) fails TooLarge { .. }
+}
+
+// The search drops a file that the reader disputes, so a wrong repair would only cost coverage.
+test "a draft without strain shows what it says, unless parts overlap" (seed: u32) {
+  var rng = random.new(seed)
+  layout = parser.parse(sketches.random_sketch(edit rng).source())
+  for case in cases.wanted(layout).filter(each => each is not :faulty(:overlap(_))) {
+    for plan in plans.for_case(layout, case, 300) {
+      draft = build(layout, plan, plan.starting_knobs(layout)) catch _ { continue }
+      if draft.shown is some(shown) and draft.strain == 0 {
+        expect reader.inspect(layout, draft.bytes).shows(shown)
+      }
+    }
+  }
 }

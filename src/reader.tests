@@ -1,4 +1,9 @@
+import random
+import ./builder
+import ./model
 import ./parser
+import ./plans
+import ./sketches
 
 fn faults(fields: Str, bytes: [u8]) -> List<Fault> {
   inspect(parser.parse("endian big record r \{ {fields} }"), bytes).faults
@@ -61,4 +66,23 @@ test "a tag selects a record, whose offsets may count from its own start" {
 test "overlap and trailing bytes can be allowed" {
   layout = parser.parse(`allow overlap allow trailing record r { o: u8 d: u8 at o }`)
   expect inspect(layout, [0, 1]).faults == []
+}
+
+test "agrees with a plain reader on damaged files, and only names listed rules" (seed: u32) {
+  var rng = random.new(seed)
+  sketch = sketches.random_sketch(edit rng)
+  layout = parser.parse(sketch.source())
+  rules = cases.rules(layout)
+  for case in cases.wanted(layout) {
+    plan = plans.for_case(layout, case, 300)[0]
+    var draft = builder.build(layout, plan, plan.starting_knobs(layout)) catch _ { continue }
+    for edit byte in draft.bytes {
+      if rng.below(8) == 0 { byte = u8(rng.below([4, 16, 256][rng.below(3)])) }
+    }
+
+    broken = inspect(layout, draft.bytes).faults.map(fault => fault.rule(layout))
+    expect broken.map(rule => rule.name_in(layout)).sorted()
+      == model.broken_rules(sketch, draft.bytes)
+    expect broken.all(rule => rules.has(rule))
+  }
 }
