@@ -119,6 +119,10 @@ fn Builder.field(edit self, frame: Frame, id: FieldId) {
     :given_by(counter) => @slot(frame, counter).value
   }
 
+  if field.shape is :choice(choice) and choice.record_for(@slot(frame, choice.tag).value) is none {
+    left = 0  // An array of `nothing` has no bytes, whatever its count.
+  }
+
   if @case_at(frame, id) is some(:faulty(:no_items(_)))
       and field.count is :given_by(counter)
       and left == @layout.number(counter).allowed.highest() {

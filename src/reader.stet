@@ -1,7 +1,7 @@
 // The reference reader, which judges every file before it gets a label. It sees only the layout
 // and the bytes. It carries on after a fault, so that a second one can't hide behind the first.
 import ./cases { Boundary, Case, Fault }
-import ./layouts { Alignment, Extent, FieldId, Layout, Number, Pointer, RecordId }
+import ./layouts { Alignment, Choice, Extent, FieldId, Layout, Number, Pointer, RecordId }
 
 pub data Findings { faults: List<Fault> = [], boundaries: Set<Boundary> = Set() }
 
@@ -91,6 +91,9 @@ fn Reader.field(edit self, layout: Layout, frame: Frame, id: FieldId) {
 }
 
 fn Reader.item_count(edit self, layout: Layout, frame: Frame, id: FieldId) -> i128 {
+  // An array of `nothing` is complete with no bytes, whatever its count.
+  if layout.fields[id].shape is :choice(choice) and @selected(choice, frame) is none { return 0 }
+
   match layout.fields[id].count {
     :one => 1
     :fixed(count) => count
@@ -110,11 +113,12 @@ fn Reader.item(edit self, layout: Layout, frame: Frame, id: FieldId) {
     :magic(expected) => @magic(expected, id)
     :padding(alignment) => @padding(alignment, id)
     :record(record) => @record(layout, record)
-    :choice(choice) => {
-      tag = @slots[frame + choice.tag].value else return
-      if choice.record_for(tag) is some(record) { @record(layout, record) }
-    }
+    :choice(choice) => if @selected(choice, frame) is some(record) { @record(layout, record) }
   }
+}
+
+fn Reader.selected(self, choice: Choice, frame: Frame) -> RecordId? {
+  choice.record_for(try @slots[frame + choice.tag].value)
 }
 
 fn Reader.number(edit self, number: Number, frame: Frame, id: FieldId) {

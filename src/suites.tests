@@ -66,3 +66,15 @@ test "a plain reader agrees with each label, and with the list of uncovered rule
 
   expect suite.missing.all(case => suite.excuses.has(case))
 }
+
+test "an array of nothing is never called incomplete, and its count takes no time" {
+  layout = parser.parse(
+    `record a { x: u8 } record r { t: u8  n: u64le  c: choice t { 0: nothing 1: a }[n] }`
+  )
+  suite = generate(layout, 99)
+  highest = List.filled(8, u8(0xff))
+  expect suite.examples.any(example => example.bytes == [0] + highest and example.broken is none)
+  expect suite.examples.any(
+    example => example.bytes == [1] + highest and example.broken == :complete
+  )
+}
