@@ -1,0 +1,52 @@
+import ./parser
+
+test "both lists and the summary, in full" {
+  layout = parser.parse(`record r { s: u8 in 0..3 size of d  n: u8 in 1..3  d: bytes[n] }`)
+  suite = suites.generate(layout, 99)
+  expect expected_results(layout, suite) == """
+    file\texpected\trule\ttests
+    01-valid.bin\taccept\t-\tr.s = 1 (nearest to a limit); r.n = 1 (minimum)
+    02-valid.bin\taccept\t-\tr.s = 3 (maximum); r.n = 3 (maximum)
+    03-faulty-r.s.size.bin\treject\tr.s.size\tr.s is 1 too small
+    04-faulty-r.s.size.bin\treject\tr.s.size\tr.s is 1 too large
+    05-faulty-r.n.range.bin\treject\tr.n.range\tr.n = 0 (below the minimum)
+    06-faulty-complete.bin\treject\tcomplete\tthe file ends before r.n is complete
+    07-faulty-complete.bin\treject\tcomplete\tthe file ends before r.d is complete
+    08-faulty-complete.bin\treject\tcomplete\tr.d has its highest count, but the file ends before its first item
+    09-faulty-complete.bin\treject\tcomplete\tthe file is empty
+    10-faulty-no_trailing.bin\treject\tno_trailing\ta byte follows the last field
+
+    """
+  expect uncovered(layout, suite) == """
+    kind\tuntested\treason
+    rule\tr.s.range\tno such file was found
+    boundary\tr.s = 0 (minimum)\tno such file was found; the set has r.s = 1 (nearest to a limit)
+    fault\tr.s = 4 (above the maximum)\tno such file was found
+    fault\tr.n = 4 (above the maximum)\tthe attempt broke r.s.range
+
+    """
+  expect summary(layout, suite) == """
+    Files: 2 valid, 8 faulty
+    Rules tested: 4 of 5
+    Uncovered: r.s.range
+    Boundaries and faults without a file: 3
+    """
+}
+
+test "a rule that forbids nothing is listed with that reason" {
+  layout = parser.parse(`record r { a: u8 in 0..255 }`)
+  expect uncovered(layout, suites.generate(layout, 99))
+    == "kind\tuntested\treason\nrule\tr.a.range\tit allows every value that the field can hold\n"
+}
+
+test "a tag's label names its alternative" {
+  layout = parser.parse(`record a { x: u8 } record r { t: u8  c: choice t { 0: nothing 1: a } }`)
+  text = expected_results(layout, suites.generate(layout, 99))
+  expect text.contains("r.t = 0 (selects nothing)") and text.contains("r.t = 1 (selects a)")
+  expect text.contains("\treject\tr.t.tag\tr.t = 2 (unknown tag)\n")
+}
+
+test "a long name is shortened" {
+  layout = parser.parse("record r \{ {"a".repeat(500)}: u8 in 1 }")
+  expect file_name(layout, suites.generate(layout, 99), 1).size == "2-.bin".size + max_title_bytes
+}
