@@ -60,8 +60,9 @@ type Search {
 
 fn follow(layout: Layout, plan: Plan) -> Outcome {
   var search = Search { layout, plan }
-  start = search.start() else return Outcome { obstacle: :too_large }
-  search.remember(start)
+  starts = starting_points(layout, plan).filter_map(knobs => search.try_knobs(knobs))
+  if starts.is_empty() { return Outcome { obstacle: :too_large } }
+  for start in starts { search.explore(start) }
   for _ in 0..max_rounds {
     if search.is_done or search.fruitless_work > max_fruitless_work { break }
     point = search.frontier.pop(is_better) else break
@@ -75,34 +76,37 @@ fn follow(layout: Layout, plan: Plan) -> Outcome {
 
 fn is_better(a: Point, b: Point) -> Bool { a.score < b.score }
 
-// A count starts at its limit if that fits, and otherwise works its way up.
-fn Search.start(edit self) -> Point? {
-  knobs = @plan.starting_knobs(@layout)
-  if @plan.case is :valid(:value(field, value)) and @layout.number(field).role is :count {
-    if @try_with(knobs, Knob { field, instance: :on_route }, value) is some(point) { return point }
+// A count is tried at its limit first. If that won't do, it can work its way down or up.
+fn starting_points(layout: Layout, plan: Plan) -> List<Knobs> {
+  knobs = plan.starting_knobs(layout)
+  if plan.case is :valid(:value(field, value)) and layout.number(field).role is :count {
+    var at_limit = knobs
+    at_limit[Knob { field, instance: :on_route }] = value
+    return [at_limit, knobs]
   }
 
-  @try_knobs(knobs)
+  [knobs]
 }
 
 fn Search.remember(edit self, point: Point) {
   if @visited.put(point.knobs.values()) { @frontier.push(point, is_better) }
 }
 
-// Turns each knob in turn to where it does most good.
+// Turns each knob in turn to where it does most good. Tags come last, and the innermost first, so
+// that an alternative has had its chance before it's replaced.
 fn Search.explore(edit self, from: Point) {
   var point = from
   for knob, _ in from.knobs {
-    if @is_done { return }
-    if not point.knobs.has(knob) { continue }  // An earlier knob has removed its record.
-    if @layout.number(knob.field).role is :tag(choice) {
-      point = @best_alternative(point, knob, @layout.choice(choice).alternatives.keys())
-    } else {
-      for direction in [1, -1] { point = @slide(point, knob, direction) }
-    }
+    if @layout.number(knob.field).role is :tag(_) { continue }
+    for direction in [1, -1] { point = @slide(point, knob, direction) }
   }
 
   @remember(point)
+  for knob in point.knobs.keys().reversed() {
+    if @is_done { return }
+    :tag(choice) = @layout.number(knob.field).role else continue
+    point = @best_alternative(point, knob, @layout.choice(choice).alternatives.keys())
+  }
 }
 
 fn Search.best_alternative(edit self, from: Point, knob: Knob, tags: [i128]) -> Point {
@@ -196,7 +200,11 @@ fn Search.try_knobs(edit self, knobs: Knobs) -> Point? {
 
   @fruitless_work += draft.work
   @consider(draft)
-  score = Score { lacks_case: draft.shown is none, strain: draft.strain, distance: draft.distance }
+
+  // Getting rid of strain may mean moving away from the plan's number, so that isn't held against
+  // it.
+  distance = if draft.strain == 0 { draft.distance } else { 0 }
+  score = Score { lacks_case: draft.shown is none, strain: draft.strain, distance }
   Point { score, knobs: draft.knobs }
 }
 

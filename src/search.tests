@@ -64,3 +64,14 @@ test "a limit beyond the largest file has no example" {
   fields = each("n: u64  d: bytes[n]", "o: u64  d: u8 at o", "s: u64 size of d  n: u64  d: u8[n]")
   expect search(fields, :valid(:value(0, u64.max_value()))) == Outcome { obstacle: :too_large }
 }
+
+test "an alternative that starts smaller is still grown" {
+  records = `record pair { a: u32 } record text { n: u8 in 1..40  d: bytes[n] }`
+  fields = `s: u8 size of c  t: u8  c: choice t { 0: nothing 1: pair 2: text }`
+  expect search(fields, :valid(:value(3, 255)), records).nearest?.shown == :valid(:value(3, 41))
+}
+
+test "a count comes down until an aligned offset after it fits" {
+  outcome = search("n: u8  o: u8  d: bytes[n]  e: u8 at o align 8", :valid(:value(0, 255)))
+  expect outcome.nearest?.shown == :valid(:value(0, 246))
+}
