@@ -42,6 +42,7 @@ pub fn build(layout: Layout, plan: Plan, knobs: Knobs) -> Draft {
     builder.show_case()
   }
 
+  if plan.case is :valid(:ordinary) { builder.show_case() }
   builder.repair()
   builder.draft.work = builder.work()
   builder.draft

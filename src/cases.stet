@@ -12,6 +12,7 @@ pub type Boundary =
   | value(FieldId, i128)
   | padding(FieldId, i128)  // how many bytes it takes
   | gap(FieldId)  // Unused bytes come before the field, so a reader has to follow its offset.
+  | ordinary  // Every valid file has this. It's wanted where a layout has no other boundary.
 
 // One way to break a rule.
 pub type Fault =
@@ -53,7 +54,7 @@ pub fn Case.field(self) -> FieldId? {
     :faulty(:value(id, _) | :size(id, _) | :magic(id, _) | :padding(id)) => id
     :faulty(:past_end(id) | :far_past_end(id) | :misaligned(id, _) | :overlap(id)) => id
     :faulty(:cut(id) | :no_items(id)) => id
-    :faulty(:empty | :trailing) => none
+    :valid(:ordinary) | :faulty(:empty | :trailing) => none
   }
 }
 
@@ -88,7 +89,8 @@ pub fn wanted(layout: Layout) -> List<Case> {
   var faults = ids.flat_map(id => content_faults(layout, id) + placement_faults(layout, id))
   faults.push(:empty)
   if not layout.allows_trailing { faults.push(:trailing) }
-  valid = ids.flat_map(id => boundaries(layout, id)).map(boundary => Case.valid(boundary))
+  var valid = ids.flat_map(id => boundaries(layout, id)).map(boundary => Case.valid(boundary))
+  if valid.is_empty() { valid.push(:valid(:ordinary)) }
   valid + faults.map(fault => Case.faulty(fault))
 }
 

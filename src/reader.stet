@@ -21,6 +21,7 @@ pub fn inspect(layout: Layout, bytes: [u8]) -> Findings {
   while reader.targets.pop_front() is some(target) { reader.follow(layout, target) }
   reader.check_sizes(layout)
   if reader.is_taken.size < bytes.size and not layout.allows_trailing { reader.report(:trailing) }
+  reader.findings.boundaries.add(:ordinary)
   reader.findings
 }
 

@@ -57,8 +57,10 @@ test "a tag selects a record, whose offsets may count from its own start" {
     `record a { o: u8  d: u8 in 7 at o from this record } record r { t: u8  c: choice t { 1: a } }`
   )
 
-  expect inspect(layout, [1, 1, 7])
-    == Findings { boundaries: Set.of([Boundary.value(2, 1), :value(0, 1), :value(1, 7)]) }
+  expect inspect(layout, [1, 1, 7]) == Findings {
+    boundaries: Set.of([Boundary.value(2, 1), :value(0, 1), :value(1, 7), :ordinary]),
+  }
+
   expect inspect(layout, [1, 2, 0, 7]).boundaries.has(:gap(1))
   expect inspect(layout, [2]).faults == [:value(2, 2)]
 }

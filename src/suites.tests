@@ -78,3 +78,8 @@ test "an array of nothing is never called incomplete, and its count takes no tim
     example => example.bytes == [1] + highest and example.broken == :complete
   )
 }
+
+test "a layout without limits still gets a valid file" {
+  suite = generate(parser.parse(`record r { m: "OK"  d: bytes[2] }`), 99)
+  expect suite.examples[0].bytes == "OKaa".bytes and suite.examples[0].broken is none
+}
