@@ -1,0 +1,27 @@
+#!/bin/sh
+set -e
+# Runs the built program, $PROGRAM, on a layout with many rules and on one with large files.
+
+{
+  echo 'endian big'
+  for i in $(seq 200); do
+    echo "record m$i { n: u8 in 0..$i  d: bytes[n]  p: align 4  c: u16 in 0..100  e: u16[c] }"
+  done
+  echo 'record message { t: u8  s: u16 size of b  b: choice t {'
+  for i in $(seq 200); do echo "$i: m$i"; done
+  echo '} } record file { s: u32 size of this file  n: u8  messages: message[n] }'
+} > wide.layout
+"$PROGRAM" wide.layout wide > summary
+grep -qx 'Rules tested: 605 of 605' summary
+
+# A layout always gives the same set.
+"$PROGRAM" wide.layout again > summary
+diff -r wide again
+
+# The highest count fills the default limit of 1 MiB exactly, so one more item needs a higher limit.
+echo 'record item { a: u8 in 1..9 } record file { n: u32le in 0..1048572  items: item[n] }' > long.layout
+"$PROGRAM" long.layout long > summary
+grep -qx 'Uncovered: file.n.range' summary
+test "$(wc -c < "long/$(grep 'file.n = 1048572' long/expected.tsv | cut -f1)")" -eq 1048576
+"$PROGRAM" long.layout longer --max-bytes 1048577 > summary
+grep -qx 'Rules tested: 4 of 4' summary
