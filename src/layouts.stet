@@ -19,7 +19,6 @@ pub data Record { name: Text, first: FieldId, end: FieldId }
 
 pub data Field {
   name: Text,
-  line: Int,
   record: RecordId,
   shape: Shape,
   count: Count,

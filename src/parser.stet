@@ -7,7 +7,7 @@ import ./numbers { ByteOrder, Format, Span, Values }
 import ./tokens
 
 pub fn parse(text: Str) -> Layout {
-  var parser = Parser { input: tokens.scanner(text), lines: scan.LineIndex.new(text) }
+  var parser = Parser { input: tokens.scanner(text) }
   while parser.input.skip_to_token() is not none { parser.declaration() }
   if parser.layout.records.is_empty() { fail parser.input.error("the layout has no record") }
   parser.check_all_used()
@@ -16,7 +16,6 @@ pub fn parse(text: Str) -> Layout {
 
 type Parser {
   input: Scanner,
-  lines: scan.LineIndex,
   layout: Layout = Layout {},
   order: ByteOrder? = none,
   record_ids: Map<Text, RecordId> = Map(),
@@ -95,10 +94,8 @@ fn Parser.field(edit self) {
   }
 
   @field_ids[title.name] = id
-  line = @lines.line_at(title.at)
   @layout.fields.push(Field {
     name: title.name,
-    line,
     record: @layout.records.size,
     shape,
     count,

@@ -10,7 +10,7 @@ fn field_problem(fields: Str) -> Text { problem("record r \{ {fields} }") }
 test "each number learns its role from the fields that use it" {
   layout = parse(pack)
   expect layout.records.map(record => record.name) == ["point", "label", "entry", "pack"]
-  expect layout.name_of(4) == "entry.kind" and layout.fields[4].line == 15
+  expect layout.name_of(4) == "entry.kind"
   expect layout.number(0).role == :plain and layout.number(2).role == :count
   expect layout.number(4).role == :tag(6) and layout.number(4).allowed.highest() == 2
   expect layout.number(5).role == :size(:field(6)) and layout.number(14).role == :size(:file)
