@@ -17,7 +17,7 @@ claim never uses files except [
   io.Folder.sync_tree,
 ]
 
-type MaxBytes = Size where it >= 1
+type MaxBytes = Int where it >= 1
 
 // Writes valid and deliberately faulty files for a binary layout, with their expected results.
 data Options {

@@ -8,7 +8,7 @@ pub data Plan {
   route: List<FieldId>,  // the fields that lead from the file's record to the case's field, and it
   method: Method,
   defaults: List<i128>,  // each field's value, or for an offset, the gap before what it points at
-  max_bytes: Size,
+  max_bytes: Int,
 }
 
 // There's more than one way to make some faults, and one may work where another breaks more rules.
@@ -31,7 +31,7 @@ pub type Knobs = Map<Knob, i128>
 const max_routes = 8
 
 // Returns the plans to try for a case, with the plainest first.
-pub fn for_case(layout: Layout, case: Case, max_bytes: Size) -> List<Plan> {
+pub fn for_case(layout: Layout, case: Case, max_bytes: Int) -> List<Plan> {
   defaults = default_values(layout, edge_number(layout, case))
   methods: List<Method> = match case {
     :faulty(:cut(_)) => [:usual, :whole_item]

@@ -105,7 +105,7 @@ fn allowed_value_note(layout: Layout, id: FieldId, value: i128) -> Text {
   if value == number.allowed.lowest() { return "minimum" }
   if value == number.allowed.highest() { return "maximum" }
   is_listed = number.allowed.spans.any(span => value == span.low or value == span.high)
-  if is_listed { "listed" } else { "nearest to a limit" }
+  if is_listed { "listed" } else { "nearest found to a limit" }
 }
 
 fn forbidden_value_note(layout: Layout, id: FieldId, value: i128) -> Str {

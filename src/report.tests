@@ -5,7 +5,7 @@ test "both lists and the summary, in full" {
   suite = suites.generate(layout, 99)
   expect expected_results(layout, suite) == """
     file\texpected\trule\ttests
-    01-valid.bin\taccept\t-\tr.s = 1 (nearest to a limit); r.n = 1 (minimum)
+    01-valid.bin\taccept\t-\tr.s = 1 (nearest found to a limit); r.n = 1 (minimum)
     02-valid.bin\taccept\t-\tr.s = 3 (maximum); r.n = 3 (maximum)
     03-faulty-r.s.size.bin\treject\tr.s.size\tr.s is 1 too small
     04-faulty-r.s.size.bin\treject\tr.s.size\tr.s is 1 too large
@@ -20,7 +20,7 @@ test "both lists and the summary, in full" {
   expect uncovered(layout, suite) == """
     kind\tuntested\treason
     rule\tr.s.range\tno such file was found
-    boundary\tr.s = 0 (minimum)\tno such file was found; the set has r.s = 1 (nearest to a limit)
+    boundary\tr.s = 0 (minimum)\tno such file was found; the set has r.s = 1 (nearest found to a limit)
     fault\tr.s = 4 (above the maximum)\tno such file was found
     fault\tr.n = 4 (above the maximum)\tthe attempt broke r.s.range
 

@@ -16,7 +16,7 @@ pub data Found { bytes: List<u8>, shown: Case, distance: i128 }
 // If `nearest` doesn't show the very case that was wanted, `obstacle` says what was in the way.
 pub data Outcome { nearest: Found? = none, obstacle: Obstacle = :no_place }
 
-pub fn find(layout: Layout, case: Case, max_bytes: Size) -> Outcome {
+pub fn find(layout: Layout, case: Case, max_bytes: Int) -> Outcome {
   var best = Outcome {}
   for plan in plans.for_case(layout, case, max_bytes) {
     outcome = confirmed(layout, follow(layout, plan))

@@ -31,7 +31,7 @@ pub spec fn is_honest(layout: Layout, suite: Suite) -> Bool {
     }
 }
 
-pub fn generate(layout: Layout, max_bytes: Size) -> Suite {
+pub fn generate(layout: Layout, max_bytes: Int) -> Suite {
   claim is_honest(layout, result)
 
   wanted = cases.wanted(layout)
@@ -75,7 +75,7 @@ type Proposal {
   excuses: Map<Case, Excuse> = Map(),
 }
 
-fn propose(layout: Layout, wanted: [Case], max_bytes: Size) -> Proposal {
+fn propose(layout: Layout, wanted: [Case], max_bytes: Int) -> Proposal {
   var proposal = Proposal {}, seen = Set<Boundary>()
   for case in wanted {
     proposal.targets.add(case)

@@ -5,7 +5,7 @@ import ./sketches
 
 const pack: Str = embed "../examples/pack.layout"
 
-fn uncovered_names(text: Str, max_bytes: Size = 1000) -> Text {
+fn uncovered_names(text: Str, max_bytes: Int = 1000) -> Text {
   layout = parser.parse(text)
   generate(layout, max_bytes).uncovered.map(rule => rule.name_in(layout)).join(" ")
 }
