@@ -5,6 +5,11 @@
 - What is "a rule"? Here it's one clause of the layout, such as one `in` or one `align`, plus the
   rules that every layout implies: the file is complete, nothing trails it, and offsets point at
   separate parts of it.
+- "Exactly the rule named" depends on how reading goes on after a fault. The choices are under
+  "Other rules". A reader that trusts a size over the fields inside it should still reject each
+  faulty file, but may give another reason.
+- "A small set" has no number. Each fault needs a file of its own, so only valid files are shared,
+  and `--max-bytes` keeps a 32-bit count from making a file of 4 GB.
 
 ## Rules that must always hold
 1. Every file labeled valid satisfies all the rules.
@@ -13,3 +18,21 @@
 4. Trimming the set never removes the only example of a boundary, an alternative or a fault.
 5. A rule without a test is always listed as uncovered, and so is a boundary without an example.
 6. No file of mine is replaced or removed, and an old set is never mixed with a new one.
+
+## Other rules
+- A layout and a `--max-bytes` always give the same set.
+- The boundaries are both ends of each range, or of the type if there's no `in`, each alternative,
+  the least and the most padding, and a gap before each part that an offset points at.
+- The faulty values are those next to an allowed one. A faulty count, size or offset value is true
+  of the file, so a count of 17 has 17 items.
+- Rules and boundaries belong to a record's field, and not to each place where the record is used.
+- In an array, the fault goes in the last item.
+- A choice with an unknown tag holds nothing.
+- A part whose offset is past the end is left out of the file, and its size isn't judged.
+- In a file that ends early, sizes count the bytes that are there, and a missing part's offset is
+  the end of the file. An empty part may start there in a valid file too.
+- Of two parts that overlap, the one that's read later is at fault. The file's own record is read
+  first, and then the parts in the order in which their fields were met.
+- The bytes between parts may be anything. They're zeros up to the alignment, and 0xEE in a gap.
+  `bytes` are filled with `a`.
+- An offset of 0 is an ordinary offset, and doesn't mean that a part is absent.
