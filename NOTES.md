@@ -1,15 +1,7 @@
 # Notes
 
 ## Open questions about the spec
-- SPEC.md gives no layout language, so this program has its own, which README.md describes.
-- What is "a rule"? Here it's one clause of the layout, such as one `in` or one `align`, plus the
-  rules that every layout implies: the file is complete, nothing trails it, and offsets point at
-  separate parts of it.
-- "Exactly the rule named" depends on how reading goes on after a fault. The choices are under
-  "Other rules". A reader that trusts a size over the fields inside it should still reject each
-  faulty file, but may give another reason.
-- "A small set" has no number. Each fault needs a file of its own, so only valid files are shared,
-  and `--max-bytes` keeps a 32-bit count from making a file of 4 GB.
+None.
 
 ## Rules that must always hold
 1. Every file labeled valid satisfies all the rules.
@@ -20,6 +12,12 @@
 6. No file of mine is replaced or removed, and an old set is never mixed with a new one.
 
 ## Other rules
+- A rule is one clause of the layout, such as one `in` or one `align`, or one that every layout
+  implies: the file is complete, nothing trails it, and offsets point at separate parts of it.
+- "Exactly the rule named" depends on how reading goes on after a fault, which the lines below
+  settle. A reader that trusts a size over the fields inside it should still reject each faulty
+  file, but may give another reason.
+- A set has no fixed size. Each fault needs a file of its own, so only valid files are shared.
 - A layout and a `--max-bytes` always give the same set.
 - The boundaries are both ends of each range, or of the type if there's no `in`, each alternative,
   the least and the most padding, and a gap before each part that an offset points at.
