@@ -58,3 +58,107 @@ test "whatever fails, a folder with expected.tsv has the whole set" with scenari
     }
   })
 }
+
+// Runs the tool on a layout, and returns what it prints.
+fn make_set(layout: Str, options: Str = "") -> Text {
+  write_file("a.layout", layout)
+  outcome = run_command("a.layout out {options}".trim())
+  expect outcome.exit_code == 0 and outcome.stderr == ""
+  outcome.stdout
+}
+
+// Returns each valid file's size and label.
+fn valid_files() -> List<(Int, Text)> {
+  listing = read_file("out/expected.tsv") else panic("the set is unfinished")
+  listing.lines().filter_map(line => {
+    [name, "accept", _, label] = line.split('\t').list() else return none
+    bytes = read_file_bytes("out/{name}") else panic("a listed file is missing")
+    some((Int(bytes.size), Text(label)))
+  })
+}
+
+const near = "(nearest found to a limit)"
+
+fn is_listed_as_too_large(maximum: Str, nearest: Str) -> Bool {
+  reason = "the attempt was larger than --max-bytes; the set has {nearest} {near}"
+  read_file("out/uncovered.tsv")?.lines().has("boundary\t{maximum} (maximum)\t{reason}") == true
+}
+
+test "a 32-bit length fills the default limit" with scenarios {
+  with_tool(() => {
+    expect make_set(`record r { n: u32le  d: bytes[n] }`)
+      == "Files: 2 valid, 5 faulty\nRules tested: 2 of 2\nBoundaries and faults without a file: 1\n"
+    expect valid_files() == [(4, "r.n = 0 (minimum)"), (1 << 20, "r.n = 1048572 {near}")]
+    expect is_listed_as_too_large("r.n = 4294967295", "r.n = 1048572")
+  })
+}
+
+test "so does a length whose maximum is just above that limit" with scenarios {
+  with_tool(() => {
+    expect make_set(`record r { n: u32le in 0..1048577  d: bytes[n] }`)
+      == "Files: 2 valid, 5 faulty\nRules tested: 2 of 3\nUncovered: r.n.range\n"
+        + "Boundaries and faults without a file: 2\n"
+    expect valid_files() == [(4, "r.n = 0 (minimum)"), (1 << 20, "r.n = 1048572 {near}")]
+    expect is_listed_as_too_large("r.n = 1048577", "r.n = 1048572")
+  })
+}
+
+test "a count stops at the last whole item that fits" with scenarios {
+  with_tool(() => {
+    expect make_set(`record r { n: u32be in 1..2000000  d: "AB"[n] }`, "--max-bytes 101")
+      == "Files: 2 valid, 8 faulty\nRules tested: 4 of 4\nBoundaries and faults without a file: 2\n"
+    expect valid_files() == [(6, "r.n = 1 (minimum)"), (100, "r.n = 48 {near}")]
+    expect is_listed_as_too_large("r.n = 2000000", "r.n = 48")
+  })
+}
+
+test "a size and a count share their largest file" with scenarios {
+  with_tool(() => {
+    layout = `record r { s: u32le size of this file  n: u64le  d: bytes[n] }`
+    expect make_set(layout, "--max-bytes 64")
+      == "Files: 2 valid, 8 faulty\nRules tested: 3 of 3\nBoundaries and faults without a file: 3\n"
+    expect valid_files()
+      == [(12, "r.s = 12 {near}; r.n = 0 (minimum)"), (64, "r.s = 64 {near}; r.n = 52 {near}")]
+    expect is_listed_as_too_large("r.s = 4294967295", "r.s = 64")
+    expect is_listed_as_too_large("r.n = 18446744073709551615", "r.n = 52")
+  })
+}
+
+test "two lengths each get all the room" with scenarios {
+  with_tool(() => {
+    layout = `record r { n: u32le  a: bytes[n]  m: u32le  b: bytes[m] }`
+    expect make_set(layout, "--max-bytes 100")
+      == "Files: 2 valid, 8 faulty\nRules tested: 2 of 2\nBoundaries and faults without a file: 2\n"
+    expect valid_files()
+      == [(100, "r.n = 92 {near}; r.m = 0 (minimum)"), (100, "r.n = 0 (minimum); r.m = 92 {near}")]
+    expect is_listed_as_too_large("r.n = 4294967295", "r.n = 92")
+    expect is_listed_as_too_large("r.m = 4294967295", "r.m = 92")
+  })
+}
+
+test "an offset stops at the last aligned place that fits" with scenarios {
+  with_tool(() => {
+    expect make_set(`record r { o: u32le  d: "X" at o align 8 }`, "--max-bytes 64")
+      == "Files: 2 valid, 9 faulty\nRules tested: 5 of 6\nUncovered: r.d.separate\n"
+        + "Boundaries and faults without a file: 3\n"
+    expect valid_files() == [(9, "r.o = 8 {near}"), (57, "r.o = 56 {near}; a gap before r.d")]
+    expect is_listed_as_too_large("r.o = 4294967295", "r.o = 56")
+  })
+}
+
+test "an 8-bit length stops short of a maximum that doesn't fit" with scenarios {
+  with_tool(() => {
+    expect make_set(`record r { n: u8  d: bytes[n] }`, "--max-bytes 254")
+      == "Files: 2 valid, 4 faulty\nRules tested: 2 of 2\nBoundaries and faults without a file: 1\n"
+    expect valid_files() == [(1, "r.n = 0 (minimum)"), (254, "r.n = 253 {near}")]
+    expect is_listed_as_too_large("r.n = 255", "r.n = 253")
+  })
+}
+
+test "and reaches one that just fits" with scenarios {
+  with_tool(() => {
+    expect make_set(`record r { n: u8  d: bytes[n] }`, "--max-bytes 256")
+      == "Files: 2 valid, 4 faulty\nRules tested: 2 of 2\nBoundaries and faults without a file: 0\n"
+    expect valid_files() == [(1, "r.n = 0 (minimum)"), (256, "r.n = 255 (maximum)")]
+  })
+}
