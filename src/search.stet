@@ -57,6 +57,15 @@ type Search {
   fruitless_work: Int = 0,
   is_done: Bool = false,
 }
+  // A valid file that was found is only ever given up for a nearer one.
+  claim every method {
+    @plan.case == old @plan.case
+      and if @plan.case is :valid(_) { is_as_near(@nearest, old @nearest) }
+  }
+
+spec fn is_as_near(found: Found?, other: Found?) -> Bool {
+  other is none or (found is some(a) and other is some(b) and a.distance <= b.distance)
+}
 
 fn follow(layout: Layout, plan: Plan) -> Outcome {
   var search = Search { layout, plan }

@@ -1,0 +1,76 @@
+// Layouts so simple that counting gives the nearest value to a limit that a file has room for.
+import random { Rng }
+import ./cases { Case }
+import ./parser
+import ./suites
+
+type Role = count | size | file_size | offset
+
+// A header, and then a number that has the role, and is from 0 to the limit.
+data Message { role: Role, header: Int, width: Int, limit: i128, item: Int, align: Int }
+
+const number_id = 2
+
+fn random_message(edit rng: Rng) -> Message {
+  width = [1, 2, 3, 4, 8][rng.below(5)]
+  highest = i128(u64.max_value() >> (64 - 8 * width))
+  Message {
+    role: Role.all[rng.below(Role.all.size)],
+    header: 1 + rng.below(5),
+    width,
+    limit: if rng.below(2) == 0 { highest } else { min(highest, 100 + rng.below(300)) },
+    item: [1, 1, 2, 3, 7, 50][rng.below(6)],
+    align: [1, 1, 2, 3, 8, 64][rng.below(6)],
+  }
+}
+
+fn Message.source(self) -> Text {
+  array = "n: u32  d: item[n]  p: align {@align}"
+  rest: Text = match @role {
+    :count => "d: item[v]  p: align {@align}"
+    :size => "size of d..p  {array}"
+    :file_size => "size of this file  {array}"
+    :offset => "d: item at v align {@align}"
+  }
+
+  """
+    endian little
+    record item \{ b: bytes[{@item}] }
+    record r \{ h: bytes[{@header}]  v: u{8 * @width} in 0..{@limit}  {rest} }
+    """
+}
+
+// Returns the number's value and the file's size, with that many items, or units of gap.
+fn Message.measure(self, steps: Int) -> (Int, Int) {
+  start = @header + @width + if @role is :size | :file_size { 4 } else { 0 }
+  end = (start + steps * @item).round_up(@align)
+  offset = start.round_up(@align) + steps * @align
+  match @role {
+    :count => (steps, end)
+    :size => (end - start, end)
+    :file_size => (end, end)
+    :offset => (offset, offset + @item)
+  }
+}
+
+test "the set has the highest value that's allowed and fits, and lists a limit beyond it" (
+  seed: u32,
+) {
+  var rng = random.new(seed)
+  message = random_message(edit rng)
+  max_bytes = message.measure(0).1 + rng.below([4, 60, 400][rng.below(3)])
+  var steps = 0
+  while message.measure(steps + 1) is (value, size)
+      and value <= message.limit
+      and size <= max_bytes {
+    steps += 1
+  }
+
+  nearest = Case.valid(:value(number_id, message.measure(steps).0))
+  limit = Case.valid(:value(number_id, message.limit))
+  suite = suites.generate(parser.parse(message.source()), max_bytes)
+  expect suite.examples.any(example => example.cases.has(nearest))
+  expect suite.examples.all(example => example.bytes.size <= max_bytes)
+  expect suite.missing.has(limit) == (nearest != limit)
+  if nearest != limit { expect suite.excuses.get(limit)?.nearest == nearest }
+}
