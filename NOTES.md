@@ -10,6 +10,9 @@ None.
 4. Trimming the set never removes the only example of a boundary, an alternative or a fault.
 5. A rule without a test is always listed as uncovered, and so is a boundary without an example.
 6. No file of mine is replaced or removed, and an old set is never mixed with a new one.
+7. A limit that's too large for a file never costs me the nearest valid file that was found, and
+   that limit is still listed as uncovered.
+8. No test file is larger than `--max-bytes`.
 
 ## Other rules
 - A rule is one clause of the layout, such as one `in` or one `align`, or one that every layout

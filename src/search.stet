@@ -168,15 +168,14 @@ fn Search.slide(edit self, take from: Point, knob: Knob, direction: i128) -> Poi
   best
 }
 
-// The largest file that fits isn't a limit of the layout, so it's no use to get near a number that
-// no such file could hold.
+// A valid file is wanted as near to its limit as there's room for. A faulty value is given up if no
+// file that fits could hold it.
 fn Search.run_out_of_room(edit self) {
   if @blocked is none { @blocked = (0, :too_large) }
   if @plan.case is :valid(:value(_, value)) | :faulty(:value(_, value))
       and value > @plan.max_bytes {
     @blocked = (0, :too_large)
-    @nearest = none
-    @is_done = true
+    if @plan.case is :faulty(_) { (@nearest, @is_done) = (none, true) }
   }
 }
 

@@ -60,9 +60,24 @@ test "parts that can't share one byte can still share them all" {
   expect outcome.exact() == [2, 3, 3, 'X', 'Y']
 }
 
-test "a limit beyond the largest file has no example" {
-  fields = each("n: u64  d: bytes[n]", "o: u64  d: u8 at o", "s: u64 size of d  n: u64  d: u8[n]")
-  expect search(fields, :valid(:value(0, u64.max_value()))) == Outcome { obstacle: :too_large }
+test "a limit beyond the largest file is approached as far as there's room" {
+  (fields, nearest) = each(
+    ("n: u64  d: bytes[n]", 99_992),
+    ("o: u64  d: u8 at o", 99_999),
+    ("s: u64 size of d  n: u64  d: u8[n]", 99_984),
+  )
+  outcome = search(fields, :valid(:value(0, u64.max_value())))
+  expect outcome.nearest?.shown == :valid(:value(0, nearest)) and outcome.obstacle == :too_large
+}
+
+test "a faulty value beyond the largest file has no example" {
+  fields = "s: u32 in 0..9, 200000..300000 size of d  n: u32  d: bytes[n]"
+  expect search(fields, :faulty(:value(0, 199_999))) == Outcome { obstacle: :too_large }
+}
+
+test "a plain number reaches its limit in a file that has to be nearly the largest" {
+  fields = "x: u32  s: u32 in 99000..100000 size of this file  n: u32  d: bytes[n]"
+  expect search(fields, :valid(:value(0, 0xffff_ffff))).exact()[..4] == [0xff; 4]
 }
 
 test "an alternative that starts smaller is still grown" {
