@@ -39,6 +39,41 @@ test "a rule that forbids nothing is listed with that reason" {
     == "kind\tuntested\treason\nrule\tr.a.range\tit allows every value that the field can hold\n"
 }
 
+// Returns why `r.v = 65535` has no file of up to 100 bytes.
+fn reason_for_maximum(fields: Str, records: Str = "") -> Text {
+  layout = parser.parse("endian big {records} record r \{ {fields} }")
+  text = uncovered(layout, suites.generate(layout, 100))
+  (_, some(rest)) = text.cut_text("r.v = 65535 (maximum)\t") else panic("the limit isn't listed")
+  rest.cut('\n').0
+}
+
+const big = `record big { b: bytes[200] }`
+
+test "--max-bytes is the reason even if there's no room for one step toward the limit" {
+  near = "(nearest found to a limit)"
+  (fields, records, nearest) = each<(Text, Text, Text)>(
+    ("v: u16  d: big[v]", big, "0 (minimum)"),
+    ("v: u16 in 0, 65535  d: bytes[v]", "", "0 (minimum)"),
+    ("v: u16  d: u8 at v align 64", "", "64 {near}"),
+    ("v: u16 size of this file  n: u8  d: bytes[n]  p: align 64", "", "64 {near}"),
+    ("v: u16 size of d  n: u8  o: u8  d: big[n] at o", big, "0 (minimum)"),
+    ("v: u16 size of d  d: list", big + ` record list { n: u8  d: big[n] }`, "1 {near}"),
+    (`v: u16 size of c  t: u8  c: choice t { 0: nothing 1: big }`, big, "0 (minimum)"),
+  )
+  expect reason_for_maximum(fields, records)
+    == "the attempt was larger than --max-bytes; the set has r.v = {nearest}"
+}
+
+test "but not if what's too large has no bearing on the number" {
+  fields = each(
+    "v: u16 size of a  a: u8  n: u8  d: big[n]",
+    "v: u16 size of n..d  o: u8  n: u8  d: big[n] at o",
+    `v: u16 size of t  t: u8  c: choice t { 0: nothing 1: big }`,
+  )
+  expect reason_for_maximum(fields, big)
+    == "no such file was found; the set has r.v = 1 (nearest found to a limit)"
+}
+
 test "a tag's label names its alternative" {
   layout = parser.parse(`record a { x: u8 } record r { t: u8  c: choice t { 0: nothing 1: a } }`)
   text = expected_results(layout, suites.generate(layout, 99))
