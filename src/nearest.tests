@@ -6,8 +6,8 @@ import ./suites
 
 type Role = count | size | file_size | offset
 
-// A header, and then a number that has the role, and is from 0 to the limit.
-data Message { role: Role, header: Int, width: Int, limit: i128, item: Int, align: Int }
+// A header, and then a number that has the role, and is from `low` to the limit.
+data Message { role: Role, header: Int, width: Int, low: Int, limit: i128, item: Int, align: Int }
 
 const number_id = 2
 
@@ -18,6 +18,7 @@ fn random_message(edit rng: Rng) -> Message {
     role: Role.all[rng.below(Role.all.size)],
     header: 1 + rng.below(5),
     width,
+    low: [0, 20][rng.below(2)],
     limit: if rng.below(2) == 0 { highest } else { min(highest, 100 + rng.below(300)) },
     item: [1, 1, 2, 3, 7, 50][rng.below(6)],
     align: [1, 1, 2, 3, 8, 64][rng.below(6)],
@@ -36,7 +37,7 @@ fn Message.source(self) -> Text {
   """
     endian little
     record item \{ b: bytes[{@item}] }
-    record r \{ h: bytes[{@header}]  v: u{8 * @width} in 0..{@limit}  {rest} }
+    record r \{ h: bytes[{@header}]  v: u{8 * @width} in {@low}..{@limit}  {rest} }
     """
 }
 
@@ -58,8 +59,9 @@ test "the set has the highest value that's allowed and fits, and lists a limit b
 ) {
   var rng = random.new(seed)
   message = random_message(edit rng)
-  max_bytes = message.measure(0).1 + rng.below([4, 60, 400][rng.below(3)])
   var steps = 0
+  while message.measure(steps).0 < message.low { steps += 1 }
+  max_bytes = message.measure(steps).1 + rng.below([4, 60, 400][rng.below(3)])
   while message.measure(steps + 1) is (value, size)
       and value <= message.limit
       and size <= max_bytes {
@@ -72,5 +74,9 @@ test "the set has the highest value that's allowed and fits, and lists a limit b
   expect suite.examples.any(example => example.cases.has(nearest))
   expect suite.examples.all(example => example.bytes.size <= max_bytes)
   expect suite.missing.has(limit) == (nearest != limit)
-  if nearest != limit { expect suite.excuses.get(limit)?.nearest == nearest }
+  if nearest == limit { return }
+
+  excuse = suite.excuses.get(limit) else panic("the limit has no reason")
+  expect excuse.nearest == nearest
+  if message.measure(steps + 1).0 <= message.limit { expect excuse.obstacle == :too_large }
 }
