@@ -82,6 +82,22 @@ pub fn Shape.records(self) -> List<RecordId> {
   }
 }
 
+// Whether a count or a tag governs something in the extent. Anything can make the file grow.
+pub fn Layout.can_grow(self, extent: Extent, governor: FieldId) -> Bool {
+  if extent is :file { return true }
+  var inner_records = Set<RecordId>()
+  for id, field in reverse @fields {
+    is_in_run = extent is :run(first, last) and first <= id <= last
+    takes_room = field.pointer is none and (is_in_run or inner_records.has(field.record))
+    if not takes_room and extent != :field(id) { continue }
+    if field.count == :given_by(governor) { return true }
+    if field.shape is :choice(choice) and choice.tag == governor { return true }
+    inner_records.extend(field.shape.records())
+  }
+
+  false
+}
+
 pub fn Layout.largest_alignment(self) -> Alignment {
   var largest: Alignment = 1
   for field in @fields {

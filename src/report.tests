@@ -74,6 +74,12 @@ test "but not if what's too large has no bearing on the number" {
     == "no such file was found; the set has r.v = 1 (nearest found to a limit)"
 }
 
+test "nor if only a long stride was too large, and the next value isn't allowed" {
+  layout = parser.parse(`record r { s: u8 in 10..81 size of this file  n: u8  d: u16be[n] }`)
+  expect uncovered(layout, suites.generate(layout, 100))
+    .contains("r.s = 81 (maximum)\tno such file was found; the set has r.s = 80 ")
+}
+
 test "a tag's label names its alternative" {
   layout = parser.parse(`record a { x: u8 } record r { t: u8  c: choice t { 0: nothing 1: a } }`)
   text = expected_results(layout, suites.generate(layout, 99))

@@ -54,6 +54,7 @@ type Search {
   nearest: Found? = none,
   // the distance of the nearest draft that wasn't usable, and why
   blocked: (i128, Obstacle)? = none,
+  is_out_of_room: Bool = false,  // A file nearer to the plan's limit would be too large.
   fruitless_work: Int = 0,
   is_done: Bool = false,
 }
@@ -78,9 +79,12 @@ fn follow(layout: Layout, plan: Plan) -> Outcome {
     search.explore(point)
   }
 
-  (distance, obstacle) = search.blocked else return Outcome { nearest: search.nearest }
-  was_nearer = distance < (search.nearest?.distance else i128.max_value())
-  Outcome { nearest: search.nearest, obstacle: if was_nearer { obstacle } else { :no_place } }
+  obstacle: Obstacle = match search.blocked {
+    some((distance, cause)) if distance < (search.nearest?.distance else i128.max_value()) => cause
+    else => if search.is_out_of_room { :too_large } else { :no_place }
+  }
+
+  Outcome { nearest: search.nearest, obstacle }
 }
 
 fn is_better(a: Point, b: Point) -> Bool { a.score < b.score }
@@ -121,7 +125,11 @@ fn Search.explore(edit self, from: Point) {
 fn Search.best_alternative(edit self, from: Point, knob: Knob, tags: [i128]) -> Point {
   var best = from
   for tag in tags {
-    point = @try_with(from.knobs, knob, tag) else continue
+    point = @try_with(from.knobs, knob, tag) else {
+      @note_no_room(from, knob)
+      continue
+    }
+
     has_new_knob = point.knobs.any((other, _) => not from.knobs.has(other))
     if has_new_knob or point.score != from.score { @remember(point) }
     if is_better(point, best) { best = point }
@@ -132,10 +140,11 @@ fn Search.best_alternative(edit self, from: Point, knob: Knob, tags: [i128]) -> 
 
 // Doubles the step while that helps, and then halves it to close in.
 fn Search.slide(edit self, take from: Point, knob: Knob, direction: i128) -> Point {
-  var best = from, step = direction, has_moved = false
+  var best = from, step = direction, has_moved = false, is_next_too_large = false
   while not @is_done {
     value = @turned(best, knob, step) else break
     point = @try_with(best.knobs, knob, value) else {
+      is_next_too_large = true
       if has_moved { @run_out_of_room() }
       break
     }
@@ -158,13 +167,18 @@ fn Search.slide(edit self, take from: Point, knob: Knob, direction: i128) -> Poi
     step /= 2
     for signed_step in [step, -step] {
       value = @turned(best, knob, signed_step) else continue
-      if @try_with(best.knobs, knob, value) is some(point) and is_better(point, best) {
+      point = @try_with(best.knobs, knob, value) else continue
+      if is_better(point, best) {
         best = point
         break
       }
+
+      // A shorter step fits and does harm, so something else is in the way first.
+      if signed_step == step and is_better(best, point) { is_next_too_large = false }
     }
   }
 
+  if is_next_too_large { @note_no_room(best, knob) }
   best
 }
 
@@ -177,6 +191,20 @@ fn Search.run_out_of_room(edit self) {
     @blocked = (0, :too_large)
     if @plan.case is :faulty(_) { (@nearest, @is_done) = (none, true) }
   }
+}
+
+// The knob has no room to turn from this point. That's only to blame if the point is a valid file,
+// and the knob could have raised its number toward the limit.
+fn Search.note_no_room(edit self, point: Point, knob: Knob) {
+  if point.score.lacks_case or point.score.strain > 0 { return }
+  :valid(:value(field, limit)) = @plan.case else return
+  some(:valid(:value(_, reached))) = @nearest?.shown else return
+  has_bearing = match @layout.number(field).role {
+    :size(extent) => @layout.can_grow(extent, knob.field)
+    else => knob == Knob { field, instance: :on_route }
+  }
+
+  if reached < limit and has_bearing { @is_out_of_room = true }
 }
 
 // Returns the knob's value after a step, or none if it's already at that end of its values.
