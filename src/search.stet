@@ -17,6 +17,8 @@ pub data Found { bytes: List<u8>, shown: Case, distance: i128 }
 pub data Outcome { nearest: Found? = none, obstacle: Obstacle = :no_place }
 
 pub fn find(layout: Layout, case: Case, max_bytes: Int) -> Outcome {
+  claim if result.nearest is some(found) { reader.inspect(layout, found.bytes).shows(found.shown) }
+
   var best = Outcome {}
   for plan in plans.for_case(layout, case, max_bytes) {
     outcome = confirmed(layout, follow(layout, plan))

@@ -34,6 +34,13 @@ pub spec fn is_honest(layout: Layout, suite: Suite) -> Bool {
 pub fn generate(layout: Layout, max_bytes: Int) -> Suite {
   claim is_honest(layout, result)
 
+  // The nearest file that the search gave for a case is never lost from the set.
+  claim every case in cases.wanted(layout) {
+    if result.missing.has(case) and search.find(layout, case, max_bytes).nearest is some(found) {
+      covers(result.examples, found.shown)
+    }
+  }
+
   wanted = cases.wanted(layout)
   Proposal { files, targets, excuses } = propose(layout, wanted, max_bytes)
   kept = select(layout, files, targets.keys())
@@ -75,9 +82,29 @@ type Proposal {
   excuses: Map<Case, Excuse> = Map(),
 }
 
+spec fn offers(layout: Layout, proposal: Proposal, case: Case) -> Bool {
+  proposal.targets.has(case)
+    and any file in proposal.files { reader.inspect(layout, file).shows(case) }
+}
+
+// There's a file for the case, or else for the nearest to it that the search finds.
+spec fn is_served(layout: Layout, proposal: Proposal, case: Case, max_bytes: Int) -> Bool {
+  offers(layout, proposal, case)
+    or if search.find(layout, case, max_bytes).nearest is some(found) {
+      offers(layout, proposal, found.shown)
+    }
+}
+
 fn propose(layout: Layout, wanted: [Case], max_bytes: Int) -> Proposal {
+  claim every case in wanted { is_served(layout, result, case, max_bytes) }
+
   var proposal = Proposal {}, seen = Set<Boundary>()
-  for case in wanted {
+  for at, case in wanted {
+    invariant every each in wanted[..at] { is_served(layout, proposal, each, max_bytes) }
+    invariant every boundary in seen {
+      any file in proposal.files { reader.inspect(layout, file).shows(:valid(boundary)) }
+    }
+
     proposal.targets.add(case)
     if case is :valid(boundary) and seen.has(boundary) { continue }
 
@@ -88,7 +115,7 @@ fn propose(layout: Layout, wanted: [Case], max_bytes: Int) -> Proposal {
     }
 
     found = outcome.nearest else continue
-    if case is :valid(_) { seen.add_all(reader.inspect(layout, found.bytes).boundaries) }
+    if found.shown is :valid(_) { seen.add_all(reader.inspect(layout, found.bytes).boundaries) }
     proposal.targets.add(found.shown)
     proposal.files.push(found.bytes)
   }
