@@ -27,6 +27,8 @@ pub type Obstacle =
 pub data TooLarge { work: Int }
 
 pub fn build(layout: Layout, plan: Plan, knobs: Knobs) -> Draft {
+  claim if succeeds { result.bytes.size <= plan.max_bytes }
+
   if plan.case is :faulty(:empty) { return Draft { shown: plan.case } }
   var builder = Builder { layout, plan, settings: knobs, focus: plan.case.field() }
   builder.record(layout.root(), is_on_route: true)
@@ -60,6 +62,7 @@ type Builder {
   targets: List<Target> = [],
   blanks: List<Target> = [],  // the sizes and offsets, which `repair` fills in
 }
+  claim @draft.bytes.size <= @plan.max_bytes
 
 // One record in the file. Its field `id` has the slot `slots + id`.
 type Frame { slots: Int, start: Size, is_on_route: Bool }

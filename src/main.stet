@@ -5,6 +5,7 @@ import scan { ParseError }
 import system
 import ./layouts { Layout }
 import ./parser
+import ./plans { MaxBytes }
 import ./report
 import ./suites { Suite }
 
@@ -16,8 +17,6 @@ claim never uses files except [
   io.Folder.save_new,
   io.Folder.sync_tree,
 ]
-
-type MaxBytes = Int where it >= 1
 
 // Writes valid and deliberately faulty files for a binary layout, with their expected results.
 data Options {

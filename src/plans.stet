@@ -3,12 +3,14 @@ import ./cases { Case }
 import ./layouts { FieldId, Layout, RecordId }
 import ./numbers
 
+pub type MaxBytes = Int where it >= 1
+
 pub data Plan {
   case: Case,
   route: List<FieldId>,  // the fields that lead from the file's record to the case's field, and it
   method: Method,
   defaults: List<i128>,  // each field's value, or for an offset, the gap before what it points at
-  max_bytes: Int,
+  max_bytes: MaxBytes,
 }
 
 // There's more than one way to make some faults, and one may work where another breaks more rules.
@@ -31,7 +33,9 @@ pub type Knobs = Map<Knob, i128>
 const max_routes = 8
 
 // Returns the plans to try for a case, with the plainest first.
-pub fn for_case(layout: Layout, case: Case, max_bytes: Int) -> List<Plan> {
+pub fn for_case(layout: Layout, case: Case, max_bytes: MaxBytes) -> List<Plan> {
+  claim every plan in result { plan.max_bytes == max_bytes }
+
   defaults = default_values(layout, edge_number(layout, case))
   methods: List<Method> = match case {
     :faulty(:cut(_)) => [:usual, :whole_item]

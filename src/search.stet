@@ -4,7 +4,7 @@
 import ./builder { Draft, Obstacle }
 import ./cases { Case }
 import ./layouts { Layout }
-import ./plans { Knob, Knobs, Plan }
+import ./plans { Knob, Knobs, MaxBytes, Plan }
 import ./reader
 
 // The search counts its work and not its time, so that a layout always gives the same files.
@@ -16,8 +16,9 @@ pub data Found { bytes: List<u8>, shown: Case, distance: i128 }
 // If `nearest` doesn't show the very case that was wanted, `obstacle` says what was in the way.
 pub data Outcome { nearest: Found? = none, obstacle: Obstacle = :no_place }
 
-pub fn find(layout: Layout, case: Case, max_bytes: Int) -> Outcome {
+pub fn find(layout: Layout, case: Case, max_bytes: MaxBytes) -> Outcome {
   claim if result.nearest is some(found) { reader.inspect(layout, found.bytes).shows(found.shown) }
+  claim if result.nearest is some(found) { found.bytes.size <= max_bytes }
 
   var best = Outcome {}
   for plan in plans.for_case(layout, case, max_bytes) {
@@ -60,6 +61,8 @@ type Search {
   fruitless_work: Int = 0,
   is_done: Bool = false,
 }
+  claim if @nearest is some(found) { found.bytes.size <= @plan.max_bytes }
+
   // A valid file that was found is only ever given up for a nearer one.
   claim every method {
     @plan.case == old @plan.case
@@ -71,6 +74,8 @@ spec fn is_as_near(found: Found?, other: Found?) -> Bool {
 }
 
 fn follow(layout: Layout, plan: Plan) -> Outcome {
+  claim if result.nearest is some(found) { found.bytes.size <= plan.max_bytes }
+
   var search = Search { layout, plan }
   starts = starting_points(layout, plan).filter_map(knobs => search.try_knobs(knobs))
   if starts.is_empty() { return Outcome { obstacle: :too_large } }
@@ -247,6 +252,8 @@ fn Search.try_knobs(edit self, knobs: Knobs) -> Point? {
 }
 
 fn Search.consider(edit self, draft: Draft) {
+  proved require draft.bytes.size <= @plan.max_bytes
+
   shown = draft.shown else return
   distance = draft.distance
   if draft.obstacle is some(obstacle) {

@@ -4,6 +4,7 @@ import ./builder { Obstacle }
 import ./cases { Boundary, Case, Rule }
 import ./examples { Example, covers, is_truthful }
 import ./layouts { Layout }
+import ./plans { MaxBytes }
 import ./reader
 import ./search
 
@@ -31,8 +32,9 @@ pub spec fn is_honest(layout: Layout, suite: Suite) -> Bool {
     }
 }
 
-pub fn generate(layout: Layout, max_bytes: Int) -> Suite {
+pub fn generate(layout: Layout, max_bytes: MaxBytes) -> Suite {
   claim is_honest(layout, result)
+  claim every example in result.examples { example.bytes.size <= max_bytes }
 
   // The nearest file that the search gave for a case is never lost from the set.
   claim every case in cases.wanted(layout) {
@@ -64,7 +66,7 @@ fn missing_cases(wanted: [Case], kept: [Example]) -> List<Case> {
 }
 
 fn select(layout: Layout, files: [List<u8>], wanted: [Case]) -> List<Example> {
-  claim every example in result { is_truthful(layout, example) }
+  claim every example in result { is_truthful(layout, example) and files.has(example.bytes) }
 
   // What any of the files shows, one that's kept shows too.
   claim every file in files {
@@ -88,15 +90,16 @@ spec fn offers(layout: Layout, proposal: Proposal, case: Case) -> Bool {
 }
 
 // There's a file for the case, or else for the nearest to it that the search finds.
-spec fn is_served(layout: Layout, proposal: Proposal, case: Case, max_bytes: Int) -> Bool {
+spec fn is_served(layout: Layout, proposal: Proposal, case: Case, max_bytes: MaxBytes) -> Bool {
   offers(layout, proposal, case)
     or if search.find(layout, case, max_bytes).nearest is some(found) {
       offers(layout, proposal, found.shown)
     }
 }
 
-fn propose(layout: Layout, wanted: [Case], max_bytes: Int) -> Proposal {
+fn propose(layout: Layout, wanted: [Case], max_bytes: MaxBytes) -> Proposal {
   claim every case in wanted { is_served(layout, result, case, max_bytes) }
+  claim every file in result.files { file.size <= max_bytes }
 
   var proposal = Proposal {}, seen = Set<Boundary>()
   for at, case in wanted {
