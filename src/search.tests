@@ -90,3 +90,11 @@ test "a count comes down until an aligned offset after it fits" {
   outcome = search("n: u8  o: u8  d: bytes[n]  e: u8 at o align 8", :valid(:value(0, 255)))
   expect outcome.nearest?.shown == :valid(:value(0, 246))
 }
+
+test "of the places where a record is used, the one with most room gives the nearest value" {
+  records = `record text { n: u32  d: bytes[n] } record framed { h: bytes[50]  t: text }`
+  alternatives = each("0: text 1: framed", "0: framed 1: text")
+  fields = "t: u8  c: choice t \{ {alternatives} }"
+  outcome = search(fields, :valid(:value(0, 0xffff_ffff)), records)
+  expect outcome.nearest?.shown == :valid(:value(0, 99_995)) and outcome.obstacle == :too_large
+}

@@ -25,3 +25,9 @@ grep -qx 'Uncovered: file.n.range' summary
 test "$(wc -c < "long/$(grep 'file.n = 1048572' long/expected.tsv | cut -f1)")" -eq 1048576
 "$PROGRAM" long.layout longer --max-bytes 1048577 > summary
 grep -qx 'Rules tested: 4 of 4' summary
+
+# A 32-bit length fills the largest file, which holds just what its length says.
+echo 'record r { n: u32be  d: bytes[n] }' > length.layout
+"$PROGRAM" length.layout length --max-bytes 16777216 > summary
+grep -qx '2-valid.bin.accept.-.r.n = 16777212 (nearest found to a limit)' length/expected.tsv
+{ printf '\000\377\377\374'; head -c 16777212 /dev/zero | tr '\000' a; } | cmp - length/2-valid.bin
