@@ -20,9 +20,13 @@ The folder has to be new or empty. It gets:
 - `uncovered.tsv`, with each rule, boundary and fault that has no file, and what was in the way.
   Where a limit is out of reach, the set has the nearest value that was found.
 
-No test file is larger than `--max-bytes N`, which is 1 MiB by default. The exit code is 0 even if
-some rules are uncovered. It's 1 if the layout has a mistake or no valid file was found, and 2 for a
-wrong command line or a problem with a file.
+No test file is larger than `--max-bytes N`, which is 1 MiB by default. Where that keeps a count, a
+size or an offset from its limit, a valid file has the nearest value found that fits, such as
+`r.n = 1048572 (nearest found to a limit)`, and the limit stays in `uncovered.tsv`. So each 32-bit
+length may add a file of about that size, and a lower N makes a smaller set sooner.
+
+The exit code is 0 even if some rules are uncovered. It's 1 if the layout has a mistake or no valid
+file was found, and 2 for a wrong command line or a problem with a file.
 
 ## Layouts
 ```
@@ -76,12 +80,18 @@ labeled by what that finds.
   that it keeps is the only example of one.
 - Each of the layout's rules is listed as uncovered just when no file breaks it, and each wanted
   boundary or fault just when no label has it. Working out those rules and cases is only tested.
+- No test file is larger than `--max-bytes`.
+- Where a boundary has no file, the set has the value that the search gave as nearest. No step of
+  the search gives up a valid file, except for a nearer one. That the search then gives the best of
+  its files, from all the places where a record is used, is only tested.
 
 The compiler also checks that the program has no call that replaces or removes a file.
 
 **Only tested:**
 - That the parser and the reference reader follow the table above, and blame the right rule. They're
   compared with a plain reader on random layouts, and with a hand-written one on the example.
-- That the search finds a file. It isn't exhaustive, so something uncovered may still be possible.
-- The names of the files, the text of the two lists, and writing them.
+- That the search finds a file. It isn't exhaustive, so something uncovered may still be possible,
+  and so may a nearer value. On simple layouts, the nearest value is compared with one found by
+  counting.
+- The names of the files, the text of the two lists with their reasons, and writing them.
 - That the program ends, and doesn't panic.
