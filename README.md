@@ -81,9 +81,9 @@ labeled by what that finds.
 - Each of the layout's rules is listed as uncovered just when no file breaks it, and each wanted
   boundary or fault just when no label has it. Working out those rules and cases is only tested.
 - No test file is larger than `--max-bytes`.
-- Where a boundary has no file, the set has the value that the search gave as nearest. No step of
-  the search gives up a valid file, except for a nearer one. That the search then gives the best of
-  its files, from all the places where a record is used, is only tested.
+- Where a boundary has no file, the set has the value that the search gave as nearest. While the
+  search works on one place in the file, its best valid file never gets further from the limit. That
+  it then gives the best from all the places where a record is used is only tested.
 
 The compiler also checks that the program has no call that replaces or removes a file.
 

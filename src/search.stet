@@ -63,7 +63,7 @@ type Search {
 }
   claim if @nearest is some(found) { found.bytes.size <= @plan.max_bytes }
 
-  // A valid file that was found is only ever given up for a nearer one.
+  // Once a valid file is found, the search always has one that's at least as near.
   claim every method {
     @plan.case == old @plan.case
       and if @plan.case is :valid(_) { is_as_near(@nearest, old @nearest) }
