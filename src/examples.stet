@@ -25,6 +25,10 @@ pub spec fn is_truthful(layout: Layout, example: Example) -> Bool {
 pub fn label(layout: Layout, bytes: [u8], wanted: [Case]) -> Example? {
   claim (result is none) == (reader.inspect(layout, bytes).faults.size > 1)
   claim if result is some(example) { example.bytes == bytes and is_truthful(layout, example) }
+  claim if result is some(example) {
+    every case in example.cases { wanted.has(case) }
+  }
+
   claim every case in wanted {
     if reader.inspect(layout, bytes).shows(case) {
       result is some(example) and example.cases.has(case)

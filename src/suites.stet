@@ -32,8 +32,21 @@ pub spec fn is_honest(layout: Layout, suite: Suite) -> Bool {
     }
 }
 
+// Each file has a case that the reader finds in no other. This goes by the other files' bytes, so
+// leaving a case out of their labels wouldn't satisfy it.
+spec fn is_trimmed(layout: Layout, kept: [Example]) -> Bool {
+  every i in 0..kept.size {
+    any case in kept[i].cases {
+      every other in 0..kept.size {
+        other == i or not reader.inspect(layout, kept[other].bytes).shows(case)
+      }
+    }
+  }
+}
+
 pub fn generate(layout: Layout, max_bytes: MaxBytes) -> Suite {
   claim is_honest(layout, result)
+  claim is_trimmed(layout, result.examples)
   claim every example in result.examples { example.bytes.size <= max_bytes }
 
   // The nearest file that the search gave for a case is never lost from the set.
@@ -67,6 +80,7 @@ fn missing_cases(wanted: [Case], kept: [Example]) -> List<Case> {
 
 fn select(layout: Layout, files: [List<u8>], wanted: [Case]) -> List<Example> {
   claim every example in result { is_truthful(layout, example) and files.has(example.bytes) }
+  claim is_trimmed(layout, result)
 
   // What any of the files shows, one that's kept shows too.
   claim every file in files {
