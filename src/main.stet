@@ -18,6 +18,13 @@ claim never uses files except [
   io.Folder.sync_tree,
 ]
 
+// Only `save` writes a file, and the limit that it's given is the one on the command line.
+claim never uses io.Folder.save_new except [save]
+
+claim before save(_, _, _, max_bytes) {
+  any cli.read<Options>(_, _, _, _, _) returned options { max_bytes == options.max_bytes }
+}
+
 // Writes valid and deliberately faulty files for a binary layout, with their expected results.
 data Options {
   layout: cli.File,               // the description of the format
@@ -36,13 +43,13 @@ fn run(options: Options) {
   if not folder.list_names().is_empty() { fail Refusal.folder_in_use }
 
   suite = suites.generate(layout, options.max_bytes)
-  save(folder, layout, suite)
+  save(folder, layout, suite, options.max_bytes)
   Console.print(report.summary(layout, suite))
   if suite.examples.all(example => example.broken is not none) { fail Refusal.no_valid_file }
 }
 
-fn save(folder: io.Folder, layout: Layout, suite: Suite) {
-  proved require suites.is_honest(layout, suite)
+fn save(folder: io.Folder, layout: Layout, suite: Suite, max_bytes: MaxBytes) {
+  proved require suites.is_finished(layout, suite, max_bytes)
 
   for index, example in suite.examples {
     folder.save_new(report.file_name(layout, suite, index), example.bytes, durable: false)

@@ -22,7 +22,7 @@ spec fn is_tested(kept: [Example], rule: Rule) -> Bool {
 }
 
 // Every label is true, and a rule or a case is listed just when it has no file.
-pub spec fn is_honest(layout: Layout, suite: Suite) -> Bool {
+spec fn is_honest(layout: Layout, suite: Suite) -> Bool {
   (every example in suite.examples { is_truthful(layout, example) })
     and (every rule in cases.rules(layout) {
       suite.uncovered.has(rule) == not is_tested(suite.examples, rule)
@@ -44,17 +44,36 @@ spec fn is_trimmed(layout: Layout, kept: [Example]) -> Bool {
   }
 }
 
-pub fn generate(layout: Layout, max_bytes: MaxBytes) -> Suite {
-  claim is_honest(layout, result)
-  claim is_trimmed(layout, result.examples)
-  claim every example in result.examples { example.bytes.size <= max_bytes }
-
-  // The nearest file that the search gave for a case is never lost from the set.
-  claim every case in cases.wanted(layout) {
-    if result.missing.has(case) and search.find(layout, case, max_bytes).nearest is some(found) {
-      covers(result.examples, found.shown)
+// A case is only missing if none of the search's files had it, trimmed or not.
+spec fn loses_no_case(layout: Layout, suite: Suite, max_bytes: MaxBytes) -> Bool {
+  every file in propose(layout, cases.wanted(layout), max_bytes).files {
+    every case in cases.wanted(layout) {
+      if reader.inspect(layout, file).shows(case) { covers(suite.examples, case) }
     }
   }
+}
+
+// The nearest file that the search gave for a missing case is in the set. If that's the case
+// itself, it isn't missing, so a set can't just leave its files out and list everything.
+spec fn keeps_nearest(layout: Layout, suite: Suite, max_bytes: MaxBytes) -> Bool {
+  every case in cases.wanted(layout) {
+    if suite.missing.has(case) and search.find(layout, case, max_bytes).nearest is some(found) {
+      covers(suite.examples, found.shown)
+    }
+  }
+}
+
+// All that has to hold of a set before it's saved.
+pub spec fn is_finished(layout: Layout, suite: Suite, max_bytes: MaxBytes) -> Bool {
+  is_honest(layout, suite)
+    and is_trimmed(layout, suite.examples)
+    and loses_no_case(layout, suite, max_bytes)
+    and keeps_nearest(layout, suite, max_bytes)
+    and every example in suite.examples { example.bytes.size <= max_bytes }
+}
+
+pub fn generate(layout: Layout, max_bytes: MaxBytes) -> Suite {
+  claim is_finished(layout, result, max_bytes)
 
   wanted = cases.wanted(layout)
   Proposal { files, targets, excuses } = propose(layout, wanted, max_bytes)
@@ -113,6 +132,7 @@ spec fn is_served(layout: Layout, proposal: Proposal, case: Case, max_bytes: Max
 
 fn propose(layout: Layout, wanted: [Case], max_bytes: MaxBytes) -> Proposal {
   claim every case in wanted { is_served(layout, result, case, max_bytes) }
+  claim every case in wanted { result.targets.has(case) }
   claim every file in result.files { file.size <= max_bytes }
 
   var proposal = Proposal {}, seen = Set<Boundary>()
