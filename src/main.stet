@@ -37,6 +37,13 @@ Options is cli.Cli { layout as "LAYOUT", folder as "FOLDER" }
 type Refusal = folder_in_use | no_valid_file
 
 fn run(options: Options) {
+  // A set only goes into a folder that was found empty once it was locked.
+  claim before save(_) {
+    after io.Folder.lock(_) returned _ {
+      any io.Folder.list_names(_) returned names { names.is_empty() }
+    } and io.Folder.lock returned _
+  }
+
   layout = parser.parse(io.read_text(options.layout.path()))
   folder = io.Folder.open_or_create(options.folder.path())
   _lock = folder.lock()
@@ -48,8 +55,31 @@ fn run(options: Options) {
   if suite.examples.all(example => example.broken is not none) { fail Refusal.no_valid_file }
 }
 
+spec fn has_saved_the_rest(layout: Layout, suite: Suite) -> Bool {
+  io.Folder.save_new(path: "uncovered.tsv") returned _ and every index in 0..suite.examples.size {
+    io.Folder.save_new(path: report.file_name(layout, suite, index)) returned _
+  }
+}
+
 fn save(folder: io.Folder, layout: Layout, suite: Suite, max_bytes: MaxBytes) {
   proved require suites.is_finished(layout, suite, max_bytes)
+
+  // It writes the set's files, each under its own name, and the two lists, and nothing else. The
+  // list of results waits until all the rest is saved and synced.
+  claim before io.Folder.save_new(_, name, bytes) {
+    (any index, example in suite.examples {
+      name == report.file_name(layout, suite, index) and bytes == example.bytes
+    })
+      or (name == "uncovered.tsv" and bytes == report.uncovered(layout, suite).bytes)
+      or (name == "expected.tsv"
+        and bytes == report.expected_results(layout, suite).bytes
+        and has_saved_the_rest(layout, suite)
+        and after io.Folder.save_new(_) returned _ { io.Folder.sync_tree returned _ })
+  }
+
+  claim if succeeds {
+    has_saved_the_rest(layout, suite) and io.Folder.save_new(path: "expected.tsv") returned _
+  }
 
   for index, example in suite.examples {
     folder.save_new(report.file_name(layout, suite, index), example.bytes, durable: false)
