@@ -26,8 +26,18 @@ pub type Obstacle =
 
 pub data TooLarge { work: Int }
 
+// The search goes by a draft's distance, so that has to be true of the case that it shows.
+pub spec fn is_measured(plan: Plan, draft: Draft) -> Bool {
+  if draft.shown is some(shown) {
+    plan.case.is_off_by(shown, draft.distance)
+  } else {
+    draft.distance == 0
+  }
+}
+
 pub fn build(layout: Layout, plan: Plan, knobs: Knobs) -> Draft {
   claim if succeeds { result.bytes.size <= plan.max_bytes }
+  claim if succeeds { is_measured(plan, result) }
 
   if plan.case is :faulty(:empty) { return Draft { shown: plan.case } }
   var builder = Builder { layout, plan, settings: knobs, focus: plan.case.field() }
@@ -63,6 +73,8 @@ type Builder {
   blanks: List<Target> = [],  // the sizes and offsets, which `repair` fills in
 }
   claim @draft.bytes.size <= @plan.max_bytes
+  claim @focus == @plan.case.field() and is_measured(@plan, @draft)
+  claim every method except [slot] { @plan.case == old @plan.case }
 
 // One record in the file. Its field `id` has the slot `slots + id`.
 type Frame { slots: Int, start: Size, is_on_route: Bool }
@@ -72,7 +84,7 @@ type Target { frame: Frame, id: FieldId }
 fn Builder.end(self) -> Size { @draft.bytes.size }
 fn Builder.work(self) -> Int { @slots.size + @end() / 64 }
 fn Builder.slot(self, frame: Frame, id: FieldId) -> edit Slot { @slots[frame.slots + id] }
-fn Builder.show_case(edit self) { @draft.shown = @plan.case }
+fn Builder.show_case(edit self) { (@draft.shown, @draft.distance) = (@plan.case, 0) }
 
 // Returns the plan's case if this is the place for it.
 fn Builder.case_at(self, frame: Frame, id: FieldId) -> Case? {
@@ -171,6 +183,8 @@ fn Builder.item(edit self, frame: Frame, id: FieldId) {
 
 // Makes a case that's about the bytes just written, which begin at `start`.
 fn Builder.finish_item(edit self, case: Case, start: Size) {
+  proved require case == @plan.case
+
   end = @end()
   match case {
     :valid(:padding(id, size)) => {

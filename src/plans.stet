@@ -34,7 +34,7 @@ const max_routes = 8
 
 // Returns the plans to try for a case, with the plainest first.
 pub fn for_case(layout: Layout, case: Case, max_bytes: MaxBytes) -> List<Plan> {
-  claim every plan in result { plan.max_bytes == max_bytes }
+  claim every plan in result { plan.case == case and plan.max_bytes == max_bytes }
 
   defaults = default_values(layout, edge_number(layout, case))
   methods: List<Method> = match case {

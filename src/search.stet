@@ -19,13 +19,26 @@ pub data Outcome { nearest: Found? = none, obstacle: Obstacle = :no_place }
 pub fn find(layout: Layout, case: Case, max_bytes: MaxBytes) -> Outcome {
   claim if result.nearest is some(found) { reader.inspect(layout, found.bytes).shows(found.shown) }
   claim if result.nearest is some(found) { found.bytes.size <= max_bytes }
+  claim if result.nearest is some(found) { case.is_off_by(found.shown, found.distance) }
+
+  // None of the places that it tries has a nearer file.
+  claim every plan in plans.for_case(layout, case, max_bytes) {
+    if follow(layout, plan) returns outcome {
+      if confirmed(layout, outcome) returns kept { is_as_near(result.nearest, kept.nearest) }
+    }
+  }
 
   var best = Outcome {}
-  for plan in plans.for_case(layout, case, max_bytes) {
+  all = plans.for_case(layout, case, max_bytes)
+  for at, plan in all {
+    invariant every tried in all[..at] {
+      is_as_near(best.nearest, confirmed(layout, follow(layout, tried)).nearest)
+    }
+
     outcome = confirmed(layout, follow(layout, plan))
     if outcome.nearest is some(found) {
       if found.distance == 0 { return outcome }
-      if found.distance < (best.nearest?.distance else i128.max_value()) { best = outcome }
+      if is_nearer(found.distance, best.nearest) { best = outcome }
     } else if best == Outcome {} {
       best = outcome
     }
@@ -34,8 +47,18 @@ pub fn find(layout: Layout, case: Case, max_bytes: MaxBytes) -> Outcome {
   best
 }
 
+fn is_nearer(distance: i128, best: Found?) -> Bool {
+  found = best else return true
+  distance < found.distance
+}
+
 // Drops a file in which the reader sees something else than the builder meant.
 fn confirmed(layout: Layout, take outcome: Outcome) -> Outcome {
+  claim if outcome.nearest is some(found)
+      and reader.inspect(layout, found.bytes).shows(found.shown) {
+    result.nearest == found
+  }
+
   found = outcome.nearest else return outcome
   findings = reader.inspect(layout, found.bytes)
   if findings.shows(found.shown) { return outcome }
@@ -62,6 +85,7 @@ type Search {
   is_done: Bool = false,
 }
   claim if @nearest is some(found) { found.bytes.size <= @plan.max_bytes }
+  claim if @nearest is some(found) { @plan.case.is_off_by(found.shown, found.distance) }
 
   // Once a valid file is found, the search always has one that's at least as near.
   claim every method {
@@ -75,6 +99,7 @@ spec fn is_as_near(found: Found?, other: Found?) -> Bool {
 
 fn follow(layout: Layout, plan: Plan) -> Outcome {
   claim if result.nearest is some(found) { found.bytes.size <= plan.max_bytes }
+  claim if result.nearest is some(found) { plan.case.is_off_by(found.shown, found.distance) }
 
   var search = Search { layout, plan }
   starts = starting_points(layout, plan).filter_map(knobs => search.try_knobs(knobs))
@@ -87,7 +112,7 @@ fn follow(layout: Layout, plan: Plan) -> Outcome {
   }
 
   obstacle: Obstacle = match search.blocked {
-    some((distance, cause)) if distance < (search.nearest?.distance else i128.max_value()) => cause
+    some((distance, cause)) if is_nearer(distance, search.nearest) => cause
     else => if search.is_out_of_room { :too_large } else { :no_place }
   }
 
@@ -252,13 +277,13 @@ fn Search.try_knobs(edit self, knobs: Knobs) -> Point? {
 }
 
 fn Search.consider(edit self, draft: Draft) {
-  proved require draft.bytes.size <= @plan.max_bytes
+  proved require draft.bytes.size <= @plan.max_bytes and builder.is_measured(@plan, draft)
 
   shown = draft.shown else return
   distance = draft.distance
   if draft.obstacle is some(obstacle) {
     if distance < (@blocked?.0 else i128.max_value()) { @blocked = (distance, obstacle) }
-  } else if distance < (@nearest?.distance else i128.max_value()) {
+  } else if is_nearer(distance, @nearest) {
     @nearest = Found { bytes: draft.bytes, shown, distance }
     @fruitless_work = 0
     @is_done = distance == 0
