@@ -87,11 +87,22 @@ type Search {
   claim if @nearest is some(found) { found.bytes.size <= @plan.max_bytes }
   claim if @nearest is some(found) { @plan.case.is_off_by(found.shown, found.distance) }
 
-  // Once a valid file is found, the search always has one that's at least as near.
+  // Once a valid file is built, the search always has one that's at least as near.
   claim every method {
     @plan.case == old @plan.case
-      and if @plan.case is :valid(_) { is_as_near(@nearest, old @nearest) }
+      and if @plan.case is :valid(_) {
+        is_as_near(@nearest, old @nearest) and beats_every_draft(@nearest)
+      }
   }
+
+// Whether it's as near as each draft so far that had the case, and nothing in its way.
+spec fn beats_every_draft(nearest: Found?) -> Bool {
+  every builder.build(_) returned draft {
+    if draft.shown is not none and draft.obstacle is none {
+      nearest is some(found) and found.distance <= draft.distance
+    }
+  }
+}
 
 spec fn is_as_near(found: Found?, other: Found?) -> Bool {
   other is none or (found is some(a) and other is some(b) and a.distance <= b.distance)
@@ -101,9 +112,15 @@ fn follow(layout: Layout, plan: Plan) -> Outcome {
   claim if result.nearest is some(found) { found.bytes.size <= plan.max_bytes }
   claim if result.nearest is some(found) { plan.case.is_off_by(found.shown, found.distance) }
 
+  // It gives the nearest of all the valid files that it builds.
+  claim if plan.case is :valid(_) { beats_every_draft(result.nearest) }
+
   var search = Search { layout, plan }
   starts = starting_points(layout, plan).filter_map(knobs => search.try_knobs(knobs))
-  if starts.is_empty() { return Outcome { obstacle: :too_large } }
+  if starts.is_empty() {
+    return Outcome { nearest: search.nearest, obstacle: :too_large }
+  }
+
   for start in starts { search.explore(start) }
   for _ in 0..max_rounds {
     if search.is_done or search.fruitless_work > max_fruitless_work { break }
