@@ -27,6 +27,8 @@ spec fn is_honest(layout: Layout, suite: Suite) -> Bool {
     and (every rule in cases.rules(layout) {
       suite.uncovered.has(rule) == not is_tested(suite.examples, rule)
     })
+    and (every rule in suite.uncovered { cases.rules(layout).has(rule) })
+    and (every case in suite.missing { cases.wanted(layout).has(case) })
     and every case in cases.wanted(layout) {
       suite.missing.has(case) == not covers(suite.examples, case)
     }
@@ -63,12 +65,21 @@ spec fn keeps_nearest(layout: Layout, suite: Suite, max_bytes: MaxBytes) -> Bool
   }
 }
 
+// Each missing case has a reason, and a case that the reason says the set has is really there.
+spec fn explains_missing(suite: Suite) -> Bool {
+  every case in suite.missing {
+    suite.excuses.get(case) is some(excuse)
+      and if excuse.nearest is some(nearest) { covers(suite.examples, nearest) }
+  }
+}
+
 // All that has to hold of a set before it's saved.
 pub spec fn is_finished(layout: Layout, suite: Suite, max_bytes: MaxBytes) -> Bool {
   is_honest(layout, suite)
     and is_trimmed(layout, suite.examples)
     and loses_no_case(layout, suite, max_bytes)
     and keeps_nearest(layout, suite, max_bytes)
+    and explains_missing(suite)
     and every example in suite.examples { example.bytes.size <= max_bytes }
 }
 
@@ -76,14 +87,24 @@ pub fn generate(layout: Layout, max_bytes: MaxBytes) -> Suite {
   claim is_finished(layout, result, max_bytes)
 
   wanted = cases.wanted(layout)
-  Proposal { files, targets, excuses } = propose(layout, wanted, max_bytes)
-  kept = select(layout, files, targets.keys())
+  proposal = propose(layout, wanted, max_bytes)
+  kept = select(layout, proposal.files, proposal.targets.keys())
+  prove every case: Case {
+    if offers(layout, proposal, case) { covers(kept, case) }
+  }
+
   uncovered = untested_rules(cases.rules(layout), kept)
-  Suite { examples: kept, uncovered, missing: missing_cases(wanted, kept), excuses }
+  Suite {
+    examples: kept,
+    uncovered,
+    missing: missing_cases(wanted, kept),
+    excuses: proposal.excuses,
+  }
 }
 
 fn untested_rules(rules: [Rule], kept: [Example]) -> List<Rule> {
   claim every rule in rules { result.has(rule) == not is_tested(kept, rule) }
+  claim every rule in result { rules.has(rule) }
 
   broken = Set.of(kept.map(example => example.broken))
   rules.filter(rule => not broken.has(rule))
@@ -91,6 +112,7 @@ fn untested_rules(rules: [Rule], kept: [Example]) -> List<Rule> {
 
 fn missing_cases(wanted: [Case], kept: [Example]) -> List<Case> {
   claim every case in wanted { result.has(case) == not covers(kept, case) }
+  claim every case in result { wanted.has(case) }
 
   var covered = Set<Case>()
   for example in kept { covered.extend(example.cases) }
@@ -130,14 +152,27 @@ spec fn is_served(layout: Layout, proposal: Proposal, case: Case, max_bytes: Max
     }
 }
 
+spec fn has_true_excuses(layout: Layout, proposal: Proposal) -> Bool {
+  every _, excuse in proposal.excuses {
+    if excuse.nearest is some(nearest) { offers(layout, proposal, nearest) }
+  }
+}
+
 fn propose(layout: Layout, wanted: [Case], max_bytes: MaxBytes) -> Proposal {
   claim every case in wanted { is_served(layout, result, case, max_bytes) }
   claim every case in wanted { result.targets.has(case) }
+  claim every case in wanted { offers(layout, result, case) or result.excuses.has(case) }
+  claim has_true_excuses(layout, result)
   claim every file in result.files { file.size <= max_bytes }
 
   var proposal = Proposal {}, seen = Set<Boundary>()
   for at, case in wanted {
     invariant every each in wanted[..at] { is_served(layout, proposal, each, max_bytes) }
+    invariant every each in wanted[..at] {
+      offers(layout, proposal, each) or proposal.excuses.has(each)
+    }
+
+    invariant has_true_excuses(layout, proposal)
     invariant every boundary in seen {
       any file in proposal.files { reader.inspect(layout, file).shows(:valid(boundary)) }
     }
