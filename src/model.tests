@@ -59,7 +59,7 @@ fn Model.read_record(edit self, record: Int) {
   for f, part in copy @sketch.records[record] {
     if part.at is none { @read_field(instance, f) } else { @pointers.push((instance, f)) }
     if part.kind is :choice(tag, records) and @instances[instance].values.get(tag) is some(value) {
-      if value >= records.size { @report(instance, tag, "tag") }
+      if not records.has(value) { @report(instance, tag, "tag") }
     }
   }
 }
@@ -78,7 +78,7 @@ fn Model.read_field(edit self, instance: Int, f: Int) {
     match part.kind {
       :integer(integer) => @read_integer(instance, f, integer)
       :bytes => _ = @next_bytes(1)
-      :magic(magic) => if not magic.bytes.starts_with(@next_bytes(magic.size)) {
+      :magic(magic) => if not magic.starts_with(@next_bytes(magic.size)) {
         @report(instance, f, "magic")
       }
       :align(align) => if @next_bytes(@at.round_up(align) - @at).any(byte => byte != 0) {
@@ -86,9 +86,7 @@ fn Model.read_field(edit self, instance: Int, f: Int) {
       }
       :record(record) => @read_record(record)
       :choice(tag, records) => for value, record in records {
-        if @instances[instance].values.get(tag) == i128(value) and record is some(r) {
-          @read_record(r)
-        }
+        if @instances[instance].values.get(tag) == value and record is some(r) { @read_record(r) }
       }
     }
   }
@@ -138,6 +136,7 @@ fn Model.check_sizes(edit self, instance: Int) {
     :integer(Integer { size_of: some(size_of), .. }) = parts[f].kind else continue
     actual = match size_of {
       :file => @bytes.size
+      :record => owner.sizes.filter((each, _) => parts[each].at is none).values().sum()
       :field(field) => owner.sizes.get(field) else continue
       :run(first, last) => {
         owner.sizes

@@ -3,55 +3,85 @@
 // fields f0, f1 and so on.
 import random { Rng }
 
-pub data Sketch { records: List<List<Part>>, allows_overlap: Bool, allows_trailing: Bool }
-pub data Part { kind: Kind, repeat: Repeat = :once, at: At? = none }
+pub data Sketch {
+  records: List<List<Part>>,
+  allows_overlap: Bool,
+  allows_trailing: Bool,
+  is_big: List<Bool>,  // for each record, whether the `endian` above it is `big`
+}
+
+pub data Part { kind: Kind, repeat: Repeat = :once, at: At? = none, spelling: Spelling = :full }
+
+// The last two leave out what goes without saying, such as `align 1` or the byte order above.
+pub type Spelling = full | short | hex
 
 pub type Kind =
   | integer(Integer)
   | bytes
-  | magic(Text)
+  | magic(List<u8>)
   | align(Int)
   | record(Int)
-  | choice(Int, List<Int?>)
+  | choice(Int, Map<i128, Int?>)  // the tag's field, and the record for each of its values
 
 pub type Repeat = once | times(Int) | by_field(Int)
 pub data At { offset: Int, is_relative: Bool, align: Int }
-pub type SizeOf = file | field(Int) | run(Int, Int)
+pub type SizeOf = file | record | field(Int) | run(Int, Int)
 
 pub data Integer {
   width: Int,
   is_signed: Bool = false,
   is_big: Bool,
-  ranges: List<(Int, Int)> = [],
+  ranges: List<(i128, i128)> = [],  // in any order
   size_of: SizeOf? = none,
+}
+
+// Returns the lowest and the highest value of its type.
+pub fn Integer.limits(self) -> (i128, i128) {
+  var count: i128 = 1
+  for _ in 0..@width { count *= 256 }
+  if @is_signed { (-count / 2, count / 2 - 1) } else { (0, count - 1) }
 }
 
 pub fn random_sketch(edit rng: Rng) -> Sketch {
   records = List.filled_by(1 + rng.below(3), index => random_record(edit rng, index))
-  Sketch { records, allows_overlap: rng.below(5) == 0, allows_trailing: rng.below(5) == 0 }
+  Sketch {
+    is_big: List.filled_by(records.size, _ => rng.below(2) == 0),
+    records,
+    allows_overlap: rng.below(5) == 0,
+    allows_trailing: rng.below(5) == 0,
+  }
 }
 
 fn random_record(edit rng: Rng, index: Int) -> List<Part> {
   var parts = List<Part>()
+  if rng.below(12) == 0 {
+    parts.push(Part { kind: :align(random_alignment(edit rng)) })
+  }
+
   count = 1 + rng.below(3)
   holder = rng.below(count)  // Each record has to use the one before it.
   for i in 0..count {
     if rng.below(3) == 0 {
-      parts.push(Part {
-        kind: :integer(Integer { ..random_integer(edit rng, 200), size_of: :file }),
-      })
+      size = Integer { ..random_integer(edit rng, 200), is_signed: rng.below(8) == 0 }
+      parts.push(Part { kind: :integer(Integer { ..fitted(size), size_of: :file }) })
     }
 
-    add_content(edit rng, edit parts, if i == holder and index > 0 { index - 1 } else { none })
-    if rng.below(4) == 0 { parts.push(Part { kind: :align(1 + rng.below(4)) }) }
+    var inner: Int? = none
+    if index > 0 and rng.below(6) == 0 { inner = rng.below(index) }
+    if index > 0 and i == holder { inner = index - 1 }
+    add_content(edit rng, edit parts, inner)
+    if rng.below(4) == 0 {
+      parts.push(Part { kind: :align(random_alignment(edit rng)) })
+    }
   }
 
   size = parts.size
   for edit part in parts {
+    part.spelling = Spelling.all[rng.below(3)]
     if edit part.kind is :integer(integer) and integer.size_of is not none {
       first = rng.below(size)
-      choices = [SizeOf.file, :field(first), :run(first, first + rng.below(size - first))]
-      integer.size_of = choices[rng.below(3)]
+      last = first + rng.below(size - first)
+      integer.size_of = [SizeOf.file, :record, :field(first), :run(first, last)][rng.below(4)]
     }
   }
 
@@ -64,38 +94,82 @@ fn add_content(edit rng: Rng, edit parts: List<Part>, inner: Int?) {
   if inner is some(record) and rng.below(2) == 0 {
     part.kind = :record(record)
   } else if inner is some(record) {
-    part.kind = :choice(parts.size, [record, none, rng.below(record + 1)])
-    parts.push(Part { kind: :integer(Integer { ..random_integer(edit rng, 1), ranges: [] }) })
+    tag = Integer { ..random_integer(edit rng, 1), is_signed: rng.below(3) == 0, ranges: [] }
+    values = random_values(edit rng, tag, 3)
+    var records = Map<i128, Int?>()
+    for i, held in [some(record), none, rng.below(record + 1)] { records[values[i]] = held }
+    part.kind = :choice(parts.size, records)
+    parts.push(Part { kind: :integer(tag) })
   } else if rng.below(2) == 0 {
-    part.kind = :integer(Integer { ..random_integer(edit rng, 99), is_signed: rng.below(2) == 0 })
+    part.kind = :integer(random_plain_integer(edit rng))
   } else if rng.below(2) == 0 {
-    part.kind = :magic("XYZ"[..1 + rng.below(3)])
+    part.kind =
+      :magic(List.filled_by(1 + rng.below(3), _ => magic_bytes[rng.below(magic_bytes.size)]))
   }
 
+  counts =
+    parts.filter_map(each => if each.repeat is :by_field(count) { some(count) } else { none })
   if rng.below(6) == 0 {
     part.repeat = :times(1 + rng.below(3))
+  } else if rng.below(4) == 0 and rng.choice(counts) is some(count) {
+    part.repeat = :by_field(count)
   } else if part.kind is :bytes or rng.below(3) == 0 {
     part.repeat = :by_field(parts.size)
     parts.push(Part { kind: :integer(random_integer(edit rng, 6)) })
   }
 
   if rng.below(3) == 0 {
-    part.at = At { offset: parts.size, is_relative: rng.below(3) == 0, align: 1 + rng.below(4) }
+    align = random_alignment(edit rng)
+    part.at = At { offset: parts.size, is_relative: rng.below(3) == 0, align }
     parts.push(Part { kind: :integer(random_integer(edit rng, 200)) })
   }
 
   parts.push(part)
 }
 
+const magic_bytes: List<u8> = ['X', 'Y', 'Z', 'a', '#', '"', 0, 0xff]
+
+fn random_alignment(edit rng: Rng) -> Int { [1, 2, 3, 4, 8][rng.below(5)] }
+
+// Returns an unsigned integer with small ranges or none, as suits a count, a size or an offset.
 fn random_integer(edit rng: Rng, spread: Int) -> Integer {
-  low = rng.below(3)
+  low = i128(rng.below(3))
   high = low + rng.below(spread)
-  ranges = [(low, high), (high + 3, high + 3)]
+  lone = high + 1 + rng.below(3)
+  ranges = [(low, high), (lone, lone)]
   Integer {
-    width: [1, 1, 2, 3, 8][rng.below(5)],
+    width: [1, 1, 1, 2, 3, 4, 4, 8, 5 + rng.below(3)][rng.below(9)],
     is_big: rng.below(2) == 0,
     ranges: ranges[..rng.below(3)],
   }
+}
+
+// Drops the ranges that its type can't hold.
+fn fitted(integer: Integer) -> Integer {
+  Integer { ..integer, ranges: integer.ranges.filter(range => range.1 <= integer.limits().1) }
+}
+
+// Nothing depends on this one, so its ranges can be anywhere in its type.
+fn random_plain_integer(edit rng: Rng) -> Integer {
+  var integer = Integer { ..random_integer(edit rng, 99), is_signed: rng.below(2) == 0 }
+  if rng.below(3) == 0 { return integer }
+  ends = random_values(edit rng, integer, 1 + rng.below(5)).sorted()
+  integer.ranges =
+    List.filled_by(ends.size.ceil_div(2), i => (ends[2 * i], ends[min(2 * i + 1, ends.size - 1)]))
+  rng.shuffle(edit integer.ranges)
+  integer
+}
+
+// Returns different values in any order, each near zero, or the middle or an end of the type.
+fn random_values(edit rng: Rng, integer: Integer, count: Int) -> List<i128> {
+  (low, high) = integer.limits()
+  var values = List<i128>()
+  while values.size < count {
+    value = [0, 0, 0, low, high / 2, high][rng.below(6)] + rng.between(-3, 3)
+    if low <= value <= high { values.push_unique(value) }
+  }
+
+  values
 }
 
 pub fn Sketch.source(self) -> Text {
@@ -103,46 +177,110 @@ pub fn Sketch.source(self) -> Text {
   if @allows_overlap { text.add("allow overlap\n") }
   if @allows_trailing { text.add("allow trailing\n") }
   for r, parts in @records {
+    is_big = @is_big[r]
+    if @is_big.get(r - 1) != is_big { text.add("endian {if is_big { "big" } else { "little" }}\n") }
     text.add("record r{r} \{\n")
-    for f, part in parts { text.add("  f{f}: {part.source()}\n") }
+    for f, part in parts { text.add("  f{f}: {part.source(is_big)}\n") }
     text.add("}\n")
   }
 
   text
 }
 
-fn Part.source(self) -> Text {
+fn Part.source(self, is_endian_big: Bool) -> Text {
+  is_full = @spelling is :full
   var text: Text = match @kind {
     :integer(integer) => {
-      (sign, order) =
-        (if integer.is_signed { "i" } else { "u" }, if integer.is_big { "be" } else { "le" })
-      "{sign}{8 * integer.width}{order}"
+      name = "{if integer.is_signed { "i" } else { "u" }}{8 * integer.width}"
+      is_implied = integer.width == 1 or integer.is_big == is_endian_big
+      if is_implied and not is_full {
+        name
+      } else if integer.is_big {
+        name + "be"
+      } else {
+        name + "le"
+      }
     }
     :bytes => "bytes"
-    :magic(magic) => "\"{magic}\""
-    :align(align) => "align {align}"
+    :magic(magic) => "\"{magic.map(byte => @spelling.character(byte)).join("")}\""
+    :align(align) => "align {@spelling.number(align)}"
     :record(record) => "r{record}"
     :choice(tag, records) => {
-      names = records.map(record => record.map(r => "r{r}") else "nothing")
-      "choice f{tag} \{ {List.filled_by(names.size, i => "{i}: {names[i]}").join(" ")} }"
+      alternatives = records.map((value, record) => {
+        "{@spelling.number(value)}: {record.map(r => "r{r}") else "nothing"}"
+      })
+
+      "choice f{tag} \{ {alternatives.join(" ")} }"
     }
   }
 
-  if @repeat is :times(count) { text.add("[{count}]") }
+  if @repeat is :times(count) { text.add("[{@spelling.number(count)}]") }
   if @repeat is :by_field(count) { text.add("[f{count}]") }
   if @kind is :integer(integer) {
     for i, (low, high) in integer.ranges {
-      text.add("{if i == 0 { " in" } else { "," }} {low}..{high}")
+      text.add("{if i == 0 { " in" } else { "," }} {@spelling.number(low)}")
+      if is_full or high > low { text.add("..{@spelling.number(high)}") }
     }
 
     text.add(match integer.size_of {
       none => ""
       some(:file) => " size of this file"
+      some(:record) => " size of this record"
       some(:field(field)) => " size of f{field}"
       some(:run(first, last)) => " size of f{first}..f{last}"
     })
   }
 
   at = @at else return text
-  "{text} at f{at.offset} from this {if at.is_relative { "record" } else { "file" }} align {at.align}"
+  text.add(" at f{at.offset}")
+  if at.is_relative {
+    text.add(" from this record")
+  } else if is_full {
+    text.add(" from this file")
+  }
+
+  if is_full or at.align > 1 { text.add(" align {@spelling.number(at.align)}") }
+  text
+}
+
+fn Spelling.number(self, value: i128) -> Text {
+  if self is not :hex { return "{value}" }
+  "{if value < 0 { "-" } else { "" }}0x{u64(value.abs()).hex(1)}"
+}
+
+fn Spelling.character(self, byte: u8) -> Text {
+  is_plain = (byte.is_letter() or byte == '#') and self is not :hex
+  if is_plain { "{Char(byte)}" } else { "\\x{Int(byte).hex(2)}" }
+}
+
+test "sketches use each part of the language" {
+  var rng = random.new(1)
+  text = List.filled_by(200, _ => random_sketch(edit rng).source()).join("")
+  missing = [
+    "allow overlap",
+    "allow trailing",
+    "}\nendian big",
+    "}\nendian little",
+    ": u32 ",
+    ": i32 ",
+    "u32be",
+    "i32le",
+    "u40",
+    "i64",
+    " in -",
+    "..-",
+    "-0x",
+    "\{ -",
+    " 255: ",
+    "\\x00",
+    "size of this file",
+    "size of this record",
+    "size of f0\n",
+    "..f",
+    "from this file",
+    "from this record",
+    "at f0\n",
+    "align 8",
+  ].filter(part => not text.contains(part))
+  expect missing == []
 }
