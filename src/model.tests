@@ -1,21 +1,47 @@
-// A slow and plain reader, which follows README.md's table of rules a byte at a time.
+// A slow and plain reader, which follows README.md's table of rules a byte at a time. It says what
+// it finds in the words of expected.tsv.
 import ./sketches { Integer, Sketch }
+import ./wording { Place }
+
+// A fault comes once for each place where its rule is broken.
+pub data Reading { faults: List<Fault> = [], boundaries: Set<Text> = Set() }
+pub data Fault { rule: Text, words: Text }
+
+// Whether the file is a fair example of the boundary or the fault.
+pub fn Reading.shows(self, words: Str) -> Bool {
+  match @faults {
+    [] => @boundaries.has(words)
+    [fault] => fault.words == words
+    else => false
+  }
+}
 
 // Returns the name of each broken rule, sorted, and once for each place where it's broken.
 pub fn broken_rules(sketch: Sketch, bytes: [u8]) -> List<Text> {
+  read_file(sketch, bytes).faults.map(fault => fault.rule).sorted()
+}
+
+pub fn read_file(sketch: Sketch, bytes: [u8]) -> Reading {
   var model = Model { sketch, bytes }
+  if bytes.is_empty() { model.shortfall = "the file is empty" }
   model.read_record(sketch.records.size - 1)
-  var furthest = model.at, next = 0
+  model.furthest = model.at
+  var next = 0
   while next < model.pointers.size {
     (instance, f) = model.pointers[next]
-    furthest = max(furthest, model.follow(instance, f) else 0)
+    model.follow(instance, f)
     next += 1
   }
 
   for instance in 0..model.instances.size { model.check_sizes(instance) }
-  if model.is_short { model.broken.push("complete") }
-  if furthest < bytes.size and not sketch.allows_trailing { model.broken.push("no_trailing") }
-  model.broken.sorted()
+  var reading = copy model.reading
+  if model.shortfall is some(words) { reading.faults.push(Fault { rule: "complete", words }) }
+  if model.furthest < bytes.size and not sketch.allows_trailing {
+    reading.faults.push(Fault { rule: "no_trailing", words: "a byte follows the last field" })
+  }
+
+  reading.boundaries.add("an ordinary file")
+  reading
 }
 
 type Instance {
@@ -29,19 +55,23 @@ type Model {
   sketch: Sketch,
   bytes: List<u8>,
   at: Int = 0,
-  is_short: Bool = false,
+  furthest: Int = 0,        // where the furthest part so far ends, even if it's empty
+  shortfall: Text? = none,  // how the file first fell short
   positions_read: List<Int> = [],
   instances: List<Instance> = [],
   pointers: List<(Int, Int)> = [],
-  broken: List<Text> = [],
+  reading: Reading = Reading {},
 }
 
-fn Model.report(edit self, instance: Int, f: Int, clause: Str) {
-  @broken.push("r{@instances[instance].record}.f{f}.{clause}")
+fn Model.place(self, instance: Int, f: Int) -> Place { Place { r: @instances[instance].record, f } }
+
+fn Model.report(edit self, place: Place, clause: Str, problem: Str) {
+  name = place.name()
+  @reading.faults.push(Fault { rule: "{name}.{clause}", words: problem.replace("NAME", name) })
 }
 
-// Returns as many of the next bytes as there are.
-fn Model.next_bytes(edit self, count: Int) -> List<u8> {
+// Returns as many of the field's next bytes as there are.
+fn Model.next_bytes(edit self, place: Place, count: Int) -> List<u8> {
   var found = List<u8>()
   while found.size < count and @bytes.get(@at) is some(byte) {
     found.push(byte)
@@ -49,7 +79,10 @@ fn Model.next_bytes(edit self, count: Int) -> List<u8> {
     @at += 1
   }
 
-  if found.size < count { @is_short = true }
+  if found.size < count and @shortfall is none {
+    @shortfall = "the file ends before {place.name()} is complete"
+  }
+
   found
 }
 
@@ -58,15 +91,14 @@ fn Model.read_record(edit self, record: Int) {
   @instances.push(Instance { record, start: @at })
   for f, part in copy @sketch.records[record] {
     if part.at is none { @read_field(instance, f) } else { @pointers.push((instance, f)) }
-    if part.kind is :choice(tag, records) and @instances[instance].values.get(tag) is some(value) {
-      if not records.has(value) { @report(instance, tag, "tag") }
-    }
   }
 }
 
 fn Model.read_field(edit self, instance: Int, f: Int) {
-  part = @sketch.records[@instances[instance].record][f]
+  place = @place(instance, f)
+  part = @sketch.records[place.r][f]
   start = @at
+  was_short = @shortfall is not none
   count: i128 = match part.repeat {
     :once => 1
     :times(times) => times
@@ -77,13 +109,9 @@ fn Model.read_field(edit self, instance: Int, f: Int) {
   for _ in 0..Int(min(count, @bytes.size - start + 1)) {
     match part.kind {
       :integer(integer) => @read_integer(instance, f, integer)
-      :bytes => _ = @next_bytes(1)
-      :magic(magic) => if not magic.starts_with(@next_bytes(magic.size)) {
-        @report(instance, f, "magic")
-      }
-      :align(align) => if @next_bytes(@at.round_up(align) - @at).any(byte => byte != 0) {
-        @report(instance, f, "padding")
-      }
+      :bytes => _ = @next_bytes(place, 1)
+      :magic(magic) => @read_magic(place, magic)
+      :align(align) => @read_padding(place, align)
       :record(record) => @read_record(record)
       :choice(tag, records) => for value, record in records {
         if @instances[instance].values.get(tag) == value and record is some(r) { @read_record(r) }
@@ -92,30 +120,58 @@ fn Model.read_field(edit self, instance: Int, f: Int) {
   }
 
   @instances[instance].sizes[f] = @at - start
+  has_no_items = @at == start and @shortfall is not none and not was_short
+  if has_no_items
+      and count > 1
+      and part.repeat is :by_field(field)
+      and count == wording.highest(@sketch, @place(instance, field)) {
+    @shortfall = "{place.name()} has its highest count, but the file ends before its first item"
+  }
+}
+
+fn Model.read_magic(edit self, place: Place, magic: [u8]) {
+  for i, byte in @next_bytes(place, magic.size) {
+    if byte != magic[i] { return @report(place, "magic", "byte {i} of NAME is wrong") }
+  }
+}
+
+fn Model.read_padding(edit self, place: Place, align: Int) {
+  padding = @next_bytes(place, @at.round_up(align) - @at)
+  if padding.any(byte => byte != 0) { @report(place, "padding", "NAME isn't all zeros") }
+  @reading.boundaries.add(wording.padding(place, padding.size))
 }
 
 fn Model.read_integer(edit self, instance: Int, f: Int, integer: Integer) {
-  var digits = @next_bytes(integer.width)
+  place = @place(instance, f)
+  var digits = @next_bytes(place, integer.width)
   if digits.size < integer.width { return }
   if not integer.is_big { digits.reverse() }
   var value: i128 = if integer.is_signed and digits[0] >= 128 { -1 } else { 0 }
   for digit in digits { value = value * 256 + digit }
 
   @instances[instance].values[f] = value
-  is_allowed =
-    integer.ranges.is_empty() or integer.ranges.any(((low, high)) => low <= value <= high)
-  if not is_allowed { @report(instance, f, "range") }
+  words = wording.value(@sketch, place, value)
+  if wording.allows(@sketch, place, value) {
+    @reading.boundaries.add(words)
+  } else {
+    @reading.faults.push(Fault { rule: wording.value_rule(@sketch, place), words })
+  }
 }
 
-// Returns where the part ends, if it can be read.
-fn Model.follow(edit self, instance: Int, f: Int) -> Int? {
+fn Model.follow(edit self, instance: Int, f: Int) {
   owner = copy @instances[instance]
-  at = try @sketch.records[owner.record][f].at
-  position = (try owner.values.get(at.offset)) + if at.is_relative { owner.start } else { 0 }
-  if position % at.align != 0 { @report(instance, f, "aligned") }
+  place = @place(instance, f)
+  at = @sketch.records[owner.record][f].at else panic("an offset should point at the field")
+  offset = owner.values.get(at.offset) else return
+  position = offset + if at.is_relative { owner.start } else { 0 }
+  if position % at.align != 0 {
+    @report(place, "aligned", "NAME is misaligned by {position % at.align}")
+  }
+
   if position > @bytes.size {
-    @report(instance, f, "in_bounds")
-    return none
+    has_higher = offset + at.align <= wording.highest(@sketch, @place(instance, at.offset))
+    suffix = if has_higher { "" } else { ", at the highest offset" }
+    return @report(place, "in_bounds", "NAME starts past the end of the file{suffix}")
   }
 
   earlier = Set.of(@positions_read)
@@ -123,10 +179,15 @@ fn Model.follow(edit self, instance: Int, f: Int) -> Int? {
   @at = Int(position)
   @read_field(instance, f)
   if not @sketch.allows_overlap and @positions_read[first..].any(each => earlier.has(each)) {
-    @report(instance, f, "separate")
+    @report(place, "separate", "NAME overlaps another part of the file")
   }
 
-  @at
+  // After a gap, the part could have started a whole step of its alignment sooner.
+  if @at > position and position - at.align >= @furthest {
+    @reading.boundaries.add("a gap before {place.name()}")
+  }
+
+  @furthest = max(@furthest, @at)
 }
 
 fn Model.check_sizes(edit self, instance: Int) {
@@ -146,6 +207,13 @@ fn Model.check_sizes(edit self, instance: Int) {
       }
     }
 
-    if stated != actual { @report(instance, f, "size") }
+    place = @place(instance, f)
+    if stated < actual {
+      @report(place, "size", "NAME is {actual - stated} too small")
+    }
+
+    if stated > actual {
+      @report(place, "size", "NAME is {stated - actual} too large")
+    }
   }
 }

@@ -1,4 +1,10 @@
+import random
+import ./builder
+import ./model
 import ./parser
+import ./plans
+import ./reader
+import ./sketches
 
 test "both lists and the summary, in full" {
   layout = parser.parse(`record r { s: u8 in 0..3 size of d  n: u8 in 1..3  d: bytes[n] }`)
@@ -90,4 +96,27 @@ test "a tag's label names its alternative" {
 test "a long name is shortened" {
   layout = parser.parse("record r \{ {"a".repeat(500)}: u8 in 1 }")
   expect file_name(layout, suites.generate(layout, 99), 1).size == "2-.bin".size + max_title_bytes
+}
+
+test "a plain reader finds the same values, sizes and places in damaged files" (seed: u32) {
+  var rng = random.new(seed)
+  sketch = sketches.random_sketch(edit rng)
+  layout = parser.parse(sketch.source())
+  for case in cases.wanted(layout) {
+    plan = plans.for_case(layout, case, 300)[0]
+    var draft = builder.build(layout, plan, plan.starting_knobs(layout)) catch _ { continue }
+    odds = [4, 16, 64][rng.below(3)]
+    for edit byte in draft.bytes {
+      if rng.below(odds) == 0 { byte = u8(rng.below([4, 16, 256][rng.below(3)])) }
+    }
+
+    findings = reader.inspect(layout, draft.bytes)
+    reading = model.read_file(sketch, draft.bytes)
+    expect findings.faults.map(fault => describe(layout, :faulty(fault))).sorted()
+      == reading.faults.map(fault => fault.words).sorted()
+    if findings.faults.is_empty() {
+      expect Set.of(findings.boundaries.map(boundary => describe(layout, :valid(boundary))))
+        == reading.boundaries
+    }
+  }
 }
