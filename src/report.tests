@@ -1,5 +1,6 @@
 import random
 import ./builder
+import ./checklist
 import ./model
 import ./parser
 import ./plans
@@ -119,4 +120,22 @@ test "a plain reader finds the same values, sizes and places in damaged files" (
         == reading.boundaries
     }
   }
+}
+
+test "a layout has just the rules, boundaries and faults that its sketch calls for" (seed: u32) {
+  var rng = random.new(seed)
+  sketch = sketches.random_sketch(edit rng)
+  layout = parser.parse(sketch.source())
+  var boundaries = List<Text>(), faults = List<(Text, Text)>()
+  for case in cases.wanted(layout) {
+    match case {
+      :valid(_) => boundaries.push(describe(layout, case))
+      :faulty(fault) => faults.push((fault.rule(layout).name_in(layout), describe(layout, case)))
+    }
+  }
+
+  expected = checklist.of(sketch)
+  expect cases.rules(layout).map(rule => rule.name_in(layout)).sorted() == expected.rules.sorted()
+  expect boundaries.sorted() == expected.boundaries.sorted()
+  expect faults.sorted() == expected.faults.map(fault => (fault.rule, fault.words)).sorted()
 }
