@@ -1,7 +1,10 @@
 // These tests run the real main on a simulated machine.
+import random
 import server/scenarios {
-  CommandResult, check_concurrent, read_file, read_file_bytes, run_command, write_file,
+  CommandResult, check_concurrent, main_host, read_file, read_file_bytes, run_command, write_file,
 }
+import ./audit
+import ./sketches
 
 fn with_tool(scene: fn()) {
   scenarios.run(
@@ -56,6 +59,29 @@ test "whatever fails, a folder with expected.tsv has the whole set" with scenari
       name = line.cut('\t').0
       expect read_file_bytes("out/{name}") == read_file_bytes("good/{name}")
     }
+  })
+}
+
+fn written_files() -> audit.Folder {
+  var folder = audit.Folder()
+  for path in main_host().edit_disk(disk => disk.files.keys()) {
+    name = path.strip_prefix("out/") else continue
+    folder[name] = read_file_bytes(path) else panic("a file has gone")
+  }
+
+  folder
+}
+
+test "a plain reader agrees with all that's written for a random layout" (seed: u32)
+    with scenarios {
+  var rng = random.new(seed)
+  sketch = sketches.random_sketch(edit rng)
+  max_bytes = [300, 300, 1 + rng.below(100)][rng.below(3)]
+  with_tool(() => {
+    write_file("a.layout", sketch.source())
+    outcome = run_command("a.layout out --max-bytes {max_bytes}")
+    expect outcome.stdout == audit.check(sketch, max_bytes, written_files())
+    expect outcome.exit_code == if outcome.stdout.starts_with("Files: 0 valid") { 1 } else { 0 }
   })
 }
 
