@@ -29,6 +29,8 @@ None.
 - The faulty values are those next to an allowed one. A faulty count, size or offset value is true
   of the file, so a count of 17 has 17 items.
 - A faulty value above `--max-bytes` gets no near miss once the search has run out of room.
+- The nearest value to a limit is taken from all the valid files that were found, whichever case
+  they were made for, and from any item or use of the record in them.
 - If no file that fits is nearer to a limit than another boundary is, the reason names that one, as
   in `the attempt was larger than --max-bytes; the set has r.n = 0 (minimum)`.
 - Rules and boundaries belong to a record's field, and not to each place where the record is used.

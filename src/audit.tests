@@ -85,11 +85,35 @@ fn check_reason(list: Checklist, rows: [Row], untested: Untested) {
       and list.boundaries.any(words => words.starts_with("{field} = "))
       and not list.rules.has("{field}.range"))
 
+  if kind == "boundary" { check_nearest(rows, what, nearest) }
   if nearest is some(words) {
     verdict = if kind == "boundary" { "accept" } else { "reject" }
     expect rows.any(row => row.verdict == verdict and row.labels.has(words))
     expect field_in(words) == field_in(what)
   }
+}
+
+// No valid file has a number that's nearer to the limit than the one that the reason names.
+fn check_nearest(rows: [Row], limit: Str, named: Str?) {
+  goal = number_in(limit) else return
+  found = rows.filter(row => row.verdict == "accept").flat_map(row => row.reading.boundaries.keys())
+  numbers =
+    found.filter(words => field_in(words) == field_in(limit)).filter_map(words => number_in(words))
+  least = numbers.map(number => (number - goal).abs()).min()
+  expect number_in(named else "").map(number => (number - goal).abs()) == least
+}
+
+// Returns the value or the size of padding that a label gives.
+fn number_in(label: Str) -> i128? {
+  label.words()
+    .filter_map(word => {
+      if word.to_u64() is some(number) {
+        some(i128(number))
+      } else {
+        word.to_int().map(number => i128(number))
+      }
+    })
+    .first()
 }
 
 // Returns the name of the field that a label is about, such as r0.f1.

@@ -29,7 +29,7 @@ pub data TooLarge { work: Int }
 // The search goes by a draft's distance, so that has to be true of the case that it shows.
 pub spec fn is_measured(plan: Plan, draft: Draft) -> Bool {
   if draft.shown is some(shown) {
-    plan.case.is_off_by(shown, draft.distance)
+    plan.case.distance_to(shown) == draft.distance
   } else {
     draft.distance == 0
   }

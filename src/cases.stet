@@ -58,14 +58,17 @@ pub fn Case.field(self) -> FieldId? {
   }
 }
 
-// Whether `other` is this case, or the same field with a number that's `distance` away.
-pub spec fn Case.is_off_by(self, other: Case, distance: i128) -> Bool {
+// Returns none unless `other` is this case, or the same field with another number.
+pub spec fn Case.distance_to(self, other: Case) -> Int? {
   match (self, other) {
     (:valid(:value(id, a)), :valid(:value(other_id, b)))
       | (:valid(:padding(id, a)), :valid(:padding(other_id, b)))
-      | (:faulty(:value(id, a)), :faulty(:value(other_id, b))) =>
-        id == other_id and distance == max(a - b, b - a)
-    else => other == self and distance == 0
+      | (:faulty(:value(id, a)), :faulty(:value(other_id, b))) => if id == other_id {
+        max(a - b, b - a)
+      } else {
+        none
+      }
+    else => if other == self { 0 } else { none }
   }
 }
 

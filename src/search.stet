@@ -19,7 +19,7 @@ pub data Outcome { nearest: Found? = none, obstacle: Obstacle = :no_place }
 pub fn find(layout: Layout, case: Case, max_bytes: MaxBytes) -> Outcome {
   claim if result.nearest is some(found) { reader.inspect(layout, found.bytes).shows(found.shown) }
   claim if result.nearest is some(found) { found.bytes.size <= max_bytes }
-  claim if result.nearest is some(found) { case.is_off_by(found.shown, found.distance) }
+  claim if result.nearest is some(found) { case.distance_to(found.shown) == found.distance }
 
   // None of the places that it tries has a nearer file.
   claim every plan in plans.for_case(layout, case, max_bytes) {
@@ -85,7 +85,7 @@ type Search {
   is_done: Bool = false,
 }
   claim if @nearest is some(found) { found.bytes.size <= @plan.max_bytes }
-  claim if @nearest is some(found) { @plan.case.is_off_by(found.shown, found.distance) }
+  claim if @nearest is some(found) { @plan.case.distance_to(found.shown) == found.distance }
 
   // Once a valid file is built, the search always has one that's at least as near.
   claim every method {
@@ -110,7 +110,7 @@ spec fn is_as_near(found: Found?, other: Found?) -> Bool {
 
 fn follow(layout: Layout, plan: Plan) -> Outcome {
   claim if result.nearest is some(found) { found.bytes.size <= plan.max_bytes }
-  claim if result.nearest is some(found) { plan.case.is_off_by(found.shown, found.distance) }
+  claim if result.nearest is some(found) { plan.case.distance_to(found.shown) == found.distance }
 
   // It gives the nearest of all the valid files that it builds.
   claim if plan.case is :valid(_) { beats_every_draft(result.nearest) }

@@ -55,13 +55,29 @@ spec fn loses_no_case(layout: Layout, suite: Suite, max_bytes: MaxBytes) -> Bool
   }
 }
 
-// The nearest file that the search gave for a missing case is in the set. If that's the case
-// itself, it isn't missing, so a set can't just leave its files out and list everything.
+// The reason for a missing case names a number that's as near to it as in any file that the search
+// gave: its own, or a valid one for another case. Only the case itself is as near as an exact
+// find, so a set can't just leave its files out and list everything.
 spec fn keeps_nearest(layout: Layout, suite: Suite, max_bytes: MaxBytes) -> Bool {
-  every case in cases.wanted(layout) {
-    if suite.missing.has(case) and search.find(layout, case, max_bytes).nearest is some(found) {
-      covers(suite.examples, found.shown)
-    }
+  every case in suite.missing {
+    named = suite.excuses.get(case)?.nearest
+    (if search.find(layout, case, max_bytes).nearest is some(found) {
+      is_as_near(case, named, found.shown)
+    })
+      and every file in propose(layout, cases.wanted(layout), max_bytes).files {
+        every boundary: Boundary {
+          if reader.inspect(layout, file).shows(:valid(boundary)) {
+            is_as_near(case, named, :valid(boundary))
+          }
+        }
+      }
+  }
+}
+
+// This holds if `other` is about something else than the case is.
+spec fn is_as_near(case: Case, named: Case?, other: Case) -> Bool {
+  if case.distance_to(other) is some(limit) {
+    named is some(nearest) and case.distance_to(nearest) is some(distance) and distance <= limit
   }
 }
 
@@ -88,18 +104,87 @@ pub fn generate(layout: Layout, max_bytes: MaxBytes) -> Suite {
 
   wanted = cases.wanted(layout)
   proposal = propose(layout, wanted, max_bytes)
-  kept = select(layout, proposal.files, proposal.targets.keys())
-  prove every case: Case {
+  excuses = nearest_excuses(proposal)
+  kept = select(layout, proposal.files, targets(wanted, excuses))
+  prove every case in wanted {
     if offers(layout, proposal, case) { covers(kept, case) }
   }
 
-  uncovered = untested_rules(cases.rules(layout), kept)
-  Suite {
-    examples: kept,
-    uncovered,
-    missing: missing_cases(wanted, kept),
-    excuses: proposal.excuses,
+  prove every case in wanted {
+    if proposal.excuses.has(case) and excuses.get(case)?.nearest is some(nearest) {
+      offers(layout, proposal, nearest) and covers(kept, nearest)
+    }
   }
+
+  uncovered = untested_rules(cases.rules(layout), kept)
+  Suite { examples: kept, uncovered, missing: missing_cases(wanted, kept), excuses }
+}
+
+// A file that was made for one case may be nearer to another's limit than its own search came.
+fn nearest_excuses(proposal: Proposal) -> Map<Case, Excuse> {
+  claim every case, excuse in proposal.excuses {
+    result.get(case) is some(better)
+      and is_nearest(case, better.nearest, excuse.nearest, proposal.seen)
+  }
+
+  var excuses = Map<Case, Excuse>()
+  for case, excuse in proposal.excuses {
+    excuses[case] = Excuse { ..excuse, nearest: nearest_to(case, excuse.nearest, proposal.seen) }
+  }
+
+  excuses
+}
+
+// Whether `best` is the one that was found or one that was seen, and none of those is nearer.
+spec fn is_nearest(case: Case, best: Case?, found: Case?, seen: Set<Boundary>) -> Bool {
+  (best == found or (best is some(:valid(boundary)) and seen.has(boundary)))
+    and (if found is some(other) { is_as_near(case, best, other) })
+    and every boundary in seen { is_as_near(case, best, :valid(boundary)) }
+}
+
+// A tie goes to the one that was found for this very limit.
+fn nearest_to(case: Case, found: Case?, seen: Set<Boundary>) -> Case? {
+  claim is_nearest(case, result, found, seen)
+
+  :valid(limit) = case else return found
+  var best = found
+  for boundary in seen {
+    distance = distance_between(limit, boundary) else continue
+    if best is some(:valid(other))
+        and distance_between(limit, other) is some(least)
+        and least <= distance {
+      continue
+    }
+
+    best = :valid(boundary)
+  }
+
+  best
+}
+
+fn distance_between(a: Boundary, b: Boundary) -> i128? {
+  claim result == Case.valid(a).distance_to(:valid(b))
+
+  match (a, b) {
+    (:value(id, x), :value(other, y)) | (:padding(id, x), :padding(other, y)) if id == other =>
+      (x - y).abs()
+    else => if a == b { 0 } else { none }
+  }
+}
+
+// Returns the cases to label: each wanted one, and after it the nearest, if it's out of reach.
+fn targets(wanted: [Case], excuses: Map<Case, Excuse>) -> List<Case> {
+  claim every case in wanted {
+    result.has(case) and if excuses.get(case)?.nearest is some(nearest) { result.has(nearest) }
+  }
+
+  var all = Set<Case>()
+  for case in wanted {
+    all.add(case)
+    if excuses.get(case)?.nearest is some(nearest) { all.add(nearest) }
+  }
+
+  all.keys()
 }
 
 fn untested_rules(rules: [Rule], kept: [Example]) -> List<Rule> {
@@ -135,50 +220,42 @@ fn select(layout: Layout, files: [List<u8>], wanted: [Case]) -> List<Example> {
 
 type Proposal {
   files: List<List<u8>> = [],
-  targets: Set<Case> = Set(),  // the wanted cases, and the nearest to each that's out of reach
+  seen: Set<Boundary> = Set(),  // all that the valid files have
   excuses: Map<Case, Excuse> = Map(),
 }
 
 spec fn offers(layout: Layout, proposal: Proposal, case: Case) -> Bool {
-  proposal.targets.has(case)
-    and any file in proposal.files { reader.inspect(layout, file).shows(case) }
+  any file in proposal.files { reader.inspect(layout, file).shows(case) }
 }
 
-// There's a file for the case, or else for the nearest to it that the search finds.
+// There's a file for the case, or else an excuse that names the nearest that the search finds.
 spec fn is_served(layout: Layout, proposal: Proposal, case: Case, max_bytes: MaxBytes) -> Bool {
   offers(layout, proposal, case)
-    or if search.find(layout, case, max_bytes).nearest is some(found) {
-      offers(layout, proposal, found.shown)
-    }
+    or (proposal.excuses.get(case) is some(excuse)
+      and excuse.nearest == search.find(layout, case, max_bytes).nearest?.shown)
 }
 
-spec fn has_true_excuses(layout: Layout, proposal: Proposal) -> Bool {
-  every _, excuse in proposal.excuses {
+// What it says of its files is true, and `seen` leaves nothing out.
+spec fn is_consistent(layout: Layout, proposal: Proposal) -> Bool {
+  (every _, excuse in proposal.excuses {
     if excuse.nearest is some(nearest) { offers(layout, proposal, nearest) }
-  }
+  })
+    and every boundary: Boundary {
+      proposal.seen.has(boundary) == offers(layout, proposal, :valid(boundary))
+    }
 }
 
 fn propose(layout: Layout, wanted: [Case], max_bytes: MaxBytes) -> Proposal {
   claim every case in wanted { is_served(layout, result, case, max_bytes) }
-  claim every case in wanted { result.targets.has(case) }
-  claim every case in wanted { offers(layout, result, case) or result.excuses.has(case) }
-  claim has_true_excuses(layout, result)
+  claim is_consistent(layout, result)
   claim every file in result.files { file.size <= max_bytes }
 
-  var proposal = Proposal {}, seen = Set<Boundary>()
+  var proposal = Proposal {}
   for at, case in wanted {
     invariant every each in wanted[..at] { is_served(layout, proposal, each, max_bytes) }
-    invariant every each in wanted[..at] {
-      offers(layout, proposal, each) or proposal.excuses.has(each)
-    }
+    invariant is_consistent(layout, proposal)
 
-    invariant has_true_excuses(layout, proposal)
-    invariant every boundary in seen {
-      any file in proposal.files { reader.inspect(layout, file).shows(:valid(boundary)) }
-    }
-
-    proposal.targets.add(case)
-    if case is :valid(boundary) and seen.has(boundary) { continue }
+    if case is :valid(boundary) and proposal.seen.has(boundary) { continue }
 
     outcome = search.find(layout, case, max_bytes)
     nearest = outcome.nearest?.shown
@@ -187,8 +264,10 @@ fn propose(layout: Layout, wanted: [Case], max_bytes: MaxBytes) -> Proposal {
     }
 
     found = outcome.nearest else continue
-    if found.shown is :valid(_) { seen.add_all(reader.inspect(layout, found.bytes).boundaries) }
-    proposal.targets.add(found.shown)
+    if found.shown is :valid(_) {
+      proposal.seen.add_all(reader.inspect(layout, found.bytes).boundaries)
+    }
+
     proposal.files.push(found.bytes)
   }
 

@@ -83,3 +83,30 @@ test "a layout without limits still gets a valid file" {
   suite = generate(parser.parse(`record r { m: "OK"  d: bytes[2] }`), 99)
   expect suite.examples[0].bytes == "OKaa".bytes and suite.examples[0].broken is none
 }
+
+// Returns the case that the set is said to have in place of the first field's value.
+fn nearest_named(text: Str, value: i128) -> Case? {
+  suite = generate(parser.parse(text), 300)
+  nearest = try suite.excuses.get(:valid(:value(0, value)))?.nearest
+  expect suite.examples.any(example => example.cases.has(nearest))
+  nearest
+}
+
+test "the nearest value to a limit may be in another item than the one that was searched" {
+  text = `record a { o: u8 in 2..99  d: u8 at o } record r { n: u8 in 2..3  c: a[n] }`
+  expect nearest_named(text, 2) == :valid(:value(0, 3))
+}
+
+test "trimming keeps a file for its nearest value, even if it was made for another case" {
+  text = `
+    allow trailing endian big
+    record a { o: u32 in 2..101, 102  d: u32[3] in 0..83 at o align 4 }
+    record b { n: u8 in 0, 1  d: bytes[n]  s: u32 size of d  a: a }
+    record r {
+      x: u8[3] in 0..3  s: u8 size of y
+      t: i8  c: choice t { 2: b -3: nothing 125: a }[2]
+      y: u8[3] in 127
+    }
+    `
+  expect nearest_named(text, 2) == :valid(:value(0, 16))
+}
