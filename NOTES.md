@@ -34,6 +34,7 @@ None.
 - If no file that fits is nearer to a limit than another boundary is, the reason names that one, as
   in `the attempt was larger than --max-bytes; the set has r.n = 0 (minimum)`.
 - Rules and boundaries belong to a record's field, and not to each place where the record is used.
+- A case is looked for in at most eight of the places where its record is used.
 - In an array, the fault goes in the last item.
 - A choice with an unknown tag holds nothing.
 - A part whose offset is past the end is left out of the file, and its size isn't judged.

@@ -41,9 +41,10 @@ fn Message.source(self) -> Text {
     """
 }
 
-// Returns the number's value and the file's size, with that many items, or units of gap.
-fn Message.measure(self, steps: Int) -> (Int, Int) {
-  start = @header + @width + if @role is :size | :file_size { 4 } else { 0 }
+// Returns the number's value and the file's size, with that many items, or units of gap. The
+// message starts at `base`.
+fn Message.measure(self, steps: Int, base: Int = 0) -> (Int, Int) {
+  start = base + @header + @width + if @role is :size | :file_size { 4 } else { 0 }
   end = (start + steps * @item).round_up(@align)
   offset = start.round_up(@align) + steps * @align
   match @role {
@@ -79,4 +80,43 @@ test "the set has the highest value that's allowed and fits, and lists a limit b
   excuse = suite.excuses.get(limit) else panic("the limit has no reason")
   expect excuse.nearest == nearest
   if message.measure(steps + 1).0 <= message.limit { expect excuse.obstacle == :too_large }
+}
+
+// The file is a tag, and then one of several frames, each with that many bytes before the message.
+fn Message.framed_source(self, frames: [Int]) -> Text {
+  var text = @source(), alternatives = ""
+  for tag, size in frames {
+    text.add("\nrecord frame{tag} \{ h: bytes[{size}]  m: r }")
+    alternatives.add(" {tag}: frame{tag}")
+  }
+
+  text + "\nrecord file \{ t: u8  c: choice t \{{alternatives} } }"
+}
+
+// Returns each value that's allowed and fits, for a message that starts at `base`.
+fn Message.values_at(self, base: Int, max_bytes: Int) -> List<Int> {
+  List
+    .filled_by(max_bytes, steps => @measure(steps, base))
+    .filter(((value, size)) => @low <= value <= @limit and size <= max_bytes)
+    .map(each => each.0)
+}
+
+test "the nearest value to each limit comes from the best of up to eight places" (seed: u32) {
+  var rng = random.new(seed)
+  message = random_message(edit rng)
+  var frames = List.filled_by(2 + rng.below(7), _ => 1 + rng.below([4, 70][rng.below(2)]))
+  var steps = 0
+  while message.measure(steps, 1 + frames[0]).0 < message.low { steps += 1 }
+  max_bytes = message.measure(steps, 1 + frames[0]).1 + rng.below([4, 60, 400][rng.below(3)])
+  rng.shuffle(edit frames)
+
+  values = frames.flat_map(size => message.values_at(1 + size, max_bytes)).sorted()
+  suite = suites.generate(parser.parse(message.framed_source(frames)), max_bytes)
+  for (goal, value) in [(i128(message.low), values.first()), (message.limit, values.last())] {
+    limit = Case.valid(:value(number_id, goal))
+    nearest = Case.valid(:value(number_id, value else continue))
+    expect suite.examples.any(example => example.cases.has(nearest))
+    expect suite.missing.has(limit) == (nearest != limit)
+    if nearest != limit { expect suite.excuses.get(limit)?.nearest == nearest }
+  }
 }
