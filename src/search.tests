@@ -1,4 +1,6 @@
+import random
 import ./parser
+import ./sketches
 
 fn search(fields: Str, case: Case, records: Str = "") -> Outcome {
   find(parser.parse("endian big {records} record r \{ {fields} }"), case, 100_000)
@@ -97,4 +99,16 @@ test "of the places where a record is used, the one with most room gives the nea
   fields = "t: u8  c: choice t \{ {alternatives} }"
   outcome = search(fields, :valid(:value(0, 0xffff_ffff)), records)
   expect outcome.nearest?.shown == :valid(:value(0, 99_995)) and outcome.obstacle == :too_large
+}
+
+// The proof that the nearest file is kept stops here, since a disputed one is dropped.
+test "the reader never disputes a valid file that the search settles on" (seed: u32) {
+  var rng = random.new(seed)
+  layout = parser.parse(sketches.random_sketch(edit rng).source())
+  max_bytes = 1 + rng.below(150)
+  for case in cases.wanted(layout).filter(each => each is :valid(_)) {
+    all = plans.for_case(layout, case, max_bytes)
+    found = follow(layout, all[rng.below(all.size)]).nearest else continue
+    expect reader.inspect(layout, found.bytes).shows(found.shown)
+  }
 }
