@@ -50,7 +50,13 @@ pub data Values { spans: List<Span> }
 
 pub fn Values.lowest(self) -> i128 { @spans[0].low }
 pub fn Values.highest(self) -> i128 { @spans[@spans.size - 1].high }
-pub fn Values.has(self, value: i128) -> Bool { @at_least(value) == value }
+
+// The builder, the reader and the list of cases all ask this, so they'd share a mistake in it.
+pub fn Values.has(self, value: i128) -> Bool {
+  claim result == any span in @spans { span.low <= value <= span.high }
+
+  @at_least(value) == value
+}
 
 // Returns the lowest allowed value that isn't below `value`.
 pub fn Values.at_least(self, value: i128) -> i128? {
@@ -81,9 +87,19 @@ pub fn edges(spans: [Span]) -> List<i128> {
 // Returns the parts of `whole` that aren't allowed, in order.
 pub fn Values.holes_in(self, whole: Span) -> List<Span> {
   require whole.has(@lowest()), whole.has(@highest())
+  claim every value: i128 {
+    (any hole in result { hole.has(value) })
+      == (whole.has(value) and not any span in @spans { span.has(value) })
+  }
 
   var holes = List<Span>(), next = whole.low
-  for span in @spans {
+  for at, span in @spans {
+    invariant next == if at == 0 { whole.low } else { @spans[at - 1].high + 1 }
+    invariant every value: i128 {
+      (any hole in holes { hole.has(value) })
+        == (whole.low <= value < next and not any each in @spans { each.has(value) })
+    }
+
     if next < span.low { holes.push(Span { low: next, high: span.low - 1 }) }
     next = span.high + 1
   }
