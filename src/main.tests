@@ -4,7 +4,7 @@ import server/scenarios {
   CommandResult, check_concurrent, main_host, read_file, read_file_bytes, run_command, write_file,
 }
 import ./audit
-import ./sketches
+import ./sketches { Integer, Part, Sketch }
 
 fn with_tool(scene: fn()) {
   scenarios.run(
@@ -72,17 +72,35 @@ fn written_files() -> audit.Folder {
   folder
 }
 
+// Returns how many files it wrote.
+fn run_and_audit(sketch: Sketch, max_bytes: Int) -> ignorable Int {
+  write_file("a.layout", sketch.source())
+  outcome = run_command("a.layout out --max-bytes {max_bytes}")
+  folder = written_files()
+  expect outcome.stdout == audit.check(sketch, max_bytes, folder)
+  expect outcome.exit_code == if outcome.stdout.starts_with("Files: 0 valid") { 1 } else { 0 }
+  folder.size
+}
+
 test "a plain reader agrees with all that's written for a random layout" (seed: u32)
     with scenarios {
   var rng = random.new(seed)
   sketch = sketches.random_sketch(edit rng)
   max_bytes = [300, 300, 1 + rng.below(100)][rng.below(3)]
-  with_tool(() => {
-    write_file("a.layout", sketch.source())
-    outcome = run_command("a.layout out --max-bytes {max_bytes}")
-    expect outcome.stdout == audit.check(sketch, max_bytes, written_files())
-    expect outcome.exit_code == if outcome.stdout.starts_with("Files: 0 valid") { 1 } else { 0 }
-  })
+  with_tool(() => { run_and_audit(sketch, max_bytes) })
+}
+
+// Few random layouts have a large set.
+test "and for one whose files need three digits" with scenarios {
+  part = Part { kind: :integer(Integer { width: 1, is_big: true, ranges: [(1, 2), (5, 6)] }) }
+  sketch = Sketch {
+    records: [List.filled(20, part)],
+    allows_overlap: false,
+    allows_trailing: false,
+    is_big: [true],
+  }
+
+  with_tool(() => { expect run_and_audit(sketch, 300) > 102 })
 }
 
 // Runs the tool on a layout, and returns what it prints.
