@@ -73,25 +73,42 @@ There are no checksums, bit fields, recursive records, or arrays without a count
 **Checked on every run:** a reference reader reads each file back from its bytes, and the file is
 labeled by what that finds.
 
-**Proved,** of the set that's handed over to be saved:
-- The reference reader finds no fault in a file labeled valid. In a faulty file it finds just one,
-  which breaks the rule named. It finds each boundary and fault that the label gives.
-- Trimming never removes the only example of a boundary, an alternative or a fault, and each file
-  that it keeps is the only example of one.
-- Each of the layout's rules is listed as uncovered just when no file breaks it, and each wanted
-  boundary or fault just when no label has it. Working out those rules and cases is only tested.
-- No test file is larger than `--max-bytes`.
-- Where a boundary has no file, the set has the value that the search gave as nearest. While the
-  search works on one place in the file, its best valid file never gets further from the limit. That
-  it then gives the best from all the places where a record is used is only tested.
+**Proved** of every set before it's saved. These go by the reference reader, and by the program's
+own lists of a layout's rules and wanted cases, and all three of those are only tested.
+- The reader finds no fault in a file labeled valid. In a faulty file it finds just one, which
+  breaks the rule named. It finds each boundary and fault that the label gives.
+- A wanted boundary, alternative or fault that's in any file that the search gave is still in the
+  set after trimming. Each file that's kept is the only example of something in its label.
+- A rule is listed as uncovered just when no file breaks it, and a wanted boundary or fault just
+  when no label has it. Nothing else is listed, and each listed boundary or fault has a reason.
+- No test file is larger than the `--max-bytes` on the command line.
+- Where a boundary has no file, its reason names the nearest value in any valid file that the search
+  gave, for that case or for another, and the set has that value.
 
-The compiler also checks that the program has no call that replaces or removes a file.
+**Also proved:**
+- In each place where it looks for a boundary, the search keeps the nearest of the files that it
+  built as valid. Of those that the reader accepts, it gives the nearest. That the reader does
+  accept them, and which places are tried, is only tested.
+- Only the set's files and the two lists are written, and only to a folder that was locked and then
+  found empty. `expected.tsv` isn't written until all the rest are saved and synced. These proofs
+  take the files' names and the lists' text as given.
+- A value counts as allowed just when it's in one of its field's ranges.
+
+The proofs say nothing of a run that panics or doesn't end. The compiler also checks that the
+program has no call that replaces or removes a file.
 
 **Only tested:**
-- That the parser and the reference reader follow the table above, and blame the right rule. They're
-  compared with a plain reader on random layouts, and with a hand-written one on the example.
-- That the search finds a file. It isn't exhaustive, so something uncovered may still be possible,
-  and so may a nearer value. On simple layouts, the nearest value is compared with one found by
+- That the parser and the reference reader follow the table above, blame the right rule, and find
+  the right value, padding, gap or size error. They're compared with a plain reader on random
+  layouts, and with a hand-written one on the example.
+- That a layout's rules and wanted cases are all there. On random layouts they're compared with a
+  list that's made without the program's code.
+- The names of the files, the text of the two lists and the summary. On random layouts, each row is
+  checked against the file that it names. Whether a reason gives the real cause is only tested on
+  simple layouts.
+- That the search finds a file. It isn't exhaustive, and tries at most eight of the places where a
+  record is used, so something uncovered may still be possible, and so may a nearer value. On simple
+  layouts, with a number in one to eight places, the nearest value is compared with one found by
   counting.
-- The names of the files, the text of the two lists with their reasons, and writing them.
+- That two runs at once don't mix their sets, and what a crash or a failing disk leaves.
 - That the program ends, and doesn't panic.
