@@ -89,10 +89,11 @@ own lists of a layout's rules and wanted cases, and all three of those are only 
 - In each place where it looks for a boundary, the search keeps the nearest of the files that it
   built as valid. Of those that the reader accepts, it gives the nearest. That the reader does
   accept them, and which places are tried, is only tested.
-- Only the set's files and the two lists are written, and only to a folder that was locked and then
+- Only the set's files and the two lists are written, and only after a folder was locked and then
   found empty. `expected.tsv` isn't written until all the rest are saved and synced. These proofs
-  take the files' names and the lists' text as given.
-- A value counts as allowed just when it's in one of its field's ranges.
+  take the folder, the files' names and the lists' text as given.
+- The two helpers that say which values a field's ranges allow, and which they forbid, are right.
+  How the reader and the builder use them is only tested.
 
 The proofs say nothing of a run that panics or doesn't end. The compiler also checks that the
 program has no call that replaces or removes a file.
