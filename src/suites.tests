@@ -110,3 +110,14 @@ test "trimming keeps a file for its nearest value, even if it was made for anoth
     `
   expect nearest_named(text, 2) == :valid(:value(0, 16))
 }
+
+test "an empty array isn't an example of the alternative that its tag names" {
+  layout = parser.parse(`
+    record a { m: "A" }
+    record b { m: "B" }
+    record r { t: u8  n: u8 in 0..3  c: choice t { 0: a  1: b }[n] }
+    `)
+  valid = generate(layout, 99).examples.filter(example => example.broken is none)
+  letter = each(u8('A'), u8('B'))
+  expect valid.any(example => example.bytes.has(letter))
+}
