@@ -120,6 +120,13 @@ fn Model.read_field(edit self, instance: Int, f: Int) {
   }
 
   @instances[instance].sizes[f] = @at - start
+  if part.kind is :choice(tag, records)
+      and @instances[instance].values.get(tag) is some(value)
+      and records.get(value) is some(record)
+      and (record is none or @at > start) {
+    @reading.boundaries.add(wording.value(@sketch, @place(instance, tag), value))
+  }
+
   has_no_items = @at == start and @shortfall is not none and not was_short
   if has_no_items
       and count > 1
@@ -151,10 +158,10 @@ fn Model.read_integer(edit self, instance: Int, f: Int, integer: Integer) {
 
   @instances[instance].values[f] = value
   words = wording.value(@sketch, place, value)
-  if wording.allows(@sketch, place, value) {
-    @reading.boundaries.add(words)
-  } else {
+  if not wording.allows(@sketch, place, value) {
     @reading.faults.push(Fault { rule: wording.value_rule(@sketch, place), words })
+  } else if wording.alternatives(@sketch, place) is none {
+    @reading.boundaries.add(words)  // An alternative waits until it has been read.
   }
 }
 
