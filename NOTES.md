@@ -24,6 +24,7 @@ None.
 - A layout and a `--max-bytes` always give the same set.
 - The boundaries are both ends of each range, or of the type if there's no `in`, each alternative,
   the least and the most padding, and a gap before each part that an offset points at.
+- A file only has an alternative if it holds that record. An empty array can only show `nothing`.
 - A gap is at least one step of the part's alignment, past the end of every part that's read before
   it, even an empty one. A part with no bytes has no gap.
 - The faulty values are those next to an allowed one. A faulty count, size or offset value is true

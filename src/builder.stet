@@ -135,8 +135,14 @@ fn Builder.field(edit self, frame: Frame, id: FieldId) {
     :given_by(counter) => @slot(frame, counter).value
   }
 
-  if field.shape is :choice(choice) and choice.record_for(@slot(frame, choice.tag).value) is none {
-    left = 0  // An array of `nothing` has no bytes, whatever its count.
+  if field.shape is :choice(choice) {
+    tag = @slot(frame, choice.tag).value
+    if @case_at(frame, choice.tag) is some(:valid(_)) and choice.shows_alternative(tag, left) {
+      @show_case()
+    }
+
+    // An array of `nothing` has no bytes, whatever its count.
+    if choice.record_for(tag) is none { left = 0 }
   }
 
   if @case_at(frame, id) is some(:faulty(:no_items(_)))
@@ -244,7 +250,7 @@ fn Builder.store(edit self, number: Number, target: Target, at: Size, value: i12
     return @add_strain(hole.distance_to(value), :no_place)
   }
 
-  if case is some(:valid(:value(_, wanted))) {
+  if case is some(:valid(:value(_, wanted))) and number.role is not :tag(_) {
     @draft.shown = :valid(:value(id, value))
     @draft.distance = (value - wanted).abs()
   }

@@ -73,6 +73,11 @@ pub fn Layout.pointer(self, id: FieldId) -> Pointer {
 // Returns the record that a tag selects. An unknown tag selects none, as `nothing` does.
 pub fn Choice.record_for(self, tag: i128) -> RecordId? { try @alternatives.get(tag) }
 
+// An empty array is only an example of `nothing`, whichever record its tag names.
+pub fn Choice.shows_alternative(self, tag: i128, items: i128) -> Bool {
+  @alternatives.get(tag) is some(record) and (record is none or items > 0)
+}
+
 // Returns the records that a field of this shape may hold.
 pub fn Shape.records(self) -> List<RecordId> {
   match self {

@@ -81,8 +81,26 @@ pub fn Plan.starting_knobs(self, layout: Layout) -> Knobs {
     }
   }
 
+  if @case is :valid(:value(field, tag)) and layout.number(field).role is :tag(_) {
+    knobs = with_alternative(layout, knobs, Knob { field, instance: :on_route }, tag)
+  }
+
   if needs_twin {
     for knob, value in copy knobs { knobs[Knob { ..knob, instance: :first }] = value }
+  }
+
+  knobs
+}
+
+// Sets a tag. If it names a record, and the choice is an empty array, that gets an item too.
+fn with_alternative(layout: Layout, take knobs: Knobs, tag: Knob, value: i128) -> Knobs {
+  :tag(id) = layout.number(tag.field).role else panic("the knob should be a tag")
+  knobs[tag] = value
+  :given_by(field) = layout.fields[id].count else return knobs
+  count = Knob { ..tag, field }
+  if not layout.choice(id).shows_alternative(value, knobs.get(count) else 0)
+      and layout.number(field).allowed.at_least(1) is some(items) {
+    knobs[count] = items
   }
 
   knobs

@@ -79,6 +79,12 @@ fn Reader.record(edit self, layout: Layout, record_id: RecordId) {
 fn Reader.field(edit self, layout: Layout, frame: Frame, id: FieldId) {
   start = @at
   var left = @item_count(layout, frame, id)
+  if layout.fields[id].shape is :choice(choice)
+      and @slots[frame + choice.tag].value is some(tag)
+      and choice.shows_alternative(tag, left) {
+    @findings.boundaries.add(:value(choice.tag, tag))
+  }
+
   if layout.fields[id].shape is :byte {
     @advance(id, left)
   } else {
@@ -132,7 +138,7 @@ fn Reader.number(edit self, number: Number, frame: Frame, id: FieldId) {
   if @latest[id] == value { return }
   if not number.allowed.has(value) { return @report(:value(id, value)) }
   @latest[id] = value
-  @findings.boundaries.add(:value(id, value))
+  if number.role is not :tag(_) { @findings.boundaries.add(:value(id, value)) }
 }
 
 fn Reader.magic(edit self, expected: [u8], id: FieldId) {
