@@ -88,3 +88,13 @@ test "agrees with a plain reader on damaged files, and only names listed rules" 
     expect broken.all(rule => rules.has(rule))
   }
 }
+
+// The search for an overlap makes such files, when it lays a table over bytes of `a`.
+test "tables that all point at the same bytes aren't read over and over" {
+  layout = parser.parse(`
+    record file { n: u8  o: u8  d: bytes[n] at o }
+    record folder { n: u8  o: u8  d: file[n] at o }
+    record volume { n: u8  d: folder[n] }
+    `)
+  expect 2 <= inspect(layout, [u8('a'); 200]).faults.size <= 200
+}
