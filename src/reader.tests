@@ -98,3 +98,17 @@ test "tables that all point at the same bytes aren't read over and over" {
     `)
   expect 2 <= inspect(layout, [u8('a'); 200]).faults.size <= 200
 }
+
+// Each part that's read again is a fault, so their number shows how much work the reader did.
+test "the reader's work follows the file's size, however deeply its tables nest" (seed: u32) {
+  var rng = random.new(seed), text: Text = `record r0 { x: u8 }`
+  for level in 1..=1 + rng.below(5) {
+    item = ["r{level - 1}", "choice t \{ 3: r{level - 1}  4: r{level - 1} }"][rng.below(2)]
+    count = ["n", "4"][rng.below(2)]
+    base = ["file", "record"][rng.below(2)]
+    text.add(" record r{level} \{ t: u8  n: u8  o: u8  d: {item}[{count}] at o from this {base} }")
+  }
+
+  bytes = List.filled_by(1 + rng.below(100), _ => u8(3 + rng.below(2)))
+  expect inspect(parser.parse(text), bytes).faults.size <= bytes.size
+}
