@@ -13,14 +13,20 @@ pub fn Findings.shows(self, case: Case) -> Bool {
   }
 }
 
-pub fn inspect(layout: Layout, bytes: [u8]) -> Findings {
+// It follows no more offsets once it has `enough_faults`, and two are enough to rule a file out.
+// Parts that overlap can lead to the same bytes again and again, with no end in practice.
+pub fn inspect(layout: Layout, bytes: [u8], enough_faults: Int = 2) -> Findings {
   if bytes.is_empty() { return Findings { faults: [:empty] } }
   var reader = Reader { bytes, latest: List<i128?>.filled(layout.fields.size, none) }
   reader.record(layout, layout.root())
   reader.is_taken = List.filled(reader.at, true)
-  while reader.targets.pop_front() is some(target) { reader.follow(layout, target) }
+  while reader.findings.faults.size < enough_faults and reader.targets.pop_front() is some(target) {
+    reader.follow(layout, target)
+  }
+
   reader.check_sizes(layout)
-  if reader.is_taken.size < bytes.size and not layout.allows_trailing { reader.report(:trailing) }
+  has_trailing = reader.targets.is_empty() and reader.is_taken.size < bytes.size
+  if has_trailing and not layout.allows_trailing { reader.report(:trailing) }
   reader.findings.boundaries.add(:ordinary)
   reader.findings
 }

@@ -82,10 +82,16 @@ test "agrees with a plain reader on damaged files, and only names listed rules" 
       if rng.below(8) == 0 { byte = u8(rng.below([4, 16, 256][rng.below(3)])) }
     }
 
-    broken = inspect(layout, draft.bytes).faults.map(fault => fault.rule(layout))
+    all = inspect(layout, draft.bytes, enough_faults: Int.max_value())
+    broken = all.faults.map(fault => fault.rule(layout))
     expect broken.map(rule => rule.name_in(layout)).sorted()
       == model.broken_rules(sketch, draft.bytes)
     expect broken.all(rule => rules.has(rule))
+
+    // Stopping early changes no verdict, and makes up no fault.
+    usual = inspect(layout, draft.bytes)
+    expect if all.faults.size < 2 { usual == all } else { usual.faults.size >= 2 }
+    expect usual.faults.all(fault => all.faults.has(fault))
   }
 }
 

@@ -111,7 +111,7 @@ test "a plain reader finds the same values, sizes and places in damaged files" (
       if rng.below(odds) == 0 { byte = u8(rng.below([4, 16, 256][rng.below(3)])) }
     }
 
-    findings = reader.inspect(layout, draft.bytes)
+    findings = reader.inspect(layout, draft.bytes, enough_faults: Int.max_value())
     reading = model.read_file(sketch, draft.bytes)
     expect findings.faults.map(fault => describe(layout, :faulty(fault))).sorted()
       == reading.faults.map(fault => fault.words).sorted()

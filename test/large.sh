@@ -31,3 +31,12 @@ echo 'record r { n: u32be  d: bytes[n] }' > length.layout
 "$PROGRAM" length.layout length --max-bytes 16777216 > summary
 grep -qx '2-valid.bin.accept.-.r.n = 16777212 (nearest found to a limit)' length/expected.tsv
 { printf '\000\377\377\374'; head -c 16777212 /dev/zero | tr '\000' a; } | cmp - length/2-valid.bin
+
+# To try an overlap, a table is laid over the name, whose bytes then read as counts and offsets.
+{
+  echo 'record t0 { x: u8 }'
+  for i in $(seq 6); do echo "record t$i { n: u8  o: u8  d: t$((i - 1))[n] at o }"; done
+  echo 'record top { n: u8  d: t6[n] } record file { name: bytes[200]  o: u8  d: top at o }'
+} > nested.layout
+timeout 10 "$PROGRAM" nested.layout nested > summary
+grep -qx 'Rules tested: 15 of 16' summary
