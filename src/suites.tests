@@ -121,3 +121,15 @@ test "an empty array isn't an example of the alternative that its tag names" {
   letter = each(u8('A'), u8('B'))
   expect valid.any(example => example.bytes.has(letter))
 }
+
+fn sized_array(range: Str) -> Text {
+  """
+    record a \{ x: bytes[1] }
+    record r \{ m: "M"  s: u8 in {range} size of c  t: u8  n: u8  c: choice t \{ 0: nothing 1: a }[n] }
+    """
+}
+
+test "a size can need a tag and a count to change together" {
+  expect uncovered_names(sized_array("0..9")) == ""
+  expect uncovered_names(sized_array("1..9")) == "r.t.tag"  // An unknown tag leaves the size at 0.
+}
