@@ -1,0 +1,38 @@
+// Families of layouts in which it's plain what can be tested, so the set mustn't just list it.
+import random
+import ./parser
+import ./report
+import ./suites
+
+// Returns each rule, boundary and fault that uncovered.tsv lists.
+fn untested(text: Str, max_bytes: Int) -> List<Text> {
+  layout = parser.parse(text)
+  listing = report.uncovered(layout, suites.generate(layout, max_bytes))
+  listing.lines()[1..]
+    .map(line => Text(line.split('\t').get(1) else panic("a row has three cells")))
+}
+
+test "a sized array of a choice has its alternatives, its highest size and its rules" (seed: u32) {
+  var rng = random.new(seed)
+  (item, items) = (1 + rng.below(5), 2 + rng.below(20))
+  var names: List<Text> = ["nothing", "single", "double"]
+  rng.shuffle(edit names)
+  text = """
+    record single \{ x: bytes[{item}] }
+    record double \{ x: bytes[{2 * item}] }
+    record list \{
+      s: u8 in {rng.below(item + 1)}..{item * items} size of c
+      t: u8  n: {["u8", "u32le", "u8 in 0, 1..40"][rng.below(3)]}  o: u16le
+      c: choice t \{ 0: {names[0]}  1: {names[1]}  2: {names[2]} }[n] {["", "at o"][rng.below(2)]}
+    }
+    record r \{ m: "M"  lists: list[{1 + rng.below(3)}] }
+    """
+
+  var possible: List<Text> = ["r.m.magic", "no_trailing", "list.s.range", "list.s.size"]
+  possible.push("list.s = {item * items} (maximum)")
+  for tag, name in names {
+    if name != "nothing" { possible.push("list.t = {tag} (selects {name})") }
+  }
+
+  expect untested(text, 600).filter(what => possible.has(what)) == []
+}
