@@ -82,7 +82,7 @@ pub fn Plan.starting_knobs(self, layout: Layout) -> Knobs {
   }
 
   if @case is :valid(:value(field, tag)) and layout.number(field).role is :tag(_) {
-    knobs = with_alternative(layout, knobs, Knob { field, instance: :on_route }, tag)
+    set_knob(layout, edit knobs, Knob { field, instance: :on_route }, tag)
   }
 
   if needs_twin {
@@ -92,18 +92,16 @@ pub fn Plan.starting_knobs(self, layout: Layout) -> Knobs {
   knobs
 }
 
-// Sets a tag. If it names a record, and the choice is an empty array, that gets an item too.
-fn with_alternative(layout: Layout, take knobs: Knobs, tag: Knob, value: i128) -> Knobs {
-  :tag(id) = layout.number(tag.field).role else panic("the knob should be a tag")
-  knobs[tag] = value
-  :given_by(field) = layout.fields[id].count else return knobs
-  count = Knob { ..tag, field }
+// A tag changes nothing in an empty array, so one that names a record gives its array an item too.
+pub fn set_knob(layout: Layout, edit knobs: Knobs, knob: Knob, value: i128) {
+  knobs[knob] = value
+  :tag(id) = layout.number(knob.field).role else return
+  :given_by(field) = layout.fields[id].count else return
+  count = Knob { ..knob, field }
   if not layout.choice(id).shows_alternative(value, knobs.get(count) else 0)
       and layout.number(field).allowed.at_least(1) is some(items) {
     knobs[count] = items
   }
-
-  knobs
 }
 
 // While one field is at its nth limit, so is every other plain number. A few files then have the

@@ -272,7 +272,7 @@ fn Search.turned(self, point: Point, knob: Knob, step: i128) -> i128? {
 }
 
 fn Search.try_with(edit self, take knobs: Knobs, knob: Knob, value: i128) -> Point? {
-  knobs[knob] = value
+  plans.set_knob(@layout, edit knobs, knob, value)
   @try_knobs(knobs)
 }
 
