@@ -133,3 +133,17 @@ test "a size can need a tag and a count to change together" {
   expect uncovered_names(sized_array("0..9")) == ""
   expect uncovered_names(sized_array("1..9")) == "r.t.tag"  // An unknown tag leaves the size at 0.
 }
+
+test "a record can have another size in each place where it's used" {
+  [a, b, c, d] = each<[Str; 4]>(["0..10", "0..20", "0..30", "0..40"], ["4", "6", "8", "10"])
+  expect uncovered_names("""
+    record blob \{ n: u8  d: bytes[n] }
+    record r \{
+      s: u8 in {a} size of a  a: blob
+      t: u8 in {b} size of b  b: blob
+      u: u8 in {c} size of c  c: blob
+      v: u8 in {d} size of d  d: blob
+    }
+    """)
+    == ""
+}
