@@ -36,3 +36,23 @@ test "a sized array of a choice has its alternatives, its highest size and its r
 
   expect untested(text, 600).filter(what => possible.has(what)) == []
 }
+
+test "each use of a record gets the limits of its own size, and both rules" (seed: u32) {
+  var rng = random.new(seed), fields = "", possible: List<Text> = ["r.m.magic", "no_trailing"]
+  for i in 0..2 + rng.below(4) {
+    low = 2 + rng.below(12)
+    high = low + 1 + rng.below(6)
+    extent = ["d{i}", "s{i}..d{i}"][rng.below(2)]
+    fields.add(" s{i}: u8 in {low}..{high} size of {extent}")
+    fields.add(" d{i}: {["blob", "wrapped"][rng.below(2)]}")
+    possible += ["r.s{i}.range", "r.s{i}.size"]
+    possible += ["r.s{i} = {low} (minimum)", "r.s{i} = {high} (maximum)"]
+  }
+
+  text = """
+    record blob \{ n: u8  d: bytes[n] }
+    record wrapped \{ b: blob }
+    record r \{ m: "M"  first: wrapped {fields} }
+    """
+  expect untested(text, 200).filter(what => possible.has(what)) == []
+}
