@@ -2,7 +2,7 @@
 // repairs every size and offset to match what it really wrote.
 import ./cases { Case, Rule }
 import ./layouts { Alignment, Extent, FieldId, Layout, Number, Pointer, RecordId }
-import ./plans { Knob, Knobs, Plan }
+import ./plans { Knob, Knobs, Plan, Scope }
 
 const data_byte: u8 = 'a'  // A reader may want its strings to be text.
 const junk_byte: u8 = 0xee
@@ -41,7 +41,7 @@ pub fn build(layout: Layout, plan: Plan, knobs: Knobs) -> Draft {
 
   if plan.case is :faulty(:empty) { return Draft { shown: plan.case } }
   var builder = Builder { layout, plan, settings: knobs, focus: plan.case.field() }
-  builder.record(layout.root(), is_on_route: true)
+  builder.record(layout.root(), is_on_route: true, scope: none)
   builder.last_part = (0, builder.end())
   var next = 0
   while next < builder.targets.size {
@@ -77,7 +77,7 @@ type Builder {
   claim every method except [slot] { @plan.case == old @plan.case }
 
 // One record in the file. Its field `id` has the slot `slots + id`.
-type Frame { slots: Int, start: Size, is_on_route: Bool }
+type Frame { slots: Int, start: Size, is_on_route: Bool, scope: Scope }
 type Slot { start: Size = 0, size: Size = 0, value: i128 = 0 }
 type Target { frame: Frame, id: FieldId }
 
@@ -102,9 +102,13 @@ fn Builder.add_strain(edit self, amount: i128, obstacle: Obstacle) {
 }
 
 fn Builder.knob(edit self, frame: Frame, field: FieldId) -> i128 {
-  var knob = Knob { field, instance: if frame.is_on_route { :on_route } else { :rest } }
+  var knob = Knob {
+    field,
+    instance: if frame.is_on_route { :on_route } else { :rest(frame.scope) },
+  }
+
   if @draft.knobs.get(knob) is some(value) { return value }
-  first = Knob { field, instance: :first }
+  first = Knob { field, instance: :first(frame.scope) }
   if not frame.is_on_route and not @draft.knobs.has(first) { knob = first }
 
   value = @settings.get(knob) else @plan.defaults[field]
@@ -112,9 +116,9 @@ fn Builder.knob(edit self, frame: Frame, field: FieldId) -> i128 {
   value
 }
 
-fn Builder.record(edit self, record_id: RecordId, is_on_route: Bool) {
+fn Builder.record(edit self, record_id: RecordId, is_on_route: Bool, scope: Scope) {
   record = @layout.records[record_id]
-  frame = Frame { slots: @slots.size - record.first, start: @end(), is_on_route }
+  frame = Frame { slots: @slots.size - record.first, start: @end(), is_on_route, scope }
   @slots.grow_by(record.end - record.first, Slot {})
   for id in record.first..record.end {
     if @layout.fields[id].pointer is none {
@@ -168,6 +172,7 @@ fn Builder.field(edit self, frame: Frame, id: FieldId) {
 fn Builder.item(edit self, frame: Frame, id: FieldId) {
   start = @end()
   leads_on = frame.is_on_route and @plan.route.has(id)
+  scope = plans.scope_inside(@layout, id, frame.scope)
   match @layout.fields[id].shape {
     :number(number) => @number(number, frame, id)
     :byte => @append(1, data_byte)
@@ -176,10 +181,10 @@ fn Builder.item(edit self, frame: Frame, id: FieldId) {
       @draft.bytes[start..].copy_from(bytes)
     }
     :padding(alignment) => @append((-start).floor_mod(alignment), 0)
-    :record(record) => @record(record, leads_on)
+    :record(record) => @record(record, leads_on, scope)
     :choice(choice) => {
       if choice.record_for(@slot(frame, choice.tag).value) is some(record) {
-        @record(record, leads_on)
+        @record(record, leads_on, scope)
       }
     }
   }

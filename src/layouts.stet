@@ -22,7 +22,8 @@ pub data Field {
   record: RecordId,
   shape: Shape,
   count: Count,
-  pointer: Pointer?,  // A field with one lies elsewhere, and takes no room in its record.
+  pointer: Pointer?,       // A field with one lies elsewhere, and takes no room in its record.
+  is_sized: Bool = false,  // A size in its record measures it, alone or with other fields.
 }
 
 pub type Shape =

@@ -63,7 +63,7 @@ fn Parser.record(edit self) {
   }
 
   record = Record { name: title.name, first, end: @layout.fields.size }
-  for (id, measured) in @sizes.take() { @number(id).role = :size(@extent(measured, record)) }
+  for (id, measured) in @sizes.take() { @add_size(id, @extent(measured, record)) }
   @record_ids[title.name] = @layout.records.size
   @record_titles.push(title)
   @layout.records.push(record)
@@ -210,6 +210,15 @@ fn Parser.extent(self, measured: Measured, record: Record) -> Extent {
       if last < first { fail @error(to, "comes before `{from.name}`") }
       :run(first, last)
     }
+  }
+}
+
+fn Parser.add_size(edit self, id: FieldId, extent: Extent) {
+  @number(id).role = :size(extent)
+  match extent {
+    :file => {}
+    :field(sized) => @layout.fields[sized].is_sized = true
+    :run(first, last) => for sized in first..=last { @layout.fields[sized].is_sized = true }
   }
 }
 

@@ -22,12 +22,19 @@ pub type Method =
   | same_start  // An overlap starts where the part before does.
 
 // A knob is a number that the search may change: a count, a tag, or the gap that an offset skips,
-// in units of its alignment. A field occurs many times in an array, but has just three knobs: for
-// the record on the route, for the first other record, and for all the rest. That's enough to make
-// a size grow in large steps, and then to adjust it in small ones.
+// in units of its alignment. A field occurs many times in an array, but has few knobs: one for the
+// record on the route, and in each scope, one for the first other record and one for all the rest.
+// That's enough to make a size grow in large steps, and then to adjust it in small ones.
 pub data Knob { field: FieldId, instance: Instance }
-pub type Instance = on_route | first | rest
+pub type Instance = on_route | first(Scope) | rest(Scope)
 pub type Knobs = Map<Knob, i128>
+
+// The innermost sized field around a record. It lets one size change while the others stay.
+pub type Scope = FieldId?
+
+pub fn scope_inside(layout: Layout, id: FieldId, outer: Scope) -> Scope {
+  if layout.fields[id].is_sized { id } else { outer }
+}
 
 // A record that's used in many places is only tried in this many of them.
 const max_routes = 8
@@ -64,29 +71,30 @@ fn routes_to(layout: Layout, id: FieldId) -> List<List<FieldId>> {
 pub fn Plan.starting_knobs(self, layout: Layout) -> Knobs {
   // A part can most easily overlap its twin, so that takes two of each record.
   needs_twin = @case is :faulty(:overlap(_))
-  var knobs = Knobs()
+  var knobs = Knobs(), scope: Scope = none
   for step, id in @route {
     field = layout.fields[id]
     next = @route.get(step + 1)
+    instances: List<Instance> = if needs_twin { [:on_route, :first(scope)] } else { [:on_route] }
     if field.count is :given_by(count) {
       allowed = layout.number(count).allowed
       items = if needs_twin and next is not none { 2 } else { 1 }
       value = if @case == :faulty(:no_items(id)) { none } else { allowed.at_least(items) }
-      knobs[Knob { field: count, instance: :on_route }] = value else allowed.highest()
+      for instance in instances {
+        knobs[Knob { field: count, instance }] = value else allowed.highest()
+      }
     }
 
     if field.shape is :choice(choice) and next is some(inner) {
       tags = choice.alternatives.filter((_, record) => record == layout.fields[inner].record)
-      knobs[Knob { field: choice.tag, instance: :on_route }] = tags.keys()[0]
+      for instance in instances { knobs[Knob { field: choice.tag, instance }] = tags.keys()[0] }
     }
+
+    scope = scope_inside(layout, id, scope)
   }
 
   if @case is :valid(:value(field, tag)) and layout.number(field).role is :tag(_) {
     set_knob(layout, edit knobs, Knob { field, instance: :on_route }, tag)
-  }
-
-  if needs_twin {
-    for knob, value in copy knobs { knobs[Knob { ..knob, instance: :first }] = value }
   }
 
   knobs
