@@ -147,3 +147,12 @@ test "a record can have another size in each place where it's used" {
     """)
     == ""
 }
+
+test "an alternative that's too large once it's padded costs no other rule" {
+  text = `
+    record page { x: u8  p: align 4096 }
+    record word { x: u16le }
+    record r { m: "M"  t: u8  c: choice t { 0: page  1: word } }
+    `
+  expect uncovered_names(text) == "page.p.padding"
+}
