@@ -56,3 +56,24 @@ test "each use of a record gets the limits of its own size, and both rules" (see
     """
   expect untested(text, 200).filter(what => possible.has(what)) == []
 }
+
+test "alternatives that can't fit don't get in the way of those that can" (seed: u32) {
+  var rng = random.new(seed), text = "", fields = ""
+  for i in 0..1 + rng.below(4) {
+    size = 200 + rng.below(5000)
+    too_large: List<Text> = [
+      "d: bytes[{size}]",
+      "n: u16le in {size}..9999  d: u8[n]",
+      "x: u8  p: align {size}",
+      "o: u16le  d: u8 at o align {size}",
+    ]
+    text.add("record large{i} \{ {too_large[rng.below(too_large.size)]} }\n")
+    text.add("record small{i} \{ d: bytes[{1 + rng.below(20)}]  p: align {1 + rng.below(8)} }\n")
+    tag = rng.below(2)
+    fields.add(" t{i}: u8  c{i}: choice t{i} \{ {tag}: large{i}  {1 - tag}: small{i} }")
+  }
+
+  listed = untested(text + "record r \{ m: \"M\" {fields} }", 150)
+  expect not listed.has("r.m.magic") and not listed.has("no_trailing")
+  expect listed.filter(what => what.contains("selects small")) == []
+}
