@@ -136,8 +136,8 @@ fn default_values(layout: Layout, edge: Size) -> List<i128> {
   })
 }
 
-// Estimates each record's smallest size. These are floats because nested arrays can describe more
-// bytes than any integer holds.
+// Estimates each record's smallest size, with the most padding that it could need. These are floats
+// because nested arrays can describe more bytes than any integer holds.
 fn smallest_sizes(layout: Layout) -> List<F64> {
   var sizes = List.filled(layout.records.size, 0.0)
   for field in layout.fields {
@@ -151,12 +151,13 @@ fn smallest_sizes(layout: Layout) -> List<F64> {
       :number(number) => F64(number.format.width)
       :byte => 1.0
       :magic(bytes) => F64(bytes.size)
-      :padding(_) => 0.0
+      :padding(alignment) => F64(alignment - 1)
       :record(record) => sizes[record]
       :choice(choice) => smallest_alternative(choice, sizes).1
     }
 
     if count > 0 { sizes[field.record] += F64(u64(count)) * item_size }
+    if field.pointer is some(pointer) { sizes[field.record] += F64(pointer.alignment - 1) }
   }
 
   sizes
