@@ -156,3 +156,9 @@ test "an alternative that's too large once it's padded costs no other rule" {
     `
   expect uncovered_names(text) == "page.p.padding"
 }
+
+test "a size can lie at an offset" {
+  suite = generate(parser.parse(`record r { o: u8 in 1  s: u8 size of this file at o }`), 99)
+  expect suite.examples[0].bytes == [1, 2] and suite.examples[0].broken is none
+  expect suite.examples.any(each => each.bytes == [1, 3] and each.broken == :of_field(1, :size))
+}
