@@ -63,7 +63,8 @@ fn random_record(edit rng: Rng, index: Int) -> List<Part> {
   for i in 0..count {
     if rng.below(3) == 0 {
       size = Integer { ..random_integer(edit rng, 200), is_signed: rng.below(8) == 0 }
-      parts.push(Part { kind: :integer(Integer { ..fitted(size), size_of: :file }) })
+      at: At? = if rng.below(6) == 0 { add_offset(edit rng, edit parts) } else { none }
+      parts.push(Part { kind: :integer(Integer { ..fitted(size), size_of: :file }), at })
     }
 
     var inner: Int? = none
@@ -118,13 +119,14 @@ fn add_content(edit rng: Rng, edit parts: List<Part>, inner: Int?) {
     parts.push(Part { kind: :integer(random_integer(edit rng, 6)) })
   }
 
-  if rng.below(3) == 0 {
-    align = random_alignment(edit rng)
-    part.at = At { offset: parts.size, is_relative: rng.below(3) == 0, align }
-    parts.push(Part { kind: :integer(random_integer(edit rng, 200)) })
-  }
-
+  if rng.below(3) == 0 { part.at = add_offset(edit rng, edit parts) }
   parts.push(part)
+}
+
+// Adds an offset, and returns the `at` that uses it.
+fn add_offset(edit rng: Rng, edit parts: List<Part>) -> At {
+  parts.push(Part { kind: :integer(random_integer(edit rng, 200)) })
+  At { offset: parts.size - 1, is_relative: rng.below(3) == 0, align: random_alignment(edit rng) }
 }
 
 const magic_bytes: List<u8> = ['X', 'Y', 'Z', 'a', '#', '"', 0, 0xff]
@@ -276,6 +278,7 @@ test "sketches use each part of the language" {
     "size of this file",
     "size of this record",
     "size of f0\n",
+    "size of this file at",
     "..f",
     "from this file",
     "from this record",
