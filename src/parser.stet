@@ -88,9 +88,9 @@ fn Parser.field(edit self) {
     if shape is :number(_) and count is :one and @keyword("size") {
       measured = @measured()
       @sizes.push((id, measured))
-    } else if @keyword("at") {
-      pointer = @pointer(id)
     }
+
+    if @keyword("at") { pointer = @pointer(id) }
   }
 
   @field_ids[title.name] = id
