@@ -1,7 +1,21 @@
 # Notes
 
 ## Open questions about the spec
-None.
+1. May a case about a count or an offset use a choice that holds `nothing`? Today it does. So for
+   `choice t { 0: nothing  1: a }[n]`, the file with the highest `n` has no items, and no file has
+   that many of `a`. In README.md's `message`, the bad offsets point at `nothing`, so a reader that
+   ignores the offset of an absent body would accept them. The alternative is to want those cases
+   with a record too, which adds files.
+2. Should a valid file ever point back into itself? Today each part comes after all that's before
+   it. So an empty part at offset 0 is valid but is only listed as uncovered, and no valid file uses
+   `allow overlap`. None uses `allow trailing` either. The alternative is a boundary for each.
+3. Are eight places enough? If a record only has padding in the ninth place where it's used, its
+   `padding` rule is listed as uncovered. Each further place can add a second or more for each limit
+   that's out of reach, and nested records can have billions of places.
+4. Should the search tell apart the uses of a record that has a size of its own? Today, apart from
+   the use that's being tested and one other, all that's in the same innermost sized field has the
+   same counts. So four uses of `record t { s: u8 size of b  b: text }`, each in a field that has to
+   be a different size, get no valid file. Telling every use apart would slow down nested layouts.
 
 ## Rules that must always hold
 1. Every file labeled valid satisfies all the rules.

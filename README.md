@@ -23,10 +23,13 @@ The folder has to be new or empty. It gets:
 No test file is larger than `--max-bytes N`, which is 1 MiB by default. Where that keeps a count, a
 size or an offset from its limit, a valid file has the nearest value found that fits, such as
 `r.n = 1048572 (nearest found to a limit)`, and the limit stays in `uncovered.tsv`. So each 32-bit
-length may add a file of about that size, and a lower N makes a smaller set sooner.
+length may add a file of about that size, and a lower N makes a smaller set sooner. At the
+default, each 32-bit count, size or offset around an array of small items takes a second or more.
+The whole set is held in memory, which takes about three times its size.
 
 The exit code is 0 even if some rules are uncovered. It's 1 if the layout has a mistake or no valid
-file was found, and 2 for a wrong command line or a problem with a file.
+file was found, and 2 for a wrong command line or a problem with a file. It's 102 if memory ran out,
+and 101 or 141 if the set was saved but the summary couldn't be printed.
 
 ## Layouts
 ```
@@ -63,9 +66,13 @@ is `name: TYPE`, and then any of the other parts below, in this order. Its rules
 | `at start`, `at start from this record` | The field lies at that offset from the start of the file, or of its record, and takes no room in the record. It can't start past the end of the file, or share a byte with another part. | `in_bounds`, `separate` |
 | `align 4`, after `at` | It starts at a multiple of 4 from the start of the file. | `aligned` |
 
-A count, a tag or an offset is an earlier field of the same record. Two more rules are about the
-whole file: `complete` says that it doesn't end early, and `no_trailing` that nothing follows its
-last part. The lines `allow trailing` and `allow overlap` remove `no_trailing` and `separate`.
+A count, a tag or an offset is a single integer, earlier in the same record and without `at`. It
+can't also be a size or another of those, and only a count can serve several fields. Only a tag can
+be signed, and it has no `in`.
+
+Two more rules are about the whole file: `complete` says that it doesn't end early, and
+`no_trailing` that nothing follows its last part. The lines `allow trailing` and `allow overlap`
+remove `no_trailing` and `separate`.
 
 There are no checksums, bit fields, recursive records, or arrays without a count.
 
@@ -95,8 +102,9 @@ own lists of a layout's rules and wanted cases, and all three of those are only 
 - The two helpers that say which values a field's ranges allow, and which they forbid, are right.
   How the reader and the builder use them is only tested.
 
-The proofs say nothing of a run that panics or doesn't end. The compiler also checks that the
-program has no call that replaces or removes a file.
+The proofs say nothing of a run that panics or doesn't end, and a search that found no file at all
+would meet them. The compiler also checks that the program has no call that replaces or removes a
+file.
 
 **Only tested:**
 - That the parser and the reference reader follow the table above, blame the right rule, and find
@@ -110,6 +118,7 @@ program has no call that replaces or removes a file.
 - That the search finds a file. It isn't exhaustive, and tries at most eight of the places where a
   record is used, so something uncovered may still be possible, and so may a nearer value. On simple
   layouts, with a number in one to eight places, the nearest value is compared with one found by
-  counting.
+  counting. Random layouts of three kinds have to get certain rules and limits: those with a sized
+  array of a choice, with one record under several sizes, or with alternatives that can't fit.
 - That two runs at once don't mix their sets, and what a crash or a failing disk leaves.
-- That the program ends, and doesn't panic.
+- That the program ends and doesn't panic, and that nested offsets don't multiply the reader's work.
