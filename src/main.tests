@@ -206,3 +206,10 @@ test "and reaches one that just fits" with scenarios {
     expect valid_files() == [(1, "r.n = 0 (minimum)"), (256, "r.n = 255 (maximum)")]
   })
 }
+
+test "a byte order mark at the start of a layout is ignored" with scenarios {
+  with_tool(() => {
+    expect make_set("\u{feff}record r \{ n: u8  d: bytes[n] }\n", "--max-bytes 256")
+      == "Files: 2 valid, 4 faulty\nRules tested: 2 of 2\nBoundaries and faults without a file: 0\n"
+  })
+}

@@ -71,3 +71,11 @@ test "a damaged layout never causes a panic" (position: u16, replacement: Char?)
   at = Int(position) % pack.size
   _ = problem(if replacement is some(c) { "{pack[..at]}{c}{pack[at + 1..]}" } else { pack[..at] })
 }
+
+test "a byte order mark takes no column, and is only ignored at the very start" {
+  mark = "\u{feff}"
+  expect parse("{mark}record r \{ n: u7 }") fails ParseError { line: 1, column: 15, .. }
+  expect parse("{mark}{mark}record r \{ n: u8 }") fails ParseError { line: 1, column: 1, .. }
+  expect parse(" {mark}record r \{ n: u8 }") fails ParseError { line: 1, column: 2, .. }
+  expect parse("{mark}record r \{ m: \"{mark}\" }").fields[0].shape == :magic([0xef, 0xbb, 0xbf])
+}
