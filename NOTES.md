@@ -34,6 +34,7 @@
 - "Exactly the rule named" depends on how reading goes on after a fault, which the lines below
   settle. A reader that trusts a size over the fields inside it should still reject each faulty
   file, but may give another reason.
+- A UTF-8 byte order mark at the very start of a layout is ignored, and takes no column.
 - A set has no fixed size. Each fault needs a file of its own, so only valid files are shared.
 - A layout and a `--max-bytes` always give the same set.
 - The boundaries are both ends of each range, or of the type if there's no `in`, each alternative,

@@ -2,10 +2,13 @@
 import scan { Scanner }
 import ./numbers { Span, Values }
 
+const byte_order_mark = "\u{feff}"
 const word_bytes = ascii_set_where(c => c is 'a'..='z' | 'A'..='Z' | '0'..='9' | '_')
 const string_stops = ascii_set("\"\\\n")
 
-pub fn scanner(text: Str) -> Scanner { scan.new(text, scan.Comments { line: "#" }) }
+pub fn scanner(text: Str) -> Scanner {
+  scan.new(text.trim_prefix(byte_order_mark), scan.Comments { line: "#" })
+}
 
 // Returns where the next token starts.
 pub fn position(edit input: Scanner) -> Size {
