@@ -213,3 +213,17 @@ test "a byte order mark at the start of a layout is ignored" with scenarios {
       == "Files: 2 valid, 4 faulty\nRules tested: 2 of 2\nBoundaries and faults without a file: 0\n"
   })
 }
+
+test "a record with a size of its own can have another size in each place" with scenarios {
+  with_tool(() => {
+    layout = `
+      record text { n: u8  c: bytes[n] }
+      record t { s: u8 size of b  b: text }
+      record r { s1: u8 in 4 size of a  a: t  s2: u8 in 6 size of b  b: t
+                 s3: u8 in 8 size of c  c: t  s4: u8 in 10 size of d  d: t }
+      `
+    expect make_set(layout)
+      == "Files: 1 valid, 24 faulty\nRules tested: 11 of 11\n"
+        + "Boundaries and faults without a file: 7\n"
+  })
+}
