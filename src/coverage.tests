@@ -1,5 +1,5 @@
 // Families of layouts in which it's plain what can be tested, so the set mustn't just list it.
-import random
+import random { Rng }
 import ./parser
 import ./report
 import ./suites
@@ -55,6 +55,39 @@ test "each use of a record gets the limits of its own size, and both rules" (see
     record r \{ m: "M"  first: wrapped {fields} }
     """
   expect untested(text, 200).filter(what => possible.has(what)) == []
+}
+
+// Returns records that end in `w0`, a string, and `w1` and so on, each with a size around the last.
+fn wrappers(edit rng: Rng, depth: Int) -> Text {
+  var text: Text = `record w0 { n: u8  d: bytes[n] }`
+  for level in 1..=depth {
+    range = ["", "in 1..100"][rng.below(2)]
+    extent = ["b", "this record"][rng.below(2)]
+    text.add("\nrecord w{level} \{ s: u8 {range} size of {extent}  b: w{level - 1} }")
+  }
+
+  text
+}
+
+test "so does each use of a record with sizes of its own, however they nest" (seed: u32) {
+  var rng = random.new(seed), fields = "", possible: List<Text> = ["r.m.magic", "no_trailing"]
+  depth = 1 + rng.below(3)
+  for i in 0..2 + rng.below(5) {
+    low = [0, 6 + rng.below(12)][rng.below(2)]
+    high = max(low, 6) + rng.below(8)
+    fields.add(" s{i}: u8 in {low}..{high} size of d{i}  d{i}: w{depth}")
+    possible += ["uses.s{i}.range", "uses.s{i}.size"]
+    possible.push("uses.s{i} = {high} ({if low == high { "only value" } else { "maximum" }})")
+    if low > 0 { possible.push("uses.s{i} = {low} (minimum)") }
+  }
+
+  outer = ["u: uses", "u: uses[2]", "s: u8 in 1..250 size of u  u: uses", "o: u8  u: uses at o"]
+  text = """
+    {wrappers(edit rng, depth)}
+    record uses \{ {fields} }
+    record r \{ m: "M"  {outer[rng.below(outer.size)]} }
+    """
+  expect untested(text, 400).filter(what => possible.has(what)) == []
 }
 
 test "alternatives that can't fit don't get in the way of those that can" (seed: u32) {
