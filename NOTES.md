@@ -12,10 +12,6 @@
 3. Are eight places enough? If a record only has padding in the ninth place where it's used, its
    `padding` rule is listed as uncovered. Each further place can add a second or more for each limit
    that's out of reach, and nested records can have billions of places.
-4. Should the search tell apart the uses of a record that has a size of its own? Today, apart from
-   the use that's being tested and one other, all that's in the same innermost sized field has the
-   same counts. So four uses of `record t { s: u8 size of b  b: text }`, each in a field that has to
-   be a different size, get no valid file. Telling every use apart would slow down nested layouts.
 
 ## Rules that must always hold
 1. Every file labeled valid satisfies all the rules.

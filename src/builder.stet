@@ -9,12 +9,13 @@ const junk_byte: u8 = 0xee
 
 pub data Draft {
   bytes: List<u8> = [],
-  knobs: Knobs = Knobs(),      // all that were used
-  shown: Case? = none,         // the plan's case, or the same with the number that it came to
-  distance: i128 = 0,          // from that number to the plan's
-  strain: i128 = 0,            // how far the file is from having no fault but the plan's
-  obstacle: Obstacle? = none,  // the first cause of strain
-  work: Int = 0,               // about how long it took to build, in fields
+  knobs: Knobs = Knobs(),         // all that were used
+  shown: Case? = none,            // the plan's case, or the same with the number that it came to
+  distance: i128 = 0,             // from that number to the plan's
+  strain: i128 = 0,               // how far the file is from having no fault but the plan's
+  obstacle: Obstacle? = none,     // the first cause of strain
+  misfits: Set<FieldId> = Set(),  // the sizes and offsets that are outside their `in`
+  work: Int = 0,                  // about how long it took to build, in fields
 }
 
 // What can keep a case out of a file.
@@ -41,7 +42,7 @@ pub fn build(layout: Layout, plan: Plan, knobs: Knobs) -> Draft {
 
   if plan.case is :faulty(:empty) { return Draft { shown: plan.case } }
   var builder = Builder { layout, plan, settings: knobs, focus: plan.case.field() }
-  builder.record(layout.root(), is_on_route: true, scope: none)
+  builder.record(layout.root(), is_on_route: true, scope: Scope {})
   builder.last_part = (0, builder.end())
   var next = 0
   while next < builder.targets.size {
@@ -104,11 +105,11 @@ fn Builder.add_strain(edit self, amount: i128, obstacle: Obstacle) {
 fn Builder.knob(edit self, frame: Frame, field: FieldId) -> i128 {
   var knob = Knob {
     field,
-    instance: if frame.is_on_route { :on_route } else { :rest(frame.scope) },
+    instance: if frame.is_on_route { :on_route } else { :rest(frame.scope.id) },
   }
 
   if @draft.knobs.get(knob) is some(value) { return value }
-  first = Knob { field, instance: :first(frame.scope) }
+  first = Knob { field, instance: :first(frame.scope.id) }
   if not frame.is_on_route and not @draft.knobs.has(first) { knob = first }
 
   value = @settings.get(knob) else @plan.defaults[field]
@@ -172,7 +173,7 @@ fn Builder.field(edit self, frame: Frame, id: FieldId) {
 fn Builder.item(edit self, frame: Frame, id: FieldId) {
   start = @end()
   leads_on = frame.is_on_route and @plan.route.has(id)
-  scope = plans.scope_inside(@layout, id, frame.scope)
+  scope = @plan.scope_inside(@layout, id, frame.scope)
   match @layout.fields[id].shape {
     :number(number) => @number(number, frame, id)
     :byte => @append(1, data_byte)
@@ -268,6 +269,7 @@ fn Builder.store(edit self, number: Number, target: Target, at: Size, value: i12
     }
 
     @add_strain(number.allowed.distance_to(value), obstacle)
+    if number.has_rule { @draft.misfits.add(id) }
   }
 }
 

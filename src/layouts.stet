@@ -50,6 +50,15 @@ pub type Role = plain | count | tag(FieldId) | offset(FieldId) | size(Extent)
 // their record.
 pub type Extent = file | field(FieldId) | run(FieldId, FieldId)
 
+// The size of the file measures no field in particular.
+pub fn Extent.fields(self) -> List<FieldId> {
+  match self {
+    :file => []
+    :field(id) => [id]
+    :run(first, last) => List.filled_by(last + 1 - first, at => first + at)
+  }
+}
+
 pub fn Layout.root(self) -> RecordId { @records.size - 1 }
 
 pub fn Layout.name_of(self, id: FieldId) -> Text {
@@ -86,6 +95,18 @@ pub fn Shape.records(self) -> List<RecordId> {
     :choice(choice) => choice.alternatives.filter_map((_, record) => record)
     :number(_) | :byte | :magic(_) | :padding(_) => []
   }
+}
+
+// Returns the fields of each record that a field may hold, at any depth.
+pub fn Layout.fields_inside(self, outer: FieldId) -> List<FieldId> {
+  var inside = List<FieldId>(), records = Set.of(@fields[outer].shape.records())
+  for id, field in reverse @fields[..outer] {
+    if not records.has(field.record) { continue }
+    inside.push(id)
+    records.extend(field.shape.records())
+  }
+
+  inside
 }
 
 // Whether a count or a tag governs something in the extent. Anything can make the file grow.

@@ -215,11 +215,7 @@ fn Parser.extent(self, measured: Measured, record: Record) -> Extent {
 
 fn Parser.add_size(edit self, id: FieldId, extent: Extent) {
   @number(id).role = :size(extent)
-  match extent {
-    :file => {}
-    :field(sized) => @layout.fields[sized].is_sized = true
-    :run(first, last) => for sized in first..=last { @layout.fields[sized].is_sized = true }
-  }
+  for sized in extent.fields() { @layout.fields[sized].is_sized = true }
 }
 
 // Makes an earlier field a count, a tag or an offset. Only a count can serve several fields.

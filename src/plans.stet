@@ -1,6 +1,6 @@
 // A plan says where in a file one case goes, and what the rest of the file holds at first.
 import ./cases { Case }
-import ./layouts { FieldId, Layout, RecordId }
+import ./layouts { FieldId, Layout, Number, RecordId }
 import ./numbers
 
 pub type MaxBytes = Int where it >= 1
@@ -10,6 +10,7 @@ pub data Plan {
   route: List<FieldId>,  // the fields that lead from the file's record to the case's field, and it
   method: Method,
   defaults: List<i128>,  // each field's value, or for an offset, the gap before what it points at
+  apart: Set<FieldId>,   // sized fields whose contents share no knob with what's outside them
   max_bytes: MaxBytes,
 }
 
@@ -26,14 +27,31 @@ pub type Method =
 // record on the route, and in each scope, one for the first other record and one for all the rest.
 // That's enough to make a size grow in large steps, and then to adjust it in small ones.
 pub data Knob { field: FieldId, instance: Instance }
-pub type Instance = on_route | first(Scope) | rest(Scope)
+pub type Instance = on_route | first(ScopeId) | rest(ScopeId)
 pub type Knobs = Map<Knob, i128>
 
-// The innermost sized field around a record. It lets one size change while the others stay.
-pub type Scope = FieldId?
+// A scope lets one size change while the others stay. Its id is a hash of the innermost sized field
+// around a record, and of those further out that the plan keeps apart. Keeping them all apart would
+// give a nested layout knobs for each of its places, so that's left for sizes that need it.
+pub data Scope { id: ScopeId = 0, innermost_apart: ScopeId = 0 }
+pub type ScopeId = u64
 
-pub fn scope_inside(layout: Layout, id: FieldId, outer: Scope) -> Scope {
-  if layout.fields[id].is_sized { id } else { outer }
+pub fn Plan.scope_inside(self, layout: Layout, field: FieldId, outer: Scope) -> Scope {
+  if not layout.fields[field].is_sized { return outer }
+  id = outer.innermost_apart *% 1_000_003 +% u64(field + 1)
+  Scope { id, innermost_apart: if @apart.has(field) { id } else { outer.innermost_apart } }
+}
+
+// Returns the fields that a size measures, and that have a scope inside them which is also used
+// elsewhere. Keeping any other field apart would change nothing.
+pub fn sharing_fields(layout: Layout, size: FieldId) -> List<FieldId> {
+  :number(Number { role: :size(extent), .. }) = layout.fields[size].shape else return []
+  extent.fields().filter(id => {
+    layout.fields_inside(id).any(inner => {
+      field = layout.fields[inner]
+      field.is_sized and not field.shape.records().is_empty() and routes_to(layout, inner).size > 1
+    })
+  })
 }
 
 // A record that's used in many places is only tried in this many of them.
@@ -51,7 +69,10 @@ pub fn for_case(layout: Layout, case: Case, max_bytes: MaxBytes) -> List<Plan> {
   }
 
   routes: List<List<FieldId>> = if case.field() is some(id) { routes_to(layout, id) } else { [[]] }
-  routes.flat_map(route => methods.map(method => Plan { case, route, method, defaults, max_bytes }))
+  apart = Set.of(case.field().map(id => sharing_fields(layout, id)) else [])
+  routes.flat_map(route => {
+    methods.map(method => Plan { case, route, method, defaults, apart, max_bytes })
+  })
 }
 
 fn routes_to(layout: Layout, id: FieldId) -> List<List<FieldId>> {
@@ -71,11 +92,11 @@ fn routes_to(layout: Layout, id: FieldId) -> List<List<FieldId>> {
 pub fn Plan.starting_knobs(self, layout: Layout) -> Knobs {
   // A part can most easily overlap its twin, so that takes two of each record.
   needs_twin = @case is :faulty(:overlap(_))
-  var knobs = Knobs(), scope: Scope = none
+  var knobs = Knobs(), scope = Scope {}
   for step, id in @route {
     field = layout.fields[id]
     next = @route.get(step + 1)
-    instances: List<Instance> = if needs_twin { [:on_route, :first(scope)] } else { [:on_route] }
+    instances: List<Instance> = if needs_twin { [:on_route, :first(scope.id)] } else { [:on_route] }
     if field.count is :given_by(count) {
       allowed = layout.number(count).allowed
       items = if needs_twin and next is not none { 2 } else { 1 }
@@ -90,7 +111,7 @@ pub fn Plan.starting_knobs(self, layout: Layout) -> Knobs {
       for instance in instances { knobs[Knob { field: choice.tag, instance }] = tags.keys()[0] }
     }
 
-    scope = scope_inside(layout, id, scope)
+    scope = @scope_inside(layout, id, scope)
   }
 
   if @case is :valid(:value(field, tag)) and layout.number(field).role is :tag(_) {

@@ -3,7 +3,7 @@
 // turns the draft's knobs, always going on from the best draft that it hasn't yet explored.
 import ./builder { Draft, Obstacle }
 import ./cases { Case }
-import ./layouts { Layout }
+import ./layouts { FieldId, Layout }
 import ./plans { Knob, Knobs, MaxBytes, Plan }
 import ./reader
 
@@ -74,12 +74,14 @@ type Point { score: Score, knobs: Knobs }
 
 type Search {
   layout: read Layout,
-  plan: read Plan,
+  plan: Plan,
   frontier: Heap<Point> = Heap(),
   visited: Set<List<i128>> = Set(),
   nearest: Found? = none,
   // the distance of the nearest draft that wasn't usable, and why
   blocked: (i128, Obstacle)? = none,
+  // the strain and the misfits of the least strained draft that would have been nearer
+  hindrance: (i128, Set<FieldId>)? = none,
   is_out_of_room: Bool = false,  // A file nearer to the plan's limit would be too large.
   fruitless_work: Int = 0,
   is_done: Bool = false,
@@ -116,17 +118,11 @@ fn follow(layout: Layout, plan: Plan) -> Outcome {
   claim if plan.case is :valid(_) { beats_every_draft(result.nearest) }
 
   var search = Search { layout, plan }
-  starts = starting_points(layout, plan).filter_map(knobs => search.try_knobs(knobs))
-  if starts.is_empty() {
+  if not search.run() {
     return Outcome { nearest: search.nearest, obstacle: :too_large }
   }
 
-  for start in starts { search.explore(start) }
-  for _ in 0..max_rounds {
-    if search.is_done or search.fruitless_work > max_fruitless_work { break }
-    point = search.frontier.pop(is_better) else break
-    search.explore(point)
-  }
+  while not search.is_done and search.keep_misfits_apart() { _ = search.run() }
 
   obstacle: Obstacle = match search.blocked {
     some((distance, cause)) if is_nearer(distance, search.nearest) => cause
@@ -134,6 +130,33 @@ fn follow(layout: Layout, plan: Plan) -> Outcome {
   }
 
   Outcome { nearest: search.nearest, obstacle }
+}
+
+// Returns false if each of its starting points is too large.
+fn Search.run(edit self) -> Bool {
+  (@frontier, @visited, @fruitless_work) = (Heap(), Set(), 0)
+  starts = starting_points(@layout, @plan).filter_map(knobs => @try_knobs(knobs))
+  for start in starts { @explore(start) }
+  for _ in 0..max_rounds {
+    if @is_done or @fruitless_work > max_fruitless_work { break }
+    point = @frontier.pop(is_better) else break
+    @explore(point)
+  }
+
+  not starts.is_empty()
+}
+
+// A size may be out of range only because it shares its knobs with another use of the same record.
+// Returns whether any such size got knobs of its own, so that the search should run again.
+fn Search.keep_misfits_apart(edit self) -> Bool {
+  (_, misfits) = @hindrance else return false
+  before = @plan.apart.size
+  for size in misfits {
+    // A field on the route has knobs of its own already.
+    @plan.apart.extend(plans.sharing_fields(@layout, size).filter(id => not @plan.route.has(id)))
+  }
+
+  @plan.apart.size > before
 }
 
 fn is_better(a: Point, b: Point) -> Bool { a.score < b.score }
@@ -300,9 +323,12 @@ fn Search.consider(edit self, draft: Draft) {
   distance = draft.distance
   if draft.obstacle is some(obstacle) {
     if distance < (@blocked?.0 else i128.max_value()) { @blocked = (distance, obstacle) }
+    if is_nearer(distance, @nearest) and draft.strain < (@hindrance?.0 else i128.max_value()) {
+      @hindrance = (draft.strain, draft.misfits)
+    }
   } else if is_nearer(distance, @nearest) {
     @nearest = Found { bytes: draft.bytes, shown, distance }
-    @fruitless_work = 0
+    (@fruitless_work, @hindrance) = (0, none)
     @is_done = distance == 0
   }
 }
