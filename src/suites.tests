@@ -148,6 +148,19 @@ test "a record can have another size in each place where it's used" {
     == ""
 }
 
+test "and those places can be inside a size that has to be exact too" {
+  text = `
+    record text { n: u8  c: bytes[n] }
+    record r {
+      s: u8 in 17 size of a  a: text
+      t: u8 in 10 size of b  b: text
+      u: u8 in 20 size of c  c: text
+      all: u8 in 51 size of this file
+    }
+    `
+  expect generate(parser.parse(text), 99).examples.any(example => example.broken is none)
+}
+
 test "an alternative that's too large once it's padded costs no other rule" {
   text = `
     record page { x: u8  p: align 4096 }
