@@ -2,6 +2,7 @@
 import random { Rng }
 import ./parser
 import ./report
+import ./search
 import ./suites
 
 // Returns each rule, boundary and fault that uncovered.tsv lists.
@@ -88,6 +89,39 @@ test "so does each use of a record with sizes of its own, however they nest" (se
     record r \{ m: "M"  {outer[rng.below(outer.size)]} }
     """
   expect untested(text, 400).filter(what => possible.has(what)) == []
+}
+
+// Adds a record whose sizes each allow a few values around the true one, and returns its name and
+// that true size.
+fn add_sized_record(edit rng: Rng, edit records: List<Text>, depth: Int) -> (Text, Int) {
+  var fields = "", total = 0
+  for i in 0..2 + rng.below(3) {
+    (name, size) = if depth > 0 and rng.below(2) == 0 {
+      add_sized_record(edit rng, edit records, depth - 1)
+    } else {
+      (Text("w1"), 3 + rng.below(12))
+    }
+
+    slack = [0, 0, 0, 1][rng.below(4)]
+    fields.add(" s{i}: u16le in {size - slack}..{size + slack} size of d{i}  d{i}: {name}")
+    total += 2 + size
+  }
+
+  if rng.below(2) == 0 {
+    total += 2
+    fields.add(" all: u16le in {total} size of this record")
+  }
+
+  name = "r{records.size}"
+  records.push("record {name} \{ {fields} }")
+  (name, total)
+}
+
+test "sizes that were taken from a real file get a valid file" (seed: u32) {
+  var rng = random.new(seed), records: List<Text> = [wrappers(edit rng, 1)]
+  (_, size) = add_sized_record(edit rng, edit records, rng.below(3))
+  outcome = search.find(parser.parse(records.join("\n")), :valid(:ordinary), 2 * size)
+  expect outcome.nearest is not none
 }
 
 test "alternatives that can't fit don't get in the way of those that can" (seed: u32) {
