@@ -9,14 +9,18 @@ const junk_byte: u8 = 0xee
 
 pub data Draft {
   bytes: List<u8> = [],
-  knobs: Knobs = Knobs(),         // all that were used
-  shown: Case? = none,            // the plan's case, or the same with the number that it came to
-  distance: i128 = 0,             // from that number to the plan's
-  strain: i128 = 0,               // how far the file is from having no fault but the plan's
-  obstacle: Obstacle? = none,     // the first cause of strain
-  misfits: Set<FieldId> = Set(),  // the sizes and offsets that are outside their `in`
-  work: Int = 0,                  // about how long it took to build, in fields
+  knobs: Knobs = Knobs(),  // all that were used
+  shown: Case? = none,  // the plan's case, or the same with the number that it came to
+  distance: i128 = 0,  // from that number to the plan's
+  strain: i128 = 0,  // how far the file is from having no fault but the plan's
+  inner_strain: RankedStrain? = none,  // the part of it that has the lowest rank
+  obstacle: Obstacle? = none,  // the first cause of strain
+  misfits: Set<FieldId> = Set(),  // the sizes that are outside their `in`
+  work: Int = 0,  // about how long it took to build, in fields
 }
+
+// A size's strain has the rank of what it measures, and all other strain has the lowest.
+pub data RankedStrain { rank: Size, amount: i128 }
 
 // What can keep a case out of a file.
 pub type Obstacle =
@@ -97,9 +101,17 @@ fn Builder.append(edit self, count: i128, byte: u8) {
   @draft.bytes.grow_by(Int(count), byte)
 }
 
-fn Builder.add_strain(edit self, amount: i128, obstacle: Obstacle) {
-  if amount > 0 and @draft.obstacle is none { @draft.obstacle = obstacle }
+fn Builder.add_strain(edit self, amount: i128, obstacle: Obstacle, rank: Size = 0) {
+  if amount == 0 { return }
+  if @draft.obstacle is none { @draft.obstacle = obstacle }
   @draft.strain += amount
+  edit inner = @draft.inner_strain else {
+    @draft.inner_strain = RankedStrain { rank, amount }
+    return
+  }
+
+  if rank == inner.rank { inner.amount += amount }
+  if rank < inner.rank { inner = RankedStrain { rank, amount } }
 }
 
 fn Builder.knob(edit self, frame: Frame, field: FieldId) -> i128 {
@@ -247,13 +259,14 @@ fn Builder.store(edit self, number: Number, target: Target, at: Size, value: i12
     number.format.store(value, edit @draft.bytes[at..at + number.format.width])
   }
 
+  rank = if number.role is :size(extent) { @layout.rank(extent) } else { 0 }
   case = @case_at(frame, id)
   if case is some(:faulty(:value(_, wanted))) {
     hole = number.allowed.holes_in(limits).first_where(each => each.has(wanted))
       else panic("a faulty value is one that isn't allowed")
     @draft.shown = :faulty(:value(id, value))
     @draft.distance = (value - wanted).abs()
-    return @add_strain(hole.distance_to(value), :no_place)
+    return @add_strain(hole.distance_to(value), :no_place, rank)
   }
 
   if case is some(:valid(:value(_, wanted))) and number.role is not :tag(_) {
@@ -268,8 +281,8 @@ fn Builder.store(edit self, number: Number, target: Target, at: Size, value: i12
       :overflows(id)
     }
 
-    @add_strain(number.allowed.distance_to(value), obstacle)
-    if number.has_rule { @draft.misfits.add(id) }
+    @add_strain(number.allowed.distance_to(value), obstacle, rank)
+    if number.has_rule and number.role is :size(_) { @draft.misfits.add(id) }
   }
 }
 

@@ -109,6 +109,25 @@ pub fn Layout.fields_inside(self, outer: FieldId) -> List<FieldId> {
   inside
 }
 
+// Returns the sizes in the records that a size measures, without going any deeper.
+pub fn Layout.sizes_just_inside(self, size: FieldId) -> List<FieldId> {
+  :size(extent) = @number(size).role else panic("the field should be a size")
+  extent.fields()
+    .flat_map(id => @fields[id].shape.records())
+    .flat_map(id => Extent.run(@records[id].first, @records[id].end - 1).fields())
+    .filter(id => @fields[id].shape is :number(Number { role: :size(_), .. }))
+}
+
+// An extent ranks above each one that's inside it.
+pub fn Layout.rank(self, extent: Extent) -> Size {
+  count = @fields.size
+  match extent {
+    :file => count * count
+    :field(id) => if @fields[id].shape is :record(_) | :choice(_) { id * count } else { 0 }
+    :run(first, last) => last * count + last - first
+  }
+}
+
 // Whether a count or a tag governs something in the extent. Anything can make the file grow.
 pub fn Layout.can_grow(self, extent: Extent, governor: FieldId) -> Bool {
   if extent is :file { return true }

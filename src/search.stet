@@ -67,10 +67,19 @@ fn confirmed(layout: Layout, take outcome: Outcome) -> Outcome {
 }
 
 // Lower is better, and earlier fields count for more.
-type Score { lacks_case: Bool, strain: i128, distance: i128 }
+type Score { lacks_case: Bool, inner_strain: (Int, i128), strain: i128, distance: i128 }
 Score is Ordered
 
-type Point { score: Score, knobs: Knobs }
+type Point { score: Score, knobs: Knobs, is_tangled: Bool }  // It has strain of several ranks.
+
+// The sizes that were out of range in the best strained drafts that would have been nearer.
+type Hindrance { score: Score? = none, misfits: Set<FieldId> = Set() }
+
+fn Hindrance.note(edit self, score: Score, misfits: Set<FieldId>) {
+  if @score is some(best) and best < score { return }
+  if @score != score { self = Hindrance { score } }
+  @misfits.add_all(misfits)
+}
 
 type Search {
   layout: read Layout,
@@ -80,8 +89,10 @@ type Search {
   nearest: Found? = none,
   // the distance of the nearest draft that wasn't usable, and why
   blocked: (i128, Obstacle)? = none,
-  // the strain and the misfits of the least strained draft that would have been nearer
-  hindrance: (i128, Set<FieldId>)? = none,
+  hindrance: Hindrance = Hindrance {},
+  starts_tangled: Bool = false,
+  // It gets inner sizes right first, whatever that does to outer ones.
+  is_inside_out: Bool = false,
   is_out_of_room: Bool = false,  // A file nearer to the plan's limit would be too large.
   fruitless_work: Int = 0,
   is_done: Bool = false,
@@ -122,7 +133,7 @@ fn follow(layout: Layout, plan: Plan) -> Outcome {
     return Outcome { nearest: search.nearest, obstacle: :too_large }
   }
 
-  while not search.is_done and search.keep_misfits_apart() { _ = search.run() }
+  while not search.is_done and search.untangle_sizes() { _ = search.run() }
 
   obstacle: Obstacle = match search.blocked {
     some((distance, cause)) if is_nearer(distance, search.nearest) => cause
@@ -136,6 +147,7 @@ fn follow(layout: Layout, plan: Plan) -> Outcome {
 fn Search.run(edit self) -> Bool {
   (@frontier, @visited, @fruitless_work) = (Heap(), Set(), 0)
   starts = starting_points(@layout, @plan).filter_map(knobs => @try_knobs(knobs))
+  @starts_tangled = starts.any(start => start.is_tangled)
   for start in starts { @explore(start) }
   for _ in 0..max_rounds {
     if @is_done or @fruitless_work > max_fruitless_work { break }
@@ -146,17 +158,24 @@ fn Search.run(edit self) -> Bool {
   not starts.is_empty()
 }
 
-// A size may be out of range only because it shares its knobs with another use of the same record.
-// Returns whether any such size got knobs of its own, so that the search should run again.
-fn Search.keep_misfits_apart(edit self) -> Bool {
-  (_, misfits) = @hindrance else return false
-  before = @plan.apart.size
-  for size in misfits {
+// Sizes can hold each other out of range: by sharing the knobs of a record that they both use, or
+// when one has grown too far to satisfy a size around them. The remedies cost time, so they wait
+// until the search has fallen short. Returns whether it has a new one to run with.
+fn Search.untangle_sizes(edit self) -> Bool {
+  misfits = replace(edit @hindrance, Hindrance {}).misfits
+  before = (@plan.apart.size, @is_inside_out)
+  if @nearest is none and @starts_tangled and not misfits.is_empty() { @is_inside_out = true }
+  var sizes = misfits.keys()
+  if @is_inside_out {
+    sizes += misfits.keys().flat_map(size => @layout.sizes_just_inside(size))
+  }
+
+  for size in sizes {
     // A field on the route has knobs of its own already.
     @plan.apart.extend(plans.sharing_fields(@layout, size).filter(id => not @plan.route.has(id)))
   }
 
-  @plan.apart.size > before
+  (@plan.apart.size, @is_inside_out) != before
 }
 
 fn is_better(a: Point, b: Point) -> Bool { a.score < b.score }
@@ -312,8 +331,20 @@ fn Search.try_knobs(edit self, knobs: Knobs) -> Point? {
   // Getting rid of strain may mean moving away from the plan's number, so that isn't held against
   // it.
   distance = if draft.strain == 0 { draft.distance } else { 0 }
-  score = Score { lacks_case: draft.shown is none, strain: draft.strain, distance }
-  Point { score, knobs: draft.knobs }
+  inner_strain: (Int, i128) = match draft.inner_strain {
+    some(inner) if @is_inside_out => (-inner.rank, inner.amount)
+    else => (Int.min_value(), 0)
+  }
+
+  score = Score { lacks_case: draft.shown is none, inner_strain, strain: draft.strain, distance }
+  if draft.strain > 0 and is_nearer(draft.distance, @nearest) {
+    // Sizes are put right one at a time, so many of them take more work than usual.
+    if @is_inside_out and @hindrance.score is some(best) and score < best { @fruitless_work = 0 }
+    @hindrance.note(score, draft.misfits)
+  }
+
+  is_tangled = (draft.inner_strain?.amount else 0) < draft.strain
+  Point { score, knobs: draft.knobs, is_tangled }
 }
 
 fn Search.consider(edit self, draft: Draft) {
@@ -323,12 +354,9 @@ fn Search.consider(edit self, draft: Draft) {
   distance = draft.distance
   if draft.obstacle is some(obstacle) {
     if distance < (@blocked?.0 else i128.max_value()) { @blocked = (distance, obstacle) }
-    if is_nearer(distance, @nearest) and draft.strain < (@hindrance?.0 else i128.max_value()) {
-      @hindrance = (draft.strain, draft.misfits)
-    }
   } else if is_nearer(distance, @nearest) {
     @nearest = Found { bytes: draft.bytes, shown, distance }
-    (@fruitless_work, @hindrance) = (0, none)
+    (@fruitless_work, @hindrance) = (0, Hindrance {})
     @is_done = distance == 0
   }
 }
