@@ -227,3 +227,26 @@ test "a record with a size of its own can have another size in each place" with 
         + "Boundaries and faults without a file: 7\n"
   })
 }
+
+// Returns each valid file's bytes.
+fn valid_bytes() -> List<List<u8>> {
+  written_files().filter((name, _) => name.ends_with("-valid.bin")).values().sorted()
+}
+
+test "an empty part can only point back into what's been read" with scenarios {
+  with_tool(() => {
+    expect make_set(`record r { n: u8  o: u8 in 0..1  d: bytes[n] at o }`)
+      == "Files: 2 valid, 5 faulty\nRules tested: 4 of 5\nUncovered: r.d.in_bounds\n"
+        + "Boundaries and faults without a file: 6\n"
+    expect valid_bytes() == [[0, 0], [0, 1]]
+  })
+}
+
+test "an empty part gets the offset 0, even if it could come later" with scenarios {
+  with_tool(() => {
+    expect make_set(`record r { n: u8 in 0..1  o: u8 in 0..2  d: bytes[n] at o }`)
+      == "Files: 2 valid, 7 faulty\nRules tested: 5 of 6\nUncovered: r.d.in_bounds\n"
+        + "Boundaries and faults without a file: 3\n"
+    expect valid_bytes() == [[0, 0], [1, 2, 'a']]
+  })
+}
