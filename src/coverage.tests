@@ -144,3 +144,36 @@ test "alternatives that can't fit don't get in the way of those that can" (seed:
   expect not listed.has("r.m.magic") and not listed.has("no_trailing")
   expect listed.filter(what => what.contains("selects small")) == []
 }
+
+test "a part that can be empty has both limits of its offset, wherever they point" (seed: u32) {
+  var rng = random.new(seed), fields = "", possible = List<Text>()
+  header = 1 + rng.below(9)
+  for i in 0..1 + rng.below(3) {
+    align = [1, 1, 2, 3, 8][rng.below(5)]
+    (base, origin) = [(0, "file"), (header, "record")][rng.below(2)]
+    low = (base + rng.below([1, 9, 90][rng.below(3)])).round_up(align) - base
+    high = low + align * (1 + rng.below(9))
+    part: List<Text> = [
+      "bytes[k{i}]",
+      "choice k{i} \{ 0: item  1: nothing }",
+      "choice k{i} \{ 0: nothing  1: item }[2]",
+    ]
+    fields.add(" k{i}: u8  o{i}: u8 in {low}{["..", ", "][rng.below(2)]}{high}")
+    fields.add(" d{i}: {part[rng.below(3)]} at o{i} from this {origin} align {align}")
+    possible += ["parts.o{i} = {low} (minimum)", "parts.o{i} = {high} (maximum)"]
+  }
+
+  // This part has to follow the others' fields at once, so it can't wait for a late offset.
+  if rng.below(2) == 0 {
+    fields.add(" p: u8 in 0..20  e: bytes[30] at p")
+  } else {
+    possible += ["r.m.magic", "no_trailing"]
+  }
+
+  text = """
+    record item \{ x: u8 }
+    record parts \{ {fields}  last: item }
+    record r \{ m: "M"[{header}]  parts: parts }
+    """
+  expect untested(text, 200).filter(what => possible.has(what)) == []
+}
