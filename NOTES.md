@@ -6,9 +6,8 @@
    that many of `a`. In README.md's `message`, the bad offsets point at `nothing`, so a reader that
    ignores the offset of an absent body would accept them. The alternative is to want those cases
    with a record too, which adds files.
-2. Should a valid file ever point back into itself? Today each part comes after all that's before
-   it. So an empty part at offset 0 is valid but is only listed as uncovered, and no valid file uses
-   `allow overlap`. None uses `allow trailing` either. The alternative is a boundary for each.
+2. Should a valid file use `allow overlap` or `allow trailing`? Today none does. The alternative is a
+   boundary for each.
 3. Are eight places enough? If a record only has padding in the ninth place where it's used, its
    `padding` rule is listed as uncovered. Each further place can add a second or more for each limit
    that's out of reach, and nested records can have billions of places.
@@ -57,3 +56,5 @@
 - The bytes between parts may be anything. They're zeros up to the alignment, and 0xEE in a gap.
   `bytes` are filled with `a`.
 - An offset of 0 is an ordinary offset, and doesn't mean that a part is absent.
+- An empty part may start anywhere in the file, even in what's been read. It does where that gives
+  its offset a limit or a faulty value, or where no allowed offset comes after the part before.

@@ -54,6 +54,7 @@ pub fn build(layout: Layout, plan: Plan, knobs: Knobs) -> Draft {
     next += 1
   }
 
+  builder.append(max(builder.least_size - builder.end(), 0), junk_byte)
   if plan.case is :faulty(:trailing) {
     builder.append(1, 0)
     builder.show_case()
@@ -73,6 +74,7 @@ type Builder {
   draft: Draft = Draft {},
   is_cut: Bool = false,              // Nothing is written after a cut.
   last_part: (Size, Size) = (0, 0),  // the start and end of the last one that isn't empty
+  least_size: Size = 0,              // No empty part may start past the end of the file.
   slots: List<Slot> = [],
   targets: List<Target> = [],
   blanks: List<Target> = [],  // the sizes and offsets, which `repair` fills in
@@ -142,16 +144,24 @@ fn Builder.record(edit self, record_id: RecordId, is_on_route: Bool, scope: Scop
   }
 }
 
-// The route goes through an array's last item, which catches a reader that only checks the first.
-fn Builder.field(edit self, frame: Frame, id: FieldId) {
-  field = @layout.fields[id]
-  start = @end()
-  var left: i128 = match field.count {
+fn Builder.count(self, frame: Frame, id: FieldId) -> i128 {
+  match @layout.fields[id].count {
     :one => 1
     :fixed(count) => count
     :given_by(counter) => @slot(frame, counter).value
   }
+}
 
+fn Builder.holds_nothing(self, frame: Frame, id: FieldId) -> Bool {
+  @layout.fields[id].shape is :choice(choice)
+    and choice.record_for(@slot(frame, choice.tag).value) is none
+}
+
+// The route goes through an array's last item, which catches a reader that only checks the first.
+fn Builder.field(edit self, frame: Frame, id: FieldId) {
+  field = @layout.fields[id]
+  start = @end()
+  var left = @count(frame, id)
   if field.shape is :choice(choice) {
     tag = @slot(frame, choice.tag).value
     if @case_at(frame, choice.tag) is some(:valid(_)) and choice.shows_alternative(tag, left) {
@@ -159,7 +169,7 @@ fn Builder.field(edit self, frame: Frame, id: FieldId) {
     }
 
     // An array of `nothing` has no bytes, whatever its count.
-    if choice.record_for(tag) is none { left = 0 }
+    if @holds_nothing(frame, id) { left = 0 }
   }
 
   if @case_at(frame, id) is some(:faulty(:no_items(_)))
@@ -286,24 +296,62 @@ fn Builder.store(edit self, number: Number, target: Target, at: Size, value: i12
   }
 }
 
-// Writes a field that an offset points at, after all that's been written.
+// Writes a field that an offset points at, which usually goes after all that's been written.
 fn Builder.place(edit self, target: Target) {
   Target { frame, id } = target
   pointer = @layout.pointer(id)
-  if @is_cut { return @field(frame, id) }
-
   case = @case_at(frame, id)
   if case is some(:faulty(:past_end(_) | :far_past_end(_))) { return @leave_out(target) }
   if case is some(:faulty(:overlap(_))) { return @overlap(target, pointer.alignment) }
 
-  gap = @knob(frame, pointer.offset) + if case is some(:valid(:gap(_))) { 1 } else { 0 }
   excess = if case is some(:faulty(:misaligned(_, amount))) { amount } else { 0 }
+  is_empty = @count(frame, id) == 0 or @holds_nothing(frame, id)
+  if is_empty and @position_out_of_turn(target, excess) is some(position) {
+    if position > @plan.max_bytes { fail TooLarge { work: @work() } }
+    @field(frame, id)
+    @slot(frame, id).start = Int(position)
+    @least_size = max(@least_size, Int(position))
+    if excess > 0 { @show_case() }
+    return
+  }
+
+  if @is_cut { return @field(frame, id) }
+
+  gap = @knob(frame, pointer.offset) + if case is some(:valid(:gap(_))) { 1 } else { 0 }
   @append((-@end()).floor_mod(pointer.alignment), 0)
   @append(gap * pointer.alignment + excess, junk_byte)
   start = @end()
   @field(frame, id)
   if @end() > start { @last_part = (start, @end()) }
   if excess > 0 or (case is some(:valid(:gap(_))) and @end() > start) { @show_case() }
+}
+
+// An empty part shares no byte with another, so it can start anywhere in the file. This returns
+// none if it should just follow the part before. `excess` is how far to misalign it.
+fn Builder.position_out_of_turn(edit self, target: Target, excess: i128) -> i128? {
+  Target { frame, id } = target
+  Pointer { offset, alignment, .. } = @layout.pointer(id)
+  allowed = @layout.number(offset).allowed
+  base = @base(target)
+  case = @case_at(frame, offset)
+  if @plan.method is :empty_part {
+    gap = @knob(frame, offset) * alignment
+    if case is some(:valid(:value(_, wanted)) | :faulty(:value(_, wanted))) {
+      return base + wanted - (base + wanted) % alignment + gap
+    }
+
+    return base + try allowed.first_by_steps(base.round_up(alignment) - base + gap, alignment)
+  }
+
+  in_turn = @end().round_up(alignment) + excess
+  can_follow = allowed.first_by_steps(in_turn - base, alignment) is not none
+  if can_follow or case is some(:faulty(:value(_, _))) { return none }
+  base + try allowed.first_by_steps((excess - base).floor_mod(alignment), alignment)
+}
+
+// Returns where a part's offset counts from.
+fn Builder.base(self, target: Target) -> Size {
+  if @layout.pointer(target.id).is_from_record { target.frame.start } else { 0 }
 }
 
 // A part whose offset is past the end would be left as trailing bytes. So it's only written to
@@ -365,7 +413,7 @@ fn Builder.measure(self, frame: Frame, extent: Extent) -> Int {
 
 fn Builder.offset_of(edit self, frame: Frame, id: FieldId) -> i128 {
   pointer = @layout.pointer(id)
-  base = if pointer.is_from_record { frame.start } else { 0 }
+  base = @base(Target { frame, id })
   if @case_at(frame, id) is some(:faulty(:past_end(_) | :far_past_end(_))) {
     return @offset_past_end(pointer, base)
   }

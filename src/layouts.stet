@@ -97,6 +97,13 @@ pub fn Shape.records(self) -> List<RecordId> {
   }
 }
 
+// Whether a valid file can give the field no bytes, by its count or its tag.
+pub fn Layout.can_be_empty(self, id: FieldId) -> Bool {
+  field = @fields[id]
+  (field.count is :given_by(count) and @number(count).allowed.has(0))
+    or (field.shape is :choice(choice) and choice.alternatives.any((_, record) => record is none))
+}
+
 // Returns the fields of each record that a field may hold, at any depth.
 pub fn Layout.fields_inside(self, outer: FieldId) -> List<FieldId> {
   var inside = List<FieldId>(), records = Set.of(@fields[outer].shape.records())

@@ -70,6 +70,16 @@ pub fn Values.at_most(self, value: i128) -> i128? {
   min(span.high, value)
 }
 
+// Returns the lowest allowed value that's `first`, or a whole number of steps above it.
+pub fn Values.first_by_steps(self, first: i128, step: Int) -> i128? {
+  var value = first
+  loop {
+    allowed = try @at_least(value)
+    if allowed == value { return value }
+    value = allowed + (first - allowed).floor_mod(step)
+  }
+}
+
 pub fn Values.distance_to(self, value: i128) -> i128 {
   above = @at_least(value) else return value - @highest()
   below = @at_most(value) else return above - value

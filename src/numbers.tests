@@ -30,6 +30,8 @@ test "every set of small values agrees with a plain list" {
       expect values.has(value) == list.has(value)
       expect values.at_least(value) == list.filter(each => each >= value).min()
       expect values.at_most(value) == list.filter(each => each <= value).max()
+      expect values.first_by_steps(value, 3)
+        == list.filter(each => each >= value and (each - value) % 3 == 0).min()
       expect values.distance_to(value) == list.map(each => (each - value).abs()).min()
       expect holes.any(hole => hole.has(value)) == (0 <= value <= 6 and not list.has(value))
     }

@@ -14,13 +14,14 @@ pub data Plan {
   max_bytes: MaxBytes,
 }
 
-// There's more than one way to make some faults, and one may work where another breaks more rules.
+// There's more than one way to make some cases, and one may work where another breaks more rules.
 pub type Method =
   // A cut drops one byte. An overlap shares the end of the part before, which stays as it is.
   | usual
   | whole_item  // A cut drops the field's last item.
   | overwrite   // An overlap writes over the end of the part before.
   | same_start  // An overlap starts where the part before does.
+  | empty_part  // An offset takes its value wherever that points, since its part is empty.
 
 // A knob is a number that the search may change: a count, a tag, or the gap that an offset skips,
 // in units of its alignment. A field occurs many times in an array, but has few knobs: one for the
@@ -65,6 +66,11 @@ pub fn for_case(layout: Layout, case: Case, max_bytes: MaxBytes) -> List<Plan> {
   methods: List<Method> = match case {
     :faulty(:cut(_)) => [:usual, :whole_item]
     :faulty(:overlap(_)) => [:usual, :overwrite, :same_start]
+    :valid(:value(id, _)) | :faulty(:value(id, _))
+      if layout.number(id).role is :offset(part) and layout.can_be_empty(part) => [
+        :usual,
+        :empty_part,
+      ]
     else => [:usual]
   }
 
