@@ -1,16 +1,7 @@
 # Notes
 
 ## Open questions about the spec
-1. May a case about a count or an offset use a choice that holds `nothing`? Today it does. So for
-   `choice t { 0: nothing  1: a }[n]`, the file with the highest `n` has no items, and no file has
-   that many of `a`. In README.md's `message`, the bad offsets point at `nothing`, so a reader that
-   ignores the offset of an absent body would accept them. The alternative is to want those cases
-   with a record too, which adds files.
-2. Should a valid file use `allow overlap` or `allow trailing`? Today none does. The alternative is a
-   boundary for each.
-3. Are eight places enough? If a record only has padding in the ninth place where it's used, its
-   `padding` rule is listed as uncovered. Each further place can add a second or more for each limit
-   that's out of reach, and nested records can have billions of places.
+None.
 
 ## Rules that must always hold
 1. Every file labeled valid satisfies all the rules.
@@ -22,6 +13,8 @@
 7. A limit that's too large for a file never costs me the nearest valid file that was found, and
    that limit is still listed as uncovered.
 8. No test file is larger than `--max-bytes`.
+9. What a file that ends exactly can show keeps such a file, even under `allow trailing`.
+10. A fault that was only found with `nothing` keeps its file.
 
 ## Other rules
 - A rule is one clause of the layout, such as one `in` or one `align`, or one that every layout
@@ -35,6 +28,20 @@
 - The boundaries are both ends of each range, or of the type if there's no `in`, each alternative,
   the least and the most padding, and a gap before each part that an offset points at.
 - A file only has an alternative if it holds that record. An empty array can only show `nothing`.
+- Where a count or an offset serves a choice that has both `nothing` and a record, its faults have
+  a tag that names a record, and an item if they can. That goes for every such choice that it serves,
+  or failing that for one of them. They only use `nothing` if no such file is found, though the very
+  value that was wanted comes before a near miss with a record.
+- Such a count, if its highest value is above 0, also has the boundary
+  `r.n = 4 (maximum, with records)`, where each of those choices holds that many records. It reads
+  so even if 4 is the only value. Out of reach, the set has the nearest count above 0 that was found,
+  as `r.n = 3 (nearest found to a limit, with records)`. The plain maximum may still use `nothing`.
+- `allow trailing` adds the boundary `a byte follows the last field (allowed)`, in an extra file. It
+  has one spare byte, or more if the file's size allows no fewer. Its label only gives another
+  boundary if no file that ends exactly has that one.
+- `allow overlap` adds the boundary `r.d shares bytes with another part (allowed)` for each field
+  with `at`. The part shares a byte or more with one that's read before it, and the file may show
+  other boundaries too.
 - A gap is at least one step of the part's alignment, past the end of every part that's read before
   it, even an empty one. A part with no bytes has no gap.
 - The faulty values are those next to an allowed one. A faulty count, size or offset value is true
