@@ -2,6 +2,7 @@
 import ./checklist { Checklist }
 import ./model { Reading }
 import ./sketches { Sketch }
+import ./wording
 
 pub type Folder = Map<Text, List<u8>>
 
@@ -28,6 +29,7 @@ pub fn check(sketch: Sketch, max_bytes: Int, folder: Folder) -> Text {
 
   list = checklist.of(sketch)
   expect folder.size == rows.size + 2
+  expect rows.count(row => row.has_spare_bytes()) <= 1
   for at in 0..rows.size { check_row(rows, at) }
   check_untested(list, rows, untested)
   for each in untested { check_reason(list, rows, each) }
@@ -51,8 +53,16 @@ fn check_row(rows: [Row], at: Size) {
   }
 
   expect labels.filter(label => not reading.shows(label)) == []
-  expect labels.any(label => rows.count(other => other.reading.shows(label)) == 1)
+  expect labels.any(label => rows.count(other => stands_for(rows, other, label)) == 1)
 }
+
+// A file with spare bytes only stands for what no file that ends exactly has.
+fn stands_for(rows: [Row], row: Row, words: Str) -> Bool {
+  has_exact = rows.any(each => each.reading.shows(words) and not each.has_spare_bytes())
+  row.reading.shows(words) and not (row.has_spare_bytes() and has_exact)
+}
+
+fn Row.has_spare_bytes(self) -> Bool { @reading.shows(wording.spare_byte) }
 
 // Something is listed just when no file has it, and otherwise a label says which file does.
 fn check_untested(list: Checklist, rows: [Row], untested: [Untested]) {
@@ -63,7 +73,7 @@ fn check_untested(list: Checklist, rows: [Row], untested: [Untested]) {
 
   boundaries = list.boundaries.map(words => (Text("boundary"), words))
   for (kind, words) in boundaries + list.faults.map(fault => (Text("fault"), fault.words)) {
-    expect rows.all(row => row.labels.has(words) == row.reading.shows(words))
+    expect rows.all(row => row.labels.has(words) == stands_for(rows, row, words))
     if not rows.any(row => row.reading.shows(words)) { expected.push((kind, words)) }
   }
 

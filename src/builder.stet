@@ -55,11 +55,7 @@ pub fn build(layout: Layout, plan: Plan, knobs: Knobs) -> Draft {
   }
 
   builder.append(max(builder.least_size - builder.end(), 0), junk_byte)
-  if plan.case is :faulty(:trailing) {
-    builder.append(1, 0)
-    builder.show_case()
-  }
-
+  if plan.case is :valid(:trailing) | :faulty(:trailing) { builder.add_spare_bytes() }
   if plan.case is :valid(:ordinary) { builder.show_case() }
   builder.repair()
   builder.draft.work = builder.work()
@@ -376,6 +372,18 @@ fn Builder.overlap(edit self, target: Target, alignment: Alignment) {
   @draft.bytes.grow_to(start + earlier.size, 0)
   lost = if @plan.method is :overwrite { min(written, earlier.size) } else { 0 }
   @draft.bytes[start + lost..start + earlier.size].copy_from(earlier[lost..])
+}
+
+fn Builder.add_spare_bytes(edit self) {
+  @append(1, 0)
+  @show_case()
+  if @plan.method is not :fill_up { return }
+  for blank in copy @blanks {
+    number = @layout.number(blank.id)
+    if number.role is :size(:file) and number.allowed.at_least(@end()) is some(size) {
+      @append(size - @end(), 0)
+    }
+  }
 }
 
 fn Builder.repair(edit self) {

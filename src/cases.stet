@@ -12,6 +12,7 @@ pub type Boundary =
   | value(FieldId, i128)
   | padding(FieldId, i128)  // how many bytes it takes
   | gap(FieldId)  // Unused bytes come before the field, so a reader has to follow its offset.
+  | trailing  // Spare bytes follow the last part, as the layout allows.
   | ordinary  // Every valid file has this. It's wanted where a layout has no other boundary.
 
 // One way to break a rule.
@@ -54,7 +55,7 @@ pub fn Case.field(self) -> FieldId? {
     :faulty(:value(id, _) | :size(id, _) | :magic(id, _) | :padding(id)) => id
     :faulty(:past_end(id) | :far_past_end(id) | :misaligned(id, _) | :overlap(id)) => id
     :faulty(:cut(id) | :no_items(id)) => id
-    :valid(:ordinary) | :faulty(:empty | :trailing) => none
+    :valid(:trailing | :ordinary) | :faulty(:empty | :trailing) => none
   }
 }
 
@@ -105,6 +106,9 @@ pub fn wanted(layout: Layout) -> List<Case> {
   if not layout.allows_trailing { faults.push(:trailing) }
   var valid = ids.flat_map(id => boundaries(layout, id)).map(boundary => Case.valid(boundary))
   if valid.is_empty() { valid.push(:valid(:ordinary)) }
+
+  // This comes last, so that its file saves no other boundary from being looked for.
+  if layout.allows_trailing { valid.push(:valid(:trailing)) }
   valid + faults.map(fault => Case.faulty(fault))
 }
 

@@ -23,6 +23,7 @@ pub fn of(sketch: Sketch) -> Checklist {
   }
 
   if list.boundaries.is_empty() { list.boundaries.push("an ordinary file") }
+  if sketch.allows_trailing { list.boundaries.push(wording.spare_byte) }
   list
 }
 

@@ -3,21 +3,27 @@ import ./cases { Case, Rule }
 import ./layouts { Layout }
 import ./reader
 
-// A valid file has no broken rule.
-pub data Example { bytes: List<u8>, broken: Rule?, cases: List<Case> }
+// A valid file has no broken rule, and only a valid one counts as having spare bytes.
+pub data Example {
+  bytes: List<u8>,
+  broken: Rule?,
+  cases: List<Case>,
+  has_spare_bytes: Bool = false,
+}
 
 // Whether the reference reader agrees with all that the label says.
 pub spec fn is_truthful(layout: Layout, example: Example) -> Bool {
   findings = reader.inspect(layout, example.bytes)
-  if example.broken is some(rule) {
-    findings.faults.size == 1
-      and findings.faults[0].rule(layout) == rule
-      and every case in example.cases { case == :faulty(findings.faults[0]) }
-  } else {
-    findings.faults.size == 0 and every case in example.cases {
-      case is :valid(boundary) and findings.boundaries.has(boundary)
+  example.has_spare_bytes == findings.shows(:valid(:trailing))
+    and if example.broken is some(rule) {
+      findings.faults.size == 1
+        and findings.faults[0].rule(layout) == rule
+        and every case in example.cases { case == :faulty(findings.faults[0]) }
+    } else {
+      findings.faults.size == 0 and every case in example.cases {
+        case is :valid(boundary) and findings.boundaries.has(boundary)
+      }
     }
-  }
 }
 
 // Labels a file by what the reader finds in it, whatever it was meant to be. A file with several
@@ -38,7 +44,38 @@ pub fn label(layout: Layout, bytes: [u8], wanted: [Case]) -> Example? {
   findings = reader.inspect(layout, bytes)
   if findings.faults.size > 1 { return none }
   broken = findings.faults.first().map(fault => fault.rule(layout))
-  Example { bytes, broken, cases: wanted.filter(case => findings.shows(case)) }
+  Example {
+    bytes,
+    broken,
+    cases: wanted.filter(case => findings.shows(case)),
+    has_spare_bytes: findings.shows(:valid(:trailing)),
+  }
+}
+
+spec fn has_exact_example(examples: [Example], case: Case) -> Bool {
+  any example in examples { not example.has_spare_bytes and example.cases.has(case) }
+}
+
+// Takes off the label of a file with spare bytes all that a file without them has, so that trimming
+// can't leave it as the only example.
+pub fn prefer_exact(edit examples: List<Example>) {
+  claim examples.size == (old examples).size
+  claim every i, before in old examples {
+    examples[i] == Example { ..before, cases: examples[i].cases } and every case: Case {
+      examples[i].cases.has(case)
+        == (before.cases.has(case)
+          and not (before.has_spare_bytes and has_exact_example(old examples, case)))
+    }
+  }
+
+  var exact = Set<Case>()
+  for example in examples {
+    if not example.has_spare_bytes { exact.extend(example.cases) }
+  }
+
+  for edit example in examples {
+    if example.has_spare_bytes { example.cases.retain(case => not exact.has(case)) }
+  }
 }
 
 pub spec fn covers(examples: [Example], case: Case) -> Bool {

@@ -250,3 +250,41 @@ test "an empty part gets the offset 0, even if it could come later" with scenari
     expect valid_bytes() == [[0, 0], [1, 2, 'a']]
   })
 }
+
+const spare = "a byte follows the last field (allowed)"
+
+fn uncovered_rows() -> List<Text> {
+  listing = read_file("out/uncovered.tsv") else panic("the set is unfinished")
+  listing.lines()[1..].map(line => Text(line))
+}
+
+test "`allow trailing` adds one file, and the others still end exactly" with scenarios {
+  with_tool(() => {
+    expect make_set(`allow trailing record r { v: u8 in 1..2 }`)
+      == "Files: 3 valid, 3 faulty\nRules tested: 2 of 2\nBoundaries and faults without a file: 0\n"
+    expect valid_files() == [(1, "r.v = 1 (minimum)"), (1, "r.v = 2 (maximum)"), (2, spare)]
+  })
+}
+
+test "and that's listed if there's no room for it" with scenarios {
+  with_tool(() => {
+    expect make_set(`allow trailing record r { v: u8 in 1..2 }`, "--max-bytes 1")
+      == "Files: 2 valid, 3 faulty\nRules tested: 2 of 2\nBoundaries and faults without a file: 1\n"
+    expect uncovered_rows() == ["boundary\t{spare}\tthe attempt was larger than --max-bytes"]
+  })
+}
+
+test "a layout without limits keeps a file that ends exactly too" with scenarios {
+  with_tool(() => {
+    _ = make_set(`allow trailing record r { m: "OK" }`)
+    expect valid_files() == [(2, "an ordinary file"), (3, spare)]
+  })
+}
+
+test "the file with spare bytes also stands for a size that only they can give" with scenarios {
+  size = each(3, 512)
+  with_tool(() => {
+    _ = make_set("allow trailing record r \{ s: u16le in 2, {size} size of this file }")
+    expect valid_files() == [(2, "r.s = 2 (minimum)"), (size, "r.s = {size} (maximum); {spare}")]
+  })
+}

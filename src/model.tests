@@ -40,6 +40,10 @@ pub fn read_file(sketch: Sketch, bytes: [u8]) -> Reading {
     reading.faults.push(Fault { rule: "no_trailing", words: "a byte follows the last field" })
   }
 
+  if model.furthest < bytes.size and sketch.allows_trailing {
+    reading.boundaries.add(wording.spare_byte)
+  }
+
   reading.boundaries.add("an ordinary file")
   reading
 }

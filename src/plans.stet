@@ -21,6 +21,7 @@ pub type Method =
   | whole_item  // A cut drops the field's last item.
   | overwrite   // An overlap writes over the end of the part before.
   | same_start  // An overlap starts where the part before does.
+  | fill_up     // Spare bytes go on until the file has a size that's allowed.
   | empty_part  // An offset takes its value wherever that points, since its part is empty.
 
 // A knob is a number that the search may change: a count, a tag, or the gap that an offset skips,
@@ -66,6 +67,7 @@ pub fn for_case(layout: Layout, case: Case, max_bytes: MaxBytes) -> List<Plan> {
   methods: List<Method> = match case {
     :faulty(:cut(_)) => [:usual, :whole_item]
     :faulty(:overlap(_)) => [:usual, :overwrite, :same_start]
+    :valid(:trailing) => [:usual, :fill_up]
     :valid(:value(id, _)) | :faulty(:value(id, _))
       if layout.number(id).role is :offset(part) and layout.can_be_empty(part) => [
         :usual,

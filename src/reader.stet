@@ -26,6 +26,7 @@ pub fn inspect(layout: Layout, bytes: [u8], enough_faults: Int = 2) -> Findings 
 
   reader.check_sizes(layout)
   has_trailing = reader.targets.is_empty() and reader.is_taken.size < bytes.size
+  if has_trailing and layout.allows_trailing { reader.findings.boundaries.add(:trailing) }
   if has_trailing and not layout.allows_trailing { reader.report(:trailing) }
   reader.findings.boundaries.add(:ordinary)
   reader.findings

@@ -70,6 +70,7 @@ fn describe(layout: Layout, case: Case) -> Text {
     :valid(:value(id, value)) =>
       "{layout.name_of(id)} = {value} ({allowed_value_note(layout, id, value)})"
     :valid(:padding(id, size)) => "{Int(size).with_noun("byte", "bytes")} of {layout.name_of(id)}"
+    :valid(:trailing) => "a byte follows the last field (allowed)"
     :valid(:ordinary) => "an ordinary file"
     :valid(:gap(id)) => "a gap before {layout.name_of(id)}"
     :faulty(fault) =>

@@ -34,23 +34,37 @@ spec fn is_honest(layout: Layout, suite: Suite) -> Bool {
     }
 }
 
-// Each file has a case that the reader finds in no other. This goes by the other files' bytes, so
-// leaving a case out of their labels wouldn't satisfy it.
+// Each file has a case that the reader finds in no other, though a file with spare bytes can't
+// stand in for one without. This goes by the other files' bytes, so leaving a case out of their
+// labels wouldn't satisfy it.
 spec fn is_trimmed(layout: Layout, kept: [Example]) -> Bool {
   every i in 0..kept.size {
     any case in kept[i].cases {
       every other in 0..kept.size {
-        other == i or not reader.inspect(layout, kept[other].bytes).shows(case)
+        other == i
+          or not reader.inspect(layout, kept[other].bytes).shows(case)
+          or (kept[other].has_spare_bytes and not kept[i].has_spare_bytes)
       }
     }
   }
 }
 
-// A case is only missing if none of the search's files had it, trimmed or not.
+// One of the examples has the case, and has no spare bytes unless `file` has some too.
+spec fn stands_in_for(layout: Layout, kept: [Example], file: [u8], case: Case) -> Bool {
+  any example in kept {
+    example.cases.has(case)
+      and (reader.inspect(layout, file).shows(:valid(:trailing)) or not example.has_spare_bytes)
+  }
+}
+
+// A case is only missing if none of the search's files had it, trimmed or not. And spare bytes hide
+// a reader that reads too far, so if one of them ended exactly, so does one that's kept.
 spec fn loses_no_case(layout: Layout, suite: Suite, max_bytes: MaxBytes) -> Bool {
   every file in propose(layout, cases.wanted(layout), max_bytes).files {
     every case in cases.wanted(layout) {
-      if reader.inspect(layout, file).shows(case) { covers(suite.examples, case) }
+      if reader.inspect(layout, file).shows(case) {
+        stands_in_for(layout, suite.examples, file, case)
+      }
     }
   }
 }
@@ -211,11 +225,13 @@ fn select(layout: Layout, files: [List<u8>], wanted: [Case]) -> List<Example> {
   // What any of the files shows, one that's kept shows too.
   claim every file in files {
     every case in wanted {
-      if reader.inspect(layout, file).shows(case) { covers(result, case) }
+      if reader.inspect(layout, file).shows(case) { stands_in_for(layout, result, file, case) }
     }
   }
 
-  examples.trim(files.filter_map(file => examples.label(layout, file, wanted)))
+  var labeled = files.filter_map(file => examples.label(layout, file, wanted))
+  examples.prefer_exact(edit labeled)
+  examples.trim(labeled)
 }
 
 type Proposal {

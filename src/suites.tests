@@ -1,7 +1,7 @@
 import random
 import ./model
 import ./parser
-import ./sketches
+import ./sketches { Sketch }
 
 const pack: Str = embed "../examples/pack.layout"
 
@@ -65,6 +65,20 @@ test "a plain reader agrees with each label, and with the list of uncovered rule
   }
 
   expect suite.missing.all(case => suite.excuses.has(case))
+}
+
+test "allowing trailing bytes costs no boundary its file that ends exactly" (seed: u32) {
+  var rng = random.new(seed)
+  sketch = Sketch { ..sketches.random_sketch(edit rng), allows_trailing: false }
+  strict = generate(parser.parse(sketch.source()), 100)
+  layout = parser.parse(Sketch { ..sketch, allows_trailing: true }.source())
+  exact =
+    generate(layout, 100).examples.filter(each => model.broken_rules(sketch, each.bytes) == [])
+  for case in cases.wanted(layout).filter(each => each is :valid(_)) {
+    if strict.examples.any(example => example.cases.has(case)) {
+      expect exact.any(example => example.cases.has(case))
+    }
+  }
 }
 
 test "an array of nothing is never called incomplete, and its count takes no time" {

@@ -62,6 +62,8 @@ fn note(sketch: Sketch, place: Place, number: i128) -> Text {
   if is_end { "listed" } else { "nearest found to a limit" }
 }
 
+pub const spare_byte = "a byte follows the last field (allowed)"
+
 pub fn padding(place: Place, size: Int) -> Text {
   "{size} {if size == 1 { "byte" } else { "bytes" }} of {place.name()}"
 }
