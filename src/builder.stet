@@ -1,8 +1,9 @@
 // Builds one file from a plan. It lays out the fields, makes the plan's fault on the way, and then
 // repairs every size and offset to match what it really wrote.
 import ./cases { Case, Rule }
-import ./layouts { Alignment, Extent, FieldId, Layout, Number, Pointer, RecordId }
+import ./layouts { Extent, FieldId, Layout, Number, Pointer, RecordId }
 import ./plans { Knob, Knobs, Plan, Scope }
+import ./reader
 
 const data_byte: u8 = 'a'  // A reader may want its strings to be text.
 const junk_byte: u8 = 0xee
@@ -58,6 +59,7 @@ pub fn build(layout: Layout, plan: Plan, knobs: Knobs) -> Draft {
   if plan.case is :valid(:trailing) | :faulty(:trailing) { builder.add_spare_bytes() }
   if plan.case is :valid(:ordinary) { builder.show_case() }
   builder.repair()
+  if plan.case is :valid(:shared(_)) { builder.check_shared_bytes() }
   builder.draft.work = builder.work()
   builder.draft
 }
@@ -68,9 +70,10 @@ type Builder {
   settings: read Knobs,
   focus: FieldId?,
   draft: Draft = Draft {},
-  is_cut: Bool = false,              // Nothing is written after a cut.
+  is_cut: Bool = false,  // Nothing is written after a cut.
   last_part: (Size, Size) = (0, 0),  // the start and end of the last one that isn't empty
-  least_size: Size = 0,              // No empty part may start past the end of the file.
+  twin_start: Size? = none,  // of the last one that has the shape of the part that's to share bytes
+  least_size: Size = 0,  // No empty part may start past the end of the file.
   slots: List<Slot> = [],
   targets: List<Target> = [],
   blanks: List<Target> = [],  // the sizes and offsets, which `repair` fills in
@@ -298,7 +301,7 @@ fn Builder.place(edit self, target: Target) {
   pointer = @layout.pointer(id)
   case = @case_at(frame, id)
   if case is some(:faulty(:past_end(_) | :far_past_end(_))) { return @leave_out(target) }
-  if case is some(:faulty(:overlap(_))) { return @overlap(target, pointer.alignment) }
+  if case is some(:faulty(:overlap(_)) | :valid(:shared(_))) { return @overlap(target, pointer) }
 
   excess = if case is some(:faulty(:misaligned(_, amount))) { amount } else { 0 }
   is_empty = @count(frame, id) == 0 or @holds_nothing(frame, id)
@@ -318,8 +321,13 @@ fn Builder.place(edit self, target: Target) {
   @append(gap * pointer.alignment + excess, junk_byte)
   start = @end()
   @field(frame, id)
-  if @end() > start { @last_part = (start, @end()) }
   if excess > 0 or (case is some(:valid(:gap(_))) and @end() > start) { @show_case() }
+  if @end() == start { return }
+  @last_part = (start, @end())
+  if @plan.case is :valid(:shared(other))
+      and @layout.fields[other].shape == @layout.fields[id].shape {
+    @twin_start = start
+  }
 }
 
 // An empty part shares no byte with another, so it can start anywhere in the file. This returns
@@ -360,10 +368,18 @@ fn Builder.leave_out(edit self, target: Target) {
   @blanks.truncate(blanks)
 }
 
-// The shared bytes may not suit both parts. Only the reader can tell, so that adds no strain.
-fn Builder.overlap(edit self, target: Target, alignment: Alignment) {
-  shared = if @plan.method is :same_start { @last_part.0 } else { @last_part.1 - 1 }
-  start = shared - shared % alignment
+// The shared bytes may not suit both parts. Only the reader can tell, once the file is done.
+fn Builder.overlap(edit self, target: Target, pointer: Pointer) {
+  shared = if @plan.method is :same_start {
+    @twin_start else @last_part.0
+  } else {
+    @last_part.1 - 1
+  }
+
+  steps_back = if @plan.case is :valid(_) { @knob(target.frame, pointer.offset) } else { 0 }
+  position = (shared / pointer.alignment - steps_back) * pointer.alignment
+  if position < 0 { return @field(target.frame, target.id) }
+  start = Int(position)
   earlier = @draft.bytes.split_off(start)
   @field(target.frame, target.id)
   written = @end() - start
@@ -372,6 +388,18 @@ fn Builder.overlap(edit self, target: Target, alignment: Alignment) {
   @draft.bytes.grow_to(start + earlier.size, 0)
   lost = if @plan.method is :overwrite { min(written, earlier.size) } else { 0 }
   @draft.bytes[start + lost..start + earlier.size].copy_from(earlier[lost..])
+}
+
+// Shared bytes can read as other counts and offsets than were written. Even if that breaks no rule,
+// it could leave spare bytes, or lead a reader through far more records than there are.
+fn Builder.check_shared_bytes(edit self) {
+  if @draft.shown is none or @draft.strain > 0 { return }
+  findings =
+    reader.inspect_within(@layout, @draft.bytes, @slots.size) else return @add_strain(1, :no_place)
+  if findings.faults.first() is some(fault) { return @add_strain(1, :breaks(fault.rule(@layout))) }
+  if not findings.shows(@plan.case) or findings.shows(:valid(:trailing)) {
+    @add_strain(1, :no_place)
+  }
 }
 
 fn Builder.add_spare_bytes(edit self) {

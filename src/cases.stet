@@ -12,6 +12,7 @@ pub type Boundary =
   | value(FieldId, i128)
   | padding(FieldId, i128)  // how many bytes it takes
   | gap(FieldId)  // Unused bytes come before the field, so a reader has to follow its offset.
+  | shared(FieldId)  // The field overlaps a part that's read before it, as the layout allows.
   | trailing  // Spare bytes follow the last part, as the layout allows.
   | ordinary  // Every valid file has this. It's wanted where a layout has no other boundary.
 
@@ -51,7 +52,7 @@ pub fn value_rule(layout: Layout, id: FieldId) -> Rule {
 // Returns the field that the case is about, or none if it's about the whole file.
 pub fn Case.field(self) -> FieldId? {
   match self {
-    :valid(:value(id, _) | :padding(id, _) | :gap(id)) => id
+    :valid(:value(id, _) | :padding(id, _) | :gap(id) | :shared(id)) => id
     :faulty(:value(id, _) | :size(id, _) | :magic(id, _) | :padding(id)) => id
     :faulty(:past_end(id) | :far_past_end(id) | :misaligned(id, _) | :overlap(id)) => id
     :faulty(:cut(id) | :no_items(id)) => id
@@ -121,6 +122,7 @@ fn boundaries(layout: Layout, id: FieldId) -> List<Boundary> {
   }
 
   if field.pointer is not none { all.push(:gap(id)) }
+  if field.pointer is not none and layout.allows_overlap { all.push(:shared(id)) }
   all.dedup()
   all
 }

@@ -96,7 +96,9 @@ fn Checklist.add_placement(edit self, sketch: Sketch, name: Str, at: At) {
     @add_rule("{name}.aligned", [1, at.align / 2].map(by => "{name} is misaligned by {by}"))
   }
 
-  if not sketch.allows_overlap {
+  if sketch.allows_overlap {
+    @boundaries.push(wording.shared(name))
+  } else {
     @add_rule("{name}.separate", ["{name} overlaps another part of the file"])
   }
 }

@@ -177,3 +177,29 @@ test "a part that can be empty has both limits of its offset, wherever they poin
     """
   expect untested(text, 200).filter(what => possible.has(what)) == []
 }
+
+test "each part of a table's entries shares bytes, where that's allowed" (seed: u32) {
+  var rng = random.new(seed), fields = "", possible = List<Text>()
+  for i in 0..1 + rng.below(3) {
+    part: List<Text> = [
+      "\"M{i}\"",
+      "u16le[2] in {300 + i}",
+      "bytes[k{i}]",
+      "text",
+      "text[k{i}]",
+      "choice k{i} \{ 0: nothing  1: text }",
+    ]
+    fields.add(" k{i}: u8  o{i}: u8  d{i}: {part[rng.below(part.size)]}")
+    fields.add(" at o{i} align {1 + rng.below(4)}")
+    possible.push("entry.d{i} shares bytes with another part (allowed)")
+  }
+
+  table = ["entry[n]", "entry[2]", "entry[n] at o"][rng.below(3)]
+  text = """
+    allow overlap
+    record text \{ m: "T"  n: u8 in 1..9  d: bytes[n] }
+    record entry \{ {fields}  last: text }
+    record r \{ m: "R"  n: u8 in 0..3  o: u8  entries: {table} }
+    """
+  expect untested(text, 100).filter(what => possible.has(what)) == []
+}

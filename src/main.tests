@@ -288,3 +288,21 @@ test "the file with spare bytes also stands for a size that only they can give" 
     expect valid_files() == [(2, "r.s = 2 (minimum)"), (size, "r.s = {size} (maximum); {spare}")]
   })
 }
+
+test "`allow overlap` gets a part that shares a byte" with scenarios {
+  with_tool(() => {
+    expect make_set(`allow overlap record r { o: u8 in 0..1  d: bytes[1] at o }`)
+      == "Files: 2 valid, 4 faulty\nRules tested: 3 of 4\nUncovered: r.d.in_bounds\n"
+        + "Boundaries and faults without a file: 3\n"
+    expect valid_bytes() == [[0], [1, 'a']]
+    expect valid_files().has((1, "r.o = 0 (minimum); r.d shares bytes with another part (allowed)"))
+  })
+}
+
+test "and that's listed if no byte suits both parts" with scenarios {
+  with_tool(() => {
+    _ = make_set(`allow overlap record r { o: u8 in 0..9  d: "X" at o }`)
+    expect uncovered_rows()
+      .has("boundary\tr.d shares bytes with another part (allowed)\tthe attempt broke r.d.magic")
+  })
+}

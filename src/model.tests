@@ -189,7 +189,9 @@ fn Model.follow(edit self, instance: Int, f: Int) {
   first = @positions_read.size
   @at = Int(position)
   @read_field(instance, f)
-  if not @sketch.allows_overlap and @positions_read[first..].any(each => earlier.has(each)) {
+  overlaps = @positions_read[first..].any(each => earlier.has(each))
+  if overlaps and @sketch.allows_overlap { @reading.boundaries.add(wording.shared(place.name())) }
+  if overlaps and not @sketch.allows_overlap {
     @report(place, "separate", "NAME overlaps another part of the file")
   }
 

@@ -20,14 +20,15 @@ pub type Method =
   | usual
   | whole_item  // A cut drops the field's last item.
   | overwrite   // An overlap writes over the end of the part before.
-  | same_start  // An overlap starts where the part before does.
+  | same_start  // An overlap starts where the part before does, or in a valid file, its twin.
   | fill_up     // Spare bytes go on until the file has a size that's allowed.
   | empty_part  // An offset takes its value wherever that points, since its part is empty.
 
 // A knob is a number that the search may change: a count, a tag, or the gap that an offset skips,
-// in units of its alignment. A field occurs many times in an array, but has few knobs: one for the
-// record on the route, and in each scope, one for the first other record and one for all the rest.
-// That's enough to make a size grow in large steps, and then to adjust it in small ones.
+// in units of its alignment. For a part that's to share bytes, it's how far to go back instead.
+// A field occurs many times in an array, but has few knobs: one for the record on the route, and in
+// each scope, one for the first other record and one for all the rest. That's enough to make a size
+// grow in large steps, and then to adjust it in small ones.
 pub data Knob { field: FieldId, instance: Instance }
 pub type Instance = on_route | first(ScopeId) | rest(ScopeId)
 pub type Knobs = Map<Knob, i128>
@@ -67,6 +68,7 @@ pub fn for_case(layout: Layout, case: Case, max_bytes: MaxBytes) -> List<Plan> {
   methods: List<Method> = match case {
     :faulty(:cut(_)) => [:usual, :whole_item]
     :faulty(:overlap(_)) => [:usual, :overwrite, :same_start]
+    :valid(:shared(_)) => [:same_start, :usual, :overwrite]
     :valid(:trailing) => [:usual, :fill_up]
     :valid(:value(id, _)) | :faulty(:value(id, _))
       if layout.number(id).role is :offset(part) and layout.can_be_empty(part) => [
@@ -99,7 +101,7 @@ fn routes_to(layout: Layout, id: FieldId) -> List<List<FieldId>> {
 // Returns the counts and tags that put the plan's field in the file.
 pub fn Plan.starting_knobs(self, layout: Layout) -> Knobs {
   // A part can most easily overlap its twin, so that takes two of each record.
-  needs_twin = @case is :faulty(:overlap(_))
+  needs_twin = @case is :faulty(:overlap(_)) or @method is :same_start
   var knobs = Knobs(), scope = Scope {}
   for step, id in @route {
     field = layout.fields[id]

@@ -16,14 +16,29 @@ pub fn Findings.shows(self, case: Case) -> Bool {
 // It follows no more offsets once it has `enough_faults`, and two are enough to rule a file out.
 // Parts that overlap can lead to the same bytes again and again, with no end in practice.
 pub fn inspect(layout: Layout, bytes: [u8], enough_faults: Int = 2) -> Findings {
+  inspect_within(layout, bytes, Int.max_value(), enough_faults)
+    else panic("no file has that many fields")
+}
+
+// Returns none if the file's records have more than `max_fields` in all. Where overlap is allowed,
+// it's no fault, so only this limit stops the reader from going over the same bytes.
+pub fn inspect_within(
+  layout: Layout,
+  bytes: [u8],
+  max_fields: Int,
+  enough_faults: Int = 2,
+) -> Findings? {
   if bytes.is_empty() { return Findings { faults: [:empty] } }
   var reader = Reader { bytes, latest: List<i128?>.filled(layout.fields.size, none) }
   reader.record(layout, layout.root())
   reader.is_taken = List.filled(reader.at, true)
-  while reader.findings.faults.size < enough_faults and reader.targets.pop_front() is some(target) {
+  while reader.slots.size <= max_fields
+      and reader.findings.faults.size < enough_faults
+      and reader.targets.pop_front() is some(target) {
     reader.follow(layout, target)
   }
 
+  if reader.slots.size > max_fields { return none }
   reader.check_sizes(layout)
   has_trailing = reader.targets.is_empty() and reader.is_taken.size < bytes.size
   if has_trailing and layout.allows_trailing { reader.findings.boundaries.add(:trailing) }
@@ -182,7 +197,14 @@ fn Reader.follow(edit self, layout: Layout, target: Target) {
   }
 
   @is_taken.grow_to(@at, false)
-  if @is_taken[start..@at].has(true) and not layout.allows_overlap { @report(:overlap(id)) }
+  if @is_taken[start..@at].has(true) {
+    if layout.allows_overlap {
+      @findings.boundaries.add(:shared(id))
+    } else {
+      @report(:overlap(id))
+    }
+  }
+
   @is_taken[start..@at].fill(true)
 }
 

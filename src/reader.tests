@@ -105,6 +105,13 @@ test "tables that all point at the same bytes aren't read over and over" {
   expect 2 <= inspect(layout, [u8('a'); 200]).faults.size <= 200
 }
 
+test "nor are they where overlap is allowed, given a limit on their fields" {
+  layout =
+    parser.parse(`allow overlap record a { o: u8  d: u8 at o } record r { o: u8  d: a[3] at o }`)
+  expect inspect_within(layout, [0, 0, 0], 8) == inspect(layout, [0, 0, 0])
+  expect inspect_within(layout, [0, 0, 0], 7) is none
+}
+
 // Each part that's read again is a fault, so their number shows how much work the reader did.
 test "the reader's work follows the file's size, however deeply its tables nest" (seed: u32) {
   var rng = random.new(seed), text: Text = `record r0 { x: u8 }`

@@ -73,6 +73,7 @@ fn describe(layout: Layout, case: Case) -> Text {
     :valid(:trailing) => "a byte follows the last field (allowed)"
     :valid(:ordinary) => "an ordinary file"
     :valid(:gap(id)) => "a gap before {layout.name_of(id)}"
+    :valid(:shared(id)) => "{layout.name_of(id)} shares bytes with another part (allowed)"
     :faulty(fault) =>
       describe_fault(layout, fault, case.field().map(id => layout.name_of(id)) else "")
   }

@@ -206,10 +206,23 @@ fn Search.explore(edit self, from: Point) {
   }
 
   @remember(point)
+  if @plan.case is :valid(:shared(part)) { @try_each_start(point, part) }
   for knob in point.knobs.keys().reversed() {
     if @is_done { return }
     :tag(choice) = @layout.number(knob.field).role else continue
     point = @best_alternative(point, knob, @layout.choice(choice).alternatives.keys())
+  }
+}
+
+// Whether shared bytes suit both parts says nothing of the next place, so there's no sliding to
+// one.
+fn Search.try_each_start(edit self, from: Point, part: FieldId) {
+  knob = Knob { field: @layout.pointer(part).offset, instance: :on_route }
+  var steps_back = 0
+  while not @is_done and @fruitless_work <= max_fruitless_work {
+    point = @try_with(from.knobs, knob, steps_back) else return
+    if point.score.lacks_case { return }
+    steps_back += 1
   }
 }
 

@@ -62,6 +62,22 @@ test "parts that can't share one byte can still share them all" {
   expect outcome.exact() == [2, 3, 3, 'X', 'Y']
 }
 
+test "where overlap is allowed, two entries point at the same data, past other parts" {
+  records = `allow overlap record entry { o: u8  p: u8  a: "XY" at o  b: "Z" at p }`
+  expect search("n: u8  e: entry[n]", :valid(:shared(2)), records).exact()
+    == [2, 5, 7, 5, 8, 'X', 'Y', 'Z', 'Z']
+}
+
+test "or a part lies wherever the bytes and its offset suit it" {
+  (fields, offset) = each<(Text, u8)>(
+    (`o: u8  m: "ABCD"  d: "BC" at o`, 2),
+    (`o: u8  m: "A"  free: bytes[2]  n: "BC"  d: "XY" at o`, 2),
+    (`o: u8 in 3..4  h: bytes[90]  d: bytes[2] at o align 3`, 3),
+  )
+  id = fields.count(":") - 1
+  expect search(fields, :valid(:shared(id)), "allow overlap").exact()[0] == offset
+}
+
 test "a limit beyond the largest file is approached as far as there's room" {
   (fields, nearest) = each(
     ("n: u64  d: bytes[n]", 99_992),

@@ -64,6 +64,8 @@ fn note(sketch: Sketch, place: Place, number: i128) -> Text {
 
 pub const spare_byte = "a byte follows the last field (allowed)"
 
+pub fn shared(name: Str) -> Text { "{name} shares bytes with another part (allowed)" }
+
 pub fn padding(place: Place, size: Int) -> Text {
   "{size} {if size == 1 { "byte" } else { "bytes" }} of {place.name()}"
 }

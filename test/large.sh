@@ -40,3 +40,8 @@ grep -qx '2-valid.bin.accept.-.r.n = 16777212 (nearest found to a limit)' length
 } > nested.layout
 timeout 10 "$PROGRAM" nested.layout nested > summary
 grep -qx 'Rules tested: 15 of 16' summary
+
+# Where overlap is allowed, no fault stops the reader from following all that those bytes point at.
+{ echo 'allow overlap'; cat nested.layout; } > shared.layout
+timeout 10 "$PROGRAM" shared.layout shared > summary
+test "$(grep -o '[a-z0-9]*.d shares bytes' shared/expected.tsv | sort -u | wc -l)" -eq 7
