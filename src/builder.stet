@@ -361,6 +361,9 @@ fn Builder.base(self, target: Target) -> Size {
 // A part whose offset is past the end would be left as trailing bytes. So it's only written to
 // learn its size, and then taken away, with all that's inside it.
 fn Builder.leave_out(edit self, target: Target) {
+  // A record that won't be in the file needn't fit in it, and `nothing` would be a worse test.
+  if @plan.filled.has(target.id) and not @layout.fields[target.id].is_sized { return }
+
   (end, targets, blanks) = (@end(), @targets.size, @blanks.size)
   @field(target.frame, target.id)
   @draft.bytes.truncate(end)

@@ -203,3 +203,31 @@ test "each part of a table's entries shares bytes, where that's allowed" (seed: 
     """
   expect untested(text, 100).filter(what => possible.has(what)) == []
 }
+
+test "each fault of a count or an offset names a record, or else keeps its file" (seed: u32) {
+  var rng = random.new(seed), names: List<Text> = ["nothing", "small", "large"]
+  rng.shuffle(edit names)
+  (size, has_room) = [(1 + rng.below(5), true), (300, false)][rng.below(2)]
+  uses = ["e: entry", "n: u8 in 0..1  e: entry[n]"][rng.below(2)]
+  layout = parser.parse("""
+    record small \{ x: bytes[{size}] }
+    record large \{ x: bytes[400] }
+    record entry \{
+      t: u8  n: u8 in 1..{2 + rng.below(5)}  o: u8 in 0..{20 + 4 * rng.below(9) - 1}
+      c: choice t \{ 0: {names[0]}  1: {names[1]}  2: {names[2]} }[n] at o align {[2, 4][rng.below(2)]}
+    }
+    record r \{ {uses} }
+    """)
+
+  suite = suites.generate(layout, 200)
+  tag_at = if uses.starts_with("e") { 0 } else { 1 }
+  for rule in ["entry.n.range", "entry.o.range", "entry.c.in_bounds", "entry.c.aligned"] {
+    files = suite.examples.filter(example => example.broken?.name_in(layout) == rule)
+    expect not files.is_empty()
+    for file in files {
+      needs_no_room = file.bytes[tag_at + 1] == 0 or rule == "entry.c.in_bounds"
+      held = names[file.bytes[tag_at]]
+      expect held == if has_room or needs_no_room { "small" } else { "nothing" }
+    }
+  }
+}

@@ -41,7 +41,13 @@ pub data Pointer { offset: FieldId, is_from_record: Bool, alignment: Alignment }
 pub data Choice { tag: FieldId, alternatives: Map<i128, RecordId?> }
 
 // A number without a rule allows every value of its format.
-pub data Number { format: Format, allowed: Values, has_rule: Bool, role: Role = :plain }
+pub data Number {
+  format: Format,
+  allowed: Values,
+  has_rule: Bool,
+  role: Role = :plain,
+  optional_choices: List<FieldId> = [],  // the optional ones that it's the count or the offset of
+}
 
 // A tag names its choice, and an offset names the field that it points at.
 pub type Role = plain | count | tag(FieldId) | offset(FieldId) | size(Extent)
@@ -82,6 +88,16 @@ pub fn Layout.pointer(self, id: FieldId) -> Pointer {
 
 // Returns the record that a tag selects. An unknown tag selects none, as `nothing` does.
 pub fn Choice.record_for(self, tag: i128) -> RecordId? { try @alternatives.get(tag) }
+
+// An optional choice has both `nothing` and a record.
+pub fn Choice.is_optional(self) -> Bool {
+  @alternatives.any((_, record) => record is none)
+    and @alternatives.any((_, record) => record is not none)
+}
+
+pub fn Choice.without_nothing(self) -> Choice {
+  Choice { tag: @tag, alternatives: @alternatives.filter((_, record) => record is not none) }
+}
 
 // An empty array is only an example of `nothing`, whichever record its tag names.
 pub fn Choice.shows_alternative(self, tag: i128, items: i128) -> Bool {

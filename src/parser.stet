@@ -93,6 +93,11 @@ fn Parser.field(edit self) {
     if @keyword("at") { pointer = @pointer(id) }
   }
 
+  if shape is :choice(choice) and choice.is_optional() {
+    if count is :given_by(counter) { @number(counter).optional_choices.push(id) }
+    if pointer?.offset is some(offset) { @number(offset).optional_choices.push(id) }
+  }
+
   @field_ids[title.name] = id
   @layout.fields.push(Field {
     name: title.name,

@@ -9,8 +9,9 @@ pub data Plan {
   case: Case,
   route: List<FieldId>,  // the fields that lead from the file's record to the case's field, and it
   method: Method,
-  defaults: List<i128>,  // each field's value, or for an offset, the gap before what it points at
-  apart: Set<FieldId>,   // sized fields whose contents share no knob with what's outside them
+  filled: List<FieldId>,  // choices in the case's record whose tags have to name a record
+  defaults: List<i128>,   // each field's value, or for an offset, the gap before what it points at
+  apart: Set<FieldId>,    // sized fields whose contents share no knob with what's outside them
   max_bytes: MaxBytes,
 }
 
@@ -22,6 +23,7 @@ pub type Method =
   | overwrite   // An overlap writes over the end of the part before.
   | same_start  // An overlap starts where the part before does, or in a valid file, its twin.
   | fill_up     // Spare bytes go on until the file has a size that's allowed.
+  | no_item     // A tag names a record, but its array starts at its lowest count, which may be 0.
   | empty_part  // An offset takes its value wherever that points, since its part is empty.
 
 // A knob is a number that the search may change: a count, a tag, or the gap that an offset skips,
@@ -65,7 +67,34 @@ pub fn for_case(layout: Layout, case: Case, max_bytes: MaxBytes) -> List<Plan> {
   claim every plan in result { plan.case == case and plan.max_bytes == max_bytes }
 
   defaults = default_values(layout, edge_number(layout, case))
-  methods: List<Method> = match case {
+  routes: List<List<FieldId>> = if case.field() is some(id) { routes_to(layout, id) } else { [[]] }
+  apart = Set.of(case.field().map(id => sharing_fields(layout, id)) else [])
+  choices_to_fill(layout, case).flat_map(filled => {
+    methods = methods_for(layout, case, filled)
+    routes.flat_map(route => {
+      methods.map(method => Plan { case, route, method, filled, defaults, apart, max_bytes })
+    })
+  })
+}
+
+// A reader may ignore the count or the offset of `nothing`. So a fault in one is tried with a
+// record in all of its optional choices, then in each alone, and only then in none.
+fn choices_to_fill(layout: Layout, case: Case) -> List<List<FieldId>> {
+  subject = match case {
+    :faulty(:value(id, _) | :cut(id)) => id
+    :faulty(:past_end(id) | :far_past_end(id) | :misaligned(id, _)) => layout.pointer(id).offset
+    else => return [[]]
+  }
+
+  :number(Number { optional_choices: all, .. }) = layout.fields[subject].shape else return [[]]
+  var attempts: List<List<FieldId>> = [all]
+  for id in all { attempts.push_unique([id]) }
+  attempts.push_unique([])
+  attempts
+}
+
+fn methods_for(layout: Layout, case: Case, filled: [FieldId]) -> List<Method> {
+  var methods: List<Method> = match case {
     :faulty(:cut(_)) => [:usual, :whole_item]
     :faulty(:overlap(_)) => [:usual, :overwrite, :same_start]
     :valid(:shared(_)) => [:same_start, :usual, :overwrite]
@@ -78,11 +107,11 @@ pub fn for_case(layout: Layout, case: Case, max_bytes: MaxBytes) -> List<Plan> {
     else => [:usual]
   }
 
-  routes: List<List<FieldId>> = if case.field() is some(id) { routes_to(layout, id) } else { [[]] }
-  apart = Set.of(case.field().map(id => sharing_fields(layout, id)) else [])
-  routes.flat_map(route => {
-    methods.map(method => Plan { case, route, method, defaults, apart, max_bytes })
-  })
+  if filled is [id] and layout.fields[id].count is :given_by(count) and case.field() != count {
+    methods.insert(1, :no_item)
+  }
+
+  methods
 }
 
 fn routes_to(layout: Layout, id: FieldId) -> List<List<FieldId>> {
@@ -124,11 +153,28 @@ pub fn Plan.starting_knobs(self, layout: Layout) -> Knobs {
     scope = @scope_inside(layout, id, scope)
   }
 
+  for id in @filled {
+    choice = layout.choice(id).without_nothing()
+    knob = Knob { field: choice.tag, instance: :on_route }
+    tag = smallest_alternative(choice, smallest_sizes(layout)).0
+    set_knob(layout, edit knobs, knob, tag)
+    if @method is :no_item | :empty_part and layout.fields[id].count is :given_by(field) {
+      knobs[Knob { ..knob, field }] = @defaults[field]
+    }
+  }
+
   if @case is :valid(:value(field, tag)) and layout.number(field).role is :tag(_) {
     set_knob(layout, edit knobs, Knob { field, instance: :on_route }, tag)
   }
 
   knobs
+}
+
+// Returns the values that the search may give a knob for the choice's tag.
+pub fn Plan.tags_for(self, layout: Layout, id: FieldId, instance: Instance) -> List<i128> {
+  choice = layout.choice(id)
+  needs_record = instance is :on_route and @filled.has(id)
+  choice.alternatives.keys().filter(tag => not needs_record or choice.record_for(tag) is not none)
 }
 
 // A tag changes nothing in an empty array, so one that names a record gives its array an item too.

@@ -210,7 +210,7 @@ fn Search.explore(edit self, from: Point) {
   for knob in point.knobs.keys().reversed() {
     if @is_done { return }
     :tag(choice) = @layout.number(knob.field).role else continue
-    point = @best_alternative(point, knob, @layout.choice(choice).alternatives.keys())
+    point = @best_alternative(point, knob, @plan.tags_for(@layout, choice, knob.instance))
   }
 }
 

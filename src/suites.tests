@@ -93,6 +93,36 @@ test "an array of nothing is never called incomplete, and its count takes no tim
   )
 }
 
+// Returns the file for a fault in `record r { FIELDS }`, where `a` is two bytes and `big` is 50.
+fn faulty_file(fields: Str, fault: cases.Fault, max_bytes: Int) -> List<u8> {
+  big = if fields.contains("big") { `record big { x: bytes[50] }` } else { "" }
+  layout = parser.parse("record a \{ x: \"AB\" } {big} record r \{ {fields} }")
+  example = generate(layout, max_bytes).examples.first_where(each => each.cases.has(:faulty(fault)))
+    else panic("the fault has no file")
+  example.bytes
+}
+
+test "a count's faults name a record, unless only `nothing` fits" {
+  fields = `t: u8  n: u8 in 1..2  c: choice t { 0: nothing  1: a }[n]`
+  expect faulty_file(fields, :value(2, 0), 8) == [1, 0]
+  expect faulty_file(fields, :value(2, 3), 8) == [1, 3, 'A', 'B', 'A', 'B', 'A', 'B']
+  expect faulty_file(fields, :value(2, 3), 7) == [0, 3]
+}
+
+test "one choice that has no room doesn't cost another its record" {
+  fields = `t: u8  u: u8  n: u8 in 0  b: choice t { 0: nothing  1: big }[n]  c: choice u { 0: nothing  1: a }[n]`
+  expect faulty_file(fields, :value(4, 1), 55)[..3] == [1, 1, 1]
+  expect faulty_file(fields, :value(4, 1), 9) == [0, 1, 1, 'A', 'B']
+}
+
+test "an offset's faults name a record, and have an item if there's room" {
+  fields = `t: u8  n: u8  o: u8 in 4..9  c: choice t { 0: nothing  1: a }[n] at o align 2`
+  expect faulty_file(fields, :misaligned(4, 1), 7) == [1, 1, 5, 0, 0xee, 'A', 'B']
+  expect faulty_file(fields, :misaligned(4, 1), 6) == [1, 0, 5, 0, 0xee]
+  expect faulty_file(fields, :past_end(4), 4) == [1, 1, 4]
+  expect faulty_file(fields, :value(3, 10), 12)[..3] == [1, 1, 10]
+}
+
 test "a layout without limits still gets a valid file" {
   suite = generate(parser.parse(`record r { m: "OK"  d: bytes[2] }`), 99)
   expect suite.examples[0].bytes == "OKaa".bytes and suite.examples[0].broken is none
