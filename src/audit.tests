@@ -99,7 +99,7 @@ fn check_reason(list: Checklist, rows: [Row], untested: Untested) {
   if nearest is some(words) {
     verdict = if kind == "boundary" { "accept" } else { "reject" }
     expect rows.any(row => row.verdict == verdict and row.labels.has(words))
-    expect field_in(words) == field_in(what)
+    expect measure_in(words) == measure_in(what)
   }
 }
 
@@ -107,8 +107,9 @@ fn check_reason(list: Checklist, rows: [Row], untested: Untested) {
 fn check_nearest(rows: [Row], limit: Str, named: Str?) {
   goal = number_in(limit) else return
   found = rows.filter(row => row.verdict == "accept").flat_map(row => row.reading.boundaries.keys())
-  numbers =
-    found.filter(words => field_in(words) == field_in(limit)).filter_map(words => number_in(words))
+  numbers = found
+    .filter(words => measure_in(words) == measure_in(limit))
+    .filter_map(words => number_in(words))
   least = numbers.map(number => (number - goal).abs()).min()
   expect number_in(named else "").map(number => (number - goal).abs()) == least
 }
@@ -126,9 +127,11 @@ fn number_in(label: Str) -> i128? {
     .first()
 }
 
-// Returns the name of the field that a label is about, such as r0.f1.
-fn field_in(label: Str) -> Text? {
-  label.words().first_where(word => word.has('.')).map(word => Text(word))
+// Returns the name of the field that a label is about, such as r0.f1, and whether it counts
+// records.
+fn measure_in(label: Str) -> (Text?, Bool) {
+  field = label.words().first_where(word => word.has('.')).map(word => Text(word))
+  (field, label.ends_with("with records)"))
 }
 
 fn summary(list: Checklist, rows: [Row], untested: [Untested]) -> Text {

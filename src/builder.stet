@@ -283,6 +283,12 @@ fn Builder.store(edit self, number: Number, target: Target, at: Size, value: i12
     @draft.distance = (value - wanted).abs()
   }
 
+  // The plan sees to it that the tags name records.
+  if case is some(:valid(:records(_, wanted))) and value > 0 {
+    @draft.shown = :valid(:records(id, value))
+    @draft.distance = (value - wanted).abs()
+  }
+
   if number.role is :size(_) | :offset(_) and not number.allowed.has(value) {
     obstacle: Obstacle = if number.has_rule {
       :breaks(:of_field(id, :range))

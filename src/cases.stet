@@ -10,6 +10,7 @@ pub type Case = valid(Boundary) | faulty(Fault)
 // A limit or an alternative that a valid file can have.
 pub type Boundary =
   | value(FieldId, i128)
+  | records(FieldId, i128)  // a count, where each of its optional choices holds that many records
   | padding(FieldId, i128)  // how many bytes it takes
   | gap(FieldId)  // Unused bytes come before the field, so a reader has to follow its offset.
   | shared(FieldId)  // The field overlaps a part that's read before it, as the layout allows.
@@ -52,7 +53,7 @@ pub fn value_rule(layout: Layout, id: FieldId) -> Rule {
 // Returns the field that the case is about, or none if it's about the whole file.
 pub fn Case.field(self) -> FieldId? {
   match self {
-    :valid(:value(id, _) | :padding(id, _) | :gap(id) | :shared(id)) => id
+    :valid(:value(id, _) | :records(id, _) | :padding(id, _) | :gap(id) | :shared(id)) => id
     :faulty(:value(id, _) | :size(id, _) | :magic(id, _) | :padding(id)) => id
     :faulty(:past_end(id) | :far_past_end(id) | :misaligned(id, _) | :overlap(id)) => id
     :faulty(:cut(id) | :no_items(id)) => id
@@ -64,6 +65,7 @@ pub fn Case.field(self) -> FieldId? {
 pub spec fn Case.distance_to(self, other: Case) -> Int? {
   match (self, other) {
     (:valid(:value(id, a)), :valid(:value(other_id, b)))
+      | (:valid(:records(id, a)), :valid(:records(other_id, b)))
       | (:valid(:padding(id, a)), :valid(:padding(other_id, b)))
       | (:faulty(:value(id, a)), :faulty(:value(other_id, b))) => if id == other_id {
         max(a - b, b - a)
@@ -119,6 +121,13 @@ fn boundaries(layout: Layout, id: FieldId) -> List<Boundary> {
     :number(number) => numbers.edges(number.allowed.spans).map(value => Boundary.value(id, value))
     :padding(alignment) => [:padding(id, 0), :padding(id, alignment - 1)]
     :byte | :magic(_) | :record(_) | :choice(_) => []
+  }
+
+  if field.shape is :number(number)
+      and number.role is :count
+      and not number.optional_choices.is_empty()
+      and number.allowed.highest() > 0 {
+    all.push(:records(id, number.allowed.highest()))
   }
 
   if field.pointer is not none { all.push(:gap(id)) }

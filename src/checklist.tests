@@ -58,6 +58,11 @@ fn Checklist.add_integer(edit self, sketch: Sketch, place: Place, integer: Integ
     }
   }
 
+  highest = wording.highest(sketch, place)
+  if highest > 0 and not wording.optional_choices(sketch, place).is_empty() {
+    @boundaries.push(wording.with_records(sketch, place, highest))
+  }
+
   if not integer.ranges.is_empty() or wording.alternatives(sketch, place) is not none {
     @add_rule(wording.value_rule(sketch, place), forbidden)
   }

@@ -306,3 +306,28 @@ test "and that's listed if no byte suits both parts" with scenarios {
       .has("boundary\tr.d shares bytes with another part (allowed)\tthe attempt broke r.d.magic")
   })
 }
+
+const optional_items = `
+  record a { x: "AB" }
+  record r { t: u8  n: u8 in 1..4  b: choice t { 0: nothing  1: a }[n] }
+  `
+
+test "a count's maximum also gets a file that holds that many records" with scenarios {
+  with_tool(() => {
+    _ = make_set(optional_items)
+    expect valid_files()
+      .has((10, "r.t = 1 (selects a); r.n = 4 (maximum); r.n = 4 (maximum, with records)"))
+    expect uncovered_rows() == []
+  })
+}
+
+test "or else as many as fit, and it's listed" with scenarios {
+  with_tool(() => {
+    expect make_set(optional_items, "--max-bytes 8")
+      == "Files: 3 valid, 10 faulty\nRules tested: 5 of 5\nBoundaries and faults without a file: 1\n"
+    nearest = "r.n = 3 (nearest found to a limit, with records)"
+    expect valid_files().has((8, "r.t = 1 (selects a); {nearest}"))
+    reason = "the attempt was larger than --max-bytes; the set has {nearest}"
+    expect uncovered_rows() == ["boundary\tr.n = 4 (maximum, with records)\t{reason}"]
+  })
+}

@@ -33,7 +33,11 @@ pub fn read_file(sketch: Sketch, bytes: [u8]) -> Reading {
     next += 1
   }
 
-  for instance in 0..model.instances.size { model.check_sizes(instance) }
+  for instance in 0..model.instances.size {
+    model.check_sizes(instance)
+    model.count_records(instance)
+  }
+
   var reading = copy model.reading
   if model.shortfall is some(words) { reading.faults.push(Fault { rule: "complete", words }) }
   if model.furthest < bytes.size and not sketch.allows_trailing {
@@ -53,6 +57,7 @@ type Instance {
   start: Int,
   values: Map<Int, i128> = Map(),
   sizes: Map<Int, Int> = Map(),
+  records_held: Map<Int, Int> = Map(),  // by each choice
 }
 
 type Model {
@@ -118,7 +123,10 @@ fn Model.read_field(edit self, instance: Int, f: Int) {
       :align(align) => @read_padding(place, align)
       :record(record) => @read_record(record)
       :choice(tag, records) => for value, record in records {
-        if @instances[instance].values.get(tag) == value and record is some(r) { @read_record(r) }
+        if @instances[instance].values.get(tag) == value and record is some(r) {
+          @read_record(r)
+          @instances[instance].records_held.increment(f)
+        }
       }
     }
   }
@@ -201,6 +209,18 @@ fn Model.follow(edit self, instance: Int, f: Int) {
   }
 
   @furthest = max(@furthest, @at)
+}
+
+fn Model.count_records(edit self, instance: Int) {
+  owner = copy @instances[instance]
+  for f, count in owner.values {
+    place = @place(instance, f)
+    choices = wording.optional_choices(@sketch, place)
+    if not choices.is_empty()
+        and choices.all(each => owner.records_held.get(each).map(held => i128(held)) == count) {
+      @reading.boundaries.add(wording.with_records(@sketch, place, count))
+    }
+  }
 }
 
 fn Model.check_sizes(edit self, instance: Int) {

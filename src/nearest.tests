@@ -2,7 +2,7 @@
 import random { Rng }
 import ./cases { Case }
 import ./parser
-import ./suites
+import ./suites { Excuse }
 
 type Role = count | size | file_size | offset
 
@@ -118,5 +118,35 @@ test "the nearest value to each limit comes from the best of up to eight places"
     expect suite.examples.any(example => example.cases.has(nearest))
     expect suite.missing.has(limit) == (nearest != limit)
     if nearest != limit { expect suite.excuses.get(limit)?.nearest == nearest }
+  }
+}
+
+test "each choice that a count serves holds as many records as are allowed and fit" (seed: u32) {
+  var rng = random.new(seed), text = "", fields = "", item_size = 0
+  choices = 1 + rng.below(3)
+  for i in 0..choices {
+    size = 1 + rng.below(6)
+    item_size += size
+    var names: List<Text> = ["nothing", "small{i}", "large{i}"]
+    rng.shuffle(edit names)
+    text.add("record small{i} \{ d: bytes[{size}] } record large{i} \{ d: bytes[{size + 1}] }\n")
+    fields.add(" t{i}: u8  c{i}: choice t{i} \{ 0: {names[0]}  1: {names[1]}  2: {names[2]} }[n]")
+  }
+
+  (highest, max_bytes) = ([1, 9, 60000][rng.below(3)], 2 + choices + rng.below(100))
+  layout = parser.parse(text + "record r \{ n: u16le in 0..{highest} {fields} }")
+  suite = suites.generate(layout, max_bytes)
+  fits = min((max_bytes - 2 - choices) / item_size, highest)
+  limit = Case.valid(:records(2 * choices, highest))
+  nearest: Case? = if fits > 0 { :valid(:records(2 * choices, fits)) } else { none }
+  expect suite.missing.has(limit) == (fits < highest)
+  if fits < highest {
+    expect suite.excuses.get(limit) == Excuse { obstacle: :too_large, nearest }
+  }
+
+  if nearest is some(case) {
+    expect suite.examples.any(
+      each => each.cases.has(case) and each.bytes.count(byte => byte == 'a') >= fits * item_size
+    )
   }
 }

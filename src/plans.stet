@@ -81,6 +81,7 @@ pub fn for_case(layout: Layout, case: Case, max_bytes: MaxBytes) -> List<Plan> {
 // record in all of its optional choices, then in each alone, and only then in none.
 fn choices_to_fill(layout: Layout, case: Case) -> List<List<FieldId>> {
   subject = match case {
+    :valid(:records(id, _)) => return [layout.number(id).optional_choices]
     :faulty(:value(id, _) | :cut(id)) => id
     :faulty(:past_end(id) | :far_past_end(id) | :misaligned(id, _)) => layout.pointer(id).offset
     else => return [[]]

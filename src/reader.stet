@@ -107,6 +107,12 @@ fn Reader.field(edit self, layout: Layout, frame: Frame, id: FieldId) {
     @findings.boundaries.add(:value(choice.tag, tag))
   }
 
+  if left > 0
+      and layout.fields[id].count is :given_by(count)
+      and @has_records(layout, frame, count, id) {
+    @findings.boundaries.add(:records(count, left))
+  }
+
   if layout.fields[id].shape is :byte {
     @advance(id, left)
   } else {
@@ -117,6 +123,13 @@ fn Reader.field(edit self, layout: Layout, frame: Frame, id: FieldId) {
   }
 
   @slots[frame + id].size = @at - start
+}
+
+// Whether the field is the count's last optional choice, by when all their tags are known, and each
+// of those names a record.
+fn Reader.has_records(self, layout: Layout, frame: Frame, count: FieldId, id: FieldId) -> Bool {
+  choices = layout.number(count).optional_choices
+  choices.last() == id and choices.all(each => @selected(layout.choice(each), frame) is not none)
 }
 
 fn Reader.item_count(edit self, layout: Layout, frame: Frame, id: FieldId) -> i128 {

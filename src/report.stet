@@ -6,6 +6,8 @@ import ./suites { Excuse, Suite }
 // File systems limit a name's length. The number in front keeps shortened names apart.
 const max_title_bytes = 100
 
+const nearest_note = "nearest found to a limit"
+
 pub fn file_name(layout: Layout, suite: Suite, index: Size) -> Text {
   title = suite.examples[index].broken.map(rule => "faulty-{rule.name_in(layout)}") else "valid"
   "{(index + 1).zero_pad("{suite.examples.size}".size)}-{title.first_bytes(max_title_bytes)}.bin"
@@ -69,6 +71,10 @@ fn describe(layout: Layout, case: Case) -> Text {
   match case {
     :valid(:value(id, value)) =>
       "{layout.name_of(id)} = {value} ({allowed_value_note(layout, id, value)})"
+    :valid(:records(id, count)) => {
+      note = if count == layout.number(id).allowed.highest() { "maximum" } else { nearest_note }
+      "{layout.name_of(id)} = {count} ({note}, with records)"
+    }
     :valid(:padding(id, size)) => "{Int(size).with_noun("byte", "bytes")} of {layout.name_of(id)}"
     :valid(:trailing) => "a byte follows the last field (allowed)"
     :valid(:ordinary) => "an ordinary file"
@@ -107,7 +113,7 @@ fn allowed_value_note(layout: Layout, id: FieldId, value: i128) -> Text {
   if value == number.allowed.lowest() { return "minimum" }
   if value == number.allowed.highest() { return "maximum" }
   is_listed = number.allowed.spans.any(span => value == span.low or value == span.high)
-  if is_listed { "listed" } else { "nearest found to a limit" }
+  if is_listed { "listed" } else { nearest_note }
 }
 
 fn forbidden_value_note(layout: Layout, id: FieldId, value: i128) -> Str {

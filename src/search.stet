@@ -183,7 +183,8 @@ fn is_better(a: Point, b: Point) -> Bool { a.score < b.score }
 // A count is tried at its limit first. If that won't do, it can work its way down or up.
 fn starting_points(layout: Layout, plan: Plan) -> List<Knobs> {
   knobs = plan.starting_knobs(layout)
-  if plan.case is :valid(:value(field, value)) and layout.number(field).role is :count {
+  if plan.case is :valid(:value(field, value) | :records(field, value))
+      and layout.number(field).role is :count {
     var at_limit = knobs
     at_limit[Knob { field, instance: :on_route }] = value
     return [at_limit, knobs]
@@ -290,7 +291,7 @@ fn Search.slide(edit self, take from: Point, knob: Knob, direction: i128) -> Poi
 // file that fits could hold it.
 fn Search.run_out_of_room(edit self) {
   if @blocked is none { @blocked = (0, :too_large) }
-  if @plan.case is :valid(:value(_, value)) | :faulty(:value(_, value))
+  if @plan.case is :valid(:value(_, value) | :records(_, value)) | :faulty(:value(_, value))
       and value > @plan.max_bytes {
     @blocked = (0, :too_large)
     if @plan.case is :faulty(_) { (@nearest, @is_done) = (none, true) }
@@ -301,8 +302,8 @@ fn Search.run_out_of_room(edit self) {
 // and the knob could have raised its number toward the limit.
 fn Search.note_no_room(edit self, point: Point, knob: Knob) {
   if point.score.lacks_case or point.score.strain > 0 { return }
-  :valid(:value(field, limit)) = @plan.case else return
-  some(:valid(:value(_, reached))) = @nearest?.shown else return
+  :valid(:value(field, limit) | :records(field, limit)) = @plan.case else return
+  some(:valid(:value(_, reached) | :records(_, reached))) = @nearest?.shown else return
   has_bearing = match @layout.number(field).role {
     :size(extent) => @layout.can_grow(extent, knob.field)
     else => knob == Knob { field, instance: :on_route }

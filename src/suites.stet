@@ -180,8 +180,9 @@ fn distance_between(a: Boundary, b: Boundary) -> i128? {
   claim result == Case.valid(a).distance_to(:valid(b))
 
   match (a, b) {
-    (:value(id, x), :value(other, y)) | (:padding(id, x), :padding(other, y)) if id == other =>
-      (x - y).abs()
+    (:value(id, x), :value(other, y))
+        | (:records(id, x), :records(other, y))
+        | (:padding(id, x), :padding(other, y)) if id == other => (x - y).abs()
     else => if a == b { 0 } else { none }
   }
 }

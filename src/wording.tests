@@ -62,6 +62,21 @@ fn note(sketch: Sketch, place: Place, number: i128) -> Text {
   if is_end { "listed" } else { "nearest found to a limit" }
 }
 
+// Returns the choices that the field counts, and that have both `nothing` and a record.
+pub fn optional_choices(sketch: Sketch, place: Place) -> List<Int> {
+  parts = sketch.records[place.r]
+  List.filled_by(parts.size, f => Int(f)).filter(f => {
+    parts[f].repeat == :by_field(place.f)
+      and parts[f].kind is :choice(_, records)
+      and 0 < records.count((_, record) => record is none) < records.size
+  })
+}
+
+pub fn with_records(sketch: Sketch, place: Place, count: i128) -> Text {
+  what = if count == highest(sketch, place) { "maximum" } else { "nearest found to a limit" }
+  "{place.name()} = {count} ({what}, with records)"
+}
+
 pub const spare_byte = "a byte follows the last field (allowed)"
 
 pub fn shared(name: Str) -> Text { "{name} shares bytes with another part (allowed)" }
