@@ -52,20 +52,14 @@ pub fn label(layout: Layout, bytes: [u8], wanted: [Case]) -> Example? {
   }
 }
 
-spec fn has_exact_example(examples: [Example], case: Case) -> Bool {
-  any example in examples { not example.has_spare_bytes and example.cases.has(case) }
-}
+// Returns all the cases of the files that have no spare bytes.
+pub fn exact_cases(examples: [Example]) -> Set<Case> {
+  claim every example in examples {
+    example.has_spare_bytes or every case in example.cases { result.has(case) }
+  }
 
-// Takes off the label of a file with spare bytes all that a file without them has, so that trimming
-// can't leave it as the only example.
-pub fn prefer_exact(edit examples: List<Example>) {
-  claim examples.size == (old examples).size
-  claim every i, before in old examples {
-    examples[i] == Example { ..before, cases: examples[i].cases } and every case: Case {
-      examples[i].cases.has(case)
-        == (before.cases.has(case)
-          and not (before.has_spare_bytes and has_exact_example(old examples, case)))
-    }
+  claim every case in result {
+    any example in examples { not example.has_spare_bytes and example.cases.has(case) }
   }
 
   var exact = Set<Case>()
@@ -73,9 +67,20 @@ pub fn prefer_exact(edit examples: List<Example>) {
     if not example.has_spare_bytes { exact.extend(example.cases) }
   }
 
-  for edit example in examples {
-    if example.has_spare_bytes { example.cases.retain(case => not exact.has(case)) }
+  exact
+}
+
+// Takes those cases off the label of a file with spare bytes, so that trimming can't leave it as
+// their only example.
+pub fn yield_to_exact(take example: Example, exact: Set<Case>) -> Example {
+  claim result == Example { ..old example, cases: result.cases }
+  claim every case: Case {
+    result.cases.has(case)
+      == ((old example).cases.has(case) and not (result.has_spare_bytes and exact.has(case)))
   }
+
+  if example.has_spare_bytes { example.cases.retain(case => not exact.has(case)) }
+  example
 }
 
 pub spec fn covers(examples: [Example], case: Case) -> Bool {

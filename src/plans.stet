@@ -77,8 +77,9 @@ pub fn for_case(layout: Layout, case: Case, max_bytes: MaxBytes) -> List<Plan> {
   })
 }
 
-// A reader may ignore the count or the offset of `nothing`. So a fault in one is tried with a
-// record in all of its optional choices, then in each alone, and only then in none.
+// Returns the sets of choices that have to name a record, in the order to try them. A reader may
+// ignore the count or the offset of `nothing`. So a fault in one is tried with all of its optional
+// choices, then with each alone, and only then with none.
 fn choices_to_fill(layout: Layout, case: Case) -> List<List<FieldId>> {
   subject = match case {
     :valid(:records(id, _)) => return [layout.number(id).optional_choices]

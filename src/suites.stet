@@ -230,9 +230,95 @@ fn select(layout: Layout, files: [List<u8>], wanted: [Case]) -> List<Example> {
     }
   }
 
-  var labeled = files.filter_map(file => examples.label(layout, file, wanted))
-  examples.prefer_exact(edit labeled)
-  examples.trim(labeled)
+  all = label_all(layout, files, wanted)
+  kept = examples.trim(all)
+  prove every example in all {
+    every case in example.cases {
+      any other in kept {
+        other.cases.has(case) and other.has_spare_bytes == example.has_spare_bytes
+      }
+    }
+  }
+
+  kept
+}
+
+fn label_all(layout: Layout, files: [List<u8>], wanted: [Case]) -> List<Example> {
+  claim every example in result { is_truthful(layout, example) and files.has(example.bytes) }
+  claim every example in result {
+    every case in example.cases { wanted.has(case) }
+  }
+
+  claim every file in files {
+    every case in wanted {
+      if reader.inspect(layout, file).shows(case) { stands_in_for(layout, result, file, case) }
+    }
+  }
+
+  // No case is on the labels of both kinds of file.
+  claim every example in result {
+    every other in result {
+      every case in example.cases {
+        if other.cases.has(case) { other.has_spare_bytes == example.has_spare_bytes }
+      }
+    }
+  }
+
+  // A label only leaves out another's case if its file has spare bytes, and the other has none.
+  claim every example in result {
+    every other in result {
+      every case in example.cases {
+        if reader.inspect(layout, other.bytes).shows(case) {
+          other.cases.has(case) == not (other.has_spare_bytes and not example.has_spare_bytes)
+        }
+      }
+    }
+  }
+
+  labeled = files.filter_map(file => examples.label(layout, file, wanted))
+  exact = examples.exact_cases(labeled)
+  all = labeled.map(example => examples.yield_to_exact(example, exact))
+  prove every file in files {
+    every case in wanted {
+      if reader.inspect(layout, file).shows(case) {
+        any example in labeled { example.bytes == file and example.cases.has(case) }
+      }
+    }
+  }
+
+  prove every at, example in labeled {
+    every case in example.cases { all[at].cases.has(case) or exact.has(case) }
+  }
+
+  prove every at, example in labeled {
+    example.has_spare_bytes
+      or (all[at].cases == all[at].cases
+        and not all[at].has_spare_bytes
+        and every case in example.cases { all[at].cases.has(case) })
+  }
+
+  prove every case in exact {
+    any example in all { example.cases.has(case) and not example.has_spare_bytes }
+  }
+
+  prove every example in labeled {
+    every case in example.cases { stands_in_for(layout, all, example.bytes, case) }
+  }
+
+  prove every example in all {
+    every case in wanted {
+      if reader.inspect(layout, example.bytes).shows(case) {
+        example.cases.has(case) == not (example.has_spare_bytes and exact.has(case))
+          and (example.has_spare_bytes or exact.has(case))
+      }
+    }
+  }
+
+  prove every example in all {
+    every case in example.cases { exact.has(case) == not example.has_spare_bytes }
+  }
+
+  all
 }
 
 type Proposal {
