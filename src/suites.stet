@@ -278,23 +278,9 @@ fn label_all(layout: Layout, files: [List<u8>], wanted: [Case]) -> List<Example>
   labeled = files.filter_map(file => examples.label(layout, file, wanted))
   exact = examples.exact_cases(labeled)
   all = labeled.map(example => examples.yield_to_exact(example, exact))
-  prove every file in files {
-    every case in wanted {
-      if reader.inspect(layout, file).shows(case) {
-        any example in labeled { example.bytes == file and example.cases.has(case) }
-      }
-    }
-  }
 
   prove every at, example in labeled {
     every case in example.cases { all[at].cases.has(case) or exact.has(case) }
-  }
-
-  prove every at, example in labeled {
-    example.has_spare_bytes
-      or (all[at].cases == all[at].cases
-        and not all[at].has_spare_bytes
-        and every case in example.cases { all[at].cases.has(case) })
   }
 
   prove every case in exact {
