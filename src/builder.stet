@@ -125,7 +125,7 @@ fn Builder.knob(edit self, frame: Frame, field: FieldId) -> i128 {
   first = Knob { field, instance: :first(frame.scope.id) }
   if not frame.is_on_route and not @draft.knobs.has(first) { knob = first }
 
-  value = @settings.get(knob) else @plan.defaults[field]
+  value = @settings.get(knob) else @plan.default_for(@layout, knob)
   @draft.knobs[knob] = value
   value
 }

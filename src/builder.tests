@@ -54,6 +54,14 @@ test "a draft says how far it is from its plan" {
   expect large.strain == 45 and large.obstacle == :overflows(0)
 }
 
+test "a choice that has to name a record does, even once the search has dropped its knob" {
+  layout = parser.parse(
+    `record a { m: "A" } record r { t: u8  n: u8 in 1..2  c: choice t { 0: nothing 1: a }[n] }`
+  )
+  case = each(Case.valid(:records(2, 2)), :faulty(:value(2, 3)))
+  expect build(layout, plans.for_case(layout, case, 99)[0], Knobs()).bytes[0] == 1
+}
+
 test "the limit on size is exact" {
   expect draft_of(`record r { d: bytes[999] }`, :faulty(:trailing)).bytes.size == 1000
   expect draft_of(`record r { d: bytes[1000] }`, :faulty(:trailing)) fails TooLarge { .. }

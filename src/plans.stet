@@ -156,10 +156,8 @@ pub fn Plan.starting_knobs(self, layout: Layout) -> Knobs {
   }
 
   for id in @filled {
-    choice = layout.choice(id).without_nothing()
-    knob = Knob { field: choice.tag, instance: :on_route }
-    tag = smallest_alternative(choice, smallest_sizes(layout)).0
-    set_knob(layout, edit knobs, knob, tag)
+    knob = Knob { field: layout.choice(id).tag, instance: :on_route }
+    set_knob(layout, edit knobs, knob, @default_for(layout, knob))
     if @method is :no_item | :empty_part and layout.fields[id].count is :given_by(field) {
       knobs[Knob { ..knob, field }] = @defaults[field]
     }
@@ -170,6 +168,14 @@ pub fn Plan.starting_knobs(self, layout: Layout) -> Knobs {
   }
 
   knobs
+}
+
+// Returns the value of a knob that isn't set. The search drops the knobs of a record that it takes
+// out of the file, so a tag that has to name a record can't rely on where it started.
+pub fn Plan.default_for(self, layout: Layout, knob: Knob) -> i128 {
+  id = @filled.first_where(id => knob == Knob { field: layout.choice(id).tag, instance: :on_route })
+    else return @defaults[knob.field]
+  smallest_alternative(layout.choice(id).without_nothing(), smallest_sizes(layout)).0
 }
 
 // Returns the values that the search may give a knob for the choice's tag.
