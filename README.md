@@ -7,13 +7,13 @@ and faulty files that each break one rule, with sizes, offsets and padding repai
 
 This prints:
 
-    Files: 10 valid, 46 faulty
+    Files: 11 valid, 46 faulty
     Rules tested: 18 of 19
     Uncovered: pack.table.separate
-    Boundaries and faults without a file: 7
+    Boundaries and faults without a file: 5
 
 The folder has to be new or empty. It gets:
-- The files, such as `09-valid.bin` and `43-faulty-pack.count.range.bin`.
+- The files, such as `09-valid.bin` and `44-faulty-pack.count.range.bin`.
 - `expected.tsv`, with a row for each file: `accept` or `reject`, the rule that it breaks, and what
   it tests, such as `pack.count = 17 (above the maximum)`. It's written last, so a folder without
   it is unfinished.
@@ -72,7 +72,12 @@ be signed, and it has no `in`.
 
 Two more rules are about the whole file: `complete` says that it doesn't end early, and
 `no_trailing` that nothing follows its last part. The lines `allow trailing` and `allow overlap`
-remove `no_trailing` and `separate`.
+remove `no_trailing` and `separate`, and each adds valid files that use what it allows: an extra one
+in which a byte follows the last field, and one in which each part shares bytes with another.
+
+An empty part may point back into the file, so its offset's limits are tested even if one is 0. Where
+a choice has both `nothing` and a record, the faults of its count and its offset name a record if
+they can. Its highest count gets a file that holds that many, as `r.n = 4 (maximum, with records)`.
 
 There are no checksums, bit fields, recursive records, or arrays without a count.
 
@@ -85,7 +90,9 @@ own lists of a layout's rules and wanted cases, and all three of those are only 
 - The reader finds no fault in a file labeled valid. In a faulty file it finds just one, which
   breaks the rule named. It finds each boundary and fault that the label gives.
 - A wanted boundary, alternative or fault that's in any file that the search gave is still in the
-  set after trimming. Each file that's kept is the only example of something in its label.
+  set after trimming. If that file had no spare bytes, neither does one that's labeled with it.
+- Each file that's kept is the only example of something in its label, though a file with spare
+  bytes may repeat what one without them has.
 - A rule is listed as uncovered just when no file breaks it, and a wanted boundary or fault just
   when no label has it. Nothing else is listed, and each listed boundary or fault has a reason.
 - No test file is larger than the `--max-bytes` on the command line.
@@ -108,8 +115,8 @@ file.
 
 **Only tested:**
 - That the parser and the reference reader follow the table above, blame the right rule, and find
-  the right value, padding, gap or size error. They're compared with a plain reader on random
-  layouts, and with a hand-written one on the example.
+  the right value, padding, gap, size error, count of records, and spare or shared bytes. They're
+  compared with a plain reader on random layouts, and with a hand-written one on the example.
 - That a layout's rules and wanted cases are all there. On random layouts they're compared with a
   list that's made without the program's code.
 - The names of the files, the text of the two lists and the summary. On random layouts, each row is
@@ -118,7 +125,10 @@ file.
 - That the search finds a file. It isn't exhaustive, and tries at most eight of the places where a
   record is used, so something uncovered may still be possible, and so may a nearer value. On simple
   layouts, with a number in one to eight places, the nearest value is compared with one found by
-  counting. Random layouts of three kinds have to get certain rules and limits: those with a sized
-  array of a choice, with one record under several sizes, or with alternatives that can't fit.
+  counting, and so is the highest count of records. Random layouts of several kinds have to get
+  certain rules and limits: those with a sized array of a choice, one record under several sizes,
+  sizes inside sizes, alternatives that can't fit, empty parts, or entries that may share data.
+- That a fault names a record where it can, and keeps its file where only `nothing` will do. And
+  that under `allow trailing`, the search still looks for each boundary in a file that ends exactly.
 - That two runs at once don't mix their sets, and what a crash or a failing disk leaves.
 - That the program ends and doesn't panic, and that nested offsets don't multiply the reader's work.
