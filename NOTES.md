@@ -64,4 +64,4 @@ None.
   `bytes` are filled with `a`.
 - An offset of 0 is an ordinary offset, and doesn't mean that a part is absent.
 - An empty part may start anywhere in the file, even in what's been read. It does where that gives
-  its offset a limit or a faulty value, or where no allowed offset comes after the part before.
+  its offset a limit or a faulty value, or where its offset doesn't let it follow the part before.

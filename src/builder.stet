@@ -353,10 +353,14 @@ fn Builder.position_out_of_turn(edit self, target: Target, excess: i128) -> i128
     return base + try allowed.first_by_steps(base.round_up(alignment) - base + gap, alignment)
   }
 
-  in_turn = @end().round_up(alignment) + excess
-  can_follow = allowed.first_by_steps(in_turn - base, alignment) is not none
-  if can_follow or case is some(:faulty(:value(_, _))) { return none }
-  base + try allowed.first_by_steps((excess - base).floor_mod(alignment), alignment)
+  in_turn = @end().round_up(alignment) + excess - base
+  if allowed.has(in_turn) or case is some(:faulty(:value(_, _))) { return none }
+  lowest = try allowed.first_by_steps((excess - base).floor_mod(alignment), alignment)
+
+  // Pointing ahead of the later parts would hide a gap before them, or fill in their cut.
+  needs_order = @plan.case is :valid(:gap(_)) | :faulty(:cut(_) | :no_items(_))
+  if (lowest > in_turn and needs_order) or @knob(frame, offset) > 0 { return none }
+  base + lowest
 }
 
 // Returns where a part's offset counts from.

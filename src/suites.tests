@@ -214,6 +214,11 @@ test "an alternative that's too large once it's padded costs no other rule" {
   expect uncovered_names(text) == "page.p.padding"
 }
 
+test "an empty part points back if its turn falls between two allowed offsets" {
+  text = `record r { m: "MM"  n: u8  o: u8 in 3, 50  d: bytes[n] at o }`
+  expect uncovered_names(text) == ""
+}
+
 test "a size can lie at an offset" {
   suite = generate(parser.parse(`record r { o: u8 in 1  s: u8 size of this file at o }`), 99)
   expect suite.examples[0].bytes == [1, 2] and suite.examples[0].broken is none
