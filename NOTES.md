@@ -1,7 +1,9 @@
 # Notes
 
 ## Open questions about the spec
-None.
+- Can a record "occur twice" if only a faulty count repeats it? I took that as no, so with
+  `n: u8 in 0..1  t: trailer[n]`, the trailer may have a checksum of `this file`. But the file for
+  `n = 2` then has two that cover each other, and it's listed as uncovered unless both come out right.
 
 ## Rules that must always hold
 1. Every file labeled valid satisfies all the rules.
@@ -15,6 +17,9 @@ None.
 8. No test file is larger than `--max-bytes`.
 9. What a file that ends exactly can show keeps such a file, even under `allow trailing`.
 10. A fault that was only found with `nothing` keeps its file.
+11. Every checksum that can be judged is right in every file, except the one that a faulty file's
+    label names.
+12. A file that breaks a checksum breaks nothing else.
 
 ## Other rules
 - A rule is one clause of the layout, such as one `in` or one `align`, or one that every layout
@@ -61,7 +66,19 @@ None.
 - Of two parts that overlap, the one that's read later is at fault. The file's own record is read
   first, and then the parts in the order in which their fields were met.
 - The bytes between parts may be anything. They're zeros up to the alignment, and 0xEE in a gap.
-  `bytes` are filled with `a`.
+  `bytes` are filled with `a`, except where a checksum's fault needs a `b`.
 - An offset of 0 is an ordinary offset, and doesn't mean that a part is absent.
 - An empty part may start anywhere in the file, even in what's been read. It does where that gives
   its offset a limit or a faulty value, or where its offset doesn't let it follow the part before.
+- A checksum has no boundaries. Its faults are a wrong lowest bit, a wrong highest bit, and 0 where
+  the true value isn't 0. A stored 0 counts only as that last one.
+- Where the true value would hide a checksum's fault, the file has another count, tag or gap, or one
+  plain integer has its next allowed value, or one `bytes` ends in `b`.
+- Every other checksum is right for the bytes as they are, fault included. In a file that ends early
+  it covers the bytes that are there.
+- A checksum isn't judged if it's cut short, or if it covers a part whose offset is past the end or
+  is itself cut off. The first is left as zeros, and the others are the checksum of no bytes.
+- Checksums of `this file` in different alternatives of one choice don't cover each other, unless
+  that choice can occur twice.
+- A checksum costs no other rule or boundary its file, except where parts overlap. Shared bytes get
+  no special search, so a file in which they spoil a checksum is dropped.
