@@ -22,8 +22,12 @@ pub fn Formula.value(self, width: Int, bytes: [u8]) -> i128 {
   }
 }
 
-const png =
-  Catalogued { poly: 0x04c11db7, init: 0xffffffff, xor_out: 0xffffffff, is_reflected: true }
+const png = Catalogued {
+  poly: 0x04c11db7,
+  init: 0xffffffff,
+  xor_out: 0xffffffff,
+  is_reflected: true,
+}
 
 fn long_division(crc: Catalogued, size: Int, bytes: [u8]) -> i128 {
   poly = bits(crc.poly, size)
@@ -32,7 +36,9 @@ fn long_division(crc: Catalogued, size: Int, bytes: [u8]) -> i128 {
     for bit in if crc.is_reflected { bits(byte, 8).reversed() } else { bits(byte, 8) } {
       divides = register.remove(0) != bit
       register.push(false)
-      if divides { for i in 0..size { register[i] = register[i] != poly[i] } }
+      if divides {
+        for i in 0..size { register[i] = register[i] != poly[i] }
+      }
     }
   }
 
@@ -49,6 +55,9 @@ fn bits(value: u64, size: Int) -> List<Bool> {
 
 fn number(digits: [Bool]) -> i128 {
   var value: i128 = 0
-  for digit in digits { value = 2 * value + if digit { 1 } else { 0 } }
+  for digit in digits {
+    value = 2 * value + if digit { 1 } else { 0 }
+  }
+
   value
 }

@@ -252,7 +252,7 @@ fn Builder.number(edit self, number: Number, frame: Frame, id: FieldId) {
   value = match (number.role, @case_at(frame, id)) {
     (_, some(:faulty(:value(_, wanted)))) => wanted
     (:plain | :tag(_), some(:valid(:value(_, wanted)))) => wanted
-    (:plain, _) => @plan.defaults[id]
+    (:plain | :checksum, _) => @plan.defaults[id]
     else => @knob(frame, id)
   }
 
@@ -438,7 +438,7 @@ fn Builder.repair(edit self) {
     value = match number.role {
       :size(extent) => error + @measure(frame, extent)
       :offset(target) => @offset_of(frame, target)
-      :plain | :count | :tag(_) => panic("only sizes and offsets are left blank")
+      :plain | :count | :tag(_) | :checksum => panic("only sizes and offsets are left blank")
     }
 
     @store(number, blank, slot.start, value)

@@ -1,5 +1,5 @@
 // A layout's rules, and the cases that a set of files should show.
-import ./layouts { Field, FieldId, Layout }
+import ./layouts { Field, FieldId, Layout, Number }
 import ./numbers
 
 pub type Rule = complete | no_trailing | of_field(FieldId, Clause)
@@ -118,6 +118,7 @@ pub fn wanted(layout: Layout) -> List<Case> {
 fn boundaries(layout: Layout, id: FieldId) -> List<Boundary> {
   field = layout.fields[id]
   var all: List<Boundary> = match field.shape {
+    :number(Number { role: :checksum, .. }) => []
     :number(number) => numbers.edges(number.allowed.spans).map(value => Boundary.value(id, value))
     :padding(alignment) => [:padding(id, 0), :padding(id, alignment - 1)]
     :byte | :magic(_) | :record(_) | :choice(_) => []

@@ -1,5 +1,6 @@
 // The description of a binary format. Only the parser makes one, and it sees to it that each id in
 // a layout refers to a field or a record of the right kind.
+import ./checksums { Algorithm }
 import ./numbers { Format, Values }
 
 pub type FieldId = Size   // a position in Layout.fields
@@ -10,6 +11,7 @@ pub type Alignment = Int where it >= 1
 pub data Layout {
   records: List<Record> = [],
   fields: List<Field> = [],
+  checksums: Map<FieldId, Checksum> = Map(),
   allows_overlap: Bool = false,
   allows_trailing: Bool = false,
 }
@@ -50,10 +52,12 @@ pub data Number {
 }
 
 // A tag names its choice, and an offset names the field that it points at.
-pub type Role = plain | count | tag(FieldId) | offset(FieldId) | size(Extent)
+pub type Role = plain | count | tag(FieldId) | offset(FieldId) | size(Extent) | checksum
 
-// What a size measures. A run is the room that its fields, from the first to the last, take in
-// their record.
+pub data Checksum { algorithm: Algorithm, extent: Extent }
+
+// What a size measures, or a checksum covers. A run is the room that its fields, from the first to
+// the last, take in their record.
 pub type Extent = file | field(FieldId) | run(FieldId, FieldId)
 
 // The size of the file measures no field in particular.

@@ -1,7 +1,9 @@
 // Turns the text of a layout into a Layout. README.md describes the language.
 import scan { ParseError, Scanner }
+import ./checksums { Algorithm, Kind }
 import ./layouts {
-  Choice, Count, Extent, Field, FieldId, Layout, Number, Pointer, Record, RecordId, Role, Shape,
+  Checksum, Choice, Count, Extent, Field, FieldId, Layout, Number, Pointer, Record, RecordId, Role,
+  Shape,
 }
 import ./numbers { ByteOrder, Format, Span, Values }
 import ./tokens
@@ -22,6 +24,7 @@ type Parser {
   record_titles: List<Mention> = [],
   field_ids: Map<Text, FieldId> = Map(),  // of the record that's being read
   sizes: List<(FieldId, Measured)> = [],  // These may name later fields, so they wait for the end.
+  checksums: List<(FieldId, Algorithm, Measured)> = [],  // So may these.
 }
 
 // A name, and its position in the text.
@@ -64,6 +67,10 @@ fn Parser.record(edit self) {
 
   record = Record { name: title.name, first, end: @layout.fields.size }
   for (id, measured) in @sizes.take() { @add_size(id, @extent(measured, record)) }
+  for (id, algorithm, measured) in @checksums.take() {
+    @layout.checksums[id] = Checksum { algorithm, extent: @extent(measured, record) }
+  }
+
   @record_ids[title.name] = @layout.records.size
   @record_titles.push(title)
   @layout.records.push(record)
@@ -90,6 +97,7 @@ fn Parser.field(edit self) {
       @sizes.push((id, measured))
     }
 
+    if @keyword("checksum") { @checksum(title, edit shape, count) }
     if @keyword("at") { pointer = @pointer(id) }
   }
 
@@ -187,6 +195,54 @@ fn Parser.pointer(edit self, id: FieldId) -> Pointer {
   Pointer { offset, is_from_record, alignment }
 }
 
+// Reads the rest of the clause for the field that's being read, and gives it its role.
+fn Parser.checksum(edit self, title: Mention, edit shape: Shape, count: Count) {
+  id = @layout.fields.size
+  not_one_number = "has to be a single unsigned integer, to be a checksum"
+  :number(number) = edit shape else fail @error(title, not_one_number)
+  if count is not :one or number.format.is_signed { fail @error(title, not_one_number) }
+
+  algorithm = Algorithm { kind: @checksum_kind(number.format), width: number.format.width }
+  measured = @measured()
+  if number.has_rule or @keyword("in") {
+    fail @error(title, "is a checksum, so it can't have `in`")
+  }
+
+  if @is_size(id) or @keyword("size") { fail @error(title, "can't be both a size and a checksum") }
+  number.role = :checksum
+  @checksums.push((id, algorithm, measured))
+}
+
+fn Parser.checksum_kind(edit self, format: Format) -> Kind {
+  word = @mention("a kind of checksum")
+  (kind, width): (Kind, Int) = match word.name {
+    "sum" => return :sum
+    "crc" => return @crc(format)
+    "xor" => (:xor, 1)
+    "internet" => (:internet, 2)
+    "crc32" => (checksums.crc32(), 4)
+    else => fail @error(word, "isn't `sum`, `xor`, `internet`, `crc32` or `crc`")
+  }
+
+  if format.width != width { fail @error(word, "needs a `u{8 * width}` field") }
+  kind
+}
+
+fn Parser.crc(edit self, format: Format) -> Kind {
+  poly = @number_after("(", format)
+  init = @number_after(",", format)
+  xor_out = @number_after(",", format)
+  is_reflected = @input.eat_token(",")
+  if is_reflected { tokens.expect_keyword(edit @input, "reflected") }
+  @input.expect_token(")")
+  checksums.crc_of(format.width, poly, init, xor_out, is_reflected)
+}
+
+fn Parser.number_after(edit self, token: Str, format: Format) -> u64 {
+  @input.expect_token(token)
+  u64(tokens.integer(edit @input, format.span()))
+}
+
 fn Parser.measured(edit self) -> Measured {
   tokens.expect_keyword(edit @input, "of")
   var ahead = copy @input
@@ -231,14 +287,19 @@ fn Parser.assign_role(edit self, word: Mention, role: Role) -> FieldId {
     @layout.fields[id] else fail @error(word, "has to be a single number, without `at`")
 
   if number.format.is_signed and role is not :tag(_) { fail @error(word, "has to be unsigned") }
-  is_size = @sizes.any(size => size.0 == id)
-  if is_size or (number.role is not :plain and number.role != role) {
+  if number.role is :checksum {
+    fail @error(word, "is a checksum, so it can't be a count, an offset or a tag")
+  }
+
+  if @is_size(id) or (number.role is not :plain and number.role != role) {
     fail @error(word, "is already a count, a size, an offset or a tag")
   }
 
   @number(id).role = role
   id
 }
+
+fn Parser.is_size(self, id: FieldId) -> Bool { @sizes.any(size => size.0 == id) }
 
 fn Parser.any_field(self, word: Mention) -> FieldId {
   @field_ids.get(word.name) else fail @error(word, "isn't a field of this record")

@@ -79,3 +79,74 @@ test "a byte order mark takes no column, and is only ignored at the very start" 
   expect parse(" {mark}record r \{ n: u8 }") fails ParseError { line: 1, column: 2, .. }
   expect parse("{mark}record r \{ m: \"{mark}\" }").fields[0].shape == :magic([0xef, 0xbb, 0xbf])
 }
+
+test "a checksum covers whatever a size can measure, and may lie at an offset" {
+  (words, extent) = each<(Text, Extent)>(
+    ("o", :field(0)),
+    ("z", :field(2)),
+    ("o..c", :run(0, 1)),
+    ("this record", :run(0, 2)),
+    ("this file", :file),
+  )
+  layout = parse("record r \{ o: u8  c: u24be checksum sum of {words} at o  z: u8 }")
+  expect layout.number(1).role == :checksum and layout.pointer(1).offset == 0
+  expect layout.checksums.keys() == [1] and layout.checksums[1].extent == extent
+}
+
+test "each kind of checksum, with its numbers in the catalogues' order" {
+  (clause, value) = each<(Text, u64)>(
+    ("u8 checksum sum", 0xdd),
+    ("u8 checksum xor", 0x31),
+    ("u16 checksum internet", 0xf62a),
+    ("u32 checksum crc32", 0xcbf43926),
+    ("u16 checksum crc(0x1021, 0xffff, 0)", 0x29b1),
+    ("u24 checksum crc (1627,0x555555,0 , reflected )", 0xc25a56),
+  )
+  layout = parse("endian big record r \{ c: {clause} of c }")
+  expect layout.checksums[0].algorithm.value_of("123456789") == value
+}
+
+test "no word of a checksum's clause is reserved" {
+  expect problem(`
+    record checksum { sum: u8  checksum: u8 checksum sum of sum  reflected: u8  crc: u8 }
+    record crc32 { xor: checksum  checksum: u8 checksum xor of checksum }
+    record r { internet: crc32 }
+    `)
+    == "none"
+}
+
+test "mistakes in a checksum's kind" {
+  (clause, message) = each<(Text, Text)>(
+    ("u8 checksum md5", "`md5` isn't `sum`, `xor`, `internet`, `crc32` or `crc`"),
+    ("u16be checksum xor", "`xor` needs a `u8` field"),
+    ("u8 checksum internet", "`internet` needs a `u16` field"),
+    ("u64be checksum crc32", "`crc32` needs a `u32` field"),
+    ("u8 checksum crc(0x107, 0, 0)", "expected a number from 0 to 255"),
+    ("u8 checksum crc(7, 256, 0)", "expected a number from 0 to 255"),
+    ("u8 checksum crc(7, 0, -1)", "expected a number from 0 to 255"),
+    ("u8 checksum crc(7, 0, 0, mirrored)", "expected `reflected`"),
+  )
+  expect field_problem("m: u8  c: {clause} of m") == message
+}
+
+test "a checksum is a single unsigned integer" {
+  shape = each("i8", "u8[2]", "u8[m]", "bytes[1]", `"A"`, `choice m { 0: nothing }`)
+  expect field_problem("m: u8  c: {shape} checksum sum of m")
+    == "`c` has to be a single unsigned integer, to be a checksum"
+}
+
+test "and has no other job" {
+  (fields, message) = each<(Text, Text)>(
+    ("in 1 checksum sum of c", "is a checksum, so it can't have `in`"),
+    ("checksum sum of c in 1", "is a checksum, so it can't have `in`"),
+    ("size of c checksum sum of c", "can't be both a size and a checksum"),
+    ("checksum sum of c size of c", "can't be both a size and a checksum"),
+    ("checksum sum of c  d: u8[c]", "is a checksum, so it can't be a count, an offset or a tag"),
+    ("checksum sum of c  d: u8 at c", "is a checksum, so it can't be a count, an offset or a tag"),
+    (
+      `checksum sum of c  d: choice c { 0: nothing }`,
+      "is a checksum, so it can't be a count, an offset or a tag",
+    ),
+  )
+  expect field_problem("c: u8 {fields}") == "`c` {message}"
+}

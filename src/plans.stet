@@ -216,7 +216,7 @@ fn default_values(layout: Layout, edge: Size) -> List<i128> {
       }
       :count => number.allowed.lowest()
       :tag(choice) => smallest_alternative(layout.choice(choice), sizes).0
-      :offset(_) | :size(_) => 0
+      :offset(_) | :size(_) | :checksum => 0
     }
   })
 }
