@@ -11,7 +11,7 @@ pub type Alignment = Int where it >= 1
 pub data Layout {
   records: List<Record> = [],
   fields: List<Field> = [],
-  checksums: Map<FieldId, Checksum> = Map(),
+  checksums: Map<FieldId, Checksum> = Map(),  // Each comes after those that it covers.
   allows_overlap: Bool = false,
   allows_trailing: Bool = false,
 }
@@ -155,20 +155,27 @@ pub fn Layout.rank(self, extent: Extent) -> Size {
   }
 }
 
-// Whether a count or a tag governs something in the extent. Anything can make the file grow.
-pub fn Layout.can_grow(self, extent: Extent, governor: FieldId) -> Bool {
-  if extent is :file { return true }
-  var inner_records = Set<RecordId>()
+// Returns the fields that may take up an extent's bytes, at any depth, unless it's the file.
+pub fn Layout.fields_within(self, extent: Extent) -> List<FieldId> {
+  var within = List<FieldId>(), inner_records = Set<RecordId>()
   for id, field in reverse @fields {
     is_in_run = extent is :run(first, last) and first <= id <= last
     takes_room = field.pointer is none and (is_in_run or inner_records.has(field.record))
     if not takes_room and extent != :field(id) { continue }
-    if field.count == :given_by(governor) { return true }
-    if field.shape is :choice(choice) and choice.tag == governor { return true }
+    within.push(id)
     inner_records.extend(field.shape.records())
   }
 
-  false
+  within
+}
+
+// Whether a count or a tag governs something in the extent. Anything can make the file grow.
+pub fn Layout.can_grow(self, extent: Extent, governor: FieldId) -> Bool {
+  extent is :file or @fields_within(extent).any(id => {
+    field = @fields[id]
+    field.count == :given_by(governor)
+      or (field.shape is :choice(choice) and choice.tag == governor)
+  })
 }
 
 pub fn Layout.largest_alignment(self) -> Alignment {

@@ -1,6 +1,7 @@
 // Turns the text of a layout into a Layout. README.md describes the language.
 import scan { ParseError, Scanner }
 import ./checksums { Algorithm, Kind }
+import ./dependencies
 import ./layouts {
   Checksum, Choice, Count, Extent, Field, FieldId, Layout, Number, Pointer, Record, RecordId, Role,
   Shape,
@@ -13,6 +14,7 @@ pub fn parse(text: Str) -> Layout {
   while parser.input.skip_to_token() is not none { parser.declaration() }
   if parser.layout.records.is_empty() { fail parser.input.error("the layout has no record") }
   parser.check_all_used()
+  parser.order_checksums()
   parser.layout
 }
 
@@ -22,6 +24,7 @@ type Parser {
   order: ByteOrder? = none,
   record_ids: Map<Text, RecordId> = Map(),
   record_titles: List<Mention> = [],
+  checksum_titles: Map<FieldId, Mention> = Map(),
   field_ids: Map<Text, FieldId> = Map(),  // of the record that's being read
   sizes: List<(FieldId, Measured)> = [],  // These may name later fields, so they wait for the end.
   checksums: List<(FieldId, Algorithm, Measured)> = [],  // So may these.
@@ -211,6 +214,7 @@ fn Parser.checksum(edit self, title: Mention, edit shape: Shape, count: Count) {
   if @is_size(id) or @keyword("size") { fail @error(title, "can't be both a size and a checksum") }
   number.role = :checksum
   @checksums.push((id, algorithm, measured))
+  @checksum_titles[id] = title
 }
 
 fn Parser.checksum_kind(edit self, format: Format) -> Kind {
@@ -333,4 +337,21 @@ fn Parser.check_all_used(self) {
       fail @error(title, "isn't used, and only the last record is the file")
     }
   }
+}
+
+fn Parser.order_checksums(edit self) {
+  order = dependencies.in_order(@layout) catch ring { fail @ring_error(ring.members) }
+  @layout.checksums = Map.of(order, id => (id, @layout.checksums[id]))
+}
+
+fn Parser.ring_error(self, members: [FieldId]) -> ParseError {
+  var names = members.map(id => "`{@layout.name_of(id)}`")
+  last = names.pop() else panic("a ring has members")
+  subject = if names == [last] {
+    "{last} can occur twice, and then those checksums"
+  } else {
+    "{names.join(", ")} and {last}"
+  }
+
+  @input.error_at(@checksum_titles[members[0]].at, "{subject} cover each other")
 }
