@@ -1,15 +1,18 @@
 // Builds one file from a plan. It lays out the fields, makes the plan's fault on the way, and then
-// repairs every size and offset to match what it really wrote.
+// repairs every size and offset to match what it really wrote, and notes where its checksums go.
 import ./cases { Case, Rule }
+import ./checksums { Site, Stretch }
 import ./layouts { Extent, FieldId, Layout, Number, Pointer, RecordId }
 import ./plans { Knob, Knobs, Plan, Scope }
 import ./reader
+import ./seals { Seals }
 
 const data_byte: u8 = 'a'  // A reader may want its strings to be text.
 const junk_byte: u8 = 0xee
 
 pub data Draft {
   bytes: List<u8> = [],
+  seals: Seals = Seals {},  // the checksums that the bytes still lack
   knobs: Knobs = Knobs(),  // all that were used
   shown: Case? = none,  // the plan's case, or the same with the number that it came to
   distance: i128 = 0,  // from that number to the plan's
@@ -76,7 +79,7 @@ type Builder {
   least_size: Size = 0,  // No empty part may start past the end of the file.
   slots: List<Slot> = [],
   targets: List<Target> = [],
-  blanks: List<Target> = [],  // the sizes and offsets, which `repair` fills in
+  blanks: List<Target> = [],  // the sizes, offsets and checksums, which wait for `repair`
 }
   claim @draft.bytes.size <= @plan.max_bytes
   claim @focus == @plan.case.field() and is_measured(@plan, @draft)
@@ -246,13 +249,13 @@ fn Builder.cut_at(edit self, at: Size) {
 fn Builder.number(edit self, number: Number, frame: Frame, id: FieldId) {
   start = @end()
   @append(number.format.width, 0)
-  if number.role is :size(_) | :offset(_) { return @blanks.push(Target { frame, id }) }
+  if number.role is :size(_) | :offset(_) | :checksum { return @blanks.push(Target { frame, id }) }
 
   // A count at its limit stays a knob, since another rule may stop it short of that limit.
   value = match (number.role, @case_at(frame, id)) {
     (_, some(:faulty(:value(_, wanted)))) => wanted
     (:plain | :tag(_), some(:valid(:value(_, wanted)))) => wanted
-    (:plain | :checksum, _) => @plan.defaults[id]
+    (:plain, _) => @plan.defaults[id]
     else => @knob(frame, id)
   }
 
@@ -407,6 +410,7 @@ fn Builder.overlap(edit self, target: Target, pointer: Pointer) {
 // it could leave spare bytes, or lead a reader through far more records than there are.
 fn Builder.check_shared_bytes(edit self) {
   if @draft.shown is none or @draft.strain > 0 { return }
+  replace(edit @draft.seals, Seals {}).apply(@layout, edit @draft.bytes)
   findings =
     reader.inspect_within(@layout, @draft.bytes, @slots.size) else return @add_strain(1, :no_place)
   if findings.faults.first() is some(fault) { return @add_strain(1, :breaks(fault.rule(@layout))) }
@@ -438,11 +442,32 @@ fn Builder.repair(edit self) {
     value = match number.role {
       :size(extent) => error + @measure(frame, extent)
       :offset(target) => @offset_of(frame, target)
-      :plain | :count | :tag(_) | :checksum => panic("only sizes and offsets are left blank")
+      :checksum => {
+        @add_seal(frame, id)
+        continue
+      }
+      :plain | :count | :tag(_) => panic("only sizes, offsets and checksums are left blank")
     }
 
     @store(number, blank, slot.start, value)
   }
+}
+
+fn Builder.add_seal(edit self, frame: Frame, id: FieldId) {
+  slot = @slot(frame, id)
+  own = Stretch { start: slot.start, end: slot.start + slot.size }
+  @draft.seals.add(id, Site { own, covered: @stretch(frame, @layout.checksums[id].extent) })
+}
+
+// A part that's left out still has a size, but no bytes.
+fn Builder.stretch(self, frame: Frame, extent: Extent) -> Stretch {
+  if extent is :field(id)
+      and @case_at(frame, id) is some(:faulty(:past_end(_) | :far_past_end(_))) {
+    return Stretch { start: 0, end: 0 }
+  }
+
+  start = @layout.first_field(extent).map(first => @slot(frame, first).start) else 0
+  Stretch { start, end: start + @measure(frame, extent) }
 }
 
 fn Builder.measure(self, frame: Frame, extent: Extent) -> Int {

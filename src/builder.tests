@@ -6,7 +6,12 @@ import ./sketches
 fn draft_of(text: Str, case: Case, plan_number: Size = 0) -> Draft {
   layout = parser.parse(text)
   plan = plans.for_case(layout, case, 1000)[plan_number]
-  build(layout, plan, plan.starting_knobs(layout))
+  sealed(layout, build(layout, plan, plan.starting_knobs(layout)))
+}
+
+fn sealed(layout: Layout, take draft: Draft) -> Draft {
+  draft.seals.apply(layout, edit draft.bytes)
+  draft
 }
 
 const framed =
@@ -47,6 +52,28 @@ test "each way to overlap" {
   expect draft_of(parts, :faulty(:overlap(4)), 2).bytes == [4, 4, 2, 0, 'A', 'A']
 }
 
+const summed =
+  `record r { c: u8 checksum sum of this file  s: u8 size of m  m: "\x10\x20"  p: align 5 }`
+
+test "a checksum is right for the bytes as they are, fault included" {
+  expect draft_of(summed, :valid(:ordinary)).bytes == [0x32, 2, 0x10, 0x20, 0]
+  expect draft_of(summed, :faulty(:magic(2, 1))).bytes == [0x33, 2, 0x10, 0x21, 0]
+  expect draft_of(summed, :faulty(:padding(3))).bytes == [0x33, 2, 0x10, 0x20, 1]
+  expect draft_of(summed, :faulty(:size(1, -1))).bytes == [0x31, 1, 0x10, 0x20, 0]
+  expect draft_of(summed, :faulty(:cut(2))).bytes == [0x11, 1, 0x10]
+}
+
+test "a checksum follows its part, and covers nothing once that's left out" {
+  text = `record r { c: u16le checksum sum of d  o: u8  p: u8  d: "\xff\x03" at o  e: "\x07" at p }`
+  expect draft_of(text, :valid(:gap(3))).bytes == [2, 1, 5, 7, 0xee, 0xff, 3, 7]
+  expect draft_of(text, :faulty(:past_end(3))).bytes == [0, 0, 6, 4, 7]
+}
+
+test "a checksum covers a later one as it will stand" {
+  text = `record r { a: u8 checksum sum of b..m  b: u8 checksum xor of m  m: "\x01\x03" }`
+  expect draft_of(text, :valid(:ordinary)).bytes == [6, 2, 1, 3]
+}
+
 test "a draft says how far it is from its plan" {
   expect draft_of(framed, :valid(:value(0, 255))).distance == 249
   expect draft_of(parts, :faulty(:cut(1))).obstacle == :breaks(:of_field(3, :aligned))
@@ -73,7 +100,7 @@ test "a draft without strain shows what it says, unless parts overlap" (seed: u3
   layout = parser.parse(sketches.random_sketch(edit rng).source())
   for case in cases.wanted(layout).filter(each => each is not :faulty(:overlap(_))) {
     for plan in plans.for_case(layout, case, 300) {
-      draft = build(layout, plan, plan.starting_knobs(layout)) catch _ { continue }
+      draft = sealed(layout, build(layout, plan, plan.starting_knobs(layout))) catch _ { continue }
       if draft.shown is some(shown) and draft.strain == 0 {
         expect reader.inspect(layout, draft.bytes).shows(shown)
       }

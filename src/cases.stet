@@ -1,9 +1,10 @@
 // A layout's rules, and the cases that a set of files should show.
+import ./checksums { Damage }
 import ./layouts { Field, FieldId, Layout, Number }
 import ./numbers
 
 pub type Rule = complete | no_trailing | of_field(FieldId, Clause)
-pub type Clause = range | tag | size | magic | padding | in_bounds | aligned | separate
+pub type Clause = range | tag | size | checksum | magic | padding | in_bounds | aligned | separate
 
 pub type Case = valid(Boundary) | faulty(Fault)
 
@@ -20,7 +21,8 @@ pub type Boundary =
 // One way to break a rule.
 pub type Fault =
   | value(FieldId, i128)
-  | size(FieldId, i128)   // how far it is above the true size
+  | size(FieldId, i128)  // how far it is above the true size
+  | checksum(FieldId, Damage)
   | magic(FieldId, Size)  // the first byte that's wrong
   | padding(FieldId)
   | past_end(FieldId)
@@ -36,6 +38,7 @@ pub fn Fault.rule(self, layout: Layout) -> Rule {
   match self {
     :value(id, _) => value_rule(layout, id)
     :size(id, _) => :of_field(id, :size)
+    :checksum(id, _) => :of_field(id, :checksum)
     :magic(id, _) => :of_field(id, :magic)
     :padding(id) => :of_field(id, :padding)
     :past_end(id) | :far_past_end(id) => :of_field(id, :in_bounds)
@@ -54,7 +57,7 @@ pub fn value_rule(layout: Layout, id: FieldId) -> Rule {
 pub fn Case.field(self) -> FieldId? {
   match self {
     :valid(:value(id, _) | :records(id, _) | :padding(id, _) | :gap(id) | :shared(id)) => id
-    :faulty(:value(id, _) | :size(id, _) | :magic(id, _) | :padding(id)) => id
+    :faulty(:value(id, _) | :size(id, _) | :checksum(id, _) | :magic(id, _) | :padding(id)) => id
     :faulty(:past_end(id) | :far_past_end(id) | :misaligned(id, _) | :overlap(id)) => id
     :faulty(:cut(id) | :no_items(id)) => id
     :valid(:trailing | :ordinary) | :faulty(:empty | :trailing) => none

@@ -72,3 +72,18 @@ pub fn Algorithm.value_in(self, file: [u8], site: Site) -> u64 {
   bytes[start - covered.start..end - covered.start].fill(0)
   @value_of(bytes)
 }
+
+// How a stored checksum differs from the true one.
+pub type Damage = lowest_bit | highest_bit | zero | other
+
+pub fn damage_to(actual: u64, stored: u64, width: Width) -> Damage? {
+  claim (result is none) == (stored == actual)
+  claim (result == :zero) == (stored == 0 and actual != 0)
+
+  if stored == actual { return none }
+  if stored == 0 { return :zero }
+  if stored == (actual ^ 1) { return :lowest_bit }
+  if stored == (actual ^ highest_bit(width)) { :highest_bit } else { :other }
+}
+
+fn highest_bit(width: Width) -> u64 { u64(1) << (8 * width - 1) }

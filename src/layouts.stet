@@ -145,6 +145,16 @@ pub fn Layout.sizes_just_inside(self, size: FieldId) -> List<FieldId> {
     .filter(id => @fields[id].shape is :number(Number { role: :size(_), .. }))
 }
 
+// Returns the field at which an extent's bytes start, or none if it's the file or takes no room.
+pub fn Layout.first_field(self, extent: Extent) -> FieldId? {
+  match extent {
+    :file => none
+    :field(id) => id
+    :run(first, last) =>
+      first + try @fields[first..=last].find_where(field => field.pointer is none)
+  }
+}
+
 // An extent ranks above each one that's inside it.
 pub fn Layout.rank(self, extent: Extent) -> Size {
   count = @fields.size

@@ -1,7 +1,8 @@
 // The reference reader, which judges every file before it gets a label. It sees only the layout
 // and the bytes. It carries on after a fault, so that a second one can't hide behind the first.
 import ./cases { Boundary, Case, Fault }
-import ./layouts { Alignment, Choice, Extent, FieldId, Layout, Number, Pointer, RecordId }
+import ./checksums { Site, Stretch }
+import ./layouts { Alignment, Checksum, Choice, Extent, FieldId, Layout, Number, Pointer, RecordId }
 
 pub data Findings { faults: List<Fault> = [], boundaries: Set<Boundary> = Set() }
 
@@ -40,6 +41,7 @@ pub fn inspect_within(
 
   if reader.slots.size > max_fields { return none }
   reader.check_sizes(layout)
+  reader.check_checksums(layout, enough_faults)
   has_trailing = reader.targets.is_empty() and reader.is_taken.size < bytes.size
   if has_trailing and layout.allows_trailing { reader.findings.boundaries.add(:trailing) }
   if has_trailing and not layout.allows_trailing { reader.report(:trailing) }
@@ -55,16 +57,18 @@ type Reader {
   slots: List<Slot> = [],
   targets: Deque<Target> = Deque(),
   sizes: List<StatedSize> = [],
+  checksums: List<StatedChecksum> = [],
   latest: List<i128?>,  // Each field's last allowed value, which saves hashing it in a long array.
   findings: Findings = Findings {},
 }
 
 // What was found for one field of one record. The field `id` has the slot `frame + id`.
 type Frame = Int
-type Slot { value: i128? = none, size: Size? = none }
+type Slot { value: i128? = none, start: Size = 0, size: Size? = none }
 
 type Target { frame: Frame, id: FieldId, pointer: Pointer, record_start: Size }
 type StatedSize { frame: Frame, id: FieldId, extent: Extent, value: i128 }
+type StatedChecksum { frame: Frame, id: FieldId, own: Stretch, value: u64 }
 
 fn Reader.report(edit self, fault: Fault) { @findings.faults.push(fault) }
 
@@ -122,6 +126,7 @@ fn Reader.field(edit self, layout: Layout, frame: Frame, id: FieldId) {
     }
   }
 
+  @slots[frame + id].start = start
   @slots[frame + id].size = @at - start
 }
 
@@ -169,6 +174,10 @@ fn Reader.number(edit self, number: Number, frame: Frame, id: FieldId) {
   value = number.format.load(@bytes[start..@at])
   @slots[frame + id].value = value
   if number.role is :size(extent) { @sizes.push(StatedSize { frame, id, extent, value }) }
+  if number.role is :checksum {
+    own = Stretch { start, end: @at }
+    return @checksums.push(StatedChecksum { frame, id, own, value: u64(value) })
+  }
 
   if @latest[id] == value { return }
   if not number.allowed.has(value) { return @report(:value(id, value)) }
@@ -226,6 +235,21 @@ fn Reader.check_sizes(edit self, layout: Layout) {
   for stated in @sizes.take() {
     actual = @measure(layout, stated.frame, stated.extent) else continue
     if stated.value != actual { @report(:size(stated.id, stated.value - actual)) }
+  }
+}
+
+// Misread bytes can hold any number of checksums of one large part, so this stops early too.
+fn Reader.check_checksums(edit self, layout: Layout, enough_faults: Int) {
+  for stated in @checksums.take() {
+    if @findings.faults.size >= enough_faults { return }
+    StatedChecksum { frame, id, own, value } = stated
+    Checksum { algorithm, extent } = layout.checksums[id]
+    size = @measure(layout, frame, extent) else continue
+    start = layout.first_field(extent).map(first => @slots[frame + first].start) else 0
+    actual = algorithm.value_in(@bytes, Site { own, covered: Stretch { start, end: start + size } })
+    if checksums.damage_to(actual, value, algorithm.width) is some(damage) {
+      @report(:checksum(id, damage))
+    }
   }
 }
 

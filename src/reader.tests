@@ -41,6 +41,30 @@ test "sizes of a field, a record and the file" {
   expect faults(fields, [2, 4, 4, 5]) == [:past_end(4)]
 }
 
+test "a checksum is in its field's byte order, and a stored 0 is a fault of its own" {
+  fields = "d: bytes[2]  c: u16le checksum sum of d"
+  expect faults(fields, [0xff, 3, 2, 1]) == [] and faults(fields, [0, 0, 0, 0]) == []
+  expect faults(fields, [0xff, 3, 3, 1]) == [:checksum(1, :lowest_bit)]
+  expect faults(fields, [0xff, 3, 2, 0x81]) == [:checksum(1, :highest_bit)]
+  expect faults(fields, [0xff, 3, 1, 2]) == [:checksum(1, :other)]
+  expect faults(fields, [1, 0, 0, 0]) == [:checksum(1, :zero)]
+}
+
+test "a checksum covers the bytes that a size would count" {
+  fields = "o: u8  d: u8 at o  c: u8 checksum sum of this record  e: u8 checksum sum of d"
+  expect faults(fields, [4, 4 + 20, 20, 9, 20]) == []
+  expect faults("c: u8 checksum sum of this file  o: u8  d: u8 at o", [32, 3, 9, 20]) == []
+  expect faults("c: u8 checksum sum of this file", [7, 7]) == [:trailing]
+}
+
+test "it covers what's there of a part, and isn't judged if it's cut or the part is out of reach" {
+  fields = "o: u8  c: u16 checksum sum of d  d: bytes[2] at o"
+  expect faults(fields, [3, 0, 5, 5]) == [:cut(2)]
+  expect faults(fields, [3, 0, 9, 5]) == [:cut(2), :checksum(1, :other)]
+  expect faults(fields, [2, 9]) == [:cut(1)]
+  expect faults(fields, [4, 9, 9]) == [:past_end(2)]
+}
+
 test "offsets" {
   fields = "o: u8  n: u8  d: bytes[n] at o align 2"
   expect faults(fields, [2, 1, 7]) == [] and faults(fields, [4, 1, 9, 9, 7]) == []

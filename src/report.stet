@@ -89,6 +89,10 @@ fn describe_fault(layout: Layout, fault: Fault, name: Str) -> Text {
   match fault {
     :value(id, value) => "{name} = {value} ({forbidden_value_note(layout, id, value)})"
     :size(_, error) => "{name} is {error.abs()} too {if error < 0 { "small" } else { "large" }}"
+    :checksum(_, :lowest_bit) => "the lowest bit of {name} is wrong"
+    :checksum(_, :highest_bit) => "the highest bit of {name} is wrong"
+    :checksum(_, :zero) => "{name} is left as 0"
+    :checksum(_, :other) => "{name} is wrong"
     :magic(_, index) => "byte {index} of {name} is wrong"
     :padding(_) => "{name} isn't all zeros"
     :past_end(_) => "{name} starts past the end of the file"

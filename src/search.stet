@@ -6,6 +6,7 @@ import ./cases { Case }
 import ./layouts { FieldId, Layout }
 import ./plans { Knob, Knobs, MaxBytes, Plan }
 import ./reader
+import ./seals { Seals }
 
 // The search counts its work and not its time, so that a layout always gives the same files.
 const max_rounds = 64
@@ -87,6 +88,7 @@ type Search {
   frontier: Heap<Point> = Heap(),
   visited: Set<List<i128>> = Set(),
   nearest: Found? = none,
+  seals: Seals = Seals {},  // the checksums that the nearest file still lacks
   // the distance of the nearest draft that wasn't usable, and why
   blocked: (i128, Obstacle)? = none,
   hindrance: Hindrance = Hindrance {},
@@ -130,7 +132,7 @@ fn follow(layout: Layout, plan: Plan) -> Outcome {
 
   var search = Search { layout, plan }
   if not search.run() {
-    return Outcome { nearest: search.nearest, obstacle: :too_large }
+    return Outcome { nearest: search.sealed(), obstacle: :too_large }
   }
 
   while not search.is_done and search.untangle_sizes() { _ = search.run() }
@@ -140,7 +142,14 @@ fn follow(layout: Layout, plan: Plan) -> Outcome {
     else => if search.is_out_of_room { :too_large } else { :no_place }
   }
 
-  Outcome { nearest: search.nearest, obstacle }
+  Outcome { nearest: search.sealed(), obstacle }
+}
+
+// Returns the nearest file, with its checksums.
+fn Search.sealed(take self) -> Found? {
+  var found = try take @nearest
+  @seals.apply(@layout, edit found.bytes)
+  found
 }
 
 // Returns false if each of its starting points is too large.
@@ -370,6 +379,7 @@ fn Search.consider(edit self, draft: Draft) {
     if distance < (@blocked?.0 else i128.max_value()) { @blocked = (distance, obstacle) }
   } else if is_nearer(distance, @nearest) {
     @nearest = Found { bytes: draft.bytes, shown, distance }
+    @seals = draft.seals
     (@fruitless_work, @hindrance) = (0, Hindrance {})
     @is_done = distance == 0
   }
