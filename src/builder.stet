@@ -62,6 +62,7 @@ pub fn build(layout: Layout, plan: Plan, knobs: Knobs) -> Draft {
   if plan.case is :valid(:trailing) | :faulty(:trailing) { builder.add_spare_bytes() }
   if plan.case is :valid(:ordinary) { builder.show_case() }
   builder.repair()
+  if builder.draft.seals.fault is not none { builder.spoil_checksum() }
   if plan.case is :valid(:shared(_)) { builder.check_shared_bytes() }
   builder.draft.work = builder.work()
   builder.draft
@@ -456,7 +457,16 @@ fn Builder.repair(edit self) {
 fn Builder.add_seal(edit self, frame: Frame, id: FieldId) {
   slot = @slot(frame, id)
   own = Stretch { start: slot.start, end: slot.start + slot.size }
-  @draft.seals.add(id, Site { own, covered: @stretch(frame, @layout.checksums[id].extent) })
+  site = Site { own, covered: @stretch(frame, @layout.checksums[id].extent) }
+  @draft.seals.add(id, site)
+  if @case_at(frame, id) is some(:faulty(:checksum(_, damage))) {
+    @draft.seals.fault = (site, damage)
+  }
+}
+
+// Whether a checksum can have its fault depends on its true value, so these seals can't wait.
+fn Builder.spoil_checksum(edit self) {
+  if replace(edit @draft.seals, Seals {}).apply(@layout, edit @draft.bytes) { @show_case() }
 }
 
 // A part that's left out still has a size, but no bytes.

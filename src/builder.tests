@@ -74,6 +74,23 @@ test "a checksum covers a later one as it will stand" {
   expect draft_of(text, :valid(:ordinary)).bytes == [6, 2, 1, 3]
 }
 
+test "a wrong checksum goes in the last item, and one around it is right for that" {
+  text = `
+    record item { m: "\x05"  c: u16be checksum sum of m }
+    record r { c: u8 checksum sum of x  x: item[2] }
+    `
+  expect draft_of(text, :faulty(:checksum(1, :lowest_bit))).bytes == [19, 5, 0, 5, 5, 0, 4]
+  expect draft_of(text, :faulty(:checksum(1, :highest_bit))).bytes == [148, 5, 0, 5, 5, 0x80, 5]
+  expect draft_of(text, :faulty(:checksum(1, :zero))).bytes == [15, 5, 0, 5, 5, 0, 0]
+}
+
+test "a fault isn't made if it would be the true value, or a wrong bit would leave 0" {
+  (byte, damage) =
+    each<(Text, checksums.Damage)>(("00", :zero), ("01", :lowest_bit), ("80", :highest_bit))
+  text = "record r \{ m: \"\\x{byte}\"  c: u8 checksum sum of m }"
+  expect draft_of(text, :faulty(:checksum(1, damage))).shown is none
+}
+
 test "a draft says how far it is from its plan" {
   expect draft_of(framed, :valid(:value(0, 255))).distance == 249
   expect draft_of(parts, :faulty(:cut(1))).obstacle == :breaks(:of_field(3, :aligned))

@@ -87,6 +87,7 @@ pub fn rules(layout: Layout) -> List<Rule> {
       :number(number) => {
         if number.has_rule { all.push(value_rule(layout, id)) }
         if number.role is :size(_) { all.push(:of_field(id, :size)) }
+        if number.role is :checksum { all.push(:of_field(id, :checksum)) }
       }
       :magic(_) => all.push(:of_field(id, :magic))
       :padding(_) => all.push(:of_field(id, :padding))
@@ -151,6 +152,9 @@ fn content_faults(layout: Layout, id: FieldId) -> List<Fault> {
       }
 
       if number.role is :size(_) { all.extend([:size(id, -1), :size(id, 1)]) }
+      if number.role is :checksum {
+        for damage in [Damage.lowest_bit, :highest_bit, :zero] { all.push(:checksum(id, damage)) }
+      }
     }
     :magic(bytes) => all.extend([:magic(id, 0), :magic(id, bytes.size - 1)])
     :padding(_) => all.push(:padding(id))

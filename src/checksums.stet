@@ -86,4 +86,18 @@ pub fn damage_to(actual: u64, stored: u64, width: Width) -> Damage? {
   if stored == (actual ^ highest_bit(width)) { :highest_bit } else { :other }
 }
 
+// Returns what to store, or none if that would be the true value or count as other damage.
+pub fn Damage.done_to(self, actual: u64, width: Width) -> u64? {
+  claim if result is some(stored) { stored != actual and (stored == 0) == (self is :zero) }
+
+  stored: u64 = match self {
+    :lowest_bit => actual ^ 1
+    :highest_bit => actual ^ highest_bit(width)
+    :zero => 0
+    :other => panic("no file is meant to have other damage")
+  }
+
+  if damage_to(actual, stored, width) == self { stored } else { none }
+}
+
 fn highest_bit(width: Width) -> u64 { u64(1) << (8 * width - 1) }

@@ -1,4 +1,5 @@
 // These tests run the real main on a simulated machine.
+import codec
 import random
 import server/scenarios {
   CommandResult, check_concurrent, main_host, read_file, read_file_bytes, run_command, write_file,
@@ -329,5 +330,105 @@ test "or else as many as fit, and it's listed" with scenarios {
     expect valid_files().has((8, "r.t = 1 (selects a); {nearest}"))
     reason = "the attempt was larger than --max-bytes; the set has {nearest}"
     expect uncovered_rows() == ["boundary\tr.n = 4 (maximum, with records)\t{reason}"]
+  })
+}
+
+fn summary(valid: Int, faulty: Int, rules: Int, missing: Int) -> Text {
+  "Files: {valid} valid, {faulty} faulty\nRules tested: {rules} of {rules}\n"
+    + "Boundaries and faults without a file: {missing}\n"
+}
+
+// Returns the bytes of the file that has just this label.
+fn file_labeled(label: Str) -> List<u8> {
+  listing = read_file("out/expected.tsv") else panic("the set is unfinished")
+  row = listing.lines().first_where(line => line.ends_with("\t{label}"))
+    else panic("no file has it")
+  read_file_bytes("out/{row.cut('\t').0}") else panic("a listed file is missing")
+}
+
+test "a checksum has three faults and no boundary" with scenarios {
+  with_tool(() => {
+    expect make_set(`record r { m: "123456789"  c: u32be checksum crc32 of m }`)
+      == summary(1, 9, 4, 0)
+    expect file_labeled("an ordinary file")[9..] == [0xcb, 0xf4, 0x39, 0x26]
+    expect file_labeled("r.c.checksum\tthe lowest bit of r.c is wrong")[9..]
+      == [0xcb, 0xf4, 0x39, 0x27]
+    expect file_labeled("r.c.checksum\tthe highest bit of r.c is wrong")[9..]
+      == [0x4b, 0xf4, 0x39, 0x26]
+    expect file_labeled("r.c.checksum\tr.c is left as 0")[9..] == [0, 0, 0, 0]
+  })
+}
+
+test "each kind of checksum is stored in its field's byte order" with scenarios {
+  with_tool(() => {
+    layout = `
+      endian little
+      record r {
+        m: "123456789"
+        a: u16 checksum sum of m
+        b: u8 checksum xor of m
+        c: u16be checksum internet of m
+        d: u16be checksum crc(0x1021, 0xffff, 0) of m
+        e: u16 checksum crc(0x8005, 0xffff, 0, reflected) of m
+        f: u24 checksum crc(0x65b, 0x555555, 0, reflected) of m
+        g: u64 checksum crc(0x42f0e1eba9ea3693, 0xffffffffffffffff, 0xffffffffffffffff, reflected) of m
+      }
+      `
+    expect make_set(layout) == summary(1, 33, 10, 0)
+    expect codec.hex(file_labeled("an ordinary file")[9..])
+      == "dd01 31 f62a 29b1 374b 565ac2 fa3919dfbbc95d99".replace(" ", "")
+  })
+}
+
+test "an array grows so that its CRC-32 isn't 0" with scenarios {
+  with_tool(() => {
+    expect make_set(`record r { n: u8 in 0..4  d: bytes[n]  checksum: u32le checksum crc32 of d }`)
+      == summary(2, 9, 4, 0)
+    expect file_labeled("r.checksum is left as 0") == [1, 'a', 0, 0, 0, 0]
+  })
+}
+
+test "a header's checksum covers itself as zeros" with scenarios {
+  with_tool(() => {
+    layout = `
+      record r { v: u8 in 0x45  sum: u16be checksum internet of this record  n: u8 in 1..3  d: bytes[n] }
+      `
+    expect make_set(layout) == summary(2, 13, 5, 0)
+    expect valid_bytes().has([0x45, 0x59, 0xfe, 1, 'a'])
+  })
+}
+
+test "a checksum of the file covers those of its chunks" with scenarios {
+  with_tool(() => {
+    layout = `
+      record chunk { t: "AB"  crc: u16be checksum crc(0x1021, 0xffff, 0) of t }
+      record r { s: u8 size of this file  c: u32le checksum crc32 of this file  x: chunk[2] }
+      `
+    expect make_set(layout) == summary(1, 15, 6, 2)
+  })
+}
+
+test "a checksum covers a part at an offset" with scenarios {
+  with_tool(() => {
+    expect make_set(`record r { c: u32le checksum crc32 of d  o: u8  d: "XY" at o }`)
+      == "Files: 2 valid, 12 faulty\nRules tested: 5 of 6\nUncovered: r.d.separate\n"
+        + "Boundaries and faults without a file: 2\n"
+  })
+}
+
+test "a checksum that's always 0 can't be left as 0, and that's listed" with scenarios {
+  with_tool(() => {
+    expect make_set(`record r { m: "AA"  c: u8 checksum xor of m }`) == summary(1, 8, 4, 1)
+    expect uncovered_rows() == ["fault\tr.c is left as 0\tno such file was found"]
+  })
+}
+
+test "checksums that cover each other are a mistake in the layout" with scenarios {
+  with_tool(() => {
+    write_file(
+      "a",
+      `record r { m: "AB"  a: u32le checksum crc32 of this record  b: u8 checksum sum of m..a }`,
+    )
+    expect run_command("a out") == refusal(1, "a:1:21: `r.a` and `r.b` cover each other")
   })
 }

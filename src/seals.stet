@@ -1,20 +1,33 @@
 // The checksums of a file that's been built. They wait until every other byte is final, and most
 // of the search's drafts are dropped without ever needing them.
-import ./checksums { Site }
+import ./checksums { Damage, Site }
 import ./layouts { FieldId, Layout }
 
-pub data Seals { sites: Map<FieldId, List<Site>> = Map() }
+pub data Seals {
+  sites: Map<FieldId, List<Site>> = Map(),
+  fault: (Site, Damage)? = none,  // the one that's to be wrong
+}
 
 pub fn Seals.add(edit self, id: FieldId, site: Site) { @sites.get_or_insert(id, []).push(site) }
 
-// Writes each checksum, after those that it covers.
-pub fn Seals.apply(self, layout: Layout, edit file: [u8]) {
+// Writes each checksum, after those that it covers. Returns whether the file got the fault, which
+// the true value may rule out.
+pub fn Seals.apply(self, layout: Layout, edit file: [u8]) -> ignorable Bool {
+  var has_fault = false
   for id, checksum in layout.checksums {
     sites = @sites.get(id) else continue
     format = layout.number(id).format
     for site in sites {
-      value = checksum.algorithm.value_in(file, site)
+      var value = checksum.algorithm.value_in(file, site)
+      if @fault is some((faulty, damage))
+          and faulty == site
+          and damage.done_to(value, format.width) is some(wrong) {
+        (value, has_fault) = (wrong, true)
+      }
+
       format.store(value, edit file[site.own.start..site.own.end])
     }
   }
+
+  has_fault
 }
