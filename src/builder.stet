@@ -8,6 +8,7 @@ import ./reader
 import ./seals { Seals }
 
 const data_byte: u8 = 'a'  // A reader may want its strings to be text.
+const other_data_byte: u8 = 'b'
 const junk_byte: u8 = 0xee
 
 pub data Draft {
@@ -64,7 +65,7 @@ pub fn build(layout: Layout, plan: Plan, knobs: Knobs) -> Draft {
   builder.repair()
   if builder.draft.seals.fault is not none { builder.spoil_checksum() }
   if plan.case is :valid(:shared(_)) { builder.check_shared_bytes() }
-  builder.draft.work = builder.work()
+  builder.draft.work += builder.work()
   builder.draft
 }
 
@@ -81,6 +82,7 @@ type Builder {
   slots: List<Slot> = [],
   targets: List<Target> = [],
   blanks: List<Target> = [],  // the sizes, offsets and checksums, which wait for `repair`
+  free_items: List<(FieldId, Size)> = [],  // where a checksum's fault may change the data
 }
   claim @draft.bytes.size <= @plan.max_bytes
   claim @focus == @plan.case.field() and is_measured(@plan, @draft)
@@ -216,6 +218,10 @@ fn Builder.item(edit self, frame: Frame, id: FieldId) {
   }
 
   if @case_at(frame, id) is some(case) { @finish_item(case, start) }
+  if @plan.case is :faulty(:checksum(_, _))
+      and @layout.fields[id].shape is :byte | :number(Number { role: :plain, .. }) {
+    @free_items.push((id, start))
+  }
 }
 
 // Makes a case that's about the bytes just written, which begin at `start`.
@@ -464,9 +470,30 @@ fn Builder.add_seal(edit self, frame: Frame, id: FieldId) {
   }
 }
 
-// Whether a checksum can have its fault depends on its true value, so these seals can't wait.
+// Whether a checksum can have its fault depends on its true value, so these seals can't wait. If it
+// can't, one item of each free field under it is tried with another value.
 fn Builder.spoil_checksum(edit self) {
-  if replace(edit @draft.seals, Seals {}).apply(@layout, edit @draft.bytes) { @show_case() }
+  seals = replace(edit @draft.seals, Seals {})
+  if seals.apply(@layout, edit @draft.bytes) { return @show_case() }
+  is_input = seals.inputs_to_fault(@layout, @end())
+  for id, at in Map.of_pairs(@free_items.filter(item => is_input[item.1])) {
+    @rewrite(id, at, is_usual: false)
+    if seals.apply(@layout, edit @draft.bytes) { return @show_case() }
+    @rewrite(id, at, is_usual: true)
+    @draft.work += @work()
+  }
+}
+
+// Gives a free item its usual value, or else the next that's allowed, if there is one.
+fn Builder.rewrite(edit self, id: FieldId, at: Size, is_usual: Bool) {
+  :number(Number { format, allowed, .. }) = @layout.fields[id].shape else {
+    @draft.bytes[at] = if is_usual { data_byte } else { other_data_byte }
+    return
+  }
+
+  usual = @plan.defaults[id]
+  value = if is_usual { usual } else { allowed.at_least(usual + 1) else usual }
+  format.store(value, edit @draft.bytes[at..at + format.width])
 }
 
 // A part that's left out still has a size, but no bytes.

@@ -31,3 +31,17 @@ pub fn Seals.apply(self, layout: Layout, edit file: [u8]) -> ignorable Bool {
 
   has_fault
 }
+
+// Returns whether each byte of the file goes into the faulty checksum, directly or through another.
+pub fn Seals.inputs_to_fault(self, layout: Layout, file_size: Size) -> List<Bool> {
+  var is_input = List.filled(file_size, false)
+  if @fault is some((site, _)) { is_input[site.own.start] = true }
+  for id in layout.checksums.keys().reversed() {
+    sites = @sites.get(id) else continue
+    for site in sites {
+      if is_input[site.own.start] { is_input[site.covered.start..site.covered.end].fill(true) }
+    }
+  }
+
+  is_input
+}

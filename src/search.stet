@@ -270,8 +270,11 @@ fn Search.slide(edit self, take from: Point, knob: Knob, direction: i128) -> Poi
       // make 11.
       if not has_moved { @remember(point) }
       break
-    } else if step.abs() >= @layout.largest_alignment() {
-      break  // Padding could hide the effect of a smaller step.
+    } else {
+      if @may_lead_to_fault(point, knob) { @remember(point) }
+      if step.abs() >= @layout.largest_alignment() {
+        break  // Padding could hide the effect of a smaller step.
+      }
     }
 
     step *= 2
@@ -294,6 +297,14 @@ fn Search.slide(edit self, take from: Point, knob: Knob, direction: i128) -> Poi
 
   if is_next_too_large { @note_no_room(best, knob) }
   best
+}
+
+// More bytes may leave a checksum as it was, as an item that's all zeros does. It's still worth
+// going on from there, since that item has knobs of its own.
+fn Search.may_lead_to_fault(self, point: Point, knob: Knob) -> Bool {
+  point.score.lacks_case
+    and @plan.case is :faulty(:checksum(id, _))
+    and @layout.can_grow(@layout.checksums[id].extent, knob.field)
 }
 
 // A valid file is wanted as near to its limit as there's room for. A faulty value is given up if no

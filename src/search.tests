@@ -1,4 +1,5 @@
 import random
+import ./checksums { Damage }
 import ./parser
 import ./sketches
 
@@ -127,4 +128,34 @@ test "the reader never disputes a valid file that the search settles on" (seed: 
     found = follow(layout, all[rng.below(all.size)]).nearest else continue
     expect reader.inspect(layout, found.bytes).shows(found.shown)
   }
+}
+
+test "a checksum's fault gets other data where the usual would hide it" {
+  (fields, damage, bytes) = each<(Text, Damage, List<u8>)>(
+    ("c: u8 checksum sum of x  x: u8", :zero, [0, 1]),
+    ("c: u8 checksum sum of x  x: u8 in 1, 6", :lowest_bit, [7, 6]),
+    ("c: u8 checksum sum of x  x: i8", :highest_bit, [1, 0x81]),
+    ("c: u8 checksum xor of x  x: bytes[2]", :zero, [0, 'a', 'b']),
+    ("c: u8 checksum xor of x..y  x: u8[2]  y: u8 in 0  z: u8", :zero, [0, 0, 1, 0, 0]),
+    ("c: u8 checksum sum of d  d: u8 checksum sum of x  x: u8", :zero, [0, 1, 1]),
+    // A change to `x` also changes `d`, and the two cancel out.
+    ("c: u8 checksum xor of x..y  x: u8  d: u8 checksum xor of x  y: u8", :zero, [0, 0, 0, 1]),
+  )
+  expect search(fields, :faulty(:checksum(0, damage))).exact() == bytes
+}
+
+test "and the data changes in the use of a record that it covers" {
+  fields = "a: pair  b: pair  d: pair  c: u8 checksum sum of b"
+  expect search(fields, :faulty(:checksum(4, :zero)), `record pair { x: u8[2] }`).exact()
+    == [0, 0, 0, 1, 0, 0, 0]
+}
+
+test "or it gets more items, even if the first step leaves the checksum at 0" {
+  fields = `n: u8 in 0, 2, 4, 5  d: "A"[n]  c: u8 checksum xor of d`
+  expect search(fields, :faulty(:checksum(2, :zero))).exact()[0] == 5
+
+  text = `record text { n: u8  d: "A"[n] }`
+  expect search("n: u32  t: text[n]  c: u8 checksum sum of t", :faulty(:checksum(4, :zero)), text)
+      .exact()
+    == [0, 0, 0, 1, 1, 'A', 0]
 }
