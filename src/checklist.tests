@@ -35,6 +35,11 @@ fn Checklist.add_rule(edit self, rule: Str, faults: [Text]) {
 fn Checklist.add_content(edit self, sketch: Sketch, place: Place, part: Part) {
   name = place.name()
   match part.kind {
+    :integer(Integer { checksum: some(_), .. }) => @add_rule("{name}.checksum", [
+      "the lowest bit of {name} is wrong",
+      "the highest bit of {name} is wrong",
+      "{name} is left as 0",
+    ])
     :integer(integer) => @add_integer(sketch, place, integer)
     :magic(magic) =>
       @add_rule("{name}.magic", [0, magic.size - 1].map(i => "byte {i} of {name} is wrong"))

@@ -1,5 +1,8 @@
+import random
 import scan
 import ./parser
+import ./rings
+import ./sketches
 
 // Each `of` in the text stands for a checksum. Returns them in order, or else the mistake.
 fn order_or_problem(text: Str) -> Text {
@@ -62,4 +65,15 @@ test "the mistake is reported at the first of the checksums" {
   expect parser.parse(
     "record r \{ m: u8\n a: u8 checksum sum of b\n b: u8 checksum sum of a }"
   ) fails scan.ParseError { line: 2, column: 2, .. }
+}
+
+test "a random layout is refused just when a plain model finds a ring" (seed: u32) {
+  var rng = random.new(seed)
+  sketch = sketches.any_sketch(edit rng)
+  _ = parser.parse(sketch.source()) catch e {
+    expect e.message.ends_with("cover each other") and rings.has_ring(sketch)
+    return
+  }
+
+  expect not rings.has_ring(sketch)
 }

@@ -1,6 +1,7 @@
 // A slow and plain reader, which follows README.md's table of rules a byte at a time. It says what
 // it finds in the words of expected.tsv.
-import ./sketches { Integer, Sketch }
+import ./arithmetic
+import ./sketches { Integer, SizeOf, Sketch }
 import ./wording { Place }
 
 // A fault comes once for each place where its rule is broken.
@@ -35,6 +36,7 @@ pub fn read_file(sketch: Sketch, bytes: [u8]) -> Reading {
 
   for instance in 0..model.instances.size {
     model.check_sizes(instance)
+    model.check_checksums(instance)
     model.count_records(instance)
   }
 
@@ -56,8 +58,8 @@ type Instance {
   record: Int,
   start: Int,
   values: Map<Int, i128> = Map(),
-  sizes: Map<Int, Int> = Map(),
-  records_held: Map<Int, Int> = Map(),  // by each choice
+  positions: Map<Int, List<Int>> = Map(),  // of each field's bytes
+  records_held: Map<Int, Int> = Map(),     // by each choice
 }
 
 type Model {
@@ -131,7 +133,7 @@ fn Model.read_field(edit self, instance: Int, f: Int) {
     }
   }
 
-  @instances[instance].sizes[f] = @at - start
+  @instances[instance].positions[f] = List.filled_by(@at - start, i => start + i)
   if part.kind is :choice(tag, records)
       and @instances[instance].values.get(tag) is some(value)
       and records.get(value) is some(record)
@@ -169,6 +171,7 @@ fn Model.read_integer(edit self, instance: Int, f: Int, integer: Integer) {
   for digit in digits { value = value * 256 + digit }
 
   @instances[instance].values[f] = value
+  if integer.checksum is not none { return }
   words = wording.value(@sketch, place, value)
   if not wording.allows(@sketch, place, value) {
     @reading.faults.push(Fault { rule: wording.value_rule(@sketch, place), words })
@@ -223,23 +226,55 @@ fn Model.count_records(edit self, instance: Int) {
   }
 }
 
+// Returns the positions of the bytes that a size counts, or none if their part wasn't read.
+fn Model.positions_of(self, instance: Int, extent: SizeOf) -> List<Int>? {
+  owner = @instances[instance]
+  parts = @sketch.records[owner.record]
+  (first, last) = match extent {
+    :file => return List.filled_by(@bytes.size, i => Int(i))
+    :field(field) => return owner.positions.get(field)
+    :record => (0, parts.size - 1)
+    :run(from, to) => (from, to)
+  }
+
+  owner.positions
+    .filter((f, _) => first <= f <= last and parts[f].at is none)
+    .values()
+    .flat_map(each => each)
+}
+
+fn Model.check_checksums(edit self, instance: Int) {
+  owner = copy @instances[instance]
+  for f, stored in owner.values {
+    place = @place(instance, f)
+    Integer { checksum: some(checksum), width, .. } = wording.integer(@sketch, place) else continue
+    covered = @positions_of(instance, checksum.of) else continue
+    bytes = covered.map(at => if owner.positions[f].has(at) { u8(0) } else { @bytes[at] })
+    actual = checksum.formula.value(width, bytes)
+    if stored == actual { continue }
+    difference = (stored - actual).abs()
+    @report(
+      place,
+      "checksum",
+      if stored == 0 {
+        "NAME is left as 0"
+      } else if difference == 1 and stored / 2 == actual / 2 {
+        "the lowest bit of NAME is wrong"
+      } else if difference == arithmetic.power_of_two(8 * width - 1) {
+        "the highest bit of NAME is wrong"
+      } else {
+        "NAME is wrong"
+      },
+    )
+  }
+}
+
 fn Model.check_sizes(edit self, instance: Int) {
   owner = copy @instances[instance]
   parts = copy @sketch.records[owner.record]
   for f, stated in owner.values {
     :integer(Integer { size_of: some(size_of), .. }) = parts[f].kind else continue
-    actual = match size_of {
-      :file => @bytes.size
-      :record => owner.sizes.filter((each, _) => parts[each].at is none).values().sum()
-      :field(field) => owner.sizes.get(field) else continue
-      :run(first, last) => {
-        owner.sizes
-          .filter((each, _) => first <= each <= last and parts[each].at is none)
-          .values()
-          .sum()
-      }
-    }
-
+    actual = @positions_of(instance, size_of)?.size else continue
     place = @place(instance, f)
     if stated < actual {
       @report(place, "size", "NAME is {actual - stated} too small")

@@ -102,6 +102,7 @@ test "agrees with a plain reader on damaged files, and only names listed rules" 
   for case in cases.wanted(layout) {
     plan = plans.for_case(layout, case, 300)[0]
     var draft = builder.build(layout, plan, plan.starting_knobs(layout)) catch _ { continue }
+    draft.seals.apply(layout, edit draft.bytes)
     for edit byte in draft.bytes {
       if rng.below(8) == 0 { byte = u8(rng.below([4, 16, 256][rng.below(3)])) }
     }

@@ -106,6 +106,7 @@ test "a plain reader finds the same values, sizes and places in damaged files" (
   for case in cases.wanted(layout) {
     plan = plans.for_case(layout, case, 300)[0]
     var draft = builder.build(layout, plan, plan.starting_knobs(layout)) catch _ { continue }
+    draft.seals.apply(layout, edit draft.bytes)
     odds = [4, 16, 64][rng.below(3)]
     for edit byte in draft.bytes {
       if rng.below(odds) == 0 { byte = u8(rng.below([4, 16, 256][rng.below(3)])) }

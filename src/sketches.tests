@@ -2,6 +2,8 @@
 // without any of the program's code, not even its parser. Records are named r0, r1 and so on, with
 // fields f0, f1 and so on.
 import random { Rng }
+import ./arithmetic { Catalogued, Formula }
+import ./rings
 
 pub data Sketch {
   records: List<List<Part>>,
@@ -33,7 +35,10 @@ pub data Integer {
   is_big: Bool,
   ranges: List<(i128, i128)> = [],  // in any order
   size_of: SizeOf? = none,
+  checksum: Checksum? = none,
 }
+
+pub data Checksum { formula: Formula, of: SizeOf }
 
 // Returns the lowest and the highest value of its type.
 pub fn Integer.limits(self) -> (i128, i128) {
@@ -43,6 +48,24 @@ pub fn Integer.limits(self) -> (i128, i128) {
 }
 
 pub fn random_sketch(edit rng: Rng) -> Sketch {
+  var sketch = any_sketch(edit rng)
+  while rings.has_ring(sketch) { sketch = sketch.with_plain_integers(() => rng.below(3) == 0) }
+  sketch
+}
+
+// Replaces some of the checksums.
+pub fn Sketch.with_plain_integers(take self, should_replace: fn() -> Bool) -> Sketch {
+  for edit parts in @records {
+    for edit part in parts {
+      if edit part.kind is :integer(integer) and should_replace() { integer.checksum = none }
+    }
+  }
+
+  self
+}
+
+// Its checksums may cover each other.
+pub fn any_sketch(edit rng: Rng) -> Sketch {
   records = List.filled_by(1 + rng.below(3), index => random_record(edit rng, index))
   Sketch {
     is_big: List.filled_by(records.size, _ => rng.below(2) == 0),
@@ -67,10 +90,12 @@ fn random_record(edit rng: Rng, index: Int) -> List<Part> {
       parts.push(Part { kind: :integer(Integer { ..fitted(size), size_of: :file }), at })
     }
 
+    if rng.below(6) == 0 { add_checksum(edit rng, edit parts) }
     var inner: Int? = none
     if index > 0 and rng.below(6) == 0 { inner = rng.below(index) }
     if index > 0 and i == holder { inner = index - 1 }
     add_content(edit rng, edit parts, inner)
+    if rng.below(6) == 0 { add_checksum(edit rng, edit parts) }
     if rng.below(4) == 0 {
       parts.push(Part { kind: :align(random_alignment(edit rng)) })
     }
@@ -79,14 +104,41 @@ fn random_record(edit rng: Rng, index: Int) -> List<Part> {
   size = parts.size
   for edit part in parts {
     part.spelling = Spelling.all[rng.below(3)]
-    if edit part.kind is :integer(integer) and integer.size_of is not none {
-      first = rng.below(size)
-      last = first + rng.below(size - first)
-      integer.size_of = [SizeOf.file, :record, :field(first), :run(first, last)][rng.below(4)]
-    }
+    :integer(integer) = edit part.kind else continue
+    if integer.size_of is not none { integer.size_of = random_extent(edit rng, size) }
+    if edit integer.checksum is some(checksum) { checksum.of = random_extent(edit rng, size) }
   }
 
   parts
+}
+
+fn random_extent(edit rng: Rng, fields: Int) -> SizeOf {
+  first = rng.below(fields)
+  last = first + rng.below(fields - first)
+  [SizeOf.file, :record, :field(first), :run(first, last)][rng.below(4)]
+}
+
+fn add_checksum(edit rng: Rng, edit parts: List<Part>) {
+  any_width = 1 + rng.below(8)
+  numbers = List.filled_by(3, _ => rng.next() >> (64 - 8 * any_width))
+  crc = Catalogued {
+    poly: numbers[0],
+    init: numbers[1] * u64(rng.below(2)),
+    xor_out: numbers[2] * u64(rng.below(2)),
+    is_reflected: rng.below(2) == 0,
+  }
+
+  kinds: List<(Formula, Int)> = [
+    (:sum, any_width),
+    (:xor, 1),
+    (:internet, 2),
+    (:crc32, 4),
+    (:crc(crc), any_width),
+  ]
+  (formula, width) = kinds[rng.below(kinds.size)]
+  integer = Integer { width, is_big: rng.below(2) == 0, checksum: Checksum { formula, of: :file } }
+  at: At? = if rng.below(6) == 0 { add_offset(edit rng, edit parts) } else { none }
+  parts.push(Part { kind: :integer(integer), at })
 }
 
 // Adds a field, after the tag, the count and the offset that it needs.
@@ -224,13 +276,10 @@ fn Part.source(self, is_endian_big: Bool) -> Text {
       if is_full or high > low { text.add("..{@spelling.number(high)}") }
     }
 
-    text.add(match integer.size_of {
-      none => ""
-      some(:file) => " size of this file"
-      some(:record) => " size of this record"
-      some(:field(field)) => " size of f{field}"
-      some(:run(first, last)) => " size of f{first}..f{last}"
-    })
+    if integer.size_of is some(extent) { text.add(" size of {extent.source()}") }
+    if integer.checksum is some(checksum) {
+      text.add(" checksum {@spelling.formula(checksum.formula)} of {checksum.of.source()}")
+    }
   }
 
   at = @at else return text
@@ -243,6 +292,28 @@ fn Part.source(self, is_endian_big: Bool) -> Text {
 
   if is_full or at.align > 1 { text.add(" align {@spelling.number(at.align)}") }
   text
+}
+
+fn SizeOf.source(self) -> Text {
+  match self {
+    :file => "this file"
+    :record => "this record"
+    :field(field) => "f{field}"
+    :run(first, last) => "f{first}..f{last}"
+  }
+}
+
+fn Spelling.formula(self, formula: Formula) -> Text {
+  match formula {
+    :sum => "sum"
+    :xor => "xor"
+    :internet => "internet"
+    :crc32 => "crc32"
+    :crc(crc) => {
+      numbers = [crc.poly, crc.init, crc.xor_out].map(number => @number(number)).join(", ")
+      "crc({numbers}{if crc.is_reflected { ", reflected" } else { "" }})"
+    }
+  }
 }
 
 fn Spelling.number(self, value: i128) -> Text {
@@ -284,6 +355,13 @@ test "sketches use each part of the language" {
     "from this record",
     "at f0\n",
     "align 8",
+    "checksum sum of this file",
+    "checksum xor of this record",
+    "checksum internet of f",
+    "checksum crc32",
+    "checksum crc(0x",
+    ", 0) of",
+    ", reflected) of",
   ].filter(part => not text.contains(part))
   expect missing == []
 }
