@@ -231,3 +231,37 @@ test "each fault of a count or an offset names a record, or else keeps its file"
     }
   }
 }
+
+test "a checksum over data that can vary has all three faults, in any place" (seed: u32) {
+  var rng = random.new(seed)
+  kinds: List<Text> = [
+    "u8 checksum sum",
+    "u64 checksum sum",
+    "u8 checksum xor",
+    "u16 checksum internet",
+    "u32 checksum crc32",
+    "u8 checksum crc(7, 0, 0)",
+    "u16 checksum crc(0x8005, 0, 0, reflected)",
+  ]
+  data: List<Text> = [
+    "bytes[n]",
+    "bytes[2]",
+    "u8",
+    "u16[2] in 1..9",
+    "i8[n]",
+    "text[n]",
+    "choice n \{ 0: nothing  1: text }",
+  ]
+  uses: List<Text> = ["e: entry", "e: entry[2]", "n: u8  o: u8  e: entry[n] at o"]
+  inner = "{kinds[rng.below(kinds.size)]} of {["d", "this record"][rng.below(2)]}"
+  outer = "{kinds[rng.below(kinds.size)]} of {["x..e", "this file"][rng.below(2)]}"
+  text = """
+    endian {["big", "little"][rng.below(2)]}
+    record text \{ n: u8  d: "A"[n] }
+    record entry \{ c: {inner}  n: u8  d: {data[rng.below(data.size)]}  last: text }
+    record r \{ c: {outer}  x: u8  s: u8 in 0..60 size of this file  {uses[rng.below(uses.size)]} }
+    """
+
+  faults = ["lowest bit", "highest bit", "left as 0"]
+  expect untested(text, 100).filter(what => faults.any(fault => what.contains(fault))) == []
+}

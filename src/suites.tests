@@ -224,3 +224,31 @@ test "a size can lie at an offset" {
   expect suite.examples[0].bytes == [1, 2] and suite.examples[0].broken is none
   expect suite.examples.any(each => each.bytes == [1, 3] and each.broken == :of_field(1, :size))
 }
+
+// Whether it's a faulty count that repeats what a valid file has at most once. NOTES.md has an open
+// question on that.
+fn may_repeat_whole_file_checksum(layout: Layout, case: Case) -> Bool {
+  :faulty(:value(count, 2)) = case else return false
+  layout.fields.any(field => field.count == :given_by(count))
+    and layout.number(count).allowed.highest() == 1
+    and layout.checksums.any((_, checksum) => checksum.extent is :file)
+}
+
+test "a checksum costs no other case its file, unless parts overlap" (seed: u32) {
+  var rng = random.new(seed)
+  sketch = sketches.random_sketch(edit rng)
+  layout = parser.parse(sketch.source())
+  plain = parser.parse(sketch.with_plain_integers(() => true).source())
+  for case in cases.wanted(layout) {
+    if case is :faulty(:checksum(_, _) | :overlap(_)) | :valid(:shared(_)) { continue }
+    if may_repeat_whole_file_checksum(layout, case) { continue }
+    expect search.find(layout, case, 100).nearest?.shown
+      == search.find(plain, case, 100).nearest?.shown
+  }
+}
+
+test "two checksums of the file that only a faulty count brings together are never left wrong" {
+  text = `record t { c: u32le checksum crc32 of this file } record r { n: u8 in 0..1  t: t[n] }`
+  expect uncovered_names(text) == "r.n.range"
+  expect uncovered_names(text.replace("u32le checksum crc32", "u8 checksum xor")) == ""
+}
