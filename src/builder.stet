@@ -1,11 +1,11 @@
 // Builds one file from a plan. It lays out the fields, makes the plan's fault on the way, and then
 // repairs every size and offset to match what it really wrote, and notes where its checksums go.
 import ./cases { Case, Rule }
-import ./checksums { Site, Stretch }
-import ./layouts { Extent, FieldId, Layout, Number, Pointer, RecordId }
+import ./layouts { FieldId, Layout, Number, Pointer, RecordId }
 import ./plans { Knob, Knobs, Plan, Scope }
 import ./reader
 import ./seals { Seals }
+import ./slots { Base, Slot }
 
 const data_byte: u8 = 'a'  // A reader may want its strings to be text.
 const other_data_byte: u8 = 'b'
@@ -63,9 +63,11 @@ pub fn build(layout: Layout, plan: Plan, knobs: Knobs) -> Draft {
   if plan.case is :valid(:trailing) | :faulty(:trailing) { builder.add_spare_bytes() }
   if plan.case is :valid(:ordinary) { builder.show_case() }
   builder.repair()
+  builder.draft.work = builder.work()
+  fields = builder.slots.size
+  if not builder.draft.seals.records.is_empty() { builder.hand_over_slots() }
   if builder.draft.seals.fault is not none { builder.spoil_checksum() }
-  if plan.case is :valid(:shared(_)) { builder.check_shared_bytes() }
-  builder.draft.work += builder.work()
+  if plan.case is :valid(:shared(_)) { builder.check_shared_bytes(fields) }
   builder.draft
 }
 
@@ -81,16 +83,16 @@ type Builder {
   least_size: Size = 0,  // No empty part may start past the end of the file.
   slots: List<Slot> = [],
   targets: List<Target> = [],
-  blanks: List<Target> = [],  // the sizes, offsets and checksums, which wait for `repair`
-  free_items: List<(FieldId, Size)> = [],  // where a checksum's fault may change the data
+  blanks: List<Target> = [],  // the sizes and offsets, which `repair` fills in
+  left_out: Target? = none,
+  records: List<(RecordId, Base)> = [],  // only listed for a checksum's fault
 }
   claim @draft.bytes.size <= @plan.max_bytes
   claim @focus == @plan.case.field() and is_measured(@plan, @draft)
   claim every method except [slot] { @plan.case == old @plan.case }
 
 // One record in the file. Its field `id` has the slot `slots + id`.
-type Frame { slots: Int, start: Size, is_on_route: Bool, scope: Scope }
-type Slot { start: Size = 0, size: Size = 0, value: i128 = 0 }
+type Frame { slots: Base, start: Size, is_on_route: Bool, scope: Scope }
 type Target { frame: Frame, id: FieldId }
 
 fn Builder.end(self) -> Size { @draft.bytes.size }
@@ -140,6 +142,7 @@ fn Builder.record(edit self, record_id: RecordId, is_on_route: Bool, scope: Scop
   record = @layout.records[record_id]
   frame = Frame { slots: @slots.size - record.first, start: @end(), is_on_route, scope }
   @slots.grow_by(record.end - record.first, Slot {})
+  if @plan.case is :faulty(:checksum(_, _)) { @records.push((record_id, frame.slots)) }
   for id in record.first..record.end {
     if @layout.fields[id].pointer is none {
       @field(frame, id)
@@ -218,10 +221,6 @@ fn Builder.item(edit self, frame: Frame, id: FieldId) {
   }
 
   if @case_at(frame, id) is some(case) { @finish_item(case, start) }
-  if @plan.case is :faulty(:checksum(_, _))
-      and @layout.fields[id].shape is :byte | :number(Number { role: :plain, .. }) {
-    @free_items.push((id, start))
-  }
 }
 
 // Makes a case that's about the bytes just written, which begin at `start`.
@@ -256,7 +255,11 @@ fn Builder.cut_at(edit self, at: Size) {
 fn Builder.number(edit self, number: Number, frame: Frame, id: FieldId) {
   start = @end()
   @append(number.format.width, 0)
-  if number.role is :size(_) | :offset(_) | :checksum { return @blanks.push(Target { frame, id }) }
+  match number.role {
+    :size(_) | :offset(_) => return @blanks.push(Target { frame, id })
+    :checksum => return @add_seal(frame, id)
+    :plain | :count | :tag(_) => {}
+  }
 
   // A count at its limit stays a knob, since another rule may stop it short of that limit.
   value = match (number.role, @case_at(frame, id)) {
@@ -384,11 +387,13 @@ fn Builder.leave_out(edit self, target: Target) {
   // A record that won't be in the file needn't fit in it, and `nothing` would be a worse test.
   if @plan.filled.has(target.id) and not @layout.fields[target.id].is_sized { return }
 
-  (end, targets, blanks) = (@end(), @targets.size, @blanks.size)
+  (end, targets, blanks, first_slot) = (@end(), @targets.size, @blanks.size, @slots.size)
   @field(target.frame, target.id)
   @draft.bytes.truncate(end)
   @targets.truncate(targets)
   @blanks.truncate(blanks)
+  @slots[first_slot..].fill(Slot {})
+  @left_out = target
 }
 
 // The shared bytes may not suit both parts. Only the reader can tell, once the file is done.
@@ -415,11 +420,11 @@ fn Builder.overlap(edit self, target: Target, pointer: Pointer) {
 
 // Shared bytes can read as other counts and offsets than were written. Even if that breaks no rule,
 // it could leave spare bytes, or lead a reader through far more records than there are.
-fn Builder.check_shared_bytes(edit self) {
+fn Builder.check_shared_bytes(edit self, fields: Size) {
   if @draft.shown is none or @draft.strain > 0 { return }
   replace(edit @draft.seals, Seals {}).apply(@layout, edit @draft.bytes)
   findings =
-    reader.inspect_within(@layout, @draft.bytes, @slots.size) else return @add_strain(1, :no_place)
+    reader.inspect_within(@layout, @draft.bytes, fields) else return @add_strain(1, :no_place)
   if findings.faults.first() is some(fault) { return @add_strain(1, :breaks(fault.rule(@layout))) }
   if not findings.shows(@plan.case) or findings.shows(:valid(:trailing)) {
     @add_strain(1, :no_place)
@@ -447,13 +452,9 @@ fn Builder.repair(edit self) {
     error = if @case_at(frame, id) is some(:faulty(:size(_, amount))) { amount } else { 0 }
     if error != 0 { @show_case() }
     value = match number.role {
-      :size(extent) => error + @measure(frame, extent)
+      :size(extent) => error + slots.measure(@layout, @slots, frame.slots, extent, @end())
       :offset(target) => @offset_of(frame, target)
-      :checksum => {
-        @add_seal(frame, id)
-        continue
-      }
-      :plain | :count | :tag(_) => panic("only sizes, offsets and checksums are left blank")
+      :plain | :count | :tag(_) | :checksum => panic("only sizes and offsets are left blank")
     }
 
     @store(number, blank, slot.start, value)
@@ -461,13 +462,16 @@ fn Builder.repair(edit self) {
 }
 
 fn Builder.add_seal(edit self, frame: Frame, id: FieldId) {
-  slot = @slot(frame, id)
-  own = Stretch { start: slot.start, end: slot.start + slot.size }
-  site = Site { own, covered: @stretch(frame, @layout.checksums[id].extent) }
-  @draft.seals.add(id, site)
+  @draft.seals.add(frame.slots, id)
   if @case_at(frame, id) is some(:faulty(:checksum(_, damage))) {
-    @draft.seals.fault = (site, damage)
+    @draft.seals.fault = (frame.slots, id, damage)
   }
+}
+
+// A part that's left out had a size for `repair`, but has no bytes for a checksum.
+fn Builder.hand_over_slots(edit self) {
+  if @left_out is some(part) { @slot(part.frame, part.id) = Slot {} }
+  @draft.seals.slots = @slots.take()
 }
 
 // Whether a checksum can have its fault depends on its true value, so these seals can't wait. If it
@@ -475,13 +479,34 @@ fn Builder.add_seal(edit self, frame: Frame, id: FieldId) {
 fn Builder.spoil_checksum(edit self) {
   seals = replace(edit @draft.seals, Seals {})
   if seals.apply(@layout, edit @draft.bytes) { return @show_case() }
-  is_input = seals.inputs_to_fault(@layout, @end())
-  for id, at in Map.of_pairs(@free_items.filter(item => is_input[item.1])) {
+  work_of_one_try = @draft.work
+  for id, at in @free_items(seals) {
     @rewrite(id, at, is_usual: false)
     if seals.apply(@layout, edit @draft.bytes) { return @show_case() }
     @rewrite(id, at, is_usual: true)
-    @draft.work += @work()
+    @draft.work += work_of_one_try
   }
+}
+
+// Returns where to find an item of each plain integer or `bytes` that goes into the faulty
+// checksum.
+fn Builder.free_items(self, seals: Seals) -> Map<FieldId, Size> {
+  is_input = seals.inputs_to_fault(@layout, @end())
+  var items = Map<FieldId, Size>()
+  for (record, base) in @records {
+    for id in @layout.records[record].first..@layout.records[record].end {
+      width = match @layout.fields[id].shape {
+        :byte => 1
+        :number(Number { role: :plain, format, .. }) => format.width
+        else => continue
+      }
+
+      slot = seals.slots[base + id]
+      if slot.size > 0 and is_input[slot.start] { items[id] = slot.start + slot.size - width }
+    }
+  }
+
+  items
 }
 
 // Gives a free item its usual value, or else the next that's allowed, if there is one.
@@ -494,32 +519,6 @@ fn Builder.rewrite(edit self, id: FieldId, at: Size, is_usual: Bool) {
   usual = @plan.defaults[id]
   value = if is_usual { usual } else { allowed.at_least(usual + 1) else usual }
   format.store(value, edit @draft.bytes[at..at + format.width])
-}
-
-// A part that's left out still has a size, but no bytes.
-fn Builder.stretch(self, frame: Frame, extent: Extent) -> Stretch {
-  if extent is :field(id)
-      and @case_at(frame, id) is some(:faulty(:past_end(_) | :far_past_end(_))) {
-    return Stretch { start: 0, end: 0 }
-  }
-
-  start = @layout.first_field(extent).map(first => @slot(frame, first).start) else 0
-  Stretch { start, end: start + @measure(frame, extent) }
-}
-
-fn Builder.measure(self, frame: Frame, extent: Extent) -> Int {
-  match extent {
-    :file => @end()
-    :field(id) => @slot(frame, id).size
-    :run(first, last) => {
-      var total = 0
-      for id in first..=last {
-        if @layout.fields[id].pointer is none { total += @slot(frame, id).size }
-      }
-
-      total
-    }
-  }
 }
 
 fn Builder.offset_of(edit self, frame: Frame, id: FieldId) -> i128 {

@@ -2,6 +2,7 @@ import random
 import ./parser
 import ./reader
 import ./sketches
+import ./checksums
 
 fn draft_of(text: Str, case: Case, plan_number: Size = 0) -> Draft {
   layout = parser.parse(text)

@@ -354,13 +354,13 @@ fn Search.try_with(edit self, take knobs: Knobs, knob: Knob, value: i128) -> Poi
 
 // Returns none if the file would be too large.
 fn Search.try_knobs(edit self, knobs: Knobs) -> Point? {
-  draft = builder.build(@layout, @plan, knobs) catch too_large {
+  var draft = builder.build(@layout, @plan, knobs) catch too_large {
     @fruitless_work += too_large.work
     return none
   }
 
   @fruitless_work += draft.work
-  @consider(draft)
+  @consider(edit draft)
 
   // Getting rid of strain may mean moving away from the plan's number, so that isn't held against
   // it.
@@ -381,7 +381,7 @@ fn Search.try_knobs(edit self, knobs: Knobs) -> Point? {
   Point { score, knobs: draft.knobs, is_tangled }
 }
 
-fn Search.consider(edit self, draft: Draft) {
+fn Search.consider(edit self, edit draft: Draft) {
   proved require draft.bytes.size <= @plan.max_bytes and builder.is_measured(@plan, draft)
 
   shown = draft.shown else return
@@ -390,7 +390,7 @@ fn Search.consider(edit self, draft: Draft) {
     if distance < (@blocked?.0 else i128.max_value()) { @blocked = (distance, obstacle) }
   } else if is_nearer(distance, @nearest) {
     @nearest = Found { bytes: draft.bytes, shown, distance }
-    @seals = draft.seals
+    @seals = replace(edit draft.seals, Seals {})
     (@fruitless_work, @hindrance) = (0, Hindrance {})
     @is_done = distance == 0
   }
