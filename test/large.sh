@@ -45,3 +45,12 @@ grep -qx 'Rules tested: 15 of 16' summary
 { echo 'allow overlap'; cat nested.layout; } > shared.layout
 timeout 10 "$PROGRAM" shared.layout shared > summary
 test "$(grep -o '[a-z0-9]*.d shares bytes' shared/expected.tsv | sort -u | wc -l)" -eq 7
+
+# Each of half a million items has a checksum, and another covers them all.
+{
+  echo 'record item { a: u8  c: u8 checksum crc(7, 0, 0) of this record }'
+  echo 'record file { n: u32le  items: item[n]  c: u32le checksum crc32 of this file }'
+} > sealed.layout
+"$PROGRAM" sealed.layout sealed > summary
+grep -qx 'Rules tested: 4 of 4' summary
+grep -q 'file.n = 524284 (nearest found to a limit)' sealed/expected.tsv
