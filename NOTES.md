@@ -3,7 +3,7 @@
 ## Open questions about the spec
 - Can a record "occur twice" if only a faulty count repeats it? I took that as no, so with
   `n: u8 in 0..1  t: trailer[n]`, the trailer may have a checksum of `this file`. But the file for
-  `n = 2` then has two that cover each other, and it's listed as uncovered unless both come out right.
+  `n = 2` then has two that cover each other, and it's listed as uncovered unless both are right.
 
 ## Rules that must always hold
 1. Every file labeled valid satisfies all the rules.
@@ -76,9 +76,9 @@
   plain integer has its next allowed value, or one `bytes` ends in `b`.
 - Every other checksum is right for the bytes as they are, fault included. In a file that ends early
   it covers the bytes that are there.
-- A checksum isn't judged if it's cut short, or if it covers a part whose offset is past the end or
-  is itself cut off. The first is left as zeros, and the others are the checksum of no bytes.
+- A checksum that's cut short isn't judged, and what's there of it is zeros. Nor is one of a part
+  whose offset is past the end, or missing from the file. That one holds the checksum of no bytes.
 - Checksums of `this file` in different alternatives of one choice don't cover each other, unless
   that choice can occur twice.
-- A checksum costs no other rule or boundary its file, except where parts overlap. Shared bytes get
-  no special search, so a file in which they spoil a checksum is dropped.
+- A checksum costs no other rule or boundary its file, except where parts overlap, and as the open
+  question says. A file in which shared bytes spoil a checksum is dropped, and its case is listed.

@@ -1,6 +1,7 @@
 # boundary-cases
 Makes test files for a binary reader from a description of its format: valid files at the limits,
-and faulty files that each break one rule, with sizes, offsets and padding repaired around the fault.
+and faulty files that each break one rule, with sizes, offsets, padding and checksums repaired
+around the fault.
 
     stet build
     tmp/main examples/pack.layout tmp/cases
@@ -63,12 +64,13 @@ is `name: TYPE`, and then any of the other parts below, in this order. Its rules
 | `[8]`, `[length]` | That many of the type. | |
 | `in 1..40, 0xff` | The integer has one of these values. A range includes both ends. | `range` |
 | `size of body`, `size of a..b`, `size of this record`, `size of this file` | A single integer is the size of that, in bytes. | `size` |
+| `checksum crc32 of a..b` | A single unsigned integer is the checksum of the bytes that such a size would count. It has no `in`. | `checksum` |
 | `at start`, `at start from this record` | The field lies at that offset from the start of the file, or of its record, and takes no room in the record. It can't start past the end of the file, or share a byte with another part. | `in_bounds`, `separate` |
 | `align 4`, after `at` | It starts at a multiple of 4 from the start of the file. | `aligned` |
 
 A count, a tag or an offset is a single integer, earlier in the same record and without `at`. It
-can't also be a size or another of those, and only a count can serve several fields. Only a tag can
-be signed, and it has no `in`.
+can't also be a size, a checksum or another of those, and only a count can serve several fields.
+Only a tag can be signed, and it has no `in`.
 
 Two more rules are about the whole file: `complete` says that it doesn't end early, and
 `no_trailing` that nothing follows its last part. The lines `allow trailing` and `allow overlap`
@@ -79,7 +81,37 @@ An empty part may point back into the file, so its offset's limits are tested ev
 a choice has both `nothing` and a record, the faults of its count and its offset name a record if
 they can. Its highest count gets a file that holds that many, as `r.n = 4 (maximum, with records)`.
 
-There are no checksums, bit fields, recursive records, or arrays without a count.
+There are no bit fields, recursive records, or arrays without a count.
+
+## Checksums
+This is the end of examples/png.layout:
+```
+record png {
+  signature: "\x89PNG\x0d\x0a\x1a\x0a"
+  length:    u32 size of data
+  kind:      "IHDR"
+  data:      header
+  crc:       u32 checksum crc32 of kind..data
+}
+```
+The file with a width of 0 has the right CRC for that width, so a reader can only refuse it for the
+width. The same goes for every other fault, and in a file that ends early, a checksum covers the
+bytes that are there. The rule `png.crc.checksum` gets three files of its own: with the lowest bit
+wrong, with the highest bit wrong, and left as 0 where the true value isn't 0.
+
+| Kind | Field | It means | For `123456789` |
+|-|-|-|-|
+| `sum` | any | The sum of the bytes, wrapped to the field | 0xDD in `u8` |
+| `xor` | `u8` | Their exclusive or | 0x31 |
+| `internet` | `u16` | RFC 1071, on big-endian words, an odd end padded with zero | 0xF62A |
+| `crc32` | `u32` | As in PNG and ZIP | 0xCBF43926 |
+| `crc(POLY, INIT, XOROUT)` | any | A CRC as wide as the field, with numbers as CRC catalogues give them | 0x29B1 for `crc(0x1021, 0xffff, 0)` in `u16` |
+| `crc(POLY, INIT, XOROUT, reflected)` | any | The same, with input and output reflected | 0xC25A56 for `crc(0x65b, 0x555555, 0, reflected)` in `u24` |
+
+The value is stored in the field's byte order, and the field can't also be a size. `this file`
+includes gaps and spare bytes. A checksum's own bytes count as zeros, and any other checksum counts
+as it stands, whether it comes earlier or later. So it's a mistake in the layout if checksums cover
+each other, as two of `this file` do, or one in a record that can occur twice.
 
 ## What's proved, and what's tested
 **Checked on every run:** a reference reader reads each file back from its bytes, and the file is
@@ -88,7 +120,8 @@ labeled by what that finds.
 **Proved** of every set before it's saved. These go by the reference reader, and by the program's
 own lists of a layout's rules and wanted cases, and all three of those are only tested.
 - The reader finds no fault in a file labeled valid. In a faulty file it finds just one, which
-  breaks the rule named. It finds each boundary and fault that the label gives.
+  breaks the rule named. It finds each boundary and fault that the label gives. So it finds no wrong
+  checksum but the one that a label names, and nothing else wrong in that file.
 - A wanted boundary, alternative or fault that's in any file that the search gave is still in the
   set after trimming. If that file had no spare bytes, neither does one that's labeled with it.
 - Each file that's kept is the only example of something in its label, though a file with spare
@@ -108,6 +141,8 @@ own lists of a layout's rules and wanted cases, and all three of those are only 
   take the folder, the files' names and the lists' text as given.
 - The two helpers that say which values a field's ranges allow, and which they forbid, are right.
   How the reader and the builder use them is only tested.
+- The helper that compares a stored checksum with the true one passes just that value, and calls it
+  "left as 0" just when it's 0 and shouldn't be. Working out the true value is only tested.
 
 The proofs say nothing of a run that panics or doesn't end, and a search that found no file at all
 would meet them. The compiler also checks that the program has no call that replaces or removes a
@@ -117,6 +152,11 @@ file.
 - That the parser and the reference reader follow the table above, blame the right rule, and find
   the right value, padding, gap, size error, count of records, and spare or shared bytes. They're
   compared with a plain reader on random layouts, and with a hand-written one on the example.
+- The value of each kind of checksum, and which bytes it covers. The builder and the reference reader
+  share that arithmetic, so it's compared with published values, a bit-by-bit version and zlib.
+  Whether checksums cover each other is compared with a plain model, on random layouts.
+- That a checksum gets its three faults where its data can vary, and that it costs no other case its
+  file, unless parts overlap or a faulty count repeats a checksum of `this file`.
 - That a layout's rules and wanted cases are all there. On random layouts they're compared with a
   list that's made without the program's code.
 - The names of the files, the text of the two lists and the summary. On random layouts, each row is
