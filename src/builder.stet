@@ -67,6 +67,7 @@ pub fn build(layout: Layout, plan: Plan, knobs: Knobs) -> Draft {
   fields = builder.slots.size
   if not builder.draft.seals.records.is_empty() { builder.hand_over_slots() }
   if builder.draft.seals.fault is not none { builder.spoil_checksum() }
+  if builder.draft.seals.repeated(layout) is some(id) { builder.check_repeated_checksum(id) }
   if plan.case is :valid(:shared(_)) { builder.check_shared_bytes(fields) }
   builder.draft
 }
@@ -472,6 +473,15 @@ fn Builder.add_seal(edit self, frame: Frame, id: FieldId) {
 fn Builder.hand_over_slots(edit self) {
   if @left_out is some(part) { @slot(part.frame, part.id) = Slot {} }
   @draft.seals.slots = @slots.take()
+}
+
+// Its uses cover each other, so they're only right if writing them again changes nothing.
+fn Builder.check_repeated_checksum(edit self, id: FieldId) {
+  seals = replace(edit @draft.seals, Seals {})
+  seals.apply(@layout, edit @draft.bytes)
+  var again = copy @draft.bytes
+  seals.apply(@layout, edit again)
+  if again != @draft.bytes { @add_strain(1, :breaks(:of_field(id, :checksum))) }
 }
 
 // Whether a checksum can have its fault depends on its true value, so these seals can't wait. If it

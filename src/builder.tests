@@ -92,6 +92,11 @@ test "a fault isn't made if it would be the true value, or a wrong bit would lea
   expect draft_of(text, :faulty(:checksum(1, damage))).shown is none
 }
 
+test "a faulty count that repeats a checksum of the file strains the draft" {
+  text = `record t { c: u32le checksum crc32 of this file } record r { n: u8 in 1  t: t[n] }`
+  expect draft_of(text, :faulty(:value(1, 2))).obstacle == :breaks(:of_field(0, :checksum))
+}
+
 test "a draft says how far it is from its plan" {
   expect draft_of(framed, :valid(:value(0, 255))).distance == 249
   expect draft_of(parts, :faulty(:cut(1))).obstacle == :breaks(:of_field(3, :aligned))

@@ -47,6 +47,15 @@ fn Seals.site(self, layout: Layout, base: Base, id: FieldId, file_size: Size) ->
   }
 }
 
+// Returns a checksum of the whole file that's in it twice, which only a faulty count can cause.
+pub fn Seals.repeated(self, layout: Layout) -> FieldId? {
+  for id, bases in @records {
+    if bases.size > 1 and layout.checksums[id].extent is :file { return id }
+  }
+
+  none
+}
+
 // Returns whether each byte of the file goes into the faulty checksum, directly or through another.
 pub fn Seals.inputs_to_fault(self, layout: Layout, file_size: Size) -> List<Bool> {
   var is_input = List.filled(file_size, false)

@@ -252,3 +252,12 @@ test "two checksums of the file that only a faulty count brings together are nev
   expect uncovered_names(text) == "r.n.range"
   expect uncovered_names(text.replace("u32le checksum crc32", "u8 checksum xor")) == ""
 }
+
+test "and that count's fault takes an alternative without the checksum, if there is one" {
+  expect uncovered_names(`
+    record sealed { c: u32le checksum crc32 of this file }
+    record plain { d: bytes[9] }
+    record r { n: u8 in 0..1  t: u8  c: choice t { 0: sealed  1: plain }[n] }
+    `)
+    == ""
+}
