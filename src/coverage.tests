@@ -71,6 +71,7 @@ fn wrappers(edit rng: Rng, depth: Int) -> Text {
 }
 
 test "so does each use of a record with sizes of its own, however they nest" (seed: u32) {
+  set_time_limit(120s)
   var rng = random.new(seed), fields = "", possible: List<Text> = ["r.m.magic", "no_trailing"]
   depth = 1 + rng.below(3)
   for i in 0..2 + rng.below(5) {

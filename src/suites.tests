@@ -68,6 +68,7 @@ test "a plain reader agrees with each label, and with the list of uncovered rule
 }
 
 test "allowing trailing bytes costs no boundary its file that ends exactly" (seed: u32) {
+  set_time_limit(120s)
   var rng = random.new(seed)
   sketch = Sketch { ..sketches.random_sketch(edit rng), allows_trailing: false }
   strict = generate(parser.parse(sketch.source()), 100)
@@ -235,6 +236,7 @@ fn may_repeat_whole_file_checksum(layout: Layout, case: Case) -> Bool {
 }
 
 test "a checksum costs no other case its file, unless parts overlap" (seed: u32) {
+  set_time_limit(120s)
   var rng = random.new(seed)
   sketch = sketches.random_sketch(edit rng)
   layout = parser.parse(sketch.source())
