@@ -1,9 +1,7 @@
 # Notes
 
 ## Open questions about the spec
-- Can a record "occur twice" if only a faulty count repeats it? I took that as no, so with
-  `n: u8 in 0..1  t: trailer[n]`, the trailer may have a checksum of `this file`. But the file for
-  `n = 2` then has two that cover each other, and it's listed as uncovered unless both are right.
+None.
 
 ## Rules that must always hold
 1. Every file labeled valid satisfies all the rules.
@@ -20,6 +18,7 @@
 11. Every checksum that can be judged is right in every file, except the one that a faulty file's
     label names.
 12. A file that breaks a checksum breaks nothing else.
+13. A name changes only what the files are called. Their bytes, labels and order are as without it.
 
 ## Other rules
 - A rule is one clause of the layout, such as one `in` or one `align`, or one that every layout
@@ -80,5 +79,14 @@
   whose offset is past the end, or missing from the file. That one holds the checksum of no bytes.
 - Checksums of `this file` in different alternatives of one choice don't cover each other, unless
   that choice can occur twice.
-- A checksum costs no other rule or boundary its file, except where parts overlap, and as the open
-  question says. A file in which shared bytes spoil a checksum is dropped, and its case is listed.
+- A record that only a faulty count repeats may have a checksum of `this file`, as the trailer may in
+  `n: u8 in 0..1  t: trailer[n]`. That count's fault is listed as uncovered if no file is found.
+- A checksum costs no other rule or boundary its file, except for such a count, and where parts
+  overlap. A file in which shared bytes spoil a checksum is dropped, and its case is listed.
+- By rule 6, `--name png` refuses a folder that holds any part of a set named `png`, even if none of
+  the new files would have the same name. The exit code is 2, and nothing is written.
+- A part of that set is anything in the folder itself that's called `png-expected.tsv`,
+  `png-uncovered.tsv`, `png-N-valid.bin` or `png-N-faulty-RULE.bin`, where N is any digits and RULE
+  has no hyphen. So `png-notes.txt` isn't, and nor is a file of `png-small`, `png-2` or a set with no
+  name.
+- Runs that share a folder take turns, whatever their names.

@@ -226,8 +226,8 @@ test "a size can lie at an offset" {
   expect suite.examples.any(each => each.bytes == [1, 3] and each.broken == :of_field(1, :size))
 }
 
-// Whether it's a faulty count that repeats what a valid file has at most once. NOTES.md has an open
-// question on that.
+// Whether it's a faulty count that repeats what a valid file has at most once. NOTES.md lets a
+// checksum of the file cost that fault its file.
 fn may_repeat_whole_file_checksum(layout: Layout, case: Case) -> Bool {
   :faulty(:value(count, 2)) = case else return false
   layout.fields.any(field => field.count == :given_by(count))
