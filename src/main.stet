@@ -4,6 +4,7 @@ import io
 import scan { ParseError }
 import system
 import ./layouts { Layout }
+import ./names { SetName, in_set }
 import ./parser
 import ./plans { MaxBytes }
 import ./report
@@ -18,11 +19,14 @@ claim never uses files except [
   io.Folder.sync_tree,
 ]
 
-// Only `save` writes a file, and the limit that it's given is the one on the command line.
+// Only `save` writes a file, and the limit and the name that it's given are those on the command
+// line.
 claim never uses io.Folder.save_new except [save]
 
-claim before save(_, _, _, max_bytes) {
-  any cli.read<Options>(_, _, _, _, _) returned options { max_bytes == options.max_bytes }
+claim before save(_, _, _, max_bytes, set) {
+  any cli.read<Options>(_, _, _, _, _) returned options {
+    max_bytes == options.max_bytes and set == options.name
+  }
 }
 
 // Writes valid and deliberately faulty files for a binary layout, with their expected results.
@@ -30,9 +34,12 @@ data Options {
   layout: cli.File,               // the description of the format
   folder: cli.File,               // where to write, which has to be new or empty
   max_bytes: MaxBytes = 1 << 20,  // make no test file larger than this
+  name: SetName?,                 // begin each file's name with NAME and a hyphen
 }
 
-Options is cli.Cli { layout as "LAYOUT", folder as "FOLDER" }
+Options is cli.Cli {
+  layout as "LAYOUT", folder as "FOLDER", name as "--name NAME"
+}
 
 type Refusal = folder_in_use | no_valid_file
 
@@ -40,7 +47,7 @@ fn run(options: Options) {
   // A set only goes into a folder that was found empty once it was locked.
   claim before save(_) {
     after io.Folder.lock(_) returned _ {
-      any io.Folder.list_names(_) returned names { names.is_empty() }
+      any io.Folder.list_names(_) returned files { files.is_empty() }
     } and io.Folder.lock returned _
   }
 
@@ -50,46 +57,52 @@ fn run(options: Options) {
   if not folder.list_names().is_empty() { fail Refusal.folder_in_use }
 
   suite = suites.generate(layout, options.max_bytes)
-  save(folder, layout, suite, options.max_bytes)
+  save(folder, layout, suite, options.max_bytes, options.name)
   Console.print(report.summary(layout, suite))
   if suite.examples.all(example => example.broken is not none) { fail Refusal.no_valid_file }
 }
 
-spec fn has_saved_the_rest(layout: Layout, suite: Suite) -> Bool {
-  io.Folder.save_new(path: "uncovered.tsv") returned _ and every index in 0..suite.examples.size {
-    io.Folder.save_new(path: report.file_name(layout, suite, index)) returned _
-  }
+spec fn has_saved_the_rest(layout: Layout, suite: Suite, set: SetName?) -> Bool {
+  io.Folder.save_new(path: in_set(set, "uncovered.tsv")) returned _
+    and every index in 0..suite.examples.size {
+      io.Folder.save_new(path: in_set(set, report.file_name(layout, suite, index))) returned _
+    }
 }
 
-fn save(folder: io.Folder, layout: Layout, suite: Suite, max_bytes: MaxBytes) {
+fn save(folder: io.Folder, layout: Layout, suite: Suite, max_bytes: MaxBytes, set: SetName?) {
   proved require suites.is_finished(layout, suite, max_bytes)
 
   // It writes the set's files, each under its own name, and the two lists, and nothing else. The
   // list of results waits until all the rest is saved and synced.
   claim before io.Folder.save_new(_, name, bytes) {
     (any index, example in suite.examples {
-      name == report.file_name(layout, suite, index) and bytes == example.bytes
+      name == in_set(set, report.file_name(layout, suite, index)) and bytes == example.bytes
     })
-      or (name == "uncovered.tsv" and bytes == report.uncovered(layout, suite).bytes)
-      or (name == "expected.tsv"
-        and bytes == report.expected_results(layout, suite).bytes
-        and has_saved_the_rest(layout, suite)
+      or (name == in_set(set, "uncovered.tsv") and bytes == report.uncovered(layout, suite).bytes)
+      or (name == in_set(set, "expected.tsv")
+        and bytes == report.expected_results(layout, suite, set).bytes
+        and has_saved_the_rest(layout, suite, set)
         and after io.Folder.save_new(_) returned _ { io.Folder.sync_tree returned _ })
   }
 
   claim if succeeds {
-    has_saved_the_rest(layout, suite) and io.Folder.save_new(path: "expected.tsv") returned _
+    has_saved_the_rest(layout, suite, set)
+      and io.Folder.save_new(path: in_set(set, "expected.tsv")) returned _
   }
 
   for index, example in suite.examples {
-    folder.save_new(report.file_name(layout, suite, index), example.bytes, durable: false)
+    folder.save_new(
+      in_set(set, report.file_name(layout, suite, index)),
+      example.bytes,
+      durable: false,
+    )
   }
 
-  folder.save_new("uncovered.tsv", report.uncovered(layout, suite), durable: false)
+  folder.save_new(in_set(set, "uncovered.tsv"), report.uncovered(layout, suite), durable: false)
   folder.sync_tree()
 
   // This comes last, so a folder that has it has the whole set.
-  folder.save_new("expected.tsv", report.expected_results(layout, suite))
+  folder.save_new(in_set(set, "expected.tsv"), report.expected_results(layout, suite, set))
 }
 
 fn main() -> u8 {
@@ -97,7 +110,8 @@ fn main() -> u8 {
   run(options) catch failure {
     return match failure {
       ParseError(e) => stop(1, "{options.layout.text()}:{e.line}:{e.column}: {e.message}")
-      Refusal(:no_valid_file) => stop(1, "no valid file was found: see uncovered.tsv")
+      Refusal(:no_valid_file) =>
+        stop(1, "no valid file was found: see {in_set(options.name, "uncovered.tsv")}")
       Refusal(:folder_in_use) => stop(2, "{options.folder.text()} isn't empty")
       io.Error(e) => stop(2, "{e}")
     }

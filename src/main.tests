@@ -63,10 +63,10 @@ test "whatever fails, a folder with expected.tsv has the whole set" with scenari
   })
 }
 
-fn written_files() -> audit.Folder {
+fn written_files(place: Str = "out") -> audit.Folder {
   var folder = audit.Folder()
   for path in main_host().edit_disk(disk => disk.files.keys()) {
-    name = path.strip_prefix("out/") else continue
+    name = path.strip_prefix("{place}/") else continue
     folder[name] = read_file_bytes(path) else panic("a file has gone")
   }
 
@@ -432,4 +432,108 @@ test "checksums that cover each other are a mistake in the layout" with scenario
     )
     expect run_command("a out") == refusal(1, "a:1:21: `r.a` and `r.b` cover each other")
   })
+}
+
+test "a name goes in front of every file, and in the list's first column" with scenarios {
+  with_tool(() => {
+    expect run_command("a out --name png-small") == CommandResult { stdout: summary(2, 4, 3, 0) }
+    expect written_files().keys().sorted() == [
+      "png-small-1-valid.bin",
+      "png-small-2-valid.bin",
+      "png-small-3-faulty-r.n.range.bin",
+      "png-small-4-faulty-r.n.range.bin",
+      "png-small-5-faulty-complete.bin",
+      "png-small-6-faulty-no_trailing.bin",
+      "png-small-expected.tsv",
+      "png-small-uncovered.tsv",
+    ]
+    expect read_file("out/png-small-expected.tsv")?.lines()[..2]
+      == ["file\texpected\trule\ttests", "png-small-1-valid.bin\taccept\t-\tr.n = 1 (minimum)"]
+  })
+}
+
+test "a named set with a checksum" with scenarios {
+  with_tool(() => {
+    expect make_set(`record r { m: "123456789"  c: u32be checksum crc32 of m }`, "--name png")
+      == summary(1, 9, 4, 0)
+    expect read_file_bytes("out/png-01-valid.bin")
+      == concat(["123456789", [0xcb, 0xf4, 0x39, 0x26]])
+  })
+}
+
+const longest_name = "frame_v2-0123456789_abcdefghijkl"
+
+// Does to an unnamed set what would otherwise be done by hand.
+fn renamed(set: audit.Folder, name: Str) -> audit.Folder {
+  var folder = audit.Folder()
+  for file, bytes in set { folder["{name}-{file}"] = bytes }
+  lines = set.get("expected.tsv")?.utf8()?.lines() else panic("the set is unfinished")
+  rows = lines[1..].map(row => "{name}-{row}\n")
+  folder["{name}-expected.tsv"] = concat([lines[0], "\n", rows.join("")])
+  folder
+}
+
+fn compare_with_unnamed(layout: Str, name: Str, max_bytes: Int) {
+  write_file("a.layout", layout)
+  plain = run_command("a.layout plain --max-bytes {max_bytes}")
+  named = run_command("a.layout out --max-bytes {max_bytes} --name {name}")
+  expect named.stdout == plain.stdout and named.exit_code == plain.exit_code
+  expect written_files() == renamed(written_files("plain"), name)
+}
+
+test "a name changes only what a random layout's files are called" (seed: u32) with scenarios {
+  set_time_limit(120s)
+  var rng = random.new(seed)
+  sketch = sketches.random_sketch(edit rng)
+  name = longest_name.first_bytes(1 + rng.below(32))
+  max_bytes = 1 + rng.below(60)
+  with_tool(() => compare_with_unnamed(sketch.source(), name, max_bytes))
+}
+
+test "the longest name doesn't shorten a long file name further" with scenarios {
+  with_tool(() => compare_with_unnamed("record r \{ {"a".repeat(500)}: u8 in 1 }", longest_name, 9))
+}
+
+test "without a valid file, the message points to the set's own list" with scenarios {
+  (option, list) = each<(Text, Text)>(("--name z", "z-uncovered.tsv"), ("", "uncovered.tsv"))
+  with_tool(() => {
+    write_file("a", `record r { m: "ABCD" }`)
+    stdout = "Files: 0 valid, 1 faulty\nRules tested: 1 of 3\nUncovered: r.m.magic\n"
+      + "Uncovered: no_trailing\nBoundaries and faults without a file: 5\n"
+    expect run_command("a out {option} --max-bytes 3")
+      == CommandResult { ..refusal(1, "no valid file was found: see {list}"), stdout }
+    expect written_files().has(list)
+  })
+}
+
+test "a wrong name is a wrong command line, and makes no folder" with scenarios {
+  name = each<Text>(
+    "png/small",
+    "PNG",
+    "{longest_name}m",
+    "''",
+    "pNg",
+    "1a",
+    "_a",
+    "-a",
+    "a.b",
+    "..",
+    "'a b'",
+    "'a\n'",
+    "é",
+    "aé",
+    "",
+  )
+  with_tool(() => {
+    outcome = run_command("a out --name {name}")
+    expect outcome.exit_code == 2 and outcome.stdout == "" and outcome.stderr.contains("--name")
+    expect not main_host().edit_disk(disk => disk.folders.has("out"))
+
+    expect run_command("a out --name a").exit_code == 0
+    expect main_host().edit_disk(disk => disk.folders.has("out"))
+  })
+}
+
+test "the help describes --name" with scenarios {
+  with_tool(() => { expect run_command("--help").stdout.contains("--name NAME") })
 }

@@ -1,6 +1,7 @@
 // Names a set's files, and puts its two lists into words.
 import ./cases { Boundary, Case, Fault, Rule }
 import ./layouts { FieldId, Layout }
+import ./names { SetName }
 import ./suites { Excuse, Suite }
 
 // File systems limit a name's length. The number in front keeps shortened names apart.
@@ -8,17 +9,18 @@ const max_title_bytes = 100
 
 const nearest_note = "nearest found to a limit"
 
+// Returns what the file is called in a set without a name.
 pub fn file_name(layout: Layout, suite: Suite, index: Size) -> Text {
   title = suite.examples[index].broken.map(rule => "faulty-{rule.name_in(layout)}") else "valid"
   "{(index + 1).zero_pad("{suite.examples.size}".size)}-{title.first_bytes(max_title_bytes)}.bin"
 }
 
-pub fn expected_results(layout: Layout, suite: Suite) -> Text {
+pub fn expected_results(layout: Layout, suite: Suite, set: SetName?) -> Text {
   var text = "file\texpected\trule\ttests\n"
   for index, example in suite.examples {
     verdict = example.broken.map(rule => "reject\t{rule.name_in(layout)}") else "accept\t-"
     tests = example.cases.map(case => describe(layout, case)).join("; ")
-    text.add("{file_name(layout, suite, index)}\t{verdict}\t{tests}\n")
+    text.add("{names.in_set(set, file_name(layout, suite, index))}\t{verdict}\t{tests}\n")
   }
 
   text

@@ -10,7 +10,7 @@ import ./sketches
 test "both lists and the summary, in full" {
   layout = parser.parse(`record r { s: u8 in 0..3 size of d  n: u8 in 1..3  d: bytes[n] }`)
   suite = suites.generate(layout, 99)
-  expect expected_results(layout, suite) == """
+  expect expected_results(layout, suite, none) == """
     file\texpected\trule\ttests
     01-valid.bin\taccept\t-\tr.s = 1 (nearest found to a limit); r.n = 1 (minimum)
     02-valid.bin\taccept\t-\tr.s = 3 (maximum); r.n = 3 (maximum)
@@ -89,7 +89,7 @@ test "nor if only a long stride was too large, and the next value isn't allowed"
 
 test "a tag's label names its alternative" {
   layout = parser.parse(`record a { x: u8 } record r { t: u8  c: choice t { 0: nothing 1: a } }`)
-  text = expected_results(layout, suites.generate(layout, 99))
+  text = expected_results(layout, suites.generate(layout, 99), none)
   expect text.contains("r.t = 0 (selects nothing)") and text.contains("r.t = 1 (selects a)")
   expect text.contains("\treject\tr.t.tag\tr.t = 2 (unknown tag)\n")
 }
