@@ -31,30 +31,36 @@ claim before save(_, _, _, max_bytes, set) {
 
 // Writes valid and deliberately faulty files for a binary layout, with their expected results.
 data Options {
-  layout: cli.File,               // the description of the format
-  folder: cli.File,               // where to write, which has to be new or empty
+  layout: cli.File,  // the description of the format
+  folder: cli.File,  // where to write, which has to be new or empty unless the set has a name
   max_bytes: MaxBytes = 1 << 20,  // make no test file larger than this
-  name: SetName?,                 // begin each file's name with NAME and a hyphen
+  name: SetName?,  // begin each file with NAME-, so that sets can share the folder
 }
 
 Options is cli.Cli {
   layout as "LAYOUT", folder as "FOLDER", name as "--name NAME"
 }
 
-type Refusal = folder_in_use | no_valid_file
+type Refusal = folder_in_use(Text) | no_valid_file
 
 fn run(options: Options) {
-  // A set only goes into a folder that was found empty once it was locked.
+  // A set only goes into a folder that had nothing in its way once it was locked. Without a name,
+  // that's an empty one.
   claim before save(_) {
     after io.Folder.lock(_) returned _ {
-      any io.Folder.list_names(_) returned files { files.is_empty() }
+      any io.Folder.list_names(_) returned files {
+        (if options.name is none { files.is_empty() })
+          and every file in files { not names.is_in_the_way(options.name, file) }
+      }
     } and io.Folder.lock returned _
   }
 
   layout = parser.parse(io.read_text(options.layout.path()))
   folder = io.Folder.open_or_create(options.folder.path())
   _lock = folder.lock()
-  if not folder.list_names().is_empty() { fail Refusal.folder_in_use }
+  for file in folder.list_names() {
+    if names.is_in_the_way(options.name, file) { fail Refusal.folder_in_use(file) }
+  }
 
   suite = suites.generate(layout, options.max_bytes)
   save(folder, layout, suite, options.max_bytes, options.name)
@@ -112,7 +118,10 @@ fn main() -> u8 {
       ParseError(e) => stop(1, "{options.layout.text()}:{e.line}:{e.column}: {e.message}")
       Refusal(:no_valid_file) =>
         stop(1, "no valid file was found: see {in_set(options.name, "uncovered.tsv")}")
-      Refusal(:folder_in_use) => stop(2, "{options.folder.text()} isn't empty")
+      Refusal(:folder_in_use(file)) => {
+        problem = options.name.map(name => "already has a set named {name}, with the file {file}")
+        stop(2, "{options.folder.text()} {problem else "isn't empty"}")
+      }
       io.Error(e) => stop(2, "{e}")
     }
   }

@@ -473,12 +473,13 @@ fn renamed(set: audit.Folder, name: Str) -> audit.Folder {
   folder
 }
 
-fn compare_with_unnamed(layout: Str, name: Str, max_bytes: Int) {
+fn compare_with_unnamed(layout: Str, name: SetName, max_bytes: Int) {
   write_file("a.layout", layout)
   plain = run_command("a.layout plain --max-bytes {max_bytes}")
   named = run_command("a.layout out --max-bytes {max_bytes} --name {name}")
   expect named.stdout == plain.stdout and named.exit_code == plain.exit_code
   expect written_files() == renamed(written_files("plain"), name)
+  expect written_files().all((file, _) => names.is_in_the_way(name, file))
 }
 
 test "a name changes only what a random layout's files are called" (seed: u32) with scenarios {
@@ -536,4 +537,80 @@ test "a wrong name is a wrong command line, and makes no folder" with scenarios 
 
 test "the help describes --name" with scenarios {
   with_tool(() => { expect run_command("--help").stdout.contains("--name NAME") })
+}
+
+test "a named set leaves notes and subfolders as they are" with scenarios {
+  with_tool(() => {
+    write_file("out/README.md", "Inputs for the tests.\n")
+    write_file("out/by-hand/first.txt", "abc\n")
+    write_file("out/by-hand/{longest_name}-expected.tsv", "")
+    others = written_files()
+    expect run_command("a out") == refusal(2, "out isn't empty")
+
+    layout = `record r { n: u8  d: bytes[n] }`
+    expect make_set(layout, "--max-bytes 254 --name {longest_name}") == summary(2, 4, 2, 1)
+    expect written_files().filter((file, _) => not file.starts_with("{longest_name}-")) == others
+    expect written_files().size == others.size + 8
+  })
+}
+
+test "sets share a folder in either order, even if one's name begins the other's" with scenarios {
+  other = each<Text>("png-small", "png-", "png-1", "png-1-faulty", "pn")
+  (first, second) = each<(Text, Text)>(("png", other), (other, "png"))
+  with_tool(() => {
+    expect run_command("a out").exit_code == 0
+    expect run_command("b plain").exit_code == 0
+    var expected = written_files()
+    for file, bytes in renamed(written_files(), first) { expected[file] = bytes }
+    for file, bytes in renamed(written_files("plain"), second) { expected[file] = bytes }
+
+    expect run_command("a out --name {first}").exit_code == 0
+    expect run_command("b out --name {second}").exit_code == 0
+    expect written_files() == expected
+  })
+}
+
+test "a name that's in use is refused, and nothing changes" with scenarios {
+  with_tool(() => {
+    expect run_command("a out --name png").exit_code == 0
+    before = written_files()
+    expect run_command("{each("a", "b")} out --name png")
+      == refusal(2, "out already has a set named png, with the file png-1-valid.bin")
+    expect written_files() == before
+  })
+}
+
+test "so is one with any part of an old set left, even if no new file has its name" with scenarios {
+  left = each<Text>(
+    "png-01-valid.bin",
+    "png-3-faulty-old.x.range.bin",
+    "png-uncovered.tsv",
+    "png-expected.tsv",
+    "png-expected.tsv/notes",
+  )
+  with_tool(() => {
+    write_file("out/{left}", "old")
+    expect run_command("a out --name png")
+      == refusal(2, "out already has a set named png, with the file {left.cut('/').0}")
+    expect written_files().keys() == [left] and read_file("out/{left}") == "old"
+  })
+}
+
+test "named runs that share a folder take turns" with scenarios {
+  option = each("--name png", "--name png-small", "")
+  with_tool(() => check_concurrent("a out --name png", "b out {option}"))
+}
+
+test "whatever fails, a named set with its list is whole, and other files are kept" with scenarios {
+  with_tool(() => {
+    expect run_command("a good --name png").exit_code == 0
+    expect run_command("b out --name png-small").exit_code == 0
+    others = written_files()
+    simulate(() => { _ = run_command("a out --name png") })
+    folder = written_files()
+    expect others.all((file, bytes) => folder.get(file) == bytes)
+    if folder.has("png-expected.tsv") {
+      expect written_files("good").all((file, bytes) => folder.get(file) == bytes)
+    }
+  })
 }

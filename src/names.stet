@@ -22,3 +22,22 @@ pub fn in_set(set: SetName?, file: Str) -> Text {
 
   if set is some(name) { "{name}-{file}" } else { file }
 }
+
+// Whether a file that's in the folder keeps a new set out. A set without a name needs the folder to
+// itself. One with a name mustn't join any part of an older set of that name.
+pub fn is_in_the_way(set: SetName?, file: Str) -> Bool {
+  name = set else return true
+  owner(file) == name
+}
+
+// Returns the name of the set that could have a file of this name. It reads from the end, since a
+// set's name may have hyphens and digits, while a rule's has no hyphen.
+fn owner(file: Str) -> Str? {
+  (start, some(end)) = file.cut_last('-') else return none
+  if end is "expected.tsv" | "uncovered.tsv" { return start }
+  if not end.ends_with(".bin") { return none }
+  numbered = if end == "valid.bin" { start } else { try start.strip_suffix("-faulty") }
+  (name, some(number)) = numbered.cut_last('-') else return none
+  if number.is_empty() or not number.bytes.all(byte => byte.is_digit()) { return none }
+  name
+}
