@@ -16,7 +16,8 @@ claim never uses files except [
   io.Folder.open_or_create,
   io.Folder.lock,
   io.Folder.save_new,
-  io.Folder.sync_tree,
+  io.Folder.sync,
+  io.Folder.sync_all,
 ]
 
 // Only `save` writes a file, and the limit and the name that it's given are those on the command
@@ -75,6 +76,14 @@ spec fn has_saved_the_rest(layout: Layout, suite: Suite, set: SetName?) -> Bool 
     }
 }
 
+// Since each file was saved, its bytes have been synced, and so have the folder's names.
+spec fn has_synced_what_was_saved() -> Bool {
+  after io.Folder.save_new(_, file) returned _ {
+    io.Folder.sync(path: "") returned _
+      and any io.Folder.sync_all(_, files) returned _ { files.has(file) }
+  }
+}
+
 fn save(folder: io.Folder, layout: Layout, suite: Suite, max_bytes: MaxBytes, set: SetName?) {
   proved require suites.is_finished(layout, suite, max_bytes)
 
@@ -88,7 +97,7 @@ fn save(folder: io.Folder, layout: Layout, suite: Suite, max_bytes: MaxBytes, se
       or (name == in_set(set, "expected.tsv")
         and bytes == report.expected_results(layout, suite, set).bytes
         and has_saved_the_rest(layout, suite, set)
-        and after io.Folder.save_new(_) returned _ { io.Folder.sync_tree returned _ })
+        and has_synced_what_was_saved())
   }
 
   claim if succeeds {
@@ -96,16 +105,22 @@ fn save(folder: io.Folder, layout: Layout, suite: Suite, max_bytes: MaxBytes, se
       and io.Folder.save_new(path: in_set(set, "expected.tsv")) returned _
   }
 
+  var saved = List<Text>()
   for index, example in suite.examples {
-    folder.save_new(
-      in_set(set, report.file_name(layout, suite, index)),
-      example.bytes,
-      durable: false,
-    )
+    invariant every io.Folder.save_new(_, name) returned _ { saved.has(name) }
+
+    file = in_set(set, report.file_name(layout, suite, index))
+    folder.save_new(file, example.bytes, durable: false)
+    saved.push(file)
   }
 
-  folder.save_new(in_set(set, "uncovered.tsv"), report.uncovered(layout, suite), durable: false)
-  folder.sync_tree()
+  uncovered = in_set(set, "uncovered.tsv")
+  folder.save_new(uncovered, report.uncovered(layout, suite), durable: false)
+  saved.push(uncovered)
+
+  // This leaves out the rest of the folder, which we may not be allowed to open.
+  folder.sync_all(saved)
+  folder.sync()
 
   // This comes last, so a folder that has it has the whole set.
   folder.save_new(in_set(set, "expected.tsv"), report.expected_results(layout, suite, set))

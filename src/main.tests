@@ -614,3 +614,24 @@ test "whatever fails, a named set with its list is whole, and other files are ke
     }
   })
 }
+
+// On an overlay, as in a container, a sync of the whole folder would open all that's in it.
+const ext4 = 0xef53
+const overlay = 0x794c7630
+
+test "a named set doesn't need to open what else is in the folder" with scenarios {
+  private = each<Text>("out/private", "out/private/key", "out/notes")
+  file_system = each(ext4, overlay)
+  fields = each(1, 20)
+  with_tool(() => {
+    write_file("out/private/key", "secret")
+    write_file("out/notes", "secret")
+    main_host().edit_disk(disk => {
+      disk.file_system = file_system
+      disk.denied.push(private)
+    })
+
+    layout = List.filled_by(fields, i => "f{i}: u8 in 1..2").join(" ")
+    expect make_set("record r \{ {layout} }", "--name png").starts_with("Files: 2 valid")
+  })
+}
