@@ -56,6 +56,13 @@ fn run(options: Options) {
     } and io.Folder.lock returned _
   }
 
+  // The name has no bearing on the set's bytes, labels or order.
+  claim before save(_, saved_layout, saved_suite, _, _) {
+    last parser.parse returned parsed
+      and identical(saved_layout, parsed)
+      and identical(saved_suite, suites.generate(parsed, options.max_bytes))
+  }
+
   layout = parser.parse(io.read_text(options.layout.path()))
   folder = io.Folder.open_or_create(options.folder.path())
   _lock = folder.lock()
@@ -98,6 +105,11 @@ fn save(folder: io.Folder, layout: Layout, suite: Suite, max_bytes: MaxBytes, se
         and bytes == report.expected_results(layout, suite, set).bytes
         and has_saved_the_rest(layout, suite, set)
         and has_synced_what_was_saved())
+  }
+
+  // Every file of a named set begins with its name and a hyphen.
+  claim before io.Folder.save_new(_, path, _) {
+    if set is some(name) { path.bytes.starts_with(name.bytes + ['-']) }
   }
 
   claim if succeeds {

@@ -26,6 +26,12 @@ pub fn in_set(set: SetName?, file: Str) -> Text {
 // Whether a file that's in the folder keeps a new set out. A set without a name needs the folder to
 // itself. One with a name mustn't join any part of an older set of that name.
 pub fn is_in_the_way(set: SetName?, file: Str) -> Bool {
+  // A set's lists always keep a second set of that name out.
+  claim if file == in_set(set, "expected.tsv") or file == in_set(set, "uncovered.tsv") { result }
+
+  // A file that doesn't begin with the name never does.
+  claim if result and set is some(name) { file.bytes.starts_with(name.bytes + ['-']) }
+
   name = set else return true
   owner(file) == name
 }
