@@ -13,7 +13,7 @@ This prints:
     Uncovered: pack.table.separate
     Boundaries and faults without a file: 5
 
-The folder has to be new or empty. It gets:
+The folder has to be new or empty, unless the set has a name. It gets:
 - The files, such as `09-valid.bin` and `44-faulty-pack.count.range.bin`.
 - `expected.tsv`, with a row for each file: `accept` or `reject`, the rule that it breaks, and what
   it tests, such as `pack.count = 17 (above the maximum)`. It's written last, so a folder without
@@ -31,6 +31,20 @@ The whole set is held in memory, which takes about three times its size.
 The exit code is 0 even if some rules are uncovered. It's 1 if the layout has a mistake or no valid
 file was found, and 2 for a wrong command line or a problem with a file. It's 102 if memory ran out,
 and 101 or 141 if the set was saved but the summary couldn't be printed.
+
+## Several sets in one folder
+    tmp/main examples/png.layout tmp/inputs --name png
+    tmp/main examples/pack.layout tmp/inputs --name pack
+
+`--name NAME` puts NAME and a hyphen in front of every file, as in `png-01-valid.bin`,
+`png-expected.tsv` and `png-uncovered.tsv`. The `file` column gives those names, and all else in the
+set is as without it. NAME is a lowercase ASCII letter, and then up to 31 lowercase letters, digits,
+`_` or `-`.
+
+The folder may then hold notes, subfolders and other sets, such as `png-small` beside `png`. But if
+it has any file of an earlier set of the same name, even an unfinished one, the run writes nothing,
+names that file and exits with 2. To make a set again, remove its old files first. Take care, since
+`png-*` also matches the files of `png-small`.
 
 ## Layouts
 ```
@@ -137,8 +151,13 @@ own lists of a layout's rules and wanted cases, and all three of those are only 
   built as valid. Of those that the reader accepts, it gives the nearest. That the reader does
   accept them, and which places are tried, is only tested.
 - Only the set's files and the two lists are written, and only after a folder was locked and then
-  found empty. `expected.tsv` isn't written until all the rest are saved and synced. These proofs
-  take the folder, the files' names and the lists' text as given.
+  found empty, or with `--name`, found to have neither list of that name. `expected.tsv` isn't
+  written until all the rest are saved and synced. These proofs take the folder, the lists' text and
+  the files' names without NAME as given.
+- With `--name`, each file is saved under NAME, a hyphen and the name that it would have had. The
+  test files' bytes and order, and the text of `uncovered.tsv`, don't depend on NAME. That the same
+  goes for the labels in `expected.tsv` and for the summary is only tested.
+- A file that doesn't begin with NAME and a hyphen is never taken for part of that set.
 - The two helpers that say which values a field's ranges allow, and which they forbid, are right.
   How the reader and the builder use them is only tested.
 - The helper that compares a stored checksum with the true one passes just that value, and calls it
@@ -170,5 +189,8 @@ file.
   sizes inside sizes, alternatives that can't fit, empty parts, or entries that may share data.
 - That a fault names a record where it can, and keeps its file where only `nothing` will do. And
   that under `allow trailing`, the search still looks for each boundary in a file that ends exactly.
+- Which names `--name` accepts. That any test file of an old set keeps out a new set of that name,
+  and that the files of `png-small` or `png-1` don't keep out `png`. On random layouts, a named set
+  is compared with an unnamed one that the test renames.
 - That two runs at once don't mix their sets, and what a crash or a failing disk leaves.
 - That the program ends and doesn't panic, and that nested offsets don't multiply the reader's work.

@@ -35,7 +35,7 @@ data Options {
   layout: cli.File,  // the description of the format
   folder: cli.File,  // where to write, which has to be new or empty unless the set has a name
   max_bytes: MaxBytes = 1 << 20,  // make no test file larger than this
-  name: SetName?,  // begin each file with NAME-, so that sets can share the folder
+  name: SetName?,  // begin each file's name with NAME-, so that sets can share the folder
 }
 
 Options is cli.Cli {

@@ -18,6 +18,19 @@ grep -qx 'Rules tested: 605 of 605' summary
 "$PROGRAM" wide.layout again > summary
 diff -r wide again
 
+# Named sets share a folder with all those files, and with what a fake disk doesn't show.
+mkfifo again/pipe
+ln -s gone again/link
+"$PROGRAM" wide.layout again --name wide-2 > summary
+"$PROGRAM" wide.layout again --name wide > summary
+sed '2,$s/^/wide-/' wide/expected.tsv | cmp - again/wide-expected.tsv
+(cd wide && cat *.bin uncovered.tsv) > unnamed
+(cd again && tail -n +2 wide-expected.tsv | cut -f1 | xargs cat && cat wide-uncovered.tsv) | cmp - unnamed
+status=0
+"$PROGRAM" wide.layout again --name wide 2> message || status=$?
+test "$status" -eq 2
+grep -q 'already has a set named wide,' message
+
 # The highest count fills the default limit of 1 MiB exactly, so one more item needs a higher limit.
 echo 'record item { a: u8 in 1..9 } record file { n: u32le in 0..1048572  items: item[n] }' > long.layout
 "$PROGRAM" long.layout long > summary
