@@ -128,44 +128,44 @@ as it stands, whether it comes earlier or later. So it's a mistake in the layout
 each other, as two of `this file` do, or one in a record that can occur twice.
 
 ## What's proved, and what's tested
-**Checked on every run:** a reference reader reads each file back from its bytes, and the file is
-labeled by what that finds.
+**Checked on every run:** before a file is saved, the program's own reference reader reads its
+bytes, and the file is labeled by what that finds.
 
 **Proved** of every set before it's saved. These go by the reference reader, and by the program's
-own lists of a layout's rules and wanted cases, and all three of those are only tested.
-- The reader finds no fault in a file labeled valid. In a faulty file it finds just one, which
-  breaks the rule named. It finds each boundary and fault that the label gives. So it finds no wrong
-  checksum but the one that a label names, and nothing else wrong in that file.
-- A wanted boundary, alternative or fault that's in any file that the search gave is still in the
-  set after trimming. If that file had no spare bytes, neither does one that's labeled with it.
-- Each file that's kept is the only example of something in its label, though a file with spare
-  bytes may repeat what one without them has.
-- A rule is listed as uncovered just when no file breaks it, and a wanted boundary or fault just
-  when no label has it. Nothing else is listed, and each listed boundary or fault has a reason.
+lists of a layout's rules and cases (its boundaries, alternatives and faults). The reader and those
+lists are only tested, and so is writing the labels and reasons out as text.
+- A file labeled valid has no fault. A faulty file has just one, which breaks the rule named. That
+  includes wrong checksums.
+- A file has each case that its label gives.
+- Trimming loses no case that the search found. If a case was found in a file without spare bytes,
+  it keeps such a file.
+- Each file is the only example of something in its label, or the only one without spare bytes.
+- A rule is listed as uncovered just when no file breaks it, and a case just when no label has it.
+  Nothing else is listed, and each listed case has a reason.
 - No test file is larger than the `--max-bytes` on the command line.
 - Where a boundary has no file, its reason names the nearest value in any valid file that the search
-  gave, for that case or for another, and the set has that value.
+  gave, and the set has that value.
 
 **Also proved:**
-- In each place where it looks for a boundary, the search keeps the nearest of the files that it
-  built as valid. Of those that the reader accepts, it gives the nearest. That the reader does
-  accept them, and which places are tried, is only tested.
-- Only the set's files and the two lists are written, and only after a folder was locked and then
-  found empty, or with `--name`, found to have neither list of that name. `expected.tsv` isn't
-  written until all the rest are saved and synced. These proofs take the folder, the lists' text and
-  the files' names without NAME as given.
+- The search for a boundary gives the nearest valid file that it built, so long as the reference
+  reader accepts that file. That the reader does is only tested.
+- Only the set's files and the two lists are written, and `expected.tsv` only once all the rest are
+  saved and synced. No file is ever replaced or removed.
+- Nothing is written until the folder has been locked and found empty, or with `--name`, found to
+  have neither list of that name. That this is the folder on the command line is only tested.
 - With `--name`, each file is saved under NAME, a hyphen and the name that it would have had. The
   test files' bytes and order, and the text of `uncovered.tsv`, don't depend on NAME. That the same
   goes for the labels in `expected.tsv` and for the summary is only tested.
-- A file that doesn't begin with NAME and a hyphen is never taken for part of that set.
-- The two helpers that say which values a field's ranges allow, and which they forbid, are right.
-  How the reader and the builder use them is only tested.
-- The helper that compares a stored checksum with the true one passes just that value, and calls it
-  "left as 0" just when it's 0 and shouldn't be. Working out the true value is only tested.
+- A file that doesn't begin with NAME and a hyphen isn't counted as part of that set. That the run
+  then goes ahead is only tested.
+- The values that an `in` allows, and those that it forbids, are worked out correctly from its
+  ranges. How they're used to make and judge files is only tested.
+- A stored checksum passes just when it equals the true value, and is called "left as 0" just when
+  it's 0 and shouldn't be. Working out the true value is only tested.
 
-The proofs say nothing of a run that panics or doesn't end, and a search that found no file at all
-would meet them. The compiler also checks that the program has no call that replaces or removes a
-file.
+No proof says that a run finishes, that it saves a set, or that the search finds any file. So
+"uncovered" and "no valid file was found" don't mean that no such file exists. REVIEWS.md has small
+layouts where one does.
 
 **Only tested:**
 - That the parser and the reference reader follow the table above, blame the right rule, and find
