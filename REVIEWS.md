@@ -82,3 +82,88 @@ miss only counts here if the layout is small and plain, and a file made by hand 
 
 Two gaps that the owner has already accepted behave as NOTES.md says: padding that's only in a
 record's ninth place, and a faulty count that repeats a checksum of `this file`. Both are listed.
+
+## 2027-01-08, second review, of 01c0e7c
+The code is as in the review above, whose bugs aren't repeated here. Again no wrong label, lost file
+or panic was found. Bugs 1 to 4 are files that the set lacks, and each such case is listed in
+`uncovered.tsv`. Bug 5 is about time.
+
+### What was tried
+- Some 20,000 random layouts, for panics and hangs, two thirds with a `--max-bytes` of 1 to 5,000.
+  Alignments and fixed counts up to 2^63 - 1, and magic with `#`, spaces, tabs and accents.
+- On some 20,000 more, a new reader checked each verdict, rule and labeled value, and a separate
+  builder made random files, to find cases that were listed as uncovered. That reader also judged the
+  files made by hand below.
+- Layouts like TLS, Java classes, pcap, ICO, Mach-O, tar, MP4, device trees and USB descriptors, and
+  ones with large tables, deep nesting or many alternatives, for time and for what they lack.
+- A folder that's removed, renamed or given an `expected.tsv` during a run, a write that fails
+  halfway, 16 file descriptors, a full standard output, a layout from a pipe, and options first.
+- A `--max-bytes` of 1 GB, which took 11 s and the memory that README.md says.
+
+### Bugs, worst first
+**1. "No valid file was found" where an offset is "0, or at least N".**
+
+    endian little
+    record r { m: "FW"  o: u16 in 0, 512..4096  d: bytes[16] at o }
+
+- Right: a set with valid files. `46 57 00 02` and 524 more bytes is valid. With `in 512..4096`,
+  which allows less, it gets 2 valid files.
+- Seen: exit code 1, 0 valid files, and `the attempt broke r.o.range`.
+- An optional part, which is where one would write that `in`, is in no valid file. Here the exit
+  code is 0, but `r.t = 1`, both limits of `x.v` and the rule `x.v.range` are uncovered. `01 00 02`
+  and 509 zeros is valid if `01` follows, and breaks only that rule if `04` does.
+
+      endian little
+      record x { v: u8 in 1..3 }
+      record r { t: u8  o: u16 in 0, 512..4096  d: choice t { 0: nothing  1: x } at o }
+
+**2. A size or an offset with several listed values misses some, and can lose rules as well.** All
+of these are `endian little`.
+- `record r { s: u16 in 0, 512..4096 size of this file  n: u16  x: bytes[n] }` tests 2 of 4 rules,
+  where it tests all 4 without the `0`. It lacks `r.s = 512`, `r.s.size` and `no_trailing`. With 508
+  more bytes, `00 02 fc 01` is valid, and `01 02 fc 01` breaks only `r.s.size`.
+- With `in 512, 1024, 2048, 4096` there, it lacks 1024 and 2048. `00 04 fc 03` and 1,020 more bytes
+  is valid. NOTES.md makes each of those values a boundary.
+- `record r { o: u16 in 512, 1024, 4096  d: bytes[16] at o }` only has 512, and so lacks even its
+  maximum. `00 10` and 4,110 more bytes is valid.
+- Seen for each: `the attempt broke r.s.range`, or `r.o.range`.
+
+**3. Padding between an array's items is never tested, if the first item needs none.**
+
+    endian little
+    record e { p: align 4  n: u32 in 0..100  d: bytes[n] }
+    record r { n: u32 in 0..10  x: e[n] }
+
+- Right: files with padding. `02000000 01000000 61 000000 00000000` is valid, and with `000001` for
+  its padding it breaks only `e.p.padding`. With `in 2..10`, every case gets a file.
+- Seen: the rule `e.p.padding`, `3 bytes of e.p` and the cut in `e.p` are uncovered, with
+  `no such file was found`. The set only has `0 bytes of e.p`, so it doesn't test this alignment.
+
+**4. A wrong size is never tested where the size has only separate values, and its array has wide
+items.**
+
+    record r { s: u8 in 8, 16 size of x  n: u8  x: u32le[n] }
+
+- Right: a file for `r.s.size`. `10 02` and 8 more bytes breaks only that rule, by giving the other
+  allowed size. No error of just 1 is possible here, but the spec asks for any rule that can be
+  isolated, and other faults fall back to a near miss, as `r.s = 4` does for 7.
+- Seen: `Uncovered: r.s.size`, with `the attempt broke r.s.range`. A reader that never compares the
+  size with the array passes the set.
+
+**5. A plain list of opcodes takes a minute and a half.** The choice goes on to `255: a`.
+
+    endian little
+    record a { x: u8 }
+    record op { t: u8  b: choice t { 0: nothing  1: a  2: a  … } }
+    record r { s: u32 size of this file  n: u32  e: op[n] }
+
+- Right: seconds. README.md says "a second or more" for each 32-bit field, and this has two. With 3
+  alternatives it takes 6 s, and reaches the same `r.s` and `r.n`. All 256 take 0.3 s with
+  `--max-bytes 4096`, which gives as many files.
+- Seen: 17 s with 32 alternatives, and 95 s with 256, on an idle machine. It prints nothing meanwhile.
+
+### For the owner to decide
+- Should a header be cut at every field, even where a part is aligned? In
+  `m: "ABCD"  v: u8  o: u32  n: u16  f: u8  d: bytes[4] at o align 16`, no file ends in `n` or `f`.
+  NOTES.md puts a missing part's offset at the end of the file, and there it isn't aligned. Both
+  cuts are listed.
