@@ -89,6 +89,22 @@ test "a tag selects a record, whose offsets may count from its own start" {
   expect inspect(layout, [2]).faults == [:value(2, 2)]
 }
 
+// Returns the parts that have a gap before them. `x` is read first, and has `n` bytes.
+fn gaps(bytes: [u8]) -> List<Text> {
+  layout = parser.parse(`record r { n: u8  a: u8  b: u8  x: bytes[n] at a  y: bytes[2] at b }`)
+  findings = inspect(layout, bytes)
+  expect findings.faults == []
+  [3, 4].filter(id => findings.boundaries.has(:gap(id))).map(id => layout.fields[id].name)
+}
+
+test "a gap goes by where the parts lie, and not by when they're read" {
+  expect gaps([1, 5, 3, 'y', 'y', 'x']) == []
+  expect gaps([1, 6, 4, 0, 'y', 'y', 'x']) == ["y"]
+  expect gaps([1, 6, 3, 'y', 'y', 0, 'x']) == ["x"]
+  expect gaps([0, 6, 4, 0, 'y', 'y']) == ["y"]
+  expect gaps([0, 4, 4, 0, 'y', 'y']) == []  // A reader is already there, after the empty part.
+}
+
 test "overlap and trailing bytes can be allowed" {
   layout = parser.parse(`allow overlap allow trailing record r { o: u8 d: u8 at o }`)
   expect inspect(layout, [0, 1]).faults == []
