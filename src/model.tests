@@ -41,6 +41,12 @@ pub fn read_file(sketch: Sketch, bytes: [u8]) -> Reading {
   }
 
   var reading = copy model.reading
+  for (place, step) in model.steps_before_parts {
+    if not step.any(at => at < 0 or model.positions_read.has(at)) {
+      reading.boundaries.add("a gap before {place.name()}")
+    }
+  }
+
   if model.shortfall is some(words) { reading.faults.push(Fault { rule: "complete", words }) }
   if model.furthest < bytes.size and not sketch.allows_trailing {
     reading.faults.push(Fault { rule: "no_trailing", words: "a byte follows the last field" })
@@ -69,6 +75,8 @@ type Model {
   furthest: Int = 0,        // where the furthest part so far ends, even if it's empty
   shortfall: Text? = none,  // how the file first fell short
   positions_read: List<Int> = [],
+  empty_parts: List<Int> = [],
+  steps_before_parts: List<(Place, List<Int>)> = [],  // the bytes that a gap would leave unused
   instances: List<Instance> = [],
   pointers: List<(Int, Int)> = [],
   reading: Reading = Reading {},
@@ -207,8 +215,10 @@ fn Model.follow(edit self, instance: Int, f: Int) {
   }
 
   // After a gap, the part could have started a whole step of its alignment sooner.
-  if @at > position and position - at.align >= @furthest {
-    @reading.boundaries.add("a gap before {place.name()}")
+  if @at == position {
+    @empty_parts.push(@at)
+  } else if not @empty_parts.any(empty => position - at.align < empty <= position) {
+    @steps_before_parts.push((place, List.filled_by(at.align, i => Int(position) - 1 - i)))
   }
 
   @furthest = max(@furthest, @at)

@@ -5,7 +5,7 @@ import ./model
 import ./parser
 import ./plans
 import ./reader
-import ./sketches
+import ./sketches { At, Integer, Part, Sketch }
 
 test "both lists and the summary, in full" {
   layout = parser.parse(`record r { s: u8 in 0..3 size of d  n: u8 in 1..3  d: bytes[n] }`)
@@ -121,6 +121,23 @@ test "a plain reader finds the same values, sizes and places in damaged files" (
         == reading.boundaries
     }
   }
+}
+
+test "and the same gaps and shared bytes, wherever the parts lie" (seed: u32) {
+  var rng = random.new(seed), parts = List<Part>(), bytes = List<u8>()
+  byte = Part { kind: :integer(Integer { width: 1, is_big: true }) }
+  for i in 0..2 + rng.below(3) {
+    align = 1 + rng.below(3)
+    at = At { offset: 3 * i + 1, is_relative: false, align }
+    parts += [byte, byte, Part { kind: :bytes, repeat: :by_field(3 * i), at }]
+    bytes.extend([u8(rng.below(4)), u8((8 + rng.below(12)).round_up(align))])
+  }
+
+  bytes.grow_to(24, 0)
+  sketch = Sketch { records: [parts], allows_overlap: true, allows_trailing: true, is_big: [true] }
+  layout = parser.parse(sketch.source())
+  found = reader.inspect(layout, bytes).boundaries.map(each => describe(layout, :valid(each)))
+  expect Set.of(found) == model.read_file(sketch, bytes).boundaries
 }
 
 test "a layout has just the rules, boundaries and faults that its sketch calls for" (seed: u32) {
