@@ -6,7 +6,8 @@ None.
 ## Rules that must always hold
 1. Every file labeled valid satisfies all the rules.
 2. Every faulty file breaks exactly the rule named, in one place.
-3. A file really has each boundary, alternative or fault that its label gives.
+3. A file really has each boundary, alternative or fault that its label gives, in whatever order its
+   parts lie.
 4. Trimming the set never removes the only example of a boundary, an alternative or a fault.
 5. A rule without a test is always listed as uncovered, and so is a boundary without an example.
 6. No file of mine is replaced or removed, and an old set is never mixed with a new one.
@@ -46,8 +47,9 @@ None.
 - `allow overlap` adds the boundary `r.d shares bytes with another part (allowed)` for each field
   with `at`. The part shares a byte or more with one that's read before it, and the file may show
   other boundaries too.
-- A gap is at least one step of the part's alignment, past the end of every part that's read before
-  it, even an empty one. A part with no bytes has no gap.
+- A gap is at least one step of the part's alignment, just before it, that no other part fills,
+  whenever that's read. An empty part that's read before it counts as the end of a part, so the gap
+  has to come after that. A part with no bytes has no gap.
 - The faulty values are those next to an allowed one. A faulty count, size or offset value is true
   of the file, so a count of 17 has 17 items.
 - A faulty value above `--max-bytes` gets no near miss once the search has run out of room.

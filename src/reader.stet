@@ -40,6 +40,7 @@ pub fn inspect_within(
   }
 
   if reader.slots.size > max_fields { return none }
+  reader.find_gaps(layout)
   reader.check_sizes(layout)
   reader.check_checksums(layout, enough_faults)
   has_trailing = reader.targets.is_empty() and reader.is_taken.size < bytes.size
@@ -53,7 +54,9 @@ type Reader {
   bytes: [u8],
   at: Size = 0,
   is_cut: Bool = false,
-  is_taken: List<Bool> = [],  // for each byte, up to the end of the furthest part so far
+  is_taken: List<Bool> = [],             // for each byte, up to the end of the furthest part so far
+  precedes_empty_part: List<Bool> = [],  // for each byte, up to the furthest such part so far
+  openings: List<(FieldId, Size)> = [],  // where parts start whose gap a later part may yet fill
   slots: List<Slot> = [],
   targets: Deque<Target> = Deque(),
   sizes: List<StatedSize> = [],
@@ -214,8 +217,11 @@ fn Reader.follow(edit self, layout: Layout, target: Target) {
   start = Int(position)
   @at = start
   @field(layout, frame, id)
-  if @at > start and start - @is_taken.size >= pointer.alignment {
-    @findings.boundaries.add(:gap(id))
+  if @at == start and start > 0 {
+    @precedes_empty_part.grow_to(start, false)
+    @precedes_empty_part[start - 1] = true
+  } else if is_clear(@is_taken, start, pointer) and is_clear(@precedes_empty_part, start, pointer) {
+    @openings.push((id, start))
   }
 
   @is_taken.grow_to(@at, false)
@@ -228,6 +234,18 @@ fn Reader.follow(edit self, layout: Layout, target: Target) {
   }
 
   @is_taken[start..@at].fill(true)
+}
+
+// Whether there's a whole step of the part's alignment before it, with none of its bytes marked.
+fn is_clear(marks: [Bool], start: Size, pointer: Pointer) -> Bool {
+  first = start - pointer.alignment
+  first >= 0 and not marks[min(first, marks.size)..min(start, marks.size)].has(true)
+}
+
+fn Reader.find_gaps(edit self, layout: Layout) {
+  for (id, start) in @openings.take() {
+    if is_clear(@is_taken, start, layout.pointer(id)) { @findings.boundaries.add(:gap(id)) }
+  }
 }
 
 // This comes last, since a size may be about a part that an offset points at.
