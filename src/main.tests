@@ -635,3 +635,22 @@ test "a named set doesn't need to open what else is in the folder" with scenario
     expect make_set("record r \{ {layout} }", "--name png").starts_with("Files: 2 valid")
   })
 }
+
+test "padding at the start of an item is tested, though the first item needs none" with scenarios {
+  with_tool(() => {
+    layout = `
+      record e { p: align 4  n: u32le in 0..1  d: bytes[n] }
+      record r { n: u32le in 0..2  x: e[n] }
+      `
+    expect make_set(layout, "--max-bytes 16") == summary(2, 10, 5, 0)
+    expect file_labeled("e.p isn't all zeros") == [2, 0, 0, 0, 1, 0, 0, 0, 'a', 0, 0, 1, 0, 0, 0, 0]
+  })
+}
+
+test "and so is padding that only a count between its limits needs" with scenarios {
+  with_tool(() => {
+    expect make_set(`record r { n: u16le in 0, 2..4  d: bytes[n]  p: align 2 }`)
+      == summary(4, 9, 4, 0)
+    expect valid_bytes().has([3, 0, 'a', 'a', 'a', 0])
+  })
+}
