@@ -266,3 +266,49 @@ test "a checksum over data that can vary has all three faults, in any place" (se
   faults = ["lowest bit", "highest bit", "left as 0"]
   expect untested(text, 100).filter(what => faults.any(fault => what.contains(fault))) == []
 }
+
+// Returns where `counts` items can end, past a multiple of the alignment, from each of `starts`.
+fn ends_after(starts: [Int], counts: [Int], item: Int, align: Int) -> List<Int> {
+  Set.of(starts.flat_map(start => counts.map(count => (start + count * item) % align))).keys()
+}
+
+test "padding has its limits and its faults, if any counts can give them" (seed: u32) {
+  var rng = random.new(seed)
+  align = [2, 3, 4, 4, 8, 16][rng.below(6)]
+  (header, item) = ([align, 1 + rng.below(9)][rng.below(2)], [1, 1, 2, 3, align][rng.below(5)])
+  counts = [0, 1, 2, 3, 4, 5, 6, 7, 8].filter(count => count == 4 or rng.below(2) == 0)
+  (fewest, most) = [(0, 9), (1, 3), (2, 2)][rng.below(3)]
+  rest =
+    "n: u8 in {counts.map(count => "{count}").join(", ")}  d: item[n]  z: bytes[{2 * align - 1}]"
+  array = "n: u8 in {fewest}..{most}  x: e[n]"
+  (inner, outer, starts): (Text, Text, List<Int>) = match rng.below(3) {
+    0 => ("p: align {align}  {rest}", array, ends_after([0], counts, item, align) + [header + 1])
+    1 => ("{rest}  p: align {align}", array, ends_after([0, header + 1], counts, item, align))
+    else => (
+      "a: align {align}  {rest}",
+      "{array}  p: align {align}",
+      ends_after([0], counts, item, align),
+    )
+  }
+
+  text = """
+    record item \{ b: bytes[{item}] }
+    record e \{ {inner} }
+    record r \{ h: bytes[{header}]  {outer} }
+    """
+  name = if outer == array { "e.p" } else { "r.p" }
+  sizes = starts.map(start => (-start).floor_mod(align))
+  var possible: List<Text> = sizes.map(size => "{size.with_noun("byte", "bytes")} of {name}")
+  if sizes.any(size => size > 0) {
+    possible += ["{name} isn't all zeros", "the file ends before {name} is complete"]
+  }
+
+  expect untested(text, 500).filter(what => possible.has(what)) == []
+}
+
+test "and the most padding is found, however large the alignment" (seed: u32) {
+  var rng = random.new(seed)
+  align = 2 + rng.below(5000)
+  text = "record r \{ h: bytes[{1 + rng.below(99)}]  n: u16le in 0..6000  d: bytes[n]  p: align {align} }"
+  expect untested(text, 20_000).filter(what => what.contains("r.p")) == []
+}
