@@ -59,7 +59,8 @@ None.
   in `the attempt was larger than --max-bytes; the set has r.n = 0 (minimum)`.
 - Rules and boundaries belong to a record's field, and not to each place where the record is used.
 - A case is looked for in at most eight of the places where its record is used.
-- In an array, the fault goes in the last item.
+- In an array, the fault goes in the last item. A fault in padding goes in another item if the last
+  has none.
 - A choice with an unknown tag holds nothing.
 - A part whose offset is past the end is left out of the file, and its size isn't judged.
 - In a file that ends early, sizes count the bytes that are there, and a missing part's offset is

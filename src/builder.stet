@@ -194,7 +194,8 @@ fn Builder.field(edit self, frame: Frame, id: FieldId) {
 
   while left > 0 and not @is_cut {
     left -= 1
-    @item(Frame { ..frame, is_on_route: frame.is_on_route and left == 0 }, id)
+    is_on_route = frame.is_on_route and (left == 0 or @plan.method is :any_item)
+    @item(Frame { ..frame, is_on_route }, id)
   }
 
   @slot(frame, id).start = start
@@ -231,11 +232,13 @@ fn Builder.finish_item(edit self, case: Case, start: Size) {
   end = @end()
   match case {
     :valid(:padding(id, size)) => {
-      @draft.shown = :valid(:padding(id, end - start))
-      @draft.distance = (size - (end - start)).abs()
+      distance = (size - (end - start)).abs()
+      if @draft.shown is none or distance < @draft.distance {
+        (@draft.shown, @draft.distance) = (:valid(:padding(id, end - start)), distance)
+      }
     }
     :faulty(:magic(_, index)) => @flip_bit(start + index)
-    :faulty(:padding(_)) if end > start => @flip_bit(end - 1)
+    :faulty(:padding(_)) if end > start and @draft.shown is none => @flip_bit(end - 1)
     :faulty(:cut(_)) if end > start =>
       @cut_at(if @plan.method is :whole_item { start } else { end - 1 })
     else => {}

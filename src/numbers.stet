@@ -80,6 +80,17 @@ pub fn Values.first_by_steps(self, first: i128, step: Int) -> i128? {
   }
 }
 
+// Returns the lowest `count` values of each span, up to `total` in all.
+pub fn Values.first_of_each_span(self, count: i128, total: Size) -> List<i128> {
+  var values = List<i128>()
+  for span in @spans {
+    room = min(min(count, span.high + 1 - span.low), total - values.size)
+    values += List.filled_by(Int(room), step => span.low + step)
+  }
+
+  values
+}
+
 pub fn Values.distance_to(self, value: i128) -> i128 {
   above = @at_least(value) else return value - @highest()
   below = @at_most(value) else return above - value

@@ -1,6 +1,6 @@
 // A plan says where in a file one case goes, and what the rest of the file holds at first.
 import ./cases { Case }
-import ./layouts { FieldId, Layout, Number, RecordId }
+import ./layouts { Alignment, FieldId, Layout, Number, RecordId }
 import ./numbers
 
 pub type MaxBytes = Int where it >= 1
@@ -9,6 +9,7 @@ pub data Plan {
   case: Case,
   route: List<FieldId>,  // the fields that lead from the file's record to the case's field, and it
   method: Method,
+  reach: Reach,
   filled: List<FieldId>,  // choices in the case's record whose tags have to name a record
   defaults: List<i128>,   // each field's value, or for an offset, the gap before what it points at
   apart: Set<FieldId>,    // sized fields whose contents share no knob with what's outside them
@@ -25,6 +26,30 @@ pub type Method =
   | fill_up     // Spare bytes go on until the file has a size that's allowed.
   | no_item     // A tag names a record, but its array starts at its lowest count, which may be 0.
   | empty_part  // An offset takes its value wherever that points, since its part is empty.
+  | any_item    // Padding is tested in whichever item has some, and not just in the last.
+
+// How far the search goes. Each reach costs time, so it waits until those before have fallen short.
+pub type Reach =
+  | usual
+  | wider  // Counts are tried one by one for padding.
+
+fn Reach.can_help(self, layout: Layout, case: Case) -> Bool {
+  match self {
+    :usual => true
+    :wider => padding_alignment(layout, case) is not none
+  }
+}
+
+// Returns none unless the case is about padding.
+fn padding_alignment(layout: Layout, case: Case) -> Alignment? {
+  :padding(alignment) = layout.fields[try case.field()].shape else return none
+  alignment
+}
+
+// Returns the alignment of the padding that the plan goes out of its way for.
+pub fn Plan.sought_padding(self, layout: Layout) -> Alignment? {
+  if @reach is :usual { none } else { padding_alignment(layout, @case) }
+}
 
 // A knob is a number that the search may change: a count, a tag, or the gap that an offset skips,
 // in units of its alignment. For a part that's to share bytes, it's how far to go back instead.
@@ -63,16 +88,23 @@ pub fn sharing_fields(layout: Layout, size: FieldId) -> List<FieldId> {
 const max_routes = 8
 
 // Returns the plans to try for a case, with the plainest first.
-pub fn for_case(layout: Layout, case: Case, max_bytes: MaxBytes) -> List<Plan> {
+pub fn for_case(
+  layout: Layout,
+  case: Case,
+  max_bytes: MaxBytes,
+  reaches: [Reach] = Reach.all,
+) -> List<Plan> {
   claim every plan in result { plan.case == case and plan.max_bytes == max_bytes }
 
   defaults = default_values(layout, edge_number(layout, case))
   routes: List<List<FieldId>> = if case.field() is some(id) { routes_to(layout, id) } else { [[]] }
   apart = Set.of(case.field().map(id => sharing_fields(layout, id)) else [])
   choices_to_fill(layout, case).flat_map(filled => {
-    methods = methods_for(layout, case, filled)
-    routes.flat_map(route => {
-      methods.map(method => Plan { case, route, method, filled, defaults, apart, max_bytes })
+    reaches.filter(reach => reach.can_help(layout, case)).flat_map(reach => {
+      routes.flat_map(route => {
+        methods_for(layout, case, filled, route, reach)
+          .map(method => Plan { case, route, method, reach, filled, defaults, apart, max_bytes })
+      })
     })
   })
 }
@@ -95,7 +127,13 @@ fn choices_to_fill(layout: Layout, case: Case) -> List<List<FieldId>> {
   attempts
 }
 
-fn methods_for(layout: Layout, case: Case, filled: [FieldId]) -> List<Method> {
+fn methods_for(
+  layout: Layout,
+  case: Case,
+  filled: [FieldId],
+  route: [FieldId],
+  reach: Reach,
+) -> List<Method> {
   var methods: List<Method> = match case {
     :faulty(:cut(_)) => [:usual, :whole_item]
     :faulty(:overlap(_)) => [:usual, :overwrite, :same_start]
@@ -111,6 +149,11 @@ fn methods_for(layout: Layout, case: Case, filled: [FieldId]) -> List<Method> {
 
   if filled is [id] and layout.fields[id].count is :given_by(count) and case.field() != count {
     methods.insert(1, :no_item)
+  }
+
+  is_in_array = route.any(id => layout.fields[id].count is not :one)
+  if reach is not :usual and is_in_array and padding_alignment(layout, case) is not none {
+    methods.push(:any_item)
   }
 
   methods

@@ -3,34 +3,40 @@
 // turns the draft's knobs, always going on from the best draft that it hasn't yet explored.
 import ./builder { Draft, Obstacle }
 import ./cases { Case }
-import ./layouts { FieldId, Layout }
-import ./plans { Knob, Knobs, MaxBytes, Plan }
+import ./layouts { Alignment, FieldId, Layout, Number }
+import ./plans { Knob, Knobs, MaxBytes, Plan, Reach }
 import ./reader
 import ./seals { Seals }
 
 // The search counts its work and not its time, so that a layout always gives the same files.
 const max_rounds = 64
 const max_fruitless_work = 200_000
+const max_values = 64  // of one knob, where they're tried one by one
 
 pub data Found { bytes: List<u8>, shown: Case, distance: i128 }
 
 // If `nearest` doesn't show the very case that was wanted, `obstacle` says what was in the way.
 pub data Outcome { nearest: Found? = none, obstacle: Obstacle = :no_place }
 
-pub fn find(layout: Layout, case: Case, max_bytes: MaxBytes) -> Outcome {
+pub fn find(
+  layout: Layout,
+  case: Case,
+  max_bytes: MaxBytes,
+  reaches: [Reach] = Reach.all,
+) -> Outcome {
   claim if result.nearest is some(found) { reader.inspect(layout, found.bytes).shows(found.shown) }
   claim if result.nearest is some(found) { found.bytes.size <= max_bytes }
   claim if result.nearest is some(found) { case.distance_to(found.shown) == found.distance }
 
   // None of the places that it tries has a nearer file.
-  claim every plan in plans.for_case(layout, case, max_bytes) {
+  claim every plan in plans.for_case(layout, case, max_bytes, reaches) {
     if follow(layout, plan) returns outcome {
       if confirmed(layout, outcome) returns kept { is_as_near(result.nearest, kept.nearest) }
     }
   }
 
   var best = Outcome {}
-  all = plans.for_case(layout, case, max_bytes)
+  all = plans.for_case(layout, case, max_bytes, reaches)
   for at, plan in all {
     invariant every tried in all[..at] {
       is_as_near(best.nearest, confirmed(layout, follow(layout, tried)).nearest)
@@ -68,7 +74,15 @@ fn confirmed(layout: Layout, take outcome: Outcome) -> Outcome {
 }
 
 // Lower is better, and earlier fields count for more.
-type Score { lacks_case: Bool, inner_strain: (Int, i128), strain: i128, distance: i128 }
+type Score {
+  lacks_case: Bool,
+  inner_strain: (Int, i128),
+  strain: i128,
+  distance: i128,
+  // An item may leave padding as it was, and yet bring knobs that change it. This counts them down.
+  opening: Int,
+}
+
 Score is Ordered
 
 type Point { score: Score, knobs: Knobs, is_tangled: Bool }  // It has strain of several ranks.
@@ -216,12 +230,26 @@ fn Search.explore(edit self, from: Point) {
   }
 
   @remember(point)
+  if @plan.sought_padding(@layout) is some(alignment) { point = @try_each_count(point, alignment) }
   if @plan.case is :valid(:shared(part)) { @try_each_start(point, part) }
   for knob in point.knobs.keys().reversed() {
     if @is_done { return }
     :tag(choice) = @layout.number(knob.field).role else continue
     point = @best_alternative(point, knob, @plan.tags_for(@layout, choice, knob.instance))
   }
+}
+
+// Padding comes and goes as a count grows, so a slide can step over the count that it needs.
+fn Search.try_each_count(edit self, take from: Point, alignment: Alignment) -> Point {
+  var point = from
+  for knob in point.knobs.keys() {
+    Number { role: :count, allowed, .. } = @layout.number(knob.field) else continue
+    if @is_done or @fruitless_work > max_fruitless_work { break }
+    point =
+      @best_alternative(point, knob, allowed.first_of_each_span(i128(alignment) + 1, max_values))
+  }
+
+  point
 }
 
 // Whether shared bytes suit both parts says nothing of the next place, so there's no sliding to
@@ -236,10 +264,10 @@ fn Search.try_each_start(edit self, from: Point, part: FieldId) {
   }
 }
 
-fn Search.best_alternative(edit self, from: Point, knob: Knob, tags: [i128]) -> Point {
+fn Search.best_alternative(edit self, from: Point, knob: Knob, values: [i128]) -> Point {
   var best = from
-  for tag in tags {
-    point = @try_with(from.knobs, knob, tag) else {
+  for value in values {
+    point = @try_with(from.knobs, knob, value) else {
       @note_no_room(from, knob)
       continue
     }
@@ -364,13 +392,21 @@ fn Search.try_knobs(edit self, knobs: Knobs) -> Point? {
 
   // Getting rid of strain may mean moving away from the plan's number, so that isn't held against
   // it.
-  distance = if draft.strain == 0 { draft.distance } else { 0 }
+  distance = if draft.strain == 0 { @way_to_go(draft) } else { 0 }
+  opening = if @plan.sought_padding(@layout) is none { 0 } else { -draft.knobs.size }
   inner_strain: (Int, i128) = match draft.inner_strain {
     some(inner) if @is_inside_out => (-inner.rank, inner.amount)
     else => (Int.min_value(), 0)
   }
 
-  score = Score { lacks_case: draft.shown is none, inner_strain, strain: draft.strain, distance }
+  score = Score {
+    lacks_case: draft.shown is none,
+    inner_strain,
+    strain: draft.strain,
+    distance,
+    opening,
+  }
+
   if draft.strain > 0 and is_nearer(draft.distance, @nearest) {
     // Sizes are put right one at a time, so many of them take more work than usual.
     if @is_inside_out and @hindrance.score is some(best) and score < best { @fruitless_work = 0 }
@@ -379,6 +415,17 @@ fn Search.try_knobs(edit self, knobs: Knobs) -> Point? {
 
   is_tangled = (draft.inner_strain?.amount else 0) < draft.strain
   Point { score, knobs: draft.knobs, is_tangled }
+}
+
+// The most padding comes just after none, so the way there is to use up what padding there is.
+fn Search.way_to_go(self, draft: Draft) -> i128 {
+  if @plan.sought_padding(@layout) is some(alignment)
+      and (@plan.case, draft.shown)
+        is (:valid(:padding(_, wanted)), some(:valid(:padding(_, size)))) {
+    return (size - wanted).floor_mod(alignment)
+  }
+
+  draft.distance
 }
 
 fn Search.consider(edit self, edit draft: Draft) {

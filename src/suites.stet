@@ -4,7 +4,7 @@ import ./builder { Obstacle }
 import ./cases { Boundary, Case, Rule }
 import ./examples { Example, covers, is_truthful }
 import ./layouts { Layout }
-import ./plans { MaxBytes }
+import ./plans { MaxBytes, Reach }
 import ./reader
 import ./search
 
@@ -75,7 +75,7 @@ spec fn loses_no_case(layout: Layout, suite: Suite, max_bytes: MaxBytes) -> Bool
 spec fn keeps_nearest(layout: Layout, suite: Suite, max_bytes: MaxBytes) -> Bool {
   every case in suite.missing {
     named = suite.excuses.get(case)?.nearest
-    (if search.find(layout, case, max_bytes).nearest is some(found) {
+    (if search.find(layout, case, max_bytes, first_reaches(case)).nearest is some(found) {
       is_as_near(case, named, found.shown)
     })
       and every file in propose(layout, cases.wanted(layout), max_bytes).files {
@@ -164,16 +164,16 @@ fn nearest_to(case: Case, found: Case?, seen: Set<Boundary>) -> Case? {
   var best = found
   for boundary in seen {
     distance = distance_between(limit, boundary) else continue
-    if best is some(:valid(other))
-        and distance_between(limit, other) is some(least)
-        and least <= distance {
-      continue
-    }
-
-    best = :valid(boundary)
+    if is_nearer(limit, distance, best) { best = :valid(boundary) }
   }
 
   best
+}
+
+fn is_nearer(limit: Boundary, distance: i128, best: Case?) -> Bool {
+  some(:valid(other)) = best else return true
+  least = distance_between(limit, other) else return true
+  distance < least
 }
 
 fn distance_between(a: Boundary, b: Boundary) -> i128? {
@@ -309,7 +309,8 @@ fn label_all(layout: Layout, files: [List<u8>], wanted: [Case]) -> List<Example>
 
 type Proposal {
   files: List<List<u8>> = [],
-  seen: Set<Boundary> = Set(),  // all that the valid files have
+  seen: Set<Boundary> = Set(),          // all that the valid files have
+  seen_exactly: Set<Boundary> = Set(),  // all that those without spare bytes have
   excuses: Map<Case, Excuse> = Map(),
 }
 
@@ -317,11 +318,13 @@ spec fn offers(layout: Layout, proposal: Proposal, case: Case) -> Bool {
   any file in proposal.files { reader.inspect(layout, file).shows(case) }
 }
 
-// There's a file for the case, or else an excuse that names the nearest that the search finds.
+// There's a file for the case, or else an excuse that's as near as the search first came.
 spec fn is_served(layout: Layout, proposal: Proposal, case: Case, max_bytes: MaxBytes) -> Bool {
   offers(layout, proposal, case)
     or (proposal.excuses.get(case) is some(excuse)
-      and excuse.nearest == search.find(layout, case, max_bytes).nearest?.shown)
+      and if search.find(layout, case, max_bytes, first_reaches(case)).nearest is some(found) {
+        is_as_near(case, excuse.nearest, found.shown)
+      })
 }
 
 // What it says of its files is true, and `seen` leaves nothing out.
@@ -332,6 +335,12 @@ spec fn is_consistent(layout: Layout, proposal: Proposal) -> Bool {
     and every boundary: Boundary {
       proposal.seen.has(boundary) == offers(layout, proposal, :valid(boundary))
     }
+}
+
+// A file that's made for a later case may have a boundary too, so further reaches can wait for
+// that.
+fn first_reaches(case: Case) -> List<Reach> {
+  if case is :valid(_) { [:usual] } else { Reach.all }
 }
 
 fn propose(layout: Layout, wanted: [Case], max_bytes: MaxBytes) -> Proposal {
@@ -346,19 +355,49 @@ fn propose(layout: Layout, wanted: [Case], max_bytes: MaxBytes) -> Proposal {
 
     if case is :valid(boundary) and proposal.seen.has(boundary) { continue }
 
-    outcome = search.find(layout, case, max_bytes)
+    outcome = search.find(layout, case, max_bytes, first_reaches(case))
     nearest = outcome.nearest?.shown
     if nearest != case {
       proposal.excuses[case] = Excuse { obstacle: outcome.obstacle, nearest }
     }
 
     found = outcome.nearest else continue
-    if found.shown is :valid(_) {
-      proposal.seen.add_all(reader.inspect(layout, found.bytes).boundaries)
-    }
-
+    if found.shown is :valid(_) { proposal.see(reader.inspect(layout, found.bytes).boundaries) }
     proposal.files.push(found.bytes)
   }
 
+  for reach in Reach.all[1..] {
+    for case in wanted {
+      if case is :valid(boundary) { proposal.retry(layout, boundary, max_bytes, reach) }
+    }
+  }
+
   proposal
+}
+
+fn Proposal.see(edit self, boundaries: Set<Boundary>) {
+  @seen.add_all(boundaries)
+  if not boundaries.has(:trailing) { @seen_exactly.add_all(boundaries) }
+}
+
+// Looks further for a boundary, unless a file that ends exactly has it.
+fn Proposal.retry(
+  edit self,
+  layout: Layout,
+  boundary: Boundary,
+  max_bytes: MaxBytes,
+  reach: Reach,
+) {
+  case = Case.valid(boundary)
+  excuse = @excuses.get(case) else return
+  if @seen_exactly.has(boundary) { return }
+  outcome = search.find(layout, case, max_bytes, [reach])
+  found = outcome.nearest else return
+  if is_nearer(boundary, found.distance, excuse.nearest) {
+    @excuses[case] = Excuse { obstacle: outcome.obstacle, nearest: found.shown }
+  }
+
+  // Trimming drops the first files first, so this one only stays if it has something new.
+  @see(reader.inspect(layout, found.bytes).boundaries)
+  @files.insert(0, found.bytes)
 }
