@@ -654,3 +654,20 @@ test "and so is padding that only a count between its limits needs" with scenari
     expect valid_bytes().has([3, 0, 'a', 'a', 'a', 0])
   })
 }
+
+test "a size has each of its listed values" with scenarios {
+  with_tool(() => {
+    layout =
+      `record r { s: u16le in 512, 1024, 2048, 4096 size of this file  n: u16le  x: bytes[n] }`
+    expect make_set(layout) == summary(4, 14, 4, 4)
+    expect valid_files().map(file => file.0).sorted() == [512, 1024, 2048, 4096]
+  })
+}
+
+test "a size that's 0, or at least 512, has all its rules" with scenarios {
+  with_tool(() => {
+    layout = `record r { s: u16le in 0, 512..4096 size of this file  n: u16le  x: bytes[n] }`
+    expect make_set(layout).contains("Rules tested: 4 of 4")
+    expect valid_files().map(file => file.0).sorted() == [512, 4096]
+  })
+}
