@@ -312,3 +312,33 @@ test "and the most padding is found, however large the alignment" (seed: u32) {
   text = "record r \{ h: bytes[{1 + rng.below(99)}]  n: u16le in 0..6000  d: bytes[n]  p: align {align} }"
   expect untested(text, 20_000).filter(what => what.contains("r.p")) == []
 }
+
+// Returns an `in` that lists the values, and some others that may be out of reach.
+fn listing(edit rng: Rng, values: [Int], others_below: Int) -> Text {
+  var all: List<Int> = values
+  for _ in 0..rng.below(4) { all.push_unique(rng.below([3, others_below][rng.below(2)])) }
+  "in {all.map(value => "{value}").join(", ")}"
+}
+
+test "sizes have each listed value that real files have, and all rules around them" (seed: u32) {
+  var rng = random.new(seed), fields = "", possible: List<Text> = ["r.m.magic", "no_trailing"]
+  item = [1, 1, 2, 4, 7][rng.below(5)]
+  var totals = List.filled(1 + rng.below(3), 3)
+  for i in 0..1 + rng.below(2) {
+    sizes = totals.map(_ => 2 + item * rng.below(100))
+    fields.add(" s{i}: u16le {listing(edit rng, sizes, 900)} size of d{i}  d{i}: list")
+    for file, size in sizes {
+      totals[file] += 2 + size
+      possible.push("r.s{i} = {size} (")
+    }
+  }
+
+  whole = if rng.below(2) == 0 { listing(edit rng, totals, 1500) } else { Text("") }
+  if whole != "" { possible += totals.map(total => "r.s = {total} (") }
+  text = """
+    record item \{ b: bytes[{item}] }
+    record list \{ n: u16le  d: item[n] }
+    record r \{ m: "M"  s: u16le {whole} size of this record {fields} }
+    """
+  expect untested(text, 1500).filter(what => possible.any(start => what.starts_with(start))) == []
+}
