@@ -2,6 +2,7 @@
 // repairs every size and offset to match what it really wrote, and notes where its checksums go.
 import ./cases { Case, Rule }
 import ./layouts { FieldId, Layout, Number, Pointer, RecordId }
+import ./numbers { Span }
 import ./plans { Knob, Knobs, Plan, Scope }
 import ./reader
 import ./seals { Seals }
@@ -111,7 +112,8 @@ fn Builder.append(edit self, count: i128, byte: u8) {
   @draft.bytes.grow_by(Int(count), byte)
 }
 
-fn Builder.add_strain(edit self, amount: i128, obstacle: Obstacle, rank: Size = 0) {
+// Strain without an obstacle only steers the search, and the file is still of use.
+fn Builder.add_strain(edit self, amount: i128, obstacle: Obstacle?, rank: Size = 0) {
   if amount == 0 { return }
   if @draft.obstacle is none { @draft.obstacle = obstacle }
   @draft.strain += amount
@@ -306,16 +308,25 @@ fn Builder.store(edit self, number: Number, target: Target, at: Size, value: i12
     @draft.distance = (value - wanted).abs()
   }
 
-  if number.role is :size(_) | :offset(_) and not number.allowed.has(value) {
-    obstacle: Obstacle = if number.has_rule {
-      :breaks(:of_field(id, :range))
-    } else {
-      :overflows(id)
-    }
+  if number.role is not :size(_) | :offset(_) { return }
+  strain = @span_to_head_for(number, target, value)?.distance_to(value)
+    else number.allowed.distance_to(value)
+  if strain == 0 { return }
+  obstacle: Obstacle = if number.has_rule { :breaks(:of_field(id, :range)) } else { :overflows(id) }
+  @add_strain(strain, if number.allowed.has(value) { none } else { obstacle }, rank)
+  if number.has_rule and number.role is :size(_) { @draft.misfits.add(id) }
+}
 
-    @add_strain(number.allowed.distance_to(value), obstacle, rank)
-    if number.has_rule and number.role is :size(_) { @draft.misfits.add(id) }
+// The nearest of the values that a size lists may be out of reach, as 0 is for the size of a file.
+fn Builder.span_to_head_for(edit self, number: Number, target: Target, value: i128) -> Span? {
+  spans = number.allowed.spans
+  if @plan.reach is :usual or number.role is not :size(_) or spans.size == 1 { return none }
+  if @case_at(target.frame, target.id) is some(:valid(:value(_, wanted))) {
+    return number.allowed.span_from(wanted)
   }
+
+  chosen = Int(@knob(target.frame, target.id))
+  if chosen > 0 { spans[chosen - 1] } else { number.allowed.span_from(value) }
 }
 
 // Writes a field that an offset points at, which usually goes after all that's been written.
@@ -425,7 +436,7 @@ fn Builder.overlap(edit self, target: Target, pointer: Pointer) {
 // Shared bytes can read as other counts and offsets than were written. Even if that breaks no rule,
 // it could leave spare bytes, or lead a reader through far more records than there are.
 fn Builder.check_shared_bytes(edit self, fields: Size) {
-  if @draft.shown is none or @draft.strain > 0 { return }
+  if @draft.shown is none or @draft.obstacle is not none { return }
   replace(edit @draft.seals, Seals {}).apply(@layout, edit @draft.bytes)
   findings =
     reader.inspect_within(@layout, @draft.bytes, fields) else return @add_strain(1, :no_place)

@@ -58,9 +58,14 @@ pub fn Values.has(self, value: i128) -> Bool {
   @at_least(value) == value
 }
 
+// Returns the span that has `value`, or else the next one up.
+pub fn Values.span_from(self, value: i128) -> Span? {
+  try @spans.get(@spans.partition_point(each => each.high < value))
+}
+
 // Returns the lowest allowed value that isn't below `value`.
 pub fn Values.at_least(self, value: i128) -> i128? {
-  span = try @spans.get(@spans.partition_point(each => each.high < value))
+  span = try @span_from(value)
   max(span.low, value)
 }
 

@@ -31,12 +31,20 @@ pub type Method =
 // How far the search goes. Each reach costs time, so it waits until those before have fallen short.
 pub type Reach =
   | usual
-  | wider  // Counts are tried one by one for padding.
+  | wider  // Counts are tried one by one for padding, and so are the values that a size lists.
 
-fn Reach.can_help(self, layout: Layout, case: Case) -> Bool {
+fn Reach.can_help(self, layout: Layout, case: Case, max_bytes: MaxBytes) -> Bool {
+  if case is :faulty(:value(id, value))
+      and layout.number(id).role is :size(_) | :offset(_)
+      and value > max_bytes {
+    return self is :usual
+  }
+
   match self {
     :usual => true
-    :wider => padding_alignment(layout, case) is not none
+    :wider => padding_alignment(layout, case) is not none or layout.fields.any(field => {
+      field.shape is :number(Number { role: :size(_), allowed, .. }) and allowed.spans.size > 1
+    })
   }
 }
 
@@ -53,6 +61,8 @@ pub fn Plan.sought_padding(self, layout: Layout) -> Alignment? {
 
 // A knob is a number that the search may change: a count, a tag, or the gap that an offset skips,
 // in units of its alignment. For a part that's to share bytes, it's how far to go back instead.
+// For a size that lists its values, it's which of its spans to head for, counting from 1. At 0,
+// that's the next one up.
 // A field occurs many times in an array, but has few knobs: one for the record on the route, and in
 // each scope, one for the first other record and one for all the rest. That's enough to make a size
 // grow in large steps, and then to adjust it in small ones.
@@ -100,7 +110,7 @@ pub fn for_case(
   routes: List<List<FieldId>> = if case.field() is some(id) { routes_to(layout, id) } else { [[]] }
   apart = Set.of(case.field().map(id => sharing_fields(layout, id)) else [])
   choices_to_fill(layout, case).flat_map(filled => {
-    reaches.filter(reach => reach.can_help(layout, case)).flat_map(reach => {
+    reaches.filter(reach => reach.can_help(layout, case, max_bytes)).flat_map(reach => {
       routes.flat_map(route => {
         methods_for(layout, case, filled, route, reach)
           .map(method => Plan { case, route, method, reach, filled, defaults, apart, max_bytes })

@@ -101,6 +101,7 @@ type Search {
   plan: Plan,
   frontier: Heap<Point> = Heap(),
   visited: Set<List<i128>> = Set(),
+  headings_tried: Set<List<i128>> = Set(),  // the spans that sizes have headed for, with the tags
   nearest: Found? = none,
   seals: Seals = Seals {},  // the checksums that the nearest file still lacks
   // the distance of the nearest draft that wasn't usable, and why
@@ -168,12 +169,12 @@ fn Search.sealed(take self) -> Found? {
 
 // Returns false if each of its starting points is too large.
 fn Search.run(edit self) -> Bool {
-  (@frontier, @visited, @fruitless_work) = (Heap(), Set(), 0)
+  (@frontier, @visited, @headings_tried, @fruitless_work) = (Heap(), Set(), Set(), 0)
   starts = starting_points(@layout, @plan).filter_map(knobs => @try_knobs(knobs))
   @starts_tangled = starts.any(start => start.is_tangled)
   for start in starts { @explore(start) }
   for _ in 0..max_rounds {
-    if @is_done or @fruitless_work > max_fruitless_work { break }
+    if @is_spent() { break }
     point = @frontier.pop(is_better) else break
     @explore(point)
   }
@@ -201,6 +202,8 @@ fn Search.untangle_sizes(edit self) -> Bool {
   (@plan.apart.size, @is_inside_out) != before
 }
 
+fn Search.is_spent(self) -> Bool { @is_done or @fruitless_work > max_fruitless_work }
+
 fn is_better(a: Point, b: Point) -> Bool { a.score < b.score }
 
 // A count is tried at its limit first. If that won't do, it can work its way down or up.
@@ -223,13 +226,9 @@ fn Search.remember(edit self, point: Point) {
 // Turns each knob in turn to where it does most good. Tags come last, and the innermost first, so
 // that an alternative has had its chance before it's replaced.
 fn Search.explore(edit self, from: Point) {
-  var point = from
-  for knob, _ in from.knobs {
-    if @layout.number(knob.field).role is :tag(_) { continue }
-    for direction in [1, -1] { point = @slide(point, knob, direction) }
-  }
-
+  var point = @slide_each(from)
   @remember(point)
+  point = @try_each_span(point)
   if @plan.sought_padding(@layout) is some(alignment) { point = @try_each_count(point, alignment) }
   if @plan.case is :valid(:shared(part)) { @try_each_start(point, part) }
   for knob in point.knobs.keys().reversed() {
@@ -239,12 +238,42 @@ fn Search.explore(edit self, from: Point) {
   }
 }
 
+fn Search.slide_each(edit self, from: Point) -> Point {
+  var point = from
+  for knob, _ in from.knobs {
+    if @layout.number(knob.field).role is :tag(_) | :size(_) { continue }
+    for direction in [1, -1] { point = @slide(point, knob, direction) }
+  }
+
+  point
+}
+
+// Heading for another of a size's spans adds strain, until the other knobs have followed.
+fn Search.try_each_span(edit self, take from: Point) -> Point {
+  var best = from
+  for knob in best.knobs.keys() {
+    Number { role: :size(_), allowed, .. } = @layout.number(knob.field) else continue
+    for at, span in allowed.spans.first_items(max_values) {
+      if @is_spent() or span.low > @plan.max_bytes { break }
+      start = @try_with(best.knobs, knob, at + 1) else continue
+      headings =
+        start.knobs.filter((each, _) => @layout.number(each.field).role is :tag(_) | :size(_))
+      if not @headings_tried.put(headings.values()) { continue }
+      point = @slide_each(start)
+      @remember(point)
+      if is_better(point, best) { best = point }
+    }
+  }
+
+  best
+}
+
 // Padding comes and goes as a count grows, so a slide can step over the count that it needs.
 fn Search.try_each_count(edit self, take from: Point, alignment: Alignment) -> Point {
   var point = from
   for knob in point.knobs.keys() {
     Number { role: :count, allowed, .. } = @layout.number(knob.field) else continue
-    if @is_done or @fruitless_work > max_fruitless_work { break }
+    if @is_spent() { break }
     point =
       @best_alternative(point, knob, allowed.first_of_each_span(i128(alignment) + 1, max_values))
   }
@@ -257,7 +286,7 @@ fn Search.try_each_count(edit self, take from: Point, alignment: Alignment) -> P
 fn Search.try_each_start(edit self, from: Point, part: FieldId) {
   knob = Knob { field: @layout.pointer(part).offset, instance: :on_route }
   var steps_back = 0
-  while not @is_done and @fruitless_work <= max_fruitless_work {
+  while not @is_spent() {
     point = @try_with(from.knobs, knob, steps_back) else return
     if point.score.lacks_case { return }
     steps_back += 1
