@@ -671,3 +671,30 @@ test "a size that's 0, or at least 512, has all its rules" with scenarios {
     expect valid_files().map(file => file.0).sorted() == [512, 4096]
   })
 }
+
+test "an offset that's 0, or at least 512, gets valid files" with scenarios {
+  with_tool(() => {
+    expect make_set(`record r { m: "FW"  o: u16le in 0, 512..4096  d: bytes[16] at o }`)
+      == summary(2, 13, 6, 2)
+    expect valid_files().map(file => file.0).sorted() == [528, 4112]
+  })
+}
+
+test "and an optional part at such an offset has its record tested" with scenarios {
+  with_tool(() => {
+    layout = `
+      record x { v: "VW" }
+      record r { t: u8  o: u16le in 0, 512  d: choice t { 0: nothing  1: x } at o }
+      `
+    expect make_set(layout)
+      == "Files: 2 valid, 11 faulty\nRules tested: 6 of 7\nUncovered: r.d.separate\n"
+        + "Boundaries and faults without a file: 2\n"
+  })
+}
+
+test "an offset has each of its listed values" with scenarios {
+  with_tool(() => {
+    _ = make_set(`record r { o: u16le in 512, 1024, 4096  d: bytes[16] at o }`)
+    expect valid_files().map(file => file.0).sorted() == [528, 1040, 4112]
+  })
+}
