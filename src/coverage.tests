@@ -340,5 +340,48 @@ test "sizes have each listed value that real files have, and all rules around th
     record list \{ n: u16le  d: item[n] }
     record r \{ m: "M"  s: u16le {whole} size of this record {fields} }
     """
-  expect untested(text, 1500).filter(what => possible.any(start => what.starts_with(start))) == []
+  expect_files(text, 1500, possible)
+}
+
+// No rule, boundary or fault that starts with one of `possible` may be listed.
+fn expect_files(text: Str, max_bytes: Int, possible: [Text]) {
+  expect untested(text, max_bytes).filter(what => possible.any(start => what.starts_with(start)))
+    == []
+}
+
+// Each part lies in a slot of 40 bytes, and `slots` has those of one real file after another.
+fn check_parts_in_slots(edit rng: Rng, slots: [List<Int>]) {
+  var fields = "", possible: List<Text> = ["r.m.magic", "no_trailing"]
+  var records: Text = `record text { n: u8 in 1..9  d: bytes[n]  p: align 4  m: "T" }`
+  for i in 0..slots[0].size {
+    align = [1, 1, 2, 8][rng.below(4)]
+    (base, origin) = [(0, "file"), (8, "record")][rng.below(2)]
+    offsets = Set.of(slots.map(file => 40 * file[i] + 48 - base)).keys()
+    part: List<Text> = ["x{i}", "x{i}[k{i}]", "choice k{i} \{ 0: nothing  1: x{i} }"]
+    records.add("\nrecord x{i} \{ m: \"XY\"  t: text }")
+    fields.add(" k{i}: u8  o{i}: u16le {listing(edit rng, offsets, 400)}")
+    fields.add(" d{i}: {part[rng.below(3)]} at o{i} from this {origin} align {align}")
+    possible += offsets.map(offset => "parts.o{i} = {offset} (")
+    possible += ["x{i}.m.magic", "a gap before parts.d{i}", "parts.o{i}.range"]
+  }
+
+  text = """
+    {records}
+    record parts \{ {fields} }
+    record r \{ m: "M"[8]  parts: parts }
+    """
+  expect_files(
+    text,
+    500,
+    possible + ["text.n = 9 (", "text.n.range", "text.m.magic", "text.p.padding"],
+  )
+}
+
+test "offsets have each listed value that real files have, and all rules of their parts" (
+  seed: u32,
+) {
+  var rng = random.new(seed)
+  parts = 1 + rng.below(3)
+  slots = List.filled_by(1 + rng.below(3), _ => List.filled_by(parts, i => 3 * i + rng.below(3)))
+  check_parts_in_slots(edit rng, slots)
 }
