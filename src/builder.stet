@@ -1,8 +1,12 @@
 // Builds one file from a plan. It lays out the fields, makes the plan's fault on the way, and then
 // repairs every size and offset to match what it really wrote, and notes where its checksums go.
+part arranged
+
+import ./arrangement { Body, Need, Part }
+import ./canvas { Canvas, Firmness }
 import ./cases { Case, Rule }
-import ./layouts { FieldId, Layout, Number, Pointer, RecordId }
-import ./numbers { Span }
+import ./layouts { Alignment, FieldId, Layout, Number, Pointer, RecordId }
+import ./numbers { Span, Values }
 import ./plans { Knob, Knobs, Plan, Scope }
 import ./reader
 import ./seals { Seals }
@@ -22,6 +26,7 @@ pub data Draft {
   inner_strain: RankedStrain? = none,  // the part of it that has the lowest rank
   obstacle: Obstacle? = none,  // the first cause of strain
   misfits: Set<FieldId> = Set(),  // the sizes that are outside their `in`
+  sharers: Set<FieldId> = Set(),  // the offsets of arranged parts that share bytes
   work: Int = 0,  // about how long it took to build, in fields
 }
 
@@ -52,15 +57,7 @@ pub fn build(layout: Layout, plan: Plan, knobs: Knobs) -> Draft {
 
   if plan.case is :faulty(:empty) { return Draft { shown: plan.case } }
   var builder = Builder { layout, plan, settings: knobs, focus: plan.case.field() }
-  builder.record(layout.root(), is_on_route: true, scope: Scope {})
-  builder.last_part = (0, builder.end())
-  var next = 0
-  while next < builder.targets.size {
-    builder.place(builder.targets[next])
-    next += 1
-  }
-
-  builder.append(max(builder.least_size - builder.end(), 0), junk_byte)
+  if plan.is_arranged { builder.write_arranged() } else { builder.write_in_order() }
   if plan.case is :valid(:trailing) | :faulty(:trailing) { builder.add_spare_bytes() }
   if plan.case is :valid(:ordinary) { builder.show_case() }
   builder.repair()
@@ -69,7 +66,7 @@ pub fn build(layout: Layout, plan: Plan, knobs: Knobs) -> Draft {
   if not builder.draft.seals.records.is_empty() { builder.hand_over_slots() }
   if builder.draft.seals.fault is not none { builder.spoil_checksum() }
   if builder.draft.seals.repeated(layout) is some(id) { builder.check_repeated_checksum(id) }
-  if plan.case is :valid(:shared(_)) { builder.check_shared_bytes(fields) }
+  if builder.may_read_otherwise() { builder.check_with_reader(fields) }
   builder.draft
 }
 
@@ -88,6 +85,13 @@ type Builder {
   blanks: List<Target> = [],  // the sizes and offsets, which `repair` fills in
   left_out: Target? = none,
   records: List<(RecordId, Base)> = [],  // only listed for a checksum's fault
+
+  // The rest is only for a plan that's arranged.
+  origin: Size = 0,               // where the draft's bytes lie in the file
+  firmness: List<Firmness> = [],  // of each of those bytes
+  is_surveying: Bool = false,
+  paddings: List<(Size, Alignment)> = [],
+  earlier_work: Int = 0,
 }
   claim @draft.bytes.size <= @plan.max_bytes
   claim @focus == @plan.case.field() and is_measured(@plan, @draft)
@@ -97,8 +101,8 @@ type Builder {
 type Frame { slots: Base, start: Size, is_on_route: Bool, scope: Scope }
 type Target { frame: Frame, id: FieldId }
 
-fn Builder.end(self) -> Size { @draft.bytes.size }
-fn Builder.work(self) -> Int { @slots.size + @end() / 64 }
+fn Builder.end(self) -> Size { @origin + @draft.bytes.size }
+fn Builder.work(self) -> Int { @earlier_work + @slots.size + @end() / 64 }
 fn Builder.slot(self, frame: Frame, id: FieldId) -> edit Slot { @slots[frame.slots + id] }
 fn Builder.show_case(edit self) { (@draft.shown, @draft.distance) = (@plan.case, 0) }
 
@@ -139,6 +143,18 @@ fn Builder.knob(edit self, frame: Frame, field: FieldId) -> i128 {
   value = @settings.get(knob) else @plan.default_for(@layout, knob)
   @draft.knobs[knob] = value
   value
+}
+
+fn Builder.write_in_order(edit self) {
+  @record(@layout.root(), is_on_route: true, scope: Scope {})
+  @last_part = (0, @end())
+  var next = 0
+  while next < @targets.size {
+    @place(@targets[next])
+    next += 1
+  }
+
+  @append(max(@least_size - @end(), 0), junk_byte)
 }
 
 fn Builder.record(edit self, record_id: RecordId, is_on_route: Bool, scope: Scope) {
@@ -213,7 +229,11 @@ fn Builder.item(edit self, frame: Frame, id: FieldId) {
     :byte => @append(1, data_byte)
     :magic(bytes) => {
       @append(bytes.size, 0)
-      @draft.bytes[start..].copy_from(bytes)
+      @draft.bytes[start - @origin..].copy_from(bytes)
+    }
+    :padding(alignment) if @is_surveying => {
+      @paddings.push((start, alignment))
+      @append(1, 0)
     }
     :padding(alignment) => @append((-start).floor_mod(alignment), 0)
     :record(record) => @record(record, leads_on, scope)
@@ -224,6 +244,7 @@ fn Builder.item(edit self, frame: Frame, id: FieldId) {
     }
   }
 
+  if @plan.is_arranged { @note_firmness(frame, id) }
   if @case_at(frame, id) is some(case) { @finish_item(case, start) }
 }
 
@@ -248,12 +269,12 @@ fn Builder.finish_item(edit self, case: Case, start: Size) {
 }
 
 fn Builder.flip_bit(edit self, at: Size) {
-  @draft.bytes[at] ^= 1
+  @draft.bytes[at - @origin] ^= 1
   @show_case()
 }
 
 fn Builder.cut_at(edit self, at: Size) {
-  @draft.bytes.truncate(at)
+  @draft.bytes.truncate(at - @origin)
   @is_cut = true
   if at > 0 { @show_case() }  // An empty file is a case of its own.
 }
@@ -276,25 +297,22 @@ fn Builder.number(edit self, number: Number, frame: Frame, id: FieldId) {
   }
 
   @slot(frame, id).value = value
-  @store(number, Target { frame, id }, start, value)
+  @store(number, Target { frame, id }, start - @origin, value)
 }
 
 // Writes a number, and notes how far it is from what it should be.
 fn Builder.store(edit self, number: Number, target: Target, at: Size, value: i128) {
   Target { frame, id } = target
-  limits = number.format.span()
-  if limits.has(value) {
+  if number.format.span().has(value) {
     number.format.store(value, edit @draft.bytes[at..at + number.format.width])
   }
 
   rank = if number.role is :size(extent) { @layout.rank(extent) } else { 0 }
   case = @case_at(frame, id)
   if case is some(:faulty(:value(_, wanted))) {
-    hole = number.allowed.holes_in(limits).first_where(each => each.has(wanted))
-      else panic("a faulty value is one that isn't allowed")
     @draft.shown = :faulty(:value(id, value))
     @draft.distance = (value - wanted).abs()
-    return @add_strain(hole.distance_to(value), :no_place, rank)
+    return @add_strain(number.hole_around(wanted).distance_to(value), :no_place, rank)
   }
 
   if case is some(:valid(:value(_, wanted))) and number.role is not :tag(_) {
@@ -402,7 +420,7 @@ fn Builder.leave_out(edit self, target: Target) {
   // A record that won't be in the file needn't fit in it, and `nothing` would be a worse test.
   if @plan.filled.has(target.id) and not @layout.fields[target.id].is_sized { return }
 
-  (end, targets, blanks, first_slot) = (@end(), @targets.size, @blanks.size, @slots.size)
+  (end, targets, blanks, first_slot) = (@draft.bytes.size, @targets.size, @blanks.size, @slots.size)
   @field(target.frame, target.id)
   @draft.bytes.truncate(end)
   @targets.truncate(targets)
@@ -433,17 +451,32 @@ fn Builder.overlap(edit self, target: Target, pointer: Pointer) {
   @draft.bytes[start + lost..start + earlier.size].copy_from(earlier[lost..])
 }
 
+fn Builder.may_read_otherwise(self) -> Bool {
+  @plan.case is :valid(:shared(_))
+    or not @draft.sharers.is_empty()
+    or (@plan.is_arranged and @plan.case is :valid(:gap(_)))  // An empty part may lie in the gap.
+}
+
 // Shared bytes can read as other counts and offsets than were written. Even if that breaks no rule,
 // it could leave spare bytes, or lead a reader through far more records than there are.
-fn Builder.check_shared_bytes(edit self, fields: Size) {
-  if @draft.shown is none or @draft.obstacle is not none { return }
+fn Builder.check_with_reader(edit self, fields: Size) {
+  shown = @draft.shown else return
+  if @draft.obstacle is not none { return }
   replace(edit @draft.seals, Seals {}).apply(@layout, edit @draft.bytes)
-  findings =
-    reader.inspect_within(@layout, @draft.bytes, fields) else return @add_strain(1, :no_place)
-  if findings.faults.first() is some(fault) { return @add_strain(1, :breaks(fault.rule(@layout))) }
-  if not findings.shows(@plan.case) or findings.shows(:valid(:trailing)) {
-    @add_strain(1, :no_place)
+  findings = reader.inspect_within(
+    @layout,
+    @draft.bytes,
+    fields,
+    enough_faults: 2 + @draft.sharers.size,
+  ) else return @add_strain(1 + @draft.sharers.size, :no_place)
+  others = findings.faults.filter(fault => shown != :faulty(fault))
+  if others.first() is some(fault) {
+    // Where several parts share bytes, this lets the search put them right one at a time.
+    return @add_strain(min(others.size, 1 + @draft.sharers.size), :breaks(fault.rule(@layout)))
   }
+
+  has_stray_bytes = findings.boundaries.has(:trailing) and shown is not :valid(:trailing)
+  if not findings.shows(shown) or has_stray_bytes { @add_strain(1, :no_place) }
 }
 
 fn Builder.add_spare_bytes(edit self) {
@@ -458,12 +491,17 @@ fn Builder.add_spare_bytes(edit self) {
   }
 }
 
+// Whether a number is all there, and not cut short.
+fn Builder.is_whole(self, frame: Frame, id: FieldId) -> Bool {
+  @slot(frame, id).size >= @layout.number(id).format.width
+}
+
 fn Builder.repair(edit self) {
   for blank in @blanks.take() {
     Target { frame, id } = blank
     number = @layout.number(id)
     slot = @slot(frame, id)
-    if slot.size < number.format.width { continue }  // The file is cut inside it.
+    if not @is_whole(frame, id) { continue }
     error = if @case_at(frame, id) is some(:faulty(:size(_, amount))) { amount } else { 0 }
     if error != 0 { @show_case() }
     value = match number.role {
@@ -569,7 +607,8 @@ fn Builder.offset_past_end(edit self, pointer: Pointer, base: Size) -> i128 {
   }
 
   unaligned = allowed.at_least(first_outside) else first_outside
-  nearest = unaligned + (-unaligned - base).floor_mod(pointer.alignment)
+  aligned = unaligned + (-unaligned - base).floor_mod(pointer.alignment)
+  nearest = allowed.step_through(aligned, pointer.alignment, 0)
   if nearest == farthest { @add_strain(1, :no_place) }
   nearest
 }

@@ -1,7 +1,7 @@
 // The description of a binary format. Only the parser makes one, and it sees to it that each id in
 // a layout refers to a field or a record of the right kind.
 import ./checksums { Algorithm }
-import ./numbers { Format, Values }
+import ./numbers { Format, Span, Values }
 
 pub type FieldId = Size   // a position in Layout.fields
 pub type RecordId = Size  // a position in Layout.records
@@ -49,6 +49,12 @@ pub data Number {
   has_rule: Bool,
   role: Role = :plain,
   optional_choices: List<FieldId> = [],  // the optional ones that it's the count or the offset of
+}
+
+// Returns the run of values that aren't allowed, around one of them.
+pub fn Number.hole_around(self, value: i128) -> Span {
+  @allowed.holes_in(@format.span()).first_where(each => each.has(value))
+    else panic("a faulty value is one that isn't allowed")
 }
 
 // A tag names its choice, and an offset names the field that it points at.
@@ -186,6 +192,20 @@ pub fn Layout.can_grow(self, extent: Extent, governor: FieldId) -> Bool {
     field.count == :given_by(governor)
       or (field.shape is :choice(choice) and choice.tag == governor)
   })
+}
+
+// A number is listed if its `in` has more than one span.
+pub fn Layout.has_listed_size(self) -> Bool {
+  @fields.any(
+    field => field.shape is :number(Number { role: :size(_), allowed, .. })
+      and allowed.spans.size > 1
+  )
+}
+
+pub fn Layout.has_listed_offset(self) -> Bool {
+  @fields.any(
+    field => field.pointer is some(pointer) and @number(pointer.offset).allowed.spans.size > 1
+  )
 }
 
 pub fn Layout.largest_alignment(self) -> Alignment {

@@ -85,6 +85,19 @@ pub fn Values.first_by_steps(self, first: i128, step: Int) -> i128? {
   }
 }
 
+// Returns the allowed value that comes after `skip` others, going up from `first` by steps. If they
+// run out, it goes on through values that aren't allowed.
+pub fn Values.step_through(self, first: i128, step: Int, skip: i128) -> i128 {
+  var next = first, left = skip
+  while @first_by_steps(next, step) is some(value) and @span_from(value) is some(span) {
+    in_span = (span.high - value) / step + 1
+    if left < in_span { return value + left * step }
+    (next, left) = (value + in_span * step, left - in_span)
+  }
+
+  next + left * step
+}
+
 // Returns the lowest `count` values of each span, up to `total` in all.
 pub fn Values.first_of_each_span(self, count: i128, total: Size) -> List<i128> {
   var values = List<i128>()

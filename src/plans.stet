@@ -10,6 +10,7 @@ pub data Plan {
   route: List<FieldId>,  // the fields that lead from the file's record to the case's field, and it
   method: Method,
   reach: Reach,
+  is_arranged: Bool,      // The parts go where their offsets allow, and not one after another.
   filled: List<FieldId>,  // choices in the case's record whose tags have to name a record
   defaults: List<i128>,   // each field's value, or for an offset, the gap before what it points at
   apart: Set<FieldId>,    // sized fields whose contents share no knob with what's outside them
@@ -26,12 +27,14 @@ pub type Method =
   | fill_up     // Spare bytes go on until the file has a size that's allowed.
   | no_item     // A tag names a record, but its array starts at its lowest count, which may be 0.
   | empty_part  // An offset takes its value wherever that points, since its part is empty.
+  | pinned      // An arranged part goes where the case's offset points, and the others make way.
   | any_item    // Padding is tested in whichever item has some, and not just in the last.
 
 // How far the search goes. Each reach costs time, so it waits until those before have fallen short.
 pub type Reach =
   | usual
-  | wider  // Counts are tried one by one for padding, and so are the values that a size lists.
+  // Counts are tried one by one for padding, as are a size's spans, and parts are arranged.
+  | wider
 
 fn Reach.can_help(self, layout: Layout, case: Case, max_bytes: MaxBytes) -> Bool {
   if case is :faulty(:value(id, value))
@@ -42,10 +45,13 @@ fn Reach.can_help(self, layout: Layout, case: Case, max_bytes: MaxBytes) -> Bool
 
   match self {
     :usual => true
-    :wider => padding_alignment(layout, case) is not none or layout.fields.any(field => {
-      field.shape is :number(Number { role: :size(_), allowed, .. }) and allowed.spans.size > 1
-    })
+    :wider =>
+      padding_alignment(layout, case) is not none or layout.has_listed_size() or @arranges(layout)
   }
+}
+
+fn Reach.arranges(self, layout: Layout) -> Bool {
+  self is not :usual and layout.has_listed_offset()
 }
 
 // Returns none unless the case is about padding.
@@ -60,7 +66,8 @@ pub fn Plan.sought_padding(self, layout: Layout) -> Alignment? {
 }
 
 // A knob is a number that the search may change: a count, a tag, or the gap that an offset skips,
-// in units of its alignment. For a part that's to share bytes, it's how far to go back instead.
+// in units of its alignment. For a part that's to share bytes, it's how far to go back instead, and
+// for one that's arranged, how many places to pass over.
 // For a size that lists its values, it's which of its spans to head for, counting from 1. At 0,
 // that's the next one up.
 // A field occurs many times in an array, but has few knobs: one for the record on the route, and in
@@ -111,9 +118,19 @@ pub fn for_case(
   apart = Set.of(case.field().map(id => sharing_fields(layout, id)) else [])
   choices_to_fill(layout, case).flat_map(filled => {
     reaches.filter(reach => reach.can_help(layout, case, max_bytes)).flat_map(reach => {
+      is_arranged = reach.arranges(layout)
       routes.flat_map(route => {
-        methods_for(layout, case, filled, route, reach)
-          .map(method => Plan { case, route, method, reach, filled, defaults, apart, max_bytes })
+        methods_for(layout, case, filled, route, reach).map(method => Plan {
+          case,
+          route,
+          method,
+          reach,
+          is_arranged,
+          filled,
+          defaults,
+          apart,
+          max_bytes,
+        })
       })
     })
   })
@@ -144,8 +161,13 @@ fn methods_for(
   route: [FieldId],
   reach: Reach,
 ) -> List<Method> {
+  is_arranged = reach.arranges(layout)
   var methods: List<Method> = match case {
     :faulty(:cut(_)) => [:usual, :whole_item]
+    :faulty(:overlap(_)) if is_arranged => [:usual]
+    :valid(:shared(_)) if is_arranged => [:same_start, :usual]
+    :valid(:value(id, _)) | :faulty(:value(id, _))
+      if is_arranged and layout.number(id).role is :offset(_) => [:pinned, :usual]
     :faulty(:overlap(_)) => [:usual, :overwrite, :same_start]
     :valid(:shared(_)) => [:same_start, :usual, :overwrite]
     :valid(:trailing) => [:usual, :fill_up]

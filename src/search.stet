@@ -12,6 +12,7 @@ import ./seals { Seals }
 const max_rounds = 64
 const max_fruitless_work = 200_000
 const max_values = 64  // of one knob, where they're tried one by one
+const max_shared_places = 256
 
 pub data Found { bytes: List<u8>, shown: Case, distance: i128 }
 
@@ -85,7 +86,12 @@ type Score {
 
 Score is Ordered
 
-type Point { score: Score, knobs: Knobs, is_tangled: Bool }  // It has strain of several ranks.
+type Point {
+  score: Score,
+  knobs: Knobs,
+  is_tangled: Bool,  // It has strain of several ranks.
+  sharers: Set<FieldId>,
+}
 
 // The sizes that were out of range in the best strained drafts that would have been nearer.
 type Hindrance { score: Score? = none, misfits: Set<FieldId> = Set() }
@@ -173,6 +179,7 @@ fn Search.run(edit self) -> Bool {
   starts = starting_points(@layout, @plan).filter_map(knobs => @try_knobs(knobs))
   @starts_tangled = starts.any(start => start.is_tangled)
   for start in starts { @explore(start) }
+  if @frontier.peek() is some(best) and best.score.strain > 0 { @try_each_shared_place(best) }
   for _ in 0..max_rounds {
     if @is_spent() { break }
     point = @frontier.pop(is_better) else break
@@ -230,7 +237,7 @@ fn Search.explore(edit self, from: Point) {
   @remember(point)
   point = @try_each_span(point)
   if @plan.sought_padding(@layout) is some(alignment) { point = @try_each_count(point, alignment) }
-  if @plan.case is :valid(:shared(part)) { @try_each_start(point, part) }
+  if @plan.case is :valid(:shared(part)) and not @plan.is_arranged { @try_each_start(point, part) }
   for knob in point.knobs.keys().reversed() {
     if @is_done { return }
     :tag(choice) = @layout.number(knob.field).role else continue
@@ -291,6 +298,22 @@ fn Search.try_each_start(edit self, from: Point, part: FieldId) {
     if point.score.lacks_case { return }
     steps_back += 1
   }
+}
+
+// The same goes for each arranged part that shares bytes.
+fn Search.try_each_shared_place(edit self, take from: Point) {
+  var best = from
+  for knob in best.knobs.keys() {
+    if not best.sharers.has(knob.field) { continue }
+    for skip in 0..max_shared_places {
+      if @is_spent() { break }
+      point = @try_with(best.knobs, knob, skip) else continue
+      if point.score.lacks_case or not point.sharers.has(knob.field) { break }
+      if is_better(point, best) { best = point }
+    }
+  }
+
+  @remember(best)
 }
 
 fn Search.best_alternative(edit self, from: Point, knob: Knob, values: [i128]) -> Point {
@@ -443,7 +466,7 @@ fn Search.try_knobs(edit self, knobs: Knobs) -> Point? {
   }
 
   is_tangled = (draft.inner_strain?.amount else 0) < draft.strain
-  Point { score, knobs: draft.knobs, is_tangled }
+  Point { score, knobs: draft.knobs, is_tangled, sharers: draft.sharers }
 }
 
 // The most padding comes just after none, so the way there is to use up what padding there is.

@@ -380,6 +380,12 @@ fn Proposal.see(edit self, boundaries: Set<Boundary>) {
   if not boundaries.has(:trailing) { @seen_exactly.add_all(boundaries) }
 }
 
+// Whether the search already came as near as a further reach could be expected to.
+fn is_beyond_help(boundary: Boundary, excuse: Excuse, max_bytes: MaxBytes) -> Bool {
+  :value(_, limit) | :records(_, limit) = boundary else return false
+  excuse.nearest is not none and excuse.obstacle is :too_large and limit > max_bytes
+}
+
 // Looks further for a boundary, unless a file that ends exactly has it.
 fn Proposal.retry(
   edit self,
@@ -390,7 +396,7 @@ fn Proposal.retry(
 ) {
   case = Case.valid(boundary)
   excuse = @excuses.get(case) else return
-  if @seen_exactly.has(boundary) { return }
+  if @seen_exactly.has(boundary) or is_beyond_help(boundary, excuse, max_bytes) { return }
   outcome = search.find(layout, case, max_bytes, [reach])
   found = outcome.nearest else return
   if is_nearer(boundary, found.distance, excuse.nearest) {

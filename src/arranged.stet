@@ -1,0 +1,145 @@
+// Writes a file whose parts needn't follow one another. A first builder surveys the parts, and a
+// second writes the same ones where they've been arranged to lie. Each holds one part at a time.
+part of builder
+
+fn Builder.write_arranged(edit self) {
+  var surveyor = Builder {
+    layout: @layout,
+    plan: @plan,
+    settings: @settings,
+    focus: @focus,
+    is_surveying: true,
+  }
+
+  (header, parts) = surveyor.survey()
+  starts = arrangement.arrange(@layout, header, parts)
+  @earlier_work = 2 * surveyor.work()
+
+  var canvas = Canvas(junk_byte), cut: Size? = none, next = 0
+  @record(@layout.root(), is_on_route: true, scope: Scope {})
+  _ = canvas.paint(0, @draft.bytes, @firmness)
+  if @is_cut { cut = @end() }
+  while next < @targets.size {
+    // The survey only has other parts if it cut some padding that's now empty.
+    start = starts.get(next) else canvas.bytes.size
+    target = @targets[next]
+    next += 1
+    if @write_part(target, start) is none { continue }
+    if @is_cut {
+      cut = @end()
+      @add_strain(max(canvas.bytes.size - @end(), 0), :no_place)
+    }
+
+    @firmness.grow_to(@draft.bytes.size, :any_value)
+    is_shared = canvas.paint(@origin, @draft.bytes, @firmness)
+    if is_shared { @draft.sharers.add(@layout.pointer(target.id).offset) }
+    match @need(target) {
+      :gap if @end() > @origin => @show_case()
+      :overlap if is_shared => @show_case()
+      :misaligned(_) => @show_case()
+      else => {}
+    }
+  }
+
+  (@origin, @draft.bytes) = (0, canvas.bytes)
+  if cut is some(end) { @end_file_at(end) }
+}
+
+fn Builder.survey(edit self) -> (Body, List<Part>) {
+  @record(@layout.root(), is_on_route: true, scope: Scope {})
+  header = @body()
+  var parts = List<Part>(), holders = List<Size>(), total = header.size
+  while parts.size < @targets.size {
+    holders.grow_to(@targets.size, parts.size)
+    target = @targets[parts.size]
+    skip = @write_part(target, 0) else 0
+    total += @end()
+    @earlier_work += @end() / 64
+    if total / 2 > @plan.max_bytes { fail TooLarge { work: @work() } }
+    parts.push(Part {
+      field: target.id,
+      body: @body(),
+      holder: holders[parts.size],
+      record_start: target.frame.start,
+      skip,
+      need: @need(target),
+    })
+  }
+
+  (header, parts)
+}
+
+fn Builder.body(edit self) -> Body {
+  Body { size: @end(), paddings: @paddings.take(), is_cut: @is_cut }
+}
+
+fn Builder.need(self, target: Target) -> Need {
+  offset = @layout.pointer(target.id).offset
+  match @case_at(target.frame, target.id) else @case_at(target.frame, offset) {
+    some(:valid(:gap(_))) => :gap
+    some(:faulty(:misaligned(_, excess))) => :misaligned(excess)
+    some(:faulty(:overlap(_)) | :valid(:shared(_))) => :overlap
+    some(:faulty(:past_end(_) | :far_past_end(_))) => :no_place
+    some(:valid(:value(id, value)) | :faulty(:value(id, value)))
+      if id == offset and @plan.method is :pinned =>
+        :offset_in(Values { spans: [Span { low: value, high: value }] })
+    some(:faulty(:value(id, value))) if id == offset =>
+      :offset_in(Values { spans: [@layout.number(id).hole_around(value)] })
+    else => :any_place
+  }
+}
+
+// Returns the knob of the part's offset, or none if the part is left out.
+fn Builder.write_part(edit self, target: Target, start: i128) -> i128? {
+  if start > @plan.max_bytes { fail TooLarge { work: @work() } }
+  (@origin, @is_cut) = (Int(start), false)
+  @draft.bytes.clear()
+  @firmness.clear()
+  if @need(target) is :no_place {
+    @leave_out(target)
+    @paddings.clear()
+    return none
+  }
+
+  if @can_be_read(target) {
+    @field(target.frame, target.id)
+  } else {
+    @slot(target.frame, target.id).start = @origin
+  }
+
+  @knob(target.frame, @layout.pointer(target.id).offset)
+}
+
+// A reader finds nothing of a part if the file ends before its offset, its count or its tag does.
+fn Builder.can_be_read(self, target: Target) -> Bool {
+  field = @layout.fields[target.id]
+  @is_whole(target.frame, @layout.pointer(target.id).offset)
+    and (if field.count is :given_by(count) { @is_whole(target.frame, count) } else { true })
+    and (if field.shape is :choice(choice) { @is_whole(target.frame, choice.tag) } else { true })
+}
+
+// Drops what lies past a cut, from the bytes and from what the sizes and checksums go by.
+fn Builder.end_file_at(edit self, end: Size) {
+  @draft.bytes.truncate(end)
+  @is_cut = true
+  for edit slot in @slots {
+    slot.start = min(slot.start, end)
+    slot.size = min(slot.size, end - slot.start)
+  }
+}
+
+// Notes how firm the bytes are that have been written since the last call.
+fn Builder.note_firmness(edit self, frame: Frame, id: FieldId) {
+  firmness: Firmness = match @layout.fields[id].shape {
+    :byte => :any_value
+    :record(_) | :choice(_) => return
+    _
+      if @case_at(frame, id)
+        is some(:valid(:value(_, _)) | :faulty(:value(_, _) | :magic(_, _) | :padding(_))) =>
+          :of_the_case
+    :number(Number { role: :plain, has_rule, .. }) => if has_rule { :in_range } else { :any_value }
+    :number(_) | :magic(_) | :padding(_) => :exact
+  }
+
+  @firmness.grow_to(@draft.bytes.size, firmness)
+}

@@ -1,0 +1,182 @@
+// Chooses where each part of a file lies, from the parts' sizes and what their offsets allow.
+import ./layouts { Alignment, FieldId, Layout }
+import ./numbers { Values }
+
+// A part only looks at a few of the free places if there are very many parts.
+const min_hops = 4
+const shared_hops = 10_000
+
+// The room that a part takes depends on where it starts, so each padding counts as one byte here.
+pub data Body { size: Size, paddings: List<(Size, Alignment)>, is_cut: Bool }
+
+// The bodies are numbered in the order of reading. The file's own record is 0.
+pub data Part {
+  field: FieldId,
+  body: Body,
+  holder: Size,        // the body that has its offset
+  record_start: Size,  // within that body
+  skip: i128,          // how many of the places that would suit it to pass over
+  need: Need,
+}
+
+// What the plan's case asks of a part.
+pub type Need =
+  | any_place
+  | offset_in(Values)
+  | gap
+  | misaligned(i128)
+  | overlap
+  | no_place  // It's left out of the file.
+
+// A part that has no place that its offset allows gets another, which the builder counts as strain.
+pub fn arrange(layout: Layout, header: Body, parts: [Part]) -> List<i128> {
+  var arranger = Arranger { layout, parts, bases: List.filled(parts.size, i128(0)) }
+  arranger.occupy(0, header, 0, 0)
+  List.filled_by(parts.size, index => arranger.place(index))
+}
+
+// The bytes from `start` up to `end`, which may be beyond any file.
+type Taken { start: i128, end: i128 }
+
+type Arranger {
+  layout: read Layout,
+  parts: [Part],
+  bases: List<i128>,  // where each part's offset counts from, once its holder has a place
+  taken: List<Taken> = [],  // in order, with room between them
+  twins: Map<FieldId, i128> = Map(),  // where a part of each field starts
+  cut: i128? = none,
+}
+
+// Returns how much longer the body is than its size says, up to each padding in turn.
+fn Body.growth(self, start: i128) -> List<i128> {
+  var total = i128(0)
+  @paddings.map(((at, alignment)) => {
+    total += (-(start + at + total)).floor_mod(alignment) - 1
+    total
+  })
+}
+
+// A body that's cut in its padding lacks that one byte, even where there's no padding to cut.
+fn Body.end(self, start: i128) -> i128 { start + max(@size + (@growth(start).last() else 0), 0) }
+
+fn Arranger.place(edit self, index: Size) -> i128 {
+  part = @parts[index]
+  if part.need is :no_place { return 0 }
+  var start = if part.body.size == 0 and not part.body.is_cut {
+    @allowed_place(index, 0, part.skip)
+  } else if part.need is :overlap and @shared_place(index) is some(shared) {
+    shared
+  } else {
+    @free_place(index)
+  }
+
+  // What's read after a cut may be missing, and then it starts at the end of the file.
+  if @cut is some(end) { start = min(start, end) }
+  @twins[part.field] = start
+  @occupy(index + 1, part.body, start, @gap_before(part))
+  start
+}
+
+fn Arranger.gap_before(self, part: Part) -> Int {
+  if part.need is :gap { @layout.pointer(part.field).alignment } else { 0 }
+}
+
+// Returns the first place at or after `from` that the offset allows, once `skip` of them are passed
+// over. If they run out, it goes on to places that aren't allowed.
+fn Arranger.allowed_place(self, index: Size, from: i128, skip: i128 = 0) -> i128 {
+  (part, base) = (@parts[index], @bases[index])
+  alignment = @layout.pointer(part.field).alignment
+  excess = if part.need is :misaligned(amount) { amount } else { 0 }
+  lowest = max(from, base)
+  first = lowest + (excess - lowest).floor_mod(alignment) - base
+  base + @offsets(index).step_through(first, alignment, skip)
+}
+
+fn Arranger.offsets(self, index: Size) -> read Values {
+  if @parts[index].need is :offset_in(values) { return values }
+  @layout.number(@layout.pointer(@parts[index].field).offset).allowed
+}
+
+fn Arranger.end(self) -> i128 { @taken.last()?.end else 0 }
+
+// Returns the first bytes in use that end after `start`.
+fn Arranger.taken_after(self, start: i128) -> Taken? {
+  try @taken.get(@taken.partition_point(each => each.end <= start))
+}
+
+fn Arranger.free_place(self, index: Size) -> i128 {
+  part = @parts[index]
+  first = @next_free(index, if part.body.is_cut { @end() } else { 0 })
+  if part.skip == 0 { first } else { @next_free(index, @allowed_place(index, first, part.skip)) }
+}
+
+fn Arranger.next_free(self, index: Size, from: i128) -> i128 {
+  (body, gap) = (@parts[index].body, @gap_before(@parts[index]))
+  var start = @allowed_place(index, from)
+  for _ in 0..min_hops + shared_hops / @parts.size {
+    other = @taken_after(start - gap) else return start
+    if body.end(start) <= other.start { return start }
+    start = @allowed_place(index, other.end + gap)
+  }
+
+  @allowed_place(index, max(start, @end() + gap))
+}
+
+// Returns a place that the offset allows, where the part shares bytes. It's most likely to agree
+// with a part of the same shape, so their starts come first.
+fn Arranger.shared_place(self, index: Size) -> i128? {
+  part = @parts[index]
+  var left = part.skip, from = i128(0)
+  for field, start in @twins {
+    is_twin = @layout.fields[field].shape == @layout.fields[part.field].shape
+    if not is_twin or @allowed_place(index, start) != start or not @allows(index, start) {
+      continue
+    }
+
+    if left == 0 { return start }
+    left -= 1
+  }
+
+  loop {
+    start = @allowed_place(index, from)
+    if not @allows(index, start) { return none }
+    other = try @taken_after(start)
+    shortfall = other.start + 1 - part.body.end(start)
+    if shortfall <= 0 and left == 0 { return start }
+    if shortfall <= 0 { left -= 1 }
+    from = start + max(shortfall, 1)
+  }
+}
+
+fn Arranger.allows(self, index: Size, start: i128) -> Bool {
+  @offsets(index).has(start - @bases[index])
+}
+
+// Marks a body's bytes as taken, with the gap before it, and settles where its records start.
+fn Arranger.occupy(edit self, number: Size, body: Body, start: i128, gap: Int) {
+  growth = body.growth(start)
+  for index in @held_by(number) {
+    part = @parts[index]
+    if not @layout.pointer(part.field).is_from_record { continue }
+    before = body.paddings.partition_point(each => each.0 < part.record_start)
+    @bases[index] = start + part.record_start + (growth.get(before - 1) else 0)
+  }
+
+  var taken = Taken { start: start - gap, end: body.end(start) }
+  if body.is_cut { @cut = taken.end }
+  if taken.end == start { return }
+  first = @taken.partition_point(each => each.end < taken.start)
+  last = @taken.partition_point(each => each.start <= taken.end)
+  for other in @taken[first..last] {
+    taken = Taken { start: min(taken.start, other.start), end: max(taken.end, other.end) }
+  }
+
+  @taken.remove_range(first, last)
+  @taken.insert(first, taken)
+}
+
+// Returns the parts whose offsets are in a body, which are read one after another.
+fn Arranger.held_by(self, number: Size) -> List<Size> {
+  first = @parts.partition_point(part => part.holder < number)
+  List.filled_by(@parts.partition_point(part => part.holder <= number) - first, at => first + at)
+}
