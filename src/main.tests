@@ -698,3 +698,20 @@ test "an offset has each of its listed values" with scenarios {
     expect valid_files().map(file => file.0).sorted() == [528, 1040, 4112]
   })
 }
+
+test "parts lie in another order than their fields, where they have to" with scenarios {
+  with_tool(() => {
+    expect make_set(`record r { a: u8 in 4  b: u8 in 2  x: "XX" at a  y: "YY" at b }`) == """
+      Files: 1 valid, 9 faulty
+      Rules tested: 6 of 10
+      Uncovered: r.x.in_bounds
+      Uncovered: r.x.separate
+      Uncovered: r.y.in_bounds
+      Uncovered: r.y.separate
+      Boundaries and faults without a file: 13
+
+      """
+    expect valid_bytes() == [[4, 2, 'Y', 'Y', 'X', 'X']]
+    expect valid_files() == [(6, "r.a = 4 (only value); r.b = 2 (only value)")]
+  })
+}

@@ -263,3 +263,23 @@ test "and that count's fault takes an alternative without the checksum, if there
     `)
     == ""
 }
+
+test "a part with a narrow offset lies before one that's too large for that offset to pass" {
+  layout = parser.parse(`
+    endian little
+    record r { image_at: u32  name_at: u16
+               image: bytes[65536] at image_at  name: bytes[16] at name_at }
+    `)
+  file = [u8(0x16), 0, 0, 0, 6, 0] + List.filled(65_552, u8('a'))
+  expect generate(layout, 70_000).examples.any(each => each.bytes == file and each.broken is none)
+}
+
+test "each name follows its item, where its offset can't reach past the other items" {
+  layout = parser.parse(`
+    record item { o: u8  name: bytes[8] at o from this record }
+    record e { o: u32le  i: item at o }
+    record r { n: u8 in 1..64  e: e[n] }
+    `)
+  missing = generate(layout, 1000).missing
+  expect not missing.has(:valid(:value(4, 64))) and not missing.has(:faulty(:value(4, 65)))
+}
