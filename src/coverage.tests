@@ -385,3 +385,26 @@ test "offsets have each listed value that real files have, and all rules of thei
   slots = List.filled_by(1 + rng.below(3), _ => List.filled_by(parts, i => 3 * i + rng.below(3)))
   check_parts_in_slots(edit rng, slots)
 }
+
+// The parts fill a real file in any order, with no room to spare. An entry has a part of its own,
+// which may lie before it.
+test "and so do parts that a real file has in any order" (seed: u32) {
+  var rng = random.new(seed), sizes = List.filled_by(2 + rng.below(4), _ => 1 + rng.below(90))
+  sizes.push(3)
+  var order = List.filled_by(sizes.size, i => i), starts = List.filled(sizes.size, 0)
+  var end = 1 + 2 * (sizes.size - 1), fields: List<Text> = []
+  rng.shuffle(edit order)
+  for i in order { (starts[i], end) = (end, end + sizes[i]) }
+
+  var possible: List<Text> = ["r.m.magic", "no_trailing", "entry.m.magic"]
+  for i, start in starts {
+    allowed: List<Text> = ["{start}", "0, {start}", "0..{start}", "{start}..999"]
+    part = if i == sizes.size - 1 { "entry" } else { "\"{i}\"[{sizes[i]}]" }
+    fields.push("o{i}: u16le in {allowed[rng.below(4)]}  d{i}: {part} at o{i}")
+    possible.push("{if i == 0 { "entry" } else { "r" }}.o{i} = {start} (")
+    possible.push("{if i == 0 { "entry" } else { "r" }}.d{i}.magic")
+  }
+
+  text = "record entry \{ m: \"E\"  {fields[0]} } record r \{ m: \"M\"  {fields[1..].join("  ")} }"
+  expect_files(text, 1100, possible)
+}
