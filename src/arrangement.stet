@@ -2,6 +2,8 @@
 import ./layouts { Alignment, FieldId, Layout }
 import ./numbers { Values }
 
+const max_attempts = 8
+
 // A part only looks at a few of the free places if there are very many parts.
 const min_hops = 4
 const shared_hops = 10_000
@@ -28,12 +30,59 @@ pub type Need =
   | overlap
   | no_place  // It's left out of the file.
 
-// A part that has no place that its offset allows gets another, which the builder counts as strain.
+// Each part in turn gets the first free place that its offset allows, starting with the one that
+// has to end soonest. Those that find none go first in the next attempt. If every attempt leaves
+// some out, they get other places, which the builder counts as strain.
 pub fn arrange(layout: Layout, header: Body, parts: [Part]) -> List<i128> {
-  var arranger = Arranger { layout, parts, bases: List.filled(parts.size, i128(0)) }
-  arranger.occupy(0, header, 0, 0)
-  List.filled_by(parts.size, index => arranger.place(index))
+  var turns = first_turns(parts), best = attempt(layout, header, parts, turns), latest = best
+  for round in 1..min(max_attempts, 2 * parts.size) {
+    if latest.misfits.is_empty() { break }
+    for index in latest.misfits {
+      if not parts[index].waits_for_earlier() { turns[index] = -round }
+    }
+
+    latest = attempt(layout, header, parts, turns)
+    if latest.strain < best.strain { best = latest }
+  }
+
+  best.starts
 }
+
+// A reader only blames a cut or an overlap on this part if it has met the others that are involved.
+fn Part.waits_for_earlier(self) -> Bool { @body.is_cut or @need is :overlap }
+
+// A part with a lower turn is placed sooner, whatever its offset allows.
+fn first_turns(parts: [Part]) -> List<Int> {
+  waiting = parts.find_where(part => part.waits_for_earlier()) else parts.size
+  List.filled_by(parts.size, index => 1 + (index - waiting).sign())
+}
+
+type Attempt { starts: List<i128>, misfits: List<Size> = [], strain: i128 = 0 }
+
+fn attempt(layout: Layout, header: Body, parts: [Part], turns: [Int]) -> Attempt {
+  var arranger = Arranger { layout, parts, turns, bases: List.filled(parts.size, i128(0)) }
+  var outcome = Attempt { starts: List.filled(parts.size, i128(0)) }
+  for index, part in parts {
+    if not layout.pointer(part.field).is_from_record { arranger.enqueue(index) }
+  }
+
+  arranger.occupy(0, header, 0, 0)
+  while arranger.queue.pop(is_sooner) is some((_, _, index)) {
+    if parts[index].need is :no_place { continue }
+    start = arranger.place(index)
+    outcome.starts[index] = start
+    strain = arranger.strain(index, start)
+    if strain > 0 { outcome.misfits.push(index) }
+    outcome.strain += strain
+  }
+
+  outcome
+}
+
+// A part's turn, where it has to end by, and its index.
+type Urgency = (Int, i128, Size)
+
+fn is_sooner(a: Urgency, b: Urgency) -> Bool { a < b }
 
 // The bytes from `start` up to `end`, which may be beyond any file.
 type Taken { start: i128, end: i128 }
@@ -41,6 +90,8 @@ type Taken { start: i128, end: i128 }
 type Arranger {
   layout: read Layout,
   parts: [Part],
+  turns: [Int],
+  queue: Heap<Urgency> = Heap(),  // the parts that have no place yet, and whose bases are known
   bases: List<i128>,  // where each part's offset counts from, once its holder has a place
   taken: List<Taken> = [],  // in order, with room between them
   twins: Map<FieldId, i128> = Map(),  // where a part of each field starts
@@ -59,9 +110,13 @@ fn Body.growth(self, start: i128) -> List<i128> {
 // A body that's cut in its padding lacks that one byte, even where there's no padding to cut.
 fn Body.end(self, start: i128) -> i128 { start + max(@size + (@growth(start).last() else 0), 0) }
 
+fn Arranger.enqueue(edit self, index: Size) {
+  latest_end = @bases[index] + @offsets(index).highest() + @parts[index].body.size
+  @queue.push((@turns[index], latest_end, index), is_sooner)
+}
+
 fn Arranger.place(edit self, index: Size) -> i128 {
   part = @parts[index]
-  if part.need is :no_place { return 0 }
   var start = if part.body.size == 0 and not part.body.is_cut {
     @allowed_place(index, 0, part.skip)
   } else if part.need is :overlap and @shared_place(index) is some(shared) {
@@ -107,7 +162,18 @@ fn Arranger.taken_after(self, start: i128) -> Taken? {
 fn Arranger.free_place(self, index: Size) -> i128 {
   part = @parts[index]
   first = @next_free(index, if part.body.is_cut { @end() } else { 0 })
-  if part.skip == 0 { first } else { @next_free(index, @allowed_place(index, first, part.skip)) }
+  if part.skip == 0 { return first }
+
+  // Moving within a hole wouldn't show the search that this can make the file longer.
+  last = @next_free(index, @end())
+  @next_free(
+    index,
+    if last > first and @allows(index, last) {
+      @allowed_place(index, last, part.skip - 1)
+    } else {
+      @allowed_place(index, first, part.skip)
+    },
+  )
 }
 
 fn Arranger.next_free(self, index: Size, from: i128) -> i128 {
@@ -129,10 +195,7 @@ fn Arranger.shared_place(self, index: Size) -> i128? {
   var left = part.skip, from = i128(0)
   for field, start in @twins {
     is_twin = @layout.fields[field].shape == @layout.fields[part.field].shape
-    if not is_twin or @allowed_place(index, start) != start or not @allows(index, start) {
-      continue
-    }
-
+    if not is_twin or not @allows(index, start) { continue }
     if left == 0 { return start }
     left -= 1
   }
@@ -148,8 +211,12 @@ fn Arranger.shared_place(self, index: Size) -> i128? {
   }
 }
 
-fn Arranger.allows(self, index: Size, start: i128) -> Bool {
-  @offsets(index).has(start - @bases[index])
+fn Arranger.allows(self, index: Size, start: i128) -> Bool { @strain(index, start) == 0 }
+
+// Returns how far the place is from one that the offset allows.
+fn Arranger.strain(self, index: Size, start: i128) -> i128 {
+  is_aligned = @allowed_place(index, start) == start
+  max(@offsets(index).distance_to(start - @bases[index]), if is_aligned { 0 } else { 1 })
 }
 
 // Marks a body's bytes as taken, with the gap before it, and settles where its records start.
@@ -160,6 +227,7 @@ fn Arranger.occupy(edit self, number: Size, body: Body, start: i128, gap: Int) {
     if not @layout.pointer(part.field).is_from_record { continue }
     before = body.paddings.partition_point(each => each.0 < part.record_start)
     @bases[index] = start + part.record_start + (growth.get(before - 1) else 0)
+    @enqueue(index)
   }
 
   var taken = Taken { start: start - gap, end: body.end(start) }

@@ -51,7 +51,7 @@ fn Reach.can_help(self, layout: Layout, case: Case, max_bytes: MaxBytes) -> Bool
 }
 
 fn Reach.arranges(self, layout: Layout) -> Bool {
-  self is not :usual and layout.has_listed_offset()
+  self is not :usual and (layout.has_listed_offset() or layout.may_have_two_parts())
 }
 
 // Returns none unless the case is about padding.
