@@ -715,3 +715,37 @@ test "parts lie in another order than their fields, where they have to" with sce
     expect valid_files() == [(6, "r.a = 4 (only value); r.b = 2 (only value)")]
   })
 }
+
+test "a format that needs spare bytes has its rules and limits" with scenarios {
+  with_tool(() => {
+    layout = `allow trailing record r { m: "FW"  s: u8 in 64..128 size of this file  v: u8 in 7 }`
+    expect make_set(layout) == summary(2, 11, 5, 1)
+    expect file_labeled("r.v = 8 (above the maximum)") == concat(["FW", [64, 8], [u8(0); 60]])
+  })
+}
+
+test "and they take a file's size to its limit, or as near as fits" with scenarios {
+  (option, size) = each<(Text, Int)>(("", 255), ("--max-bytes 99", 99))
+  with_tool(() => {
+    _ = make_set(`allow trailing record r { s: u8 size of this file  d: bytes[3] }`, option)
+    expect valid_files().map(file => file.0).sorted() == [4, size]
+    expect is_listed_as_too_large("r.s = 255", "r.s = 99") == (size == 99)
+  })
+}
+
+test "a format that needs shared bytes has its rules and limits" with scenarios {
+  with_tool(() => {
+    expect make_set(`allow overlap record r { v: u8 in 1..3  o: u8 in 0  d: bytes[4] at o }`)
+      == "Files: 2 valid, 7 faulty\nRules tested: 4 of 5\nUncovered: r.d.in_bounds\n"
+        + "Boundaries and faults without a file: 3\n"
+  })
+}
+
+test "even if several parts have to share them" with scenarios {
+  with_tool(() => {
+    _ = make_set(
+      `allow overlap record r { o: u8 in 0  p: u8 in 0  d: bytes[2] at o  e: bytes[2] at p }`
+    )
+    expect valid_bytes() == [[0, 0]]
+  })
+}
