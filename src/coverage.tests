@@ -408,3 +408,44 @@ test "and so do parts that a real file has in any order" (seed: u32) {
   text = "record entry \{ m: \"E\"  {fields[0]} } record r \{ m: \"M\"  {fields[1..].join("  ")} }"
   expect_files(text, 1100, possible)
 }
+
+test "a size of the file that only spare bytes can give costs no rule and no limit" (seed: u32) {
+  var rng = random.new(seed)
+  (low, high) = (100 + rng.below(50), 160 + rng.below(90))
+  allowed: List<Text> = ["{low}..{high}", "0, {low}..{high}", "{low}, {low + 1}, {high}"]
+  inner = ["", "s: u16le in 90..300 size of this file"][rng.below(2)]
+  items = ["e: entry", "e: entry[2]", "n: u8 in 0..2  e: entry[n]", "o: u8 in 0, 20  e: entry at o"]
+  text = """
+    allow trailing
+    record entry \{ v: u8 in 1..3  {inner}  n: u8 in 0..5  d: bytes[n]  p: align 4 }
+    record r \{ m: "M"  s: u8 in {allowed[rng.below(3)]} size of this file  {items[rng.below(4)]}
+               c: u8 checksum sum of this file }
+    """
+  var possible: List<Text> = ["r.m.", "r.s.", "r.c.", "r.s is", "entry.v", "entry.n"]
+  possible += [low - 1, low, high, high + 1].map(size => "r.s = {size} (")
+  expect_files(text, 300, possible + ["entry.p.padding", "3 bytes of entry.p"])
+}
+
+test "nor do parts whose offsets only point at bytes that are in use" (seed: u32) {
+  var rng = random.new(seed), fields = "", possible: List<Text> = ["r.m.", "r.v", "no_trailing"]
+  for i in 0..1 + rng.below(3) {
+    (part, rules, start): (Text, List<Text>, Int) = match rng.below(5) {
+      0 => ("bytes[{1 + rng.below(60)}]", [], rng.below(9))
+      1 => ("bytes[k{i}]", ["r.k{i}"], rng.below(9))
+      2 => ("u16le[k{i}]", ["r.k{i}"], rng.below(9))
+      3 => ("\"X\"[2]", ["r.d{i}.magic"], 2 + 6 * i)
+      else => ("text", ["text.n", "text.m."], 2 + 6 * i)
+    }
+
+    allowed: List<Text> = ["{start}", "0..{start}", "0, {start}"]
+    fields.add(" k{i}: u8 in 1..9  o{i}: u8 in {allowed[rng.below(3)]}  d{i}: {part} at o{i}")
+    possible += rules + ["r.o{i} = {start} (", "r.o{i}.range", "r.d{i} shares"]
+  }
+
+  text = """
+    allow overlap {["", "allow trailing"][rng.below(2)]}
+    record text \{ m: "T"  n: u8 in 1..3  d: bytes[n] }
+    record r \{ m: "M"  v: u8 in 1..3  h: bytes[20] {fields}  last: text }
+    """
+  expect_files(text, 100, possible)
+}
