@@ -20,6 +20,8 @@ None.
     label names.
 12. A file that breaks a checksum breaks nothing else.
 13. A name changes only what the files are called. Their bytes, labels and order are as without it.
+14. A faulty file has spare or shared bytes that the layout allows only if no file without them was
+    found for that very fault.
 
 ## Other rules
 - A rule is one clause of the layout, such as one `in` or one `align`, or one that every layout

@@ -29,7 +29,6 @@ pub fn check(sketch: Sketch, max_bytes: Int, folder: Folder) -> Text {
 
   list = checklist.of(sketch)
   expect folder.size == rows.size + 2
-  expect rows.count(row => row.has_spare_bytes()) <= 1
   for at in 0..rows.size { check_row(rows, at) }
   check_untested(list, rows, untested)
   for each in untested { check_reason(list, rows, each) }
@@ -56,13 +55,15 @@ fn check_row(rows: [Row], at: Size) {
   expect labels.any(label => rows.count(other => stands_for(rows, other, label)) == 1)
 }
 
-// A file with spare bytes only stands for what no file that ends exactly has.
+// A file with spare bytes, or a faulty one with shared bytes, only stands for what no other has.
 fn stands_for(rows: [Row], row: Row, words: Str) -> Bool {
-  has_exact = rows.any(each => each.reading.shows(words) and not each.has_spare_bytes())
-  row.reading.shows(words) and not (row.has_spare_bytes() and has_exact)
+  has_exact = rows.any(each => each.reading.shows(words) and not each.is_last_resort())
+  row.reading.shows(words) and not (row.is_last_resort() and has_exact)
 }
 
-fn Row.has_spare_bytes(self) -> Bool { @reading.shows(wording.spare_byte) }
+fn Row.is_last_resort(self) -> Bool {
+  @reading.boundaries.has(wording.spare_byte) or (@verdict == "reject" and @reading.has_shared_bytes())
+}
 
 // Something is listed just when no file has it, and otherwise a label says which file does.
 fn check_untested(list: Checklist, rows: [Row], untested: [Untested]) {

@@ -3,18 +3,18 @@ import ./cases { Case, Rule }
 import ./layouts { Layout }
 import ./reader
 
-// A valid file has no broken rule, and only a valid one counts as having spare bytes.
+// A valid file has no broken rule.
 pub data Example {
   bytes: List<u8>,
   broken: Rule?,
   cases: List<Case>,
-  has_spare_bytes: Bool = false,
+  is_last_resort: Bool = false,  // It has spare bytes, or is faulty and has shared ones.
 }
 
 // Whether the reference reader agrees with all that the label says.
 pub spec fn is_truthful(layout: Layout, example: Example) -> Bool {
   findings = reader.inspect(layout, example.bytes)
-  example.has_spare_bytes == findings.shows(:valid(:trailing))
+  example.is_last_resort == findings.is_last_resort()
     and if example.broken is some(rule) {
       findings.faults.size == 1
         and findings.faults[0].rule(layout) == rule
@@ -48,38 +48,38 @@ pub fn label(layout: Layout, bytes: [u8], wanted: [Case]) -> Example? {
     bytes,
     broken,
     cases: wanted.filter(case => findings.shows(case)),
-    has_spare_bytes: findings.shows(:valid(:trailing)),
+    is_last_resort: findings.is_last_resort(),
   }
 }
 
-// Returns all the cases of the files that have no spare bytes.
+// Returns all the cases of the files that aren't a last resort.
 pub fn exact_cases(examples: [Example]) -> Set<Case> {
   claim every example in examples {
-    example.has_spare_bytes or every case in example.cases { result.has(case) }
+    example.is_last_resort or every case in example.cases { result.has(case) }
   }
 
   claim every case in result {
-    any example in examples { not example.has_spare_bytes and example.cases.has(case) }
+    any example in examples { not example.is_last_resort and example.cases.has(case) }
   }
 
   var exact = Set<Case>()
   for example in examples {
-    if not example.has_spare_bytes { exact.extend(example.cases) }
+    if not example.is_last_resort { exact.extend(example.cases) }
   }
 
   exact
 }
 
-// Takes those cases off the label of a file with spare bytes, so that trimming can't leave it as
-// their only example.
+// Takes those cases off the label of a last resort, so that trimming can't leave it as their only
+// example.
 pub fn yield_to_exact(take example: Example, exact: Set<Case>) -> Example {
   claim result == Example { ..old example, cases: result.cases }
   claim every case: Case {
     result.cases.has(case)
-      == ((old example).cases.has(case) and not (result.has_spare_bytes and exact.has(case)))
+      == ((old example).cases.has(case) and not (result.is_last_resort and exact.has(case)))
   }
 
-  if example.has_spare_bytes { example.cases.retain(case => not exact.has(case)) }
+  if example.is_last_resort { example.cases.retain(case => not exact.has(case)) }
   example
 }
 

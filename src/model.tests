@@ -17,6 +17,10 @@ pub fn Reading.shows(self, words: Str) -> Bool {
   }
 }
 
+pub fn Reading.has_shared_bytes(self) -> Bool {
+  @boundaries.any(words => words.ends_with(wording.shared("")))
+}
+
 // Returns the name of each broken rule, sorted, and once for each place where it's broken.
 pub fn broken_rules(sketch: Sketch, bytes: [u8]) -> List<Text> {
   read_file(sketch, bytes).faults.map(fault => fault.rule).sorted()

@@ -14,6 +14,13 @@ pub fn Findings.shows(self, case: Case) -> Bool {
   }
 }
 
+// Spare bytes can hide a reader that reads too far, and a faulty file might be refused for its
+// spare or shared bytes, and not for its fault. So such a file only serves where no other will.
+pub fn Findings.is_last_resort(self) -> Bool {
+  @boundaries.has(:trailing)
+    or (not @faults.is_empty() and @boundaries.any(boundary => boundary is :shared(_)))
+}
+
 // It follows no more offsets once it has `enough_faults`, and two are enough to rule a file out.
 // Parts that overlap can lead to the same bytes again and again, with no end in practice.
 pub fn inspect(layout: Layout, bytes: [u8], enough_faults: Int = 2) -> Findings {

@@ -34,31 +34,31 @@ spec fn is_honest(layout: Layout, suite: Suite) -> Bool {
     }
 }
 
-// Each file has a case that the reader finds in no other, though a file with spare bytes can't
-// stand in for one without. This goes by the other files' bytes, so leaving a case out of their
-// labels wouldn't satisfy it.
+// Each file has a case that the reader finds in no other, though a last resort can't
+// stand in for a file that isn't one. This goes by the other files' bytes, so leaving a case out of
+// their labels wouldn't satisfy it.
 spec fn is_trimmed(layout: Layout, kept: [Example]) -> Bool {
   every i in 0..kept.size {
     any case in kept[i].cases {
       every other in 0..kept.size {
         other == i
           or not reader.inspect(layout, kept[other].bytes).shows(case)
-          or (kept[other].has_spare_bytes and not kept[i].has_spare_bytes)
+          or (kept[other].is_last_resort and not kept[i].is_last_resort)
       }
     }
   }
 }
 
-// One of the examples has the case, and has no spare bytes unless `file` has some too.
+// One of the examples has the case, and is only a last resort if `file` is too.
 spec fn stands_in_for(layout: Layout, kept: [Example], file: [u8], case: Case) -> Bool {
   any example in kept {
     example.cases.has(case)
-      and (reader.inspect(layout, file).shows(:valid(:trailing)) or not example.has_spare_bytes)
+      and (reader.inspect(layout, file).is_last_resort() or not example.is_last_resort)
   }
 }
 
-// A case is only missing if none of the search's files had it, trimmed or not. And spare bytes hide
-// a reader that reads too far, so if one of them ended exactly, so does one that's kept.
+// A case is only missing if none of the search's files had it, trimmed or not. And if one of
+// them wasn't a last resort, nor is one that's kept.
 spec fn loses_no_case(layout: Layout, suite: Suite, max_bytes: MaxBytes) -> Bool {
   every file in propose(layout, cases.wanted(layout), max_bytes).files {
     every case in cases.wanted(layout) {
@@ -235,7 +235,7 @@ fn select(layout: Layout, files: [List<u8>], wanted: [Case]) -> List<Example> {
   prove every example in all {
     every case in example.cases {
       any other in kept {
-        other.cases.has(case) and other.has_spare_bytes == example.has_spare_bytes
+        other.cases.has(case) and other.is_last_resort == example.is_last_resort
       }
     }
   }
@@ -259,17 +259,17 @@ fn label_all(layout: Layout, files: [List<u8>], wanted: [Case]) -> List<Example>
   claim every example in result {
     every other in result {
       every case in example.cases {
-        if other.cases.has(case) { other.has_spare_bytes == example.has_spare_bytes }
+        if other.cases.has(case) { other.is_last_resort == example.is_last_resort }
       }
     }
   }
 
-  // A label only leaves out another's case if its file has spare bytes, and the other has none.
+  // A label only leaves out another's case if its file is a last resort, and the other isn't.
   claim every example in result {
     every other in result {
       every case in example.cases {
         if reader.inspect(layout, other.bytes).shows(case) {
-          other.cases.has(case) == not (other.has_spare_bytes and not example.has_spare_bytes)
+          other.cases.has(case) == not (other.is_last_resort and not example.is_last_resort)
         }
       }
     }
@@ -284,7 +284,7 @@ fn label_all(layout: Layout, files: [List<u8>], wanted: [Case]) -> List<Example>
   }
 
   prove every case in exact {
-    any example in all { example.cases.has(case) and not example.has_spare_bytes }
+    any example in all { example.cases.has(case) and not example.is_last_resort }
   }
 
   prove every example in labeled {
@@ -294,14 +294,14 @@ fn label_all(layout: Layout, files: [List<u8>], wanted: [Case]) -> List<Example>
   prove every example in all {
     every case in wanted {
       if reader.inspect(layout, example.bytes).shows(case) {
-        example.cases.has(case) == not (example.has_spare_bytes and exact.has(case))
-          and (example.has_spare_bytes or exact.has(case))
+        example.cases.has(case) == not (example.is_last_resort and exact.has(case))
+          and (example.is_last_resort or exact.has(case))
       }
     }
   }
 
   prove every example in all {
-    every case in example.cases { exact.has(case) == not example.has_spare_bytes }
+    every case in example.cases { exact.has(case) == not example.is_last_resort }
   }
 
   all

@@ -82,6 +82,37 @@ test "allowing trailing bytes costs no boundary its file that ends exactly" (see
   }
 }
 
+test "a fault that's found without spare or shared bytes never gets them" (seed: u32) {
+  set_time_limit(120s)
+  var rng = random.new(seed)
+  strict = Sketch {
+    ..sketches.random_sketch(edit rng),
+    allows_trailing: false,
+    allows_overlap: false,
+  }
+
+  lenient = Sketch { ..strict, allows_trailing: true, allows_overlap: true }
+  (layout, strict_layout) = (parser.parse(lenient.source()), parser.parse(strict.source()))
+  for example in generate(layout, 60).examples {
+    [:faulty(fault)] = example.cases else continue
+    if model.broken_rules(strict, example.bytes).size == 1 { continue }
+    for case in cases.wanted(layout).filter(each => each.field() == example.cases[0].field()) {
+      if case is :faulty(_) {
+        expect search.find(strict_layout, case, 60).nearest?.shown != :faulty(fault)
+      }
+    }
+  }
+}
+
+test "nor does trimming keep them, wherever their file comes" {
+  layout = parser.parse(`allow trailing allow overlap record r { v: u8 in 1  o: u8  d: u8 at o }`)
+  plain: List<u8> = [2, 2, 0]
+  other = each<List<u8>>([2, 2, 0, 0], [2, 0])
+  files = each<List<List<u8>>>([plain, other], [other, plain])
+  expect select(layout, files, cases.wanted(layout)).map(example => example.bytes) == [plain]
+  expect select(layout, [other], cases.wanted(layout)).map(example => example.bytes) == [other]
+}
+
 test "an array of nothing is never called incomplete, and its count takes no time" {
   layout = parser.parse(
     `record a { x: u8 } record r { t: u8  n: u64le  c: choice t { 0: nothing 1: a }[n] }`
