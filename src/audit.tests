@@ -62,7 +62,8 @@ fn stands_for(rows: [Row], row: Row, words: Str) -> Bool {
 }
 
 fn Row.is_last_resort(self) -> Bool {
-  @reading.boundaries.has(wording.spare_byte) or (@verdict == "reject" and @reading.has_shared_bytes())
+  @reading.boundaries.has(wording.spare_byte)
+    or (@verdict == "reject" and @reading.has_shared_bytes())
 }
 
 // Something is listed just when no file has it, and otherwise a label says which file does.

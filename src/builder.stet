@@ -27,6 +27,7 @@ pub data Draft {
   obstacle: Obstacle? = none,  // the first cause of strain
   misfits: Set<FieldId> = Set(),  // the sizes that are outside their `in`
   sharers: Set<FieldId> = Set(),  // the offsets of arranged parts that share bytes
+  is_out_of_room: Bool = false,  // More spare bytes would have brought it nearer.
   work: Int = 0,  // about how long it took to build, in fields
 }
 
@@ -59,6 +60,7 @@ pub fn build(layout: Layout, plan: Plan, knobs: Knobs) -> Draft {
   var builder = Builder { layout, plan, settings: knobs, focus: plan.case.field() }
   if plan.is_arranged { builder.write_arranged() } else { builder.write_in_order() }
   if plan.case is :valid(:trailing) | :faulty(:trailing) { builder.add_spare_bytes() }
+  if plan.reach is :spare { builder.fill_to_best_size() }
   if plan.case is :valid(:ordinary) { builder.show_case() }
   builder.repair()
   builder.draft.work = builder.work()
@@ -475,7 +477,9 @@ fn Builder.check_with_reader(edit self, fields: Size) {
     return @add_strain(min(others.size, 1 + @draft.sharers.size), :breaks(fault.rule(@layout)))
   }
 
-  has_stray_bytes = findings.boundaries.has(:trailing) and shown is not :valid(:trailing)
+  has_stray_bytes = findings.boundaries.has(:trailing)
+    and shown is not :valid(:trailing)
+    and @plan.reach is not :spare
   if not findings.shows(shown) or has_stray_bytes { @add_strain(1, :no_place) }
 }
 
@@ -489,6 +493,40 @@ fn Builder.add_spare_bytes(edit self) {
       @append(size - @end(), 0)
     }
   }
+}
+
+// Adds as few spare bytes as will do, unless the case is to give the file a certain size.
+fn Builder.fill_to_best_size(edit self) {
+  if plans.is_fault_in_file_checksum(@layout, @plan.case) { @append(1, data_byte) }
+  (sizes, goal) = @file_sizes()
+  var size = numbers.nearest_in(sizes, goal else 0, @end(), i128.max_value()) else return
+  if size > @plan.max_bytes
+      and numbers.nearest_in(sizes, size, @end(), @plan.max_bytes) is some(most) {
+    (size, @draft.is_out_of_room) = (most, true)
+  }
+
+  @append(size - @end(), 0)
+}
+
+// Returns the sizes of the file that suit each number that states it, and any that the case wants.
+fn Builder.file_sizes(self) -> (List<Span>, i128?) {
+  var sizes: List<Span> = [Span { low: 0, high: u64.max_value() }], goal: i128? = none
+  var done = Set<FieldId>()
+  for blank in @blanks {
+    number = @layout.number(blank.id)
+    if number.role is not :size(:file) or not @is_whole(blank.frame, blank.id) { continue }
+    case = @case_at(blank.frame, blank.id)
+    if case is none and not done.put(blank.id) { continue }
+    if case is some(:valid(:value(_, wanted)) | :faulty(:value(_, wanted))) { goal = wanted }
+    sizes = numbers.common(sizes, match case {
+      some(:faulty(:value(_, wanted))) => [number.hole_around(wanted)]
+      some(:faulty(:size(_, error))) =>
+        number.allowed.spans.map(span => Span { low: span.low - error, high: span.high - error })
+      else => number.allowed.spans
+    })
+  }
+
+  (sizes, goal)
 }
 
 // Whether a number is all there, and not cut short.

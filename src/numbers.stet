@@ -43,6 +43,11 @@ pub fn Span.has(self, value: i128) -> Bool { @low <= value <= @high }
 
 pub fn Span.distance_to(self, value: i128) -> i128 { (value - value.clamp(@low, @high)).abs() }
 
+fn Span.within(self, low: i128, high: i128) -> Span? {
+  (first, last) = (max(@low, low), min(@high, high))
+  if first <= last { Span { low: first, high: last } } else { none }
+}
+
 // The values that a field allows. Spans that touch aren't merged, since `in 1, 2, 3` names three
 // alternatives where `in 1..3` has two limits.
 pub data Values { spans: List<Span> }
@@ -121,6 +126,18 @@ pub fn edges(spans: [Span]) -> List<i128> {
   for span in spans { ends.extend([span.low, span.high]) }
   ends.dedup()
   ends
+}
+
+// Returns the values that are in both lists.
+pub fn common(spans: [Span], others: [Span]) -> List<Span> {
+  spans.flat_map(span => others.filter_map(other => span.within(other.low, other.high)))
+}
+
+// Returns the value that's nearest to `goal`, of those from `low` to `high`.
+pub fn nearest_in(spans: [Span], goal: i128, low: i128, high: i128) -> i128? {
+  candidates =
+    spans.filter_map(span => span.within(low, high)).map(span => goal.clamp(span.low, span.high))
+  try candidates.min_by(value => (value - goal).abs())
 }
 
 // Returns the parts of `whole` that aren't allowed, in order.

@@ -34,6 +34,7 @@ pub type Method =
 pub type Reach =
   | usual
   // Counts are tried one by one for padding, as are a size's spans, and parts are arranged.
+  | spare  // Spare bytes also give the file a size that's allowed.
   | wider
 
 fn Reach.can_help(self, layout: Layout, case: Case, max_bytes: MaxBytes) -> Bool {
@@ -47,11 +48,19 @@ fn Reach.can_help(self, layout: Layout, case: Case, max_bytes: MaxBytes) -> Bool
     :usual => true
     :wider =>
       padding_alignment(layout, case) is not none or layout.has_listed_size() or @arranges(layout)
+    :spare => layout.allows_trailing
+      and case is not :faulty(:cut(_) | :no_items(_) | :empty)
+      and (is_fault_in_file_checksum(layout, case)
+        or layout.fields.any(field => field.shape is :number(Number { role: :size(:file), .. })))
   }
 }
 
 fn Reach.arranges(self, layout: Layout) -> Bool {
   self is not :usual and (layout.has_listed_offset() or layout.may_have_two_parts())
+}
+
+pub fn is_fault_in_file_checksum(layout: Layout, case: Case) -> Bool {
+  case is :faulty(:checksum(id, _)) and layout.checksums[id].extent is :file
 }
 
 // Returns none unless the case is about padding.
@@ -116,7 +125,7 @@ pub fn for_case(
   defaults = default_values(layout, edge_number(layout, case))
   routes: List<List<FieldId>> = if case.field() is some(id) { routes_to(layout, id) } else { [[]] }
   apart = Set.of(case.field().map(id => sharing_fields(layout, id)) else [])
-  choices_to_fill(layout, case).flat_map(filled => {
+  all = choices_to_fill(layout, case).flat_map(filled => {
     reaches.filter(reach => reach.can_help(layout, case, max_bytes)).flat_map(reach => {
       is_arranged = reach.arranges(layout)
       routes.flat_map(route => {
@@ -134,6 +143,9 @@ pub fn for_case(
       })
     })
   })
+
+  // Even a fault with `nothing` comes before one that uses what the layout allows.
+  all.sorted_by(plan => plan.reach is :spare)
 }
 
 // Returns the sets of choices that have to name a record, in the order to try them. A reader may
@@ -170,7 +182,7 @@ fn methods_for(
       if is_arranged and layout.number(id).role is :offset(_) => [:pinned, :usual]
     :faulty(:overlap(_)) => [:usual, :overwrite, :same_start]
     :valid(:shared(_)) => [:same_start, :usual, :overwrite]
-    :valid(:trailing) => [:usual, :fill_up]
+    :valid(:trailing) if reach is not :spare => [:usual, :fill_up]
     :valid(:value(id, _)) | :faulty(:value(id, _))
       if layout.number(id).role is :offset(part) and layout.can_be_empty(part) => [
         :usual,

@@ -492,5 +492,6 @@ fn Search.consider(edit self, edit draft: Draft) {
     @seals = replace(edit draft.seals, Seals {})
     (@fruitless_work, @hindrance) = (0, Hindrance {})
     @is_done = distance == 0
+    if draft.is_out_of_room { @is_out_of_room = true }
   }
 }

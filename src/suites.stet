@@ -381,19 +381,29 @@ fn Proposal.see(edit self, boundaries: Set<Boundary>) {
 }
 
 // Whether the search already came as near as a further reach could be expected to.
-fn is_beyond_help(layout: Layout, boundary: Boundary, excuse: Excuse, max_bytes: MaxBytes) -> Bool {
+fn is_beyond_help(
+  layout: Layout,
+  boundary: Boundary,
+  excuse: Excuse,
+  max_bytes: MaxBytes,
+  reach: Reach,
+) -> Bool {
   :value(id, limit) | :records(id, limit) = boundary else return false
-  if excuse.nearest is none { return false }
+  if excuse.nearest is none or (reach is :spare and layout.number(id).role is :size(:file)) {
+    return false
+  }
+
   if excuse.obstacle is :too_large and limit > max_bytes { return true }
 
   // An empty part can lie anywhere, so the order of the parts isn't what's in its way.
-  layout.number(id).role is :offset(part)
+  reach is :wider
+    and layout.number(id).role is :offset(part)
     and layout.can_be_empty(part)
     and not layout.has_listed_offset()
     and not layout.has_listed_size()
 }
 
-// Looks further for a boundary, unless a file that ends exactly has it.
+// Looks further for a boundary that has no file, or only has one with spare bytes.
 fn Proposal.retry(
   edit self,
   layout: Layout,
@@ -403,7 +413,13 @@ fn Proposal.retry(
 ) {
   case = Case.valid(boundary)
   excuse = @excuses.get(case) else return
-  if @seen_exactly.has(boundary) or is_beyond_help(layout, boundary, excuse, max_bytes) { return }
+  has_file = if reach is :spare or boundary is :trailing {
+    @seen.has(boundary)
+  } else {
+    @seen_exactly.has(boundary)
+  }
+
+  if has_file or is_beyond_help(layout, boundary, excuse, max_bytes, reach) { return }
   outcome = search.find(layout, case, max_bytes, [reach])
   found = outcome.nearest else return
   if is_nearer(boundary, found.distance, excuse.nearest) {

@@ -93,14 +93,10 @@ test "a fault that's found without spare or shared bytes never gets them" (seed:
 
   lenient = Sketch { ..strict, allows_trailing: true, allows_overlap: true }
   (layout, strict_layout) = (parser.parse(lenient.source()), parser.parse(strict.source()))
-  for example in generate(layout, 60).examples {
-    [:faulty(fault)] = example.cases else continue
-    if model.broken_rules(strict, example.bytes).size == 1 { continue }
-    for case in cases.wanted(layout).filter(each => each.field() == example.cases[0].field()) {
-      if case is :faulty(_) {
-        expect search.find(strict_layout, case, 60).nearest?.shown != :faulty(fault)
-      }
-    }
+  for case in cases.wanted(layout).filter(each => each is :faulty(_)) {
+    plain = search.find(strict_layout, case, 100).nearest else continue
+    found = search.find(layout, case, 100).nearest else panic("an allowance cost a fault its file")
+    expect found.distance < plain.distance or model.broken_rules(strict, found.bytes).size == 1
   }
 }
 
