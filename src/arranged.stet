@@ -2,6 +2,8 @@
 // second writes the same ones where they've been arranged to lie. Each holds one part at a time.
 part of builder
 
+const max_shared_bytes = 1 << 16
+
 fn Builder.write_arranged(edit self) {
   var surveyor = Builder {
     layout: @layout,
@@ -12,8 +14,9 @@ fn Builder.write_arranged(edit self) {
   }
 
   (header, parts) = surveyor.survey()
-  starts = arrangement.arrange(@layout, header, parts)
-  @earlier_work = 2 * surveyor.work()
+  room: i128? = if @plan.reach.shares(@layout) { surveyor.room() } else { none }
+  Arrangement { starts, work } = arrangement.arrange(@layout, header, parts, room)
+  @earlier_work = surveyor.work() + work
 
   var canvas = Canvas(junk_byte), cut: Size? = none, next = 0
   @record(@layout.root(), is_on_route: true, scope: Scope {})
@@ -48,6 +51,9 @@ fn Builder.write_arranged(edit self) {
 fn Builder.survey(edit self) -> (Body, List<Part>) {
   @record(@layout.root(), is_on_route: true, scope: Scope {})
   header = @body()
+
+  // The parts may add up to more than the file, but that mustn't take much longer to build.
+  shareable = if @plan.reach.shares(@layout) { max_shared_bytes } else { 0 }
   var parts = List<Part>(), holders = List<Size>(), total = header.size
   while parts.size < @targets.size {
     holders.grow_to(@targets.size, parts.size)
@@ -55,7 +61,7 @@ fn Builder.survey(edit self) -> (Body, List<Part>) {
     skip = @write_part(target, 0) else 0
     total += @end()
     @earlier_work += @end() / 64
-    if total / 2 > @plan.max_bytes { fail TooLarge { work: @work() } }
+    if (total - shareable) / 2 > @plan.max_bytes { fail TooLarge { work: @work() } }
     parts.push(Part {
       field: target.id,
       body: @body(),
@@ -67,6 +73,13 @@ fn Builder.survey(edit self) -> (Body, List<Part>) {
   }
 
   (header, parts)
+}
+
+// Returns where the parts have to end by.
+fn Builder.room(self) -> i128 {
+  (sizes, goal) = @file_sizes()
+  size = min(goal else (sizes.last()?.high else 0), @plan.max_bytes)
+  if @plan.case is :valid(:trailing) | :faulty(:trailing) { size - 1 } else { size }
 }
 
 fn Builder.body(edit self) -> Body {

@@ -3,6 +3,7 @@ import ./layouts { Alignment, FieldId, Layout }
 import ./numbers { Values }
 
 const max_attempts = 8
+const work_of_placing = 16  // Placing a part takes about as long as writing this many fields.
 
 // A part only looks at a few of the free places if there are very many parts.
 const min_hops = 4
@@ -30,22 +31,32 @@ pub type Need =
   | overlap
   | no_place  // It's left out of the file.
 
+pub data Arrangement { starts: List<i128>, work: Int }
+
 // Each part in turn gets the first free place that its offset allows, starting with the one that
 // has to end soonest. Those that find none go first in the next attempt. If every attempt leaves
-// some out, they get other places, which the builder counts as strain.
-pub fn arrange(layout: Layout, header: Body, parts: [Part]) -> List<i128> {
-  var turns = first_turns(parts), best = attempt(layout, header, parts, turns), latest = best
-  for round in 1..min(max_attempts, 2 * parts.size) {
-    if latest.misfits.is_empty() { break }
-    for index in latest.misfits {
-      if not parts[index].waits_for_earlier() { turns[index] = -round }
+// some out, they get other places, which the builder counts as strain. But given `shared_room`, the
+// parts that have no place of their own within that many bytes share with others.
+pub fn arrange(layout: Layout, header: Body, parts: [Part], shared_room: i128?) -> Arrangement {
+  var turns = first_turns(parts), latest = attempt(layout, header, parts, turns), best = latest
+  var attempts = 1, moved_up = List<Size>()
+  while not latest.misfits.is_empty() and latest.misfits != moved_up and attempts < max_attempts {
+    moved_up = latest.misfits
+    for index in moved_up {
+      if not parts[index].waits_for_earlier() { turns[index] = -attempts }
     }
 
     latest = attempt(layout, header, parts, turns)
+    attempts += 1
     if latest.strain < best.strain { best = latest }
   }
 
-  best.starts
+  if shared_room is some(room) and (best.strain > 0 or best.end > room) {
+    best = attempt(layout, header, parts, first_turns(parts), shared_room)
+    attempts += 1
+  }
+
+  Arrangement { starts: best.starts, work: attempts * parts.size * work_of_placing }
 }
 
 // A reader only blames a cut or an overlap on this part if it has met the others that are involved.
@@ -57,10 +68,23 @@ fn first_turns(parts: [Part]) -> List<Int> {
   List.filled_by(parts.size, index => 1 + (index - waiting).sign())
 }
 
-type Attempt { starts: List<i128>, misfits: List<Size> = [], strain: i128 = 0 }
+type Attempt { starts: List<i128>, misfits: List<Size> = [], strain: i128 = 0, end: i128 = 0 }
 
-fn attempt(layout: Layout, header: Body, parts: [Part], turns: [Int]) -> Attempt {
-  var arranger = Arranger { layout, parts, turns, bases: List.filled(parts.size, i128(0)) }
+fn attempt(
+  layout: Layout,
+  header: Body,
+  parts: [Part],
+  turns: [Int],
+  shared_room: i128? = none,
+) -> Attempt {
+  var arranger = Arranger {
+    layout,
+    parts,
+    turns,
+    shared_room,
+    bases: List.filled(parts.size, i128(0)),
+  }
+
   var outcome = Attempt { starts: List.filled(parts.size, i128(0)) }
   for index, part in parts {
     if not layout.pointer(part.field).is_from_record { arranger.enqueue(index) }
@@ -76,6 +100,7 @@ fn attempt(layout: Layout, header: Body, parts: [Part], turns: [Int]) -> Attempt
     outcome.strain += strain
   }
 
+  outcome.end = arranger.end()
   outcome
 }
 
@@ -91,6 +116,7 @@ type Arranger {
   layout: read Layout,
   parts: [Part],
   turns: [Int],
+  shared_room: i128?,
   queue: Heap<Urgency> = Heap(),  // the parts that have no place yet, and whose bases are known
   bases: List<i128>,  // where each part's offset counts from, once its holder has a place
   taken: List<Taken> = [],  // in order, with room between them
@@ -117,19 +143,27 @@ fn Arranger.enqueue(edit self, index: Size) {
 
 fn Arranger.place(edit self, index: Size) -> i128 {
   part = @parts[index]
-  var start = if part.body.size == 0 and not part.body.is_cut {
-    @allowed_place(index, 0, part.skip)
-  } else if part.need is :overlap and @shared_place(index) is some(shared) {
+  start = if part.body.size == 0 and not part.body.is_cut {
+    @within_cut(@allowed_place(index, 0, part.skip))
+  } else if @has_to_share(index) and @shared_place(index) is some(shared) {
     shared
   } else {
-    @free_place(index)
+    @within_cut(@free_place(index, part.skip))
   }
 
-  // What's read after a cut may be missing, and then it starts at the end of the file.
-  if @cut is some(end) { start = min(start, end) }
   @twins[part.field] = start
   @occupy(index + 1, part.body, start, @gap_before(part))
   start
+}
+
+// What's read after a cut may be missing, and then it starts at the end of the file.
+fn Arranger.within_cut(self, start: i128) -> i128 { min(start, @cut else start) }
+
+fn Arranger.has_to_share(self, index: Size) -> Bool {
+  if @parts[index].need is :overlap { return true }
+  room = @shared_room else return false
+  start = @within_cut(@free_place(index, 0))
+  not @allows(index, start) or @within_cut(@parts[index].body.end(start)) > room
 }
 
 fn Arranger.gap_before(self, part: Part) -> Int {
@@ -159,19 +193,18 @@ fn Arranger.taken_after(self, start: i128) -> Taken? {
   try @taken.get(@taken.partition_point(each => each.end <= start))
 }
 
-fn Arranger.free_place(self, index: Size) -> i128 {
-  part = @parts[index]
-  first = @next_free(index, if part.body.is_cut { @end() } else { 0 })
-  if part.skip == 0 { return first }
+fn Arranger.free_place(self, index: Size, skip: i128) -> i128 {
+  first = @next_free(index, if @parts[index].body.is_cut { @end() } else { 0 })
+  if skip == 0 { return first }
 
   // Moving within a hole wouldn't show the search that this can make the file longer.
   last = @next_free(index, @end())
   @next_free(
     index,
     if last > first and @allows(index, last) {
-      @allowed_place(index, last, part.skip - 1)
+      @allowed_place(index, last, skip - 1)
     } else {
-      @allowed_place(index, first, part.skip)
+      @allowed_place(index, first, skip)
     },
   )
 }

@@ -2,7 +2,7 @@
 // repairs every size and offset to match what it really wrote, and notes where its checksums go.
 part arranged
 
-import ./arrangement { Body, Need, Part }
+import ./arrangement { Arrangement, Body, Need, Part }
 import ./canvas { Canvas, Firmness }
 import ./cases { Case, Rule }
 import ./layouts { Alignment, FieldId, Layout, Number, Pointer, RecordId }

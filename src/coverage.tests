@@ -299,8 +299,12 @@ test "padding has its limits and its faults, if any counts can give them" (seed:
   name = if outer == array { "e.p" } else { "r.p" }
   sizes = starts.map(start => (-start).floor_mod(align))
   var possible: List<Text> = sizes.map(size => "{size.with_noun("byte", "bytes")} of {name}")
-  if sizes.any(size => size > 0) {
-    possible += ["{name} isn't all zeros", "the file ends before {name} is complete"]
+  if sizes.any(size => size > 0) { possible.push("{name} isn't all zeros") }
+
+  // With the highest count, a file that lacks the first item's only byte of padding has no items.
+  cuts_all_items = fewest == most and inner.starts_with("p") and sizes == [0, 1]
+  if sizes.any(size => size > 0) and not cuts_all_items {
+    possible.push("the file ends before {name} is complete")
   }
 
   expect untested(text, 500).filter(what => possible.has(what)) == []

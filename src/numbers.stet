@@ -95,6 +95,7 @@ pub fn Values.first_by_steps(self, first: i128, step: Int) -> i128? {
 pub fn Values.step_through(self, first: i128, step: Int, skip: i128) -> i128 {
   var next = first, left = skip
   while @first_by_steps(next, step) is some(value) and @span_from(value) is some(span) {
+    if left == 0 { return value }
     in_span = (span.high - value) / step + 1
     if left < in_span { return value + left * step }
     (next, left) = (value + in_span * step, left - in_span)

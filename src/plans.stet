@@ -34,7 +34,8 @@ pub type Method =
 pub type Reach =
   | usual
   // Counts are tried one by one for padding, as are a size's spans, and parts are arranged.
-  | spare  // Spare bytes also give the file a size that's allowed.
+  | sharing  // Parts that have no place of their own also share bytes.
+  | spare    // Spare bytes also give the file a size that's allowed.
   | wider
 
 fn Reach.can_help(self, layout: Layout, case: Case, max_bytes: MaxBytes) -> Bool {
@@ -48,6 +49,7 @@ fn Reach.can_help(self, layout: Layout, case: Case, max_bytes: MaxBytes) -> Bool
     :usual => true
     :wider =>
       padding_alignment(layout, case) is not none or layout.has_listed_size() or @arranges(layout)
+    :sharing => @shares(layout)
     :spare => layout.allows_trailing
       and case is not :faulty(:cut(_) | :no_items(_) | :empty)
       and (is_fault_in_file_checksum(layout, case)
@@ -56,7 +58,14 @@ fn Reach.can_help(self, layout: Layout, case: Case, max_bytes: MaxBytes) -> Bool
 }
 
 fn Reach.arranges(self, layout: Layout) -> Bool {
-  self is not :usual and (layout.has_listed_offset() or layout.may_have_two_parts())
+  @shares(layout)
+    or (self is not :usual and (layout.has_listed_offset() or layout.may_have_two_parts()))
+}
+
+pub fn Reach.shares(self, layout: Layout) -> Bool {
+  self is :sharing | :spare
+    and layout.allows_overlap
+    and layout.fields.any(field => field.pointer is not none)
 }
 
 pub fn is_fault_in_file_checksum(layout: Layout, case: Case) -> Bool {
@@ -145,7 +154,7 @@ pub fn for_case(
   })
 
   // Even a fault with `nothing` comes before one that uses what the layout allows.
-  all.sorted_by(plan => plan.reach is :spare)
+  all.sorted_by(plan => plan.reach is :sharing | :spare)
 }
 
 // Returns the sets of choices that have to name a record, in the order to try them. A reader may

@@ -11,6 +11,7 @@ import ./seals { Seals }
 // The search counts its work and not its time, so that a layout always gives the same files.
 const max_rounds = 64
 const max_fruitless_work = 200_000
+const further_drafts = 100
 const max_values = 64  // of one knob, where they're tried one by one
 const max_shared_places = 256
 
@@ -118,6 +119,7 @@ type Search {
   is_inside_out: Bool = false,
   is_out_of_room: Bool = false,  // A file nearer to the plan's limit would be too large.
   fruitless_work: Int = 0,
+  least_work: Int = max_fruitless_work,  // that any draft has taken
   is_done: Bool = false,
 }
   claim if @nearest is some(found) { found.bytes.size <= @plan.max_bytes }
@@ -209,7 +211,16 @@ fn Search.untangle_sizes(edit self) -> Bool {
   (@plan.apart.size, @is_inside_out) != before
 }
 
-fn Search.is_spent(self) -> Bool { @is_done or @fruitless_work > max_fruitless_work }
+fn Search.is_spent(self) -> Bool {
+  // Most of the cases that get a further reach have no file at all, so it only has a few drafts.
+  limit = if @plan.reach is :usual {
+    max_fruitless_work
+  } else {
+    (further_drafts * @least_work).clamp(max_fruitless_work / 8, max_fruitless_work * 8)
+  }
+
+  @is_done or @fruitless_work > limit
+}
 
 fn is_better(a: Point, b: Point) -> Bool { a.score < b.score }
 
@@ -440,6 +451,7 @@ fn Search.try_knobs(edit self, knobs: Knobs) -> Point? {
   }
 
   @fruitless_work += draft.work
+  @least_work = min(@least_work, draft.work)
   @consider(edit draft)
 
   // Getting rid of strain may mean moving away from the plan's number, so that isn't held against
