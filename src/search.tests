@@ -159,3 +159,17 @@ test "or it gets more items, even if the first step leaves the checksum at 0" {
       .exact()
     == [0, 0, 0, 1, 1, 'A', 0]
 }
+
+test "a value that a size lists and can't have doesn't distract from one that it can" {
+  records = `
+    record text { n: u8 in 0..60  d: bytes[n]  z: u8 }
+    record item { m: "AB"  t: u8  c: choice t { 0: nothing  1: text } }
+    `
+  fields = "n: u8 in 0..2  s: u16 in 0, 130 size of d  d: item[n]"
+  expect search(fields, :faulty(:magic(3, 0)), records).exact().size == 133
+}
+
+test "a part overlaps another that has to move to where its offset points" {
+  fields = "o: u16  d: bytes[16] at o  p: u32 in 0, 80..290  e: u8 in 1..3 at p align 16"
+  expect search(fields, :faulty(:overlap(3))).exact()[2..6] == [0, 0, 0, 80]
+}
