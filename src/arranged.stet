@@ -33,12 +33,16 @@ fn Builder.write_arranged(edit self) {
       @add_strain(max(canvas.bytes.size - @end(), 0), :no_place)
     }
 
-    @firmness.grow_to(@draft.bytes.size, :any_value)
+    space_before = @origin - canvas.bytes.size
     is_shared = canvas.paint(@origin, @draft.bytes, @firmness)
     if is_shared { @draft.sharers.add(@layout.pointer(target.id).offset) }
     match @need(target) {
       :gap if @end() > @origin => @show_case()
       :overlap if is_shared => @show_case()
+      :overlap_at_end if @end() > @origin => {
+        @show_case()
+        if not is_shared { @add_strain(1 + max(space_before, 0), :no_place) }
+      }
       :misaligned(_) => @show_case()
       else => {}
     }
@@ -91,7 +95,11 @@ fn Builder.need(self, target: Target) -> Need {
   match @case_at(target.frame, target.id) else @case_at(target.frame, offset) {
     some(:valid(:gap(_))) => :gap
     some(:faulty(:misaligned(_, excess))) => :misaligned(excess)
-    some(:faulty(:overlap(_)) | :valid(:shared(_))) => :overlap
+    some(:faulty(:overlap(_)) | :valid(:shared(_))) => if @plan.method is :same_start {
+      :overlap
+    } else {
+      :overlap_at_end
+    }
     some(:faulty(:past_end(_) | :far_past_end(_))) => :no_place
     some(:valid(:value(id, value)) | :faulty(:value(id, value)))
       if id == offset and @plan.method is :pinned =>

@@ -29,7 +29,8 @@ pub type Need =
   | gap
   | misaligned(i128)
   | overlap
-  | no_place  // It's left out of the file.
+  | overlap_at_end  // It gets as near to that as it can, so the parts before can move toward it.
+  | no_place        // It's left out of the file.
 
 pub data Arrangement { starts: List<i128>, work: Int }
 
@@ -60,7 +61,7 @@ pub fn arrange(layout: Layout, header: Body, parts: [Part], shared_room: i128?) 
 }
 
 // A reader only blames a cut or an overlap on this part if it has met the others that are involved.
-fn Part.waits_for_earlier(self) -> Bool { @body.is_cut or @need is :overlap }
+fn Part.waits_for_earlier(self) -> Bool { @body.is_cut or @need is :overlap | :overlap_at_end }
 
 // A part with a lower turn is placed sooner, whatever its offset allows.
 fn first_turns(parts: [Part]) -> List<Int> {
@@ -145,6 +146,8 @@ fn Arranger.place(edit self, index: Size) -> i128 {
   part = @parts[index]
   start = if part.body.size == 0 and not part.body.is_cut {
     @within_cut(@allowed_place(index, 0, part.skip))
+  } else if part.need is :overlap_at_end {
+    @allowed_place(index, @end() - @layout.pointer(part.field).alignment, part.skip)
   } else if @has_to_share(index) and @shared_place(index) is some(shared) {
     shared
   } else {

@@ -185,8 +185,7 @@ fn methods_for(
   is_arranged = reach.arranges(layout)
   var methods: List<Method> = match case {
     :faulty(:cut(_)) => [:usual, :whole_item]
-    :faulty(:overlap(_)) if is_arranged => [:usual]
-    :valid(:shared(_)) if is_arranged => [:same_start, :usual]
+    :faulty(:overlap(_)) | :valid(:shared(_)) if is_arranged => [:same_start, :usual]
     :valid(:value(id, _)) | :faulty(:value(id, _))
       if is_arranged and layout.number(id).role is :offset(_) => [:pinned, :usual]
     :faulty(:overlap(_)) => [:usual, :overwrite, :same_start]

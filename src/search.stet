@@ -117,6 +117,8 @@ type Search {
   starts_tangled: Bool = false,
   // It gets inner sizes right first, whatever that does to outer ones.
   is_inside_out: Bool = false,
+  // This waits too, since a span that's near but out of reach can draw the whole search to it.
+  tries_each_span: Bool = false,
   is_out_of_room: Bool = false,  // A file nearer to the plan's limit would be too large.
   fruitless_work: Int = 0,
   least_work: Int = max_fruitless_work,  // that any draft has taken
@@ -196,7 +198,8 @@ fn Search.run(edit self) -> Bool {
 // until the search has fallen short. Returns whether it has a new one to run with.
 fn Search.untangle_sizes(edit self) -> Bool {
   misfits = replace(edit @hindrance, Hindrance {}).misfits
-  before = (@plan.apart.size, @is_inside_out)
+  before = (@plan.apart.size, @is_inside_out, @tries_each_span)
+  @tries_each_span = @plan.reach is not :usual and @layout.has_listed_size()
   if @nearest is none and @starts_tangled and not misfits.is_empty() { @is_inside_out = true }
   var sizes = misfits.keys()
   if @is_inside_out {
@@ -208,7 +211,7 @@ fn Search.untangle_sizes(edit self) -> Bool {
     @plan.apart.extend(plans.sharing_fields(@layout, size).filter(id => not @plan.route.has(id)))
   }
 
-  (@plan.apart.size, @is_inside_out) != before
+  (@plan.apart.size, @is_inside_out, @tries_each_span) != before
 }
 
 fn Search.is_spent(self) -> Bool {
@@ -246,7 +249,7 @@ fn Search.remember(edit self, point: Point) {
 fn Search.explore(edit self, from: Point) {
   var point = @slide_each(from)
   @remember(point)
-  point = @try_each_span(point)
+  if @tries_each_span { point = @try_each_span(point) }
   if @plan.sought_padding(@layout) is some(alignment) { point = @try_each_count(point, alignment) }
   if @plan.case is :valid(:shared(part)) and not @plan.is_arranged { @try_each_start(point, part) }
   for knob in point.knobs.keys().reversed() {
