@@ -5,9 +5,9 @@ import ./numbers { Values }
 const max_attempts = 8
 const work_of_placing = 16  // Placing a part takes about as long as writing this many fields.
 
-// A part only looks at a few of the free places if there are very many parts.
-const min_hops = 4
-const shared_hops = 10_000
+// The parts divide this among them. So very many get one attempt, and each looks at few places.
+const ample_effort = 10_000
+const min_hops = 2
 
 // The room that a part takes depends on where it starts, so each padding counts as one byte here.
 pub data Body { size: Size, paddings: List<(Size, Alignment)>, is_cut: Bool }
@@ -41,7 +41,9 @@ pub data Arrangement { starts: List<i128>, work: Int }
 pub fn arrange(layout: Layout, header: Body, parts: [Part], shared_room: i128?) -> Arrangement {
   var turns = first_turns(parts), latest = attempt(layout, header, parts, turns), best = latest
   var attempts = 1, moved_up = List<Size>()
-  while not latest.misfits.is_empty() and latest.misfits != moved_up and attempts < max_attempts {
+  while not latest.misfits.is_empty()
+      and latest.misfits != moved_up
+      and attempts < min(max_attempts, ample_effort / parts.size) {
     moved_up = latest.misfits
     for index in moved_up {
       if not parts[index].waits_for_earlier() { turns[index] = -attempts }
@@ -215,7 +217,7 @@ fn Arranger.free_place(self, index: Size, skip: i128) -> i128 {
 fn Arranger.next_free(self, index: Size, from: i128) -> i128 {
   (body, gap) = (@parts[index].body, @gap_before(@parts[index]))
   var start = @allowed_place(index, from)
-  for _ in 0..min_hops + shared_hops / @parts.size {
+  for _ in 0..min_hops + ample_effort / @parts.size {
     other = @taken_after(start - gap) else return start
     if body.end(start) <= other.start { return start }
     start = @allowed_place(index, other.end + gap)
