@@ -23,6 +23,8 @@ fn Builder.write_arranged(edit self) {
   _ = canvas.paint(0, @draft.bytes, @firmness)
   if @is_cut { cut = @end() }
   while next < @targets.size {
+    invariant canvas.bytes.size <= @plan.max_bytes
+
     // The survey only has other parts if it cut some padding that's now empty.
     start = starts.get(next) else canvas.bytes.size
     target = @targets[next]
@@ -113,8 +115,8 @@ fn Builder.need(self, target: Target) -> Need {
 // Returns the knob of the part's offset, or none if the part is left out.
 fn Builder.write_part(edit self, target: Target, start: i128) -> i128? {
   if start > @plan.max_bytes { fail TooLarge { work: @work() } }
-  (@origin, @is_cut) = (Int(start), false)
   @draft.bytes.clear()
+  (@origin, @is_cut) = (Int(start), false)
   @firmness.clear()
   if @need(target) is :no_place {
     @leave_out(target)

@@ -95,7 +95,7 @@ type Builder {
   paddings: List<(Size, Alignment)> = [],
   earlier_work: Int = 0,
 }
-  claim @draft.bytes.size <= @plan.max_bytes
+  claim @origin + @draft.bytes.size <= @plan.max_bytes
   claim @focus == @plan.case.field() and is_measured(@plan, @draft)
   claim every method except [slot] { @plan.case == old @plan.case }
 

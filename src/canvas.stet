@@ -10,6 +10,8 @@ pub fn Canvas.new(filler: u8) -> Canvas { Canvas { filler } }
 // Returns whether any of the bytes were in use. A tie goes to the higher byte, since numbers start
 // at their lowest values, and the higher of those is the one that both may allow.
 pub fn Canvas.paint(edit self, start: Size, bytes: [u8], firmness: [Firmness]) -> Bool {
+  claim @bytes.size == max(old @bytes.size, start + bytes.size)
+
   @bytes.grow_to(start + bytes.size, @filler)
   @firmness.grow_to(@bytes.size, :unused)
   var is_shared = false

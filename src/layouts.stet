@@ -210,8 +210,8 @@ pub fn Layout.has_listed_offset(self) -> Bool {
 
 // A record other than the file's own may occur more than once.
 pub fn Layout.may_have_two_parts(self) -> Bool {
-  parts = @fields.filter(field => field.pointer is not none)
-  parts.size > 1 or parts.any(part => part.record != @root())
+  @fields.count(field => field.pointer is not none) > 1
+    or @fields.any(field => field.pointer is not none and field.record != @root())
 }
 
 pub fn Layout.largest_alignment(self) -> Alignment {

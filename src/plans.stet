@@ -57,13 +57,15 @@ fn Reach.can_help(self, layout: Layout, case: Case, max_bytes: MaxBytes) -> Bool
   }
 }
 
+fn Reach.uses_allowance(self) -> Bool { self is :sharing | :spare }
+
 fn Reach.arranges(self, layout: Layout) -> Bool {
   @shares(layout)
     or (self is not :usual and (layout.has_listed_offset() or layout.may_have_two_parts()))
 }
 
 pub fn Reach.shares(self, layout: Layout) -> Bool {
-  self is :sharing | :spare
+  @uses_allowance()
     and layout.allows_overlap
     and layout.fields.any(field => field.pointer is not none)
 }
@@ -131,30 +133,42 @@ pub fn for_case(
 ) -> List<Plan> {
   claim every plan in result { plan.case == case and plan.max_bytes == max_bytes }
 
+  // Even a fault with `nothing` comes before one that uses what the layout allows.
+  useful = reaches.filter(reach => reach.can_help(layout, case, max_bytes))
+  with_reaches(layout, case, max_bytes, useful.filter(reach => not reach.uses_allowance()))
+    + with_reaches(layout, case, max_bytes, useful.filter(reach => reach.uses_allowance()))
+}
+
+fn with_reaches(layout: Layout, case: Case, max_bytes: MaxBytes, reaches: [Reach]) -> List<Plan> {
+  claim every plan in result { plan.case == case and plan.max_bytes == max_bytes }
+
+  if reaches.is_empty() { return [] }
   defaults = default_values(layout, edge_number(layout, case))
   routes: List<List<FieldId>> = if case.field() is some(id) { routes_to(layout, id) } else { [[]] }
   apart = Set.of(case.field().map(id => sharing_fields(layout, id)) else [])
-  all = choices_to_fill(layout, case).flat_map(filled => {
-    reaches.filter(reach => reach.can_help(layout, case, max_bytes)).flat_map(reach => {
+  var all = List<Plan>()
+  for filled in choices_to_fill(layout, case) {
+    for reach in reaches {
       is_arranged = reach.arranges(layout)
-      routes.flat_map(route => {
-        methods_for(layout, case, filled, route, reach).map(method => Plan {
-          case,
-          route,
-          method,
-          reach,
-          is_arranged,
-          filled,
-          defaults,
-          apart,
-          max_bytes,
-        })
-      })
-    })
-  })
+      for route in routes {
+        for method in methods_for(layout, case, filled, route, reach) {
+          all.push(Plan {
+            case,
+            route,
+            method,
+            reach,
+            is_arranged,
+            filled,
+            defaults,
+            apart,
+            max_bytes,
+          })
+        }
+      }
+    }
+  }
 
-  // Even a fault with `nothing` comes before one that uses what the layout allows.
-  all.sorted_by(plan => plan.reach is :sharing | :spare)
+  all
 }
 
 // Returns the sets of choices that have to name a record, in the order to try them. A reader may

@@ -69,6 +69,19 @@ spec fn loses_no_case(layout: Layout, suite: Suite, max_bytes: MaxBytes) -> Bool
   }
 }
 
+// A file that's a last resort is only kept for cases that none of the other kind of `files` has.
+spec fn resorts_last(layout: Layout, kept: [Example], files: [List<u8>]) -> Bool {
+  every example in kept {
+    every file in files {
+      every case in example.cases {
+        if example.is_last_resort and reader.inspect(layout, file).shows(case) {
+          reader.inspect(layout, file).is_last_resort()
+        }
+      }
+    }
+  }
+}
+
 // The reason for a missing case names a number that's as near to it as in any file that the search
 // gave: its own, or a valid one for another case. Only the case itself is as near as an exact
 // find, so a set can't just leave its files out and list everything.
@@ -108,6 +121,7 @@ pub spec fn is_finished(layout: Layout, suite: Suite, max_bytes: MaxBytes) -> Bo
   is_honest(layout, suite)
     and is_trimmed(layout, suite.examples)
     and loses_no_case(layout, suite, max_bytes)
+    and resorts_last(layout, suite.examples, propose(layout, cases.wanted(layout), max_bytes).files)
     and keeps_nearest(layout, suite, max_bytes)
     and explains_missing(suite)
     and every example in suite.examples { example.bytes.size <= max_bytes }
@@ -222,6 +236,7 @@ fn missing_cases(wanted: [Case], kept: [Example]) -> List<Case> {
 fn select(layout: Layout, files: [List<u8>], wanted: [Case]) -> List<Example> {
   claim every example in result { is_truthful(layout, example) and files.has(example.bytes) }
   claim is_trimmed(layout, result)
+  claim resorts_last(layout, result, files)
 
   // What any of the files shows, one that's kept shows too.
   claim every file in files {
@@ -367,7 +382,13 @@ fn propose(layout: Layout, wanted: [Case], max_bytes: MaxBytes) -> Proposal {
   }
 
   for reach in Reach.all[1..] {
+    invariant every each in wanted { is_served(layout, proposal, each, max_bytes) }
+    invariant is_consistent(layout, proposal)
+
     for case in wanted {
+      invariant every each in wanted { is_served(layout, proposal, each, max_bytes) }
+      invariant is_consistent(layout, proposal)
+
       if case is :valid(boundary) { proposal.retry(layout, boundary, max_bytes, reach) }
     }
   }
@@ -411,6 +432,17 @@ fn Proposal.retry(
   max_bytes: MaxBytes,
   reach: Reach,
 ) {
+  proved require is_consistent(layout, self)
+  claim is_consistent(layout, self)
+  claim every file in @files { (old @files).has(file) or file.size <= max_bytes }
+  claim every search.find(_) returned outcome {
+    if outcome.nearest is some(found) { @files.has(found.bytes) }
+  }
+
+  claim every each: Case {
+    if is_served(layout, old self, each, max_bytes) { is_served(layout, self, each, max_bytes) }
+  }
+
   case = Case.valid(boundary)
   excuse = @excuses.get(case) else return
   has_file = if reach is :spare or boundary is :trailing {
