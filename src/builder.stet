@@ -201,8 +201,8 @@ fn Builder.field(edit self, frame: Frame, id: FieldId) {
     if @holds_nothing(frame, id) { left = 0 }
   }
 
-  if @case_at(frame, id) is some(:faulty(:no_items(_)))
-      and field.count is :given_by(counter)
+  if field.count is :given_by(counter)
+      and @case_at(frame, id) is some(:faulty(:no_items(_)))
       and left == @layout.number(counter).allowed.highest() {
     @cut_at(start)
   }
@@ -329,6 +329,7 @@ fn Builder.store(edit self, number: Number, target: Target, at: Size, value: i12
   }
 
   if number.role is not :size(_) | :offset(_) { return }
+  if @plan.reach is :usual and number.allowed.has(value) { return }
   strain = @span_to_head_for(number, target, value)?.distance_to(value)
     else number.allowed.distance_to(value)
   if strain == 0 { return }

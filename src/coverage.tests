@@ -319,7 +319,7 @@ test "and the most padding is found, however large the alignment" (seed: u32) {
 
 // Returns an `in` that lists the values, and some others that may be out of reach.
 fn listing(edit rng: Rng, values: [Int], others_below: Int) -> Text {
-  var all: List<Int> = values
+  var all = Set.of(values).keys()
   for _ in 0..rng.below(4) { all.push_unique(rng.below([3, others_below][rng.below(2)])) }
   "in {all.map(value => "{value}").join(", ")}"
 }

@@ -60,7 +60,7 @@ pub fn Values.highest(self) -> i128 { @spans[@spans.size - 1].high }
 pub fn Values.has(self, value: i128) -> Bool {
   claim result == any span in @spans { span.low <= value <= span.high }
 
-  @at_least(value) == value
+  if @spans is [only] { only.has(value) } else { @at_least(value) == value }
 }
 
 // Returns the span that has `value`, or else the next one up.

@@ -30,13 +30,12 @@ pub type Method =
   | pinned      // An arranged part goes where the case's offset points, and the others make way.
   | any_item    // Padding is tested in whichever item has some, and not just in the last.
 
-// How far the search goes. Each reach costs time, so it waits until those before have fallen short.
+// How far the search goes. Each reach includes those before it, and waits until they fall short.
 pub type Reach =
   | usual
-  // Counts are tried one by one for padding, as are a size's spans, and parts are arranged.
+  | wider    // Parts are arranged, sizes head for each span, and padding gets each count.
   | sharing  // Parts that have no place of their own also share bytes.
   | spare    // Spare bytes also give the file a size that's allowed.
-  | wider
 
 fn Reach.can_help(self, layout: Layout, case: Case, max_bytes: MaxBytes) -> Bool {
   if case is :faulty(:value(id, value))
