@@ -35,8 +35,11 @@ fn Builder.write_arranged(edit self) {
       @add_strain(max(canvas.bytes.size - @end(), 0), :no_place)
     }
 
+    if cut is some(end) and @origin >= end and not @is_cut { continue }
     space_before = @origin - canvas.bytes.size
-    is_shared = canvas.paint(@origin, @draft.bytes, @firmness)
+    contact = canvas.paint(@origin, @draft.bytes, @firmness)
+    is_shared = contact is not :apart
+    if contact is :competing { @competitors += 1 }
     if is_shared { @draft.sharers.add(@layout.pointer(target.id).offset) }
     match @need(target) {
       :gap if @end() > @origin => @show_case()

@@ -94,6 +94,7 @@ type Builder {
   is_surveying: Bool = false,
   paddings: List<(Size, Alignment)> = [],
   earlier_work: Int = 0,
+  competitors: Size = 0,  // how many parts need values in bytes where an earlier one does too
 }
   claim @origin + @draft.bytes.size <= @plan.max_bytes
   claim @focus == @plan.case.field() and is_measured(@plan, @draft)
@@ -464,18 +465,19 @@ fn Builder.may_read_otherwise(self) -> Bool {
 // it could leave spare bytes, or lead a reader through far more records than there are.
 fn Builder.check_with_reader(edit self, fields: Size) {
   shown = @draft.shown else return
-  if @draft.obstacle is not none { return }
+  most_faults = 1 + @draft.sharers.size
+  if @draft.obstacle is not none {
+    // Other strain saves the reader's time, but mustn't make the draft look better for that.
+    return @add_strain(if @competitors > 0 { most_faults + @competitors } else { 0 }, none)
+  }
+
   replace(edit @draft.seals, Seals {}).apply(@layout, edit @draft.bytes)
-  findings = reader.inspect_within(
-    @layout,
-    @draft.bytes,
-    fields,
-    enough_faults: 2 + @draft.sharers.size,
-  ) else return @add_strain(1 + @draft.sharers.size, :no_place)
+  findings = reader.inspect_within(@layout, @draft.bytes, fields, enough_faults: most_faults + 1)
+    else return @add_strain(most_faults + @competitors, :no_place)
   others = findings.faults.filter(fault => shown != :faulty(fault))
   if others.first() is some(fault) {
     // Where several parts share bytes, this lets the search put them right one at a time.
-    return @add_strain(min(others.size, 1 + @draft.sharers.size), :breaks(fault.rule(@layout)))
+    return @add_strain(min(others.size, most_faults) + @competitors, :breaks(fault.rule(@layout)))
   }
 
   has_stray_bytes = findings.boundaries.has(:trailing)

@@ -441,8 +441,8 @@ test "nor do parts whose offsets only point at bytes that are in use" (seed: u32
       else => ("text", ["text.n", "text.m."], 2 + 6 * i)
     }
 
-    allowed: List<Text> = ["{start}", "0..{start}", "0, {start}"]
-    fields.add(" k{i}: u8 in 1..9  o{i}: u8 in {allowed[rng.below(3)]}  d{i}: {part} at o{i}")
+    allowed: List<Text> = ["in {start}", "in 0..{start}", listing(edit rng, [start], 3)]
+    fields.add(" k{i}: u8 in 1..9  o{i}: u8 {allowed[rng.below(3)]}  d{i}: {part} at o{i}")
     possible += rules + ["r.o{i} = {start} (", "r.o{i}.range", "r.d{i} shares"]
   }
 

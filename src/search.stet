@@ -14,6 +14,7 @@ const max_fruitless_work = 200_000
 const further_drafts = 100
 const max_values = 64  // of one knob, where they're tried one by one
 const max_shared_places = 256
+const max_sharing_rounds = 8
 
 pub data Found { bytes: List<u8>, shown: Case, distance: i128 }
 
@@ -201,6 +202,7 @@ fn Search.untangle_sizes(edit self) -> Bool {
   before = (@plan.apart.size, @is_inside_out, @tries_each_span)
   @tries_each_span = @plan.reach is not :usual and @layout.has_listed_size()
   if @nearest is none and @starts_tangled and not misfits.is_empty() { @is_inside_out = true }
+  if @tries_each_span { @is_inside_out = true }
   var sizes = misfits.keys()
   if @is_inside_out {
     sizes += misfits.keys().flat_map(size => @layout.sizes_just_inside(size))
@@ -214,15 +216,14 @@ fn Search.untangle_sizes(edit self) -> Bool {
   (@plan.apart.size, @is_inside_out, @tries_each_span) != before
 }
 
-fn Search.is_spent(self) -> Bool {
-  // Most of the cases that get a further reach have no file at all, so it only has a few drafts.
-  limit = if @plan.reach is :usual {
-    max_fruitless_work
-  } else {
-    (further_drafts * @least_work).clamp(max_fruitless_work / 8, max_fruitless_work * 8)
-  }
+fn Search.is_spent(self) -> Bool { @is_done or @fruitless_work > @work_limit() }
 
-  @is_done or @fruitless_work > limit
+// Most of the cases that get a further reach have no file at all, so it only has a few drafts. The
+// spans of several sizes make for many ways to go, and need more.
+fn Search.work_limit(self) -> Int {
+  if @plan.reach is :usual { return max_fruitless_work }
+  least = if @tries_each_span { max_fruitless_work } else { max_fruitless_work / 8 }
+  (further_drafts * @least_work).clamp(least, max_fruitless_work * 8)
 }
 
 fn is_better(a: Point, b: Point) -> Bool { a.score < b.score }
@@ -250,7 +251,7 @@ fn Search.explore(edit self, from: Point) {
   var point = @slide_each(from)
   @remember(point)
   if @tries_each_span { point = @try_each_span(point) }
-  if @plan.sought_padding(@layout) is some(alignment) { point = @try_each_count(point, alignment) }
+  if @plan.sought_padding(@layout) is some(alignment) { @try_each_count(from, alignment) }
   if @plan.case is :valid(:shared(part)) and not @plan.is_arranged { @try_each_start(point, part) }
   for knob in point.knobs.keys().reversed() {
     if @is_done { return }
@@ -269,37 +270,52 @@ fn Search.slide_each(edit self, from: Point) -> Point {
   point
 }
 
-// Heading for another of a size's spans adds strain, until the other knobs have followed.
+// Several sizes may have to change their spans together, and be worse off until they all have. So
+// these points wait in a queue of their own, where small changes to a better one can't crowd them
+// out.
 fn Search.try_each_span(edit self, take from: Point) -> Point {
-  var best = from
-  for knob in best.knobs.keys() {
-    Number { role: :size(_), allowed, .. } = @layout.number(knob.field) else continue
-    for at, span in allowed.spans.first_items(max_values) {
-      if @is_spent() or span.low > @plan.max_bytes { break }
-      start = @try_with(best.knobs, knob, at + 1) else continue
-      headings =
-        start.knobs.filter((each, _) => @layout.number(each.field).role is :tag(_) | :size(_))
-      if not @headings_tried.put(headings.values()) { continue }
-      point = @slide_each(start)
-      @remember(point)
-      if is_better(point, best) { best = point }
+  var best = from, queue = Heap<Point>()
+  queue.push(from, is_better)
+  for _ in 0..max_rounds {
+    point = queue.pop(is_better) else break
+    if is_better(point, best) { best = point }
+    for other in @with_other_spans(point) {
+      @remember(other)
+      queue.push(other, is_better)
     }
   }
 
   best
 }
 
-// Padding comes and goes as a count grows, so a slide can step over the count that it needs.
-fn Search.try_each_count(edit self, take from: Point, alignment: Alignment) -> Point {
-  var point = from
-  for knob in point.knobs.keys() {
-    Number { role: :count, allowed, .. } = @layout.number(knob.field) else continue
-    if @is_spent() { break }
-    point =
-      @best_alternative(point, knob, allowed.first_of_each_span(i128(alignment) + 1, max_values))
+// Has one size head for another span, and the other knobs follow, in each way that's new.
+fn Search.with_other_spans(edit self, from: Point) -> List<Point> {
+  var points = List<Point>()
+  for knob, _ in from.knobs {
+    Number { role: :size(_), allowed, .. } = @layout.number(knob.field) else continue
+    for at, span in allowed.spans.first_items(max_values) {
+      if @is_spent() or span.low > @plan.max_bytes { break }
+      start = @try_with(from.knobs, knob, at + 1) else continue
+      headings =
+        start.knobs.filter((each, _) => @layout.number(each.field).role is :tag(_) | :size(_))
+      if not @headings_tried.put(headings.values()) { continue }
+
+      // An array may only have room to grow once a later one has shrunk.
+      points.push(@slide_each(@slide_each(start)))
+    }
   }
 
-  point
+  points
+}
+
+// Padding comes and goes as a count grows, so a slide can step over the count that it needs, or
+// drop an item whose own count would have given it.
+fn Search.try_each_count(edit self, from: Point, alignment: Alignment) {
+  for knob, _ in from.knobs {
+    Number { role: :count, allowed, .. } = @layout.number(knob.field) else continue
+    if @is_spent() { break }
+    _ = @best_alternative(from, knob, allowed.first_of_each_span(i128(alignment) + 1, max_values))
+  }
 }
 
 // Whether shared bytes suit both parts says nothing of the next place, so there's no sliding to
@@ -314,23 +330,41 @@ fn Search.try_each_start(edit self, from: Point, part: FieldId) {
   }
 }
 
-// The same goes for each arranged part that shares bytes.
+// The same goes for each arranged part that shares bytes. One may have to make way for another, so
+// this goes on from the best few points, even if they're no better.
 fn Search.try_each_shared_place(edit self, take from: Point) {
-  var best = from
-  for knob in best.knobs.keys() {
-    if not best.sharers.has(knob.field) { continue }
-    for skip in 0..max_shared_places {
-      if @is_spent() { break }
-      point = @try_with(best.knobs, knob, skip) else continue
-      if point.score.lacks_case or not point.sharers.has(knob.field) { break }
-      if is_better(point, best) { best = point }
+  var queue = Heap<Point>(), tried = Set<List<i128>>()
+  queue.push(from, is_better)
+  for _ in 0..max_sharing_rounds {
+    point = queue.pop(is_better) else break
+    @remember(point)
+    if point.score.strain == 0 { break }
+    for knob in point.knobs.keys().filter(each => point.sharers.has(each.field)) {
+      for other in @with_other_places(point, knob, edit tried) { queue.push(other, is_better) }
     }
   }
-
-  @remember(best)
 }
 
-fn Search.best_alternative(edit self, from: Point, knob: Knob, values: [i128]) -> Point {
+fn Search.with_other_places(
+  edit self,
+  from: Point,
+  knob: Knob,
+  edit tried: Set<List<i128>>,
+) -> List<Point> {
+  var points = List<Point>()
+  others = from.knobs.map((each, value) => if each == knob { i128(-1) } else { value })
+  if not tried.put(others) { return points }
+  @fruitless_work = 0
+  while not @is_spent() and points.size < max_shared_places {
+    point = @try_with(from.knobs, knob, points.size) else break
+    if point.score.lacks_case or not point.sharers.has(knob.field) { break }
+    points.push(point)
+  }
+
+  points
+}
+
+fn Search.best_alternative(edit self, take from: Point, knob: Knob, values: [i128]) -> Point {
   var best = from
   for value in values {
     point = @try_with(from.knobs, knob, value) else {

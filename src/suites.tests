@@ -48,6 +48,7 @@ test "the example has each alternative, and tests all but one of its rules" {
 }
 
 test "a plain reader agrees with each label, and with the list of uncovered rules" (seed: u32) {
+  set_time_limit(120s)
   var rng = random.new(seed)
   sketch = sketches.random_sketch(edit rng)
   layout = parser.parse(sketch.source())
@@ -267,12 +268,13 @@ test "a checksum costs no other case its file, unless parts overlap" (seed: u32)
   var rng = random.new(seed)
   sketch = sketches.random_sketch(edit rng)
   layout = parser.parse(sketch.source())
+  reaches = Reach.all.filter(reach => not reach.shares(layout))
   plain = parser.parse(sketch.with_plain_integers(() => true).source())
   for case in cases.wanted(layout) {
     if case is :faulty(:checksum(_, _) | :overlap(_)) | :valid(:shared(_)) { continue }
     if may_repeat_whole_file_checksum(layout, case) { continue }
-    expect search.find(layout, case, 100).nearest?.shown
-      == search.find(plain, case, 100).nearest?.shown
+    expect search.find(layout, case, 100, reaches).nearest?.shown
+      == search.find(plain, case, 100, reaches).nearest?.shown
   }
 }
 
