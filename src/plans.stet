@@ -86,9 +86,8 @@ pub fn Plan.sought_padding(self, layout: Layout) -> Alignment? {
 
 // A knob is a number that the search may change: a count, a tag, or the gap that an offset skips,
 // in units of its alignment. For a part that's to share bytes, it's how far to go back instead, and
-// for one that's arranged, how many places to pass over.
-// For a size that lists its values, it's which of its spans to head for, counting from 1. At 0,
-// that's the next one up.
+// for one that's arranged, how many places to pass over. A size that lists its values has one too:
+// which of its spans to head for, counting from 1, or 0 for the next one up.
 // A field occurs many times in an array, but has few knobs: one for the record on the route, and in
 // each scope, one for the first other record and one for all the rest. That's enough to make a size
 // grow in large steps, and then to adjust it in small ones.

@@ -414,9 +414,9 @@ fn is_beyond_help(
     return false
   }
 
-  if excuse.obstacle is :too_large and limit > max_bytes { return true }
+  if limit > max_bytes { return excuse.obstacle is :too_large }
 
-  // An empty part can lie anywhere, so the order of the parts isn't what's in its way.
+  // An empty part can lie anywhere in a file, so the order of the parts isn't what's in its way.
   reach is :wider
     and layout.number(id).role is :offset(part)
     and layout.can_be_empty(part)

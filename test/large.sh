@@ -52,7 +52,7 @@ grep -qx '2-valid.bin.accept.-.r.n = 16777212 (nearest found to a limit)' length
   echo 'record top { n: u8  d: t6[n] } record file { name: bytes[200]  o: u8  d: top at o }'
 } > nested.layout
 timeout 10 "$PROGRAM" nested.layout nested > summary
-grep -qx 'Rules tested: 15 of 16' summary
+grep -qx 'Rules tested: 16 of 16' summary
 
 # Where overlap is allowed, no fault stops the reader from following all that those bytes point at.
 { echo 'allow overlap'; cat nested.layout; } > shared.layout
@@ -67,3 +67,27 @@ test "$(grep -o '[a-z0-9]*.d shares bytes' shared/expected.tsv | sort -u | wc -l
 "$PROGRAM" sealed.layout sealed > summary
 grep -qx 'Rules tested: 4 of 4' summary
 grep -q 'file.n = 524284 (nearest found to a limit)' sealed/expected.tsv
+
+# The small part has to come first, and the large one then fills the largest file.
+{
+  echo 'endian little record r { image_at: u32  name_at: u16  n: u32'
+  echo 'image: bytes[n] at image_at  name: bytes[16] at name_at }'
+} > order.layout
+"$PROGRAM" order.layout order > summary
+grep -q 'r.n = 1048550 (nearest found to a limit)' order/expected.tsv
+grep -q 'r.image_at = 1048576 (nearest found to a limit)' order/expected.tsv
+
+# Each of 60,000 names follows its own item.
+{
+  echo 'endian little record item { o: u8  name: bytes[8] at o from this record }'
+  echo 'record e { o: u32  i: item at o } record r { n: u16 in 1..60000  e: e[n] }'
+} > names.layout
+"$PROGRAM" names.layout names > summary
+grep -q 'r.n = 60000 (maximum)' names/expected.tsv
+grep -qx 'Rules tested: 7 of 7' summary
+
+# Spare bytes fill the largest file.
+echo 'allow trailing record r { s: u32be size of this file }' > spare.layout
+"$PROGRAM" spare.layout spare --max-bytes 16777216 > summary
+{ printf '\001\000\000\000'; head -c 16777212 /dev/zero; } |
+  cmp - "spare/$(grep 'r.s = 16777216 ' spare/expected.tsv | cut -f1)"
