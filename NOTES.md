@@ -44,8 +44,13 @@ None.
   so even if 4 is the only value. Out of reach, the set has the nearest count above 0 that was found,
   as `r.n = 3 (nearest found to a limit, with records)`. The plain maximum may still use `nothing`.
 - `allow trailing` adds the boundary `a byte follows the last field (allowed)`, in an extra file. It
-  has one spare byte, or more if the file's size allows no fewer. Its label only gives another
-  boundary if no file that ends exactly has that one.
+  has one spare byte, or more if the file's size allows no fewer, or if it also serves a boundary
+  that needs more. A file with spare bytes only has another boundary on its label if no file that
+  ends exactly has that one.
+- Spare bytes are zeros, and as few as the file's size allows, unless they take that size to a limit
+  or a faulty value. A fault in a checksum of the file may have an `a` first.
+- A fault at the very value that was wanted, with spare or shared bytes, comes before a near miss
+  without them. But a fault with `nothing` comes before one with a record and such bytes.
 - `allow overlap` adds the boundary `r.d shares bytes with another part (allowed)` for each field
   with `at`. The part shares a byte or more with one that's read before it, and the file may show
   other boundaries too.
@@ -66,14 +71,17 @@ None.
 - A choice with an unknown tag holds nothing.
 - A part whose offset is past the end is left out of the file, and its size isn't judged.
 - In a file that ends early, sizes count the bytes that are there, and a missing part's offset is
-  the end of the file. An empty part may start there in a valid file too.
+  the end of the file. An empty part may start there in a valid file too. A part that's read after
+  the cut may still be there, if it lies before it.
 - Of two parts that overlap, the one that's read later is at fault. The file's own record is read
   first, and then the parts in the order in which their fields were met.
 - The bytes between parts may be anything. They're zeros up to the alignment, and 0xEE in a gap.
-  `bytes` are filled with `a`, except where a checksum's fault needs a `b`.
+  In README.md's orders 2 to 4, they're all 0xEE. `bytes` are filled with `a`, except where they're
+  shared, or a checksum's fault needs a `b`.
 - An offset of 0 is an ordinary offset, and doesn't mean that a part is absent.
 - An empty part may start anywhere in the file, even in what's been read. It does where that gives
   its offset a limit or a faulty value, or where its offset doesn't let it follow the part before.
+  README.md's Limits have an exception.
 - A checksum has no boundaries. Its faults are a wrong lowest bit, a wrong highest bit, and 0 where
   the true value isn't 0. A stored 0 counts only as that last one.
 - Where the true value would hide a checksum's fault, the file has another count, tag or gap, or one

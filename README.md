@@ -17,7 +17,7 @@ The folder has to be new or empty, unless the set has a name. It gets:
 - The files, such as `09-valid.bin` and `44-faulty-pack.count.range.bin`.
 - `expected.tsv`, with a row for each file: `accept` or `reject`, the rule that it breaks, and what
   it tests, such as `pack.count = 17 (above the maximum)`. It's written last, so a folder without
-  it is unfinished.
+  it is unfinished. It's written even if no valid file was found, so check the exit code too.
 - `uncovered.tsv`, with each rule, boundary and fault that has no file, and what was in the way.
   Where a limit is out of reach, the set has the nearest value that was found.
 
@@ -25,7 +25,8 @@ No test file is larger than `--max-bytes N`, which is 1 MiB by default. Where th
 size or an offset from its limit, a valid file has the nearest value found that fits, such as
 `r.n = 1048572 (nearest found to a limit)`, and the limit stays in `uncovered.tsv`. So each 32-bit
 length may add a file of about that size, and a lower N makes a smaller set sooner. At the
-default, each 32-bit count, size or offset around an array of small items takes a second or more.
+default, each 32-bit count, size or offset around an array of small items takes a second or more,
+and far more if they hold a large choice (see Limits).
 The whole set is held in memory, which takes about three times its size.
 
 The exit code is 0 even if some rules are uncovered. It's 1 if the layout has a mistake or no valid
@@ -89,13 +90,55 @@ Only a tag can be signed, and it has no `in`.
 Two more rules are about the whole file: `complete` says that it doesn't end early, and
 `no_trailing` that nothing follows its last part. The lines `allow trailing` and `allow overlap`
 remove `no_trailing` and `separate`, and each adds valid files that use what it allows: an extra one
-in which a byte follows the last field, and one in which each part shares bytes with another.
+in which bytes follow the last field, and one in which each part shares bytes with another. Any other
+boundary or fault may use them too, so spare bytes take a `u8 size of this file` to 255. But a faulty
+file only has spare or shared bytes if no file without them was found for that very fault.
 
-An empty part may point back into the file, so its offset's limits are tested even if one is 0. Where
-a choice has both `nothing` and a record, the faults of its count and its offset name a record if
-they can. Its highest count gets a file that holds that many, as `r.n = 4 (maximum, with records)`.
+An empty part may point back into the file, so its offset can get a limit of 0. Where a choice has
+both `nothing` and a record, the faults of its count and its offset name a record if they can. Its
+highest count gets a file that holds that many, as `r.n = 4 (maximum, with records)`.
 
 There are no bit fields, recursive records, or arrays without a count.
+
+## Where the parts lie
+A part is a field with `at`. The file's own record is always read first, and then the parts, in the
+order in which their fields were met. They may lie in another order, and these are tried:
+1. One after another, in the order of reading.
+2. If that misses a case, the part that has to end soonest goes first, going by its size and its
+   highest offset. Each gets the first free place that its offset allows, which may be before a part
+   that's already there, even the one that points at it. So a name with a `u8` offset follows its own
+   item, and comes before a large image.
+3. If some parts then have no place, they go first and the rest follow as before. That's done up to
+   seven times, and less often in a file with over a thousand parts.
+4. Under `allow overlap`, the parts that have no place in the second order share bytes with others.
+
+In 2 to 4, a part whose offset counts `from this record` is placed after that record, and one that's
+to be cut or to overlap is placed after those that are read before it. A gap is judged by where the
+parts lie, so bytes that another part fills are never one.
+
+## Limits
+The search isn't exhaustive. These cases are listed as uncovered, though they can be made by hand:
+- A count can miss its minimum where a part after its array has a lowest offset, as `r.n = 0` does in
+  `o: u8 in 40..123  n: u8  d: bytes[n]  x: u8 at o`.
+- An empty part's offset can miss its limits where another offset has a minimum, as `r.o = 0` does in
+  `n: u8 in 0..5  o: u8 in 0..72  d: bytes[n] at o  p: u8 in 16..64  e: u8 at p`.
+- A wrong size is only ever off by 1. So `s: u8 in 8, 16 size of x  n: u8  x: u32le[n]` gets no file
+  for `r.s.size`.
+- A header isn't cut at every field where a part is aligned. A missing part's offset is the end of
+  the file, and that has to be aligned too.
+- A case can be missed if several exact sizes or offsets have to agree at once, or if a record has to
+  move so that an offset `from this record` is aligned.
+
+There are also these:
+- An unknown tag may come with a count of 0, as in `t: u8  n: u8 in 0..4  d: choice t { 1: a }[n]`.
+  Then no file has an item of an unknown kind.
+- An array of a choice, under a 32-bit count and size, takes longer with each alternative. With 256
+  it takes a minute and a half, and prints nothing meanwhile. A lower `--max-bytes` is much quicker.
+- A case that's missed at first gets a further search, so a set that lacks some takes longer.
+- A run that finds no valid file exits with 1, but still writes its set and `expected.tsv`. A reader
+  that rejects everything passes that set, and it keeps out the next run of that name.
+- A run that's killed can leave a hidden file, such as `.png-01-valid.bin.470026b8c92cb837.saving~`.
+  `rm png-*` misses it, and a runner that takes every file in the folder would meet it.
 
 ## Checksums
 This is the end of examples/png.layout:
@@ -138,8 +181,10 @@ lists are only tested, and so is writing the labels and reasons out as text.
   includes wrong checksums.
 - A file has each case that its label gives.
 - Trimming loses no case that the search found. If a case was found in a file without spare bytes,
-  it keeps such a file.
-- Each file is the only example of something in its label, or the only one without spare bytes.
+  it keeps such a file. The same goes for a fault and shared bytes.
+- A faulty file only has spare or shared bytes if each file that the search gave for that very fault
+  has some. That the search looks for one without them first is only tested.
+- Each file is the only example of something in its label, or the only one without such bytes.
 - A rule is listed as uncovered just when no file breaks it, and a case just when no label has it.
   Nothing else is listed, and each listed case has a reason.
 - No test file is larger than the `--max-bytes` on the command line.
@@ -147,10 +192,11 @@ lists are only tested, and so is writing the labels and reasons out as text.
   gave, and the set has that value.
 
 **Also proved:**
-- The search for a boundary gives the nearest valid file that it built, so long as the reference
+- Each search for a boundary gives the nearest valid file that it built, so long as the reference
   reader accepts that file. That the reader does is only tested.
-- Only the set's files and the two lists are written, and `expected.tsv` only once all the rest are
-  saved and synced. No file is ever replaced or removed.
+- Only the set's files and the two lists are saved, and `expected.tsv` only once all the rest are
+  saved and synced. No file is ever replaced or removed. This leaves out the hidden file that each
+  one is written to at first.
 - Nothing is written until the folder has been locked and found empty, or with `--name`, found to
   have neither list of that name. That this is the folder on the command line is only tested.
 - With `--name`, each file is saved under NAME, a hyphen and the name that it would have had. The
@@ -164,13 +210,14 @@ lists are only tested, and so is writing the labels and reasons out as text.
   it's 0 and shouldn't be. Working out the true value is only tested.
 
 No proof says that a run finishes, that it saves a set, or that the search finds any file. So
-"uncovered" and "no valid file was found" don't mean that no such file exists. REVIEWS.md has small
-layouts where one does.
+"uncovered" and "no valid file was found" don't mean that no such file exists. Limits, above, has
+small layouts where one does.
 
 **Only tested:**
 - That the parser and the reference reader follow the table above, blame the right rule, and find
   the right value, padding, gap, size error, count of records, and spare or shared bytes. They're
-  compared with a plain reader on random layouts, and with a hand-written one on the example.
+  compared with a plain reader on random layouts, with parts in any order, and with a hand-written
+  one on the example.
 - The value of each kind of checksum, and which bytes it covers. The builder and the reference reader
   share that arithmetic, so it's compared with published values, a bit-by-bit version and zlib.
   Whether checksums cover each other is compared with a plain model, on random layouts.
@@ -186,7 +233,9 @@ layouts where one does.
   layouts, with a number in one to eight places, the nearest value is compared with one found by
   counting, and so is the highest count of records. Random layouts of several kinds have to get
   certain rules and limits: those with a sized array of a choice, one record under several sizes,
-  sizes inside sizes, alternatives that can't fit, empty parts, or entries that may share data.
+  sizes inside sizes, alternatives that can't fit, empty parts, or entries that may share data. So
+  do those with listed sizes or offsets, parts in a random order, padding that only some counts give,
+  or a need for spare or shared bytes.
 - That a fault names a record where it can, and keeps its file where only `nothing` will do. And
   that under `allow trailing`, the search still looks for each boundary in a file that ends exactly.
 - Which names `--name` accepts. That any test file of an old set keeps out a new set of that name,
