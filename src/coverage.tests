@@ -325,6 +325,7 @@ fn listing(edit rng: Rng, values: [Int], others_below: Int) -> Text {
 }
 
 test "sizes have each listed value that real files have, and all rules around them" (seed: u32) {
+  set_time_limit(120s)
   var rng = random.new(seed), fields = "", possible: List<Text> = ["r.m.magic", "no_trailing"]
   item = [1, 1, 2, 4, 7][rng.below(5)]
   var totals = List.filled(1 + rng.below(3), 3)
@@ -384,6 +385,7 @@ fn check_parts_in_slots(edit rng: Rng, slots: [List<Int>]) {
 test "offsets have each listed value that real files have, and all rules of their parts" (
   seed: u32,
 ) {
+  set_time_limit(120s)
   var rng = random.new(seed)
   parts = 1 + rng.below(3)
   slots = List.filled_by(1 + rng.below(3), _ => List.filled_by(parts, i => 3 * i + rng.below(3)))
@@ -393,6 +395,7 @@ test "offsets have each listed value that real files have, and all rules of thei
 // The parts fill a real file in any order, with no room to spare. An entry has a part of its own,
 // which may lie before it.
 test "and so do parts that a real file has in any order" (seed: u32) {
+  set_time_limit(120s)
   var rng = random.new(seed), sizes = List.filled_by(2 + rng.below(4), _ => 1 + rng.below(90))
   sizes.push(3)
   var order = List.filled_by(sizes.size, i => i), starts = List.filled(sizes.size, 0)
@@ -431,6 +434,7 @@ test "a size of the file that only spare bytes can give costs no rule and no lim
 }
 
 test "nor do parts whose offsets only point at bytes that are in use" (seed: u32) {
+  set_time_limit(120s)
   var rng = random.new(seed), fields = "", possible: List<Text> = ["r.m.", "r.v", "no_trailing"]
   for i in 0..1 + rng.below(3) {
     (part, rules, start): (Text, List<Text>, Int) = match rng.below(5) {

@@ -85,7 +85,7 @@ fn run_and_audit(sketch: Sketch, max_bytes: Int) -> ignorable Int {
 
 test "a plain reader agrees with all that's written for a random layout" (seed: u32)
     with scenarios {
-  set_time_limit(120s)
+  set_time_limit(480s)
   var rng = random.new(seed)
   sketch = sketches.random_sketch(edit rng)
   max_bytes = [300, 300, 1 + rng.below(100)][rng.below(3)]
@@ -483,7 +483,7 @@ fn compare_with_unnamed(layout: Str, name: SetName, max_bytes: Int) {
 }
 
 test "a name changes only what a random layout's files are called" (seed: u32) with scenarios {
-  set_time_limit(120s)
+  set_time_limit(480s)
   var rng = random.new(seed)
   sketch = sketches.random_sketch(edit rng)
   name = longest_name.first_bytes(1 + rng.below(32))

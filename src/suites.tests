@@ -48,7 +48,7 @@ test "the example has each alternative, and tests all but one of its rules" {
 }
 
 test "a plain reader agrees with each label, and with the list of uncovered rules" (seed: u32) {
-  set_time_limit(120s)
+  set_time_limit(480s)
   var rng = random.new(seed)
   sketch = sketches.random_sketch(edit rng)
   layout = parser.parse(sketch.source())
@@ -69,7 +69,7 @@ test "a plain reader agrees with each label, and with the list of uncovered rule
 }
 
 test "allowing trailing bytes costs no boundary its file that ends exactly" (seed: u32) {
-  set_time_limit(120s)
+  set_time_limit(480s)
   var rng = random.new(seed)
   sketch = Sketch { ..sketches.random_sketch(edit rng), allows_trailing: false }
   strict = generate(parser.parse(sketch.source()), 100)

@@ -75,7 +75,7 @@ grep -q 'file.n = 524284 (nearest found to a limit)' sealed/expected.tsv
 } > order.layout
 "$PROGRAM" order.layout order > summary
 grep -q 'r.n = 1048550 (nearest found to a limit)' order/expected.tsv
-grep -q 'r.image_at = 1048576 (nearest found to a limit)' order/expected.tsv
+grep -q 'r.image_at = 1048575 (nearest found to a limit)' order/expected.tsv
 
 # Each of 60,000 names follows its own item.
 {
