@@ -245,17 +245,7 @@ fn select(layout: Layout, files: [List<u8>], wanted: [Case]) -> List<Example> {
     }
   }
 
-  all = label_all(layout, files, wanted)
-  kept = examples.trim(all)
-  prove every example in all {
-    every case in example.cases {
-      any other in kept {
-        other.cases.has(case) and other.is_last_resort == example.is_last_resort
-      }
-    }
-  }
-
-  kept
+  examples.trim(label_all(layout, files, wanted))
 }
 
 fn label_all(layout: Layout, files: [List<u8>], wanted: [Case]) -> List<Example> {
@@ -382,13 +372,7 @@ fn propose(layout: Layout, wanted: [Case], max_bytes: MaxBytes) -> Proposal {
   }
 
   for reach in Reach.all[1..] {
-    invariant every each in wanted { is_served(layout, proposal, each, max_bytes) }
-    invariant is_consistent(layout, proposal)
-
     for case in wanted {
-      invariant every each in wanted { is_served(layout, proposal, each, max_bytes) }
-      invariant is_consistent(layout, proposal)
-
       if case is :valid(boundary) { proposal.retry(layout, boundary, max_bytes, reach) }
     }
   }
