@@ -138,7 +138,7 @@ fn save(folder: io.Folder, layout: Layout, suite: Suite, max_bytes: MaxBytes, se
   folder.save_new(in_set(set, "expected.tsv"), report.expected_results(layout, suite, set))
 }
 
-fn main() -> u8 {
+pub fn main() -> u8 {
   options = cli.read<Options>("boundary-cases") catch e { return cli.report(e) }
   run(options) catch failure {
     return match failure {
