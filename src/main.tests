@@ -96,6 +96,18 @@ test "each kind of mistake has its exit code and its message" with scenarios {
   })
 }
 
+test "a missing byte order and an unused record are mistakes in the layout" with scenarios {
+  (layout, word) = each<(Text, Text)>(
+    (`record r { v: u16 }`, "endian"),
+    (`record a { v: u8 } record r { w: u8 }`, "used"),
+  )
+  with_tool(() => {
+    write_file("a", layout)
+    outcome = run_command("a out")
+    expect outcome.exit_code == 1 and outcome.stdout == "" and outcome.stderr.contains(word)
+  })
+}
+
 test "a byte order mark at the start of a layout is ignored" with scenarios {
   with_tool(() => {
     expect make_set("\u{feff}record r \{ n: u8  d: bytes[n] }\n", "--max-bytes 256")

@@ -126,7 +126,28 @@ test "a size that's 0, or at least 512, has all its rules" with scenarios {
   })
 }
 
+test "a size of some fields and one of their whole record each have their rule tested"
+    with scenarios {
+  with_tool(() => {
+    layout = `record r { s: u8 size of a..b  w: u8 size of this record  a: "A"  b: "BC"  z: "Z" }`
+    expect make_set(layout) == summary(valid: 1, faulty: 14, rules: 7, missing: 4)
+  })
+}
+
 // Choices
+
+test "a signed tag and a signed range get all their cases, in a layout with comments"
+    with scenarios {
+  with_tool(() => {
+    layout = `
+      # Signed numbers.
+      endian big
+      record a { v: i16 in -2..2 }  # five values
+      record r { t: i8  c: choice t { -1: a  3: nothing } }
+      `
+    expect make_set(layout) == summary(valid: 3, faulty: 9, rules: 4, missing: 0)
+  })
+}
 
 test "a count's maximum also gets a file that holds that many records" with scenarios {
   with_tool(() => {
@@ -195,6 +216,17 @@ test "an optional part at an offset of 0 or 512 has its record tested" with scen
       `
     expect make_set(layout)
       == summary(valid: 2, faulty: 11, rules: 7, missing: 2, uncovered: ["r.d.separate"])
+  })
+}
+
+test "an offset can count from the start of its record" with scenarios {
+  with_tool(() => {
+    layout = `
+      record item { o: u8 in 1..3  d: "X" at o from this record }
+      record r { m: "M"  i: item }
+      `
+    expect make_set(layout)
+      == summary(valid: 2, faulty: 9, rules: 7, missing: 2, uncovered: ["item.d.separate"])
   })
 }
 
@@ -267,6 +299,13 @@ test "a format that needs spare bytes has its rules and limits" with scenarios {
   })
 }
 
+test "a file's size that spare bytes can raise has its rule tested" with scenarios {
+  with_tool(() => {
+    expect make_set(`allow trailing record r { s: u8 size of this file  d: bytes[3] }`)
+      == summary(valid: 2, faulty: 4, rules: 2, missing: 1)
+  })
+}
+
 test "spare bytes take a file's size to its limit, or as near as fits" with scenarios {
   (option, size) = each<(Text, Int)>(("", 255), ("--max-bytes 99", 99))
   with_tool(() => {
@@ -304,9 +343,10 @@ test "a format that needs shared bytes has its rules and limits" with scenarios 
 
 test "several parts that all have to share bytes get a valid file" with scenarios {
   with_tool(() => {
-    _ = make_set(
-      `allow overlap record r { o: u8 in 0  p: u8 in 0  d: bytes[2] at o  e: bytes[2] at p }`
-    )
+    layout = `allow overlap record r { o: u8 in 0  p: u8 in 0  d: bytes[2] at o  e: bytes[2] at p }`
+    expect make_set(layout) == summary(valid: 1, faulty: 5, rules: 6, missing: 8, uncovered: [
+      "r.d.in_bounds", "r.e.in_bounds",
+    ])
     expect valid_bytes() == [[0, 0]]
   })
 }
