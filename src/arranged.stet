@@ -32,21 +32,21 @@ fn Builder.write_arranged(edit self) {
     if @write_part(target, start) is none { continue }
     if @is_cut {
       cut = @end()
-      @add_strain(max(canvas.bytes.size - @end(), 0), :no_place)
+      @draft.add_strain(max(canvas.bytes.size - @end(), 0), :no_place)
     }
 
     if cut is some(end) and @origin >= end and not @is_cut { continue }
     space_before = @origin - canvas.bytes.size
     contact = canvas.paint(@origin, @draft.bytes, @firmness)
     is_shared = contact is not :apart
-    if contact is :competing { @competitors += 1 }
+    if contact is :competing { @draft.competitors += 1 }
     if is_shared { @draft.sharers.add(@layout.pointer(target.id).offset) }
     match @need(target) {
       :gap if @end() > @origin => @show_case()
       :overlap if is_shared => @show_case()
       :overlap_at_end if @end() > @origin => {
         @show_case()
-        if not is_shared { @add_strain(1 + max(space_before, 0), :no_place) }
+        if not is_shared { @draft.add_strain(1 + max(space_before, 0), :no_place) }
       }
       :misaligned(_) => @show_case()
       else => {}

@@ -3,54 +3,15 @@
 part arranged
 
 import ./arrangement { Arrangement, Body, Need, Part }
-import ./canvas { Canvas, Firmness }
-import ./cases { Case, Rule }
+import ./builder/checksum_faults
+import ./builder/drafts { Draft, Obstacle, TooLarge, data_byte, is_measured, junk_byte }
+import ./builder/proofreading
+import ./builder/canvas { Canvas, Firmness }
+import ./cases { Case }
 import ./layouts { Alignment, FieldId, Layout, Number, Pointer, RecordId }
 import ./numbers { Span, Values }
 import ./plans { Knob, Knobs, Plan, Scope }
-import ./reader
-import ./seals { Seals }
-import ./slots { Base, Slot }
-
-const data_byte: u8 = 'a'  // A reader may want its strings to be text.
-const other_data_byte: u8 = 'b'
-const junk_byte: u8 = 0xee
-
-pub data Draft {
-  bytes: List<u8> = [],
-  seals: Seals = Seals {},  // the checksums that the bytes still lack
-  knobs: Knobs = Knobs(),  // all that were used
-  shown: Case? = none,  // the plan's case, or the same with the number that it came to
-  distance: i128 = 0,  // from that number to the plan's
-  strain: i128 = 0,  // how far the file is from having no fault but the plan's
-  inner_strain: RankedStrain? = none,  // the part of it that has the lowest rank
-  obstacle: Obstacle? = none,  // the first cause of strain
-  misfits: Set<FieldId> = Set(),  // the sizes that are outside their `in`
-  sharers: Set<FieldId> = Set(),  // the offsets of arranged parts that share bytes
-  is_out_of_room: Bool = false,  // More spare bytes would have brought it nearer.
-  work: Int = 0,  // about how long it took to build, in fields
-}
-
-// A size's strain has the rank of what it measures, and all other strain has the lowest.
-pub data RankedStrain { rank: Size, amount: i128 }
-
-// What can keep a case out of a file.
-pub type Obstacle =
-  | breaks(Rule)
-  | overflows(FieldId)
-  | no_place  // The file lacks what the case needs, such as a byte of padding to damage.
-  | too_large
-
-pub data TooLarge { work: Int }
-
-// The search goes by a draft's distance, so that has to be true of the case that it shows.
-pub spec fn is_measured(plan: Plan, draft: Draft) -> Bool {
-  if draft.shown is some(shown) {
-    plan.case.distance_to(shown) == draft.distance
-  } else {
-    draft.distance == 0
-  }
-}
+import ./builder/slots { Base, Slot }
 
 pub fn build(layout: Layout, plan: Plan, knobs: Knobs) -> Draft {
   claim if succeeds { result.bytes.size <= plan.max_bytes }
@@ -66,10 +27,15 @@ pub fn build(layout: Layout, plan: Plan, knobs: Knobs) -> Draft {
   builder.draft.work = builder.work()
   fields = builder.slots.size
   if not builder.draft.seals.records.is_empty() { builder.hand_over_slots() }
-  if builder.draft.seals.fault is not none { builder.spoil_checksum() }
-  if builder.draft.seals.repeated(layout) is some(id) { builder.check_repeated_checksum(id) }
-  if builder.may_read_otherwise() { builder.check_with_reader(fields) }
-  builder.draft
+
+  var draft = take builder.draft
+  if draft.seals.fault is not none { checksum_faults.spoil(layout, plan, edit draft) }
+  if draft.seals.repeated(layout) is some(id) {
+    checksum_faults.check_repeated(layout, edit draft, id)
+  }
+
+  if proofreading.is_needed(plan, draft) { proofreading.check(layout, plan, edit draft, fields) }
+  draft
 }
 
 type Builder {
@@ -86,7 +52,6 @@ type Builder {
   targets: List<Target> = [],
   blanks: List<Target> = [],  // the sizes and offsets, which `repair` fills in
   left_out: Target? = none,
-  records: List<(RecordId, Base)> = [],  // only listed for a checksum's fault
 
   // The rest is only for a plan that's arranged.
   origin: Size = 0,               // where the draft's bytes lie in the file
@@ -94,7 +59,6 @@ type Builder {
   is_surveying: Bool = false,
   paddings: List<(Size, Alignment)> = [],
   earlier_work: Int = 0,
-  competitors: Size = 0,  // how many parts need values in bytes where an earlier one does too
 }
   claim @origin + @draft.bytes.size <= @plan.max_bytes
   claim @focus == @plan.case.field() and is_measured(@plan, @draft)
@@ -107,7 +71,7 @@ type Target { frame: Frame, id: FieldId }
 fn Builder.end(self) -> Size { @origin + @draft.bytes.size }
 fn Builder.work(self) -> Int { @earlier_work + @slots.size + @end() / 64 }
 fn Builder.slot(self, frame: Frame, id: FieldId) -> edit Slot { @slots[frame.slots + id] }
-fn Builder.show_case(edit self) { (@draft.shown, @draft.distance) = (@plan.case, 0) }
+fn Builder.show_case(edit self) { @draft.show(@plan.case) }
 
 // Returns the plan's case if this is the place for it.
 fn Builder.case_at(self, frame: Frame, id: FieldId) -> Case? {
@@ -117,20 +81,6 @@ fn Builder.case_at(self, frame: Frame, id: FieldId) -> Case? {
 fn Builder.append(edit self, count: i128, byte: u8) {
   if count > @plan.max_bytes - @end() { fail TooLarge { work: @work() } }
   @draft.bytes.grow_by(Int(count), byte)
-}
-
-// Strain without an obstacle only steers the search, and the file is still of use.
-fn Builder.add_strain(edit self, amount: i128, obstacle: Obstacle?, rank: Size = 0) {
-  if amount == 0 { return }
-  if @draft.obstacle is none { @draft.obstacle = obstacle }
-  @draft.strain += amount
-  edit inner = @draft.inner_strain else {
-    @draft.inner_strain = RankedStrain { rank, amount }
-    return
-  }
-
-  if rank == inner.rank { inner.amount += amount }
-  if rank < inner.rank { inner = RankedStrain { rank, amount } }
 }
 
 fn Builder.knob(edit self, frame: Frame, field: FieldId) -> i128 {
@@ -164,7 +114,10 @@ fn Builder.record(edit self, record_id: RecordId, is_on_route: Bool, scope: Scop
   record = @layout.records[record_id]
   frame = Frame { slots: @slots.size - record.first, start: @end(), is_on_route, scope }
   @slots.grow_by(record.end - record.first, Slot {})
-  if @plan.case is :faulty(:checksum(_, _)) { @records.push((record_id, frame.slots)) }
+  if @plan.case is :faulty(:checksum(_, _)) {
+    @draft.seals.all_records.push((record_id, frame.slots))
+  }
+
   for id in record.first..record.end {
     if @layout.fields[id].pointer is none {
       @field(frame, id)
@@ -260,7 +213,7 @@ fn Builder.finish_item(edit self, case: Case, start: Size) {
     :valid(:padding(id, size)) => {
       distance = (size - (end - start)).abs()
       if @draft.shown is none or distance < @draft.distance {
-        (@draft.shown, @draft.distance) = (:valid(:padding(id, end - start)), distance)
+        @draft.show(:valid(:padding(id, end - start)), distance)
       }
     }
     :faulty(:magic(_, index)) => @flip_bit(start + index)
@@ -313,20 +266,17 @@ fn Builder.store(edit self, number: Number, target: Target, at: Size, value: i12
   rank = if number.role is :size(extent) { @layout.rank(extent) } else { 0 }
   case = @case_at(frame, id)
   if case is some(:faulty(:value(_, wanted))) {
-    @draft.shown = :faulty(:value(id, value))
-    @draft.distance = (value - wanted).abs()
-    return @add_strain(number.hole_around(wanted).distance_to(value), :no_place, rank)
+    @draft.show(:faulty(:value(id, value)), (value - wanted).abs())
+    return @draft.add_strain(number.hole_around(wanted).distance_to(value), :no_place, rank)
   }
 
   if case is some(:valid(:value(_, wanted))) and number.role is not :tag(_) {
-    @draft.shown = :valid(:value(id, value))
-    @draft.distance = (value - wanted).abs()
+    @draft.show(:valid(:value(id, value)), (value - wanted).abs())
   }
 
   // The plan sees to it that the tags name records.
   if case is some(:valid(:records(_, wanted))) and value > 0 {
-    @draft.shown = :valid(:records(id, value))
-    @draft.distance = (value - wanted).abs()
+    @draft.show(:valid(:records(id, value)), (value - wanted).abs())
   }
 
   if number.role is not :size(_) | :offset(_) { return }
@@ -335,7 +285,7 @@ fn Builder.store(edit self, number: Number, target: Target, at: Size, value: i12
     else number.allowed.distance_to(value)
   if strain == 0 { return }
   obstacle: Obstacle = if number.has_rule { :breaks(:of_field(id, :range)) } else { :overflows(id) }
-  @add_strain(strain, if number.allowed.has(value) { none } else { obstacle }, rank)
+  @draft.add_strain(strain, if number.allowed.has(value) { none } else { obstacle }, rank)
   if number.has_rule and number.role is :size(_) { @draft.misfits.add(id) }
 }
 
@@ -455,37 +405,6 @@ fn Builder.overlap(edit self, target: Target, pointer: Pointer) {
   @draft.bytes[start + lost..start + earlier.size].copy_from(earlier[lost..])
 }
 
-fn Builder.may_read_otherwise(self) -> Bool {
-  @plan.case is :valid(:shared(_))
-    or not @draft.sharers.is_empty()
-    or (@plan.is_arranged and @plan.case is :valid(:gap(_)))  // An empty part may lie in the gap.
-}
-
-// Shared bytes can read as other counts and offsets than were written. Even if that breaks no rule,
-// it could leave spare bytes, or lead a reader through far more records than there are.
-fn Builder.check_with_reader(edit self, fields: Size) {
-  shown = @draft.shown else return
-  most_faults = 1 + @draft.sharers.size
-  if @draft.obstacle is not none {
-    // Other strain saves the reader's time, but mustn't make the draft look better for that.
-    return @add_strain(if @competitors > 0 { most_faults + @competitors } else { 0 }, none)
-  }
-
-  replace(edit @draft.seals, Seals {}).apply(@layout, edit @draft.bytes)
-  findings = reader.inspect_within(@layout, @draft.bytes, fields, enough_faults: most_faults + 1)
-    else return @add_strain(most_faults + @competitors, :no_place)
-  others = findings.faults.filter(fault => shown != :faulty(fault))
-  if others.first() is some(fault) {
-    // Where several parts share bytes, this lets the search put them right one at a time.
-    return @add_strain(min(others.size, most_faults) + @competitors, :breaks(fault.rule(@layout)))
-  }
-
-  has_stray_bytes = findings.boundaries.has(:trailing)
-    and shown is not :valid(:trailing)
-    and @plan.reach is not :spare
-  if not findings.shows(shown) or has_stray_bytes { @add_strain(1, :no_place) }
-}
-
 fn Builder.add_spare_bytes(edit self) {
   @append(1, 0)
   @show_case()
@@ -568,62 +487,6 @@ fn Builder.hand_over_slots(edit self) {
   @draft.seals.slots = @slots.take()
 }
 
-// Its uses cover each other, so they're only right if writing them again changes nothing.
-fn Builder.check_repeated_checksum(edit self, id: FieldId) {
-  seals = replace(edit @draft.seals, Seals {})
-  seals.apply(@layout, edit @draft.bytes)
-  var again = copy @draft.bytes
-  seals.apply(@layout, edit again)
-  if again != @draft.bytes { @add_strain(1, :breaks(:of_field(id, :checksum))) }
-}
-
-// Whether a checksum can have its fault depends on its true value, so these seals can't wait. If it
-// can't, one item of each free field under it is tried with another value.
-fn Builder.spoil_checksum(edit self) {
-  seals = replace(edit @draft.seals, Seals {})
-  if seals.apply(@layout, edit @draft.bytes) { return @show_case() }
-  work_of_one_try = @draft.work
-  for id, at in @free_items(seals) {
-    @rewrite(id, at, is_usual: false)
-    if seals.apply(@layout, edit @draft.bytes) { return @show_case() }
-    @rewrite(id, at, is_usual: true)
-    @draft.work += work_of_one_try
-  }
-}
-
-// Returns where to find an item of each plain integer or `bytes` that goes into the faulty
-// checksum.
-fn Builder.free_items(self, seals: Seals) -> Map<FieldId, Size> {
-  is_input = seals.inputs_to_fault(@layout, @end())
-  var items = Map<FieldId, Size>()
-  for (record, base) in @records {
-    for id in @layout.records[record].first..@layout.records[record].end {
-      width = match @layout.fields[id].shape {
-        :byte => 1
-        :number(Number { role: :plain, format, .. }) => format.width
-        else => continue
-      }
-
-      slot = seals.slots[base + id]
-      if slot.size > 0 and is_input[slot.start] { items[id] = slot.start + slot.size - width }
-    }
-  }
-
-  items
-}
-
-// Gives a free item its usual value, or else the next that's allowed, if there is one.
-fn Builder.rewrite(edit self, id: FieldId, at: Size, is_usual: Bool) {
-  :number(Number { format, allowed, .. }) = @layout.fields[id].shape else {
-    @draft.bytes[at] = if is_usual { data_byte } else { other_data_byte }
-    return
-  }
-
-  usual = @plan.defaults[id]
-  value = if is_usual { usual } else { allowed.at_least(usual + 1) else usual }
-  format.store(value, edit @draft.bytes[at..at + format.width])
-}
-
 fn Builder.offset_of(edit self, frame: Frame, id: FieldId) -> i128 {
   pointer = @layout.pointer(id)
   base = @base(Target { frame, id })
@@ -633,7 +496,10 @@ fn Builder.offset_of(edit self, frame: Frame, id: FieldId) -> i128 {
 
   // A part that a cut left out starts at the end of the file, which may not be aligned.
   start = @slot(frame, id).start
-  if @is_cut and start % pointer.alignment != 0 { @add_strain(1, :breaks(:of_field(id, :aligned))) }
+  if @is_cut and start % pointer.alignment != 0 {
+    @draft.add_strain(1, :breaks(:of_field(id, :aligned)))
+  }
+
   start - base
 }
 
@@ -643,13 +509,13 @@ fn Builder.offset_past_end(edit self, pointer: Pointer, base: Size) -> i128 {
   farthest = allowed.highest() - (allowed.highest() + base) % pointer.alignment
   @show_case()
   if @plan.case is :faulty(:far_past_end(_)) {
-    @add_strain(max(first_outside - farthest, 0), :no_place)
+    @draft.add_strain(max(first_outside - farthest, 0), :no_place)
     return farthest
   }
 
   unaligned = allowed.at_least(first_outside) else first_outside
   aligned = unaligned + (-unaligned - base).floor_mod(pointer.alignment)
   nearest = allowed.step_through(aligned, pointer.alignment, 0)
-  if nearest == farthest { @add_strain(1, :no_place) }
+  if nearest == farthest { @draft.add_strain(1, :no_place) }
   nearest
 }

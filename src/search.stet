@@ -1,12 +1,13 @@
 // Looks for a file that has one case and no other fault. The first draft usually does. But a size,
 // an offset or padding can't just be set, and a count may overflow a size around it. So the search
 // turns the draft's knobs, always going on from the best draft that it hasn't yet explored.
-import ./builder { Draft, Obstacle }
+import ./builder
+import ./builder/drafts { Draft, Obstacle }
 import ./cases { Case }
 import ./layouts { Alignment, FieldId, Layout, Number }
 import ./plans { Knob, Knobs, MaxBytes, Plan, Reach }
 import ./reader
-import ./seals { Seals }
+import ./builder/seals { Seals }
 
 // The search counts its work and not its time, so that a layout always gives the same files.
 const max_rounds = 64
@@ -530,7 +531,7 @@ fn Search.way_to_go(self, draft: Draft) -> i128 {
 }
 
 fn Search.consider(edit self, edit draft: Draft) {
-  proved require draft.bytes.size <= @plan.max_bytes and builder.is_measured(@plan, draft)
+  proved require draft.bytes.size <= @plan.max_bytes and drafts.is_measured(@plan, draft)
 
   shown = draft.shown else return
   distance = draft.distance

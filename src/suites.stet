@@ -1,6 +1,6 @@
 // Makes the whole set of files for a layout. The search only proposes files. Their labels, and the
 // lists of what's missing, are worked out from their bytes.
-import ./builder { Obstacle }
+import ./builder/drafts { Obstacle }
 import ./cases { Boundary, Case, Rule }
 import ./examples { Example, covers, is_truthful }
 import ./layouts { Layout }

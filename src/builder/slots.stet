@@ -1,5 +1,5 @@
 // Where the builder put each field of each record in a file.
-import ./layouts { Extent, FieldId, Layout }
+import ../layouts { Extent, FieldId, Layout }
 
 pub data Slot { start: Size = 0, size: Size = 0, value: i128 = 0 }
 

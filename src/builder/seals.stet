@@ -1,13 +1,15 @@
 // The checksums of a file that's been built. They wait until every other byte is final. Most of the
 // search's drafts are dropped without ever needing them, so even finding their bytes is put off.
-import ./checksums { Damage, Site, Stretch }
-import ./layouts { FieldId, Layout }
+import ../checksums { Damage, Site, Stretch }
+import ../layouts { FieldId, Layout, RecordId }
 import ./slots { Base, Slot }
 
 pub data Seals {
   records: Map<FieldId, List<Base>> = Map(),  // those that have each checksum
   slots: List<Slot> = [],
   fault: (Base, FieldId, Damage)? = none,  // the one that's to be wrong
+  // only listed for that fault, which may need other data
+  all_records: List<(RecordId, Base)> = [],
 }
 
 pub fn Seals.add(edit self, base: Base, id: FieldId) { @records.get_or_insert(id, []).push(base) }
