@@ -10,17 +10,18 @@ fn Builder.write_arranged(edit self) {
     plan: @plan,
     settings: @settings,
     focus: @focus,
-    is_surveying: true,
+    sheet: Sheet.unplaced(),
   }
 
   (header, parts) = surveyor.survey()
   room: i128? = if @plan.reach.shares(@layout) { surveyor.room() } else { none }
   Arrangement { starts, work } = arrangement.arrange(@layout, header, parts, room)
-  @earlier_work = surveyor.work() + work
+  @draft.work = surveyor.work() + work
 
   var canvas = Canvas(junk_byte), cut: Size? = none, next = 0
+  @sheet = Sheet.placed()
   @record(@layout.root(), is_on_route: true, scope: Scope {})
-  _ = canvas.paint(0, @draft.bytes, @firmness)
+  _ = canvas.paint(0, @sheet.bytes, @sheet.firmness())
   if @is_cut { cut = @end() }
   while next < @targets.size {
     invariant canvas.bytes.size <= @plan.max_bytes
@@ -35,16 +36,16 @@ fn Builder.write_arranged(edit self) {
       @draft.add_strain(max(canvas.bytes.size - @end(), 0), :no_place)
     }
 
-    if cut is some(end) and @origin >= end and not @is_cut { continue }
-    space_before = @origin - canvas.bytes.size
-    contact = canvas.paint(@origin, @draft.bytes, @firmness)
+    if cut is some(end) and @sheet.start >= end and not @is_cut { continue }
+    space_before = @sheet.start - canvas.bytes.size
+    contact = canvas.paint(@sheet.start, @sheet.bytes, @sheet.firmness())
     is_shared = contact is not :apart
     if contact is :competing { @draft.competitors += 1 }
     if is_shared { @draft.sharers.add(@layout.pointer(target.id).offset) }
     match @need(target) {
-      :gap if @end() > @origin => @show_case()
+      :gap if @end() > @sheet.start => @show_case()
       :overlap if is_shared => @show_case()
-      :overlap_at_end if @end() > @origin => {
+      :overlap_at_end if @end() > @sheet.start => {
         @show_case()
         if not is_shared { @draft.add_strain(1 + max(space_before, 0), :no_place) }
       }
@@ -53,7 +54,7 @@ fn Builder.write_arranged(edit self) {
     }
   }
 
-  (@origin, @draft.bytes) = (0, canvas.bytes)
+  @sheet = Sheet.whole_file(canvas.bytes)
   if cut is some(end) { @end_file_at(end) }
 }
 
@@ -69,7 +70,7 @@ fn Builder.survey(edit self) -> (Body, List<Part>) {
     target = @targets[parts.size]
     skip = @write_part(target, 0) else 0
     total += @end()
-    @earlier_work += @end() / 64
+    @draft.work += @end() / 64
     if (total - shareable) / 2 > @plan.max_bytes { fail TooLarge { work: @work() } }
     parts.push(Part {
       field: target.id,
@@ -91,8 +92,8 @@ fn Builder.room(self) -> i128 {
   if @plan.case is :valid(:trailing) | :faulty(:trailing) { size - 1 } else { size }
 }
 
-fn Builder.body(edit self) -> Body {
-  Body { size: @end(), paddings: @paddings.take(), is_cut: @is_cut }
+fn Builder.body(self) -> Body {
+  Body { size: @end(), paddings: @sheet.paddings(), is_cut: @is_cut }
 }
 
 fn Builder.need(self, target: Target) -> Need {
@@ -118,19 +119,18 @@ fn Builder.need(self, target: Target) -> Need {
 // Returns the knob of the part's offset, or none if the part is left out.
 fn Builder.write_part(edit self, target: Target, start: i128) -> i128? {
   if start > @plan.max_bytes { fail TooLarge { work: @work() } }
-  @draft.bytes.clear()
-  (@origin, @is_cut) = (Int(start), false)
-  @firmness.clear()
+  @sheet.restart_at(Int(start))
+  @is_cut = false
   if @need(target) is :no_place {
     @leave_out(target)
-    @paddings.clear()
+    @sheet.restart_at(Int(start))
     return none
   }
 
   if @can_be_read(target) {
     @field(target.frame, target.id)
   } else {
-    @slot(target.frame, target.id).start = @origin
+    @slot(target.frame, target.id).start = @sheet.start
   }
 
   @knob(target.frame, @layout.pointer(target.id).offset)
@@ -146,7 +146,7 @@ fn Builder.can_be_read(self, target: Target) -> Bool {
 
 // Drops what lies past a cut, from the bytes and from what the sizes and checksums go by.
 fn Builder.end_file_at(edit self, end: Size) {
-  @draft.bytes.truncate(end)
+  @sheet.end_at(end)
   @is_cut = true
   for edit slot in @slots {
     slot.start = min(slot.start, end)
@@ -167,5 +167,5 @@ fn Builder.note_firmness(edit self, frame: Frame, id: FieldId) {
     :number(_) | :magic(_) | :padding(_) => :exact
   }
 
-  @firmness.grow_to(@draft.bytes.size, firmness)
+  @sheet.note_firmness(firmness)
 }

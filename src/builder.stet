@@ -6,6 +6,7 @@ import ./arrangement { Arrangement, Body, Need, Part }
 import ./builder/checksum_faults
 import ./builder/drafts { Draft, Obstacle, TooLarge, data_byte, is_measured, junk_byte }
 import ./builder/proofreading
+import ./builder/sheets { Sheet }
 import ./builder/canvas { Canvas, Firmness }
 import ./cases { Case }
 import ./layouts { Alignment, FieldId, Layout, Number, Pointer, RecordId }
@@ -29,6 +30,7 @@ pub fn build(layout: Layout, plan: Plan, knobs: Knobs) -> Draft {
   if not builder.draft.seals.records.is_empty() { builder.hand_over_slots() }
 
   var draft = take builder.draft
+  draft.bytes = (take builder.sheet).into_bytes()
   if draft.seals.fault is not none { checksum_faults.spoil(layout, plan, edit draft) }
   if draft.seals.repeated(layout) is some(id) {
     checksum_faults.check_repeated(layout, edit draft, id)
@@ -43,7 +45,8 @@ type Builder {
   plan: read Plan,
   settings: read Knobs,
   focus: FieldId?,
-  draft: Draft = Draft {},
+  sheet: Sheet = Sheet.whole_file(),
+  draft: Draft = Draft {},  // all but its bytes
   is_cut: Bool = false,  // Nothing is written after a cut.
   last_part: (Size, Size) = (0, 0),  // the start and end of the last one that isn't empty
   twin_start: Size? = none,  // of the last one that has the shape of the part that's to share bytes
@@ -52,15 +55,8 @@ type Builder {
   targets: List<Target> = [],
   blanks: List<Target> = [],  // the sizes and offsets, which `repair` fills in
   left_out: Target? = none,
-
-  // The rest is only for a plan that's arranged.
-  origin: Size = 0,               // where the draft's bytes lie in the file
-  firmness: List<Firmness> = [],  // of each of those bytes
-  is_surveying: Bool = false,
-  paddings: List<(Size, Alignment)> = [],
-  earlier_work: Int = 0,
 }
-  claim @origin + @draft.bytes.size <= @plan.max_bytes
+  claim @sheet.start + @sheet.bytes.size <= @plan.max_bytes
   claim @focus == @plan.case.field() and is_measured(@plan, @draft)
   claim every method except [slot] { @plan.case == old @plan.case }
 
@@ -68,8 +64,8 @@ type Builder {
 type Frame { slots: Base, start: Size, is_on_route: Bool, scope: Scope }
 type Target { frame: Frame, id: FieldId }
 
-fn Builder.end(self) -> Size { @origin + @draft.bytes.size }
-fn Builder.work(self) -> Int { @earlier_work + @slots.size + @end() / 64 }
+fn Builder.end(self) -> Size { @sheet.end() }
+fn Builder.work(self) -> Int { @draft.work + @slots.size + @end() / 64 }
 fn Builder.slot(self, frame: Frame, id: FieldId) -> edit Slot { @slots[frame.slots + id] }
 fn Builder.show_case(edit self) { @draft.show(@plan.case) }
 
@@ -80,7 +76,7 @@ fn Builder.case_at(self, frame: Frame, id: FieldId) -> Case? {
 
 fn Builder.append(edit self, count: i128, byte: u8) {
   if count > @plan.max_bytes - @end() { fail TooLarge { work: @work() } }
-  @draft.bytes.grow_by(Int(count), byte)
+  @sheet.append(Int(count), byte)
 }
 
 fn Builder.knob(edit self, frame: Frame, field: FieldId) -> i128 {
@@ -185,13 +181,9 @@ fn Builder.item(edit self, frame: Frame, id: FieldId) {
     :byte => @append(1, data_byte)
     :magic(bytes) => {
       @append(bytes.size, 0)
-      @draft.bytes[start - @origin..].copy_from(bytes)
+      @sheet.put(start, bytes)
     }
-    :padding(alignment) if @is_surveying => {
-      @paddings.push((start, alignment))
-      @append(1, 0)
-    }
-    :padding(alignment) => @append((-start).floor_mod(alignment), 0)
+    :padding(alignment) => @append(@sheet.begin_padding(alignment), 0)
     :record(record) => @record(record, leads_on, scope)
     :choice(choice) => {
       if choice.record_for(@slot(frame, choice.tag).value) is some(record) {
@@ -200,7 +192,7 @@ fn Builder.item(edit self, frame: Frame, id: FieldId) {
     }
   }
 
-  if @plan.is_arranged { @note_firmness(frame, id) }
+  if @sheet.notes_firmness() { @note_firmness(frame, id) }
   if @case_at(frame, id) is some(case) { @finish_item(case, start) }
 }
 
@@ -225,12 +217,12 @@ fn Builder.finish_item(edit self, case: Case, start: Size) {
 }
 
 fn Builder.flip_bit(edit self, at: Size) {
-  @draft.bytes[at - @origin] ^= 1
+  @sheet.flip_bit(at)
   @show_case()
 }
 
 fn Builder.cut_at(edit self, at: Size) {
-  @draft.bytes.truncate(at - @origin)
+  @sheet.end_at(at)
   @is_cut = true
   if at > 0 { @show_case() }  // An empty file is a case of its own.
 }
@@ -253,15 +245,13 @@ fn Builder.number(edit self, number: Number, frame: Frame, id: FieldId) {
   }
 
   @slot(frame, id).value = value
-  @store(number, Target { frame, id }, start - @origin, value)
+  @store(number, Target { frame, id }, start, value)
 }
 
 // Writes a number, and notes how far it is from what it should be.
 fn Builder.store(edit self, number: Number, target: Target, at: Size, value: i128) {
   Target { frame, id } = target
-  if number.format.span().has(value) {
-    number.format.store(value, edit @draft.bytes[at..at + number.format.width])
-  }
+  if number.format.span().has(value) { @sheet.put_number(at, number.format, value) }
 
   rank = if number.role is :size(extent) { @layout.rank(extent) } else { 0 }
   case = @case_at(frame, id)
@@ -374,9 +364,9 @@ fn Builder.leave_out(edit self, target: Target) {
   // A record that won't be in the file needn't fit in it, and `nothing` would be a worse test.
   if @plan.filled.has(target.id) and not @layout.fields[target.id].is_sized { return }
 
-  (end, targets, blanks, first_slot) = (@draft.bytes.size, @targets.size, @blanks.size, @slots.size)
+  (end, targets, blanks, first_slot) = (@end(), @targets.size, @blanks.size, @slots.size)
   @field(target.frame, target.id)
-  @draft.bytes.truncate(end)
+  @sheet.end_at(end)
   @targets.truncate(targets)
   @blanks.truncate(blanks)
   @slots[first_slot..].fill(Slot {})
@@ -395,14 +385,13 @@ fn Builder.overlap(edit self, target: Target, pointer: Pointer) {
   position = (shared / pointer.alignment - steps_back) * pointer.alignment
   if position < 0 { return @field(target.frame, target.id) }
   start = Int(position)
-  earlier = @draft.bytes.split_off(start)
+  earlier = @sheet.split_off(start)
   @field(target.frame, target.id)
   written = @end() - start
   if written > 0 { @show_case() }
 
-  @draft.bytes.grow_to(start + earlier.size, 0)
   lost = if @plan.method is :overwrite { min(written, earlier.size) } else { 0 }
-  @draft.bytes[start + lost..start + earlier.size].copy_from(earlier[lost..])
+  @sheet.put(start + lost, earlier[lost..])
 }
 
 fn Builder.add_spare_bytes(edit self) {

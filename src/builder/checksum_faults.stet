@@ -9,6 +9,8 @@ const other_data_byte: u8 = 'b'
 // Whether a checksum can have its fault depends on its true value, so these seals can't wait. If it
 // can't, one item of each free field under it is tried with another value.
 pub fn spoil(layout: Layout, plan: Plan, edit draft: Draft) {
+  claim if drafts.is_measured(plan, old draft) { drafts.is_measured(plan, draft) }
+
   seals = draft.take_seals()
   if seals.apply(layout, edit draft.bytes) { return draft.show(plan.case) }
   work_of_one_try = draft.work
