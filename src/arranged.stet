@@ -96,32 +96,12 @@ fn Builder.body(self) -> Body {
   Body { size: @end(), paddings: @sheet.paddings(), is_cut: @is_cut }
 }
 
-fn Builder.need(self, target: Target) -> Need {
-  offset = @layout.pointer(target.id).offset
-  match @case_at(target.frame, target.id) else @case_at(target.frame, offset) {
-    some(:valid(:gap(_))) => :gap
-    some(:faulty(:misaligned(_, excess))) => :misaligned(excess)
-    some(:faulty(:overlap(_)) | :valid(:shared(_))) => if @plan.method is :same_start {
-      :overlap
-    } else {
-      :overlap_at_end
-    }
-    some(:faulty(:past_end(_) | :far_past_end(_))) => :no_place
-    some(:valid(:value(id, value)) | :faulty(:value(id, value)))
-      if id == offset and @plan.method is :pinned =>
-        :offset_in(Values { spans: [Span { low: value, high: value }] })
-    some(:faulty(:value(id, value))) if id == offset =>
-      :offset_in(Values { spans: [@layout.number(id).hole_around(value)] })
-    else => :any_place
-  }
-}
-
 // Returns the knob of the part's offset, or none if the part is left out.
 fn Builder.write_part(edit self, target: Target, start: i128) -> i128? {
   if start > @plan.max_bytes { fail TooLarge { work: @work() } }
   @sheet.restart_at(Int(start))
   @is_cut = false
-  if @need(target) is :no_place {
+  if @need(target) is :left_out {
     @leave_out(target)
     @sheet.restart_at(Int(start))
     return none

@@ -1,4 +1,5 @@
 // Chooses where each part of a file lies, from the parts' sizes and what their offsets allow.
+import ./builder/needs { Need }
 import ./layouts { Alignment, FieldId, Layout }
 import ./numbers { Values }
 
@@ -21,16 +22,6 @@ pub data Part {
   skip: i128,          // how many of the places that would suit it to pass over
   need: Need,
 }
-
-// What the plan's case asks of a part.
-pub type Need =
-  | any_place
-  | offset_in(Values)
-  | gap
-  | misaligned(i128)
-  | overlap
-  | overlap_at_end  // It gets as near to that as it can, so the parts before can move toward it.
-  | no_place        // It's left out of the file.
 
 pub data Arrangement { starts: List<i128>, work: Int }
 
@@ -95,7 +86,7 @@ fn attempt(
 
   arranger.occupy(0, header, 0, 0)
   while arranger.queue.pop(is_sooner) is some((_, _, index)) {
-    if parts[index].need is :no_place { continue }
+    if parts[index].need is :left_out { continue }
     start = arranger.place(index)
     outcome.starts[index] = start
     strain = arranger.strain(index, start)
@@ -180,9 +171,8 @@ fn Arranger.gap_before(self, part: Part) -> Int {
 fn Arranger.allowed_place(self, index: Size, from: i128, skip: i128 = 0) -> i128 {
   (part, base) = (@parts[index], @bases[index])
   alignment = @layout.pointer(part.field).alignment
-  excess = if part.need is :misaligned(amount) { amount } else { 0 }
   lowest = max(from, base)
-  first = lowest + (excess - lowest).floor_mod(alignment) - base
+  first = lowest + (part.need.excess() - lowest).floor_mod(alignment) - base
   base + @offsets(index).step_through(first, alignment, skip)
 }
 

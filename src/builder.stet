@@ -2,7 +2,8 @@
 // repairs every size and offset to match what it really wrote, and notes where its checksums go.
 part arranged
 
-import ./arrangement { Arrangement, Body, Need, Part }
+import ./arrangement { Arrangement, Body, Part }
+import ./builder/needs { Need }
 import ./builder/checksum_faults
 import ./builder/drafts { Draft, Obstacle, TooLarge, data_byte, is_measured, junk_byte }
 import ./builder/proofreading
@@ -10,7 +11,7 @@ import ./builder/sheets { Sheet }
 import ./builder/canvas { Canvas, Firmness }
 import ./cases { Case }
 import ./layouts { Alignment, FieldId, Layout, Number, Pointer, RecordId }
-import ./numbers { Span, Values }
+import ./numbers { Span }
 import ./plans { Knob, Knobs, Plan, Scope }
 import ./builder/slots { Base, Slot }
 
@@ -72,6 +73,10 @@ fn Builder.show_case(edit self) { @draft.show(@plan.case) }
 // Returns the plan's case if this is the place for it.
 fn Builder.case_at(self, frame: Frame, id: FieldId) -> Case? {
   if frame.is_on_route and @focus == id { @plan.case } else { none }
+}
+
+fn Builder.need(self, part: Target) -> Need {
+  if part.frame.is_on_route { needs.on_route(@layout, @plan, part.id) } else { :any_place }
 }
 
 fn Builder.append(edit self, count: i128, byte: u8) {
@@ -295,13 +300,14 @@ fn Builder.span_to_head_for(edit self, number: Number, target: Target, value: i1
 fn Builder.place(edit self, target: Target) {
   Target { frame, id } = target
   pointer = @layout.pointer(id)
-  case = @case_at(frame, id)
-  if case is some(:faulty(:past_end(_) | :far_past_end(_))) { return @leave_out(target) }
-  if case is some(:faulty(:overlap(_)) | :valid(:shared(_))) { return @overlap(target, pointer) }
+  need = @need(target)
+  if need is :left_out { return @leave_out(target) }
+  if need is :overlap { return @overlap(target, @twin_start else @last_part.0) }
+  if need is :overlap_at_end { return @overlap(target, @last_part.1 - 1) }
 
-  excess = if case is some(:faulty(:misaligned(_, amount))) { amount } else { 0 }
+  excess = need.excess()
   is_empty = @count(frame, id) == 0 or @holds_nothing(frame, id)
-  if is_empty and @position_out_of_turn(target, excess) is some(position) {
+  if is_empty and @position_out_of_turn(target, need) is some(position) {
     if position > @plan.max_bytes { fail TooLarge { work: @work() } }
     @field(frame, id)
     @slot(frame, id).start = Int(position)
@@ -312,12 +318,12 @@ fn Builder.place(edit self, target: Target) {
 
   if @is_cut { return @field(frame, id) }
 
-  gap = @knob(frame, pointer.offset) + if case is some(:valid(:gap(_))) { 1 } else { 0 }
+  gap = @knob(frame, pointer.offset) + if need is :gap { 1 } else { 0 }
   @append((-@end()).floor_mod(pointer.alignment), 0)
   @append(gap * pointer.alignment + excess, junk_byte)
   start = @end()
   @field(frame, id)
-  if excess > 0 or (case is some(:valid(:gap(_))) and @end() > start) { @show_case() }
+  if excess > 0 or (need is :gap and @end() > start) { @show_case() }
   if @end() == start { return }
   @last_part = (start, @end())
   if @plan.case is :valid(:shared(other))
@@ -327,25 +333,25 @@ fn Builder.place(edit self, target: Target) {
 }
 
 // An empty part shares no byte with another, so it can start anywhere in the file. This returns
-// none if it should just follow the part before. `excess` is how far to misalign it.
-fn Builder.position_out_of_turn(edit self, target: Target, excess: i128) -> i128? {
+// none if it should just follow the part before.
+fn Builder.position_out_of_turn(edit self, target: Target, need: Need) -> i128? {
   Target { frame, id } = target
   Pointer { offset, alignment, .. } = @layout.pointer(id)
   allowed = @layout.number(offset).allowed
   base = @base(target)
-  case = @case_at(frame, offset)
   if @plan.method is :empty_part {
     gap = @knob(frame, offset) * alignment
-    if case is some(:valid(:value(_, wanted)) | :faulty(:value(_, wanted))) {
-      return base + wanted - (base + wanted) % alignment + gap
+    if need is :offset_in(only) {
+      wanted = base + only.lowest()
+      return wanted - wanted % alignment + gap
     }
 
     return base + try allowed.first_by_steps(base.round_up(alignment) - base + gap, alignment)
   }
 
-  in_turn = @end().round_up(alignment) + excess - base
-  if allowed.has(in_turn) or case is some(:faulty(:value(_, _))) { return none }
-  lowest = try allowed.first_by_steps((excess - base).floor_mod(alignment), alignment)
+  in_turn = @end().round_up(alignment) + need.excess() - base
+  if allowed.has(in_turn) or need is :offset_in(_) { return none }
+  lowest = try allowed.first_by_steps((need.excess() - base).floor_mod(alignment), alignment)
 
   // Pointing ahead of the later parts would hide a gap before them, or fill in their cut.
   needs_order = @plan.case is :valid(:gap(_)) | :faulty(:cut(_) | :no_items(_))
@@ -373,14 +379,10 @@ fn Builder.leave_out(edit self, target: Target) {
   @left_out = target
 }
 
-// The shared bytes may not suit both parts. Only the reader can tell, once the file is done.
-fn Builder.overlap(edit self, target: Target, pointer: Pointer) {
-  shared = if @plan.method is :same_start {
-    @twin_start else @last_part.0
-  } else {
-    @last_part.1 - 1
-  }
-
+// Starts the part at the byte `shared`, or as soon before it as is aligned. The shared bytes may
+// not suit both parts. Only the reader can tell, once the file is done.
+fn Builder.overlap(edit self, target: Target, shared: Int) {
+  pointer = @layout.pointer(target.id)
   steps_back = if @plan.case is :valid(_) { @knob(target.frame, pointer.offset) } else { 0 }
   position = (shared / pointer.alignment - steps_back) * pointer.alignment
   if position < 0 { return @field(target.frame, target.id) }
@@ -479,9 +481,7 @@ fn Builder.hand_over_slots(edit self) {
 fn Builder.offset_of(edit self, frame: Frame, id: FieldId) -> i128 {
   pointer = @layout.pointer(id)
   base = @base(Target { frame, id })
-  if @case_at(frame, id) is some(:faulty(:past_end(_) | :far_past_end(_))) {
-    return @offset_past_end(pointer, base)
-  }
+  if @need(Target { frame, id }) is :left_out { return @offset_past_end(pointer, base) }
 
   // A part that a cut left out starts at the end of the file, which may not be aligned.
   start = @slot(frame, id).start
