@@ -22,8 +22,7 @@ pub fn build(layout: Layout, plan: Plan, knobs: Knobs) -> Draft {
   if plan.case is :faulty(:empty) { return Draft { shown: plan.case } }
   var builder = Builder { layout, plan, settings: knobs, focus: plan.case.field() }
   if plan.is_arranged { builder.write_arranged() } else { builder.write_in_order() }
-  if plan.case is :valid(:trailing) | :faulty(:trailing) { builder.add_spare_bytes() }
-  if plan.reach is :spare { builder.fill_to_best_size() }
+  builder.add_spare_bytes()
   if plan.case is :valid(:ordinary) { builder.show_case() }
   builder.repair()
   builder.draft.work = builder.work()
@@ -396,22 +395,30 @@ fn Builder.overlap(edit self, target: Target, shared: Int) {
   @sheet.put(start + lost, earlier[lost..])
 }
 
+// Adds the spare bytes that the plan's case, its method and its reach call for, if any.
 fn Builder.add_spare_bytes(edit self) {
-  @append(1, 0)
-  @show_case()
-  if @plan.method is not :fill_up { return }
-  for blank in copy @blanks {
-    number = @layout.number(blank.id)
-    if number.role is :size(:file) and number.allowed.at_least(@end()) is some(size) {
-      @append(size - @end(), 0)
+  if @plan.case is :valid(:trailing) | :faulty(:trailing) {
+    @append(1, 0)
+    @show_case()
+  }
+
+  // This suits the numbers one after another, so a later one may spoil it for an earlier one.
+  if @plan.method is :fill_up {
+    for blank in @blanks.filter(each => @layout.number(each.id).role is :size(:file)) {
+      @fill_to(@layout.number(blank.id).allowed.spans, goal: none)
     }
+  }
+
+  if @plan.reach is :spare {
+    // Zeros may leave a checksum at a value that hides its fault.
+    if plans.is_fault_in_file_checksum(@layout, @plan.case) { @append(1, data_byte) }
+    (sizes, goal) = @file_sizes()
+    @fill_to(sizes, goal)
   }
 }
 
-// Adds as few spare bytes as will do, unless the case is to give the file a certain size.
-fn Builder.fill_to_best_size(edit self) {
-  if plans.is_fault_in_file_checksum(@layout, @plan.case) { @append(1, data_byte) }
-  (sizes, goal) = @file_sizes()
+// Pads the file to the one of `sizes` that's nearest to the goal, or with no goal, to the smallest.
+fn Builder.fill_to(edit self, sizes: [Span], goal: i128?) {
   var size = numbers.nearest_in(sizes, goal else 0, @end(), i128.max_value()) else return
   if size > @plan.max_bytes
       and numbers.nearest_in(sizes, size, @end(), @plan.max_bytes) is some(most) {
