@@ -1,36 +1,26 @@
 // Builds one file from a plan. It lays out the fields, makes the plan's fault on the way, and then
-// repairs every size and offset to match what it really wrote, and notes where its checksums go.
-part arranged
-
-import ./arrangement { Arrangement, Body, Part }
-import ./builder/needs { Need }
+// repairs every size and offset to match what it really wrote. Each stage has a file in builder/.
 import ./builder/checksum_faults
-import ./builder/drafts { Draft, Obstacle, TooLarge, data_byte, is_measured, junk_byte }
+import ./builder/drafts { Draft, is_measured }
+import ./builder/in_order
 import ./builder/proofreading
-import ./builder/sheets { Sheet }
-import ./builder/canvas { Canvas, Firmness }
-import ./cases { Case }
-import ./layouts { Alignment, FieldId, Layout, Number, Pointer, RecordId }
-import ./numbers { Span }
-import ./plans { Knob, Knobs, Plan, Scope }
-import ./builder/slots { Base, Slot }
+import ./builder/writers { Writer }
+import ./layouts { Layout }
+import ./plans { Knobs, Plan }
 
 pub fn build(layout: Layout, plan: Plan, knobs: Knobs) -> Draft {
   claim if succeeds { result.bytes.size <= plan.max_bytes }
   claim if succeeds { is_measured(plan, result) }
 
   if plan.case is :faulty(:empty) { return Draft { shown: plan.case } }
-  var builder = Builder { layout, plan, settings: knobs, focus: plan.case.field() }
-  if plan.is_arranged { builder.write_arranged() } else { builder.write_in_order() }
-  builder.add_spare_bytes()
-  if plan.case is :valid(:ordinary) { builder.show_case() }
-  builder.repair()
-  builder.draft.work = builder.work()
-  fields = builder.slots.size
-  if not builder.draft.seals.records.is_empty() { builder.hand_over_slots() }
+  var writer = Writer(layout, plan, knobs)
+  if plan.is_arranged { writer.write_arranged() } else { in_order.write(edit writer) }
+  writer.add_spare_bytes()
+  if plan.case is :valid(:ordinary) { writer.show_case() }
+  writer.repair()
 
-  var draft = take builder.draft
-  draft.bytes = (take builder.sheet).into_bytes()
+  fields = writer.slots.size
+  var draft = writer.finish()
   if draft.seals.fault is not none { checksum_faults.spoil(layout, plan, edit draft) }
   if draft.seals.repeated(layout) is some(id) {
     checksum_faults.check_repeated(layout, edit draft, id)
@@ -38,480 +28,4 @@ pub fn build(layout: Layout, plan: Plan, knobs: Knobs) -> Draft {
 
   if proofreading.is_needed(plan, draft) { proofreading.check(layout, plan, edit draft, fields) }
   draft
-}
-
-type Builder {
-  layout: read Layout,
-  plan: read Plan,
-  settings: read Knobs,
-  focus: FieldId?,
-  sheet: Sheet = Sheet.whole_file(),
-  draft: Draft = Draft {},  // all but its bytes
-  is_cut: Bool = false,  // Nothing is written after a cut.
-  last_part: (Size, Size) = (0, 0),  // the start and end of the last one that isn't empty
-  twin_start: Size? = none,  // of the last one that has the shape of the part that's to share bytes
-  least_size: Size = 0,  // No empty part may start past the end of the file.
-  slots: List<Slot> = [],
-  targets: List<Target> = [],
-  blanks: List<Target> = [],  // the sizes and offsets, which `repair` fills in
-  left_out: Target? = none,
-}
-  claim @sheet.start + @sheet.bytes.size <= @plan.max_bytes
-  claim @focus == @plan.case.field() and is_measured(@plan, @draft)
-  claim every method except [slot] { @plan.case == old @plan.case }
-
-// One record in the file. Its field `id` has the slot `slots + id`.
-type Frame { slots: Base, start: Size, is_on_route: Bool, scope: Scope }
-type Target { frame: Frame, id: FieldId }
-
-fn Builder.end(self) -> Size { @sheet.end() }
-fn Builder.work(self) -> Int { @draft.work + @slots.size + @end() / 64 }
-fn Builder.slot(self, frame: Frame, id: FieldId) -> edit Slot { @slots[frame.slots + id] }
-fn Builder.show_case(edit self) { @draft.show(@plan.case) }
-
-// Returns the plan's case if this is the place for it.
-fn Builder.case_at(self, frame: Frame, id: FieldId) -> Case? {
-  if frame.is_on_route and @focus == id { @plan.case } else { none }
-}
-
-fn Builder.need(self, part: Target) -> Need {
-  if part.frame.is_on_route { needs.on_route(@layout, @plan, part.id) } else { :any_place }
-}
-
-fn Builder.append(edit self, count: i128, byte: u8) {
-  if count > @plan.max_bytes - @end() { fail TooLarge { work: @work() } }
-  @sheet.append(Int(count), byte)
-}
-
-fn Builder.knob(edit self, frame: Frame, field: FieldId) -> i128 {
-  var knob = Knob {
-    field,
-    instance: if frame.is_on_route { :on_route } else { :rest(frame.scope.id) },
-  }
-
-  if @draft.knobs.get(knob) is some(value) { return value }
-  first = Knob { field, instance: :first(frame.scope.id) }
-  if not frame.is_on_route and not @draft.knobs.has(first) { knob = first }
-
-  value = @settings.get(knob) else @plan.default_for(@layout, knob)
-  @draft.knobs[knob] = value
-  value
-}
-
-fn Builder.write_in_order(edit self) {
-  @record(@layout.root(), is_on_route: true, scope: Scope {})
-  @last_part = (0, @end())
-  var next = 0
-  while next < @targets.size {
-    @place(@targets[next])
-    next += 1
-  }
-
-  @append(max(@least_size - @end(), 0), junk_byte)
-}
-
-fn Builder.record(edit self, record_id: RecordId, is_on_route: Bool, scope: Scope) {
-  record = @layout.records[record_id]
-  frame = Frame { slots: @slots.size - record.first, start: @end(), is_on_route, scope }
-  @slots.grow_by(record.end - record.first, Slot {})
-  if @plan.case is :faulty(:checksum(_, _)) {
-    @draft.seals.all_records.push((record_id, frame.slots))
-  }
-
-  for id in record.first..record.end {
-    if @layout.fields[id].pointer is none {
-      @field(frame, id)
-    } else {
-      @targets.push(Target { frame, id })
-    }
-  }
-}
-
-fn Builder.count(self, frame: Frame, id: FieldId) -> i128 {
-  match @layout.fields[id].count {
-    :one => 1
-    :fixed(count) => count
-    :given_by(counter) => @slot(frame, counter).value
-  }
-}
-
-fn Builder.holds_nothing(self, frame: Frame, id: FieldId) -> Bool {
-  @layout.fields[id].shape is :choice(choice)
-    and choice.record_for(@slot(frame, choice.tag).value) is none
-}
-
-// The route goes through an array's last item, which catches a reader that only checks the first.
-fn Builder.field(edit self, frame: Frame, id: FieldId) {
-  field = @layout.fields[id]
-  start = @end()
-  var left = @count(frame, id)
-  if field.shape is :choice(choice) {
-    tag = @slot(frame, choice.tag).value
-    if @case_at(frame, choice.tag) is some(:valid(_)) and choice.shows_alternative(tag, left) {
-      @show_case()
-    }
-
-    // An array of `nothing` has no bytes, whatever its count.
-    if @holds_nothing(frame, id) { left = 0 }
-  }
-
-  if field.count is :given_by(counter)
-      and @case_at(frame, id) is some(:faulty(:no_items(_)))
-      and left == @layout.number(counter).allowed.highest() {
-    @cut_at(start)
-  }
-
-  if field.shape is :byte and left > 1 and not @is_cut {
-    @append(left - 1, data_byte)
-    left = 1
-  }
-
-  while left > 0 and not @is_cut {
-    left -= 1
-    is_on_route = frame.is_on_route and (left == 0 or @plan.method is :any_item)
-    @item(Frame { ..frame, is_on_route }, id)
-  }
-
-  @slot(frame, id).start = start
-  @slot(frame, id).size = @end() - start
-}
-
-fn Builder.item(edit self, frame: Frame, id: FieldId) {
-  start = @end()
-  leads_on = frame.is_on_route and @plan.route.has(id)
-  scope = @plan.scope_inside(@layout, id, frame.scope)
-  match @layout.fields[id].shape {
-    :number(number) => @number(number, frame, id)
-    :byte => @append(1, data_byte)
-    :magic(bytes) => {
-      @append(bytes.size, 0)
-      @sheet.put(start, bytes)
-    }
-    :padding(alignment) => @append(@sheet.begin_padding(alignment), 0)
-    :record(record) => @record(record, leads_on, scope)
-    :choice(choice) => {
-      if choice.record_for(@slot(frame, choice.tag).value) is some(record) {
-        @record(record, leads_on, scope)
-      }
-    }
-  }
-
-  if @sheet.notes_firmness() { @note_firmness(frame, id) }
-  if @case_at(frame, id) is some(case) { @finish_item(case, start) }
-}
-
-// Makes a case that's about the bytes just written, which begin at `start`.
-fn Builder.finish_item(edit self, case: Case, start: Size) {
-  proved require case == @plan.case
-
-  end = @end()
-  match case {
-    :valid(:padding(id, size)) => {
-      distance = (size - (end - start)).abs()
-      if @draft.shown is none or distance < @draft.distance {
-        @draft.show(:valid(:padding(id, end - start)), distance)
-      }
-    }
-    :faulty(:magic(_, index)) => @flip_bit(start + index)
-    :faulty(:padding(_)) if end > start and @draft.shown is none => @flip_bit(end - 1)
-    :faulty(:cut(_)) if end > start =>
-      @cut_at(if @plan.method is :whole_item { start } else { end - 1 })
-    else => {}
-  }
-}
-
-fn Builder.flip_bit(edit self, at: Size) {
-  @sheet.flip_bit(at)
-  @show_case()
-}
-
-fn Builder.cut_at(edit self, at: Size) {
-  @sheet.end_at(at)
-  @is_cut = true
-  if at > 0 { @show_case() }  // An empty file is a case of its own.
-}
-
-fn Builder.number(edit self, number: Number, frame: Frame, id: FieldId) {
-  start = @end()
-  @append(number.format.width, 0)
-  match number.role {
-    :size(_) | :offset(_) => return @blanks.push(Target { frame, id })
-    :checksum => return @add_seal(frame, id)
-    :plain | :count | :tag(_) => {}
-  }
-
-  // A count at its limit stays a knob, since another rule may stop it short of that limit.
-  value = match (number.role, @case_at(frame, id)) {
-    (_, some(:faulty(:value(_, wanted)))) => wanted
-    (:plain | :tag(_), some(:valid(:value(_, wanted)))) => wanted
-    (:plain, _) => @plan.defaults[id]
-    else => @knob(frame, id)
-  }
-
-  @slot(frame, id).value = value
-  @store(number, Target { frame, id }, start, value)
-}
-
-// Writes a number, and notes how far it is from what it should be.
-fn Builder.store(edit self, number: Number, target: Target, at: Size, value: i128) {
-  Target { frame, id } = target
-  if number.format.span().has(value) { @sheet.put_number(at, number.format, value) }
-
-  rank = if number.role is :size(extent) { @layout.rank(extent) } else { 0 }
-  case = @case_at(frame, id)
-  if case is some(:faulty(:value(_, wanted))) {
-    @draft.show(:faulty(:value(id, value)), (value - wanted).abs())
-    return @draft.add_strain(number.hole_around(wanted).distance_to(value), :no_place, rank)
-  }
-
-  if case is some(:valid(:value(_, wanted))) and number.role is not :tag(_) {
-    @draft.show(:valid(:value(id, value)), (value - wanted).abs())
-  }
-
-  // The plan sees to it that the tags name records.
-  if case is some(:valid(:records(_, wanted))) and value > 0 {
-    @draft.show(:valid(:records(id, value)), (value - wanted).abs())
-  }
-
-  if number.role is not :size(_) | :offset(_) { return }
-  if @plan.reach is :usual and number.allowed.has(value) { return }
-  strain = @span_to_head_for(number, target, value)?.distance_to(value)
-    else number.allowed.distance_to(value)
-  if strain == 0 { return }
-  obstacle: Obstacle = if number.has_rule { :breaks(:of_field(id, :range)) } else { :overflows(id) }
-  @draft.add_strain(strain, if number.allowed.has(value) { none } else { obstacle }, rank)
-  if number.has_rule and number.role is :size(_) { @draft.misfits.add(id) }
-}
-
-// The nearest of the values that a size lists may be out of reach, as 0 is for the size of a file.
-fn Builder.span_to_head_for(edit self, number: Number, target: Target, value: i128) -> Span? {
-  spans = number.allowed.spans
-  if @plan.reach is :usual or number.role is not :size(_) or spans.size == 1 { return none }
-  if @case_at(target.frame, target.id) is some(:valid(:value(_, wanted))) {
-    return number.allowed.span_from(wanted)
-  }
-
-  chosen = Int(@knob(target.frame, target.id))
-  if chosen > 0 { spans[chosen - 1] } else { number.allowed.span_from(value) }
-}
-
-// Writes a field that an offset points at, which usually goes after all that's been written.
-fn Builder.place(edit self, target: Target) {
-  Target { frame, id } = target
-  pointer = @layout.pointer(id)
-  need = @need(target)
-  if need is :left_out { return @leave_out(target) }
-  if need is :overlap { return @overlap(target, @twin_start else @last_part.0) }
-  if need is :overlap_at_end { return @overlap(target, @last_part.1 - 1) }
-
-  excess = need.excess()
-  is_empty = @count(frame, id) == 0 or @holds_nothing(frame, id)
-  if is_empty and @position_out_of_turn(target, need) is some(position) {
-    if position > @plan.max_bytes { fail TooLarge { work: @work() } }
-    @field(frame, id)
-    @slot(frame, id).start = Int(position)
-    @least_size = max(@least_size, Int(position))
-    if excess > 0 { @show_case() }
-    return
-  }
-
-  if @is_cut { return @field(frame, id) }
-
-  gap = @knob(frame, pointer.offset) + if need is :gap { 1 } else { 0 }
-  @append((-@end()).floor_mod(pointer.alignment), 0)
-  @append(gap * pointer.alignment + excess, junk_byte)
-  start = @end()
-  @field(frame, id)
-  if excess > 0 or (need is :gap and @end() > start) { @show_case() }
-  if @end() == start { return }
-  @last_part = (start, @end())
-  if @plan.case is :valid(:shared(other))
-      and @layout.fields[other].shape == @layout.fields[id].shape {
-    @twin_start = start
-  }
-}
-
-// An empty part shares no byte with another, so it can start anywhere in the file. This returns
-// none if it should just follow the part before.
-fn Builder.position_out_of_turn(edit self, target: Target, need: Need) -> i128? {
-  Target { frame, id } = target
-  Pointer { offset, alignment, .. } = @layout.pointer(id)
-  allowed = @layout.number(offset).allowed
-  base = @base(target)
-  if @plan.method is :empty_part {
-    gap = @knob(frame, offset) * alignment
-    if need is :offset_in(only) {
-      wanted = base + only.lowest()
-      return wanted - wanted % alignment + gap
-    }
-
-    return base + try allowed.first_by_steps(base.round_up(alignment) - base + gap, alignment)
-  }
-
-  in_turn = @end().round_up(alignment) + need.excess() - base
-  if allowed.has(in_turn) or need is :offset_in(_) { return none }
-  lowest = try allowed.first_by_steps((need.excess() - base).floor_mod(alignment), alignment)
-
-  // Pointing ahead of the later parts would hide a gap before them, or fill in their cut.
-  needs_order = @plan.case is :valid(:gap(_)) | :faulty(:cut(_) | :no_items(_))
-  if (lowest > in_turn and needs_order) or @knob(frame, offset) > 0 { return none }
-  base + lowest
-}
-
-// Returns where a part's offset counts from.
-fn Builder.base(self, target: Target) -> Size {
-  if @layout.pointer(target.id).is_from_record { target.frame.start } else { 0 }
-}
-
-// A part whose offset is past the end would be left as trailing bytes. So it's only written to
-// learn its size, and then taken away, with all that's inside it.
-fn Builder.leave_out(edit self, target: Target) {
-  // A record that won't be in the file needn't fit in it, and `nothing` would be a worse test.
-  if @plan.filled.has(target.id) and not @layout.fields[target.id].is_sized { return }
-
-  (end, targets, blanks, first_slot) = (@end(), @targets.size, @blanks.size, @slots.size)
-  @field(target.frame, target.id)
-  @sheet.end_at(end)
-  @targets.truncate(targets)
-  @blanks.truncate(blanks)
-  @slots[first_slot..].fill(Slot {})
-  @left_out = target
-}
-
-// Starts the part at the byte `shared`, or as soon before it as is aligned. The shared bytes may
-// not suit both parts. Only the reader can tell, once the file is done.
-fn Builder.overlap(edit self, target: Target, shared: Int) {
-  pointer = @layout.pointer(target.id)
-  steps_back = if @plan.case is :valid(_) { @knob(target.frame, pointer.offset) } else { 0 }
-  position = (shared / pointer.alignment - steps_back) * pointer.alignment
-  if position < 0 { return @field(target.frame, target.id) }
-  start = Int(position)
-  earlier = @sheet.split_off(start)
-  @field(target.frame, target.id)
-  written = @end() - start
-  if written > 0 { @show_case() }
-
-  lost = if @plan.method is :overwrite { min(written, earlier.size) } else { 0 }
-  @sheet.put(start + lost, earlier[lost..])
-}
-
-// Adds the spare bytes that the plan's case, its method and its reach call for, if any.
-fn Builder.add_spare_bytes(edit self) {
-  if @plan.case is :valid(:trailing) | :faulty(:trailing) {
-    @append(1, 0)
-    @show_case()
-  }
-
-  // This suits the numbers one after another, so a later one may spoil it for an earlier one.
-  if @plan.method is :fill_up {
-    for blank in @blanks.filter(each => @layout.number(each.id).role is :size(:file)) {
-      @fill_to(@layout.number(blank.id).allowed.spans, goal: none)
-    }
-  }
-
-  if @plan.reach is :spare {
-    // Zeros may leave a checksum at a value that hides its fault.
-    if plans.is_fault_in_file_checksum(@layout, @plan.case) { @append(1, data_byte) }
-    (sizes, goal) = @file_sizes()
-    @fill_to(sizes, goal)
-  }
-}
-
-// Pads the file to the one of `sizes` that's nearest to the goal, or with no goal, to the smallest.
-fn Builder.fill_to(edit self, sizes: [Span], goal: i128?) {
-  var size = numbers.nearest_in(sizes, goal else 0, @end(), i128.max_value()) else return
-  if size > @plan.max_bytes
-      and numbers.nearest_in(sizes, size, @end(), @plan.max_bytes) is some(most) {
-    (size, @draft.is_out_of_room) = (most, true)
-  }
-
-  @append(size - @end(), 0)
-}
-
-// Returns the sizes of the file that suit each number that states it, and any that the case wants.
-fn Builder.file_sizes(self) -> (List<Span>, i128?) {
-  var sizes: List<Span> = [Span { low: 0, high: u64.max_value() }], goal: i128? = none
-  var done = Set<FieldId>()
-  for blank in @blanks {
-    number = @layout.number(blank.id)
-    if number.role is not :size(:file) or not @is_whole(blank.frame, blank.id) { continue }
-    case = @case_at(blank.frame, blank.id)
-    if case is none and not done.put(blank.id) { continue }
-    if case is some(:valid(:value(_, wanted)) | :faulty(:value(_, wanted))) { goal = wanted }
-    sizes = numbers.common(sizes, match case {
-      some(:faulty(:value(_, wanted))) => [number.hole_around(wanted)]
-      some(:faulty(:size(_, error))) =>
-        number.allowed.spans.map(span => Span { low: span.low - error, high: span.high - error })
-      else => number.allowed.spans
-    })
-  }
-
-  (sizes, goal)
-}
-
-// Whether a number is all there, and not cut short.
-fn Builder.is_whole(self, frame: Frame, id: FieldId) -> Bool {
-  @slot(frame, id).size >= @layout.number(id).format.width
-}
-
-fn Builder.repair(edit self) {
-  for blank in @blanks.take() {
-    Target { frame, id } = blank
-    number = @layout.number(id)
-    slot = @slot(frame, id)
-    if not @is_whole(frame, id) { continue }
-    error = if @case_at(frame, id) is some(:faulty(:size(_, amount))) { amount } else { 0 }
-    if error != 0 { @show_case() }
-    value = match number.role {
-      :size(extent) => error + slots.measure(@layout, @slots, frame.slots, extent, @end())
-      :offset(target) => @offset_of(frame, target)
-      :plain | :count | :tag(_) | :checksum => panic("only sizes and offsets are left blank")
-    }
-
-    @store(number, blank, slot.start, value)
-  }
-}
-
-fn Builder.add_seal(edit self, frame: Frame, id: FieldId) {
-  @draft.seals.add(frame.slots, id)
-  if @case_at(frame, id) is some(:faulty(:checksum(_, damage))) {
-    @draft.seals.fault = (frame.slots, id, damage)
-  }
-}
-
-// A part that's left out had a size for `repair`, but has no bytes for a checksum.
-fn Builder.hand_over_slots(edit self) {
-  if @left_out is some(part) { @slot(part.frame, part.id) = Slot {} }
-  @draft.seals.slots = @slots.take()
-}
-
-fn Builder.offset_of(edit self, frame: Frame, id: FieldId) -> i128 {
-  pointer = @layout.pointer(id)
-  base = @base(Target { frame, id })
-  if @need(Target { frame, id }) is :left_out { return @offset_past_end(pointer, base) }
-
-  // A part that a cut left out starts at the end of the file, which may not be aligned.
-  start = @slot(frame, id).start
-  if @is_cut and start % pointer.alignment != 0 {
-    @draft.add_strain(1, :breaks(:of_field(id, :aligned)))
-  }
-
-  start - base
-}
-
-fn Builder.offset_past_end(edit self, pointer: Pointer, base: Size) -> i128 {
-  allowed = @layout.number(pointer.offset).allowed
-  first_outside = i128(@end() + 1 - base)
-  farthest = allowed.highest() - (allowed.highest() + base) % pointer.alignment
-  @show_case()
-  if @plan.case is :faulty(:far_past_end(_)) {
-    @draft.add_strain(max(first_outside - farthest, 0), :no_place)
-    return farthest
-  }
-
-  unaligned = allowed.at_least(first_outside) else first_outside
-  aligned = unaligned + (-unaligned - base).floor_mod(pointer.alignment)
-  nearest = allowed.step_through(aligned, pointer.alignment, 0)
-  if nearest == farthest { @draft.add_strain(1, :no_place) }
-  nearest
 }

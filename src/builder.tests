@@ -1,8 +1,10 @@
 import random
+import ./builder/drafts { TooLarge }
+import ./cases { Case }
+import ./checksums
 import ./parser
 import ./reader
 import ./sketches
-import ./checksums
 
 fn draft_of(text: Str, case: Case, plan_number: Size = 0) -> Draft {
   layout = parser.parse(text)

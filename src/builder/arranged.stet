@@ -1,11 +1,11 @@
 // Writes a file whose parts needn't follow one another. A first builder surveys the parts, and a
 // second writes the same ones where they've been arranged to lie. Each holds one part at a time.
-part of builder
+part of writers
 
 const max_shared_bytes = 1 << 16
 
-fn Builder.write_arranged(edit self) {
-  var surveyor = Builder {
+pub fn Writer.write_arranged(edit self) {
+  var surveyor = Writer {
     layout: @layout,
     plan: @plan,
     settings: @settings,
@@ -23,12 +23,12 @@ fn Builder.write_arranged(edit self) {
   @record(@layout.root(), is_on_route: true, scope: Scope {})
   _ = canvas.paint(0, @sheet.bytes, @sheet.firmness())
   if @is_cut { cut = @end() }
-  while next < @targets.size {
+  while next < @parts.size {
     invariant canvas.bytes.size <= @plan.max_bytes
 
     // The survey only has other parts if it cut some padding that's now empty.
     start = starts.get(next) else canvas.bytes.size
-    target = @targets[next]
+    target = @parts[next]
     next += 1
     if @write_part(target, start) is none { continue }
     if @is_cut {
@@ -58,16 +58,16 @@ fn Builder.write_arranged(edit self) {
   if cut is some(end) { @end_file_at(end) }
 }
 
-fn Builder.survey(edit self) -> (Body, List<Part>) {
+fn Writer.survey(edit self) -> (Body, List<Part>) {
   @record(@layout.root(), is_on_route: true, scope: Scope {})
   header = @body()
 
   // The parts may add up to more than the file, but that mustn't take much longer to build.
   shareable = if @plan.reach.shares(@layout) { max_shared_bytes } else { 0 }
   var parts = List<Part>(), holders = List<Size>(), total = header.size
-  while parts.size < @targets.size {
-    holders.grow_to(@targets.size, parts.size)
-    target = @targets[parts.size]
+  while parts.size < @parts.size {
+    holders.grow_to(@parts.size, parts.size)
+    target = @parts[parts.size]
     skip = @write_part(target, 0) else 0
     total += @end()
     @draft.work += @end() / 64
@@ -86,18 +86,18 @@ fn Builder.survey(edit self) -> (Body, List<Part>) {
 }
 
 // Returns where the parts have to end by.
-fn Builder.room(self) -> i128 {
+fn Writer.room(self) -> i128 {
   (sizes, goal) = @file_sizes()
   size = min(goal else (sizes.last()?.high else 0), @plan.max_bytes)
   if @plan.case is :valid(:trailing) | :faulty(:trailing) { size - 1 } else { size }
 }
 
-fn Builder.body(self) -> Body {
+fn Writer.body(self) -> Body {
   Body { size: @end(), paddings: @sheet.paddings(), is_cut: @is_cut }
 }
 
 // Returns the knob of the part's offset, or none if the part is left out.
-fn Builder.write_part(edit self, target: Target, start: i128) -> i128? {
+fn Writer.write_part(edit self, target: Target, start: i128) -> i128? {
   if start > @plan.max_bytes { fail TooLarge { work: @work() } }
   @sheet.restart_at(Int(start))
   @is_cut = false
@@ -117,7 +117,7 @@ fn Builder.write_part(edit self, target: Target, start: i128) -> i128? {
 }
 
 // A reader finds nothing of a part if the file ends before its offset, its count or its tag does.
-fn Builder.can_be_read(self, target: Target) -> Bool {
+fn Writer.can_be_read(self, target: Target) -> Bool {
   field = @layout.fields[target.id]
   @is_whole(target.frame, @layout.pointer(target.id).offset)
     and (if field.count is :given_by(count) { @is_whole(target.frame, count) } else { true })
@@ -125,7 +125,7 @@ fn Builder.can_be_read(self, target: Target) -> Bool {
 }
 
 // Drops what lies past a cut, from the bytes and from what the sizes and checksums go by.
-fn Builder.end_file_at(edit self, end: Size) {
+fn Writer.end_file_at(edit self, end: Size) {
   @sheet.end_at(end)
   @is_cut = true
   for edit slot in @slots {
@@ -135,7 +135,7 @@ fn Builder.end_file_at(edit self, end: Size) {
 }
 
 // Notes how firm the bytes are that have been written since the last call.
-fn Builder.note_firmness(edit self, frame: Frame, id: FieldId) {
+fn Writer.note_firmness(edit self, frame: Frame, id: FieldId) {
   firmness: Firmness = match @layout.fields[id].shape {
     :byte => :any_value
     :record(_) | :choice(_) => return
