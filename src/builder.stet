@@ -4,6 +4,8 @@ import ./builder/checksum_faults
 import ./builder/drafts { Draft, is_measured }
 import ./builder/in_order
 import ./builder/proofreading
+import ./builder/repairs
+import ./builder/spare_bytes
 import ./builder/writers { Writer }
 import ./layouts { Layout }
 import ./plans { Knobs, Plan }
@@ -15,9 +17,9 @@ pub fn build(layout: Layout, plan: Plan, knobs: Knobs) -> Draft {
   if plan.case is :faulty(:empty) { return Draft { shown: plan.case } }
   var writer = Writer(layout, plan, knobs)
   if plan.is_arranged { writer.write_arranged() } else { in_order.write(edit writer) }
-  writer.add_spare_bytes()
+  spare_bytes.add(edit writer)
   if plan.case is :valid(:ordinary) { writer.show_case() }
-  writer.repair()
+  repairs.fill_blanks(edit writer)
 
   fields = writer.slots.size
   var draft = writer.finish()

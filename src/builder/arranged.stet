@@ -87,7 +87,7 @@ fn Writer.survey(edit self) -> (Body, List<Part>) {
 
 // Returns where the parts have to end by.
 fn Writer.room(self) -> i128 {
-  (sizes, goal) = @file_sizes()
+  (sizes, goal) = spare_bytes.file_sizes(self)
   size = min(goal else (sizes.last()?.high else 0), @plan.max_bytes)
   if @plan.case is :valid(:trailing) | :faulty(:trailing) { size - 1 } else { size }
 }

@@ -4,14 +4,15 @@ part arranged
 
 import ../arrangement { Arrangement, Body, Part }
 import ../cases { Case }
-import ../layouts { FieldId, Layout, Number, Pointer, RecordId }
-import ../numbers { Span }
+import ../layouts { FieldId, Layout, Number, RecordId }
 import ../plans { Knob, Knobs, Plan, Scope }
 import ./canvas { Canvas, Firmness }
 import ./drafts { Draft, Obstacle, TooLarge, data_byte, is_measured, junk_byte }
 import ./needs { Need }
 import ./sheets { Sheet }
 import ./slots { Base, Slot }
+import ./spare_bytes
+import ../numbers
 
 pub type Writer {
   pub readonly layout: read Layout,
@@ -46,13 +47,19 @@ pub fn Writer.slot(self, frame: Frame, id: FieldId) -> edit Slot { @slots[frame.
 pub fn Writer.show_case(edit self) { @draft.show(@plan.case) }
 
 // Returns the plan's case if this is the place for it.
-fn Writer.case_at(self, frame: Frame, id: FieldId) -> Case? {
+pub fn Writer.case_at(self, frame: Frame, id: FieldId) -> Case? {
   if frame.is_on_route and @focus == id { @plan.case } else { none }
 }
 
 pub fn Writer.need(self, part: Target) -> Need {
   if part.frame.is_on_route { needs.on_route(@layout, @plan, part.id) } else { :any_place }
 }
+
+pub fn Writer.add_strain(edit self, amount: i128, obstacle: Obstacle) {
+  @draft.add_strain(amount, obstacle)
+}
+
+pub fn Writer.note_out_of_room(edit self) { @draft.is_out_of_room = true }
 
 // Fails if the file can't be this long.
 pub fn Writer.check_room(self, size: i128) {
@@ -225,7 +232,7 @@ fn Writer.number(edit self, number: Number, frame: Frame, id: FieldId) {
 }
 
 // Writes a number, and notes how far it is from what it should be.
-fn Writer.store(edit self, number: Number, target: Target, at: Size, value: i128) {
+pub fn Writer.store(edit self, number: Number, target: Target, at: Size, value: i128) {
   Target { frame, id } = target
   if number.format.span().has(value) { @sheet.put_number(at, number.format, value) }
 
@@ -256,7 +263,12 @@ fn Writer.store(edit self, number: Number, target: Target, at: Size, value: i128
 }
 
 // The nearest of the values that a size lists may be out of reach, as 0 is for the size of a file.
-fn Writer.span_to_head_for(edit self, number: Number, target: Target, value: i128) -> Span? {
+fn Writer.span_to_head_for(
+  edit self,
+  number: Number,
+  target: Target,
+  value: i128,
+) -> numbers.Span? {
   spans = number.allowed.spans
   if @plan.reach is :usual or number.role is not :size(_) or spans.size == 1 { return none }
   if @case_at(target.frame, target.id) is some(:valid(:value(_, wanted))) {
@@ -296,81 +308,9 @@ pub fn Writer.field_over(edit self, part: Target, start: Size, overwrites: Bool)
   @sheet.put(start + lost, earlier[lost..])
 }
 
-// Adds the spare bytes that the plan's case, its method and its reach call for, if any.
-pub fn Writer.add_spare_bytes(edit self) {
-  if @plan.case is :valid(:trailing) | :faulty(:trailing) {
-    @append(1, 0)
-    @show_case()
-  }
-
-  // This suits the numbers one after another, so a later one may spoil it for an earlier one.
-  if @plan.method is :fill_up {
-    for blank in @blanks.filter(each => @layout.number(each.id).role is :size(:file)) {
-      @fill_to(@layout.number(blank.id).allowed.spans, goal: none)
-    }
-  }
-
-  if @plan.reach is :spare {
-    // Zeros may leave a checksum at a value that hides its fault.
-    if plans.is_fault_in_file_checksum(@layout, @plan.case) { @append(1, data_byte) }
-    (sizes, goal) = @file_sizes()
-    @fill_to(sizes, goal)
-  }
-}
-
-// Pads the file to the one of `sizes` that's nearest to the goal, or with no goal, to the smallest.
-fn Writer.fill_to(edit self, sizes: [Span], goal: i128?) {
-  var size = numbers.nearest_in(sizes, goal else 0, @end(), i128.max_value()) else return
-  if size > @plan.max_bytes
-      and numbers.nearest_in(sizes, size, @end(), @plan.max_bytes) is some(most) {
-    (size, @draft.is_out_of_room) = (most, true)
-  }
-
-  @append(size - @end(), 0)
-}
-
-// Returns the sizes of the file that suit each number that states it, and any that the case wants.
-fn Writer.file_sizes(self) -> (List<Span>, i128?) {
-  var sizes: List<Span> = [Span { low: 0, high: u64.max_value() }], goal: i128? = none
-  var done = Set<FieldId>()
-  for blank in @blanks {
-    number = @layout.number(blank.id)
-    if number.role is not :size(:file) or not @is_whole(blank.frame, blank.id) { continue }
-    case = @case_at(blank.frame, blank.id)
-    if case is none and not done.put(blank.id) { continue }
-    if case is some(:valid(:value(_, wanted)) | :faulty(:value(_, wanted))) { goal = wanted }
-    sizes = numbers.common(sizes, match case {
-      some(:faulty(:value(_, wanted))) => [number.hole_around(wanted)]
-      some(:faulty(:size(_, error))) =>
-        number.allowed.spans.map(span => Span { low: span.low - error, high: span.high - error })
-      else => number.allowed.spans
-    })
-  }
-
-  (sizes, goal)
-}
-
 // Whether a number is all there, and not cut short.
-fn Writer.is_whole(self, frame: Frame, id: FieldId) -> Bool {
+pub fn Writer.is_whole(self, frame: Frame, id: FieldId) -> Bool {
   @slot(frame, id).size >= @layout.number(id).format.width
-}
-
-pub fn Writer.repair(edit self) {
-  for blank in @blanks.take() {
-    Target { frame, id } = blank
-    number = @layout.number(id)
-    slot = @slot(frame, id)
-    if not @is_whole(frame, id) { continue }
-    error = if @case_at(frame, id) is some(:faulty(:size(_, amount))) { amount } else { 0 }
-    if error != 0 { @show_case() }
-    value = match number.role {
-      :size(extent) => error + slots.measure(@layout, @slots, frame.slots, extent, @end())
-      :offset(target) => @offset_of(frame, target)
-      :plain | :count | :tag(_) | :checksum => panic("only sizes and offsets are left blank")
-    }
-
-    @store(number, blank, slot.start, value)
-  }
 }
 
 fn Writer.add_seal(edit self, frame: Frame, id: FieldId) {
@@ -378,37 +318,6 @@ fn Writer.add_seal(edit self, frame: Frame, id: FieldId) {
   if @case_at(frame, id) is some(:faulty(:checksum(_, damage))) {
     @draft.seals.fault = (frame.slots, id, damage)
   }
-}
-
-fn Writer.offset_of(edit self, frame: Frame, id: FieldId) -> i128 {
-  pointer = @layout.pointer(id)
-  base = @base(Target { frame, id })
-  if @need(Target { frame, id }) is :left_out { return @offset_past_end(pointer, base) }
-
-  // A part that a cut left out starts at the end of the file, which may not be aligned.
-  start = @slot(frame, id).start
-  if @is_cut and start % pointer.alignment != 0 {
-    @draft.add_strain(1, :breaks(:of_field(id, :aligned)))
-  }
-
-  start - base
-}
-
-fn Writer.offset_past_end(edit self, pointer: Pointer, base: Size) -> i128 {
-  allowed = @layout.number(pointer.offset).allowed
-  first_outside = i128(@end() + 1 - base)
-  farthest = allowed.highest() - (allowed.highest() + base) % pointer.alignment
-  @show_case()
-  if @plan.case is :faulty(:far_past_end(_)) {
-    @draft.add_strain(max(first_outside - farthest, 0), :no_place)
-    return farthest
-  }
-
-  unaligned = allowed.at_least(first_outside) else first_outside
-  aligned = unaligned + (-unaligned - base).floor_mod(pointer.alignment)
-  nearest = allowed.step_through(aligned, pointer.alignment, 0)
-  if nearest == farthest { @draft.add_strain(1, :no_place) }
-  nearest
 }
 
 pub fn Writer.finish(take self) -> Draft {
