@@ -1,5 +1,6 @@
 // Builds one file from a plan. It lays out the fields, makes the plan's fault on the way, and then
 // repairs every size and offset to match what it really wrote. Each stage has a file in builder/.
+import ./builder/any_order
 import ./builder/checksum_faults
 import ./builder/drafts { Draft, is_measured }
 import ./builder/in_order
@@ -16,7 +17,7 @@ pub fn build(layout: Layout, plan: Plan, knobs: Knobs) -> Draft {
 
   if plan.case is :faulty(:empty) { return Draft { shown: plan.case } }
   var writer = Writer(layout, plan, knobs)
-  if plan.is_arranged { writer.write_arranged() } else { in_order.write(edit writer) }
+  if plan.is_arranged { any_order.write(edit writer) } else { in_order.write(edit writer) }
   spare_bytes.add(edit writer)
   if plan.case is :valid(:ordinary) { writer.show_case() }
   repairs.fill_blanks(edit writer)

@@ -1,18 +1,16 @@
 // Writes records and their fields, and makes the plan's case in the bytes that it's about. It only
 // lists the parts that it meets, and leaves sizes and offsets blank, for the later stages.
-part arranged
-
-import ../arrangement { Arrangement, Body, Part }
 import ../cases { Case }
 import ../layouts { FieldId, Layout, Number, RecordId }
 import ../plans { Knob, Knobs, Plan, Scope }
-import ./canvas { Canvas, Firmness }
-import ./drafts { Draft, Obstacle, TooLarge, data_byte, is_measured, junk_byte }
+import ./canvas { Contact, Firmness }
+import ./drafts { Draft, Obstacle, TooLarge, data_byte, is_measured }
 import ./needs { Need }
 import ./sheets { Sheet }
 import ./slots { Base, Slot }
-import ./spare_bytes
 import ../numbers
+
+pub const bytes_per_work = 64  // Writing this many bytes takes about as long as one field.
 
 pub type Writer {
   pub readonly layout: read Layout,
@@ -42,13 +40,23 @@ pub fn Writer.new(layout: Layout, plan: Plan, settings: Knobs) -> Writer {
 }
 
 pub fn Writer.end(self) -> Size { @sheet.end() }
-fn Writer.work(self) -> Int { @draft.work + @slots.size + @end() / 64 }
+pub fn Writer.work(self) -> Int { @draft.work + @slots.size + @end() / bytes_per_work }
 pub fn Writer.slot(self, frame: Frame, id: FieldId) -> edit Slot { @slots[frame.slots + id] }
 pub fn Writer.show_case(edit self) { @draft.show(@plan.case) }
 
 // Returns the plan's case if this is the place for it.
 pub fn Writer.case_at(self, frame: Frame, id: FieldId) -> Case? {
   if frame.is_on_route and @focus == id { @plan.case } else { none }
+}
+
+// Returns where a part's offset counts from.
+pub fn Writer.base(self, target: Target) -> Size {
+  if @layout.pointer(target.id).is_from_record { target.frame.start } else { 0 }
+}
+
+// Whether a number is all there, and not cut short.
+pub fn Writer.is_whole(self, frame: Frame, id: FieldId) -> Bool {
+  @slot(frame, id).size >= @layout.number(id).format.width
 }
 
 pub fn Writer.need(self, part: Target) -> Need {
@@ -59,6 +67,12 @@ pub fn Writer.add_strain(edit self, amount: i128, obstacle: Obstacle) {
   @draft.add_strain(amount, obstacle)
 }
 
+pub fn Writer.note_contact(edit self, part: Target, contact: Contact) {
+  if contact is not :apart { @draft.sharers.add(@layout.pointer(part.id).offset) }
+  if contact is :competing { @draft.competitors += 1 }
+}
+
+pub fn Writer.add_work(edit self, work: Int) { @draft.work += work }
 pub fn Writer.note_out_of_room(edit self) { @draft.is_out_of_room = true }
 
 // Fails if the file can't be this long.
@@ -179,6 +193,22 @@ fn Writer.item(edit self, frame: Frame, id: FieldId) {
   if @case_at(frame, id) is some(case) { @finish_item(case, start) }
 }
 
+// Notes how firm the bytes are that have been written since the last call.
+fn Writer.note_firmness(edit self, frame: Frame, id: FieldId) {
+  firmness: Firmness = match @layout.fields[id].shape {
+    :byte => :any_value
+    :record(_) | :choice(_) => return
+    _
+      if @case_at(frame, id)
+        is some(:valid(:value(_, _)) | :faulty(:value(_, _) | :magic(_, _) | :padding(_))) =>
+          :of_the_case
+    :number(Number { role: :plain, has_rule, .. }) => if has_rule { :in_range } else { :any_value }
+    :number(_) | :magic(_) | :padding(_) => :exact
+  }
+
+  @sheet.note_firmness(firmness)
+}
+
 // Makes a case that's about the bytes just written, which begin at `start`.
 fn Writer.finish_item(edit self, case: Case, start: Size) {
   proved require case == @plan.case
@@ -231,6 +261,13 @@ fn Writer.number(edit self, number: Number, frame: Frame, id: FieldId) {
   @store(number, Target { frame, id }, start, value)
 }
 
+fn Writer.add_seal(edit self, frame: Frame, id: FieldId) {
+  @draft.seals.add(frame.slots, id)
+  if @case_at(frame, id) is some(:faulty(:checksum(_, damage))) {
+    @draft.seals.fault = (frame.slots, id, damage)
+  }
+}
+
 // Writes a number, and notes how far it is from what it should be.
 pub fn Writer.store(edit self, number: Number, target: Target, at: Size, value: i128) {
   Target { frame, id } = target
@@ -279,11 +316,6 @@ fn Writer.span_to_head_for(
   if chosen > 0 { spans[chosen - 1] } else { number.allowed.span_from(value) }
 }
 
-// Returns where a part's offset counts from.
-pub fn Writer.base(self, target: Target) -> Size {
-  if @layout.pointer(target.id).is_from_record { target.frame.start } else { 0 }
-}
-
 // A part whose offset is past the end would be left as trailing bytes. So it's only written to
 // learn its size, and then taken away, with all that's inside it.
 pub fn Writer.leave_out(edit self, target: Target) {
@@ -308,15 +340,48 @@ pub fn Writer.field_over(edit self, part: Target, start: Size, overwrites: Bool)
   @sheet.put(start + lost, earlier[lost..])
 }
 
-// Whether a number is all there, and not cut short.
-pub fn Writer.is_whole(self, frame: Frame, id: FieldId) -> Bool {
-  @slot(frame, id).size >= @layout.number(id).format.width
+// Writes a part at `start`, on an emptied sheet. Returns false if the part is left out.
+pub fn Writer.field_alone(edit self, part: Target, start: i128) -> Bool {
+  @check_room(start)
+  @sheet.restart_at(Int(start))
+  @is_cut = false
+  if @need(part) is :left_out {
+    @leave_out(part)
+    @sheet.restart_at(Int(start))
+    return false
+  }
+
+  if @can_be_read(part) {
+    @field(part.frame, part.id)
+  } else {
+    @slot(part.frame, part.id).start = @sheet.start
+  }
+
+  true
 }
 
-fn Writer.add_seal(edit self, frame: Frame, id: FieldId) {
-  @draft.seals.add(frame.slots, id)
-  if @case_at(frame, id) is some(:faulty(:checksum(_, damage))) {
-    @draft.seals.fault = (frame.slots, id, damage)
+// A reader finds nothing of a part if the file ends before its offset, its count or its tag does.
+fn Writer.can_be_read(self, part: Target) -> Bool {
+  field = @layout.fields[part.id]
+  @is_whole(part.frame, @layout.pointer(part.id).offset)
+    and (if field.count is :given_by(count) { @is_whole(part.frame, count) } else { true })
+    and (if field.shape is :choice(choice) { @is_whole(part.frame, choice.tag) } else { true })
+}
+
+// Goes on with another sheet, and drops the bytes of this one.
+pub fn Writer.change_sheet(edit self, take sheet: Sheet) {
+  proved require sheet.start + sheet.bytes.size <= @plan.max_bytes
+
+  @sheet = sheet
+}
+
+// Drops what lies past a cut, from the bytes and from what the sizes and checksums go by.
+pub fn Writer.end_file_at(edit self, end: Size) {
+  @sheet.end_at(end)
+  @is_cut = true
+  for edit slot in @slots {
+    slot.start = min(slot.start, end)
+    slot.size = min(slot.size, end - slot.start)
   }
 }
 

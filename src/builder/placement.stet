@@ -1,7 +1,7 @@
 // Chooses where each part of a file lies, from the parts' sizes and what their offsets allow.
-import ./builder/needs { Need }
-import ./layouts { Alignment, FieldId, Layout }
-import ./numbers { Values }
+import ../layouts { Alignment, FieldId, Layout }
+import ../numbers { Values }
+import ./needs { Need }
 
 const max_attempts = 8
 const work_of_placing = 16  // Placing a part takes about as long as writing this many fields.
@@ -23,13 +23,13 @@ pub data Part {
   need: Need,
 }
 
-pub data Arrangement { starts: List<i128>, work: Int }
+pub data Places { starts: List<i128>, work: Int }
 
 // Each part in turn gets the first free place that its offset allows, starting with the one that
 // has to end soonest. Those that find none go first in the next attempt. If every attempt leaves
 // some out, they get other places, which the builder counts as strain. But given `shared_room`, the
 // parts that have no place of their own within that many bytes share with others.
-pub fn arrange(layout: Layout, header: Body, parts: [Part], shared_room: i128?) -> Arrangement {
+pub fn choose(layout: Layout, header: Body, parts: [Part], shared_room: i128?) -> Places {
   var turns = first_turns(parts), latest = attempt(layout, header, parts, turns), best = latest
   var attempts = 1, moved_up = List<Size>()
   while not latest.misfits.is_empty()
@@ -50,7 +50,7 @@ pub fn arrange(layout: Layout, header: Body, parts: [Part], shared_room: i128?) 
     attempts += 1
   }
 
-  Arrangement { starts: best.starts, work: attempts * parts.size * work_of_placing }
+  Places { starts: best.starts, work: attempts * parts.size * work_of_placing }
 }
 
 // A reader only blames a cut or an overlap on this part if it has met the others that are involved.
@@ -71,30 +71,24 @@ fn attempt(
   turns: [Int],
   shared_room: i128? = none,
 ) -> Attempt {
-  var arranger = Arranger {
-    layout,
-    parts,
-    turns,
-    shared_room,
-    bases: List.filled(parts.size, i128(0)),
-  }
+  var placer = Placer { layout, parts, turns, shared_room, bases: List.filled(parts.size, i128(0)) }
 
   var outcome = Attempt { starts: List.filled(parts.size, i128(0)) }
   for index, part in parts {
-    if not layout.pointer(part.field).is_from_record { arranger.enqueue(index) }
+    if not layout.pointer(part.field).is_from_record { placer.enqueue(index) }
   }
 
-  arranger.occupy(0, header, 0, 0)
-  while arranger.queue.pop(is_sooner) is some((_, _, index)) {
+  placer.occupy(0, header, 0, 0)
+  while placer.queue.pop(is_sooner) is some((_, _, index)) {
     if parts[index].need is :left_out { continue }
-    start = arranger.place(index)
+    start = placer.place(index)
     outcome.starts[index] = start
-    strain = arranger.strain(index, start)
+    strain = placer.strain(index, start)
     if strain > 0 { outcome.misfits.push(index) }
     outcome.strain += strain
   }
 
-  outcome.end = arranger.end()
+  outcome.end = placer.end()
   outcome
 }
 
@@ -106,7 +100,7 @@ fn is_sooner(a: Urgency, b: Urgency) -> Bool { a < b }
 // The bytes from `start` up to `end`, which may be beyond any file.
 type Taken { start: i128, end: i128 }
 
-type Arranger {
+type Placer {
   layout: read Layout,
   parts: [Part],
   turns: [Int],
@@ -130,16 +124,17 @@ fn Body.growth(self, start: i128) -> List<i128> {
 // A body that's cut in its padding lacks that one byte, even where there's no padding to cut.
 fn Body.end(self, start: i128) -> i128 { start + max(@size + (@growth(start).last() else 0), 0) }
 
-fn Arranger.enqueue(edit self, index: Size) {
+fn Placer.enqueue(edit self, index: Size) {
   latest_end = @bases[index] + @offsets(index).highest() + @parts[index].body.size
   @queue.push((@turns[index], latest_end, index), is_sooner)
 }
 
-fn Arranger.place(edit self, index: Size) -> i128 {
+fn Placer.place(edit self, index: Size) -> i128 {
   part = @parts[index]
   start = if part.body.size == 0 and not part.body.is_cut {
     @within_cut(@allowed_place(index, 0, part.skip))
   } else if part.need is :overlap_at_end {
+    // Even if this shares nothing, the search can then move the parts before toward it.
     @allowed_place(index, @end() - @layout.pointer(part.field).alignment, part.skip)
   } else if @has_to_share(index) and @shared_place(index) is some(shared) {
     shared
@@ -153,22 +148,22 @@ fn Arranger.place(edit self, index: Size) -> i128 {
 }
 
 // What's read after a cut may be missing, and then it starts at the end of the file.
-fn Arranger.within_cut(self, start: i128) -> i128 { min(start, @cut else start) }
+fn Placer.within_cut(self, start: i128) -> i128 { min(start, @cut else start) }
 
-fn Arranger.has_to_share(self, index: Size) -> Bool {
+fn Placer.has_to_share(self, index: Size) -> Bool {
   if @parts[index].need is :overlap { return true }
   room = @shared_room else return false
   start = @within_cut(@free_place(index, 0))
   not @allows(index, start) or @within_cut(@parts[index].body.end(start)) > room
 }
 
-fn Arranger.gap_before(self, part: Part) -> Int {
+fn Placer.gap_before(self, part: Part) -> Int {
   if part.need is :gap { @layout.pointer(part.field).alignment } else { 0 }
 }
 
 // Returns the first place at or after `from` that the offset allows, once `skip` of them are passed
 // over. If they run out, it goes on to places that aren't allowed.
-fn Arranger.allowed_place(self, index: Size, from: i128, skip: i128 = 0) -> i128 {
+fn Placer.allowed_place(self, index: Size, from: i128, skip: i128 = 0) -> i128 {
   (part, base) = (@parts[index], @bases[index])
   alignment = @layout.pointer(part.field).alignment
   lowest = max(from, base)
@@ -176,19 +171,19 @@ fn Arranger.allowed_place(self, index: Size, from: i128, skip: i128 = 0) -> i128
   base + @offsets(index).step_through(first, alignment, skip)
 }
 
-fn Arranger.offsets(self, index: Size) -> read Values {
+fn Placer.offsets(self, index: Size) -> read Values {
   if @parts[index].need is :offset_in(values) { return values }
   @layout.number(@layout.pointer(@parts[index].field).offset).allowed
 }
 
-fn Arranger.end(self) -> i128 { @taken.last()?.end else 0 }
+fn Placer.end(self) -> i128 { @taken.last()?.end else 0 }
 
 // Returns the first bytes in use that end after `start`.
-fn Arranger.taken_after(self, start: i128) -> Taken? {
+fn Placer.taken_after(self, start: i128) -> Taken? {
   try @taken.get(@taken.partition_point(each => each.end <= start))
 }
 
-fn Arranger.free_place(self, index: Size, skip: i128) -> i128 {
+fn Placer.free_place(self, index: Size, skip: i128) -> i128 {
   first = @next_free(index, if @parts[index].body.is_cut { @end() } else { 0 })
   if skip == 0 { return first }
 
@@ -204,7 +199,7 @@ fn Arranger.free_place(self, index: Size, skip: i128) -> i128 {
   )
 }
 
-fn Arranger.next_free(self, index: Size, from: i128) -> i128 {
+fn Placer.next_free(self, index: Size, from: i128) -> i128 {
   (body, gap) = (@parts[index].body, @gap_before(@parts[index]))
   var start = @allowed_place(index, from)
   for _ in 0..min_hops + ample_effort / @parts.size {
@@ -218,7 +213,7 @@ fn Arranger.next_free(self, index: Size, from: i128) -> i128 {
 
 // Returns a place that the offset allows, where the part shares bytes. It's most likely to agree
 // with a part of the same shape, so their starts come first.
-fn Arranger.shared_place(self, index: Size) -> i128? {
+fn Placer.shared_place(self, index: Size) -> i128? {
   part = @parts[index]
   var left = part.skip, from = i128(0)
   for field, start in @twins {
@@ -239,16 +234,16 @@ fn Arranger.shared_place(self, index: Size) -> i128? {
   }
 }
 
-fn Arranger.allows(self, index: Size, start: i128) -> Bool { @strain(index, start) == 0 }
+fn Placer.allows(self, index: Size, start: i128) -> Bool { @strain(index, start) == 0 }
 
 // Returns how far the place is from one that the offset allows.
-fn Arranger.strain(self, index: Size, start: i128) -> i128 {
+fn Placer.strain(self, index: Size, start: i128) -> i128 {
   is_aligned = @allowed_place(index, start) == start
   max(@offsets(index).distance_to(start - @bases[index]), if is_aligned { 0 } else { 1 })
 }
 
 // Marks a body's bytes as taken, with the gap before it, and settles where its records start.
-fn Arranger.occupy(edit self, number: Size, body: Body, start: i128, gap: Int) {
+fn Placer.occupy(edit self, number: Size, body: Body, start: i128, gap: Int) {
   growth = body.growth(start)
   for index in @held_by(number) {
     part = @parts[index]
@@ -272,7 +267,7 @@ fn Arranger.occupy(edit self, number: Size, body: Body, start: i128, gap: Int) {
 }
 
 // Returns the parts whose offsets are in a body, which are read one after another.
-fn Arranger.held_by(self, number: Size) -> List<Size> {
+fn Placer.held_by(self, number: Size) -> List<Size> {
   first = @parts.partition_point(part => part.holder < number)
   List.filled_by(@parts.partition_point(part => part.holder <= number) - first, at => first + at)
 }
