@@ -19,8 +19,9 @@ pub data Plan {
 
 // There's more than one way to make some cases, and one may work where another breaks more rules.
 pub type Method =
-  // A cut drops one byte. An overlap shares the end of the part before, which stays as it is.
-  | usual
+  // Every case has this one. A cut drops one byte, and an overlap shares the end of the part
+  // before, which stays as it is.
+  | direct
   | whole_item  // A cut drops the field's last item.
   | overwrite   // An overlap writes over the end of the part before.
   | same_start  // An overlap starts where the part before does, or in a valid file, its twin.
@@ -32,7 +33,7 @@ pub type Method =
 
 // How far the search goes. Each reach includes those before it, and waits until they fall short.
 pub type Reach =
-  | usual
+  | narrow   // Parts follow one another, and a size heads for its nearest allowed value.
   | wider    // Parts are arranged, sizes head for each span, and padding gets each count.
   | sharing  // Parts that have no place of their own also share bytes.
   | spare    // Spare bytes also give the file a size that's allowed.
@@ -41,11 +42,11 @@ fn Reach.can_help(self, layout: Layout, case: Case, max_bytes: MaxBytes) -> Bool
   if case is :faulty(:value(id, value))
       and layout.number(id).role is :size(_) | :offset(_)
       and value > max_bytes {
-    return self is :usual
+    return self is :narrow
   }
 
   match self {
-    :usual => true
+    :narrow => true
     :wider =>
       padding_alignment(layout, case) is not none or layout.has_listed_size() or @arranges(layout)
     :sharing => @shares(layout)
@@ -60,7 +61,7 @@ fn Reach.uses_allowance(self) -> Bool { self is :sharing | :spare }
 
 fn Reach.arranges(self, layout: Layout) -> Bool {
   @shares(layout)
-    or (self is not :usual and (layout.has_listed_offset() or layout.may_have_two_parts()))
+    or (self is not :narrow and (layout.has_listed_offset() or layout.may_have_two_parts()))
 }
 
 pub fn Reach.shares(self, layout: Layout) -> Bool {
@@ -81,7 +82,7 @@ fn padding_alignment(layout: Layout, case: Case) -> Alignment? {
 
 // Returns the alignment of the padding that the plan goes out of its way for.
 pub fn Plan.sought_padding(self, layout: Layout) -> Alignment? {
-  if @reach is :usual { none } else { padding_alignment(layout, @case) }
+  if @reach is :narrow { none } else { padding_alignment(layout, @case) }
 }
 
 // A knob is a number that the search may change: a count, a tag, or the gap that an offset skips,
@@ -196,19 +197,19 @@ fn methods_for(
 ) -> List<Method> {
   is_arranged = reach.arranges(layout)
   var methods: List<Method> = match case {
-    :faulty(:cut(_)) => [:usual, :whole_item]
-    :faulty(:overlap(_)) | :valid(:shared(_)) if is_arranged => [:same_start, :usual]
+    :faulty(:cut(_)) => [:direct, :whole_item]
+    :faulty(:overlap(_)) | :valid(:shared(_)) if is_arranged => [:same_start, :direct]
     :valid(:value(id, _)) | :faulty(:value(id, _))
-      if is_arranged and layout.number(id).role is :offset(_) => [:pinned, :usual]
-    :faulty(:overlap(_)) => [:usual, :overwrite, :same_start]
-    :valid(:shared(_)) => [:same_start, :usual, :overwrite]
-    :valid(:trailing) if reach is not :spare => [:usual, :fill_up]
+      if is_arranged and layout.number(id).role is :offset(_) => [:pinned, :direct]
+    :faulty(:overlap(_)) => [:direct, :overwrite, :same_start]
+    :valid(:shared(_)) => [:same_start, :direct, :overwrite]
+    :valid(:trailing) if reach is not :spare => [:direct, :fill_up]
     :valid(:value(id, _)) | :faulty(:value(id, _))
       if layout.number(id).role is :offset(part) and layout.can_be_empty(part) => [
-        :usual,
+        :direct,
         :empty_part,
       ]
-    else => [:usual]
+    else => [:direct]
   }
 
   if filled is [id] and layout.fields[id].count is :given_by(count) and case.field() != count {
@@ -216,7 +217,7 @@ fn methods_for(
   }
 
   is_in_array = route.any(id => layout.fields[id].count is not :one)
-  if reach is not :usual and is_in_array and padding_alignment(layout, case) is not none {
+  if reach is not :narrow and is_in_array and padding_alignment(layout, case) is not none {
     methods.push(:any_item)
   }
 

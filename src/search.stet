@@ -201,7 +201,7 @@ fn Search.run(edit self) -> Bool {
 fn Search.untangle_sizes(edit self) -> Bool {
   misfits = replace(edit @hindrance, Hindrance {}).misfits
   before = (@plan.apart.size, @is_inside_out, @tries_each_span)
-  @tries_each_span = @plan.reach is not :usual and @layout.has_listed_size()
+  @tries_each_span = @plan.reach is not :narrow and @layout.has_listed_size()
   if @nearest is none and @starts_tangled and not misfits.is_empty() { @is_inside_out = true }
   if @tries_each_span { @is_inside_out = true }
   var sizes = misfits.keys()
@@ -222,7 +222,7 @@ fn Search.is_spent(self) -> Bool { @is_done or @fruitless_work > @work_limit() }
 // Most of the cases that get a further reach have no file at all, so it only has a few drafts. The
 // spans of several sizes make for many ways to go, and need more.
 fn Search.work_limit(self) -> Int {
-  if @plan.reach is :usual { return max_fruitless_work }
+  if @plan.reach is :narrow { return max_fruitless_work }
   least = if @tries_each_span { max_fruitless_work } else { max_fruitless_work / 8 }
   (further_drafts * @least_work).clamp(least, max_fruitless_work * 8)
 }

@@ -345,7 +345,7 @@ spec fn is_consistent(layout: Layout, proposal: Proposal) -> Bool {
 // A file that's made for a later case may have a boundary too, so further reaches can wait for
 // that.
 fn first_reaches(case: Case) -> List<Reach> {
-  if case is :valid(_) { [:usual] } else { Reach.all }
+  if case is :valid(_) { [:narrow] } else { Reach.all }
 }
 
 fn propose(layout: Layout, wanted: [Case], max_bytes: MaxBytes) -> Proposal {

@@ -290,7 +290,7 @@ pub fn Writer.store(edit self, number: Number, target: Target, at: Size, value: 
   }
 
   if number.role is not :size(_) | :offset(_) { return }
-  if @plan.reach is :usual and number.allowed.has(value) { return }
+  if @plan.reach is :narrow and number.allowed.has(value) { return }
   strain = @span_to_head_for(number, target, value)?.distance_to(value)
     else number.allowed.distance_to(value)
   if strain == 0 { return }
@@ -307,7 +307,7 @@ fn Writer.span_to_head_for(
   value: i128,
 ) -> numbers.Span? {
   spans = number.allowed.spans
-  if @plan.reach is :usual or number.role is not :size(_) or spans.size == 1 { return none }
+  if @plan.reach is :narrow or number.role is not :size(_) or spans.size == 1 { return none }
   if @case_at(target.frame, target.id) is some(:valid(:value(_, wanted))) {
     return number.allowed.span_from(wanted)
   }
