@@ -8,8 +8,9 @@ import ./builder/proofreading
 import ./builder/repairs
 import ./builder/spare_bytes
 import ./builder/writers { Writer }
+import ./knobs { Knobs }
 import ./layouts { Layout }
-import ./plans { Knobs, Plan }
+import ./plans { Plan }
 
 pub fn build(layout: Layout, plan: Plan, knobs: Knobs) -> Draft {
   claim if succeeds { result.bytes.size <= plan.max_bytes }

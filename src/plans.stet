@@ -1,5 +1,6 @@
 // A plan says where in a file one case goes, and what the rest of the file holds at first.
 import ./cases { Case }
+import ./knobs { Instance, Knob, Knobs, Scope }
 import ./layouts { Alignment, FieldId, Layout, Number, RecordId }
 import ./numbers
 
@@ -84,23 +85,6 @@ fn padding_alignment(layout: Layout, case: Case) -> Alignment? {
 pub fn Plan.sought_padding(self, layout: Layout) -> Alignment? {
   if @reach is :narrow { none } else { padding_alignment(layout, @case) }
 }
-
-// A knob is a number that the search may change: a count, a tag, or the gap that an offset skips,
-// in units of its alignment. For a part that's to share bytes, it's how far to go back instead, and
-// for one that's arranged, how many places to pass over. A size that lists its values has one too:
-// which of its spans to head for, counting from 1, or 0 for the next one up.
-// A field occurs many times in an array, but has few knobs: one for the record on the route, and in
-// each scope, one for the first other record and one for all the rest. That's enough to make a size
-// grow in large steps, and then to adjust it in small ones.
-pub data Knob { field: FieldId, instance: Instance }
-pub type Instance = on_route | first(ScopeId) | rest(ScopeId)
-pub type Knobs = Map<Knob, i128>
-
-// A scope lets one size change while the others stay. Its id is a hash of the innermost sized field
-// around a record, and of those further out that the plan keeps apart. Keeping them all apart would
-// give a nested layout knobs for each of its places, so that's left for sizes that need it.
-pub data Scope { id: ScopeId = 0, innermost_apart: ScopeId = 0 }
-pub type ScopeId = u64
 
 pub fn Plan.scope_inside(self, layout: Layout, field: FieldId, outer: Scope) -> Scope {
   if not layout.fields[field].is_sized { return outer }
@@ -251,28 +235,30 @@ pub fn Plan.starting_knobs(self, layout: Layout) -> Knobs {
       items = if needs_twin and next is not none { 2 } else { 1 }
       value = if @case == :faulty(:no_items(id)) { none } else { allowed.at_least(items) }
       for instance in instances {
-        knobs[Knob { field: count, instance }] = value else allowed.highest()
+        knobs[Knob { kind: :count, field: count, instance }] = value else allowed.highest()
       }
     }
 
     if field.shape is :choice(choice) and next is some(inner) {
       tags = choice.alternatives.filter((_, record) => record == layout.fields[inner].record)
-      for instance in instances { knobs[Knob { field: choice.tag, instance }] = tags.keys()[0] }
+      for instance in instances {
+        knobs[Knob { kind: :tag, field: choice.tag, instance }] = tags.keys()[0]
+      }
     }
 
     scope = @scope_inside(layout, id, scope)
   }
 
   for id in @filled {
-    knob = Knob { field: layout.choice(id).tag, instance: :on_route }
+    knob = Knob { kind: :tag, field: layout.choice(id).tag, instance: :on_route }
     set_knob(layout, edit knobs, knob, @default_for(layout, knob))
     if @method is :no_item | :empty_part and layout.fields[id].count is :given_by(field) {
-      knobs[Knob { ..knob, field }] = @defaults[field]
+      knobs[Knob { ..knob, kind: :count, field }] = @defaults[field]
     }
   }
 
   if @case is :valid(:value(field, tag)) and layout.number(field).role is :tag(_) {
-    set_knob(layout, edit knobs, Knob { field, instance: :on_route }, tag)
+    set_knob(layout, edit knobs, Knob { kind: :tag, field, instance: :on_route }, tag)
   }
 
   knobs
@@ -281,8 +267,9 @@ pub fn Plan.starting_knobs(self, layout: Layout) -> Knobs {
 // Returns the value of a knob that isn't set. The search drops the knobs of a record that it takes
 // out of the file, so a tag that has to name a record can't rely on where it started.
 pub fn Plan.default_for(self, layout: Layout, knob: Knob) -> i128 {
-  id = @filled.first_where(id => knob == Knob { field: layout.choice(id).tag, instance: :on_route })
-    else return @defaults[knob.field]
+  id = @filled.first_where(
+    id => knob == Knob { kind: :tag, field: layout.choice(id).tag, instance: :on_route }
+  ) else return @defaults[knob.field]
   smallest_alternative(layout.choice(id).without_nothing(), smallest_sizes(layout)).0
 }
 
@@ -298,7 +285,7 @@ pub fn set_knob(layout: Layout, edit knobs: Knobs, knob: Knob, value: i128) {
   knobs[knob] = value
   :tag(id) = layout.number(knob.field).role else return
   :given_by(field) = layout.fields[id].count else return
-  count = Knob { ..knob, field }
+  count = Knob { ..knob, kind: :count, field }
   if not layout.choice(id).shows_alternative(value, knobs.get(count) else 0)
       and layout.number(field).allowed.at_least(1) is some(items) {
     knobs[count] = items

@@ -4,8 +4,9 @@
 import ./builder
 import ./builder/drafts { Draft, Obstacle }
 import ./cases { Case }
-import ./layouts { Alignment, FieldId, Layout, Number }
-import ./plans { Knob, Knobs, MaxBytes, Plan, Reach }
+import ./knobs { Knob, Knobs }
+import ./layouts { Alignment, FieldId, Layout }
+import ./plans { MaxBytes, Plan, Reach }
 import ./reader
 import ./builder/seals { Seals }
 
@@ -235,7 +236,7 @@ fn starting_points(layout: Layout, plan: Plan) -> List<Knobs> {
   if plan.case is :valid(:value(field, value) | :records(field, value))
       and layout.number(field).role is :count {
     var at_limit = knobs
-    at_limit[Knob { field, instance: :on_route }] = value
+    at_limit[Knob { kind: :count, field, instance: :on_route }] = value
     return [at_limit, knobs]
   }
 
@@ -264,7 +265,7 @@ fn Search.explore(edit self, from: Point) {
 fn Search.slide_each(edit self, from: Point) -> Point {
   var point = from
   for knob, _ in from.knobs {
-    if @layout.number(knob.field).role is :tag(_) | :size(_) { continue }
+    if not knob.kind.is_amount() { continue }
     for direction in [1, -1] { point = @slide(point, knob, direction) }
   }
 
@@ -293,12 +294,11 @@ fn Search.try_each_span(edit self, take from: Point) -> Point {
 fn Search.with_other_spans(edit self, from: Point) -> List<Point> {
   var points = List<Point>()
   for knob, _ in from.knobs {
-    Number { role: :size(_), allowed, .. } = @layout.number(knob.field) else continue
-    for at, span in allowed.spans.first_items(max_values) {
+    if knob.kind is not :span { continue }
+    for at, span in @layout.number(knob.field).allowed.spans.first_items(max_values) {
       if @is_spent() or span.low > @plan.max_bytes { break }
       start = @try_with(from.knobs, knob, at + 1) else continue
-      headings =
-        start.knobs.filter((each, _) => @layout.number(each.field).role is :tag(_) | :size(_))
+      headings = start.knobs.filter((each, _) => not each.kind.is_amount())
       if not @headings_tried.put(headings.values()) { continue }
 
       // An array may only have room to grow once a later one has shrunk.
@@ -313,8 +313,9 @@ fn Search.with_other_spans(edit self, from: Point) -> List<Point> {
 // drop an item whose own count would have given it.
 fn Search.try_each_count(edit self, from: Point, alignment: Alignment) {
   for knob, _ in from.knobs {
-    Number { role: :count, allowed, .. } = @layout.number(knob.field) else continue
+    if knob.kind is not :count { continue }
     if @is_spent() { break }
+    allowed = @layout.number(knob.field).allowed
     _ = @best_alternative(from, knob, allowed.first_of_each_span(i128(alignment) + 1, max_values))
   }
 }
@@ -322,7 +323,7 @@ fn Search.try_each_count(edit self, from: Point, alignment: Alignment) {
 // Whether shared bytes suit both parts says nothing of the next place, so there's no sliding to
 // one.
 fn Search.try_each_start(edit self, from: Point, part: FieldId) {
-  knob = Knob { field: @layout.pointer(part).offset, instance: :on_route }
+  knob = Knob { kind: :steps_back, field: @layout.pointer(part).offset, instance: :on_route }
   var steps_back = 0
   while not @is_spent() {
     point = @try_with(from.knobs, knob, steps_back) else return
@@ -455,7 +456,7 @@ fn Search.note_no_room(edit self, point: Point, knob: Knob) {
   some(:valid(:value(_, reached) | :records(_, reached))) = @nearest?.shown else return
   has_bearing = match @layout.number(field).role {
     :size(extent) => @layout.can_grow(extent, knob.field)
-    else => knob == Knob { field, instance: :on_route }
+    else => knob.field == field and knob.instance is :on_route
   }
 
   if reached < limit and has_bearing { @is_out_of_room = true }
@@ -465,7 +466,7 @@ fn Search.note_no_room(edit self, point: Point, knob: Knob) {
 fn Search.turned(self, point: Point, knob: Knob, step: i128) -> i128? {
   current = try point.knobs.get(knob)
   number = @layout.number(knob.field)
-  value = if number.role is :offset(_) {
+  value = if knob.kind is not :count {
     max(current + step, 0)
   } else if step > 0 {
     number.allowed.at_least(current + step) else number.allowed.highest()

@@ -27,7 +27,7 @@ pub fn write(edit writer: Writer) {
     if not writer.field_alone(part, start) { continue }
 
     // The survey went by this knob, so the draft has to list it for the search to turn.
-    _ = writer.knob(part.frame, writer.layout.pointer(part.id).offset)
+    _ = writer.knob(:skipped_places, part.frame, writer.layout.pointer(part.id).offset)
     if writer.is_cut {
       cut = writer.end()
       writer.add_strain(max(canvas.bytes.size - writer.end(), 0), :no_place)

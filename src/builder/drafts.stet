@@ -1,7 +1,8 @@
 // One attempt at a file, with all that the search needs to know to make a better one.
 import ../cases { Case, Rule }
+import ../knobs { Knobs }
 import ../layouts { FieldId }
-import ../plans { Knobs, Plan }
+import ../plans { Plan }
 import ./seals { Seals }
 
 pub const data_byte: u8 = 'a'   // A reader may want its strings to be text.

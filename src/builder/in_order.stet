@@ -46,7 +46,7 @@ fn write_part(edit writer: Writer, edit earlier: EarlierParts, part: Target) {
   if writer.is_cut { return writer.field(frame, id) }
 
   Pointer { offset, alignment, .. } = writer.layout.pointer(id)
-  gap = writer.knob(frame, offset) + if need is :gap { 1 } else { 0 }
+  gap = writer.knob(:gap, frame, offset) + if need is :gap { 1 } else { 0 }
   writer.append((-writer.end()).floor_mod(alignment), 0)
   writer.append(gap * alignment + need.excess(), junk_byte)
   start = writer.end()
@@ -68,7 +68,7 @@ fn position_out_of_turn(edit writer: Writer, part: Target, need: Need) -> i128? 
   allowed = writer.layout.number(offset).allowed
   base = writer.base(part)
   if writer.plan.method is :empty_part {
-    gap = writer.knob(frame, offset) * alignment
+    gap = writer.knob(:gap, frame, offset) * alignment
     if need is :offset_in(only) {
       wanted = base + only.lowest()
       return wanted - wanted % alignment + gap
@@ -83,7 +83,7 @@ fn position_out_of_turn(edit writer: Writer, part: Target, need: Need) -> i128? 
 
   // Pointing ahead of the later parts would hide a gap before them, or fill in their cut.
   needs_order = writer.plan.case is :valid(:gap(_)) | :faulty(:cut(_) | :no_items(_))
-  if (lowest > in_turn and needs_order) or writer.knob(frame, offset) > 0 { return none }
+  if (lowest > in_turn and needs_order) or writer.knob(:gap, frame, offset) > 0 { return none }
   base + lowest
 }
 
@@ -92,7 +92,12 @@ fn position_out_of_turn(edit writer: Writer, part: Target, need: Need) -> i128? 
 fn overlap(edit writer: Writer, part: Target, shared: Int) {
   Target { frame, id } = part
   Pointer { offset, alignment, .. } = writer.layout.pointer(id)
-  steps_back = if writer.plan.case is :valid(_) { writer.knob(frame, offset) } else { 0 }
+  steps_back = if writer.plan.case is :valid(_) {
+    writer.knob(:steps_back, frame, offset)
+  } else {
+    0
+  }
+
   position = (shared / alignment - steps_back) * alignment
   if position < 0 { return writer.field(frame, id) }
   writer.field_over(part, Int(position), overwrites: writer.plan.method is :overwrite)

@@ -1,6 +1,7 @@
 // Measures a file's parts before they have places, by writing each one and dropping its bytes.
+import ../knobs { Knobs }
 import ../layouts { Layout }
-import ../plans { Knobs, Plan }
+import ../plans { Plan }
 import ./placement { Body, Part }
 import ./sheets { Sheet }
 import ./spare_bytes
@@ -29,7 +30,12 @@ pub fn measure(layout: Layout, plan: Plan, knobs: Knobs) -> Survey {
     holders.grow_to(writer.parts.size, parts.size)
     part = writer.parts[parts.size]
     is_in_file = writer.field_alone(part, 0)
-    skip = if is_in_file { writer.knob(part.frame, layout.pointer(part.id).offset) } else { 0 }
+    skip = if is_in_file {
+      writer.knob(:skipped_places, part.frame, layout.pointer(part.id).offset)
+    } else {
+      0
+    }
+
     total += writer.end()
     writer.add_work(writer.end() / writers.bytes_per_work)
     writer.check_room((total - shareable) / 2)

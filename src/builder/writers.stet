@@ -1,14 +1,15 @@
 // Writes records and their fields, and makes the plan's case in the bytes that it's about. It only
 // lists the parts that it meets, and leaves sizes and offsets blank, for the later stages.
 import ../cases { Case }
+import ../knobs { Kind, Knob, Knobs, Scope }
 import ../layouts { FieldId, Layout, Number, RecordId }
-import ../plans { Knob, Knobs, Plan, Scope }
+import ../numbers { Span }
+import ../plans { Plan }
 import ./canvas { Contact, Firmness }
 import ./drafts { Draft, Obstacle, TooLarge, data_byte, is_measured }
 import ./needs { Need }
 import ./sheets { Sheet }
 import ./slots { Base, Slot }
-import ../numbers
 
 pub const bytes_per_work = 64  // Writing this many bytes takes about as long as one field.
 
@@ -85,14 +86,15 @@ pub fn Writer.append(edit self, count: i128, byte: u8) {
   @sheet.append(Int(count), byte)
 }
 
-pub fn Writer.knob(edit self, frame: Frame, field: FieldId) -> i128 {
+pub fn Writer.knob(edit self, kind: Kind, frame: Frame, field: FieldId) -> i128 {
   var knob = Knob {
+    kind,
     field,
     instance: if frame.is_on_route { :on_route } else { :rest(frame.scope.id) },
   }
 
   if @draft.knobs.get(knob) is some(value) { return value }
-  first = Knob { field, instance: :first(frame.scope.id) }
+  first = Knob { kind, field, instance: :first(frame.scope.id) }
   if not frame.is_on_route and not @draft.knobs.has(first) { knob = first }
 
   value = @settings.get(knob) else @plan.default_for(@layout, knob)
@@ -254,7 +256,8 @@ fn Writer.number(edit self, number: Number, frame: Frame, id: FieldId) {
     (_, some(:faulty(:value(_, wanted)))) => wanted
     (:plain | :tag(_), some(:valid(:value(_, wanted)))) => wanted
     (:plain, _) => @plan.defaults[id]
-    else => @knob(frame, id)
+    (:tag(_), _) => @knob(:tag, frame, id)
+    else => @knob(:count, frame, id)
   }
 
   @slot(frame, id).value = value
@@ -300,19 +303,14 @@ pub fn Writer.store(edit self, number: Number, target: Target, at: Size, value: 
 }
 
 // The nearest of the values that a size lists may be out of reach, as 0 is for the size of a file.
-fn Writer.span_to_head_for(
-  edit self,
-  number: Number,
-  target: Target,
-  value: i128,
-) -> numbers.Span? {
+fn Writer.span_to_head_for(edit self, number: Number, target: Target, value: i128) -> Span? {
   spans = number.allowed.spans
   if @plan.reach is :narrow or number.role is not :size(_) or spans.size == 1 { return none }
   if @case_at(target.frame, target.id) is some(:valid(:value(_, wanted))) {
     return number.allowed.span_from(wanted)
   }
 
-  chosen = Int(@knob(target.frame, target.id))
+  chosen = Int(@knob(:span, target.frame, target.id))
   if chosen > 0 { spans[chosen - 1] } else { number.allowed.span_from(value) }
 }
 
