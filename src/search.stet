@@ -2,26 +2,19 @@
 // an offset or padding can't just be set, and a count may overflow a size around it. So the search
 // turns the draft's knobs, always going on from the best draft that it hasn't yet explored.
 import ./builder
-import ./builder/drafts { Draft, Obstacle }
+import ./builder/drafts { Draft }
 import ./cases { Case }
 import ./knobs { Knob, Knobs }
 import ./layouts { Alignment, FieldId, Layout }
 import ./plans { MaxBytes, Plan, Reach }
 import ./reader
-import ./builder/seals { Seals }
+import ./search/budgets { Budget }
+import ./search/outcomes { Found, Outcome, Progress, would_improve }
 
-// The search counts its work and not its time, so that a layout always gives the same files.
 const max_rounds = 64
-const max_fruitless_work = 200_000
-const further_drafts = 100
 const max_values = 64  // of one knob, where they're tried one by one
 const max_shared_places = 256
 const max_sharing_rounds = 8
-
-pub data Found { bytes: List<u8>, shown: Case, distance: i128 }
-
-// If `nearest` doesn't show the very case that was wanted, `obstacle` says what was in the way.
-pub data Outcome { nearest: Found? = none, obstacle: Obstacle = :no_place }
 
 pub fn find(
   layout: Layout,
@@ -36,7 +29,7 @@ pub fn find(
   // None of the places that it tries has a nearer file.
   claim every plan in plans.for_case(layout, case, max_bytes, reaches) {
     if follow(layout, plan) returns outcome {
-      if confirmed(layout, outcome) returns kept { is_as_near(result.nearest, kept.nearest) }
+      if confirmed(layout, outcome) returns kept { is_no_worse(result.nearest, kept.nearest) }
     }
   }
 
@@ -44,24 +37,19 @@ pub fn find(
   all = plans.for_case(layout, case, max_bytes, reaches)
   for at, plan in all {
     invariant every tried in all[..at] {
-      is_as_near(best.nearest, confirmed(layout, follow(layout, tried)).nearest)
+      is_no_worse(best.nearest, confirmed(layout, follow(layout, tried)).nearest)
     }
 
     outcome = confirmed(layout, follow(layout, plan))
     if outcome.nearest is some(found) {
       if found.distance == 0 { return outcome }
-      if is_nearer(found.distance, best.nearest) { best = outcome }
+      if would_improve(found.distance, best.nearest) { best = outcome }
     } else if best == Outcome {} {
       best = outcome
     }
   }
 
   best
-}
-
-fn is_nearer(distance: i128, best: Found?) -> Bool {
-  found = best else return true
-  distance < found.distance
 }
 
 // Drops a file in which the reader sees something else than the builder meant.
@@ -109,32 +97,29 @@ fn Hindrance.note(edit self, score: Score, misfits: Set<FieldId>) {
 type Search {
   layout: read Layout,
   plan: Plan,
+  budget: Budget,
+  progress: Progress = Progress(),
   frontier: Heap<Point> = Heap(),
   visited: Set<List<i128>> = Set(),
   headings_tried: Set<List<i128>> = Set(),  // the spans that sizes have headed for, with the tags
-  nearest: Found? = none,
-  seals: Seals = Seals {},  // the checksums that the nearest file still lacks
-  // the distance of the nearest draft that wasn't usable, and why
-  blocked: (i128, Obstacle)? = none,
   hindrance: Hindrance = Hindrance {},
   starts_tangled: Bool = false,
   // It gets inner sizes right first, whatever that does to outer ones.
   is_inside_out: Bool = false,
   // This waits too, since a span that's near but out of reach can draw the whole search to it.
   tries_each_span: Bool = false,
-  is_out_of_room: Bool = false,  // A file nearer to the plan's limit would be too large.
-  fruitless_work: Int = 0,
-  least_work: Int = max_fruitless_work,  // that any draft has taken
-  is_done: Bool = false,
 }
-  claim if @nearest is some(found) { found.bytes.size <= @plan.max_bytes }
-  claim if @nearest is some(found) { @plan.case.distance_to(found.shown) == found.distance }
+  claim if @progress.nearest is some(found) { found.bytes.size <= @plan.max_bytes }
+  claim if @progress.nearest is some(found) {
+    @plan.case.distance_to(found.shown) == found.distance
+  }
 
   // Once a valid file is built, the search always has one that's at least as near.
   claim every method {
     @plan.case == old @plan.case
       and if @plan.case is :valid(_) {
-        is_as_near(@nearest, old @nearest) and beats_every_draft(@nearest)
+        is_no_worse(@progress.nearest, old @progress.nearest)
+          and beats_every_draft(@progress.nearest)
       }
   }
 
@@ -147,7 +132,7 @@ spec fn beats_every_draft(nearest: Found?) -> Bool {
   }
 }
 
-spec fn is_as_near(found: Found?, other: Found?) -> Bool {
+spec fn is_no_worse(found: Found?, other: Found?) -> Bool {
   other is none or (found is some(a) and other is some(b) and a.distance <= b.distance)
 }
 
@@ -158,31 +143,19 @@ fn follow(layout: Layout, plan: Plan) -> Outcome {
   // It gives the nearest of all the valid files that it builds.
   claim if plan.case is :valid(_) { beats_every_draft(result.nearest) }
 
-  var search = Search { layout, plan }
-  if not search.run() {
-    return Outcome { nearest: search.sealed(), obstacle: :too_large }
-  }
+  budget = Budget(if plan.reach is :narrow { :narrow_reach } else { :further_reach })
+  var search = Search { layout, plan, budget }
+  has_room = search.run()
+  while has_room and not search.progress.is_done and search.untangle_sizes() { _ = search.run() }
 
-  while not search.is_done and search.untangle_sizes() { _ = search.run() }
-
-  obstacle: Obstacle = match search.blocked {
-    some((distance, cause)) if is_nearer(distance, search.nearest) => cause
-    else => if search.is_out_of_room { :too_large } else { :no_place }
-  }
-
-  Outcome { nearest: search.sealed(), obstacle }
-}
-
-// Returns the nearest file, with its checksums.
-fn Search.sealed(take self) -> Found? {
-  var found = try take @nearest
-  @seals.apply(@layout, edit found.bytes)
-  found
+  obstacle = if has_room { search.progress.obstacle() } else { :too_large }
+  Outcome { nearest: (take search.progress).sealed(layout), obstacle }
 }
 
 // Returns false if each of its starting points is too large.
 fn Search.run(edit self) -> Bool {
-  (@frontier, @visited, @headings_tried, @fruitless_work) = (Heap(), Set(), Set(), 0)
+  (@frontier, @visited, @headings_tried) = (Heap(), Set(), Set())
+  @budget.renew()
   starts = starting_points(@layout, @plan).filter_map(knobs => @try_knobs(knobs))
   @starts_tangled = starts.any(start => start.is_tangled)
   for start in starts { @explore(start) }
@@ -203,8 +176,15 @@ fn Search.untangle_sizes(edit self) -> Bool {
   misfits = replace(edit @hindrance, Hindrance {}).misfits
   before = (@plan.apart.size, @is_inside_out, @tries_each_span)
   @tries_each_span = @plan.reach is not :narrow and @layout.has_listed_size()
-  if @nearest is none and @starts_tangled and not misfits.is_empty() { @is_inside_out = true }
-  if @tries_each_span { @is_inside_out = true }
+  if @progress.nearest is none and @starts_tangled and not misfits.is_empty() {
+    @is_inside_out = true
+  }
+
+  if @tries_each_span {
+    @is_inside_out = true
+    @budget.raise_to(:each_span)
+  }
+
   var sizes = misfits.keys()
   if @is_inside_out {
     sizes += misfits.keys().flat_map(size => @layout.sizes_just_inside(size))
@@ -218,15 +198,7 @@ fn Search.untangle_sizes(edit self) -> Bool {
   (@plan.apart.size, @is_inside_out, @tries_each_span) != before
 }
 
-fn Search.is_spent(self) -> Bool { @is_done or @fruitless_work > @work_limit() }
-
-// Most of the cases that get a further reach have no file at all, so it only has a few drafts. The
-// spans of several sizes make for many ways to go, and need more.
-fn Search.work_limit(self) -> Int {
-  if @plan.reach is :narrow { return max_fruitless_work }
-  least = if @tries_each_span { max_fruitless_work } else { max_fruitless_work / 8 }
-  (further_drafts * @least_work).clamp(least, max_fruitless_work * 8)
-}
+fn Search.is_spent(self) -> Bool { @progress.is_done or @budget.is_spent() }
 
 fn is_better(a: Point, b: Point) -> Bool { a.score < b.score }
 
@@ -256,7 +228,7 @@ fn Search.explore(edit self, from: Point) {
   if @plan.sought_padding(@layout) is some(alignment) { @try_each_count(from, alignment) }
   if @plan.case is :valid(:shared(part)) and not @plan.is_arranged { @try_each_start(point, part) }
   for knob in point.knobs.keys().reversed() {
-    if @is_done { return }
+    if @progress.is_done { return }
     :tag(choice) = @layout.number(knob.field).role else continue
     point = @best_alternative(point, knob, @plan.tags_for(@layout, choice, knob.instance))
   }
@@ -356,7 +328,7 @@ fn Search.with_other_places(
   var points = List<Point>()
   others = from.knobs.map((each, value) => if each == knob { i128(-1) } else { value })
   if not tried.put(others) { return points }
-  @fruitless_work = 0
+  @budget.renew()
   while not @is_spent() and points.size < max_shared_places {
     point = @try_with(from.knobs, knob, points.size) else break
     if point.score.lacks_case or not point.sharers.has(knob.field) { break }
@@ -385,11 +357,11 @@ fn Search.best_alternative(edit self, take from: Point, knob: Knob, values: [i12
 // Doubles the step while that helps, and then halves it to close in.
 fn Search.slide(edit self, take from: Point, knob: Knob, direction: i128) -> Point {
   var best = from, step = direction, has_moved = false, is_next_too_large = false
-  while not @is_done {
+  while not @progress.is_done {
     value = @turned(best, knob, step) else break
     point = @try_with(best.knobs, knob, value) else {
       is_next_too_large = true
-      if has_moved { @run_out_of_room() }
+      if has_moved { @progress.note_outgrown(@plan) }
       break
     }
 
@@ -410,7 +382,7 @@ fn Search.slide(edit self, take from: Point, knob: Knob, direction: i128) -> Poi
     step *= 2
   }
 
-  while has_moved and step.abs() > 1 and not @is_done {
+  while has_moved and step.abs() > 1 and not @progress.is_done {
     step /= 2
     for signed_step in [step, -step] {
       value = @turned(best, knob, signed_step) else continue
@@ -437,29 +409,18 @@ fn Search.may_lead_to_fault(self, point: Point, knob: Knob) -> Bool {
     and @layout.can_grow(@layout.checksums[id].extent, knob.field)
 }
 
-// A valid file is wanted as near to its limit as there's room for. A faulty value is given up if no
-// file that fits could hold it.
-fn Search.run_out_of_room(edit self) {
-  if @blocked is none { @blocked = (0, :too_large) }
-  if @plan.case is :valid(:value(_, value) | :records(_, value)) | :faulty(:value(_, value))
-      and value > @plan.max_bytes {
-    @blocked = (0, :too_large)
-    if @plan.case is :faulty(_) { (@nearest, @is_done) = (none, true) }
-  }
-}
-
 // The knob has no room to turn from this point. That's only to blame if the point is a valid file,
 // and the knob could have raised its number toward the limit.
 fn Search.note_no_room(edit self, point: Point, knob: Knob) {
   if point.score.lacks_case or point.score.strain > 0 { return }
   :valid(:value(field, limit) | :records(field, limit)) = @plan.case else return
-  some(:valid(:value(_, reached) | :records(_, reached))) = @nearest?.shown else return
+  some(:valid(:value(_, reached) | :records(_, reached))) = @progress.nearest?.shown else return
   has_bearing = match @layout.number(field).role {
     :size(extent) => @layout.can_grow(extent, knob.field)
     else => knob.field == field and knob.instance is :on_route
   }
 
-  if reached < limit and has_bearing { @is_out_of_room = true }
+  if reached < limit and has_bearing { @progress.note_out_of_room() }
 }
 
 // Returns the knob's value after a step, or none if it's already at that end of its values.
@@ -485,13 +446,15 @@ fn Search.try_with(edit self, take knobs: Knobs, knob: Knob, value: i128) -> Poi
 // Returns none if the file would be too large.
 fn Search.try_knobs(edit self, knobs: Knobs) -> Point? {
   var draft = builder.build(@layout, @plan, knobs) catch too_large {
-    @fruitless_work += too_large.work
+    @budget.spend(too_large.work)
     return none
   }
 
-  @fruitless_work += draft.work
-  @least_work = min(@least_work, draft.work)
-  @consider(edit draft)
+  @budget.spend_on_draft(draft.work)
+  if @progress.consider(edit draft) {
+    @budget.renew()
+    @hindrance = Hindrance {}
+  }
 
   // Getting rid of strain may mean moving away from the plan's number, so that isn't held against
   // it.
@@ -510,9 +473,9 @@ fn Search.try_knobs(edit self, knobs: Knobs) -> Point? {
     opening,
   }
 
-  if draft.strain > 0 and is_nearer(draft.distance, @nearest) {
+  if draft.strain > 0 and would_improve(draft.distance, @progress.nearest) {
     // Sizes are put right one at a time, so many of them take more work than usual.
-    if @is_inside_out and @hindrance.score is some(best) and score < best { @fruitless_work = 0 }
+    if @is_inside_out and @hindrance.score is some(best) and score < best { @budget.renew() }
     @hindrance.note(score, draft.misfits)
   }
 
@@ -529,20 +492,4 @@ fn Search.way_to_go(self, draft: Draft) -> i128 {
   }
 
   draft.distance
-}
-
-fn Search.consider(edit self, edit draft: Draft) {
-  proved require draft.bytes.size <= @plan.max_bytes and drafts.is_measured(@plan, draft)
-
-  shown = draft.shown else return
-  distance = draft.distance
-  if draft.obstacle is some(obstacle) {
-    if distance < (@blocked?.0 else i128.max_value()) { @blocked = (distance, obstacle) }
-  } else if is_nearer(distance, @nearest) {
-    @nearest = Found { bytes: draft.bytes, shown, distance }
-    @seals = replace(edit draft.seals, Seals {})
-    (@fruitless_work, @hindrance) = (0, Hindrance {})
-    @is_done = distance == 0
-    if draft.is_out_of_room { @is_out_of_room = true }
-  }
 }
