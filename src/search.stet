@@ -10,6 +10,8 @@ import ./plans { MaxBytes, Plan, Reach }
 import ./reader
 import ./search/budgets { Budget }
 import ./search/outcomes { Found, Outcome, Progress, would_improve }
+import ./search/points { Frontier, Point, Score, is_better }
+import ./search/tangles { Hindrance, Tangle }
 
 const max_rounds = 64
 const max_values = 64  // of one knob, where they're tried one by one
@@ -66,48 +68,13 @@ fn confirmed(layout: Layout, take outcome: Outcome) -> Outcome {
   Outcome { obstacle: :breaks(other.rule(layout)) }
 }
 
-// Lower is better, and earlier fields count for more.
-type Score {
-  lacks_case: Bool,
-  inner_strain: (Int, i128),
-  strain: i128,
-  distance: i128,
-  // An item may leave padding as it was, and yet bring knobs that change it. This counts them down.
-  opening: Int,
-}
-
-Score is Ordered
-
-type Point {
-  score: Score,
-  knobs: Knobs,
-  is_tangled: Bool,  // It has strain of several ranks.
-  sharers: Set<FieldId>,
-}
-
-// The sizes that were out of range in the best strained drafts that would have been nearer.
-type Hindrance { score: Score? = none, misfits: Set<FieldId> = Set() }
-
-fn Hindrance.note(edit self, score: Score, misfits: Set<FieldId>) {
-  if @score is some(best) and best < score { return }
-  if @score != score { self = Hindrance { score } }
-  @misfits.add_all(misfits)
-}
-
 type Search {
   layout: read Layout,
   plan: Plan,
   budget: Budget,
   progress: Progress = Progress(),
-  frontier: Heap<Point> = Heap(),
-  visited: Set<List<i128>> = Set(),
-  headings_tried: Set<List<i128>> = Set(),  // the spans that sizes have headed for, with the tags
-  hindrance: Hindrance = Hindrance {},
-  starts_tangled: Bool = false,
-  // It gets inner sizes right first, whatever that does to outer ones.
-  is_inside_out: Bool = false,
-  // This waits too, since a span that's near but out of reach can draw the whole search to it.
-  tries_each_span: Bool = false,
+  frontier: Frontier = Frontier(),
+  tangle: Tangle = Tangle {},
 }
   claim if @progress.nearest is some(found) { found.bytes.size <= @plan.max_bytes }
   claim if @progress.nearest is some(found) {
@@ -146,7 +113,7 @@ fn follow(layout: Layout, plan: Plan) -> Outcome {
   budget = Budget(if plan.reach is :narrow { :narrow_reach } else { :further_reach })
   var search = Search { layout, plan, budget }
   has_room = search.run()
-  while has_room and not search.progress.is_done and search.untangle_sizes() { _ = search.run() }
+  while has_room and not search.progress.is_done and search.change_approach() { _ = search.run() }
 
   obstacle = if has_room { search.progress.obstacle() } else { :too_large }
   Outcome { nearest: (take search.progress).sealed(layout), obstacle }
@@ -154,53 +121,33 @@ fn follow(layout: Layout, plan: Plan) -> Outcome {
 
 // Returns false if each of its starting points is too large.
 fn Search.run(edit self) -> Bool {
-  (@frontier, @visited, @headings_tried) = (Heap(), Set(), Set())
+  @frontier = Frontier()
   @budget.renew()
   starts = starting_points(@layout, @plan).filter_map(knobs => @try_knobs(knobs))
-  @starts_tangled = starts.any(start => start.is_tangled)
+  @tangle.starts_tangled = starts.any(start => start.is_tangled)
   for start in starts { @explore(start) }
-  if @frontier.peek() is some(best) and best.score.strain > 0 { @try_each_shared_place(best) }
+  if @frontier.best() is some(best) and best.score.strain > 0 { @try_each_shared_place(best) }
   for _ in 0..max_rounds {
     if @is_spent() { break }
-    point = @frontier.pop(is_better) else break
+    point = @frontier.pop_best() else break
     @explore(point)
   }
 
   not starts.is_empty()
 }
 
-// Sizes can hold each other out of range: by sharing the knobs of a record that they both use, or
-// when one has grown too far to satisfy a size around them. The remedies cost time, so they wait
-// until the search has fallen short. Returns whether it has a new one to run with.
-fn Search.untangle_sizes(edit self) -> Bool {
-  misfits = replace(edit @hindrance, Hindrance {}).misfits
-  before = (@plan.apart.size, @is_inside_out, @tries_each_span)
-  @tries_each_span = @plan.reach is not :narrow and @layout.has_listed_size()
-  if @progress.nearest is none and @starts_tangled and not misfits.is_empty() {
-    @is_inside_out = true
-  }
-
-  if @tries_each_span {
-    @is_inside_out = true
-    @budget.raise_to(:each_span)
-  }
-
-  var sizes = misfits.keys()
-  if @is_inside_out {
-    sizes += misfits.keys().flat_map(size => @layout.sizes_just_inside(size))
-  }
-
-  for size in sizes {
-    // A field on the route has knobs of its own already.
-    @plan.apart.extend(plans.sharing_fields(@layout, size).filter(id => not @plan.route.has(id)))
-  }
-
-  (@plan.apart.size, @is_inside_out, @tries_each_span) != before
+// Chooses how the next run goes about the sizes: its tactic, and which fields the plan keeps apart.
+// Returns false if neither is new.
+fn Search.change_approach(edit self) -> Bool {
+  before = (@tangle.tactic, @plan.apart.size)
+  tactic = @tangle.next_tactic(@layout, @plan, has_file: @progress.nearest is not none)
+  @plan.apart.extend(@tangle.fields_to_keep_apart(@layout, @plan, tactic))
+  @tangle = Tangle { tactic }
+  if tactic is :each_span { @budget.raise_to(:each_span) }
+  (tactic, @plan.apart.size) != before
 }
 
 fn Search.is_spent(self) -> Bool { @progress.is_done or @budget.is_spent() }
-
-fn is_better(a: Point, b: Point) -> Bool { a.score < b.score }
 
 // A count is tried at its limit first. If that won't do, it can work its way down or up.
 fn starting_points(layout: Layout, plan: Plan) -> List<Knobs> {
@@ -215,16 +162,12 @@ fn starting_points(layout: Layout, plan: Plan) -> List<Knobs> {
   [knobs]
 }
 
-fn Search.remember(edit self, point: Point) {
-  if @visited.put(point.knobs.values()) { @frontier.push(point, is_better) }
-}
-
 // Turns each knob in turn to where it does most good. Tags come last, and the innermost first, so
 // that an alternative has had its chance before it's replaced.
 fn Search.explore(edit self, from: Point) {
   var point = @slide_each(from)
-  @remember(point)
-  if @tries_each_span { point = @try_each_span(point) }
+  @frontier.add(point)
+  if @tangle.tactic is :each_span { point = @try_each_span(point) }
   if @plan.sought_padding(@layout) is some(alignment) { @try_each_count(from, alignment) }
   if @plan.case is :valid(:shared(part)) and not @plan.is_arranged { @try_each_start(point, part) }
   for knob in point.knobs.keys().reversed() {
@@ -254,7 +197,7 @@ fn Search.try_each_span(edit self, take from: Point) -> Point {
     point = queue.pop(is_better) else break
     if is_better(point, best) { best = point }
     for other in @with_other_spans(point) {
-      @remember(other)
+      @frontier.add(other)
       queue.push(other, is_better)
     }
   }
@@ -271,7 +214,7 @@ fn Search.with_other_spans(edit self, from: Point) -> List<Point> {
       if @is_spent() or span.low > @plan.max_bytes { break }
       start = @try_with(from.knobs, knob, at + 1) else continue
       headings = start.knobs.filter((each, _) => not each.kind.is_amount())
-      if not @headings_tried.put(headings.values()) { continue }
+      if not @tangle.headings_tried.put(headings.values()) { continue }
 
       // An array may only have room to grow once a later one has shrunk.
       points.push(@slide_each(@slide_each(start)))
@@ -311,7 +254,7 @@ fn Search.try_each_shared_place(edit self, take from: Point) {
   queue.push(from, is_better)
   for _ in 0..max_sharing_rounds {
     point = queue.pop(is_better) else break
-    @remember(point)
+    @frontier.add(point)
     if point.score.strain == 0 { break }
     for knob in point.knobs.keys().filter(each => point.sharers.has(each.field)) {
       for other in @with_other_places(point, knob, edit tried) { queue.push(other, is_better) }
@@ -347,7 +290,7 @@ fn Search.best_alternative(edit self, take from: Point, knob: Knob, values: [i12
     }
 
     has_new_knob = point.knobs.any((other, _) => not from.knobs.has(other))
-    if has_new_knob or point.score != from.score { @remember(point) }
+    if has_new_knob or point.score != from.score { @frontier.add(point) }
     if is_better(point, best) { best = point }
   }
 
@@ -370,10 +313,10 @@ fn Search.slide(edit self, take from: Point, knob: Knob, direction: i128) -> Poi
     } else if is_better(best, point) {
       // A step back may let another knob land exactly, as when items of 5 and 3 bytes have to
       // make 11.
-      if not has_moved { @remember(point) }
+      if not has_moved { @frontier.add(point) }
       break
     } else {
-      if @may_lead_to_fault(point, knob) { @remember(point) }
+      if @may_lead_to_fault(point, knob) { @frontier.add(point) }
       if step.abs() >= @layout.largest_alignment() {
         break  // Padding could hide the effect of a smaller step.
       }
@@ -450,46 +393,22 @@ fn Search.try_knobs(edit self, knobs: Knobs) -> Point? {
     return none
   }
 
-  @budget.spend_on_draft(draft.work)
-  if @progress.consider(edit draft) {
-    @budget.renew()
-    @hindrance = Hindrance {}
-  }
-
-  // Getting rid of strain may mean moving away from the plan's number, so that isn't held against
-  // it.
-  distance = if draft.strain == 0 { @way_to_go(draft) } else { 0 }
-  opening = if @plan.sought_padding(@layout) is none { 0 } else { -draft.knobs.size }
-  inner_strain: (Int, i128) = match draft.inner_strain {
-    some(inner) if @is_inside_out => (-inner.rank, inner.amount)
-    else => (Int.min_value(), 0)
-  }
-
-  score = Score {
-    lacks_case: draft.shown is none,
-    inner_strain,
-    strain: draft.strain,
-    distance,
-    opening,
-  }
-
-  if draft.strain > 0 and would_improve(draft.distance, @progress.nearest) {
-    // Sizes are put right one at a time, so many of them take more work than usual.
-    if @is_inside_out and @hindrance.score is some(best) and score < best { @budget.renew() }
-    @hindrance.note(score, draft.misfits)
-  }
-
-  is_tangled = (draft.inner_strain?.amount else 0) < draft.strain
-  Point { score, knobs: draft.knobs, is_tangled, sharers: draft.sharers }
+  score = Score.of(@layout, @plan, draft, @tangle.tactic.is_inside_out())
+  is_nearest = @progress.consider(edit draft)
+  @account_for(draft, score, is_nearest)
+  Point.of(draft, score)
 }
 
-// The most padding comes just after none, so the way there is to use up what padding there is.
-fn Search.way_to_go(self, draft: Draft) -> i128 {
-  if @plan.sought_padding(@layout) is some(alignment)
-      and (@plan.case, draft.shown)
-        is (:valid(:padding(_, wanted)), some(:valid(:padding(_, size)))) {
-    return (size - wanted).floor_mod(alignment)
-  }
+// A draft costs its work, unless it gets somewhere. One that's held back says which sizes did that.
+fn Search.account_for(edit self, draft: Draft, score: Score, is_nearest: Bool) {
+  @budget.spend_on_draft(draft.work)
+  if is_nearest {
+    @budget.renew()
+    @tangle.hindrance = Hindrance {}
+  } else if draft.strain > 0 and would_improve(draft.distance, @progress.nearest) {
+    is_less_hindered = @tangle.hindrance.note(score, draft.misfits)
 
-  draft.distance
+    // Sizes are put right one at a time, so many of them take more work than usual.
+    if is_less_hindered and @tangle.tactic.is_inside_out() { @budget.renew() }
+  }
 }
