@@ -57,8 +57,8 @@ fn check_row(rows: [Row], at: Size) {
 
 // A file with spare bytes, or a faulty one with shared bytes, only stands for what no other has.
 fn stands_for(rows: [Row], row: Row, words: Str) -> Bool {
-  has_exact = rows.any(each => each.reading.shows(words) and not each.is_last_resort())
-  row.reading.shows(words) and not (row.is_last_resort() and has_exact)
+  has_preferred = rows.any(each => each.reading.shows(words) and not each.is_last_resort())
+  row.reading.shows(words) and not (row.is_last_resort() and has_preferred)
 }
 
 fn Row.is_last_resort(self) -> Bool {

@@ -52,37 +52,6 @@ pub fn label(layout: Layout, bytes: [u8], wanted: [Case]) -> Example? {
   }
 }
 
-// Returns all the cases of the files that aren't a last resort.
-pub fn exact_cases(examples: [Example]) -> Set<Case> {
-  claim every example in examples {
-    example.is_last_resort or every case in example.cases { result.has(case) }
-  }
-
-  claim every case in result {
-    any example in examples { not example.is_last_resort and example.cases.has(case) }
-  }
-
-  var exact = Set<Case>()
-  for example in examples {
-    if not example.is_last_resort { exact.extend(example.cases) }
-  }
-
-  exact
-}
-
-// Takes those cases off the label of a last resort, so that trimming can't leave it as their only
-// example.
-pub fn yield_to_exact(take example: Example, exact: Set<Case>) -> Example {
-  claim result == Example { ..old example, cases: result.cases }
-  claim every case: Case {
-    result.cases.has(case)
-      == ((old example).cases.has(case) and not (result.is_last_resort and exact.has(case)))
-  }
-
-  if example.is_last_resort { example.cases.retain(case => not exact.has(case)) }
-  example
-}
-
 pub spec fn covers(examples: [Example], case: Case) -> Bool {
   any example in examples { example.cases.has(case) }
 }

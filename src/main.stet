@@ -3,6 +3,7 @@ import cli
 import io
 import scan { ParseError }
 import system
+import ./finished
 import ./layouts { Layout }
 import ./names { SetName, in_set }
 import ./parser
@@ -92,7 +93,7 @@ spec fn has_synced_what_was_saved() -> Bool {
 }
 
 fn save(folder: io.Folder, layout: Layout, suite: Suite, max_bytes: MaxBytes, set: SetName?) {
-  proved require suites.is_finished(layout, suite, max_bytes)
+  proved require finished.is_finished(layout, suite, max_bytes)
 
   // It writes the set's files, each under its own name, and the two lists, and nothing else. The
   // list of results waits until all the rest is saved and synced.

@@ -2,7 +2,9 @@
 // lists of what's missing, are worked out from their bytes.
 import ./builder/drafts { Obstacle }
 import ./cases { Boundary, Case, Rule }
-import ./examples { Example, covers, is_truthful }
+import ./examples { Example, covers }
+import ./finished { is_finished, is_tested }
+import ./labels
 import ./layouts { Layout }
 import ./plans { MaxBytes, Reach }
 import ./reader
@@ -17,114 +19,11 @@ pub data Suite {
 
 pub data Excuse { obstacle: Obstacle, nearest: Case? }
 
-spec fn is_tested(kept: [Example], rule: Rule) -> Bool {
-  any example in kept { example.broken == rule }
-}
-
-// Every label is true, and a rule or a case is listed just when it has no file.
-spec fn is_honest(layout: Layout, suite: Suite) -> Bool {
-  (every example in suite.examples { is_truthful(layout, example) })
-    and (every rule in cases.rules(layout) {
-      suite.uncovered.has(rule) == not is_tested(suite.examples, rule)
-    })
-    and (every rule in suite.uncovered { cases.rules(layout).has(rule) })
-    and (every case in suite.missing { cases.wanted(layout).has(case) })
-    and every case in cases.wanted(layout) {
-      suite.missing.has(case) == not covers(suite.examples, case)
-    }
-}
-
-// Each file has a case that the reader finds in no other, though a last resort can't
-// stand in for a file that isn't one. This goes by the other files' bytes, so leaving a case out of
-// their labels wouldn't satisfy it.
-spec fn is_trimmed(layout: Layout, kept: [Example]) -> Bool {
-  every i in 0..kept.size {
-    any case in kept[i].cases {
-      every other in 0..kept.size {
-        other == i
-          or not reader.inspect(layout, kept[other].bytes).shows(case)
-          or (kept[other].is_last_resort and not kept[i].is_last_resort)
-      }
-    }
-  }
-}
-
-// One of the examples has the case, and is only a last resort if `file` is too.
-spec fn stands_in_for(layout: Layout, kept: [Example], file: [u8], case: Case) -> Bool {
-  any example in kept {
-    example.cases.has(case)
-      and (reader.inspect(layout, file).is_last_resort() or not example.is_last_resort)
-  }
-}
-
-// A case is only missing if none of the search's files had it, trimmed or not. And if one of
-// them wasn't a last resort, nor is one that's kept.
-spec fn loses_no_case(layout: Layout, suite: Suite, max_bytes: MaxBytes) -> Bool {
-  every file in propose(layout, cases.wanted(layout), max_bytes).files {
-    every case in cases.wanted(layout) {
-      if reader.inspect(layout, file).shows(case) {
-        stands_in_for(layout, suite.examples, file, case)
-      }
-    }
-  }
-}
-
-// A file that's a last resort is only kept for cases that none of the other kind of `files` has.
-spec fn resorts_last(layout: Layout, kept: [Example], files: [List<u8>]) -> Bool {
-  every example in kept {
-    every file in files {
-      every case in example.cases {
-        if example.is_last_resort and reader.inspect(layout, file).shows(case) {
-          reader.inspect(layout, file).is_last_resort()
-        }
-      }
-    }
-  }
-}
-
-// The reason for a missing case names a number that's as near to it as in any file that the search
-// gave: its own, or a valid one for another case. Only the case itself is as near as an exact
-// find, so a set can't just leave its files out and list everything.
-spec fn keeps_nearest(layout: Layout, suite: Suite, max_bytes: MaxBytes) -> Bool {
-  every case in suite.missing {
-    named = suite.excuses.get(case)?.nearest
-    (if search.find(layout, case, max_bytes, first_reaches(case)).nearest is some(found) {
-      is_as_near(case, named, found.shown)
-    })
-      and every file in propose(layout, cases.wanted(layout), max_bytes).files {
-        every boundary: Boundary {
-          if reader.inspect(layout, file).shows(:valid(boundary)) {
-            is_as_near(case, named, :valid(boundary))
-          }
-        }
-      }
-  }
-}
-
 // This holds if `other` is about something else than the case is.
-spec fn is_as_near(case: Case, named: Case?, other: Case) -> Bool {
+pub spec fn is_as_near(case: Case, named: Case?, other: Case) -> Bool {
   if case.distance_to(other) is some(limit) {
     named is some(nearest) and case.distance_to(nearest) is some(distance) and distance <= limit
   }
-}
-
-// Each missing case has a reason, and a case that the reason says the set has is really there.
-spec fn explains_missing(suite: Suite) -> Bool {
-  every case in suite.missing {
-    suite.excuses.get(case) is some(excuse)
-      and if excuse.nearest is some(nearest) { covers(suite.examples, nearest) }
-  }
-}
-
-// All that has to hold of a set before it's saved.
-pub spec fn is_finished(layout: Layout, suite: Suite, max_bytes: MaxBytes) -> Bool {
-  is_honest(layout, suite)
-    and is_trimmed(layout, suite.examples)
-    and loses_no_case(layout, suite, max_bytes)
-    and resorts_last(layout, suite.examples, propose(layout, cases.wanted(layout), max_bytes).files)
-    and keeps_nearest(layout, suite, max_bytes)
-    and explains_missing(suite)
-    and every example in suite.examples { example.bytes.size <= max_bytes }
 }
 
 pub fn generate(layout: Layout, max_bytes: MaxBytes) -> Suite {
@@ -133,7 +32,7 @@ pub fn generate(layout: Layout, max_bytes: MaxBytes) -> Suite {
   wanted = cases.wanted(layout)
   proposal = propose(layout, wanted, max_bytes)
   excuses = nearest_excuses(proposal)
-  kept = select(layout, proposal.files, targets(wanted, excuses))
+  kept = labels.select(layout, proposal.files, targets(wanted, excuses))
   prove every case in wanted {
     if offers(layout, proposal, case) { covers(kept, case) }
   }
@@ -233,89 +132,10 @@ fn missing_cases(wanted: [Case], kept: [Example]) -> List<Case> {
   wanted.filter(case => not covered.has(case))
 }
 
-fn select(layout: Layout, files: [List<u8>], wanted: [Case]) -> List<Example> {
-  claim every example in result { is_truthful(layout, example) and files.has(example.bytes) }
-  claim is_trimmed(layout, result)
-  claim resorts_last(layout, result, files)
-
-  // What any of the files shows, one that's kept shows too.
-  claim every file in files {
-    every case in wanted {
-      if reader.inspect(layout, file).shows(case) { stands_in_for(layout, result, file, case) }
-    }
-  }
-
-  examples.trim(label_all(layout, files, wanted))
-}
-
-fn label_all(layout: Layout, files: [List<u8>], wanted: [Case]) -> List<Example> {
-  claim every example in result { is_truthful(layout, example) and files.has(example.bytes) }
-  claim every example in result {
-    every case in example.cases { wanted.has(case) }
-  }
-
-  claim every file in files {
-    every case in wanted {
-      if reader.inspect(layout, file).shows(case) { stands_in_for(layout, result, file, case) }
-    }
-  }
-
-  // No case is on the labels of both kinds of file.
-  claim every example in result {
-    every other in result {
-      every case in example.cases {
-        if other.cases.has(case) { other.is_last_resort == example.is_last_resort }
-      }
-    }
-  }
-
-  // A label only leaves out another's case if its file is a last resort, and the other isn't.
-  claim every example in result {
-    every other in result {
-      every case in example.cases {
-        if reader.inspect(layout, other.bytes).shows(case) {
-          other.cases.has(case) == not (other.is_last_resort and not example.is_last_resort)
-        }
-      }
-    }
-  }
-
-  labeled = files.filter_map(file => examples.label(layout, file, wanted))
-  exact = examples.exact_cases(labeled)
-  all = labeled.map(example => examples.yield_to_exact(example, exact))
-
-  prove every at, example in labeled {
-    every case in example.cases { all[at].cases.has(case) or exact.has(case) }
-  }
-
-  prove every case in exact {
-    any example in all { example.cases.has(case) and not example.is_last_resort }
-  }
-
-  prove every example in labeled {
-    every case in example.cases { stands_in_for(layout, all, example.bytes, case) }
-  }
-
-  prove every example in all {
-    every case in wanted {
-      if reader.inspect(layout, example.bytes).shows(case) {
-        example.cases.has(case) == not (example.is_last_resort and exact.has(case))
-          and (example.is_last_resort or exact.has(case))
-      }
-    }
-  }
-
-  prove every example in all {
-    every case in example.cases { exact.has(case) == not example.is_last_resort }
-  }
-
-  all
-}
-
-type Proposal {
+pub data Proposal {
   files: List<List<u8>> = [],
-  seen: Set<Boundary> = Set(),          // all that the valid files have
-  seen_exactly: Set<Boundary> = Set(),  // all that those without spare bytes have
+  seen: Set<Boundary> = Set(),  // all that the valid files have
+  seen_without_spare_bytes: Set<Boundary> = Set(),
   excuses: Map<Case, Excuse> = Map(),
 }
 
@@ -344,11 +164,11 @@ spec fn is_consistent(layout: Layout, proposal: Proposal) -> Bool {
 
 // A file that's made for a later case may have a boundary too, so further reaches can wait for
 // that.
-fn first_reaches(case: Case) -> List<Reach> {
+pub fn first_reaches(case: Case) -> List<Reach> {
   if case is :valid(_) { [:narrow] } else { Reach.all }
 }
 
-fn propose(layout: Layout, wanted: [Case], max_bytes: MaxBytes) -> Proposal {
+pub fn propose(layout: Layout, wanted: [Case], max_bytes: MaxBytes) -> Proposal {
   claim every case in wanted { is_served(layout, result, case, max_bytes) }
   claim is_consistent(layout, result)
   claim every file in result.files { file.size <= max_bytes }
@@ -382,7 +202,7 @@ fn propose(layout: Layout, wanted: [Case], max_bytes: MaxBytes) -> Proposal {
 
 fn Proposal.see(edit self, boundaries: Set<Boundary>) {
   @seen.add_all(boundaries)
-  if not boundaries.has(:trailing) { @seen_exactly.add_all(boundaries) }
+  if not boundaries.has(:trailing) { @seen_without_spare_bytes.add_all(boundaries) }
 }
 
 // Whether the search already came as near as a further reach could be expected to.
@@ -432,7 +252,7 @@ fn Proposal.retry(
   has_file = if reach is :spare or boundary is :trailing {
     @seen.has(boundary)
   } else {
-    @seen_exactly.has(boundary)
+    @seen_without_spare_bytes.has(boundary)
   }
 
   if has_file or is_beyond_help(layout, boundary, excuse, max_bytes, reach) { return }

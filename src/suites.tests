@@ -101,15 +101,6 @@ test "a fault that's found without spare or shared bytes never gets them" (seed:
   }
 }
 
-test "nor does trimming keep them, wherever their file comes" {
-  layout = parser.parse(`allow trailing allow overlap record r { v: u8 in 1  o: u8  d: u8 at o }`)
-  plain: List<u8> = [2, 2, 0]
-  other = each<List<u8>>([2, 2, 0, 0], [2, 0])
-  files = each<List<List<u8>>>([plain, other], [other, plain])
-  expect select(layout, files, cases.wanted(layout)).map(example => example.bytes) == [plain]
-  expect select(layout, [other], cases.wanted(layout)).map(example => example.bytes) == [other]
-}
-
 test "an array of nothing is never called incomplete, and its count takes no time" {
   layout = parser.parse(
     `record a { x: u8 } record r { t: u8  n: u64le  c: choice t { 0: nothing 1: a }[n] }`
