@@ -1,11 +1,13 @@
 // What a finished set is. These terms are only for claims, and never run.
 import ./cases { Boundary, Case, Rule }
 import ./examples { Example, covers, is_truthful }
+import ./excuses { is_as_near }
 import ./layouts { Layout }
 import ./plans { MaxBytes }
+import ./proposals { first_reaches, propose }
 import ./reader
 import ./search
-import ./suites { Suite, first_reaches, is_as_near, propose }
+import ./suites { Suite }
 
 // All that has to hold of a set before it's saved.
 pub spec fn is_finished(layout: Layout, suite: Suite, max_bytes: MaxBytes) -> Bool {

@@ -1,8 +1,9 @@
 // Layouts so simple that counting gives the nearest value to a limit that a file has room for.
 import random { Rng }
 import ./cases { Case }
+import ./excuses { Excuse }
 import ./parser
-import ./suites { Excuse }
+import ./suites
 
 type Role = count | size | file_size | offset
 

@@ -2,7 +2,7 @@
 import ./cases { Boundary, Case, Fault, Rule }
 import ./layouts { FieldId, Layout }
 import ./names { SetName }
-import ./suites { Excuse, Suite }
+import ./suites { Suite }
 
 // File systems limit a name's length. The number in front keeps shortened names apart.
 const max_title_bytes = 100

@@ -1,6 +1,8 @@
 import random
 import ./model
 import ./parser
+import ./plans { Reach }
+import ./search
 import ./sketches { Sketch }
 
 const pack: Str = embed "../examples/pack.layout"
