@@ -5,16 +5,12 @@ import ./checksums
 import ./parser
 import ./reader
 import ./sketches
+import ./trials
 
 fn draft_of(text: Str, case: Case, plan_number: Size = 0) -> Draft {
   layout = parser.parse(text)
   plan = plans.for_case(layout, case, 1000)[plan_number]
-  sealed(layout, build(layout, plan, plan.starting_knobs(layout)))
-}
-
-fn sealed(layout: Layout, take draft: Draft) -> Draft {
-  draft.seals.apply(layout, edit draft.bytes)
-  draft
+  trials.first_draft(layout, plan)
 }
 
 const framed =
@@ -125,7 +121,7 @@ test "a draft without strain shows what it says, unless parts overlap" (seed: u3
   layout = parser.parse(sketches.random_sketch(edit rng).source())
   for case in cases.wanted(layout).filter(each => each is not :faulty(:overlap(_))) {
     for plan in plans.for_case(layout, case, 300) {
-      draft = sealed(layout, build(layout, plan, plan.starting_knobs(layout))) catch _ { continue }
+      draft = trials.first_draft(layout, plan) catch _ { continue }
       if draft.shown is some(shown) and draft.strain == 0 {
         expect reader.inspect(layout, draft.bytes).shows(shown)
       }

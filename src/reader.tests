@@ -1,9 +1,8 @@
 import random
-import ./builder
 import ./model
 import ./parser
-import ./plans
 import ./sketches
+import ./trials
 
 fn faults(fields: Str, bytes: [u8]) -> List<Fault> {
   inspect(parser.parse("endian big record r \{ {fields} }"), bytes).faults
@@ -116,21 +115,14 @@ test "agrees with a plain reader on damaged files, and only names listed rules" 
   layout = parser.parse(sketch.source())
   rules = cases.rules(layout)
   for case in cases.wanted(layout) {
-    plan = plans.for_case(layout, case, 300)[0]
-    var draft = builder.build(layout, plan, plan.starting_knobs(layout)) catch _ { continue }
-    draft.seals.apply(layout, edit draft.bytes)
-    for edit byte in draft.bytes {
-      if rng.below(8) == 0 { byte = u8(rng.below([4, 16, 256][rng.below(3)])) }
-    }
-
-    all = inspect(layout, draft.bytes, enough_faults: Int.max_value())
+    bytes = trials.damaged_file(edit rng, layout, case, odds: 8) else continue
+    all = inspect(layout, bytes, enough_faults: Int.max_value())
     broken = all.faults.map(fault => fault.rule(layout))
-    expect broken.map(rule => rule.name_in(layout)).sorted()
-      == model.broken_rules(sketch, draft.bytes)
+    expect broken.map(rule => rule.name_in(layout)).sorted() == model.broken_rules(sketch, bytes)
     expect broken.all(rule => rules.has(rule))
 
     // Stopping early changes no verdict, and makes up no fault.
-    usual = inspect(layout, draft.bytes)
+    usual = inspect(layout, bytes)
     expect if all.faults.size < 2 { usual == all } else { usual.faults.size >= 2 }
     expect usual.faults.all(fault => all.faults.has(fault))
   }

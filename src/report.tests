@@ -1,11 +1,10 @@
 import random
-import ./builder
 import ./checklist
 import ./model
 import ./parser
-import ./plans
 import ./reader
 import ./sketches { At, Integer, Part, Sketch }
+import ./trials
 
 test "both lists and the summary, in full" {
   layout = parser.parse(`record r { s: u8 in 0..3 size of d  n: u8 in 1..3  d: bytes[n] }`)
@@ -104,16 +103,10 @@ test "a plain reader finds the same values, sizes and places in damaged files" (
   sketch = sketches.random_sketch(edit rng)
   layout = parser.parse(sketch.source())
   for case in cases.wanted(layout) {
-    plan = plans.for_case(layout, case, 300)[0]
-    var draft = builder.build(layout, plan, plan.starting_knobs(layout)) catch _ { continue }
-    draft.seals.apply(layout, edit draft.bytes)
     odds = [4, 16, 64][rng.below(3)]
-    for edit byte in draft.bytes {
-      if rng.below(odds) == 0 { byte = u8(rng.below([4, 16, 256][rng.below(3)])) }
-    }
-
-    findings = reader.inspect(layout, draft.bytes, enough_faults: Int.max_value())
-    reading = model.read_file(sketch, draft.bytes)
+    bytes = trials.damaged_file(edit rng, layout, case, odds) else continue
+    findings = reader.inspect(layout, bytes, enough_faults: Int.max_value())
+    reading = model.read_file(sketch, bytes)
     expect findings.faults.map(fault => describe(layout, :faulty(fault))).sorted()
       == reading.faults.map(fault => fault.words).sorted()
     if findings.faults.is_empty() {

@@ -1,0 +1,25 @@
+// Builds files for a single case, for the tests of several modules.
+import random { Rng }
+import ./builder
+import ./builder/drafts { Draft }
+import ./cases { Case }
+import ./layouts { Layout }
+import ./plans { Plan }
+
+// Returns the draft that a search would start from, with its checksums.
+pub fn first_draft(layout: Layout, plan: Plan) -> Draft {
+  var draft = builder.build(layout, plan, plan.starting_knobs(layout))
+  draft.seals.apply(layout, edit draft.bytes)
+  draft
+}
+
+// Returns the case's first draft, with about one byte in `odds` replaced, or none if it's too
+// large.
+pub fn damaged_file(edit rng: Rng, layout: Layout, case: Case, odds: Int) -> List<u8>? {
+  var draft = first_draft(layout, plans.for_case(layout, case, 300)[0]) catch _ { return none }
+  for edit byte in draft.bytes {
+    if rng.below(odds) == 0 { byte = u8(rng.below([4, 16, 256][rng.below(3)])) }
+  }
+
+  draft.bytes
+}
