@@ -9,7 +9,7 @@ import ./trials
 
 fn draft_of(text: Str, case: Case, plan_number: Size = 0) -> Draft {
   layout = parser.parse(text)
-  plan = plans.for_case(layout, case, 1000)[plan_number]
+  plan = trials.plans_for(layout, case, 1000)[plan_number]
   trials.first_draft(layout, plan)
 }
 
@@ -107,7 +107,7 @@ test "a choice that has to name a record does, even once the search has dropped 
     `record a { m: "A" } record r { t: u8  n: u8 in 1..2  c: choice t { 0: nothing 1: a }[n] }`
   )
   case = each(Case.valid(:records(2, 2)), :faulty(:value(2, 3)))
-  expect build(layout, plans.for_case(layout, case, 99)[0], Knobs()).bytes[0] == 1
+  expect build(layout, trials.plans_for(layout, case, 99)[0], Knobs()).bytes[0] == 1
 }
 
 test "the limit on size is exact" {
@@ -120,7 +120,7 @@ test "a draft without strain shows what it says, unless parts overlap" (seed: u3
   var rng = random.new(seed)
   layout = parser.parse(sketches.random_sketch(edit rng).source())
   for case in cases.wanted(layout).filter(each => each is not :faulty(:overlap(_))) {
-    for plan in plans.for_case(layout, case, 300) {
+    for plan in trials.plans_for(layout, case, 300) {
       draft = trials.first_draft(layout, plan) catch _ { continue }
       if draft.shown is some(shown) and draft.strain == 0 {
         expect reader.inspect(layout, draft.bytes).shows(shown)

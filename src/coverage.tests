@@ -2,8 +2,8 @@
 import random { Rng }
 import ./parser
 import ./report
-import ./search
 import ./suites
+import ./trials
 
 // Returns each rule, boundary and fault that uncovered.tsv lists.
 fn untested(text: Str, max_bytes: Int) -> List<Text> {
@@ -121,7 +121,7 @@ fn add_sized_record(edit rng: Rng, edit records: List<Text>, depth: Int) -> (Tex
 test "sizes that were taken from a real file get a valid file" (seed: u32) {
   var rng = random.new(seed), records: List<Text> = [wrappers(edit rng, 1)]
   (_, size) = add_sized_record(edit rng, edit records, rng.below(3))
-  outcome = search.find(parser.parse(records.join("\n")), :valid(:ordinary), 2 * size)
+  outcome = trials.search_fully(parser.parse(records.join("\n")), :valid(:ordinary), 2 * size)
   expect outcome.nearest is not none
 }
 

@@ -4,7 +4,8 @@ import ./examples { Example, covers, is_truthful }
 import ./excuses { is_as_near }
 import ./layouts { Layout }
 import ./plans { MaxBytes }
-import ./proposals { first_reaches, propose }
+import ./proposals { propose }
+import ./prospects { first_reaches }
 import ./reader
 import ./search
 import ./suites { Suite }
@@ -91,7 +92,8 @@ pub spec fn resorts_last(layout: Layout, kept: [Example], files: [List<u8>]) -> 
 spec fn keeps_nearest(layout: Layout, suite: Suite, max_bytes: MaxBytes) -> Bool {
   every case in suite.missing {
     named = suite.excuses.get(case)?.nearest
-    (if search.find(layout, case, max_bytes, first_reaches(case)).nearest is some(found) {
+    (if search.find(layout, case, max_bytes, first_reaches(layout, case, max_bytes)).nearest
+        is some(found) {
       is_as_near(case, named, found.shown)
     })
       and every file in propose(layout, cases.wanted(layout), max_bytes).files {

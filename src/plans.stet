@@ -39,28 +39,9 @@ pub type Reach =
   | sharing  // Parts that have no place of their own also share bytes.
   | spare    // Spare bytes also give the file a size that's allowed.
 
-fn Reach.can_help(self, layout: Layout, case: Case, max_bytes: MaxBytes) -> Bool {
-  if case is :faulty(:value(id, value))
-      and layout.number(id).role is :size(_) | :offset(_)
-      and value > max_bytes {
-    return self is :narrow
-  }
-
-  match self {
-    :narrow => true
-    :wider =>
-      padding_alignment(layout, case) is not none or layout.has_listed_size() or @arranges(layout)
-    :sharing => @shares(layout)
-    :spare => layout.allows_trailing
-      and case is not :faulty(:cut(_) | :no_items(_) | :empty)
-      and (is_fault_in_file_checksum(layout, case)
-        or layout.fields.any(field => field.shape is :number(Number { role: :size(:file), .. })))
-  }
-}
-
 fn Reach.uses_allowance(self) -> Bool { self is :sharing | :spare }
 
-fn Reach.arranges(self, layout: Layout) -> Bool {
+pub fn Reach.arranges(self, layout: Layout) -> Bool {
   @shares(layout)
     or (self is not :narrow and (layout.has_listed_offset() or layout.may_have_two_parts()))
 }
@@ -76,7 +57,7 @@ pub fn is_fault_in_file_checksum(layout: Layout, case: Case) -> Bool {
 }
 
 // Returns none unless the case is about padding.
-fn padding_alignment(layout: Layout, case: Case) -> Alignment? {
+pub fn padding_alignment(layout: Layout, case: Case) -> Alignment? {
   :padding(alignment) = layout.fields[try case.field()].shape else return none
   alignment
 }
@@ -108,18 +89,12 @@ pub fn sharing_fields(layout: Layout, size: FieldId) -> List<FieldId> {
 const max_routes = 8
 
 // Returns the plans to try for a case, with the plainest first.
-pub fn for_case(
-  layout: Layout,
-  case: Case,
-  max_bytes: MaxBytes,
-  reaches: [Reach] = Reach.all,
-) -> List<Plan> {
+pub fn for_case(layout: Layout, case: Case, max_bytes: MaxBytes, reaches: [Reach]) -> List<Plan> {
   claim every plan in result { plan.case == case and plan.max_bytes == max_bytes }
 
   // Even a fault with `nothing` comes before one that uses what the layout allows.
-  useful = reaches.filter(reach => reach.can_help(layout, case, max_bytes))
-  with_reaches(layout, case, max_bytes, useful.filter(reach => not reach.uses_allowance()))
-    + with_reaches(layout, case, max_bytes, useful.filter(reach => reach.uses_allowance()))
+  with_reaches(layout, case, max_bytes, reaches.filter(reach => not reach.uses_allowance()))
+    + with_reaches(layout, case, max_bytes, reaches.filter(reach => reach.uses_allowance()))
 }
 
 fn with_reaches(layout: Layout, case: Case, max_bytes: MaxBytes, reaches: [Reach]) -> List<Plan> {

@@ -1,4 +1,5 @@
 import ./parser
+import ./trials { plans_for }
 
 const nested = `
   record big { a: u8[9] in 1..5 }
@@ -8,20 +9,20 @@ const nested = `
   `
 
 test "there's a plan for each place where a record is used" {
-  plans = for_case(parser.parse(nested), :faulty(:value(1, 2)), 99)
+  plans = plans_for(parser.parse(nested), :faulty(:value(1, 2)), 99)
   expect plans.map(plan => plan.route) == [[4, 1], [6, 3, 1]]
 }
 
 test "the starting knobs lead to the field" {
   layout = parser.parse(nested)
-  [plan] = for_case(layout, :valid(:value(0, 5)), 99) else panic("there's one route")
+  [plan] = plans_for(layout, :valid(:value(0, 5)), 99) else panic("there's one route")
   expect plan.starting_knobs(layout).map((knob, value) => (knob.field, value)) == [(5, 1), (2, 1)]
 }
 
 test "plain numbers reach their limits together, and the rest keep the file small" {
   layout = parser.parse(nested)
-  expect for_case(layout, :valid(:value(0, 1)), 99)[0].defaults == [1, 3, 2, 0, 0, 0, 0]
-  expect for_case(layout, :valid(:value(0, 5)), 99)[0].defaults == [5, 6, 2, 0, 0, 0, 0]
+  expect plans_for(layout, :valid(:value(0, 1)), 99)[0].defaults == [1, 3, 2, 0, 0, 0, 0]
+  expect plans_for(layout, :valid(:value(0, 5)), 99)[0].defaults == [5, 6, 2, 0, 0, 0, 0]
 }
 
 test "routes that multiply are only followed a few times" {

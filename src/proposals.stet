@@ -3,6 +3,7 @@ import ./cases { Boundary, Case }
 import ./excuses { Excuse, is_as_near, is_nearer }
 import ./layouts { Layout }
 import ./plans { MaxBytes, Reach }
+import ./prospects { first_reaches, is_worth_retrying }
 import ./reader
 import ./search
 
@@ -21,9 +22,10 @@ pub spec fn offers(layout: Layout, proposal: Proposal, case: Case) -> Bool {
 spec fn is_served(layout: Layout, proposal: Proposal, case: Case, max_bytes: MaxBytes) -> Bool {
   offers(layout, proposal, case)
     or (proposal.excuses.get(case) is some(excuse)
-      and if search.find(layout, case, max_bytes, first_reaches(case)).nearest is some(found) {
-        is_as_near(case, excuse.nearest, found.shown)
-      })
+      and if search.find(layout, case, max_bytes, first_reaches(layout, case, max_bytes)).nearest
+          is some(found) {
+            is_as_near(case, excuse.nearest, found.shown)
+          })
 }
 
 // What it says of its files is true, and `seen` leaves nothing out.
@@ -34,12 +36,6 @@ spec fn is_consistent(layout: Layout, proposal: Proposal) -> Bool {
     and every boundary: Boundary {
       proposal.seen.has(boundary) == offers(layout, proposal, :valid(boundary))
     }
-}
-
-// A file that's made for a later case may have a boundary too, so further reaches can wait for
-// that.
-pub fn first_reaches(case: Case) -> List<Reach> {
-  if case is :valid(_) { [:narrow] } else { Reach.all }
 }
 
 pub fn propose(layout: Layout, wanted: [Case], max_bytes: MaxBytes) -> Proposal {
@@ -54,7 +50,7 @@ pub fn propose(layout: Layout, wanted: [Case], max_bytes: MaxBytes) -> Proposal 
 
     if case is :valid(boundary) and proposal.seen.has(boundary) { continue }
 
-    outcome = search.find(layout, case, max_bytes, first_reaches(case))
+    outcome = search.find(layout, case, max_bytes, first_reaches(layout, case, max_bytes))
     nearest = outcome.nearest?.shown
     if nearest != case {
       proposal.excuses[case] = Excuse { obstacle: outcome.obstacle, nearest }
@@ -77,29 +73,6 @@ pub fn propose(layout: Layout, wanted: [Case], max_bytes: MaxBytes) -> Proposal 
 fn Proposal.see(edit self, boundaries: Set<Boundary>) {
   @seen.add_all(boundaries)
   if not boundaries.has(:trailing) { @seen_without_spare_bytes.add_all(boundaries) }
-}
-
-// Whether the search already came as near as a further reach could be expected to.
-fn is_beyond_help(
-  layout: Layout,
-  boundary: Boundary,
-  excuse: Excuse,
-  max_bytes: MaxBytes,
-  reach: Reach,
-) -> Bool {
-  :value(id, limit) | :records(id, limit) = boundary else return false
-  if excuse.nearest is none or (reach is :spare and layout.number(id).role is :size(:file)) {
-    return false
-  }
-
-  if limit > max_bytes { return excuse.obstacle is :too_large }
-
-  // An empty part can lie anywhere in a file, so the order of the parts isn't what's in its way.
-  reach is :wider
-    and layout.number(id).role is :offset(part)
-    and layout.can_be_empty(part)
-    and not layout.has_listed_offset()
-    and not layout.has_listed_size()
 }
 
 // Looks further for a boundary that has no file, or only has one with spare bytes.
@@ -129,7 +102,7 @@ fn Proposal.retry(
     @seen_without_spare_bytes.has(boundary)
   }
 
-  if has_file or is_beyond_help(layout, boundary, excuse, max_bytes, reach) { return }
+  if has_file or not is_worth_retrying(layout, boundary, excuse, max_bytes, reach) { return }
   outcome = search.find(layout, case, max_bytes, [reach])
   found = outcome.nearest else return
   if is_nearer(boundary, found.distance, excuse.nearest) {

@@ -17,12 +17,7 @@ import ./search/tangles { Hindrance, Tangle }
 
 const max_rounds = 64
 
-pub fn find(
-  layout: Layout,
-  case: Case,
-  max_bytes: MaxBytes,
-  reaches: [Reach] = Reach.all,
-) -> Outcome {
+pub fn find(layout: Layout, case: Case, max_bytes: MaxBytes, reaches: [Reach]) -> Outcome {
   claim if result.nearest is some(found) { reader.inspect(layout, found.bytes).shows(found.shown) }
   claim if result.nearest is some(found) { found.bytes.size <= max_bytes }
   claim if result.nearest is some(found) { case.distance_to(found.shown) == found.distance }

@@ -2,9 +2,10 @@ import random
 import ./checksums { Damage }
 import ./parser
 import ./sketches
+import ./trials
 
 fn search(fields: Str, case: Case, records: Str = "") -> Outcome {
-  find(parser.parse("endian big {records} record r \{ {fields} }"), case, 100_000)
+  trials.search_fully(parser.parse("endian big {records} record r \{ {fields} }"), case, 100_000)
 }
 
 fn Outcome.exact(self) -> List<u8> {
@@ -124,7 +125,7 @@ test "the reader never disputes a valid file that the search settles on" (seed: 
   layout = parser.parse(sketches.random_sketch(edit rng).source())
   max_bytes = 1 + rng.below(150)
   for case in cases.wanted(layout).filter(each => each is :valid(_)) {
-    all = plans.for_case(layout, case, max_bytes)
+    all = trials.plans_for(layout, case, max_bytes)
     found = follow(layout, all[rng.below(all.size)]).nearest else continue
     expect reader.inspect(layout, found.bytes).shows(found.shown)
   }

@@ -1,9 +1,10 @@
 import random
 import ./model
 import ./parser
-import ./plans { Reach }
+import ./prospects
 import ./search
 import ./sketches { Sketch }
+import ./trials
 
 const pack: Str = embed "../examples/pack.layout"
 
@@ -97,8 +98,9 @@ test "a fault that's found without spare or shared bytes never gets them" (seed:
   lenient = Sketch { ..strict, allows_trailing: true, allows_overlap: true }
   (layout, strict_layout) = (parser.parse(lenient.source()), parser.parse(strict.source()))
   for case in cases.wanted(layout).filter(each => each is :faulty(_)) {
-    plain = search.find(strict_layout, case, 100).nearest else continue
-    found = search.find(layout, case, 100).nearest else panic("an allowance cost a fault its file")
+    plain = trials.search_fully(strict_layout, case, 100).nearest else continue
+    found = trials.search_fully(layout, case, 100).nearest
+      else panic("an allowance cost a fault its file")
     expect found.distance < plain.distance or model.broken_rules(strict, found.bytes).size == 1
   }
 }
@@ -256,18 +258,21 @@ fn may_repeat_whole_file_checksum(layout: Layout, case: Case) -> Bool {
     and layout.checksums.any((_, checksum) => checksum.extent is :file)
 }
 
+fn found_without_sharing(layout: Layout, case: Case) -> Case? {
+  reaches = prospects.useful_reaches(layout, case, 100).filter(reach => not reach.shares(layout))
+  search.find(layout, case, 100, reaches).nearest?.shown
+}
+
 test "a checksum costs no other case its file, unless parts overlap" (seed: u32) {
   set_time_limit(120s)
   var rng = random.new(seed)
   sketch = sketches.random_sketch(edit rng)
   layout = parser.parse(sketch.source())
-  reaches = Reach.all.filter(reach => not reach.shares(layout))
   plain = parser.parse(sketch.with_plain_integers(() => true).source())
   for case in cases.wanted(layout) {
     if case is :faulty(:checksum(_, _) | :overlap(_)) | :valid(:shared(_)) { continue }
     if may_repeat_whole_file_checksum(layout, case) { continue }
-    expect search.find(layout, case, 100, reaches).nearest?.shown
-      == search.find(plain, case, 100, reaches).nearest?.shown
+    expect found_without_sharing(layout, case) == found_without_sharing(plain, case)
   }
 }
 
