@@ -69,16 +69,12 @@ fn position_out_of_turn(edit writer: Writer, part: Target, need: Need) -> i128? 
   base = writer.base(part)
   if writer.plan.method is :empty_part {
     gap = writer.knob(:gap, frame, offset) * alignment
-    if need is :offset_in(only) {
-      wanted = base + only.lowest()
-      return wanted - wanted % alignment + gap
-    }
-
+    if need is :offset_of(wanted) { return base + wanted - (base + wanted) % alignment + gap }
     return base + try allowed.first_by_steps(base.round_up(alignment) - base + gap, alignment)
   }
 
   in_turn = writer.end().round_up(alignment) + need.excess() - base
-  if allowed.has(in_turn) or need is :offset_in(_) { return none }
+  if allowed.has(in_turn) or need is :faulty_offset_near(_) { return none }
   lowest = try allowed.first_by_steps((need.excess() - base).floor_mod(alignment), alignment)
 
   // Pointing ahead of the later parts would hide a gap before them, or fill in their cut.

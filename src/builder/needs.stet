@@ -1,11 +1,12 @@
 // What a plan's case asks of a part's place, in whichever order the parts are written.
-import ../layouts { FieldId, Layout, Number }
+import ../layouts { FieldId, Layout }
 import ../numbers { Span, Values }
 import ../plans { Plan }
 
 pub type Need =
   | any_place
-  | offset_in(Values)  // These take the place of the values that the offset allows.
+  | offset_of(i128)
+  | faulty_offset_near(i128)  // It's left to the search to reach the very value.
   | gap
   | misaligned(i128)
   | overlap         // It starts where another part does, if it can.
@@ -17,6 +18,17 @@ pub fn Need.excess(self) -> i128 {
   if self is :misaligned(amount) { amount } else { 0 }
 }
 
+// Returns the values that the part's offset has to have, in place of those that it allows.
+pub fn Need.offsets(self, layout: Layout, part: FieldId) -> Values? {
+  span = match self {
+    :offset_of(value) => Span { low: value, high: value }
+    :faulty_offset_near(value) => layout.number(layout.pointer(part).offset).hole_around(value)
+    else => return none
+  }
+
+  Values { spans: [span] }
+}
+
 // This is for a part whose record is on the plan's route. Nothing is asked of any other.
 pub fn on_route(layout: Layout, plan: Plan, part: FieldId) -> Need {
   match plan.case {
@@ -26,19 +38,14 @@ pub fn on_route(layout: Layout, plan: Plan, part: FieldId) -> Need {
       if plan.method is :same_start { :overlap } else { :overlap_at_end }
     }
     :faulty(:past_end(id) | :far_past_end(id)) if id == part => :left_out
-    :valid(:value(id, value)) | :faulty(:value(id, value)) if id == layout.pointer(part).offset =>
-      for_offset(layout.number(id), plan, value)
+    :valid(:value(id, value)) | :faulty(:value(id, value))
+      if id == layout.pointer(part).offset => if plan.method is :pinned | :empty_part {
+        :offset_of(value)
+      } else if plan.case is :faulty(_) {
+        :faulty_offset_near(value)
+      } else {
+        :any_place
+      }
     else => :any_place
-  }
-}
-
-// Unless the method insists on the very value, it's left to the search to come near it.
-fn for_offset(offset: Number, plan: Plan, wanted: i128) -> Need {
-  if plan.method is :pinned | :empty_part {
-    :offset_in(Values { spans: [Span { low: wanted, high: wanted }] })
-  } else if plan.case is :faulty(_) {
-    :offset_in(Values { spans: [offset.hole_around(wanted)] })
-  } else {
-    :any_place
   }
 }

@@ -21,6 +21,7 @@ pub data Part {
   record_start: Size,  // within that body
   skip: i128,          // how many of the places that would suit it to pass over
   need: Need,
+  offsets: Values?,  // those that the need asks for
 }
 
 pub data Places { starts: List<i128>, work: Int }
@@ -172,7 +173,7 @@ fn Placer.allowed_place(self, index: Size, from: i128, skip: i128 = 0) -> i128 {
 }
 
 fn Placer.offsets(self, index: Size) -> read Values {
-  if @parts[index].need is :offset_in(values) { return values }
+  if @parts[index].offsets is some(values) { return values }
   @layout.number(@layout.pointer(@parts[index].field).offset).allowed
 }
 

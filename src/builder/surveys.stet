@@ -39,13 +39,15 @@ pub fn measure(layout: Layout, plan: Plan, knobs: Knobs) -> Survey {
     total += writer.end()
     writer.add_work(writer.end() / writers.bytes_per_work)
     writer.check_room((total - shareable) / 2)
+    need = writer.need(part)
     parts.push(Part {
       field: part.id,
       body: last_body(writer),
       holder: holders[parts.size],
       record_start: part.frame.start,
       skip,
-      need: writer.need(part),
+      need,
+      offsets: need.offsets(layout, part.id),
     })
   }
 

@@ -37,7 +37,12 @@ pub data Frame { slots: Base, start: Size, is_on_route: Bool, scope: Scope }
 pub data Target { frame: Frame, id: FieldId }
 
 pub fn Writer.new(layout: Layout, plan: Plan, settings: Knobs) -> Writer {
-  Writer { layout, plan, settings, focus: plan.case.field() }
+  var writer = Writer { layout, plan, settings, focus: plan.case.field() }
+
+  // A search builds many small drafts, and growing these would take much of their time.
+  writer.draft.knobs.reserve(settings.size)
+  writer.slots.reserve(layout.fields.size)
+  writer
 }
 
 pub fn Writer.end(self) -> Size { @sheet.end() }
@@ -173,8 +178,6 @@ pub fn Writer.field(edit self, frame: Frame, id: FieldId) {
 
 fn Writer.item(edit self, frame: Frame, id: FieldId) {
   start = @end()
-  leads_on = frame.is_on_route and @plan.route.has(id)
-  scope = @plan.scope_inside(@layout, id, frame.scope)
   match @layout.fields[id].shape {
     :number(number) => @number(number, frame, id)
     :byte => @append(1, data_byte)
@@ -183,16 +186,21 @@ fn Writer.item(edit self, frame: Frame, id: FieldId) {
       @sheet.put(start, bytes)
     }
     :padding(alignment) => @append(@sheet.begin_padding(alignment), 0)
-    :record(record) => @record(record, leads_on, scope)
+    :record(record) => @record_in(frame, id, record)
     :choice(choice) => {
       if choice.record_for(@slot(frame, choice.tag).value) is some(record) {
-        @record(record, leads_on, scope)
+        @record_in(frame, id, record)
       }
     }
   }
 
   if @sheet.notes_firmness() { @note_firmness(frame, id) }
   if @case_at(frame, id) is some(case) { @finish_item(case, start) }
+}
+
+fn Writer.record_in(edit self, frame: Frame, id: FieldId, record: RecordId) {
+  is_on_route = frame.is_on_route and @plan.route.has(id)
+  @record(record, is_on_route, @plan.scope_inside(@layout, id, frame.scope))
 }
 
 // Notes how firm the bytes are that have been written since the last call.
@@ -252,7 +260,8 @@ fn Writer.number(edit self, number: Number, frame: Frame, id: FieldId) {
   }
 
   // A count at its limit stays a knob, since another rule may stop it short of that limit.
-  value = match (number.role, @case_at(frame, id)) {
+  case = @case_at(frame, id)
+  value = match (number.role, case) {
     (_, some(:faulty(:value(_, wanted)))) => wanted
     (:plain | :tag(_), some(:valid(:value(_, wanted)))) => wanted
     (:plain, _) => @plan.defaults[id]
@@ -261,6 +270,9 @@ fn Writer.number(edit self, number: Number, frame: Frame, id: FieldId) {
   }
 
   @slot(frame, id).value = value
+
+  // Any other value than the case's is an allowed one, so there's nothing to note.
+  if case is none { return @sheet.put_number(start, number.format, value) }
   @store(number, Target { frame, id }, start, value)
 }
 
