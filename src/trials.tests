@@ -1,13 +1,15 @@
-// Plans, builds and searches for a single case, for the tests of several modules.
+// Runs the builder and the search for the tests of several modules.
 import random { Rng }
 import ./builder
 import ./builder/drafts { Draft }
 import ./cases { Case }
 import ./layouts { Layout }
+import ./parser
 import ./plans { MaxBytes, Plan }
 import ./prospects { useful_reaches }
 import ./search
 import ./search/outcomes { Outcome }
+import ./suites
 
 // Returns the plans of every reach that can help.
 pub fn plans_for(layout: Layout, case: Case, max_bytes: MaxBytes) -> List<Plan> {
@@ -35,4 +37,9 @@ pub fn damaged_file(edit rng: Rng, layout: Layout, case: Case, odds: Int) -> Lis
   }
 
   draft.bytes
+}
+
+pub fn uncovered_names(text: Str, max_bytes: Int = 1000) -> Text {
+  layout = parser.parse(text)
+  suites.generate(layout, max_bytes).uncovered.map(rule => rule.name_in(layout)).join(" ")
 }
