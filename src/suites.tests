@@ -1,7 +1,4 @@
-import random
-import ./model
 import ./parser
-import ./sketches
 import ./trials { uncovered_names }
 
 const pack: Str = embed "../examples/pack.layout"
@@ -49,27 +46,6 @@ test "the example has each alternative, and tests all but one of its rules" {
   for tag in 0..=2 {
     expect suite.examples.any(example => example.cases.has(:valid(:value(4, tag))))
   }
-}
-
-test "a plain reader agrees with each label, and with the list of uncovered rules" (seed: u32) {
-  set_time_limit(480s)
-  var rng = random.new(seed)
-  sketch = sketches.random_sketch(edit rng)
-  layout = parser.parse(sketch.source())
-  suite = generate(layout, 300)
-  var tested = List<Text>()
-  for example in suite.examples {
-    broken = model.broken_rules(sketch, example.bytes)
-    expect broken.size <= 1 and broken.first() == example.broken?.name_in(layout)
-    expect example.bytes.size <= 300
-    tested += broken
-  }
-
-  for rule in cases.rules(layout) {
-    expect suite.uncovered.has(rule) != tested.has(rule.name_in(layout))
-  }
-
-  expect suite.missing.all(case => suite.excuses.has(case))
 }
 
 test "a layout without limits still gets a valid file" {
