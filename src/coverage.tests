@@ -13,6 +13,12 @@ fn untested(text: Str, max_bytes: Int) -> List<Text> {
     .map(line => Text(line.split('\t').get(1) else panic("a row has three cells")))
 }
 
+// No rule, boundary or fault that starts with one of `possible` may be listed.
+fn expect_files(text: Str, max_bytes: Int, possible: [Text]) {
+  expect untested(text, max_bytes).filter(what => possible.any(start => what.starts_with(start)))
+    == []
+}
+
 test "a sized array of a choice has its alternatives, its highest size and its rules" (seed: u32) {
   var rng = random.new(seed)
   (item, items) = (1 + rng.below(5), 2 + rng.below(20))
@@ -35,7 +41,7 @@ test "a sized array of a choice has its alternatives, its highest size and its r
     if name != "nothing" { possible.push("list.t = {tag} (selects {name})") }
   }
 
-  expect untested(text, 600).filter(what => possible.has(what)) == []
+  expect_files(text, 600, possible)
 }
 
 test "each use of a record gets the limits of its own size, and both rules" (seed: u32) {
@@ -55,7 +61,7 @@ test "each use of a record gets the limits of its own size, and both rules" (see
     record wrapped \{ b: blob }
     record r \{ m: "M"  first: wrapped {fields} }
     """
-  expect untested(text, 200).filter(what => possible.has(what)) == []
+  expect_files(text, 200, possible)
 }
 
 // Returns records that end in `w0`, a string, and `w1` and so on, each with a size around the last.
@@ -89,7 +95,7 @@ test "so does each use of a record with sizes of its own, however they nest" (se
     record uses \{ {fields} }
     record r \{ m: "M"  {outer[rng.below(outer.size)]} }
     """
-  expect untested(text, 400).filter(what => possible.has(what)) == []
+  expect_files(text, 400, possible)
 }
 
 // Adds a record whose sizes each allow a few values around the true one, and returns its name and
@@ -176,7 +182,7 @@ test "a part that can be empty has both limits of its offset, wherever they poin
     record parts \{ {fields}  last: item }
     record r \{ m: "M"[{header}]  parts: parts }
     """
-  expect untested(text, 200).filter(what => possible.has(what)) == []
+  expect_files(text, 200, possible)
 }
 
 test "each part of a table's entries shares bytes, where that's allowed" (seed: u32) {
@@ -202,7 +208,7 @@ test "each part of a table's entries shares bytes, where that's allowed" (seed: 
     record entry \{ {fields}  last: text }
     record r \{ m: "R"  n: u8 in 0..3  o: u8  entries: {table} }
     """
-  expect untested(text, 100).filter(what => possible.has(what)) == []
+  expect_files(text, 100, possible)
 }
 
 test "each fault of a count or an offset names a record, or else keeps its file" (seed: u32) {
@@ -307,7 +313,7 @@ test "padding has its limits and its faults, if any counts can give them" (seed:
     possible.push("the file ends before {name} is complete")
   }
 
-  expect untested(text, 500).filter(what => possible.has(what)) == []
+  expect_files(text, 500, possible)
 }
 
 test "and the most padding is found, however large the alignment" (seed: u32) {
@@ -346,12 +352,6 @@ test "sizes have each listed value that real files have, and all rules around th
     record r \{ m: "M"  s: u16le {whole} size of this record {fields} }
     """
   expect_files(text, 1500, possible)
-}
-
-// No rule, boundary or fault that starts with one of `possible` may be listed.
-fn expect_files(text: Str, max_bytes: Int, possible: [Text]) {
-  expect untested(text, max_bytes).filter(what => possible.any(start => what.starts_with(start)))
-    == []
 }
 
 // Each part lies in a slot of 40 bytes, and `slots` has those of one real file after another.
