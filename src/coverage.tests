@@ -76,7 +76,7 @@ fn wrappers(edit rng: Rng, depth: Int) -> Text {
   text
 }
 
-test "so does each use of a record with sizes of its own, however they nest" (seed: u32) {
+test "each use of a record with nested sizes gets its size's limits, and both rules" (seed: u32) {
   set_time_limit(120s)
   var rng = random.new(seed), fields = "", possible: List<Text> = ["r.m.magic", "no_trailing"]
   depth = 1 + rng.below(3)
@@ -316,7 +316,7 @@ test "padding has its limits and its faults, if any counts can give them" (seed:
   expect_files(text, 500, possible)
 }
 
-test "and the most padding is found, however large the alignment" (seed: u32) {
+test "the most padding is found, however large the alignment" (seed: u32) {
   var rng = random.new(seed)
   align = 2 + rng.below(5000)
   text = "record r \{ h: bytes[{1 + rng.below(99)}]  n: u16le in 0..6000  d: bytes[n]  p: align {align} }"
@@ -394,7 +394,7 @@ test "offsets have each listed value that real files have, and all rules of thei
 
 // The parts fill a real file in any order, with no room to spare. An entry has a part of its own,
 // which may lie before it.
-test "and so do parts that a real file has in any order" (seed: u32) {
+test "parts that a real file has in any order get their offsets, and their rules" (seed: u32) {
   set_time_limit(120s)
   var rng = random.new(seed), sizes = List.filled_by(2 + rng.below(4), _ => 1 + rng.below(90))
   sizes.push(3)
@@ -433,7 +433,7 @@ test "a size of the file that only spare bytes can give costs no rule and no lim
   expect_files(text, 300, possible + ["entry.p.padding", "3 bytes of entry.p"])
 }
 
-test "nor do parts whose offsets only point at bytes that are in use" (seed: u32) {
+test "parts that can only point at bytes in use cost no rule and no limit" (seed: u32) {
   set_time_limit(120s)
   var rng = random.new(seed), fields = "", possible: List<Text> = ["r.m.", "r.v", "no_trailing"]
   for i in 0..1 + rng.below(3) {

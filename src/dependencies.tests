@@ -52,7 +52,7 @@ test "a checksum of the file can't occur twice" {
     == "`i.f` can occur twice, and then those checksums cover each other"
 }
 
-test "but it may occur at most once, or as one of several alternatives" {
+test "a checksum of the file may occur at most once, or as one of several alternatives" {
   uses = each("x: i[1]", "n: u8 in 0..1  x: i[n]", `t: u8  x: choice t { 0: i  1: i }`)
   expect order_or_problem("{whole} record r \{ {uses} }") == "i.f"
 
@@ -61,7 +61,7 @@ test "but it may occur at most once, or as one of several alternatives" {
   expect order_or_problem("{both} record r \{ x: i  y: j }") == "`i.f` and `j.f` cover each other"
 }
 
-test "the mistake is reported at the first of the checksums" {
+test "checksums that cover each other are reported at the first of them" {
   expect parser.parse(
     "record r \{ m: u8\n a: u8 checksum sum of b\n b: u8 checksum sum of a }"
   ) fails scan.ParseError { line: 2, column: 2, .. }

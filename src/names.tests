@@ -11,7 +11,7 @@ test "a name has 1 to 32 bytes" {
   for size in 0..40 { expect is_set_name("a".repeat(size)) == (1 <= size <= 32) }
 }
 
-test "any part of a set is in the way of another of that name" {
+test "any file of a set is in the way of another set of that name" {
   file = each<Text>(
     "png-expected.tsv",
     "png-uncovered.tsv",
@@ -23,7 +23,7 @@ test "any part of a set is in the way of another of that name" {
   expect is_in_the_way("png", file)
 }
 
-test "notes and other sets aren't, unless the new set has no name" {
+test "notes and other sets are only in the way of a set with no name" {
   file = each<Text>(
     "README.md",
     "png",

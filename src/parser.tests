@@ -135,7 +135,7 @@ test "a checksum is a single unsigned integer" {
     == "`c` has to be a single unsigned integer, to be a checksum"
 }
 
-test "and has no other job" {
+test "a checksum can't have another job" {
   (fields, message) = each<(Text, Text)>(
     ("in 1 checksum sum of c", "is a checksum, so it can't have `in`"),
     ("checksum sum of c in 1", "is a checksum, so it can't have `in`"),

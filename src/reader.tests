@@ -56,7 +56,7 @@ test "a checksum covers the bytes that a size would count" {
   expect faults("c: u8 checksum sum of this file", [7, 7]) == [:trailing]
 }
 
-test "it covers what's there of a part, and isn't judged if it's cut or the part is out of reach" {
+test "a checksum covers what's there, and isn't judged if it's cut or its part is out of reach" {
   fields = "o: u8  c: u16 checksum sum of d  d: bytes[2] at o"
   expect faults(fields, [3, 0, 5, 5]) == [:cut(2)]
   expect faults(fields, [3, 0, 9, 5]) == [:cut(2), :checksum(1, :other)]
@@ -64,7 +64,7 @@ test "it covers what's there of a part, and isn't judged if it's cut or the part
   expect faults(fields, [4, 9, 9]) == [:past_end(2)]
 }
 
-test "offsets" {
+test "an offset has to be aligned and in bounds, and point at bytes of its own" {
   fields = "o: u8  n: u8  d: bytes[n] at o align 2"
   expect faults(fields, [2, 1, 7]) == [] and faults(fields, [4, 1, 9, 9, 7]) == []
   expect faults(fields, [2, 0]) == [] and faults(fields, [0, 0]) == []
@@ -109,7 +109,9 @@ test "overlap and trailing bytes can be allowed" {
   expect inspect(layout, [0, 1]).faults == []
 }
 
-test "agrees with a plain reader on damaged files, and only names listed rules" (seed: u32) {
+test "the reader agrees with a plain one on damaged files, and only names listed rules" (
+  seed: u32,
+) {
   var rng = random.new(seed)
   sketch = sketches.random_sketch(edit rng)
   layout = parser.parse(sketch.source())
@@ -138,7 +140,7 @@ test "tables that all point at the same bytes aren't read over and over" {
   expect 2 <= inspect(layout, [u8('a'); 200]).faults.size <= 200
 }
 
-test "nor are they where overlap is allowed, given a limit on their fields" {
+test "where overlap is allowed, a limit on fields stops the reader going over the same bytes" {
   layout =
     parser.parse(`allow overlap record a { o: u8  d: u8 at o } record r { o: u8  d: a[3] at o }`)
   expect inspect_within(layout, [0, 0, 0], 8) == inspect(layout, [0, 0, 0])

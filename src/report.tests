@@ -70,7 +70,7 @@ test "--max-bytes is the reason even if there's no room for one step toward the 
     == "the attempt was larger than --max-bytes; the set has r.v = {nearest}"
 }
 
-test "but not if what's too large has no bearing on the number" {
+test "--max-bytes isn't the reason if what's too large has no bearing on the number" {
   fields = each(
     "v: u16 size of a  a: u8  n: u8  d: big[n]",
     "v: u16 size of n..d  o: u8  n: u8  d: big[n] at o",
@@ -80,7 +80,7 @@ test "but not if what's too large has no bearing on the number" {
     == "no such file was found; the set has r.v = 1 (nearest found to a limit)"
 }
 
-test "nor if only a long stride was too large, and the next value isn't allowed" {
+test "--max-bytes isn't the reason if the next value fits but isn't allowed" {
   layout = parser.parse(`record r { s: u8 in 10..81 size of this file  n: u8  d: u16be[n] }`)
   expect uncovered(layout, suites.generate(layout, 100))
     .contains("r.s = 81 (maximum)\tno such file was found; the set has r.s = 80 ")
@@ -116,7 +116,7 @@ test "a plain reader finds the same values, sizes and places in damaged files" (
   }
 }
 
-test "and the same gaps and shared bytes, wherever the parts lie" (seed: u32) {
+test "a plain reader finds the same gaps and shared bytes, wherever the parts lie" (seed: u32) {
   var rng = random.new(seed), parts = List<Part>(), bytes = List<u8>()
   byte = Part { kind: :integer(Integer { width: 1, is_big: true }) }
   for i in 0..2 + rng.below(3) {
