@@ -1,19 +1,19 @@
 // The rules, boundaries and faults of a sketch, as README.md and NOTES.md give them. Anything that
 // the program left out of its own lists would be neither tested nor called uncovered.
 import ./model { Fault }
-import ./sketches { At, Integer, Part, Sketch }
+import ./sketches { At, Integer, Field, Sketch }
 import ./wording { Place }
 
 pub data Checklist { rules: List<Text> = [], boundaries: List<Text> = [], faults: List<Fault> = [] }
 
 pub fn of(sketch: Sketch) -> Checklist {
   var list = Checklist {}
-  for r, parts in sketch.records {
-    for f, part in parts {
+  for r, fields in sketch.records {
+    for f, field in fields {
       place = Place { r, f }
-      list.add_content(sketch, place, part)
-      list.add_cuts(sketch, place, part)
-      if part.at is some(at) { list.add_placement(sketch, place.name(), at) }
+      list.add_content(sketch, place, field)
+      list.add_cuts(sketch, place, field)
+      if field.at is some(at) { list.add_placement(sketch, place.name(), at) }
     }
   }
 
@@ -32,9 +32,9 @@ fn Checklist.add_rule(edit self, rule: Str, faults: [Text]) {
   for words in faults { @faults.push_unique(Fault { rule, words }) }
 }
 
-fn Checklist.add_content(edit self, sketch: Sketch, place: Place, part: Part) {
+fn Checklist.add_content(edit self, sketch: Sketch, place: Place, field: Field) {
   name = place.name()
-  match part.kind {
+  match field.kind {
     :integer(Integer { checksum: some(_), .. }) => @add_rule("{name}.checksum", [
       "the lowest bit of {name} is wrong",
       "the highest bit of {name} is wrong",
@@ -78,22 +78,22 @@ fn Checklist.add_integer(edit self, sketch: Sketch, place: Place, integer: Integ
   }
 }
 
-fn Checklist.add_cuts(edit self, sketch: Sketch, place: Place, part: Part) {
+fn Checklist.add_cuts(edit self, sketch: Sketch, place: Place, field: Field) {
   name = place.name()
   is_one_byte =
-    part.repeat is :once and part.kind is :integer(Integer { width: 1, .. }) | :magic([_])
+    field.repeat is :once and field.kind is :integer(Integer { width: 1, .. }) | :magic([_])
   is_cut_by_empty_file = is_one_byte and place == first_field(sketch, sketch.records.size - 1)
-  if part.kind is not :record(_) | :choice(_, _) and not is_cut_by_empty_file {
+  if field.kind is not :record(_) | :choice(_, _) and not is_cut_by_empty_file {
     @add_rule("complete", ["the file ends before {name} is complete"])
   }
 
-  if part.repeat is :by_field(f) and wording.highest(sketch, Place { ..place, f }) > 1 {
+  if field.repeat is :by_field(f) and wording.highest(sketch, Place { ..place, f }) > 1 {
     @add_rule("complete", ["{name} has its highest count, but the file ends before its first item"])
   }
 }
 
 fn first_field(sketch: Sketch, r: Int) -> Place {
-  Part { kind: :record(inner), repeat: :once, .. } = sketch.records[r][0]
+  Field { kind: :record(inner), repeat: :once, .. } = sketch.records[r][0]
     else return Place { r, f: 0 }
   first_field(sketch, inner)
 }

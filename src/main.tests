@@ -5,7 +5,7 @@ import server/scenarios {
 }
 import ./audit
 import ./runs { make_set, summary, with_tool, written_files }
-import ./sketches { Integer, Part, Sketch }
+import ./sketches { Integer, Field, Sketch }
 
 const longest_name = "frame_v2-0123456789_abcdefghijkl"
 
@@ -70,9 +70,9 @@ test "a plain reader agrees with all that's written for a random layout" (seed: 
 
 // Few random layouts have a large set.
 test "a plain reader agrees with a set whose files need three digits" with scenarios {
-  part = Part { kind: :integer(Integer { width: 1, is_big: true, ranges: [(1, 2), (5, 6)] }) }
+  field = Field { kind: :integer(Integer { width: 1, is_big: true, ranges: [(1, 2), (5, 6)] }) }
   sketch = Sketch {
-    records: [List.filled(20, part)],
+    records: [List.filled(20, field)],
     allows_overlap: false,
     allows_trailing: false,
     is_big: [true],

@@ -112,25 +112,25 @@ fn Model.next_bytes(edit self, place: Place, count: Int) -> List<u8> {
 fn Model.read_record(edit self, record: Int) {
   instance = @instances.size
   @instances.push(Instance { record, start: @at })
-  for f, part in copy @sketch.records[record] {
-    if part.at is none { @read_field(instance, f) } else { @pointers.push((instance, f)) }
+  for f, field in copy @sketch.records[record] {
+    if field.at is none { @read_field(instance, f) } else { @pointers.push((instance, f)) }
   }
 }
 
 fn Model.read_field(edit self, instance: Int, f: Int) {
   place = @place(instance, f)
-  part = @sketch.records[place.r][f]
+  field = @sketch.records[place.r][f]
   start = @at
   was_short = @shortfall is not none
-  count: i128 = match part.repeat {
+  count: i128 = match field.repeat {
     :once => 1
     :times(times) => times
-    :by_field(field) => @instances[instance].values.get(field) else 0
+    :by_field(counter) => @instances[instance].values.get(counter) else 0
   }
 
   // An item takes a byte or more, so this many will run into the end.
   for _ in 0..Int(min(count, @bytes.size - start + 1)) {
-    match part.kind {
+    match field.kind {
       :integer(integer) => @read_integer(instance, f, integer)
       :bytes => _ = @next_bytes(place, 1)
       :magic(magic) => @read_magic(place, magic)
@@ -146,7 +146,7 @@ fn Model.read_field(edit self, instance: Int, f: Int) {
   }
 
   @instances[instance].positions[f] = List.filled_by(@at - start, i => start + i)
-  if part.kind is :choice(tag, records)
+  if field.kind is :choice(tag, records)
       and @instances[instance].values.get(tag) is some(value)
       and records.get(value) is some(record)
       and (record is none or @at > start) {
@@ -156,8 +156,8 @@ fn Model.read_field(edit self, instance: Int, f: Int) {
   has_no_items = @at == start and @shortfall is not none and not was_short
   if has_no_items
       and count > 1
-      and part.repeat is :by_field(field)
-      and count == wording.highest(@sketch, @place(instance, field)) {
+      and field.repeat is :by_field(counter)
+      and count == wording.highest(@sketch, @place(instance, counter)) {
     @shortfall = "{place.name()} has its highest count, but the file ends before its first item"
   }
 }
@@ -243,16 +243,16 @@ fn Model.count_records(edit self, instance: Int) {
 // Returns the positions of the bytes that a size counts, or none if their part wasn't read.
 fn Model.positions_of(self, instance: Int, extent: SizeOf) -> List<Int>? {
   owner = @instances[instance]
-  parts = @sketch.records[owner.record]
+  fields = @sketch.records[owner.record]
   (first, last) = match extent {
     :file => return List.filled_by(@bytes.size, i => Int(i))
     :field(field) => return owner.positions.get(field)
-    :record => (0, parts.size - 1)
+    :record => (0, fields.size - 1)
     :run(from, to) => (from, to)
   }
 
   owner.positions
-    .filter((f, _) => first <= f <= last and parts[f].at is none)
+    .filter((f, _) => first <= f <= last and fields[f].at is none)
     .values()
     .flat_map(each => each)
 }
@@ -285,9 +285,9 @@ fn Model.check_checksums(edit self, instance: Int) {
 
 fn Model.check_sizes(edit self, instance: Int) {
   owner = copy @instances[instance]
-  parts = copy @sketch.records[owner.record]
+  fields = copy @sketch.records[owner.record]
   for f, stated in owner.values {
-    :integer(Integer { size_of: some(size_of), .. }) = parts[f].kind else continue
+    :integer(Integer { size_of: some(size_of), .. }) = fields[f].kind else continue
     actual = @positions_of(instance, size_of)?.size else continue
     place = @place(instance, f)
     if stated < actual {

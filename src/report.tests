@@ -3,7 +3,7 @@ import ./checklist
 import ./model
 import ./parser
 import ./reader
-import ./sketches { At, Integer, Part, Sketch }
+import ./sketches { At, Integer, Field, Sketch }
 import ./trials
 
 test "both lists and the summary, in full" {
@@ -117,17 +117,17 @@ test "a plain reader finds the same values, sizes and places in damaged files" (
 }
 
 test "a plain reader finds the same gaps and shared bytes, wherever the parts lie" (seed: u32) {
-  var rng = random.new(seed), parts = List<Part>(), bytes = List<u8>()
-  byte = Part { kind: :integer(Integer { width: 1, is_big: true }) }
+  var rng = random.new(seed), fields = List<Field>(), bytes = List<u8>()
+  byte = Field { kind: :integer(Integer { width: 1, is_big: true }) }
   for i in 0..2 + rng.below(3) {
     align = 1 + rng.below(3)
     at = At { offset: 3 * i + 1, is_relative: false, align }
-    parts += [byte, byte, Part { kind: :bytes, repeat: :by_field(3 * i), at }]
+    fields += [byte, byte, Field { kind: :bytes, repeat: :by_field(3 * i), at }]
     bytes.extend([u8(rng.below(4)), u8((8 + rng.below(12)).round_up(align))])
   }
 
   bytes.grow_to(24, 0)
-  sketch = Sketch { records: [parts], allows_overlap: true, allows_trailing: true, is_big: [true] }
+  sketch = Sketch { records: [fields], allows_overlap: true, allows_trailing: true, is_big: [true] }
   layout = parser.parse(sketch.source())
   found = reader.inspect(layout, bytes).boundaries.map(each => describe(layout, :valid(each)))
   expect Set.of(found) == model.read_file(sketch, bytes).boundaries

@@ -1,6 +1,6 @@
 // A plain model of when a sketch's checksums cover each other. It lists each place where one can
 // be in a file, with two items for an array that can have more than one.
-import ./sketches { Integer, Part, SizeOf, Sketch }
+import ./sketches { Integer, Field, SizeOf, Sketch }
 import ./wording { Place }
 
 // One field on the way down from the file's record, with its tag's value and the item's number.
@@ -18,20 +18,20 @@ pub fn has_ring(sketch: Sketch) -> Bool {
 
 fn uses_in(sketch: Sketch, r: Int, above: [Step]) -> List<Use> {
   var uses = List<Use>()
-  for f, part in sketch.records[r] {
+  for f, field in sketch.records[r] {
     place = Place { r, f }
-    if part.kind is :integer(Integer { checksum: some(checksum), .. }) {
+    if field.kind is :integer(Integer { checksum: some(checksum), .. }) {
       uses.push(Use { path: above + [Step { place, tag: 0, item: 0 }], of: checksum.of })
     }
 
-    held: List<(i128, Int?)> = match part.kind {
+    held: List<(i128, Int?)> = match field.kind {
       :record(record) => [(0, record)]
       :choice(_, records) => records.map((tag, record) => (tag, record))
       else => []
     }
 
-    repeats = (part.repeat is :times(times) and times > 1)
-      or (part.repeat is :by_field(count) and wording.highest(sketch, Place { r, f: count }) > 1)
+    repeats = (field.repeat is :times(times) and times > 1)
+      or (field.repeat is :by_field(count) and wording.highest(sketch, Place { r, f: count }) > 1)
     for (tag, record) in held {
       inner = record else continue
       for item in 0..if repeats { 2 } else { 1 } {

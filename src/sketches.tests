@@ -6,13 +6,13 @@ import ./arithmetic { Catalogued, Formula }
 import ./rings
 
 pub data Sketch {
-  records: List<List<Part>>,
+  records: List<List<Field>>,
   allows_overlap: Bool,
   allows_trailing: Bool,
   is_big: List<Bool>,  // for each record, whether the `endian` above it is `big`
 }
 
-pub data Part { kind: Kind, repeat: Repeat = :once, at: At? = none, spelling: Spelling = :full }
+pub data Field { kind: Kind, repeat: Repeat = :once, at: At? = none, spelling: Spelling = :full }
 
 // The last two leave out what goes without saying, such as `align 1` or the byte order above.
 pub type Spelling = full | short | hex
@@ -55,9 +55,9 @@ pub fn random_sketch(edit rng: Rng) -> Sketch {
 
 // Replaces some of the checksums.
 pub fn Sketch.with_plain_integers(take self, should_replace: fn() -> Bool) -> Sketch {
-  for edit parts in @records {
-    for edit part in parts {
-      if edit part.kind is :integer(integer) and should_replace() { integer.checksum = none }
+  for edit fields in @records {
+    for edit field in fields {
+      if edit field.kind is :integer(integer) and should_replace() { integer.checksum = none }
     }
   }
 
@@ -75,10 +75,10 @@ pub fn any_sketch(edit rng: Rng) -> Sketch {
   }
 }
 
-fn random_record(edit rng: Rng, index: Int) -> List<Part> {
-  var parts = List<Part>()
+fn random_record(edit rng: Rng, index: Int) -> List<Field> {
+  var fields = List<Field>()
   if rng.below(12) == 0 {
-    parts.push(Part { kind: :align(random_alignment(edit rng)) })
+    fields.push(Field { kind: :align(random_alignment(edit rng)) })
   }
 
   count = 1 + rng.below(3)
@@ -86,30 +86,30 @@ fn random_record(edit rng: Rng, index: Int) -> List<Part> {
   for i in 0..count {
     if rng.below(3) == 0 {
       size = Integer { ..random_integer(edit rng, 200), is_signed: rng.below(8) == 0 }
-      at: At? = if rng.below(6) == 0 { add_offset(edit rng, edit parts) } else { none }
-      parts.push(Part { kind: :integer(Integer { ..fitted(size), size_of: :file }), at })
+      at: At? = if rng.below(6) == 0 { add_offset(edit rng, edit fields) } else { none }
+      fields.push(Field { kind: :integer(Integer { ..fitted(size), size_of: :file }), at })
     }
 
-    if rng.below(6) == 0 { add_checksum(edit rng, edit parts) }
+    if rng.below(6) == 0 { add_checksum(edit rng, edit fields) }
     var inner: Int? = none
     if index > 0 and rng.below(6) == 0 { inner = rng.below(index) }
     if index > 0 and i == holder { inner = index - 1 }
-    add_content(edit rng, edit parts, inner)
-    if rng.below(6) == 0 { add_checksum(edit rng, edit parts) }
+    add_content(edit rng, edit fields, inner)
+    if rng.below(6) == 0 { add_checksum(edit rng, edit fields) }
     if rng.below(4) == 0 {
-      parts.push(Part { kind: :align(random_alignment(edit rng)) })
+      fields.push(Field { kind: :align(random_alignment(edit rng)) })
     }
   }
 
-  size = parts.size
-  for edit part in parts {
-    part.spelling = Spelling.all[rng.below(3)]
-    :integer(integer) = edit part.kind else continue
+  size = fields.size
+  for edit field in fields {
+    field.spelling = Spelling.all[rng.below(3)]
+    :integer(integer) = edit field.kind else continue
     if integer.size_of is not none { integer.size_of = random_extent(edit rng, size) }
     if edit integer.checksum is some(checksum) { checksum.of = random_extent(edit rng, size) }
   }
 
-  parts
+  fields
 }
 
 fn random_extent(edit rng: Rng, fields: Int) -> SizeOf {
@@ -118,7 +118,7 @@ fn random_extent(edit rng: Rng, fields: Int) -> SizeOf {
   [SizeOf.file, :record, :field(first), :run(first, last)][rng.below(4)]
 }
 
-fn add_checksum(edit rng: Rng, edit parts: List<Part>) {
+fn add_checksum(edit rng: Rng, edit fields: List<Field>) {
   any_width = 1 + rng.below(8)
   numbers = List.filled_by(3, _ => rng.next() >> (64 - 8 * any_width))
   crc = Catalogued {
@@ -137,48 +137,48 @@ fn add_checksum(edit rng: Rng, edit parts: List<Part>) {
   ]
   (formula, width) = kinds[rng.below(kinds.size)]
   integer = Integer { width, is_big: rng.below(2) == 0, checksum: Checksum { formula, of: :file } }
-  at: At? = if rng.below(6) == 0 { add_offset(edit rng, edit parts) } else { none }
-  parts.push(Part { kind: :integer(integer), at })
+  at: At? = if rng.below(6) == 0 { add_offset(edit rng, edit fields) } else { none }
+  fields.push(Field { kind: :integer(integer), at })
 }
 
 // Adds a field, after the tag, the count and the offset that it needs.
-fn add_content(edit rng: Rng, edit parts: List<Part>, inner: Int?) {
-  var part = Part { kind: :bytes }
+fn add_content(edit rng: Rng, edit fields: List<Field>, inner: Int?) {
+  var field = Field { kind: :bytes }
   if inner is some(record) and rng.below(2) == 0 {
-    part.kind = :record(record)
+    field.kind = :record(record)
   } else if inner is some(record) {
     tag = Integer { ..random_integer(edit rng, 1), is_signed: rng.below(3) == 0, ranges: [] }
     values = random_values(edit rng, tag, 3)
     var records = Map<i128, Int?>()
     for i, held in [some(record), none, rng.below(record + 1)] { records[values[i]] = held }
-    part.kind = :choice(parts.size, records)
-    parts.push(Part { kind: :integer(tag) })
+    field.kind = :choice(fields.size, records)
+    fields.push(Field { kind: :integer(tag) })
   } else if rng.below(2) == 0 {
-    part.kind = :integer(random_plain_integer(edit rng))
+    field.kind = :integer(random_plain_integer(edit rng))
   } else if rng.below(2) == 0 {
-    part.kind =
+    field.kind =
       :magic(List.filled_by(1 + rng.below(3), _ => magic_bytes[rng.below(magic_bytes.size)]))
   }
 
   counts =
-    parts.filter_map(each => if each.repeat is :by_field(count) { some(count) } else { none })
+    fields.filter_map(each => if each.repeat is :by_field(count) { some(count) } else { none })
   if rng.below(6) == 0 {
-    part.repeat = :times(1 + rng.below(3))
+    field.repeat = :times(1 + rng.below(3))
   } else if rng.below(4) == 0 and rng.choice(counts) is some(count) {
-    part.repeat = :by_field(count)
-  } else if part.kind is :bytes or rng.below(3) == 0 {
-    part.repeat = :by_field(parts.size)
-    parts.push(Part { kind: :integer(random_integer(edit rng, 6)) })
+    field.repeat = :by_field(count)
+  } else if field.kind is :bytes or rng.below(3) == 0 {
+    field.repeat = :by_field(fields.size)
+    fields.push(Field { kind: :integer(random_integer(edit rng, 6)) })
   }
 
-  if rng.below(3) == 0 { part.at = add_offset(edit rng, edit parts) }
-  parts.push(part)
+  if rng.below(3) == 0 { field.at = add_offset(edit rng, edit fields) }
+  fields.push(field)
 }
 
 // Adds an offset, and returns the `at` that uses it.
-fn add_offset(edit rng: Rng, edit parts: List<Part>) -> At {
-  parts.push(Part { kind: :integer(random_integer(edit rng, 200)) })
-  At { offset: parts.size - 1, is_relative: rng.below(3) == 0, align: random_alignment(edit rng) }
+fn add_offset(edit rng: Rng, edit fields: List<Field>) -> At {
+  fields.push(Field { kind: :integer(random_integer(edit rng, 200)) })
+  At { offset: fields.size - 1, is_relative: rng.below(3) == 0, align: random_alignment(edit rng) }
 }
 
 const magic_bytes: List<u8> = ['X', 'Y', 'Z', 'a', '#', '"', 0, 0xff]
@@ -230,18 +230,18 @@ pub fn Sketch.source(self) -> Text {
   var text = ""
   if @allows_overlap { text.add("allow overlap\n") }
   if @allows_trailing { text.add("allow trailing\n") }
-  for r, parts in @records {
+  for r, fields in @records {
     is_big = @is_big[r]
     if @is_big.get(r - 1) != is_big { text.add("endian {if is_big { "big" } else { "little" }}\n") }
     text.add("record r{r} \{\n")
-    for f, part in parts { text.add("  f{f}: {part.source(is_big)}\n") }
+    for f, field in fields { text.add("  f{f}: {field.source(is_big)}\n") }
     text.add("}\n")
   }
 
   text
 }
 
-fn Part.source(self, is_endian_big: Bool) -> Text {
+fn Field.source(self, is_endian_big: Bool) -> Text {
   is_full = @spelling is :full
   var text: Text = match @kind {
     :integer(integer) => {
@@ -326,7 +326,7 @@ fn Spelling.character(self, byte: u8) -> Text {
   if is_plain { "{Char(byte)}" } else { "\\x{Int(byte).hex(2)}" }
 }
 
-test "sketches use each part of the language" {
+test "sketches use each feature of the language" {
   var rng = random.new(1)
   text = List.filled_by(200, _ => random_sketch(edit rng).source()).join("")
   missing = [
@@ -362,6 +362,6 @@ test "sketches use each part of the language" {
     "checksum crc(0x",
     ", 0) of",
     ", reflected) of",
-  ].filter(part => not text.contains(part))
+  ].filter(feature => not text.contains(feature))
   expect missing == []
 }

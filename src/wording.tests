@@ -8,8 +8,8 @@ pub fn Place.name(self) -> Text { "r{@r}.f{@f}" }
 
 // Returns the alternatives that the field selects among, if it's a tag.
 pub fn alternatives(sketch: Sketch, place: Place) -> Map<i128, Int?>? {
-  for part in sketch.records[place.r] {
-    if part.kind is :choice(tag, records) and tag == place.f { return records }
+  for field in sketch.records[place.r] {
+    if field.kind is :choice(tag, records) and tag == place.f { return records }
   }
 
   none
@@ -64,10 +64,10 @@ fn note(sketch: Sketch, place: Place, number: i128) -> Text {
 
 // Returns the choices that the field counts, and that have both `nothing` and a record.
 pub fn optional_choices(sketch: Sketch, place: Place) -> List<Int> {
-  parts = sketch.records[place.r]
-  List.filled_by(parts.size, f => Int(f)).filter(f => {
-    parts[f].repeat == :by_field(place.f)
-      and parts[f].kind is :choice(_, records)
+  fields = sketch.records[place.r]
+  List.filled_by(fields.size, f => Int(f)).filter(f => {
+    fields[f].repeat == :by_field(place.f)
+      and fields[f].kind is :choice(_, records)
       and 0 < records.count((_, record) => record is none) < records.size
   })
 }
