@@ -18,6 +18,15 @@ fn is_listed_as_too_large(maximum: Str, nearest: Str) -> Bool {
   uncovered_rows().has("boundary\t{maximum} (maximum)\t{reason}")
 }
 
+test "README.md's first example gives what it shows" with scenarios {
+  with_tool(() => {
+    expect make_set(`record packet { start: "P"  length: u8 in 1..4  data: bytes[length] }`)
+      == summary(valid: 2, faulty: 8, rules: 4, missing: 0)
+    expect file_labeled("packet.length = 5 (above the maximum)").bytes
+      == concat(["P", [5], "aaaaa"])
+  })
+}
+
 // Limits and --max-bytes
 
 test "a 32-bit length fills the default limit" with scenarios {
